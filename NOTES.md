@@ -1,0 +1,43 @@
+# Notes
+
+## Open questions
+- **What is a pair's "walk"?** We count the whole trip: from the seat to one stand, on to the other, and back to the seat, each leg the shorter way round. Leaving out the way back would sometimes choose a pair that strands the fan far from their seat.
+- **Should a hold run out?** The brief holds goods until the order is collected or canceled, so nothing expires by itself. The stand or a manager cancels a pickup that nobody came for.
+- **If one stand cancels its half of a split order, should the other half go too?** We keep it, tell the fan, and let them cancel it.
+
+## Rules that always hold
+Who may see and do what:
+- A visitor can only sign in or join. Anyone who joins is a fan.
+- A fan sees the shop and their own orders, and nobody else's. They place and cancel only their own.
+- A worker is someone whom a manager has posted to one stand. They see that stand's pickups and no other's.
+- Only a stand's own workers set its pickups aside and hand them over.
+- Only a manager changes the sections, the stands, the products, the counts of stock and who works where. A manager sees every pickup, and may cancel one.
+- Only the fan ever sees their pickup code. Workers and managers don't.
+
+Finding a stand:
+- Distance is counted in sections, the shorter way around the ring.
+- A fan is sent to the nearest open stand that has their whole order.
+- An order is split only when no single open stand can fill it, and then between the pair with the shortest walk.
+- A fan gets exactly what they ordered, at the stands and prices that they were shown, or else nothing is ordered.
+
+Holding goods:
+- Goods that are held for one fan are never promised to another until that pickup is collected or canceled. So a stand never holds more than it has.
+- Goods are handed over only after they've been set aside, and only with the fan's code and a payment.
+- Nobody is charged twice: a pickup that's been collected or canceled never changes again.
+- What's in a pickup, what it costs, where it is and whose it is never change.
+- A stand's count goes down by just what it hands over, unless a manager recounts it.
+
+## Other rules
+- Sections are numbered clockwise, and the last is next to the first. A ring has 2 to 120 of them, and starts as 101 to 132.
+- If two stands or pairs are equally good, the one with the lower section number wins.
+- In a split order the nearer stand comes first, and supplies all that it can, even part of one line. Each stand has its own code, and is paid for its own part.
+- An order that would take three stands is refused.
+- An order has up to 12 different items, and up to 10 of each. A fan may have 3 orders open at a time.
+- Canceling an order cancels whatever hasn't been collected.
+- After 5 wrong tries a code stops working, and the fan has to get a new one from their order.
+- If a worker cancels because an item is missing, that stand stops offering the item until a manager has recounted it.
+- A count can't be set below what's held. Cancel those pickups first.
+- A closed stand takes no new orders, and still hands over those that it has. The same goes for a product that's off sale.
+- A stand can't move while it has open pickups, and the sections can't be renumbered while any stand has.
+- A stand that has ever had a pickup can be closed, but not removed. A size can't be dropped from a product while a stand has some.
+- Prices are in US dollars. Fans pay at the stand, and the app only records whether it was by cash or card.
