@@ -33,3 +33,7 @@ fieldset[name=code] { display: contents }
 .office { display: flex; gap: 1.25rem; overflow-x: auto; border-bottom: 1px solid var(--border) }
 .office a { padding-block: 0.6rem; border-bottom: 2px solid transparent; color: var(--muted-foreground); font-weight: 500; text-decoration: none }
 .office a[aria-current] { border-color: var(--primary); color: var(--foreground) }
+
+/* A number that matches a pin on the map */
+.marker { display: grid; flex: none; place-items: center; width: 1.9rem; height: 1.9rem; border-radius: 50%; background: var(--primary); color: var(--primary-foreground); font-weight: 700 }
+.marker.faint { background: var(--muted-foreground); color: var(--card) }

@@ -1,5 +1,5 @@
 // How a manager lists the stands around the concourse.
-import calls
+import calls { Edit, Seen }
 import unicode
 import server/backend { Staff, Tx }
 import ../share/ring { Ring, Section }
@@ -15,20 +15,60 @@ fn StandDetails.new(stand: Stand) -> StandDetails {
   StandDetails { name: stand.name, section: stand.section, is_open: stand.is_open }
 }
 
+fn ListedStand.new(id: Str, stand: Stand) -> ListedStand {
+  ListedStand { id, details: StandDetails(stand) }
+}
+
+pub fn find(db: State, id: Str) -> Stand {
+  db.stands.get(id) else fail calls.not_found("That stand has been removed.")
+}
+
 // Every stand with its id, clockwise from the first section.
 pub fn in_ring_order(db: State) -> List<(Text, Stand)> {
   db.stands.all().to_list().sorted_by(((_, stand)) => stand.section)
 }
 
 export query stadium(_: Staff, db: State) -> Stadium {
-  stands = in_ring_order(db).map(((id, stand)) => ListedStand { id, details: StandDetails(stand) })
+  stands = in_ring_order(db).map(((id, stand)) => ListedStand(id, stand))
   Stadium { ring: db.ring, stands }
 }
+
+export query one(_: Staff, db: State, id: Text) -> ListedStand { ListedStand(id, find(db, id)) }
 
 export mutation add(_: Staff, edit db: State, edit tx: Tx, details: StandDetails) -> Text {
   id = tx.new_id()
   db.stands.insert(id, checked_stand(db, id, details))
   id
+}
+
+export mutation update(
+  _: Staff,
+  edit db: State,
+  id: Text,
+  change: Edit<StandDetails>,
+) -> StandDetails {
+  details = change.over(StandDetails(find(db, id)))
+  db.stands.put(id, checked_stand(db, id, details))
+  details
+}
+
+export mutation remove(_: Staff, edit db: State, seen: Seen<ListedStand>) {
+  id = seen.value.id
+  seen.check_unchanged(ListedStand(id, find(db, id)))
+  db.stands.remove(id)
+}
+
+// allow(mass-assignment): a manager sets both of a ring's fields.
+export mutation renumber(_: Staff, edit db: State, change: Edit<Ring>) -> Ring {
+  ring = change.over(db.ring)
+  for stand in db.stands.all().values() {
+    if not ring.has(stand.section) {
+      fail calls.invalid("{stand.name} is behind section {stand.section}. Move it first.")
+    }
+  }
+
+  db.ring = ring
+  ring
 }
 
 // Returns what to save as the stand `id`, unless fans would have trouble finding it.

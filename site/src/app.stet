@@ -1,12 +1,13 @@
 // The page. Each screen is a view with an address, in one of the files that's imported here.
 import calls { CallError }
 import site
-import ./layout { Doorway }
 import ./account_screen
+import ./layout { Doorway }
 import ./people_screen
 import ./reset_screens
 import ./sign_in { SignInForm }
 import ./stadium_screen
+import ./stand_screen
 
 const config = site.Config {}
 

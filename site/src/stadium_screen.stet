@@ -1,14 +1,16 @@
-// The manager's first screen, which has every stand.
-import editing { Draft }
-import widgets/dialog
-import ../../src/stands { StandDetails }
-import ./layout { Field, Office }
+// The manager's first screen, which has every stand on a map and in a list.
+import ../../share/ring { Ring }
+import ../../src/stands { ListedStand }
+import ./layout { Office }
+import ./ring_map { Pin, RingMap }
+import ./stadium_forms { NewStandDialog, SectionsDialog }
 
 view Home() at "/" in layout.Shell { <h1>"Nearest Stand"</h1> }
 
 view StadiumScreen() at "/manage" in Office {
   live stadium = await Server.stands.stadium()
   var is_adding = false
+  var is_renumbering = false
 
   <title>"Stadium"</title>
   <header>
@@ -16,35 +18,46 @@ view StadiumScreen() at "/manage" in Office {
       <h1>"Stadium"</h1>
       <p>"Sections {@stadium.ring.first} to {@stadium.ring.last}"</p>
     </hgroup>
+    <button on.click={@is_renumbering = true}>"Change sections"</button>
     <button class="primary" on.click={@is_adding = true}>"Add a stand"</button>
   </header>
-  <ul class="list">
-    for stand in @stadium.stands {
-      <li>"{stand.details.name}, section {stand.details.section}"</li>
-    }
-  </ul>
+  <div class="columns">
+    <StandsMap ring={@stadium.ring} listed={@stadium.stands}/>
+    <ul class="list stands wide">
+      for i, stand in @stadium.stands { <StandRow number={i + 1} stand={stand}/> }
+    </ul>
+  </div>
   if @is_adding { <NewStandDialog on.close={@is_adding = false}/> }
+  if @is_renumbering {
+    <SectionsDialog ring={@stadium.ring} on.close={@is_renumbering = false}/>
+  }
 }
 
-view NewStandDialog(on.close) {
-  var draft = Draft<StandDetails>.blank()
-
-  <dialog.Dialog aria-label="New stand" on.close={on.close()}>
-    <h2>"New stand"</h2>
-    <form
-      edits={edit @draft}
-      key={1}
-      on.submit={
-        _ = await Server.stands.add(form)
-        await on.close()
+view StandsMap(ring: Ring, listed: [ListedStand]) {
+  <div>
+    <RingMap ring={ring} label="The stands around the concourse">
+      for i, stand in listed {
+        section = stand.details.section
+        <Pin
+          ring={ring}
+          section={section}
+          mark="{i + 1}"
+          name={stand.details.name}
+          crowd={listed[..i].count(other => other.details.section == section)}
+          is_faint={not stand.details.is_open}
+        />
       }
-    >
-      <Field label="Name" value={edit @draft.name} required autofocus/>
-      <Field label="Behind section" value={edit @draft.section} inputmode="numeric" required/>
-      <footer>
-        <button type="button" on.click={on.close()}>"Cancel"</button>
-        <button class="primary">"Add stand"</button>
-      </footer>
-    </form>
-  </dialog.Dialog>
+    </RingMap>
+  </div>
+}
+
+view StandRow(number: Int, stand: ListedStand) {
+  <li>
+    <span class="marker" class.faint={not stand.details.is_open}>"{number}"</span>
+    <div>
+      <a href="/manage/stands/{stand.id}">{stand.details.name}</a>
+      <small>"Section {stand.details.section}"</small>
+    </div>
+    if not stand.details.is_open { <span class="badge">"Closed"</span> }
+  </li>
 }
