@@ -37,3 +37,9 @@ fieldset[name=code] { display: contents }
 /* A number that matches a pin on the map */
 .marker { display: grid; flex: none; place-items: center; width: 1.9rem; height: 1.9rem; border-radius: 50%; background: var(--primary); color: var(--primary-foreground); font-weight: 700 }
 .marker.faint { background: var(--muted-foreground); color: var(--card) }
+
+/* Products */
+.picture { flex: none; width: 3.25rem; height: 3.25rem; border-radius: calc(var(--radius) * 0.75); background: light-dark(#e9eefa, #aab6d3) }
+.picture-fields { display: grid; grid-template-columns: auto 1fr 1fr; gap: 0.75rem; align-items: end }
+.picture-fields .picture { width: 4rem; height: 4rem }
+.size-boxes { display: grid; grid-template-columns: repeat(auto-fill, minmax(5.75rem, 1fr)); gap: 0.5rem }

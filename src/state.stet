@@ -3,6 +3,7 @@
 import server/members
 import server/saved_state
 import server/store
+import ../share/goods { Color, ItemSize, Kind, Price }
 import ../share/ring { Ring, Section }
 import ./roles { Role }
 
@@ -16,10 +17,20 @@ pub type Name = Text
 // A stand is on the concourse behind its section. One that's closed takes no new orders.
 pub data Stand { name: Name, section: Section, is_open: Bool = true }
 
+pub data Product {
+  name: Name,
+  price: Price,
+  kind: Kind,
+  color: Color,
+  sizes: List<ItemSize>,
+  is_on_sale: Bool = true,
+}
+
 pub type State {
   pub ring: Ring = Ring {},
   pub names: store.Table<Text, UserName> = store.Table(),  // by user id
   pub stands: store.Table<Text, Stand> = store.Table(),
+  pub products: store.Table<Text, Product> = store.Table(),
 }
 
 pub State is store.Tables
@@ -43,15 +54,19 @@ pub State is saved_state.Stored {
   // These run after every change. If one is broken, nothing is saved. Each `proved require` also
   // proves that no mutation can break its rule.
   fn rules(before: State, after: State, edit tx: saved_state.Tx) {
-    State { ring, names, stands } = after
+    State { ring, names, stands, products } = after
     is_manager = tx.role >= Role.manager.rank()
 
     only_own_name = names.all_changes(before.names, (member_id, _, _) => member_id == tx.user_id)
     tx.guard_rule("only a manager can set someone else's name", only_own_name or is_manager)
 
-    is_same_stadium = ring == before.ring and stands.all_changes(before.stands, (_, _, _) => false)
-    kept_stadium =
-      tx.keeps_rule("only a manager changes the stadium", is_manager or is_same_stadium)
+    is_same_stadium = ring == before.ring
+      and stands.all_changes(before.stands, (_, _, _) => false)
+      and products.all_changes(before.products, (_, _, _) => false)
+    kept_stadium = tx.keeps_rule(
+      "only a manager changes the stadium and its products",
+      is_manager or is_same_stadium,
+    )
     proved require kept_stadium
   }
 

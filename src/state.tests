@@ -1,10 +1,13 @@
 // These tests break each rule on purpose. The mutations never do, so nothing else would notice if a
 // rule were weakened or removed.
 
+const cap = Product { name: "Cap", price: 25, kind: :cap, color: :red, sizes: [:one_size] }
+
 fn sample_state() -> State {
   var sample = State {}
   sample.stands.insert("north", Stand { name: "North", section: 101 })
   sample.stands.insert("south", Stand { name: "South", section: 117 })
+  sample.products.insert("cap", cap)
   sample
 }
 
@@ -25,12 +28,13 @@ test "only a manager can set someone else's name" {
     == "only a manager can set someone else's name"
 }
 
-test "only a manager changes the stadium" {
-  rule = "only a manager changes the stadium"
+test "only a manager changes the stadium and its products" {
+  rule = "only a manager changes the stadium and its products"
   east = Stand { name: "East", section: 109 }
   expect broken_rule("boss", db => db.stands.put("east", east)) is none
   expect broken_rule("ann", db => db.stands.put(each("east", "north"), east)) == rule
   expect broken_rule("ann", db => { db.ring = Ring { last: 140 } }) == rule
+  expect broken_rule("ann", db => db.products.put("cap", Product { ..cap, price: 1 })) == rule
 }
 
 test "every stand is on the ring" {

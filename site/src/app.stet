@@ -4,6 +4,7 @@ import site
 import ./account_screen
 import ./layout { Doorway }
 import ./people_screen
+import ./products_screen
 import ./reset_screens
 import ./sign_in { SignInForm }
 import ./stadium_screen

@@ -1,0 +1,63 @@
+// How a manager lists what the stands sell.
+import calls { Edit }
+import unicode
+import server/backend { Staff, Tx }
+import ../share/goods { Color, ItemSize, Kind, Price }
+import ./state { Name, Product, State }
+
+pub data ProductDetails {
+  name: Name,
+  price: Price,
+  kind: Kind = :jersey,
+  color: Color = :navy,
+  sizes: List<ItemSize> = [],
+  is_on_sale: Bool = true,
+}
+
+pub data ListedProduct { key id: Text, details: ProductDetails }
+
+pub fn ProductDetails.new(product: Product) -> ProductDetails {
+  Product { name, price, kind, color, sizes, is_on_sale } = product
+  ProductDetails { name, price, kind, color, sizes, is_on_sale }
+}
+
+pub fn find(db: State, id: Str) -> Product {
+  db.products.get(id) else fail calls.not_found("There's no such product.")
+}
+
+export query list(_: Staff, db: State) -> List<ListedProduct> {
+  db.products.all()
+    .map(row => ListedProduct { id: row.key(), details: ProductDetails(row.value()) })
+}
+
+export mutation add(_: Staff, edit db: State, edit tx: Tx, details: ProductDetails) -> Text {
+  id = tx.new_id()
+  db.products.insert(id, checked_product(db, id, details))
+  id
+}
+
+export mutation update(
+  _: Staff,
+  edit db: State,
+  id: Text,
+  change: Edit<ProductDetails>,
+) -> ProductDetails {
+  saved = find(db, id)
+  product = checked_product(db, id, change.over(ProductDetails(saved)))
+  db.products.put(id, product)
+  ProductDetails(product)
+}
+
+// Returns what to save as the product `id`, with its sizes in order from small to large.
+fn checked_product(db: State, id: Str, details: ProductDetails) -> Product {
+  ProductDetails { name, price, kind, color, is_on_sale, .. } = details
+  for row in db.products.all() {
+    if row.key() != id and unicode.name_key(row.value().name) == unicode.name_key(name) {
+      fail calls.invalid("Another product has that name.", field: "name")
+    }
+  }
+
+  sizes = ItemSize.all.filter(size => details.sizes.has(size))
+  if sizes.is_empty() { fail calls.invalid("Choose at least one size.") }
+  Product { name, price, kind, color, sizes, is_on_sale }
+}
