@@ -1,7 +1,14 @@
 // The words for merchandise, which both the server and the page use.
+import json { Json }
 
 pub type Usd = Decimal(2)
 pub type Price = Usd where 0.01 <= it <= 9_999.99, "Enter a price from 0.01 to 9999.99."
+pub type Count = Int where 0 <= it <= 99_999, "Enter a count from 0 to 99999."
+
+// One size of one product, which is what a stand counts and a fan asks for.
+pub data Sku { product_id: Text, size: ItemSize }
+
+pub Sku is Json
 
 pub table ItemSize | label: Str {
   one_size         | "One size"

@@ -43,3 +43,11 @@ fieldset[name=code] { display: contents }
 .picture-fields { display: grid; grid-template-columns: auto 1fr 1fr; gap: 0.75rem; align-items: end }
 .picture-fields .picture { width: 4rem; height: 4rem }
 .size-boxes { display: grid; grid-template-columns: repeat(auto-fill, minmax(5.75rem, 1fr)); gap: 0.5rem }
+
+/* Counting stock */
+.stock-form { display: flex; flex-flow: row wrap; gap: 0.75rem 1rem; align-items: center; max-width: none; padding-block: 0.75rem; border-bottom: 1px solid var(--border) }
+.stock-title { display: flex; flex: 0 1 15rem; gap: 0.75rem; align-items: center }
+.stock-title small { display: block; color: var(--muted-foreground) }
+.counts { display: flex; flex: 1 1 18rem; flex-wrap: wrap; gap: 0.5rem }
+.counts > div { width: 5rem }
+.counts input { width: 100%; min-width: 0 }

@@ -2,7 +2,7 @@
 import calls { Edit }
 import unicode
 import server/backend { Staff, Tx }
-import ../share/goods { Color, ItemSize, Kind, Price }
+import ../share/goods { Color, ItemSize, Kind, Price, Sku }
 import ./state { Name, Product, State }
 
 pub data ProductDetails {
@@ -44,6 +44,10 @@ export mutation update(
 ) -> ProductDetails {
   saved = find(db, id)
   product = checked_product(db, id, change.over(ProductDetails(saved)))
+  for size in saved.sizes {
+    if not product.sizes.has(size) { check_none_left(db, Sku { product_id: id, size }) }
+  }
+
   db.products.put(id, product)
   ProductDetails(product)
 }
@@ -60,4 +64,14 @@ fn checked_product(db: State, id: Str, details: ProductDetails) -> Product {
   sizes = ItemSize.all.filter(size => details.sizes.has(size))
   if sizes.is_empty() { fail calls.invalid("Choose at least one size.") }
   Product { name, price, kind, color, sizes, is_on_sale }
+}
+
+fn check_none_left(db: State, sku: Sku) {
+  for (stand_id, stand) in db.stands.all().to_list() {
+    if db.shelf(stand_id, sku).on_hand > 0 {
+      fail calls.invalid(
+        "{stand.name} still has some in {sku.size.label}. Set that count to 0 first."
+      )
+    }
+  }
 }

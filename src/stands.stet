@@ -55,6 +55,7 @@ export mutation update(
 export mutation remove(_: Staff, edit db: State, seen: Seen<ListedStand>) {
   id = seen.value.id
   seen.check_unchanged(ListedStand(id, find(db, id)))
+  for key in db.shelves.all().under(id).keys() { db.shelves.remove(key) }
   db.stands.remove(id)
 }
 

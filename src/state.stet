@@ -3,7 +3,7 @@
 import server/members
 import server/saved_state
 import server/store
-import ../share/goods { Color, ItemSize, Kind, Price }
+import ../share/goods { Color, Count, ItemSize, Kind, Price, Sku }
 import ../share/ring { Ring, Section }
 import ./roles { Role }
 
@@ -26,14 +26,27 @@ pub data Product {
   is_on_sale: Bool = true,
 }
 
+// What one stand has of one size of a product.
+pub data Shelf { on_hand: Count = 0 }
+
+pub type ShelfKey = (Text, Text, Text)
+
+pub fn shelf_key(stand_id: Str, sku: Sku) -> ShelfKey { (stand_id, sku.product_id, sku.size.name) }
+
 pub type State {
   pub ring: Ring = Ring {},
   pub names: store.Table<Text, UserName> = store.Table(),  // by user id
   pub stands: store.Table<Text, Stand> = store.Table(),
   pub products: store.Table<Text, Product> = store.Table(),
+  pub shelves: store.Table<ShelfKey, Shelf> = store.Table(),
 }
 
 pub State is store.Tables
+
+// A shelf that has never been counted is empty.
+pub fn State.shelf(self, stand_id: Str, sku: Sku) -> Shelf {
+  @shelves.get(shelf_key(stand_id, sku)) else Shelf {}
+}
 
 pub const database = saved_state.Database<State>.new()
 
@@ -54,7 +67,7 @@ pub State is saved_state.Stored {
   // These run after every change. If one is broken, nothing is saved. Each `proved require` also
   // proves that no mutation can break its rule.
   fn rules(before: State, after: State, edit tx: saved_state.Tx) {
-    State { ring, names, stands, products } = after
+    State { ring, names, stands, products, shelves } = after
     is_manager = tx.role >= Role.manager.rank()
 
     only_own_name = names.all_changes(before.names, (member_id, _, _) => member_id == tx.user_id)
@@ -68,6 +81,9 @@ pub State is saved_state.Stored {
       is_manager or is_same_stadium,
     )
     proved require kept_stadium
+
+    is_same_stock = shelves.all_changes(before.shelves, (_, _, _) => false)
+    tx.guard_rule("only a manager changes a count", is_manager or is_same_stock)
   }
 
   // These are true of all the rows, and a release tests them on those that it starts with.

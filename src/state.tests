@@ -44,3 +44,10 @@ test "every stand is on the ring" {
   expect broken_rule("boss", db => { db.ring = Ring { last: 116 } }) == rule
   expect broken_rule("boss", db => { db.ring = Ring { last: 117 } }) is none
 }
+
+test "only a manager changes a count" {
+  key = shelf_key("north", Sku { product_id: "cap", size: :one_size })
+  expect broken_rule("boss", db => db.shelves.put(key, Shelf { on_hand: 9 })) is none
+  expect broken_rule("ann", db => db.shelves.put(key, Shelf { on_hand: 9 }))
+    == "only a manager changes a count"
+}

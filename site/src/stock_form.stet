@@ -1,0 +1,49 @@
+// The form in which a manager counts one product at one stand.
+import editing { Draft }
+import widgets/toasts
+import ../../src/stock { ProductStock }
+import ./merchandise { Picture, dollars }
+
+pub view StockForm(stand_id: Str, stocked: ProductStock) {
+  live details = stocked.product.details
+  var draft = Draft.of(stocked.counts)
+
+  <form
+    class="stock-form"
+    edits={edit @draft}
+    key={stocked.product.id}
+    on.submit={
+      await Server.stock.recount(stand_id, stocked.product.id, form)
+      toasts.show("Saved the count of {@details.name}.", kind: :success)
+    }
+  >
+    <div class="stock-title">
+      <Picture kind={@details.kind} color={@details.color}/>
+      <div>
+        <strong>{@details.name}</strong>
+        <small>
+          if @details.is_on_sale { {dollars(@details.price)} } else { "Off sale" }
+        </small>
+      </div>
+    </div>
+    <div class="counts">
+      for i, count in @draft {
+        size = count.size.value() else continue
+        <div>
+          <label>
+            {size.label}
+            <input
+              aria-label="{@details.name}, {size.label}"
+              inputmode="numeric"
+              value={edit @draft[i].on_hand}
+              required
+            />
+          </label>
+        </div>
+      }
+    </div>
+    <button aria-label="Save {@details.name}" class.primary={@draft.value() != stocked.counts}>
+      "Save"
+    </button>
+  </form>
+}

@@ -1,0 +1,50 @@
+// How a manager keeps count of what each stand has.
+import calls { Edit }
+import server/backend { Staff }
+import ../share/goods { Count, ItemSize, Sku }
+import ./products { ListedProduct, ProductDetails }
+import ./stands
+import ./state { Shelf, State, shelf_key }
+
+pub data SizeCount { key size: ItemSize, on_hand: Count }
+
+// One product at one stand.
+pub data ProductStock { product: ListedProduct, counts: List<SizeCount> }
+
+fn counts_of(db: State, stand_id: Str, product_id: Str) -> List<SizeCount> {
+  products.find(db, product_id).sizes.map(size => {
+    SizeCount { size, on_hand: db.shelf(stand_id, Sku { product_id, size }).on_hand }
+  })
+}
+
+export query at_stand(_: Staff, db: State, stand_id: Text) -> List<ProductStock> {
+  _ = stands.find(db, stand_id)
+  db.products.all().to_list().map(((id, product)) => ProductStock {
+    product: ListedProduct { id, details: ProductDetails(product) },
+    counts: counts_of(db, stand_id, id),
+  })
+}
+
+// Saves what was counted of one product. Since this takes an Edit, it can't undo a sale that was
+// made while the form was open.
+export mutation recount(
+  _: Staff,
+  edit db: State,
+  stand_id: Text,
+  product_id: Text,
+  change: Edit<List<SizeCount>>,
+) -> List<SizeCount> {
+  _ = stands.find(db, stand_id)
+  saved = counts_of(db, stand_id, product_id)
+  counts = change.over(saved)
+  if counts.map(it => it.size) != saved.map(it => it.size) {
+    fail calls.invalid("Give a count for each of this product's sizes.")
+  }
+
+  for count in counts {
+    sku = Sku { product_id, size: count.size }
+    db.shelves.put(shelf_key(stand_id, sku), Shelf { on_hand: count.on_hand })
+  }
+
+  counts
+}

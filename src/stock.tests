@@ -1,0 +1,69 @@
+import test_tabs
+import server/scenarios { TestClient }
+import ./account { signed_in }
+import ./main { play }
+import ./products { add_product, edit_product }
+import ./stands { add_stand }
+
+with scenarios
+
+fn saved_counts(manager: TestClient, stand_id: Str, product_id: Str) -> List<SizeCount> {
+  stocked = manager.send(Server.stock.at_stand(stand_id))
+  (stocked.first_where(it => it.product.id == product_id) else panic("it isn't listed")).counts
+}
+
+pub fn on_hand(manager: TestClient, stand_id: Str, sku: Sku) -> Int {
+  saved_counts(manager, stand_id, sku.product_id).filter(it => it.size == sku.size)[0].on_hand
+}
+
+pub fn set_count(manager: TestClient, stand_id: Str, sku: Sku, count: Count) {
+  saved = saved_counts(manager, stand_id, sku.product_id)
+  counts =
+    saved.map(it => if it.size == sku.size { SizeCount { ..it, on_hand: count } } else { it })
+  _ = manager.send(Server.stock.recount(stand_id, sku.product_id, Edit.of(saved, counts)))
+}
+
+test "a manager counts each size at one stand, which leaves the others alone" with test_tabs {
+  play(() => {
+    manager = signed_in("admin")
+    (north, south) = (add_stand(manager, "North", 101), add_stand(manager, "South", 117))
+    product_id = add_product(manager, "Jersey", 90, [:s, :m])
+    tab = manager.open_tab("/manage/stands/{north}")
+    tab.type("Jersey, M", "-1")
+    tab.click("Save Jersey")
+    expect tab.is_visible("Enter a count from 0 to 99999.")
+    tab.type("Jersey, M", "7")
+    tab.click("Save Jersey")
+    tab.reload()
+    expect tab.value("Jersey, S") == "0" and tab.value("Jersey, M") == "7"
+    expect on_hand(manager, south, Sku { product_id, size: :m }) == 0
+  })
+}
+
+test "a count isn't saved over a newer one, or for a size that the product doesn't come in" {
+  play(() => {
+    manager = signed_in("admin")
+    (north, jersey) = (add_stand(manager, "North", 101), add_product(manager, "Jersey", 90, [:m]))
+    stale = saved_counts(manager, north, jersey)
+    set_count(manager, north, Sku { product_id: jersey, size: :m }, 4)
+    late = Edit.of(stale, List.filled(1, SizeCount { size: :m, on_hand: 9 }))
+    expect manager.send(Server.stock.recount(north, jersey, late)) fails e
+      and e.code == "changed_elsewhere"
+
+    fresh = saved_counts(manager, north, jersey)
+    odd = Edit.of(fresh, List.filled(1, SizeCount { size: :xl, on_hand: 9 }))
+    expect manager.send(Server.stock.recount(north, jersey, odd)) fails e and e.kind is :invalid
+  })
+}
+
+test "a size can't be dropped while a stand has some" {
+  play(() => {
+    manager = signed_in("admin")
+    north = add_stand(manager, "North", 101)
+    product_id = add_product(manager, "Jersey", 90, [:s, :m, :l])
+    set_count(manager, north, Sku { product_id, size: :m }, 4)
+    expect edit_product(manager, product_id, it => { it.sizes = [:s] }) fails e
+      and e.message == "North still has some in M. Set that count to 0 first."
+    edit_product(manager, product_id, it => { it.sizes = [:m] })
+  })
+}
