@@ -15,3 +15,26 @@ pub Ring is Json
 pub fn Ring.size(self) -> Int { @last - @first + 1 }
 
 pub fn Ring.has(self, section: Int) -> Bool { @first <= section <= @last }
+
+// How many sections it is from one to another, the shorter way round.
+pub fn Ring.distance(self, from: Section, to: Section) -> Int {
+  spec clockwise = if from <= to { to - from } else { (@last - from) + 1 + (to - @first) }
+  spec counterclockwise = if to <= from { from - to } else { (from - @first) + 1 + (@last - to) }
+  claim if @has(from) and @has(to) { result == min(clockwise, counterclockwise) }
+
+  // Nobody is sent more than half way round.
+  claim if @has(from) and @has(to) { 0 <= result and result * 2 <= @last - @first + 1 }
+
+  gap = (to - from).abs()
+  min(gap, @size() - gap)
+}
+
+// The same, but negative if the shorter way is counterclockwise.
+pub fn Ring.steps(self, from: Section, to: Section) -> Int {
+  length = @distance(from, to)
+  if (to - from).floor_mod(@size()) == length { length } else { -length }
+}
+
+expect Ring {}.steps(103, 106) == 3 and Ring {}.steps(106, 103) == -3
+expect Ring {}.steps(131, 102) == 3 and Ring {}.steps(102, 131) == -3
+expect Ring {}.steps(101, 117) == 16 and Ring {}.steps(110, 110) == 0

@@ -27,12 +27,18 @@ fn wedge(ring: Ring, section: Int) -> Text {
   "M {arc(ring, start, end, seats_radius)} L {arc(ring, end, start, field_radius)} Z"
 }
 
+// A click on a section is only a shortcut, so a screen that takes one also needs a field.
 pub view RingMap(ring: Ring, label: Str, seat: Int? = none, on.pick: Int, children: view()) {
   <svg class="ring-map" viewBox="-104 -104 208 208" role="img" aria-label={label}>
     <circle class="concourse" r={concourse_radius}/>
     <Pitch/>
     for section in ring.first..=ring.last {
-      <g class="section" class.seat={seat == section} on.click={on.pick(section)}>
+      <g
+        role="presentation"
+        class="section"
+        class.seat={seat == section}
+        on.click={on.pick(section)}
+      >
         <path d={wedge(ring, section)}/>
 
         // A large ring only has room for some of its numbers.
