@@ -38,7 +38,10 @@ fn set_up_users(name: Str) -> Customer {
   Customer {
     people: [user],
     staff: [copy admin],  // They may see every user's data.
-    staff_only: ["/_calls/people/*", "/_calls/products/*", "/_calls/stands/*", "/_calls/stock/*"],
+    staff_only: [
+      "/_calls/people/*", "/_calls/products/*", "/_calls/sample/*", "/_calls/stands/*",
+      "/_calls/stock/*",
+    ],
     refused: [(signed_out, "/_calls/account/me")],
     leavers: [(leaver, admin.new_call(Server.people.set_disabled(leaver_id, true)))],
   }

@@ -6,6 +6,7 @@ import ./account_mail
 import ./people
 import ./products
 import ./reset
+import ./sample
 import ./stands
 import ./state { database }
 import ./stock
@@ -23,6 +24,7 @@ pub fn add(edit router: backend.Router) {
   people.add_routes(edit router)
   products.add_routes(edit router)
   reset.add_routes(edit router)
+  sample.add_routes(edit router)
   stands.add_routes(edit router)
   stock.add_routes(edit router)
   backend.add_sign_out(edit router, database)

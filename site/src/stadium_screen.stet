@@ -4,6 +4,7 @@ import ../../src/stands { ListedStand }
 import ./layout { Office }
 import ./ring_map { Pin, RingMap }
 import ./stadium_forms { NewStandDialog, SectionsDialog }
+import ../../src/sample
 
 view Home() at "/" in layout.Shell { <h1>"Nearest Stand"</h1> }
 
@@ -21,6 +22,7 @@ view StadiumScreen() at "/manage" in Office {
     <button on.click={@is_renumbering = true}>"Change sections"</button>
     <button class="primary" on.click={@is_adding = true}>"Add a stand"</button>
   </header>
+  if @stadium.stands.is_empty() { <FirstSteps/> }
   <div class="columns">
     <StandsMap ring={@stadium.ring} listed={@stadium.stands}/>
     <ul class="list stands wide">
@@ -31,6 +33,15 @@ view StadiumScreen() at "/manage" in Office {
   if @is_renumbering {
     <SectionsDialog ring={@stadium.ring} on.close={@is_renumbering = false}/>
   }
+}
+
+view FirstSteps() {
+  <div class="empty">
+    <p>
+      "Set your sections, add your stands and products, and then count the stock at each stand."
+    </p>
+    <button on.click={await Server.sample.load()}>"Load a sample stadium"</button>
+  </div>
 }
 
 view StandsMap(ring: Ring, listed: [ListedStand]) {
