@@ -51,3 +51,29 @@ fieldset[name=code] { display: contents }
 .counts { display: flex; flex: 1 1 18rem; flex-wrap: wrap; gap: 0.5rem }
 .counts > div { width: 5rem }
 .counts input { width: 100%; min-width: 0 }
+.stock-form > button { align-self: center }
+
+/* A map or a list beside what goes with it */
+.halves { display: grid; gap: 1.5rem 3rem; align-items: start }
+.halves > * { min-width: 0 }
+@media (min-width: 56rem) { .halves { grid-template-columns: 2fr 3fr } }
+
+/* The shop */
+.hero { padding: clamp(1.25rem, 4vw, 2.25rem); border-radius: calc(var(--radius) * 1.5); background: repeating-linear-gradient(115deg, #0000 0 3rem, #ffffff0a 3rem 6rem), var(--navy); color: #dbe4ff; border-bottom: 5px solid var(--gold) }
+.hero h1 { margin-bottom: 0.25rem; color: white; font-size: clamp(1.6rem, 4vw, 2.4rem) }
+.shelf { display: grid; grid-template-columns: repeat(auto-fill, minmax(min(14rem, 45%), 1fr)); gap: 1.75rem 1rem; padding: 0; list-style: none }
+.product { display: flex; flex-direction: column; gap: 0.5rem; margin: 0 }
+.product .picture { width: 100%; height: auto; aspect-ratio: 4 / 3; padding: 6% }
+.product.sold-out .picture { opacity: 0.4 }
+.product-title { display: flex; flex-wrap: wrap; gap: 0 0.5rem; align-items: baseline; justify-content: space-between }
+.product-title h2 { font-size: 1rem }
+.sizes { display: flex; flex-wrap: wrap; gap: 0.25rem }
+.sizes button { min-width: 2.25rem; border: 1px solid var(--border); background: none }
+.sizes button[aria-pressed=true] { border-color: var(--primary); background: var(--primary); color: var(--primary-foreground) }
+.sizes button:disabled { text-decoration: line-through }
+.add-to-bag { display: grid; gap: 0.25rem; margin-top: auto }
+.stepper { display: flex; flex: none; gap: 0.5rem; align-items: center; justify-content: space-between; border-radius: var(--radius); background: color-mix(in srgb, var(--primary) 14%, transparent); font-weight: 700 }
+.stepper button { background: none; color: var(--primary-text) }
+.bag-bar { position: sticky; bottom: 1rem; display: flex; gap: 0.75rem; align-items: center; width: min(100%, 30rem); margin-inline: auto; padding: 0.6rem 0.6rem 0.6rem 1.1rem; border: 1px solid #ffffff30; border-radius: 2rem; background: var(--navy); color: white; font-weight: 600; box-shadow: 0 0.5rem 1.5rem #0004 }
+.bag-bar .button { margin-inline-start: auto; border-radius: 2rem; background: var(--gold); color: var(--navy); font-weight: 700 }
+@media (max-width: 48rem) { .bag-bar { bottom: 4.75rem } }

@@ -7,6 +7,7 @@ import ./people
 import ./products
 import ./reset
 import ./sample
+import ./shop
 import ./stands
 import ./state { database }
 import ./stock
@@ -25,6 +26,7 @@ pub fn add(edit router: backend.Router) {
   products.add_routes(edit router)
   reset.add_routes(edit router)
   sample.add_routes(edit router)
+  shop.add_routes(edit router)
   stands.add_routes(edit router)
   stock.add_routes(edit router)
   backend.add_sign_out(edit router, database)

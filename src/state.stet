@@ -48,6 +48,9 @@ pub fn State.shelf(self, stand_id: Str, sku: Sku) -> Shelf {
   @shelves.get(shelf_key(stand_id, sku)) else Shelf {}
 }
 
+// How many a stand can promise to a fan.
+pub fn State.free(self, stand_id: Str, sku: Sku) -> Size { @shelf(stand_id, sku).on_hand }
+
 pub const database = saved_state.Database<State>.new()
 
 // Users sign in with an email address that they've shown is theirs. Their session is in a cookie.

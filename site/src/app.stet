@@ -6,6 +6,7 @@ import ./layout { Doorway }
 import ./people_screen
 import ./products_screen
 import ./reset_screens
+import ./shop_screen
 import ./sign_in { SignInForm }
 import ./stadium_screen
 import ./stand_screen

@@ -46,6 +46,10 @@ pub view Shell(children: view()) in Layout {
     <header>
       <a class="brand" href="/"><Icon name={icons.map_pin}/>"Nearest Stand"</a>
       <nav aria-label="Main">
+        <a href="/" aria-current={page_if(router.segments().is_empty())}>
+          <Icon name={icons.shirt}/>
+          "Shop"
+        </a>
         if @me.is_manager {
           <a href="/manage" aria-current={page_if(is_under("manage"))}>
             <Icon name={icons.sliders_horizontal}/>

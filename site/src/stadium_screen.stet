@@ -6,8 +6,6 @@ import ./ring_map { Pin, RingMap }
 import ./stadium_forms { NewStandDialog, SectionsDialog }
 import ../../src/sample
 
-view Home() at "/" in layout.Shell { <h1>"Nearest Stand"</h1> }
-
 view StadiumScreen() at "/manage" in Office {
   live stadium = await Server.stands.stadium()
   var is_adding = false
@@ -23,9 +21,9 @@ view StadiumScreen() at "/manage" in Office {
     <button class="primary" on.click={@is_adding = true}>"Add a stand"</button>
   </header>
   if @stadium.stands.is_empty() { <FirstSteps/> }
-  <div class="columns">
+  <div class="halves">
     <StandsMap ring={@stadium.ring} listed={@stadium.stands}/>
-    <ul class="list stands wide">
+    <ul class="list stands">
       for i, stand in @stadium.stands { <StandRow number={i + 1} stand={stand}/> }
     </ul>
   </div>

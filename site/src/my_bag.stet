@@ -1,0 +1,37 @@
+// The fan's bag, which stays on their device until they reserve it. Nothing in it is held yet.
+import json { Json }
+import storage
+import ../../share/bag { BagLine, Quantity }
+import ../../share/goods { Sku, Usd }
+import ../../src/shop { Catalog, ShopProduct }
+
+data Saved { lines: List<BagLine> = [] }
+
+Saved is Json
+
+live saved = storage.slot("bag", Saved {})
+
+pub live lines = @saved.value.lines
+pub live item_count = @lines.sum(line => Int(line.quantity))
+
+pub fn quantity_of(sku: Sku) -> Int { @lines.first_where(line => line.sku == sku)?.quantity else 0 }
+
+// A quantity of 0 takes the item out.
+pub fn set_quantity(sku: Sku, count: Int) {
+  @saved.change(it => {
+    match (it.lines.find_where(line => line.sku == sku), Quantity.of(count)) {
+      (some(at), some(quantity)) => it.lines[at].quantity = quantity
+      (none, some(quantity)) => it.lines.push(BagLine { sku, quantity })
+      (_, none) => it.lines.retain(line => line.sku != sku)
+    }
+  })
+}
+
+// Returns none if it's no longer on sale.
+pub fn product_of(catalog: Catalog, sku: Sku) -> ShopProduct? {
+  catalog.products.first_where(product => product.id == sku.product_id)
+}
+
+pub fn total(catalog: Catalog) -> Usd {
+  @lines.sum(line => Usd(product_of(catalog, line.sku)?.price else 0) * line.quantity)
+}
