@@ -77,3 +77,21 @@ fieldset[name=code] { display: contents }
 .bag-bar { position: sticky; bottom: 1rem; display: flex; gap: 0.75rem; align-items: center; width: min(100%, 30rem); margin-inline: auto; padding: 0.6rem 0.6rem 0.6rem 1.1rem; border: 1px solid #ffffff30; border-radius: 2rem; background: var(--navy); color: white; font-weight: 600; box-shadow: 0 0.5rem 1.5rem #0004 }
 .bag-bar .button { margin-inline-start: auto; border-radius: 2rem; background: var(--gold); color: var(--navy); font-weight: 700 }
 @media (max-width: 48rem) { .bag-bar { bottom: 4.75rem } }
+
+/* The bag and the route */
+.bag > li { flex-wrap: nowrap }
+.bag > li > .stepper { display: flex; flex: none }
+.seat-field { font-size: 1.05rem; font-weight: 700 }
+.seat-field input { width: 9rem; height: 3rem; font-size: 1.5rem; font-weight: 700 }
+.route { display: grid; gap: 1rem }
+.route-hint { color: var(--muted-foreground); text-align: center }
+.stop { display: grid; gap: 0.5rem }
+.stop-heading { display: flex; gap: 0.75rem; align-items: center }
+.stop-heading > div { flex: 1; min-width: 0 }
+.stop-heading h3 { font-size: 1.15rem; font-weight: 700 }
+.way { color: var(--muted-foreground) }
+.lines { display: grid; gap: 0.35rem; padding: 0; list-style: none }
+.lines li { display: flex; gap: 0.75rem; align-items: center; margin: 0 }
+.lines .picture { width: 1.9rem; height: 1.9rem; border-radius: 0.4rem }
+.lines .what { flex: 1 }
+.total { display: flex; justify-content: space-between; padding-top: 0.6rem; border-top: 1px solid var(--border); font-size: 1.1rem; font-weight: 700 }

@@ -4,6 +4,7 @@ import server/http
 import ./account
 import ./account_mail
 import ./people
+import ./planning
 import ./products
 import ./reset
 import ./sample
@@ -23,6 +24,7 @@ pub fn config() -> http.Config {
 pub fn add(edit router: backend.Router) {
   account.add_routes(edit router)
   people.add_routes(edit router)
+  planning.add_routes(edit router)
   products.add_routes(edit router)
   reset.add_routes(edit router)
   sample.add_routes(edit router)

@@ -2,6 +2,7 @@
 import calls { CallError }
 import site
 import ./account_screen
+import ./bag_screen
 import ./layout { Doorway }
 import ./people_screen
 import ./products_screen

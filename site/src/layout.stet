@@ -6,6 +6,7 @@ import widgets/dialog
 import widgets/menus
 import widgets/toasts
 import ../../src/account
+import ./my_bag
 import ./sign_in { SignInAgain }
 
 // Goes around every screen.
@@ -49,6 +50,10 @@ pub view Shell(children: view()) in Layout {
         <a href="/" aria-current={page_if(router.segments().is_empty())}>
           <Icon name={icons.shirt}/>
           "Shop"
+        </a>
+        <a href="/bag" aria-current={page_if(is_under("bag"))}>
+          <Icon name={icons.shopping_bag}/>
+          if my_bag.item_count > 0 { "Bag ({my_bag.item_count})" } else { "Bag" }
         </a>
         if @me.is_manager {
           <a href="/manage" aria-current={page_if(is_under("manage"))}>

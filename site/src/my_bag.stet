@@ -5,16 +5,22 @@ import ../../share/bag { BagLine, Quantity }
 import ../../share/goods { Sku, Usd }
 import ../../src/shop { Catalog, ShopProduct }
 
-data Saved { lines: List<BagLine> = [] }
+// `seat` is the section as it was typed, which is kept for the next order too.
+data Saved { lines: List<BagLine> = [], seat: Text = "" }
 
 Saved is Json
 
 live saved = storage.slot("bag", Saved {})
 
 pub live lines = @saved.value.lines
+pub live seat = @saved.value.seat
 pub live item_count = @lines.sum(line => Int(line.quantity))
 
 pub fn quantity_of(sku: Sku) -> Int { @lines.first_where(line => line.sku == sku)?.quantity else 0 }
+
+pub fn set_seat(typed: Str) {
+  @saved.change(it => { it.seat = typed })
+}
 
 // A quantity of 0 takes the item out.
 pub fn set_quantity(sku: Sku, count: Int) {

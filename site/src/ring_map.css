@@ -11,3 +11,5 @@ text { text-anchor: middle; dominant-baseline: central }
 .pin text { fill: var(--primary-foreground); font-size: 7.5px; font-weight: 700 }
 .faint circle { fill: var(--muted-foreground) }
 .faint text { fill: var(--card) }
+.leg { fill: none; stroke: var(--gold); stroke-width: 4; stroke-linecap: round }
+.leg.onward { stroke: var(--primary); stroke-width: 3; stroke-dasharray: 0.1 5 }

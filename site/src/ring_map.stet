@@ -1,5 +1,5 @@
 // The stadium from above, with the first section at the top. Screens draw their own pins on it.
-import ../../share/ring { Ring }
+import ../../share/ring { Ring, Section }
 
 const field_radius = 44.0
 const seats_radius = 77.0
@@ -81,4 +81,12 @@ pub view Pin(
     <circle r="7.5"/>
     <text>{mark}</text>
   </g>
+}
+
+// One part of a walk. Each has its own lane, since the second may double back over the first.
+pub view Leg(ring: Ring, from: Section, to: Section, lane: Int) {
+  live end = F64(from + ring.steps(from, to))
+  live radius = concourse_radius - 3.0 + 6.0 * F64(lane)
+
+  <path class="leg" class.onward={lane > 0} d="M {arc(ring, F64(from), @end, @radius)}"/>
 }

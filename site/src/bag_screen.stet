@@ -1,0 +1,123 @@
+// The bag, where a fan says where they're sitting and sees where they'd be sent.
+import calls
+import ../../share/bag { BagLine }
+import ../../share/plan { Plan, item_name }
+import ../../share/ring { Ring, Section }
+import ../../src/planning { Request }
+import ../../src/shop { Catalog }
+import ./directions { Lines, RouteMap, StopHeading, way_to }
+import ./layout { Shell }
+import ./merchandise { Picture, dollars }
+import ./my_bag
+import ./shop_screen { Stepper }
+
+view BagScreen() at "/bag" in Shell {
+  live catalog = await Server.shop.catalog()
+  live ring = @catalog.ring
+  live seat = read_section(@ring, my_bag.seat)
+
+  <title>"Your bag"</title>
+  <h1>"Your bag"</h1>
+  if my_bag.lines.is_empty() {
+    <div class="empty">
+      <p>"Your bag is empty."</p>
+      <a class="button primary" href="/">"Browse the shop"</a>
+    </div>
+    return
+  }
+  <div class="halves">
+    <div class="stack">
+      <ul class="list bag">
+        for line in my_bag.lines key line.sku { <BagRow catalog={@catalog} line={line}/> }
+      </ul>
+      <label class="seat-field">
+        "Your section"
+        <input
+          inputmode="numeric"
+          autocomplete="off"
+          value={my_bag.seat}
+          on.input={my_bag.set_seat(value)}
+        />
+      </label>
+      <p class="muted">
+        "It's on your ticket, from {@ring.first} to {@ring.last}. Or tap it on the map."
+      </p>
+    </div>
+    if @seat is some(seat) {
+      <Directions ring={@ring} request={Request { seat, bag: my_bag.lines }}/>
+    } else {
+      <div class="card route">
+        <RouteMap ring={@ring} seat={none} stops={[]} on.pick={my_bag.set_seat("{value}")}/>
+        <p role="status" class="route-hint">
+          if my_bag.seat.is_blank() {
+            "Enter your section, and we'll find your stand."
+          } else {
+            "The sections here run from {@ring.first} to {@ring.last}."
+          }
+        </p>
+      </div>
+    }
+  </div>
+}
+
+fn read_section(ring: Ring, typed: Str) -> Section? {
+  number = try typed.trim().to_int()
+  if ring.has(number) { Section.of(number) } else { none }
+}
+
+view BagRow(catalog: Catalog, line: BagLine) {
+  live product = my_bag.product_of(catalog, line.sku)
+  live offer = @product?.offers.first_where(it => it.size == line.sku.size)
+
+  <li>
+    if @product is some(product) and @offer is some(offer) {
+      name = item_name(product.name, line.sku.size)
+      <Picture kind={product.kind} color={product.color}/>
+      <div><strong>{name}</strong><small>"{dollars(product.price)} each"</small></div>
+      <Stepper sku={line.sku} name={name} most={offer.left}/>
+    } else {
+      <div class="danger">"This item is no longer on sale."</div>
+      <button on.click={my_bag.set_quantity(line.sku, 0)}>"Take it out"</button>
+    }
+  </li>
+}
+
+view Directions(ring: Ring, request: Request) {
+  live latest = Server.planning.quote(request)
+  live shown = calls.keep_previous(@latest)
+  live stops = if @shown.value?.outcome is some(:planned(found)) { found.stops } else { [] }
+
+  <div class="card route" aria-busy={@latest is none}>
+    <RouteMap ring={ring} seat={request.seat} stops={@stops} on.pick={my_bag.set_seat("{value}")}/>
+    if @shown.value is some(quote) {
+      match quote.outcome {
+        :planned(found) => <Proposal ring={ring} proposed={found}/>
+        :refused(reason) => <p role="alert" class="alert warning">{reason}</p>
+      }
+    }
+  </div>
+}
+
+view Proposal(ring: Ring, proposed: Plan) {
+  <div class="stack">
+    if proposed.stops.size == 1 {
+      <h2>"The closest stand with everything"</h2>
+    } else {
+      <hgroup>
+        <h2>"It takes two stops"</h2>
+        <p>"No one stand has it all. This pair is the shortest walk there and back."</p>
+      </hgroup>
+    }
+    for i, stop in proposed.stops {
+      <div class="stop">
+        <StopHeading
+          number={i + 1}
+          name={stop.stand_name}
+          way={way_to(ring, proposed.seat, proposed.stops, i)}
+        />
+        <Lines lines={stop.lines}/>
+      </div>
+    }
+    <p class="total">"Total " <span class="number">{dollars(proposed.total())}</span></p>
+  </div>
+}
