@@ -14,7 +14,7 @@ pub fn request_from(seat: Int, wanted: [(Sku, Int)]) -> Request {
 }
 
 // Returns the plan as "East: 1 Cap; West: 1 Mug", or else the refusal.
-fn answer(fan: TestClient, seat: Int, wanted: [(Sku, Int)]) -> Text {
+pub fn answer(fan: TestClient, seat: Int, wanted: [(Sku, Int)]) -> Text {
   match fan.send(Server.planning.quote(request_from(seat, wanted))).outcome {
     :refused(reason) => reason
     :planned(found) => found.stops.map(describe).join("; ")

@@ -47,7 +47,15 @@ export mutation update(
   id: Text,
   change: Edit<StandDetails>,
 ) -> StandDetails {
-  details = change.over(StandDetails(find(db, id)))
+  saved = find(db, id)
+  details = change.over(StandDetails(saved))
+  if details.section != saved.section and db.has_open_pickups(id) {
+    fail calls.invalid(
+      "Fans are on their way to this stand. Move it once its pickups are finished.",
+      field: "section",
+    )
+  }
+
   db.stands.put(id, checked_stand(db, id, details))
   details
 }
@@ -55,6 +63,12 @@ export mutation update(
 export mutation remove(_: Staff, edit db: State, seen: Seen<ListedStand>) {
   id = seen.value.id
   seen.check_unchanged(ListedStand(id, find(db, id)))
+  if db.pickups.count_by(it => it.stand, id) > 0 {
+    fail calls.invalid(
+      "This stand has had orders, which need it for their records. Close it instead."
+    )
+  }
+
   for key in db.shelves.all().under(id).keys() { db.shelves.remove(key) }
   db.stands.remove(id)
 }
@@ -62,7 +76,11 @@ export mutation remove(_: Staff, edit db: State, seen: Seen<ListedStand>) {
 // allow(mass-assignment): a manager sets both of a ring's fields.
 export mutation renumber(_: Staff, edit db: State, change: Edit<Ring>) -> Ring {
   ring = change.over(db.ring)
-  for stand in db.stands.all().values() {
+  for (id, stand) in in_ring_order(db) {
+    if ring != db.ring and db.has_open_pickups(id) {
+      fail calls.invalid("{stand.name} has open pickups. Renumber once they're finished.")
+    }
+
     if not ring.has(stand.section) {
       fail calls.invalid("{stand.name} is behind section {stand.section}. Move it first.")
     }

@@ -1,10 +1,13 @@
 // What the server saves, and the rules that every change has to follow. Rows are held in memory,
 // and each change is synced to a log on disk before the reply is sent.
 import server/members
+import server/private_rows { Private }
 import server/saved_state
 import server/store
 import ../share/goods { Color, Count, ItemSize, Kind, Price, Sku }
 import ../share/ring { Ring, Section }
+import ./pickup { Code, Pickup, PickupIndexes, ShelfKey, shelf_key }
+import ./pickup_rules
 import ./roles { Role }
 
 // A form shows the message that follows each `where`.
@@ -29,16 +32,16 @@ pub data Product {
 // What one stand has of one size of a product.
 pub data Shelf { on_hand: Count = 0 }
 
-pub type ShelfKey = (Text, Text, Text)
-
-pub fn shelf_key(stand_id: Str, sku: Sku) -> ShelfKey { (stand_id, sku.product_id, sku.size.name) }
-
 pub type State {
   pub ring: Ring = Ring {},
   pub names: store.Table<Text, UserName> = store.Table(),  // by user id
   pub stands: store.Table<Text, Stand> = store.Table(),
   pub products: store.Table<Text, Product> = store.Table(),
   pub shelves: store.Table<ShelfKey, Shelf> = store.Table(),
+
+  // The fan owns both of these, and access.stet says who else may look inside a pickup.
+  pub pickups: store.Table<Text, Private<Pickup>, store.InMemory, PickupIndexes> = store.Table(),
+  pub codes: store.Table<Text, Private<Code>> = store.Table(),  // by pickup id
 }
 
 pub State is store.Tables
@@ -48,8 +51,22 @@ pub fn State.shelf(self, stand_id: Str, sku: Sku) -> Shelf {
   @shelves.get(shelf_key(stand_id, sku)) else Shelf {}
 }
 
+pub fn State.held(self, stand_id: Str, sku: Sku) -> Size {
+  @pickups.sum_by(it => it.held, shelf_key(stand_id, sku))
+}
+
 // How many a stand can promise to a fan.
-pub fn State.free(self, stand_id: Str, sku: Sku) -> Size { @shelf(stand_id, sku).on_hand }
+pub fn State.free(self, stand_id: Str, sku: Sku) -> Size {
+  Int(@shelf(stand_id, sku).on_hand) - @held(stand_id, sku)
+}
+
+pub fn State.is_covered(self, key: ShelfKey) -> Bool {
+  @pickups.sum_by(it => it.held, key) <= (@shelves.get(key)?.on_hand else 0)
+}
+
+pub fn State.has_open_pickups(self, stand_id: Str) -> Bool {
+  @pickups.count_by(it => it.open_at_stand, stand_id) > 0
+}
 
 pub const database = saved_state.Database<State>.new()
 
@@ -70,7 +87,7 @@ pub State is saved_state.Stored {
   // These run after every change. If one is broken, nothing is saved. Each `proved require` also
   // proves that no mutation can break its rule.
   fn rules(before: State, after: State, edit tx: saved_state.Tx) {
-    State { ring, names, stands, products, shelves } = after
+    State { ring, names, stands, products, shelves, pickups, codes } = after
     is_manager = tx.role >= Role.manager.rank()
 
     only_own_name = names.all_changes(before.names, (member_id, _, _) => member_id == tx.user_id)
@@ -87,14 +104,44 @@ pub State is saved_state.Stored {
 
     is_same_stock = shelves.all_changes(before.shelves, (_, _, _) => false)
     tx.guard_rule("only a manager changes a count", is_manager or is_same_stock)
+
+    orders_for_self = pickups.all_changes(before.pickups, (_, was, now) => {
+      pickup_rules.is_own_if_new(tx.user_id, was, now)
+    })
+
+    kept_orders_for_self = tx.keeps_rule("a fan orders only for themselves", orders_for_self)
+    proved require kept_orders_for_self
+
+    same_terms =
+      pickups.all_changes(before.pickups, (_, was, now) => pickup_rules.keeps_terms(was, now))
+    kept_terms = tx.keeps_rule("what was ordered never changes", same_terms)
+    proved require kept_terms
+
+    only_own_codes = codes.all_old_rows(before.codes, code => code.owner == tx.user_id)
+      and codes.all_new_values(before.codes, code => code.owner, owner => owner == tx.user_id)
+    tx.guard_rule("only the fan sets their code", only_own_codes)
+
+    stands_stay_put = stands.all_changes(before.stands, (id, was, now) => {
+      was?.section == now?.section or not after.has_open_pickups(id)
+    }) and (ring == before.ring or not stands.all().keys().any(id => after.has_open_pickups(id)))
+
+    tx.guard_rule("a stand stays where fans were sent", stands_stay_put)
   }
 
   // These are true of all the rows, and a release tests them on those that it starts with.
   fn invariants(before: State, after: State, edit checks: saved_state.Checks) {
-    State { ring, stands, .. } = after
+    State { ring, stands, shelves, pickups, .. } = after
 
     on_ring = stands.all_new_values(before.stands, stand => stand.section, it => ring.has(it))
       and (ring == before.ring or stands.all().values().all(stand => ring.has(stand.section)))
     checks.guard_rule("every stand is on the ring", on_ring)
+
+    // This can be broken by lowering a count, or by adding a pickup.
+    is_covered = shelves.all_changes(before.shelves, (key, _, _) => after.is_covered(key))
+      and pickups.all_changes(before.pickups, (_, _, now) => {
+        pickup_rules.is_covered_by_stock(after, now else return true)
+      })
+
+    checks.guard_rule("a stand never holds more than it has", is_covered)
   }
 }

@@ -1,13 +1,47 @@
 // These tests break each rule on purpose. The mutations never do, so nothing else would notice if a
 // rule were weakened or removed.
+import ../share/plan { Line }
+import ../share/status { Status }
 
 const cap = Product { name: "Cap", price: 25, kind: :cap, color: :red, sizes: [:one_size] }
 
+const one_cap = Sku { product_id: "cap", size: :one_size }
+
+fn caps_for(
+  fan: Str,
+  quantity: Int,
+  status: Status = :waiting,
+  stand_id: Str = "north",
+) -> Private<Pickup> {
+  line = Line { sku: one_cap, name: "Cap", kind: :cap, color: :red, price: 25, quantity }
+  at = Moment.epoch()
+  Private(fan, Pickup {
+    order_id: "o",
+    tag: "BCD",
+    seat: 101,
+    stand_id,
+    lines: [line],
+    placed_at: at,
+    status,
+    status_at: at,
+  })
+}
+
+fn set_caps(edit db: State, on_hand: Count) {
+  db.shelves.put(shelf_key("north", one_cap), Shelf { on_hand })
+}
+
+// North has five caps. It holds two for Ann, and has set one aside for Bo. Cy has collected one.
 fn sample_state() -> State {
   var sample = State {}
   sample.stands.insert("north", Stand { name: "North", section: 101 })
   sample.stands.insert("south", Stand { name: "South", section: 117 })
   sample.products.insert("cap", cap)
+  set_caps(edit sample, 5)
+  sample.pickups.insert("ann's", caps_for("ann", 2))
+  sample.pickups.insert("bo's", caps_for("bo", 1, status: :ready))
+  sample.pickups.insert("cy's", caps_for("cy", 1, status: :collected(:cash)))
+  sample.codes.insert("ann's", Private("ann", Code { digits: "1234" }))
   sample
 }
 
@@ -37,17 +71,62 @@ test "only a manager changes the stadium and its products" {
   expect broken_rule("ann", db => db.products.put("cap", Product { ..cap, price: 1 })) == rule
 }
 
+// Cancels the open pickups too, since they'd stop it.
+fn renumber(edit db: State, last: Section) {
+  db.pickups.put("ann's", caps_for("ann", 2, status: :canceled(:by_manager)))
+  db.pickups.put("bo's", caps_for("bo", 1, status: :canceled(:by_manager)))
+  db.ring = Ring { last }
+}
+
 test "every stand is on the ring" {
   rule = "every stand is on the ring"
   outside = Stand { name: "Car park", section: each(100, 133) }
   expect broken_rule("boss", db => db.stands.put("outside", outside)) == rule
-  expect broken_rule("boss", db => { db.ring = Ring { last: 116 } }) == rule
-  expect broken_rule("boss", db => { db.ring = Ring { last: 117 } }) is none
+  expect broken_rule("boss", db => renumber(edit db, 116)) == rule
+  expect broken_rule("boss", db => renumber(edit db, 117)) is none
 }
 
 test "only a manager changes a count" {
-  key = shelf_key("north", Sku { product_id: "cap", size: :one_size })
-  expect broken_rule("boss", db => db.shelves.put(key, Shelf { on_hand: 9 })) is none
-  expect broken_rule("ann", db => db.shelves.put(key, Shelf { on_hand: 9 }))
-    == "only a manager changes a count"
+  expect broken_rule("boss", db => set_caps(edit db, 9)) is none
+  expect broken_rule("ann", db => set_caps(edit db, 9)) == "only a manager changes a count"
+}
+
+test "a fan orders only for themselves" {
+  rule = "a fan orders only for themselves"
+  expect broken_rule("di", db => db.pickups.put("new", caps_for("di", 1))) is none
+  expect broken_rule(each("ann", "boss"), db => db.pickups.put("new", caps_for("di", 1))) == rule
+  expect broken_rule("di", db => db.pickups.put("new", caps_for("di", 1, status: :ready))) == rule
+}
+
+test "what was ordered never changes" {
+  rule = "what was ordered never changes"
+  changed = each(caps_for("ann", 1), caps_for("di", 2), caps_for("ann", 2, stand_id: "south"))
+  expect broken_rule("boss", db => db.pickups.put("ann's", changed)) == rule
+  expect broken_rule("ann", db => db.pickups.remove("ann's")) == rule
+}
+
+test "only the fan sets their code" {
+  code = Code { digits: "0000" }
+  expect broken_rule("ann", db => db.codes.put("ann's", Private("ann", code))) is none
+  expect broken_rule("boss", db => db.codes.put("ann's", Private(each("ann", "boss"), code)))
+    == "only the fan sets their code"
+}
+
+test "a stand stays where fans were sent" {
+  rule = "a stand stays where fans were sent"
+  moved = Stand { name: "Moved", section: 105 }
+  expect broken_rule("boss", db => db.stands.put("south", moved)) is none
+  expect broken_rule("boss", db => db.stands.put("north", moved)) == rule
+  expect broken_rule("boss", db => db.stands.remove("north")) == rule
+  expect broken_rule("boss", db => { db.ring = Ring { last: 140 } }) == rule
+}
+
+test "a stand never holds more than it has" {
+  rule = "a stand never holds more than it has"
+  expect broken_rule("di", db => db.pickups.put("new", caps_for("di", 2))) is none
+  expect broken_rule("di", db => db.pickups.put("new", caps_for("di", 3))) == rule
+  expect broken_rule("di", db => db.pickups.put("new", caps_for("di", 1, stand_id: "south")))
+    == rule
+  expect broken_rule("boss", db => set_caps(edit db, 3)) is none
+  expect broken_rule("boss", db => set_caps(edit db, 2)) == rule
 }

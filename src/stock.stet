@@ -2,9 +2,11 @@
 import calls { Edit }
 import server/backend { Staff }
 import ../share/goods { Count, ItemSize, Sku }
+import ../share/plan { item_name }
+import ./pickup { shelf_key }
 import ./products { ListedProduct, ProductDetails }
 import ./stands
-import ./state { Shelf, State, shelf_key }
+import ./state { Shelf, State }
 
 pub data SizeCount { key size: ItemSize, on_hand: Count }
 
@@ -43,8 +45,18 @@ export mutation recount(
 
   for count in counts {
     sku = Sku { product_id, size: count.size }
+    check_covers_holds(db, stand_id, sku, count.on_hand)
     db.shelves.put(shelf_key(stand_id, sku), Shelf { on_hand: count.on_hand })
   }
 
   counts
+}
+
+fn check_covers_holds(db: State, stand_id: Str, sku: Sku, count: Count) {
+  held = db.held(stand_id, sku)
+  if count >= held { return }
+  name = item_name(products.find(db, sku.product_id).name, sku.size)
+  fail calls.invalid(
+    "Fans are waiting for {held} of {name}. To count fewer, cancel their pickups first."
+  )
 }

@@ -1,0 +1,19 @@
+// How far a pickup has got.
+import json { Json }
+
+pub table Payment | label: Str {
+  cash            | "cash"
+  card            | "card"
+}
+
+// `missing` has the name of the item that the stand couldn't find.
+pub type Reason = by_fan | by_manager | no_show | missing(Text)
+
+pub type Status = waiting | ready | collected(Payment) | canceled(Reason)
+
+pub Payment is Json
+pub Reason is Json
+pub Status is Json
+
+// An open pickup holds its goods.
+pub fn Status.is_open(self) -> Bool { self is :waiting | :ready }

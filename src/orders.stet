@@ -1,0 +1,66 @@
+// A fan's own orders.
+import calls { Seen }
+import server/backend { After, Tx, User }
+import server/private_rows { Private }
+import ../share/plan { Plan }
+import ./access
+import ./pickup { Code, Pickup }
+import ./planning { Request }
+import ./state { State }
+
+const max_open_orders = 3
+
+// Holds the goods for a request, and returns the order's id. `seen` is the plan that the fan agreed
+// to. It's worked out again here, so it can't be used to choose a stand or a price.
+// allow(mass-assignment): the plan is only compared.
+export mutation place(_: User, request: Request, seen: Seen<Plan>) -> After<NewOrder, Text> {
+  After(NewOrder { request, seen, tag: random_tag(), codes: [random_code(), random_code()] })
+}
+
+data NewOrder { request: Request, seen: Seen<Plan>, tag: Text, codes: List<Code> }
+
+NewOrder is backend.Change {
+  fn save(self, user: User, edit db: State, edit tx: Tx) -> Text {
+    if open_order_ids(db, user).size >= max_open_orders {
+      fail calls.invalid("You have {max_open_orders} orders waiting. Collect or cancel one first.")
+    }
+
+    current = planning.plan_for(db, @request)
+    @seen.check_unchanged(
+      current,
+      message: "The stands or prices have just changed. Check them, and reserve again.",
+    )
+
+    order_id = tx.new_id()
+    for i, stop in current.stops {
+      id = tx.new_id()
+      added = Pickup {
+        order_id,
+        tag: @tag,
+        seat: current.seat,
+        stand_id: stop.stand_id,
+        lines: stop.lines,
+        placed_at: tx.now,
+        status_at: tx.now,
+      }
+
+      db.pickups.insert(id, Private(tx.user_id, added))
+      db.codes.insert(id, Private(tx.user_id, @codes[i]))
+    }
+
+    order_id
+  }
+}
+
+fn open_order_ids(db: State, user: User) -> Set<Text> {
+  open = db.pickups.all_with_key(it => it.open_for_fan, user.id).values()
+  Set.of(open.filter_map(stored => access.own(user, stored)?.order_id))
+}
+
+fn random_code() -> Code { Code { digits: Random.below(10_000).zero_pad(4) } }
+
+// A tag has no vowels, so that it never spells anything.
+fn random_tag() -> Text {
+  letters = "BCDFGHJLMNPRSTVWXZ"
+  List.filled_by(3, _ => "{Char(letters[Random.below(letters.size)])}").join("")
+}

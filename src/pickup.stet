@@ -1,0 +1,53 @@
+// A pickup is what one stand holds for one order. An order is just the one or two pickups that
+// share its id.
+import server/private_rows { Private }
+import server/store
+import ../share/goods { Sku }
+import ../share/plan { Line }
+import ../share/ring { Section }
+import ../share/status { Status }
+
+// `tag` is a few letters to write on the bag. It isn't a secret, and may not be unique.
+pub data Pickup {
+  order_id: Text,
+  tag: Text,
+  seat: Section,
+  stand_id: Text,
+  lines: List<Line>,
+  placed_at: Moment,
+  status: Status = :waiting,
+  status_at: Moment,
+}
+
+// What a fan says at the counter, to show that a pickup is theirs.
+pub data Code { digits: Text }
+
+pub type ShelfKey = (Text, Text, Text)
+
+pub fn shelf_key(stand_id: Str, sku: Sku) -> ShelfKey { (stand_id, sku.product_id, sku.size.name) }
+
+// The store works these out from the pickups. So `held` is no separate count that could drift, and
+// goods are released by the very edit that finishes their pickup.
+pub data PickupIndexes {
+  fan: store.Index<Text>,
+  order: store.Index<Text>,
+  stand: store.Index<Text>,
+  open_for_fan: store.Index<Text>,
+  open_at_stand: store.Index<Text>,
+  held: store.Index<ShelfKey>,
+}
+
+pub PickupIndexes is store.Indexes<Text, Private<Pickup>> {
+  fn add_keys(edit self, _id: Text, stored: Private<Pickup>) {
+    pickup = stored.read_for_index(@order)
+    @fan.add(stored.owner)
+    @order.add(pickup.order_id)
+    @stand.add(pickup.stand_id)
+    if not pickup.status.is_open() { return }
+    @open_for_fan.add(stored.owner)
+    @open_at_stand.add(pickup.stand_id)
+    for line in pickup.lines {
+      @held.add_amount(shelf_key(pickup.stand_id, line.sku), line.quantity)
+    }
+  }
+}
