@@ -17,3 +17,10 @@ pub Status is Json
 
 // An open pickup holds its goods.
 pub fn Status.is_open(self) -> Bool { self is :waiting | :ready }
+
+pub table Status.label(self) -> Str {
+  :waiting      => "Waiting"
+  :ready        => "Ready"
+  :collected(_) => "Collected"
+  :canceled(_)  => "Canceled"
+}

@@ -95,3 +95,14 @@ fieldset[name=code] { display: contents }
 .lines .picture { width: 1.9rem; height: 1.9rem; border-radius: 0.4rem }
 .lines .what { flex: 1 }
 .total { display: flex; justify-content: space-between; padding-top: 0.6rem; border-top: 1px solid var(--border); font-size: 1.1rem; font-weight: 700 }
+.reserve { display: grid; gap: 0.5rem; text-align: center }
+.reserve button { min-height: 3rem; font-size: 1.05rem; font-weight: 700 }
+
+/* A fan's orders */
+.order-cards { display: grid; grid-template-columns: repeat(auto-fill, minmax(min(20rem, 100%), 1fr)); gap: 1rem; align-items: start; padding: 0; list-style: none }
+.order-cards li { margin: 0 }
+.order-cards a { color: inherit; text-decoration: none }
+.order-cards a:hover { outline: 2px solid var(--primary) }
+.ticket.ready { outline: 2px solid var(--success) }
+.code { display: grid; justify-items: center; padding: 0.75rem; border-radius: var(--radius); background: var(--navy); color: #dbe4ff }
+.code strong { padding-inline-start: 0.25em; color: var(--gold); font-size: 3rem; font-variant-numeric: tabular-nums; line-height: 1.15; letter-spacing: 0.25em }

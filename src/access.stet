@@ -1,8 +1,11 @@
 // Who may see and do what. Queries and mutations ask these functions, and don't test the user
 // themselves. Those that are only for managers take `Staff`.
+import calls
 import server/backend { User }
 import server/private_rows { Private }
+import ./pickup { Pickup }
 import ./roles { Role }
+import ./state { State }
 
 pub fn is_manager(user: User) -> Bool { user.role >= Role.manager.rank() }
 
@@ -13,4 +16,21 @@ pub fn own<T>(user: User, stored: Private<T>) -> read T? {
   claim if result is not none { stored.owner == user.id }
 
   stored.read(private_rows.read_as(user.id))
+}
+
+// The pickups of one of the user's own orders, with their ids, in the order that they're visited.
+pub fn own_order(db: State, user: User, order_id: Str) -> List<(Text, Pickup)> {
+  var parts = List<(Text, Pickup)>()
+  for row in db.pickups.all_with_key(it => it.order, order_id) {
+    if own(user, row.value()) is some(saved) { parts.push((row.key(), saved)) }
+  }
+
+  if parts.is_empty() { fail calls.not_found("You have no such order.") }
+  parts
+}
+
+// Returns the pickup if it's the user's own.
+pub fn own_pickup(db: State, user: User, id: Str) -> Pickup {
+  if db.pickups.get(id) is some(stored) and own(user, stored) is some(saved) { return saved }
+  fail calls.not_found("You have no such order.")
 }

@@ -1,15 +1,21 @@
 import server/access_test { Customer }
 import server/scenarios { anonymous }
 import server/two_worlds
+import ../share/goods { Sku }
 import ./account { joined, signed_in }
 import ./main { play }
+import ./orders { order }
 import ./people { invited }
+import ./products
+import ./stock
+import ./stands
+import ./shop
 
 // This fails if a user can see or change what's another's, or use what's only for managers. It
 // finds each export by itself.
 test "each route keeps users apart" with scenarios {
   set_time_limit(5m)
-  access_test.run(play, set_up_users, [
+  access_test.run(play_with_stock, set_up_users, [
     :shared("/_calls/account/join"),
     :shared("/_calls/reset/*"),
     :shared("/_calls/shop/*"),  // Every fan sees the same goods.
@@ -32,11 +38,30 @@ test "only a manager can tell what a member's email address is" with scenarios {
   })
 }
 
+fn play_with_stock(scene: fn()) {
+  play(() => {
+    manager = signed_in("admin")
+    cap = Sku { product_id: products.add_product(manager, "Cap", 25, [:one_size]), size: :one_size }
+    for name in ["North", "South"] {
+      stock.set_count(
+        manager,
+        stands.add_stand(manager, name, if name == "North" { 101 } else { 117 }),
+        cap,
+        500,
+      )
+    }
+
+    scene()
+  })
+}
+
 // This is called for each of two users, on one server.
 fn set_up_users(name: Str) -> Customer {
   (user, signed_out, admin) = (joined(name), joined("old-{name}"), signed_in("admin"))
   expect signed_out.post("/_calls/sign_out", "").status() == 204
   (leaver, leaver_id) = invited("left-{name}", :manager)
+  cap = Sku { product_id: user.send(Server.shop.catalog()).products[0].id, size: :one_size }
+  _ = order(user, 101, [(cap, 1)])
   Customer {
     people: [user],
     staff: [copy admin],  // They may see every user's data.

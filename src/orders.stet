@@ -1,4 +1,4 @@
-// A fan's own orders.
+// How a fan places an order, and cancels one.
 import calls { Seen }
 import server/backend { After, Tx, User }
 import server/private_rows { Private }
@@ -49,6 +49,19 @@ NewOrder is backend.Change {
     }
 
     order_id
+  }
+}
+
+// Cancels whatever hasn't been collected.
+export mutation cancel(user: User, edit db: State, edit tx: Tx, order_id: Text) {
+  open = access.own_order(db, user, order_id).filter(((_, saved)) => saved.status.is_open())
+  if open.is_empty() {
+    fail calls.invalid("There's nothing left to cancel in this order.")
+  }
+
+  for (id, _) in open {
+    saved = access.own_pickup(db, user, id)
+    db.pickups.put(id, Private(user.id, saved.with_status(:canceled(:by_fan), tx.now)))
   }
 }
 

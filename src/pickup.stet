@@ -19,6 +19,10 @@ pub data Pickup {
   status_at: Moment,
 }
 
+pub fn Pickup.with_status(self, next: Status, now: Moment) -> Pickup {
+  Pickup { ..self, status: next, status_at: now }
+}
+
 // What a fan says at the counter, to show that a pickup is theirs.
 pub data Code { digits: Text }
 

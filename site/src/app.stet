@@ -4,6 +4,7 @@ import site
 import ./account_screen
 import ./bag_screen
 import ./layout { Doorway }
+import ./order_screens
 import ./people_screen
 import ./products_screen
 import ./reset_screens

@@ -1,5 +1,6 @@
 // The bag, where a fan says where they're sitting and sees where they'd be sent.
 import calls
+import router
 import ../../share/bag { BagLine }
 import ../../share/plan { Plan, item_name }
 import ../../share/ring { Ring, Section }
@@ -10,6 +11,7 @@ import ./layout { Shell }
 import ./merchandise { Picture, dollars }
 import ./my_bag
 import ./shop_screen { Stepper }
+import ../../src/orders
 
 view BagScreen() at "/bag" in Shell {
   live catalog = await Server.shop.catalog()
@@ -91,7 +93,15 @@ view Directions(ring: Ring, request: Request) {
     <RouteMap ring={ring} seat={request.seat} stops={@stops} on.pick={my_bag.set_seat("{value}")}/>
     if @shown.value is some(quote) {
       match quote.outcome {
-        :planned(found) => <Proposal ring={ring} proposed={found}/>
+        :planned(found) => {
+          <Proposal ring={ring} proposed={found}/>
+          <Reserve
+            key={quote.request}
+            request={quote.request}
+            proposed={found}
+            is_current={quote.request == request}
+          />
+        }
         :refused(reason) => <p role="alert" class="alert warning">{reason}</p>
       }
     }
@@ -120,4 +130,26 @@ view Proposal(ring: Ring, proposed: Plan) {
     }
     <p class="total">"Total " <span class="number">{dollars(proposed.total())}</span></p>
   </div>
+}
+
+// This starts over with each request, so only a change that the fan didn't make stops a press.
+view Reserve(request: Request, proposed: Plan, is_current: Bool) {
+  live decision = calls.deciding_on(proposed)
+
+  <div class="reserve">
+    <button
+      class="primary"
+      disabled={not is_current}
+      on.click={await reserve(request, @decision.seen)}
+    >
+      "Reserve it"
+    </button>
+    <small class="muted">"It's held until you collect or cancel. You pay at the stand."</small>
+  </div>
+}
+
+fn reserve(request: Request, seen: calls.Seen<Plan>) {
+  id = await Server.orders.place(request, seen)
+  router.push("/orders/{id}")
+  my_bag.empty()
 }

@@ -42,9 +42,9 @@ pub fn way_to(ring: Ring, seat: Section, stops: [Stop], index: Int) -> Text {
   "Section {to} · {steps.abs().with_noun("section", "sections")} {direction} from {start}"
 }
 
-pub view StopHeading(number: Int, name: Str, way: Str, children: view()) {
+pub view StopHeading(number: Int?, name: Str, way: Str, children: view()) {
   <div class="stop-heading">
-    <span class="marker">"{number}"</span>
+    if number is some(it) { <span class="marker">"{it}"</span> }
     <div><h3>{name}</h3><p class="way">{way}</p></div>
     children()
   </div>

@@ -55,6 +55,10 @@ pub view Shell(children: view()) in Layout {
           <Icon name={icons.shopping_bag}/>
           if my_bag.item_count > 0 { "Bag ({my_bag.item_count})" } else { "Bag" }
         </a>
+        <a href="/orders" aria-current={page_if(is_under("orders"))}>
+          <Icon name={icons.ticket}/>
+          "Orders"
+        </a>
         if @me.is_manager {
           <a href="/manage" aria-current={page_if(is_under("manage"))}>
             <Icon name={icons.sliders_horizontal}/>

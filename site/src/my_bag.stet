@@ -22,6 +22,8 @@ pub fn set_seat(typed: Str) {
   @saved.change(it => { it.seat = typed })
 }
 
+pub fn empty() { @saved.change(it => it.lines.clear()) }
+
 // A quantity of 0 takes the item out.
 pub fn set_quantity(sku: Sku, count: Int) {
   @saved.change(it => {

@@ -1,0 +1,62 @@
+// What a fan sees of their own orders.
+import server/backend { User }
+import ../share/plan { Stop }
+import ../share/ring { Ring, Section }
+import ../share/status { Status }
+import ./access
+import ./pickup { Pickup }
+import ./stands
+import ./state { State }
+
+// `code` is none once the pickup is finished.
+pub data MyPickup { key id: Text, stop: Stop, status: Status, code: Text? }
+
+pub data MyOrder {
+  key id: Text,
+  tag: Text,
+  seat: Section,
+  placed_at: Moment,
+  pickups: List<MyPickup>,
+}
+
+pub data OrderPage { ring: Ring, order: MyOrder }
+
+// How many of a fan's latest pickups their list of orders goes back over.
+const history_size = 40
+
+export query one(user: User, db: State, id: Text) -> OrderPage {
+  OrderPage { ring: db.ring, order: my_order(db, user, id) }
+}
+
+// Lists the open orders, however old they are, and then the latest of the rest.
+export query list(user: User, db: State) -> List<MyOrder> {
+  open = db.pickups.all_with_key(it => it.open_for_fan, user.id).reversed().values()
+  latest = db.pickups.all_with_key(it => it.fan, user.id).reversed().limit(history_size).values()
+  ids = Set.of((open + latest).filter_map(stored => access.own(user, stored)?.order_id))
+  var orders = List<MyOrder>()
+  for id in ids { orders.push(my_order(db, user, id)) }
+  orders
+}
+
+fn my_order(db: State, user: User, id: Str) -> MyOrder {
+  parts = access.own_order(db, user, id)
+  Pickup { tag, seat, placed_at, .. } = parts[0].1
+  pickups = parts.map(((pickup_id, saved)) => my_pickup(db, user, pickup_id, saved))
+  MyOrder { id, tag, seat, placed_at, pickups }
+}
+
+fn my_pickup(db: State, user: User, id: Str, saved: Pickup) -> MyPickup {
+  stand = stands.find(db, saved.stand_id)
+  stored_code = db.codes.get(id) else panic("a code is saved with each pickup")
+  MyPickup {
+    id,
+    stop: Stop {
+      stand_id: saved.stand_id,
+      stand_name: stand.name,
+      section: stand.section,
+      lines: saved.lines,
+    },
+    status: saved.status,
+    code: if saved.status.is_open() { access.own(user, stored_code)?.digits } else { none },
+  }
+}
