@@ -1,8 +1,7 @@
-import test_tabs { open_tab }
+import test_tabs { css }
 import server/scenarios { TestClient, anonymous, checkpoint }
 import ./account { mailed_code, signed_in }
 import ./main { play }
-import ./people
 import ./reset
 import ./roles { Role }
 
@@ -14,14 +13,21 @@ pub fn invited(name: Str, role: Role = :member) -> (TestClient, Text) {
   (signed_in(name), id_of(admin, name))
 }
 
-fn id_of(staff: TestClient, name: Str) -> Text {
-  everyone = staff.send(Server.people.list())
+pub fn worker_at(stand_id: Str, name: Str) -> TestClient {
+  (worker, id) = invited(name)
+  signed_in("admin").send(Server.people.post(id, stand_id))
+  worker
+}
+
+pub fn id_of(staff: TestClient, name: Str) -> Text {
+  everyone = staff.send(Server.people.list(Query { search: "{name}@" })).rows
   copy (everyone.first_where(it => it.email == "{name}@example.com") else panic("not listed")).id
 }
 
 test "a manager invites another, demotes them, and disables them" with scenarios, test_tabs {
   play(() => {
     (office, since) = (signed_in("admin").open_tab("/manage/people"), checkpoint())
+    office.click("Invite someone")
     office.type("Their name", "ann")
     office.type("Their email", "ann@example.com")
     office.type("Their role", "manager")
@@ -29,11 +35,13 @@ test "a manager invites another, demotes them, and disables them" with scenarios
     anonymous().send(Server.reset.set_password(mailed_code("ann", since), "a-password"))
 
     ann = signed_in("ann")
-    expect ann.send(Server.people.list()).size == 2
-    office.click("Make ann@example.com member")
-    expect ann.send(Server.people.list()) fails e and e.kind is :forbidden
-    office.click("Disable ann@example.com")
-    expect ann.send(Server.people.list()) fails e and e.kind is :signed_out
+    expect ann.send(Server.people.list(Query {})).total == 2
+    office.click("Change ann@example.com")
+    office.click("Remove as manager")
+    expect ann.send(Server.people.list(Query {})) fails e and e.kind is :forbidden
+    office.click("Change ann@example.com")
+    office.click("Disable account")
+    expect ann.send(Server.people.list(Query {})) fails e and e.kind is :signed_out
   })
 }
 
@@ -51,7 +59,31 @@ test "a manager can disable another, even the first, but not themselves" with sc
   play(() => {
     ((ann, ann_id), first) = (invited("ann", :manager), signed_in("admin"))
     ann.send(Server.people.set_disabled(id_of(ann, "admin"), true))
-    expect first.send(Server.people.list()) fails e and e.kind is :signed_out
+    expect first.send(Server.people.list(Query {})) fails e and e.kind is :signed_out
     expect ann.send(Server.people.set_disabled(ann_id, true)) fails e and e.kind is :forbidden
+  })
+}
+
+test "a manager posts people to stands, and the list has the crew before the fans"
+    with scenarios, test_tabs {
+  play(() => {
+    manager = signed_in("admin")
+    (north, south) =
+      (stands.add_stand(manager, "North", 101), stands.add_stand(manager, "South", 117))
+    (_, _) = (account.joined("al"), account.joined("zoe"))
+    tab = manager.open_tab("/manage/people")
+    tab.click("Invite someone")
+    tab.type("Their name", "wes")
+    tab.type("Their email", "wes@example.com")
+    tab.type("Their stand", south)
+    tab.click("Invite")
+    tab.click("Change zoe@example.com")
+    tab.click("Post to North")
+    expect tab.texts(css(".job")) == ["Manager", "Worker at North", "Worker at South", "Fan"]
+
+    manager.send(Server.stands.remove(calls.Seen.of(manager.send(Server.stands.one(north)))))
+    found = manager.send(Server.people.list(Query { search: "zoe" })).rows
+    expect found.size == 1 and found[0].stand_id is none
+    expect manager.send(Server.people.post(found[0].id, north)) fails e and e.kind is :not_found
   })
 }

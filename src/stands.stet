@@ -28,6 +28,10 @@ pub fn in_ring_order(db: State) -> List<(Text, Stand)> {
   db.stands.all().to_list().sorted_by(((_, stand)) => stand.section)
 }
 
+pub fn workers_at(db: State, id: Str) -> List<Text> {
+  db.postings.all().keys().filter(worker_id => db.postings.get(worker_id) == id)
+}
+
 export query stadium(_: Staff, db: State) -> Stadium {
   stands = in_ring_order(db).map(((id, stand)) => ListedStand(id, stand))
   Stadium { ring: db.ring, stands }
@@ -70,6 +74,7 @@ export mutation remove(_: Staff, edit db: State, seen: Seen<ListedStand>) {
   }
 
   for key in db.shelves.all().under(id).keys() { db.shelves.remove(key) }
+  for worker_id in workers_at(db, id) { db.postings.remove(worker_id) }
   db.stands.remove(id)
 }
 

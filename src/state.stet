@@ -36,6 +36,7 @@ pub type State {
   pub ring: Ring = Ring {},
   pub names: store.Table<Text, UserName> = store.Table(),  // by user id
   pub stands: store.Table<Text, Stand> = store.Table(),
+  pub postings: store.Table<Text, Text> = store.Table(),  // each worker's stand, by user id
   pub products: store.Table<Text, Product> = store.Table(),
   pub shelves: store.Table<ShelfKey, Shelf> = store.Table(),
 
@@ -87,7 +88,7 @@ pub State is saved_state.Stored {
   // These run after every change. If one is broken, nothing is saved. Each `proved require` also
   // proves that no mutation can break its rule.
   fn rules(before: State, after: State, edit tx: saved_state.Tx) {
-    State { ring, names, stands, products, shelves, pickups, codes } = after
+    State { ring, names, stands, postings, products, shelves, pickups, codes } = after
     is_manager = tx.role >= Role.manager.rank()
 
     only_own_name = names.all_changes(before.names, (member_id, _, _) => member_id == tx.user_id)
@@ -101,6 +102,10 @@ pub State is saved_state.Stored {
       is_manager or is_same_stadium,
     )
     proved require kept_stadium
+
+    is_same_crew = postings.all_changes(before.postings, (_, _, _) => false)
+    kept_crew = tx.keeps_rule("only a manager says who works where", is_manager or is_same_crew)
+    proved require kept_crew
 
     is_same_stock = shelves.all_changes(before.shelves, (_, _, _) => false)
     tx.guard_rule("only a manager changes a count", is_manager or is_same_stock)

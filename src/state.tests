@@ -86,6 +86,12 @@ test "every stand is on the ring" {
   expect broken_rule("boss", db => renumber(edit db, 117)) is none
 }
 
+test "only a manager says who works where" {
+  expect broken_rule("boss", db => db.postings.put("ann", "north")) is none
+  expect broken_rule("ann", db => db.postings.put("ann", "north"))
+    == "only a manager says who works where"
+}
+
 test "only a manager changes a count" {
   expect broken_rule("boss", db => set_caps(edit db, 9)) is none
   expect broken_rule("ann", db => set_caps(edit db, 9)) == "only a manager changes a count"

@@ -1,73 +1,157 @@
-// The manager's list of accounts. For anyone else the query is refused, and they get the error
-// page.
+// The manager's list of accounts, where workers are posted to their stands.
+import icons { Icon }
+import extra/data_table { DataTable, Query, actions_column, column }
+import widgets/dialog
+import widgets/menus { Menu, MenuItem }
+import widgets/toasts
 import ../../src/people { Person }
-import ../../src/roles { Role }
-import ./layout { Field, Office }
+import ../../src/stands { ListedStand }
+import ./layout { Field, FormButtons, Office }
 
-view PeopleScreen() at "/manage/people" in Office {
-  live everyone = await Server.people.list()
+view PeopleScreen(
+  edit search: Text = "",
+  edit filter: Text = "",
+  edit sort: Text = "",
+  edit page: Int = 1,
+  edit page_size: Int = 25,
+) at "/manage/people" in Office {
+  live stadium = await Server.stands.stadium()
+  live found = await Server.people.list(Query {
+    search: @search,
+    filter: @filter,
+    sort: @sort,
+    page: @page,
+    page_size: @page_size,
+  })
+
+  live query = Query {
+    search: @search,
+    filter: @filter,
+    sort: @sort,
+    page: @page,
+    page_size: @page_size,
+  }
+
+  live columns = [
+    column("name", "Name"),
+    column("email", "Email", sortable: false),
+    column("job", "Job"),
+    actions_column("Change"),
+  ]
+  live accounts = data_table.table(
+    @found.rows,
+    person => person.id,
+    @columns,
+    @query,
+    default_sort: "job",
+    server_total: @found.total,
+    is_loading: @found.query != @query,
+    on.query: (@search, @filter, @sort, @page, @page_size) = value.parts(),
+  )
+  var is_inviting = false
 
   <title>"People"</title>
-  <h1>"People"</h1>
-  <ul class="list">
-    for person in @everyone { <PersonRow person={person}/> }
-  </ul>
-  <h2>"Invite someone"</h2>
-  <form
-    class="card"
-    on.submit={
-      await Server.people.invite(form)
-      form.reset()
+  <header>
+    <hgroup>
+      <h1>"People"</h1>
+      <p>"Fans join by themselves. Post someone to a stand, and they get its counter."</p>
+    </hgroup>
+    <button class="primary" on.click={@is_inviting = true}>"Invite someone"</button>
+  </header>
+  <DataTable table={@accounts} label="People">
+    view cell(person, field) {
+      match field {
+        "job" => <Job person={person}/>
+        "actions" => <PersonMenu person={person} choices={@stadium.stands}/>
+        else => "{@accounts.cell_text(person, field)}"
+      }
     }
-  >
-    <Field label="Their name" name="name" required autocomplete="off"/>
-    <Field label="Their email" name="email" type="email" required autocomplete="off"/>
-    <label>
-      "Their role"
-      <select name="role">
-        for role in Role.all key role {
-          <option value={role}>{role.name}</option>
-        }
-      </select>
-    </label>
-    <p class="muted">"A manager can demote or disable any other manager, including you."</p>
-    <button class="primary">"Invite"</button>
-  </form>
+  </DataTable>
+  if @is_inviting {
+    <InviteDialog choices={@stadium.stands} on.close={@is_inviting = false}/>
+  }
 }
 
-view PersonRow(person: Person) {
-  <li tabindex="-1">
-    <div>
-      "{person.name} ({person.email})"
-      <small>
-        {person.role.name}
-        if person.is_invited { ", invited" }
-      </small>
-    </div>
-    if person.may_change {
-      for role in Role.all.filter(it => it != person.role) key role {
-        <button
-          aria-label="Make {person.email} {role.name}"
-          on.click={await Server.people.set_role(person.id, role)}
-        >
-          "Make {role.name}"
-        </button>
-      }
-      verb = if person.is_disabled { "Enable" } else { "Disable" }
-      <button
-        aria-label="{verb} {person.email}"
-        on.click={await Server.people.set_disabled(person.id, not person.is_disabled)}
-      >
-        {verb}
-      </button>
-      if person.is_invited {
-        <button
-          aria-label="Delete {person.email}"
-          on.click={await Server.people.withdraw(person.id)}
-        >
-          "Delete"
-        </button>
-      }
+view Job(person: Person) {
+  <span class="job">{person.job}</span>
+  if person.is_invited { " " <span class="badge">"Invited"</span> }
+  if person.is_disabled { " " <span class="badge danger">"Disabled"</span> }
+}
+
+view PersonMenu(person: Person, choices: [ListedStand]) {
+  <Menu class="ghost icon" aria-label="Change {person.email}">
+    view label() { <Icon name={icons.ellipsis}/> }
+    for stand in choices if stand.id != person.stand_id and not person.is_disabled {
+      <MenuItem on.click={await Server.people.post(person.id, stand.id)}>
+        "Post to {stand.details.name}"
+      </MenuItem>
     }
-  </li>
+    if person.stand_id is not none {
+      <MenuItem on.click={await Server.people.post(person.id, none)}>
+        "Take off their stand"
+      </MenuItem>
+    }
+    if not person.is_me { <AccountChoices person={person}/> }
+  </Menu>
+}
+
+view AccountChoices(person: Person) {
+  <hr/>
+  if person.role is :manager {
+    <MenuItem on.click={await Server.people.set_role(person.id, :member)}>
+      "Remove as manager"
+    </MenuItem>
+  } else {
+    <MenuItem on.click={await promote(person)}>"Make a manager"</MenuItem>
+  }
+  <MenuItem on.click={await Server.people.set_disabled(person.id, not person.is_disabled)}>
+    if person.is_disabled { "Enable account" } else { "Disable account" }
+  </MenuItem>
+  if person.is_invited {
+    <MenuItem on.click={await Server.people.withdraw(person.id)}>"Withdraw invitation"</MenuItem>
+  }
+}
+
+const manager_warning = "A manager can demote or disable any other manager, including you."
+
+fn promote(person: Person) {
+  if await dialog.confirm(
+    "Make {person.name} a manager?",
+    detail: manager_warning,
+    accept: "Promote",
+  ) {
+    await Server.people.set_role(person.id, :manager)
+  }
+}
+
+view InviteDialog(choices: [ListedStand], on.close) {
+  <dialog.Dialog aria-label="Invitation" on.close={on.close()}>
+    <h2>"Invite someone"</h2>
+    <form
+      on.submit={
+        await Server.people.invite(form)
+        toasts.show("They've been sent a link to choose a password.", kind: :success)
+        await on.close()
+      }
+    >
+      <Field label="Their name" name="name" required autocomplete="off" autofocus/>
+      <Field label="Their email" name="email" type="email" required autocomplete="off"/>
+      <label>
+        "Their stand"
+        <select name="stand_id">
+          <option value="">"None"</option>
+          for stand in choices { <option value={stand.id}>{stand.details.name}</option> }
+        </select>
+      </label>
+      <label>
+        "Their role"
+        <select name="role">
+          <option value="member">"Worker or fan"</option>
+          <option value="manager">"Manager"</option>
+        </select>
+      </label>
+      <small class="muted">{manager_warning}</small>
+      <FormButtons label="Invite" on.cancel={on.close()}/>
+    </form>
+  </dialog.Dialog>
 }
