@@ -9,6 +9,8 @@ import ./state { State }
 
 pub fn is_manager(user: User) -> Bool { user.role >= Role.manager.rank() }
 
+// ## Fans
+
 // Returns none if the row is someone else's. This is the only way to read a code.
 pub fn own<T>(user: User, stored: Private<T>) -> read T? {
   from stored
@@ -33,4 +35,26 @@ pub fn own_order(db: State, user: User, order_id: Str) -> List<(Text, Pickup)> {
 pub fn own_pickup(db: State, user: User, id: Str) -> Pickup {
   if db.pickups.get(id) is some(stored) and own(user, stored) is some(saved) { return saved }
   fail calls.not_found("You have no such order.")
+}
+
+// ## Workers
+
+pub data FansPickup { fan_id: Text, saved: Pickup }
+
+pub fn stand_of(db: State, user: User) -> Text {
+  db.postings.get(user.id) else fail calls.forbidden("A manager hasn't posted you to a stand.")
+}
+
+// Returns the pickup if it's at the stand where the user works.
+pub fn stand_pickup(db: State, user: User, id: Str) -> FansPickup {
+  claim if succeeds { db.postings.row(user.id) == result.saved.stand_id }
+
+  stand_id = stand_of(db, user)
+  if db.pickups.get(id) is some(stored)
+      and stored.read(private_rows.read_as(stored.owner)) is some(saved)
+      and saved.stand_id == stand_id {
+    return FansPickup { fan_id: stored.owner, saved }
+  }
+
+  fail calls.not_found("Your stand has no such pickup.")
 }

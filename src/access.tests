@@ -1,5 +1,5 @@
 import server/access_test { Customer }
-import server/scenarios { anonymous }
+import server/scenarios { TestClient, anonymous }
 import server/two_worlds
 import ../share/goods { Sku }
 import ./account { joined, signed_in }
@@ -10,6 +10,7 @@ import ./products
 import ./stock
 import ./stands
 import ./shop
+import ./counter
 
 // This fails if a user can see or change what's another's, or use what's only for managers. It
 // finds each export by itself.
@@ -55,6 +56,21 @@ fn play_with_stock(scene: fn()) {
   })
 }
 
+// A route that's added later is refused too, unless it's listed after `except`.
+const only_for_managers = """
+  /_calls/* except /_calls/account/* /_calls/reset/* /_calls/session /_calls/sign_out
+  /_calls/shop/* /_calls/planning/* /_calls/orders/* /_calls/my_orders/* /_calls/counter/*
+  """
+
+// Returns a worker at North, who has served the fan once.
+fn staffed_stand(manager: TestClient, fan: TestClient, name: Str, cap: Sku) -> TestClient {
+  worker = people.worker_at(manager.send(Server.stands.stadium()).stands[0].id, name)
+  counter.serve(worker, counter.order_one(fan, 101, cap))
+  worker.send(Server.counter.cancel_missing(counter.order_one(fan, 101, cap).id, cap))
+  stock.set_count(manager, manager.send(Server.stands.stadium()).stands[0].id, cap, 500)
+  worker
+}
+
 // This is called for each of two users, on one server.
 fn set_up_users(name: Str) -> Customer {
   (user, signed_out, admin) = (joined(name), joined("old-{name}"), signed_in("admin"))
@@ -62,14 +78,15 @@ fn set_up_users(name: Str) -> Customer {
   (leaver, leaver_id) = invited("left-{name}", :manager)
   cap = Sku { product_id: user.send(Server.shop.catalog()).products[0].id, size: :one_size }
   _ = order(user, 101, [(cap, 1)])
+  clerk = staffed_stand(admin, user, "clerk-{name}", cap)
   Customer {
     people: [user],
-    staff: [copy admin],  // They may see every user's data.
+    staff: [copy admin, copy clerk],  // They may see a fan's pickups.
     staff_only: [
-      "/_calls/people/*", "/_calls/products/*", "/_calls/sample/*", "/_calls/stands/*",
-      "/_calls/stock/*",
+      "/_calls/counter/*", "/_calls/people/*", "/_calls/products/*", "/_calls/sample/*",
+      "/_calls/stands/*", "/_calls/stock/*",
     ],
-    refused: [(signed_out, "/_calls/account/me")],
+    refused: [(signed_out, "/_calls/account/me"), (clerk, only_for_managers)],
     leavers: [(leaver, admin.new_call(Server.people.set_disabled(leaver_id, true)))],
   }
 }

@@ -1,4 +1,4 @@
-// How a fan places an order, and cancels one.
+// How a fan places an order, cancels one, and gets a new code.
 import calls { Seen }
 import server/backend { After, Tx, User }
 import server/private_rows { Private }
@@ -62,6 +62,22 @@ export mutation cancel(user: User, edit db: State, edit tx: Tx, order_id: Text) 
   for (id, _) in open {
     saved = access.own_pickup(db, user, id)
     db.pickups.put(id, Private(user.id, saved.with_status(:canceled(:by_fan), tx.now)))
+  }
+}
+
+// For a code that's locked, or that someone has overheard.
+export mutation renew_code(_: User, pickup_id: Text) -> After<NewCode, ()> {
+  After(NewCode { pickup_id, code: random_code() })
+}
+
+data NewCode { pickup_id: Text, code: Code }
+
+NewCode is backend.Change {
+  fn save(self, user: User, edit db: State, edit _tx: Tx) {
+    saved = access.own_pickup(db, user, @pickup_id)
+    saved.check_open()
+    db.pickups.put(@pickup_id, Private(user.id, Pickup { ..saved, wrong_codes: 0 }))
+    db.codes.put(@pickup_id, Private(user.id, @code))
   }
 }
 

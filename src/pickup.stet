@@ -1,5 +1,6 @@
 // A pickup is what one stand holds for one order. An order is just the one or two pickups that
 // share its id.
+import calls
 import server/private_rows { Private }
 import server/store
 import ../share/goods { Sku }
@@ -17,6 +18,20 @@ pub data Pickup {
   placed_at: Moment,
   status: Status = :waiting,
   status_at: Moment,
+  wrong_codes: Int = 0,
+}
+
+// A code is short enough to say aloud, so it can only be tried a few times.
+pub const max_wrong_codes = 5
+
+pub fn Pickup.is_locked(self) -> Bool { @wrong_codes >= max_wrong_codes }
+
+pub fn Pickup.check_open(self) {
+  match @status {
+    :waiting | :ready => {}
+    :collected(_) => fail calls.invalid("Order {@tag} has already been collected and paid for.")
+    :canceled(_) => fail calls.invalid("Order {@tag} has been canceled, so there's nothing to pay.")
+  }
 }
 
 pub fn Pickup.with_status(self, next: Status, now: Moment) -> Pickup {
@@ -38,6 +53,7 @@ pub data PickupIndexes {
   stand: store.Index<Text>,
   open_for_fan: store.Index<Text>,
   open_at_stand: store.Index<Text>,
+  finished_at_stand: store.Index<(Text, Moment)>,
   held: store.Index<ShelfKey>,
 }
 
@@ -47,7 +63,10 @@ pub PickupIndexes is store.Indexes<Text, Private<Pickup>> {
     @fan.add(stored.owner)
     @order.add(pickup.order_id)
     @stand.add(pickup.stand_id)
-    if not pickup.status.is_open() { return }
+    if not pickup.status.is_open() {
+      return @finished_at_stand.add((pickup.stand_id, pickup.status_at))
+    }
+
     @open_for_fan.add(stored.owner)
     @open_at_stand.add(pickup.stand_id)
     for line in pickup.lines {

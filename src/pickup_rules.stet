@@ -1,7 +1,7 @@
 // What `State.rules` asks of a change to a pickup. The mutations make their own checks, and don't
 // call these, so that one slip can't undo both.
 import server/private_rows { Private }
-import ./pickup { Pickup, shelf_key }
+import ./pickup { Pickup, ShelfKey, shelf_key }
 import ./state { State }
 
 // The rules may look inside anyone's pickup. main.stet stops other code from calling this.
@@ -19,7 +19,62 @@ pub fn keeps_terms(before: Private<Pickup>?, after: Private<Pickup>?) -> Bool {
   later = after else return false
   (was, now) = (contents(earlier), contents(later))
   later.owner == earlier.owner
-    and now == Pickup { ..was, status: now.status, status_at: now.status_at }
+    and now == Pickup {
+      ..was,
+      status: now.status,
+      status_at: now.status_at,
+      wrong_codes: now.wrong_codes,
+    }
+}
+
+pub fn is_in_order(before: Private<Pickup>?, after: Private<Pickup>?) -> Bool {
+  (some(earlier), some(later)) = (before, after) else return true
+  match (contents(earlier).status, contents(later).status) {
+    (:waiting, :waiting | :ready | :canceled(_)) => true
+    (:ready, :ready | :collected(_) | :canceled(_)) => true
+    else => false
+  }
+}
+
+// Who is making a change. `stand_id` is where they work.
+pub data Actor { id: Text, is_manager: Bool, stand_id: Text? }
+
+pub fn is_by_right_person(actor: Actor, before: Private<Pickup>?, after: Private<Pickup>?) -> Bool {
+  (some(earlier), some(later)) = (before, after) else return true
+  (was, now) = (contents(earlier), contents(later))
+  if actor.stand_id == was.stand_id { return true }
+  match now.status {
+    :canceled(_) => actor.id == earlier.owner or actor.is_manager
+    else => actor.id == earlier.owner and now.status == was.status
+  }
+}
+
+// A count falls by just what this change hands over. Only a recount, by a manager, differs.
+pub fn counts_add_up(before: State, after: State, is_manager: Bool) -> Bool {
+  after.shelves.all_changes(before.shelves, (key, _, _) => {
+    handed = handed_over(before, after, key)
+    fall(before, after, key) == handed or (is_manager and handed == 0)
+  })
+    and after.pickups.all_changes(before.pickups, (_, _, now) => {
+      saved = contents(now else return true)
+      keys = saved.lines.map(line => shelf_key(saved.stand_id, line.sku))
+      saved.status is not :collected(_)
+        or keys.all(key => fall(before, after, key) == handed_over(before, after, key))
+    })
+}
+
+fn fall(before: State, after: State, key: ShelfKey) -> i128 {
+  i128(before.shelves.get(key)?.on_hand else 0) - i128(after.shelves.get(key)?.on_hand else 0)
+}
+
+fn handed_over(before: State, after: State, key: ShelfKey) -> i128 {
+  after.pickups.total_change(before.pickups, stored => {
+    saved = contents(stored)
+    if saved.status is not :collected(_) { return 0 }
+    saved.lines
+      .filter(line => shelf_key(saved.stand_id, line.sku) == key)
+      .sum(line => Int(line.quantity))
+  })
 }
 
 pub fn is_covered_by_stock(db: State, stored: Private<Pickup>) -> Bool {

@@ -29,8 +29,9 @@ pub data Product {
   is_on_sale: Bool = true,
 }
 
-// What one stand has of one size of a product.
-pub data Shelf { on_hand: Count = 0 }
+// What one stand has of one size of a product, including what it holds for fans. It needs a recount
+// once a worker has failed to find one.
+pub data Shelf { on_hand: Count = 0, needs_recount: Bool = false }
 
 pub type State {
   pub ring: Ring = Ring {},
@@ -58,7 +59,8 @@ pub fn State.held(self, stand_id: Str, sku: Sku) -> Size {
 
 // How many a stand can promise to a fan.
 pub fn State.free(self, stand_id: Str, sku: Sku) -> Size {
-  Int(@shelf(stand_id, sku).on_hand) - @held(stand_id, sku)
+  shelf = @shelf(stand_id, sku)
+  if shelf.needs_recount { 0 } else { Int(shelf.on_hand) - @held(stand_id, sku) }
 }
 
 pub fn State.is_covered(self, key: ShelfKey) -> Bool {
@@ -88,7 +90,7 @@ pub State is saved_state.Stored {
   // These run after every change. If one is broken, nothing is saved. Each `proved require` also
   // proves that no mutation can break its rule.
   fn rules(before: State, after: State, edit tx: saved_state.Tx) {
-    State { ring, names, stands, postings, products, shelves, pickups, codes } = after
+    State { ring, names, stands, postings, products, shelves: _, pickups, codes } = after
     is_manager = tx.role >= Role.manager.rank()
 
     only_own_name = names.all_changes(before.names, (member_id, _, _) => member_id == tx.user_id)
@@ -107,8 +109,8 @@ pub State is saved_state.Stored {
     kept_crew = tx.keeps_rule("only a manager says who works where", is_manager or is_same_crew)
     proved require kept_crew
 
-    is_same_stock = shelves.all_changes(before.shelves, (_, _, _) => false)
-    tx.guard_rule("only a manager changes a count", is_manager or is_same_stock)
+    counts_add_up = pickup_rules.counts_add_up(before, after, is_manager)
+    tx.guard_rule("a count falls by what's handed over, unless a manager recounts", counts_add_up)
 
     orders_for_self = pickups.all_changes(before.pickups, (_, was, now) => {
       pickup_rules.is_own_if_new(tx.user_id, was, now)
@@ -121,6 +123,28 @@ pub State is saved_state.Stored {
       pickups.all_changes(before.pickups, (_, was, now) => pickup_rules.keeps_terms(was, now))
     kept_terms = tx.keeps_rule("what was ordered never changes", same_terms)
     proved require kept_terms
+
+    in_order =
+      pickups.all_changes(before.pickups, (_, was, now) => pickup_rules.is_in_order(was, now))
+    kept_order =
+      tx.keeps_rule("a pickup is set aside before it's collected, and is finished once", in_order)
+    proved require kept_order
+
+    actor = pickup_rules.Actor {
+      id: tx.user_id,
+      is_manager,
+      stand_id: before.postings.get(tx.user_id),
+    }
+
+    by_right_person = pickups.all_changes(before.pickups, (_, was, now) => {
+      pickup_rules.is_by_right_person(actor, was, now)
+    })
+
+    kept_people = tx.keeps_rule(
+      "only its stand serves a pickup, and only it, its fan or a manager cancels one",
+      by_right_person,
+    )
+    proved require kept_people
 
     only_own_codes = codes.all_old_rows(before.codes, code => code.owner == tx.user_id)
       and codes.all_new_values(before.codes, code => code.owner, owner => owner == tx.user_id)

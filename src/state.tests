@@ -31,7 +31,8 @@ fn set_caps(edit db: State, on_hand: Count) {
   db.shelves.put(shelf_key("north", one_cap), Shelf { on_hand })
 }
 
-// North has five caps. It holds two for Ann, and has set one aside for Bo. Cy has collected one.
+// North has five caps. It holds two for Ann, and has set one aside for Bo. Cy has collected one,
+// and Di has canceled one. Ned works at North, and Sue at South.
 fn sample_state() -> State {
   var sample = State {}
   sample.stands.insert("north", Stand { name: "North", section: 101 })
@@ -41,6 +42,9 @@ fn sample_state() -> State {
   sample.pickups.insert("ann's", caps_for("ann", 2))
   sample.pickups.insert("bo's", caps_for("bo", 1, status: :ready))
   sample.pickups.insert("cy's", caps_for("cy", 1, status: :collected(:cash)))
+  sample.pickups.insert("di's", caps_for("di", 1, status: :canceled(:by_fan)))
+  sample.postings.insert("ned", "north")
+  sample.postings.insert("sue", "south")
   sample.codes.insert("ann's", Private("ann", Code { digits: "1234" }))
   sample
 }
@@ -92,9 +96,43 @@ test "only a manager says who works where" {
     == "only a manager says who works where"
 }
 
-test "only a manager changes a count" {
+// Marks Bo's one cap as collected, and leaves this many at the stand.
+fn collect(edit db: State, on_hand: Count) {
+  db.pickups.put("bo's", caps_for("bo", 1, status: :collected(:card)))
+  set_caps(edit db, on_hand)
+}
+
+test "a count falls by what's handed over, unless a manager recounts" {
+  rule = "a count falls by what's handed over, unless a manager recounts"
   expect broken_rule("boss", db => set_caps(edit db, 9)) is none
-  expect broken_rule("ann", db => set_caps(edit db, 9)) == "only a manager changes a count"
+  expect broken_rule(each("ann", "ned"), db => set_caps(edit db, each(4, 9))) == rule
+  expect broken_rule("ned", db => collect(edit db, 4)) is none
+  expect broken_rule("ned", db => collect(edit db, each(3, 5))) == rule
+}
+
+test "a pickup is set aside before it's collected, and is finished once" {
+  rule = "a pickup is set aside before it's collected, and is finished once"
+  expect broken_rule("ned", db => {
+    db.pickups.put("ann's", caps_for("ann", 2, status: :collected(:cash)))
+    set_caps(edit db, 3)
+  }) == rule
+
+  expect broken_rule(
+    "ned",
+    db => db.pickups.put("cy's", caps_for("cy", 1, status: :collected(:card))),
+  ) == rule
+  expect broken_rule("ned", db => db.pickups.put("di's", caps_for("di", 1))) == rule
+}
+
+test "only its stand serves a pickup, and only it, its fan or a manager cancels one" {
+  rule = "only its stand serves a pickup, and only it, its fan or a manager cancels one"
+  (ready, canceled) =
+    (caps_for("ann", 2, status: :ready), caps_for("ann", 2, status: :canceled(:by_fan)))
+  expect broken_rule("ned", db => db.pickups.put("ann's", ready)) is none
+  expect broken_rule(each("ann", "sue", "boss"), db => db.pickups.put("ann's", ready)) == rule
+  expect broken_rule(each("bo", "sue", "boss"), db => collect(edit db, 4)) == rule
+  expect broken_rule(each("ann", "ned", "boss"), db => db.pickups.put("ann's", canceled)) is none
+  expect broken_rule(each("bo", "sue"), db => db.pickups.put("ann's", canceled)) == rule
 }
 
 test "a fan orders only for themselves" {

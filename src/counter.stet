@@ -1,0 +1,140 @@
+// What a stand's workers see and do. They never see a code, and only learn whether one was right.
+import calls
+import server/backend { Tx, User }
+import server/private_rows { Private }
+import ../share/goods { Count, Sku }
+import ../share/plan { Line }
+import ../share/ring { Section }
+import ../share/status { Payment, Reason, Status }
+import ./access { FansPickup }
+import ./account
+import ./pickup { Code, Pickup, max_wrong_codes, shelf_key }
+import ./stands
+import ./state { Shelf, State }
+
+pub data Ticket {
+  key id: Text,
+  tag: Text,
+  fan_name: Text,
+  seat: Section,
+  lines: List<Line>,
+  placed_at: Moment,
+  status: Status,
+  status_at: Moment,
+  is_locked: Bool,
+}
+
+// The open tickets are oldest first, and the finished ones newest first.
+pub data Board {
+  stand_name: Text,
+  section: Section,
+  is_open: Bool,
+  open: List<Ticket>,
+  finished: List<Ticket>,
+}
+
+// A slip in a code's length doesn't use up a try.
+pub type Digits = Text
+  where it.size == 4 and it.bytes.all(c => c.is_digit()), "A code has four digits."
+
+// A wrong code isn't a failure, since the try has to be saved.
+pub type Handover = collected | wrong_code(tries_left: Int)
+
+const finished_shown = 12
+
+export query board(user: User, db: State) -> Board {
+  stand_id = access.stand_of(db, user)
+  stand = stands.find(db, stand_id)
+  open = db.pickups.all_with_key(it => it.open_at_stand, stand_id).keys()
+  finished = db.pickups
+    .all_by(it => it.finished_at_stand)
+    .under(stand_id)
+    .reversed()
+    .limit(finished_shown)
+    .keys()
+  Board {
+    stand_name: stand.name,
+    section: stand.section,
+    is_open: stand.is_open,
+    open: open.map(id => ticket(db, user, id)),
+    finished: finished.map(id => ticket(db, user, id)),
+  }
+}
+
+fn ticket(db: State, user: User, id: Str) -> Ticket {
+  FansPickup { fan_id, saved } = access.stand_pickup(db, user, id)
+  Pickup { tag, seat, lines, placed_at, status, status_at, .. } = saved
+  fan_name = account.name_of(db, fan_id)
+  Ticket {
+    id,
+    tag,
+    fan_name,
+    seat,
+    lines,
+    placed_at,
+    status,
+    status_at,
+    is_locked: saved.is_locked(),
+  }
+}
+
+export mutation set_aside(user: User, edit db: State, edit tx: Tx, id: Text) {
+  FansPickup { fan_id, saved } = access.stand_pickup(db, user, id)
+  saved.check_open()
+  if saved.status is :ready { fail calls.invalid("Someone has already set this aside.") }
+  db.pickups.put(id, Private(fan_id, saved.with_status(:ready, tx.now)))
+}
+
+export mutation hand_over(
+  user: User,
+  edit db: State,
+  edit tx: Tx,
+  id: Text,
+  code: Digits,
+  payment: Payment,
+) -> Handover {
+  FansPickup { fan_id, saved } = access.stand_pickup(db, user, id)
+  saved.check_open()
+  if saved.status is not :ready { fail calls.invalid("Set the goods aside first.") }
+  if saved.is_locked() {
+    fail calls.invalid("This code is locked. The fan can get a new one from their order.")
+  }
+
+  // Comparing private rows confirms a code without reading it.
+  if db.codes.get(id) != Private(fan_id, Code { digits: code }) {
+    wrong_codes = saved.wrong_codes + 1
+    db.pickups.put(id, Private(fan_id, Pickup { ..saved, wrong_codes }))
+    return :wrong_code(max_wrong_codes - wrong_codes)
+  }
+
+  for line in saved.lines { take_from_shelf(edit db, saved.stand_id, line) }
+  db.pickups.put(id, Private(fan_id, saved.with_status(:collected(payment), tx.now)))
+  :collected
+}
+
+fn take_from_shelf(edit db: State, stand_id: Str, line: Line) {
+  shelf = db.shelf(stand_id, line.sku)
+  on_hand = Count.of(shelf.on_hand - line.quantity) else panic("a stand has all that it holds")
+  db.shelves.put(shelf_key(stand_id, line.sku), Shelf { ..shelf, on_hand })
+}
+
+export mutation cancel_no_show(user: User, edit db: State, edit tx: Tx, id: Text) {
+  FansPickup { fan_id, saved } = access.stand_pickup(db, user, id)
+  saved.check_open()
+  db.pickups.put(id, Private(fan_id, saved.with_status(:canceled(:no_show), tx.now)))
+}
+
+// The count must be wrong, so this also stops the stand from promising that item to the next fan.
+// allow(mass-assignment): the sku only picks one of the pickup's lines.
+export mutation cancel_missing(user: User, edit db: State, edit tx: Tx, id: Text, sku: Sku) {
+  FansPickup { fan_id, saved } = access.stand_pickup(db, user, id)
+  saved.check_open()
+  line = saved.lines.first_where(it => it.sku == sku)
+    else fail calls.invalid("That isn't in this pickup.")
+  reason = Reason.missing(line.label())
+  db.pickups.put(id, Private(fan_id, saved.with_status(:canceled(reason), tx.now)))
+  db.shelves.put(shelf_key(saved.stand_id, sku), Shelf {
+    ..db.shelf(saved.stand_id, sku),
+    needs_recount: true,
+  })
+}

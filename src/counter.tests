@@ -1,0 +1,159 @@
+import calls { ExportCall }
+import tasks
+import server/scenarios { TestClient }
+import ./account { joined }
+import ./main { play }
+import ./my_orders { MyPickup, pickups_of }
+import ./orders { left_in_shop, order }
+import ./people { id_of, worker_at }
+import ./planning { answer }
+import ./small_stadium { open_venue }
+import ./stands { edit_stand }
+import ./stock { on_hand, set_count }
+
+with scenarios
+
+// Orders from one stand, and returns the pickup as its fan sees it.
+pub fn order_one(fan: TestClient, seat: Int, sku: Sku, quantity: Int = 1) -> MyPickup {
+  pickups_of(fan, order(fan, seat, [(sku, quantity)]))[0]
+}
+
+pub fn code_of(part: MyPickup) -> Digits { part.code else panic("it's finished") }
+
+pub fn wrong_code(part: MyPickup) -> Digits {
+  if part.code == "0000" { "0001" } else { "0000" }
+}
+
+fn handing_over(part: MyPickup, payment: Payment = :card) -> ExportCall<Handover> {
+  Server.counter.hand_over(part.id, code_of(part), payment)
+}
+
+pub fn serve(worker: TestClient, part: MyPickup, payment: Payment = :card) {
+  worker.send(Server.counter.set_aside(part.id))
+  expect worker.send(handing_over(part, payment)) is :collected
+}
+
+test "goods are set aside and then handed over, once, and only then leave the count" {
+  play(() => {
+    (venue, ann) = (open_venue(), joined("ann"))
+    (eve, caps) = (worker_at(venue.east, "eve"), order_one(ann, 110, venue.cap, 2))
+    expect eve.send(handing_over(caps)) fails e and e.message == "Set the goods aside first."
+    eve.send(Server.counter.set_aside(caps.id))
+    expect eve.send(Server.counter.set_aside(caps.id)) fails e and e.message.contains("already set")
+    expect on_hand(venue.manager, venue.east, venue.cap) == 3 and left_in_shop(ann, venue.cap) == 4
+
+    edit_stand(venue.manager, venue.east, it => { it.is_open = false })
+    expect eve.send(handing_over(caps)) is :collected
+    expect eve.send(handing_over(caps)) fails e and e.message.contains("already been collected")
+    expect eve.send(Server.counter.cancel_no_show(caps.id)) fails e and e.kind is :invalid
+    expect on_hand(venue.manager, venue.east, venue.cap) == 1
+  })
+}
+
+test "only a stand's own workers see or touch its pickups" {
+  play(() => {
+    (venue, ann) = (open_venue(), joined("ann"))
+    (eve, wes) = (worker_at(venue.east, "eve"), worker_at(venue.west, "wes"))
+    cap = order_one(ann, 110, venue.cap)
+    expect wes.send(Server.counter.board()).open.is_empty()
+    expect eve.send(Server.counter.board()).open.map(it => it.fan_name) == ["ann"]
+
+    venue.manager.send(Server.people.post(id_of(venue.manager, "eve"), venue.north))
+    expect eve.send(Server.counter.board()).open.is_empty()
+    for (other, kind) in [
+      (wes, calls.CallErrorKind.not_found),
+      (eve, calls.CallErrorKind.not_found),
+      (ann, calls.CallErrorKind.forbidden),
+      (venue.manager, calls.CallErrorKind.forbidden),
+    ] {
+      expect other.send(Server.counter.set_aside(cap.id)) fails e and e.kind == kind
+      expect other.send(handing_over(cap)) fails e and e.kind == kind
+      expect other.send(Server.counter.cancel_no_show(cap.id)) fails e and e.kind == kind
+      expect other.send(Server.counter.cancel_missing(cap.id, venue.cap)) fails e and e.kind == kind
+    }
+  })
+}
+
+test "five wrong tries lock a code, until its fan gets a new one" {
+  play(() => {
+    (venue, ann) = (open_venue(), joined("ann"))
+    (eve, order_id) = (worker_at(venue.east, "eve"), order(ann, 110, [(venue.cap, 1)]))
+    cap = pickups_of(ann, order_id)[0]
+    eve.send(Server.counter.set_aside(cap.id))
+    for left in reverse 0..5 {
+      expect eve.send(Server.counter.hand_over(cap.id, wrong_code(cap), :cash)) == :wrong_code(left)
+    }
+
+    expect eve.send(handing_over(cap)) fails e and e.message.contains("locked")
+    expect eve.send(Server.orders.renew_code(cap.id)) fails e and e.kind is :not_found
+    ann.send(Server.orders.renew_code(cap.id))
+    expect eve.send(handing_over(cap)) == :wrong_code(4)
+    expect eve.send(handing_over(pickups_of(ann, order_id)[0])) is :collected
+  })
+}
+
+test "each half of a split order has its own code, and canceling leaves what was collected" {
+  play(() => {
+    (venue, ann) = (open_venue(), joined("ann"))
+    (ned, id) =
+      (worker_at(venue.north, "ned"), order(ann, 102, [(venue.jersey_m, 1), (venue.mug, 1)]))
+    [jersey, mug] = pickups_of(ann, id) else panic("it's split")
+    expect jersey.code != mug.code
+    expect ned.send(Server.counter.board()).open.flat_map(it => it.lines) == jersey.stop.lines
+    serve(ned, jersey, :cash)
+    ann.send(Server.orders.cancel(id))
+    expect pickups_of(ann, id).map(it => it.status) == [Status.collected(:cash), :canceled(:by_fan)]
+    expect left_in_shop(ann, venue.jersey_m) == 2 and left_in_shop(ann, venue.mug) == 1
+  })
+}
+
+test "when two workers hand over as the fan cancels, just one of the three succeeds" {
+  play(() => {
+    (venue, ann) = (open_venue(), joined("ann"))
+    workers = [worker_at(venue.east, "eve"), worker_at(venue.east, "eli")]
+    id = order(ann, 110, [(venue.cap, 1)])
+    cap = pickups_of(ann, id)[0]
+    workers[0].send(Server.counter.set_aside(cap.id))
+    canceler = each(0..3)
+    simulate(only: [], () => {
+      replies = tasks.map_index(3, i => {
+        if i == canceler {
+          ann.post_call(Server.orders.cancel(id))
+        } else {
+          workers[i % 2].post_call(handing_over(cap))
+        }
+      })
+
+      expect replies.count(reply => reply.status() == 200) == 1
+      is_collected = pickups_of(ann, id)[0].status is :collected(_)
+      expect is_collected == (replies[canceler].status() != 200)
+      expect on_hand(venue.manager, venue.east, venue.cap) == if is_collected { 2 } else { 3 }
+    })
+  })
+}
+
+test "a handover counts once, even if the server crashes or its disk fails" {
+  play(() => {
+    venue = open_venue()
+    (eve, cap) = (worker_at(venue.east, "eve"), order_one(joined("ann"), 110, venue.cap))
+    eve.send(Server.counter.set_aside(cap.id))
+    same_call = eve.with_header("idempotency-key", "handover")
+    _ = simulate(() => same_call.post_call(handing_over(cap)))
+    expect same_call.send(handing_over(cap)) is :collected
+    expect on_hand(venue.manager, venue.east, venue.cap) == 2
+  })
+}
+
+test "a no-show's goods go back on sale, but missing ones wait for a recount" {
+  play(() => {
+    (venue, ann) = (open_venue(), joined("ann"))
+    eve = worker_at(venue.east, "eve")
+    eve.send(Server.counter.cancel_no_show(order_one(ann, 110, venue.cap, 3).id))
+    cap = order_one(ann, 110, venue.cap)
+    expect eve.send(Server.counter.cancel_missing(cap.id, venue.mug)) fails e and e.kind is :invalid
+    eve.send(Server.counter.cancel_missing(cap.id, venue.cap))
+    expect answer(ann, 110, [(venue.cap, 1)]) == "South: 1 Cap"
+    set_count(venue.manager, venue.east, venue.cap, 1)
+    expect answer(ann, 110, [(venue.cap, 1)]) == "East: 1 Cap"
+  })
+}
