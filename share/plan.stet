@@ -31,3 +31,7 @@ pub fn item_name(product_name: Str, size: ItemSize) -> Text {
 }
 
 pub fn Line.label(self) -> Text { item_name(@name, @sku.size) }
+
+pub fn summary(lines: [Line]) -> Text {
+  lines.map(line => "{line.quantity} × {line.label()}").join(", ")
+}

@@ -24,3 +24,16 @@ pub table Status.label(self) -> Str {
   :collected(_) => "Collected"
   :canceled(_)  => "Canceled"
 }
+
+// What the stand and the manager are told.
+pub fn Status.detail(self) -> Text {
+  match self {
+    :waiting => "Not yet set aside"
+    :ready => "Set aside"
+    :collected(payment) => "Paid by {payment.label}"
+    :canceled(:by_fan) => "The fan canceled"
+    :canceled(:by_manager) => "A manager canceled"
+    :canceled(:no_show) => "Nobody came"
+    :canceled(:missing(item)) => "{item} was missing"
+  }
+}

@@ -106,3 +106,16 @@ fieldset[name=code] { display: contents }
 .ticket.ready { outline: 2px solid var(--success) }
 .code { display: grid; justify-items: center; padding: 0.75rem; border-radius: var(--radius); background: var(--navy); color: #dbe4ff }
 .code strong { padding-inline-start: 0.25em; color: var(--gold); font-size: 3rem; font-variant-numeric: tabular-nums; line-height: 1.15; letter-spacing: 0.25em }
+
+/* The counter */
+.board { display: grid; grid-template-columns: repeat(auto-fit, minmax(min(20rem, 100%), 1fr)); gap: 1.5rem; align-items: start }
+.lane { padding: 0.75rem; border-radius: calc(var(--radius) * 1.5); background: var(--muted) }
+.lane h2 { padding: 0.25rem 0.5rem 0 }
+.lane .card { background: var(--card) }
+.lane .card > button { min-height: 2.75rem; font-weight: 600 }
+.tag { flex: none; min-width: 3.4em; padding: 0.3em 0.4em; border-radius: 0.4rem; background: var(--gold); color: var(--navy); letter-spacing: 0.08em; text-align: center }
+.stop-heading .tag { font-size: 1.25rem }
+.handover input[name=code] { height: 3.25rem; font-size: 1.75rem; font-weight: 700; letter-spacing: 0.3em; text-align: center }
+.payment { display: grid; grid-template-columns: 1fr 1fr; gap: 0.5rem }
+.payment label { padding: 0.75rem; border: 1px solid var(--border); border-radius: var(--radius) }
+.payment label:has(:checked) { border-color: var(--primary) }

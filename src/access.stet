@@ -41,6 +41,8 @@ pub fn own_pickup(db: State, user: User, id: Str) -> Pickup {
 
 pub data FansPickup { fan_id: Text, saved: Pickup }
 
+pub fn is_worker(db: State, user: User) -> Bool { db.postings.has(user.id) }
+
 pub fn stand_of(db: State, user: User) -> Text {
   db.postings.get(user.id) else fail calls.forbidden("A manager hasn't posted you to a stand.")
 }

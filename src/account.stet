@@ -11,10 +11,14 @@ pub type UserName = state.UserName
 pub fn name_of(db: State, user_id: Str) -> Text { db.names.get(user_id) else "" }
 
 // What the page needs to greet someone, and to offer them the right screens.
-pub data Me { name: Text, is_manager: Bool }
+pub data Me { name: Text, is_manager: Bool, is_worker: Bool }
 
 export query me(user: User, db: State) -> Me {
-  Me { name: name_of(db, user.id), is_manager: access.is_manager(user) }
+  Me {
+    name: name_of(db, user.id),
+    is_manager: access.is_manager(user),
+    is_worker: access.is_worker(db, user),
+  }
 }
 
 // The page calls this twice: the first call mails a code, and the second brings it. Without that, a

@@ -1,6 +1,7 @@
 import calls { ExportCall }
 import tasks
-import server/scenarios { TestClient }
+import test_tabs { BrowserTab, css }
+import server/scenarios { TestClient, becomes_true }
 import ./account { joined }
 import ./main { play }
 import ./my_orders { MyPickup, pickups_of }
@@ -155,5 +156,103 @@ test "a no-show's goods go back on sale, but missing ones wait for a recount" {
     expect answer(ann, 110, [(venue.cap, 1)]) == "South: 1 Cap"
     set_count(venue.manager, venue.east, venue.cap, 1)
     expect answer(ann, 110, [(venue.cap, 1)]) == "East: 1 Cap"
+  })
+}
+
+// ## Through the page
+
+fn first_tag(worker: TestClient) -> Text { worker.send(Server.counter.board()).open[0].tag }
+
+fn enter_code(tab: BrowserTab, code: Str) {
+  tab.type("The fan's code", code)
+  tab.click("Mark collected")
+}
+
+test "a worker serves a fan, whose screen keeps up" with test_tabs {
+  play(() => {
+    (venue, ann) = (open_venue(), joined("ann"))
+    eve = worker_at(venue.east, "eve")
+    desk = eve.open_tab("/counter")
+    id = order(ann, 112, [(venue.jersey_m, 1), (venue.cap, 2)])
+    (phone, part, tag) = (ann.open_tab("/orders/{id}"), pickups_of(ann, id)[0], first_tag(eve))
+    expect becomes_true(15s, () => desk.is_visible("To set aside (1)"))
+    expect desk.texts(css(".what")) == ["1 × Jersey (M)", "2 × Cap"]
+      and phone.is_visible("Order {tag}")
+
+    desk.click("Set aside {tag}")
+    expect desk.texts(css(".lane h2")) == ["To set aside (0)", "Ready for the fan (1)"]
+    expect becomes_true(15s, () => phone.is_visible("Ready"))
+    desk.click("Hand over {tag}")
+    expect desk.texts(css(".total .number")) == ["$139.99"]
+    desk.click("Cash")
+    enter_code(desk, "12")
+    expect desk.is_visible("A code has four digits.")
+    enter_code(desk, wrong_code(part))
+    expect desk.is_visible("That's the wrong code. 4 tries left.")
+    enter_code(desk, phone.texts(css(".code strong"))[0])
+    expect desk.has_text(css(".finished"), "Paid by cash, $139.99")
+      and desk.count(css(".handover")) == 0
+    expect becomes_true(15s, () => phone.texts(css(".total span")) == ["Paid by cash", "$139.99"])
+  })
+}
+
+test "a fan whose code is locked gets a new one" with test_tabs {
+  play(() => {
+    (venue, ann) = (open_venue(), joined("ann"))
+    (eve, id) = (worker_at(venue.east, "eve"), order(ann, 110, [(venue.cap, 1)]))
+    part = pickups_of(ann, id)[0]
+    eve.send(Server.counter.set_aside(part.id))
+    for _ in 0..5 {
+      _ = eve.send(Server.counter.hand_over(part.id, wrong_code(part), :cash))
+    }
+
+    phone = ann.open_tab("/orders/{id}")
+    expect phone.count(css(".code")) == 0
+    phone.click("Get a new code")
+    shown = phone.texts(css(".code strong"))[0]
+    expect eve.send(Server.counter.hand_over(part.id, shown, :cash)) is :collected
+  })
+}
+
+test "a worker is told if the fan cancels during a handover" with test_tabs {
+  play(() => {
+    (venue, ann) = (open_venue(), joined("ann"))
+    (eve, id) = (worker_at(venue.east, "eve"), order(ann, 110, [(venue.cap, 1)]))
+    (desk, part, tag) = (eve.open_tab("/counter"), pickups_of(ann, id)[0], first_tag(eve))
+    desk.click("Set aside {tag}")
+    desk.click("Hand over {tag}")
+    ann.send(Server.orders.cancel(id))
+    expect becomes_true(15s, () => desk.is_visible("This pickup is finished. The fan canceled."))
+    desk.click("Card")
+    enter_code(desk, code_of(part))
+    expect desk.is_visible("Order {tag} has been canceled, so there's nothing to pay.")
+  })
+}
+
+test "the board is oldest first, and can be searched" with test_tabs {
+  play(() => {
+    venue = open_venue()
+    for name in ["zed", "ann"] { _ = order_one(joined(name), 110, venue.cap) }
+    _ = order_one(joined("bo"), 130, venue.cap)
+    desk = worker_at(venue.east, "eve").open_tab("/counter")
+    expect desk.texts(css(".lane h3")) == ["zed", "ann"]
+    desk.type("Find a pickup", "ANN")
+    expect desk.texts(css(".lane h3")) == ["ann"]
+  })
+}
+
+test "if one stand can't find its half, the fan is told and keeps the other" with test_tabs {
+  play(() => {
+    (venue, ann) = (open_venue(), joined("ann"))
+    (ned, id) =
+      (worker_at(venue.north, "ned"), order(ann, 102, [(venue.jersey_m, 1), (venue.mug, 1)]))
+    desk = ned.open_tab("/counter")
+    desk.click("Problem with {first_tag(ned)}")
+    desk.click("Can't find Jersey (M)")
+    desk.click("Cancel it")
+    phone = ann.open_tab("/orders/{id}")
+    expect phone.texts(css(".badge")) == ["Canceled", "Waiting"]
+    expect phone.has_text(css("main"), "the stand couldn't find Jersey (M)")
+    expect phone.is_visible("Section 130 · 4 sections counterclockwise from your seat")
   })
 }

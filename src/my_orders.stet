@@ -9,7 +9,7 @@ import ./stands
 import ./state { State }
 
 // `code` is none once the pickup is finished.
-pub data MyPickup { key id: Text, stop: Stop, status: Status, code: Text? }
+pub data MyPickup { key id: Text, stop: Stop, status: Status, code: Text?, is_locked: Bool }
 
 pub data MyOrder {
   key id: Text,
@@ -58,5 +58,6 @@ fn my_pickup(db: State, user: User, id: Str, saved: Pickup) -> MyPickup {
     },
     status: saved.status,
     code: if saved.status.is_open() { access.own(user, stored_code)?.digits } else { none },
+    is_locked: saved.is_locked(),
   }
 }

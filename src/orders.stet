@@ -65,7 +65,7 @@ export mutation cancel(user: User, edit db: State, edit tx: Tx, order_id: Text) 
   }
 }
 
-// For a code that's locked, or that someone has overheard.
+// This also unlocks a pickup at which too many wrong codes were tried.
 export mutation renew_code(_: User, pickup_id: Text) -> After<NewCode, ()> {
   After(NewCode { pickup_id, code: random_code() })
 }

@@ -3,6 +3,7 @@ import calls { CallError }
 import site
 import ./account_screen
 import ./bag_screen
+import ./counter_screen
 import ./layout { Doorway }
 import ./order_screens
 import ./people_screen

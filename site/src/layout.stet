@@ -59,6 +59,12 @@ pub view Shell(children: view()) in Layout {
           <Icon name={icons.ticket}/>
           "Orders"
         </a>
+        if @me.is_worker {
+          <a href="/counter" aria-current={page_if(is_under("counter"))}>
+            <Icon name={icons.store}/>
+            "Counter"
+          </a>
+        }
         if @me.is_manager {
           <a href="/manage" aria-current={page_if(is_under("manage"))}>
             <Icon name={icons.sliders_horizontal}/>

@@ -98,9 +98,7 @@ view PickupTicket(part: MyPickup, number: Int?, way: Str) {
       <StatusBadge of={part.status}/>
     </StopHeading>
     <p role="status">{news(part.status)}</p>
-    if part.code is some(code) {
-      <div class="code"><span>"Your code at this stand"</span><strong>{code}</strong></div>
-    }
+    if part.code is some(code) { <PickupCode part={part} code={code}/> }
     <Lines lines={part.stop.lines}/>
     match part.status {
       :waiting | :ready => <Amount label="To pay here" stop={part.stop}/>
@@ -108,6 +106,19 @@ view PickupTicket(part: MyPickup, number: Int?, way: Str) {
       :canceled(_) => <p class="total">"Nothing to pay"</p>
     }
   </article>
+}
+
+view PickupCode(part: MyPickup, code: Str) {
+  if part.is_locked {
+    <p role="alert" class="alert warning">
+      "Too many wrong codes were tried, so yours has stopped working."
+    </p>
+    <button class="primary" on.click={await Server.orders.renew_code(part.id)}>
+      "Get a new code"
+    </button>
+  } else {
+    <div class="code"><span>"Your code at this stand"</span><strong>{code}</strong></div>
+  }
 }
 
 view Amount(label: Str, stop: Stop) {

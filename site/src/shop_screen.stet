@@ -14,6 +14,11 @@ view ShopScreen() at "/" in Shell {
   live me = await Server.account.me()
 
   <title>"Team shop"</title>
+  if @me.is_worker {
+    <p class="alert">
+      <span>"Working today? " <a href="/counter">"Open your stand's counter"</a></span>
+    </p>
+  }
   <div class="hero">
     <h1>"Team shop"</h1>
     <p>
