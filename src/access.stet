@@ -1,7 +1,7 @@
 // Who may see and do what. Queries and mutations ask these functions, and don't test the user
 // themselves. Those that are only for managers take `Staff`.
 import calls
-import server/backend { User }
+import server/backend { Staff, User }
 import server/private_rows { Private }
 import ./pickup { Pickup }
 import ./roles { Role }
@@ -59,4 +59,16 @@ pub fn stand_pickup(db: State, user: User, id: Str) -> FansPickup {
   }
 
   fail calls.not_found("Your stand has no such pickup.")
+}
+
+// ## Managers
+
+// Only the server's own check of a manager's role makes a Staff.
+pub fn any_pickup(db: State, _: Staff, id: Str) -> FansPickup {
+  if db.pickups.get(id) is some(stored)
+      and stored.read(private_rows.read_as(stored.owner)) is some(saved) {
+    return FansPickup { fan_id: stored.owner, saved }
+  }
+
+  fail calls.not_found("There's no such pickup.")
 }

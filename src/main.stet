@@ -21,6 +21,7 @@ import ./state { database }
 claim never uses private_rows.read_as except [
   access.own,
   access.stand_pickup,
+  access.any_pickup,
   state.State.rules,
   state.State.invariants,
 ]

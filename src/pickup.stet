@@ -53,6 +53,7 @@ pub data PickupIndexes {
   stand: store.Index<Text>,
   open_for_fan: store.Index<Text>,
   open_at_stand: store.Index<Text>,
+  finished: store.Index<Moment>,
   finished_at_stand: store.Index<(Text, Moment)>,
   held: store.Index<ShelfKey>,
 }
@@ -64,7 +65,9 @@ pub PickupIndexes is store.Indexes<Text, Private<Pickup>> {
     @order.add(pickup.order_id)
     @stand.add(pickup.stand_id)
     if not pickup.status.is_open() {
-      return @finished_at_stand.add((pickup.stand_id, pickup.status_at))
+      @finished.add(pickup.status_at)
+      @finished_at_stand.add((pickup.stand_id, pickup.status_at))
+      return
     }
 
     @open_for_fan.add(stored.owner)

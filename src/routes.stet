@@ -3,6 +3,7 @@ import server/backend
 import server/http
 import ./account
 import ./account_mail
+import ./all_pickups
 import ./counter
 import ./my_orders
 import ./orders
@@ -26,6 +27,7 @@ pub fn config() -> http.Config {
 // A file's add_routes serves its queries and mutations.
 pub fn add(edit router: backend.Router) {
   account.add_routes(edit router)
+  all_pickups.add_routes(edit router)
   counter.add_routes(edit router)
   my_orders.add_routes(edit router)
   orders.add_routes(edit router)

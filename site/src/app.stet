@@ -7,6 +7,7 @@ import ./counter_screen
 import ./layout { Doorway }
 import ./order_screens
 import ./people_screen
+import ./pickups_screen
 import ./products_screen
 import ./reset_screens
 import ./shop_screen
