@@ -119,3 +119,9 @@ fieldset[name=code] { display: contents }
 .payment { display: grid; grid-template-columns: 1fr 1fr; gap: 0.5rem }
 .payment label { padding: 0.75rem; border: 1px solid var(--border); border-radius: var(--radius) }
 .payment label:has(:checked) { border-color: var(--primary) }
+
+/* The manager's overview */
+.overview { display: grid; grid-template-columns: minmax(0, 1fr); gap: 1.5rem; align-items: start }
+@media (min-width: 68rem) { .overview { grid-template-columns: 23rem minmax(0, 1fr) } }
+.stand-link { display: inline-flex; gap: 0.6rem; align-items: center }
+.stand-link .marker { width: 1.6rem; height: 1.6rem }

@@ -83,8 +83,8 @@ fn set_up_users(name: Str) -> Customer {
     people: [user],
     staff: [copy admin, copy clerk],  // They may see a fan's pickups.
     staff_only: [
-      "/_calls/all_pickups/*", "/_calls/counter/*", "/_calls/people/*", "/_calls/products/*",
-      "/_calls/sample/*", "/_calls/stands/*", "/_calls/stock/*",
+      "/_calls/all_pickups/*", "/_calls/counter/*", "/_calls/overview/*", "/_calls/people/*",
+      "/_calls/products/*", "/_calls/sample/*", "/_calls/stands/*", "/_calls/stock/*",
     ],
     refused: [(signed_out, "/_calls/account/me"), (clerk, only_for_managers)],
     leavers: [(leaver, admin.new_call(Server.people.set_disabled(leaver_id, true)))],

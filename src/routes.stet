@@ -7,6 +7,7 @@ import ./all_pickups
 import ./counter
 import ./my_orders
 import ./orders
+import ./overview
 import ./people
 import ./planning
 import ./products
@@ -31,6 +32,7 @@ pub fn add(edit router: backend.Router) {
   counter.add_routes(edit router)
   my_orders.add_routes(edit router)
   orders.add_routes(edit router)
+  overview.add_routes(edit router)
   people.add_routes(edit router)
   planning.add_routes(edit router)
   products.add_routes(edit router)

@@ -1,0 +1,67 @@
+// How the day is going at each stand, for a manager.
+import fields
+import server/backend { Now, Staff }
+import ../share/goods { Sku, Usd }
+import ../share/plan { item_name }
+import ../share/ring { Ring, Section }
+import ../share/status { Payment }
+import ./access
+import ./pickup { Pickup }
+import ./stands
+import ./state { Stand, State }
+
+// `collected`, `cash` and `card` cover the last 24 hours.
+pub data StandReport {
+  key id: Text,
+  name: Text,
+  section: Section,
+  is_open: Bool,
+  workers: Int,
+  waiting: Int,
+  ready: Int,
+  collected: Int,
+  cash: Usd,
+  card: Usd,
+  to_recount: List<Text>,
+}
+
+pub StandReport is fields.Fields
+
+pub data Overview { ring: Ring, reports: List<StandReport> }
+
+export query today(staff: Staff, db: State, now: Now) -> Overview {
+  reports = stands.in_ring_order(db).map(((id, stand)) => report(staff, db, id, stand, now - 24h))
+  Overview { ring: db.ring, reports }
+}
+
+fn report(staff: Staff, db: State, id: Str, stand: Stand, since: Moment) -> StandReport {
+  open_ids = db.pickups.all_with_key(it => it.open_at_stand, id).keys()
+  finished_ids = db.pickups.all_by(it => it.finished_at_stand).under(id).from((id, since)).keys()
+  pickups =
+    (open_ids + finished_ids).map(pickup_id => access.any_pickup(db, staff, pickup_id).saved)
+  StandReport {
+    id,
+    name: stand.name,
+    section: stand.section,
+    is_open: stand.is_open,
+    workers: stands.workers_at(db, id).size,
+    waiting: pickups.count(it => it.status is :waiting),
+    ready: pickups.count(it => it.status is :ready),
+    collected: pickups.count(it => it.status is :collected(_)),
+    cash: takings(pickups, :cash),
+    card: takings(pickups, :card),
+    to_recount: items_to_recount(db, id),
+  }
+}
+
+fn takings(pickups: [Pickup], payment: Payment) -> Usd {
+  pickups.filter(it => it.status == :collected(payment)).sum(it => plan.total(it.lines))
+}
+
+fn items_to_recount(db: State, stand_id: Str) -> List<Text> {
+  db.products.all().to_list().flat_map(((product_id, product)) => {
+    product.sizes
+      .filter(size => db.shelf(stand_id, Sku { product_id, size }).needs_recount)
+      .map(size => item_name(product.name, size))
+  })
+}

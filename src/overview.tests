@@ -1,0 +1,49 @@
+import test_tabs { css }
+import server/scenarios { wait }
+import ./account { joined }
+import ./counter { order_one, serve }
+import ./main { play }
+import ./people { worker_at }
+import ./small_stadium { open_venue }
+import ./stands { edit_stand }
+
+with scenarios
+
+test "the overview adds up what's open, and what was paid in the last 24 hours" with test_tabs {
+  play(() => {
+    (venue, ann, bo) = (open_venue(), joined("ann"), joined("bo"))
+    (eve, wes) = (worker_at(venue.east, "eve"), worker_at(venue.west, "wes"))
+    serve(wes, order_one(ann, 130, venue.cap), :cash)
+    _ = order_one(bo, 103, venue.jersey_m)
+    wait(25h)
+    serve(eve, order_one(ann, 110, venue.cap, 2), :cash)
+    serve(eve, order_one(ann, 110, venue.jersey_m), :card)
+    serve(wes, order_one(ann, 130, venue.mug), :card)
+    eve.send(Server.counter.cancel_no_show(order_one(ann, 110, venue.cap).id))
+    eve.send(Server.counter.set_aside(order_one(ann, 110, venue.cap).id))
+    _ = order_one(bo, 118, venue.jersey_l)
+
+    tab = venue.manager.open_tab("/manage")
+    expect tab.texts(css(".stats dd")) == ["2", "1", "3", "$152.49"]
+    expect tab.texts(css(".stands a")) == ["North", "East", "South", "West"]
+    expect tab.texts(css("tbody td:not(:first-child)")).chunks(6).map(row => row.join(" ")) == [
+      "103 0 1 0 $0.00 $0.00",
+      "110 1 0 1 $50.00 $89.99",
+      "118 0 1 0 $0.00 $0.00",
+      "130 1 0 0 $0.00 $12.50",
+    ]
+  })
+}
+
+test "a manager is warned of stands with no workers, and of goods that are missing" with test_tabs {
+  play(() => {
+    venue = open_venue()
+    (eve, jersey) = (worker_at(venue.east, "eve"), order_one(joined("ann"), 110, venue.jersey_m))
+    eve.send(Server.counter.cancel_missing(jersey.id, venue.jersey_m))
+    edit_stand(venue.manager, venue.south, it => { it.is_open = false })
+    expect venue.manager.open_tab("/manage").texts(css(".alert")) == [
+      "Fans can be sent to North and West, where nobody works. Post a worker",
+      "East couldn't find Jersey (M). Recount its stock",
+    ]
+  })
+}
