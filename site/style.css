@@ -50,6 +50,7 @@ fieldset[name=code] { display: contents }
 .stock-title small { display: block; color: var(--muted-foreground) }
 .counts { display: flex; flex: 1 1 18rem; flex-wrap: wrap; gap: 0.5rem }
 .counts > div { width: 5rem }
+.counts small { display: block }
 .counts input { width: 100%; min-width: 0 }
 .stock-form > button { align-self: center }
 
@@ -125,3 +126,6 @@ fieldset[name=code] { display: contents }
 @media (min-width: 68rem) { .overview { grid-template-columns: 23rem minmax(0, 1fr) } }
 .stand-link { display: inline-flex; gap: 0.6rem; align-items: center }
 .stand-link .marker { width: 1.6rem; height: 1.6rem }
+.free-count { padding: 0.15rem 0.5rem; border-radius: 0.4rem; color: inherit; text-decoration: none }
+.free-count.out { color: var(--muted-foreground) }
+.free-count.low { background: var(--gold); color: var(--navy); font-weight: 600 }

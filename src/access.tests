@@ -64,10 +64,10 @@ const only_for_managers = """
 
 // Returns a worker at North, who has served the fan once.
 fn staffed_stand(manager: TestClient, fan: TestClient, name: Str, cap: Sku) -> TestClient {
-  worker = people.worker_at(manager.send(Server.stands.stadium()).stands[0].id, name)
+  worker = people.worker_at(manager.send(Server.stands.list())[0].id, name)
   counter.serve(worker, counter.order_one(fan, 101, cap))
   worker.send(Server.counter.cancel_missing(counter.order_one(fan, 101, cap).id, cap))
-  stock.set_count(manager, manager.send(Server.stands.stadium()).stands[0].id, cap, 500)
+  stock.set_count(manager, manager.send(Server.stands.list())[0].id, cap, 500)
   worker
 }
 

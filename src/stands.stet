@@ -9,8 +9,6 @@ pub data StandDetails { name: Name, section: Section, is_open: Bool = true }
 
 pub data ListedStand { key id: Text, details: StandDetails }
 
-pub data Stadium { ring: Ring, stands: List<ListedStand> }
-
 fn StandDetails.new(stand: Stand) -> StandDetails {
   StandDetails { name: stand.name, section: stand.section, is_open: stand.is_open }
 }
@@ -28,14 +26,15 @@ pub fn in_ring_order(db: State) -> List<(Text, Stand)> {
   db.stands.all().to_list().sorted_by(((_, stand)) => stand.section)
 }
 
+pub fn listed(db: State) -> List<ListedStand> {
+  in_ring_order(db).map(((id, stand)) => ListedStand(id, stand))
+}
+
 pub fn workers_at(db: State, id: Str) -> List<Text> {
   db.postings.all().keys().filter(worker_id => db.postings.get(worker_id) == id)
 }
 
-export query stadium(_: Staff, db: State) -> Stadium {
-  stands = in_ring_order(db).map(((id, stand)) => ListedStand(id, stand))
-  Stadium { ring: db.ring, stands }
-}
+export query list(_: Staff, db: State) -> List<ListedStand> { listed(db) }
 
 export query one(_: Staff, db: State, id: Text) -> ListedStand { ListedStand(id, find(db, id)) }
 

@@ -1,17 +1,35 @@
 // How a manager keeps count of what each stand has.
 import calls { Edit }
+import fields
 import server/backend { Staff }
 import ../share/goods { Count, ItemSize, Sku }
 import ../share/plan { item_name }
 import ./pickup { shelf_key }
 import ./products { ListedProduct, ProductDetails }
-import ./stands
+import ./stands { ListedStand }
 import ./state { Shelf, State }
 
 pub data SizeCount { key size: ItemSize, on_hand: Count }
 
-// One product at one stand.
-pub data ProductStock { product: ListedProduct, counts: List<SizeCount> }
+pub data SizeNote { size: ItemSize, held: Int, needs_recount: Bool }
+
+// One product at one stand. The notes are apart from the counts, so that a new order doesn't
+// disturb a manager who is typing.
+pub data ProductStock { product: ListedProduct, counts: List<SizeCount>, notes: List<SizeNote> }
+
+// One item at every stand. `free` is in the order of the sheet's stands.
+pub data StockRow {
+  key id: Text,
+  product: Text,
+  size: Text,
+  on_hand: Int,
+  held: Int,
+  free: List<Int>,
+}
+
+pub StockRow is fields.Fields
+
+pub data StockSheet { stands: List<ListedStand>, rows: List<StockRow> }
 
 fn counts_of(db: State, stand_id: Str, product_id: Str) -> List<SizeCount> {
   products.find(db, product_id).sizes.map(size => {
@@ -24,11 +42,37 @@ export query at_stand(_: Staff, db: State, stand_id: Text) -> List<ProductStock>
   db.products.all().to_list().map(((id, product)) => ProductStock {
     product: ListedProduct { id, details: ProductDetails(product) },
     counts: counts_of(db, stand_id, id),
+    notes: product.sizes.map(size => note_on(db, stand_id, Sku { product_id: id, size })),
   })
 }
 
-// Saves what was counted of one product. Since this takes an Edit, it can't undo a sale that was
-// made while the form was open.
+fn note_on(db: State, stand_id: Str, sku: Sku) -> SizeNote {
+  needs_recount = db.shelf(stand_id, sku).needs_recount
+  SizeNote { size: sku.size, held: db.held(stand_id, sku), needs_recount }
+}
+
+export query everywhere(_: Staff, db: State) -> StockSheet {
+  listed = stands.listed(db)
+  var rows = List<StockRow>()
+  for (product_id, product) in db.products.all().to_list() {
+    for size in product.sizes {
+      sku = Sku { product_id, size }
+      rows.push(StockRow {
+        id: "{product_id}-{size.name}",
+        product: product.name,
+        size: size.label,
+        on_hand: listed.sum(stand => Int(db.shelf(stand.id, sku).on_hand)),
+        held: listed.sum(stand => Int(db.held(stand.id, sku))),
+        free: listed.map(stand => Int(db.free(stand.id, sku))),
+      })
+    }
+  }
+
+  StockSheet { stands: listed, rows }
+}
+
+// Saves what was counted of one product, and offers any size that needed a recount again. Since
+// this takes an Edit, it can't undo a sale that was made while the form was open.
 export mutation recount(
   _: Staff,
   edit db: State,

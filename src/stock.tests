@@ -1,9 +1,13 @@
-import test_tabs
+import test_tabs { css }
 import server/scenarios { TestClient }
 import ./account { signed_in }
 import ./main { play }
 import ./products { add_product, edit_product }
 import ./stands { add_stand }
+import ./small_stadium
+import ./orders
+import ./counter
+import ./people
 
 with scenarios
 
@@ -65,5 +69,36 @@ test "a size can't be dropped while a stand has some" {
     expect edit_product(manager, product_id, it => { it.sizes = [:s] }) fails e
       and e.message == "North still has some in M. Set that count to 0 first."
     edit_product(manager, product_id, it => { it.sizes = [:m] })
+  })
+}
+
+test "a manager sees what's on hand, held and free" with test_tabs {
+  play(() => {
+    venue = small_stadium.open_venue()
+    _ = orders.order(account.joined("ann"), 129, [(venue.cap, 4)])
+    tab = venue.manager.open_tab("/manage/stock")
+    expect tab.texts(css("thead th"))[4..] == ["North", "East", "South", "West"]
+    expect tab.texts(css("tbody td")).chunks(8).map(row => row.join(" ")) == [
+      "Jersey M 3 0 2 1 0 0",
+      "Jersey L 1 0 0 0 1 0",
+      "Jersey XL 0 0 0 0 0 0",
+      "Cap One size 6 4 0 1 1 0",
+      "Mug One size 1 0 0 0 0 1",
+    ]
+
+    tab.visit("/manage/stands/{venue.east}")
+    expect tab.value("Cap, One size") == "3" and tab.texts(css(".held")) == ["2 held"]
+  })
+}
+
+test "saving a count that was right after all offers the item again" with test_tabs {
+  play(() => {
+    (venue, ann) = (small_stadium.open_venue(), account.joined("ann"))
+    mug = counter.order_one(ann, 130, venue.mug)
+    people.worker_at(venue.west, "wes").send(Server.counter.cancel_missing(mug.id, venue.mug))
+    tab = venue.manager.open_tab("/manage/stands/{venue.west}")
+    expect tab.is_visible("Recount") and orders.left_in_shop(ann, venue.mug) == 0
+    tab.click("Save Mug")
+    expect not tab.is_visible("Recount") and orders.left_in_shop(ann, venue.mug) == 1
   })
 }

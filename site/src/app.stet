@@ -14,6 +14,7 @@ import ./shop_screen
 import ./sign_in { SignInForm }
 import ./stadium_screen
 import ./stand_screen
+import ./stock_screen
 
 const config = site.Config {}
 

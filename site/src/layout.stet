@@ -96,6 +96,7 @@ pub view Office(children: view()) in Shell {
   <nav class="office" aria-label="Manage">
     <a href="/manage" aria-current={page_if(@topic == "stands")}>"Stadium"</a>
     <a href="/manage/products" aria-current={page_if(@topic == "products")}>"Products"</a>
+    <a href="/manage/stock" aria-current={page_if(@topic == "stock")}>"Stock"</a>
     <a href="/manage/pickups" aria-current={page_if(@topic == "pickups")}>"Pickups"</a>
     <a href="/manage/people" aria-current={page_if(@topic == "people")}>"People"</a>
   </nav>

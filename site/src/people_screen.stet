@@ -15,7 +15,7 @@ view PeopleScreen(
   edit page: Int = 1,
   edit page_size: Int = 25,
 ) at "/manage/people" in Office {
-  live stadium = await Server.stands.stadium()
+  live choices = await Server.stands.list()
   live found = await Server.people.list(Query {
     search: @search,
     filter: @filter,
@@ -62,13 +62,13 @@ view PeopleScreen(
     view cell(person, field) {
       match field {
         "job" => <Job person={person}/>
-        "actions" => <PersonMenu person={person} choices={@stadium.stands}/>
+        "actions" => <PersonMenu person={person} choices={@choices}/>
         else => "{@accounts.cell_text(person, field)}"
       }
     }
   </DataTable>
   if @is_inviting {
-    <InviteDialog choices={@stadium.stands} on.close={@is_inviting = false}/>
+    <InviteDialog choices={@choices} on.close={@is_inviting = false}/>
   }
 }
 

@@ -1,11 +1,12 @@
 // The form in which a manager counts one product at one stand.
 import editing { Draft }
 import widgets/toasts
-import ../../src/stock { ProductStock }
+import ../../src/stock { ProductStock, SizeNote }
 import ./merchandise { Picture, dollars }
 
 pub view StockForm(stand_id: Str, stocked: ProductStock) {
   live details = stocked.product.details
+  live needs_recount = stocked.notes.any(it => it.needs_recount)
   var draft = Draft.of(stocked.counts)
 
   <form
@@ -39,11 +40,20 @@ pub view StockForm(stand_id: Str, stocked: ProductStock) {
               required
             />
           </label>
+          if stocked.notes.first_where(it => it.size == size) is some(note) { <Note note={note}/> }
         </div>
       }
     </div>
-    <button aria-label="Save {@details.name}" class.primary={@draft.value() != stocked.counts}>
+    <button
+      aria-label="Save {@details.name}"
+      class.primary={@needs_recount or @draft.value() != stocked.counts}
+    >
       "Save"
     </button>
   </form>
+}
+
+view Note(note: SizeNote) {
+  if note.held > 0 { <small class="held muted">"{note.held} held"</small> }
+  if note.needs_recount { <small class="danger">"Recount"</small> }
 }
