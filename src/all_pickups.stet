@@ -7,6 +7,7 @@ import ../share/plan
 import ../share/status { Status }
 import ./access { FansPickup }
 import ./account
+import ./pickup
 import ./stands
 import ./state { State }
 
@@ -50,13 +51,18 @@ fn row(db: State, id: Str, found: FansPickup) -> PickupRow {
 
 // Cancels those that are still open, as after the game, and returns how many they were.
 export mutation cancel(staff: Staff, edit db: State, edit tx: Tx, ids: List<Text>) -> Int {
-  var canceled = 0
+  before = copy db  // Reading from this lets the proof follow each row through the loop.
+  var canceled = Set<Text>()
   for id in ids {
-    FansPickup { fan_id, saved } = access.any_pickup(db, staff, id)
+    invariant every key: Text {
+      pickup.at_most_canceled(before.pickups.row(key), db.pickups.row(key), :by_manager, tx.now)
+    }
+
+    FansPickup { fan_id, saved } = access.any_pickup(before, staff, id)
     if not saved.status.is_open() { continue }
     db.pickups.put(id, Private(fan_id, saved.with_status(:canceled(:by_manager), tx.now)))
-    canceled += 1
+    canceled.add(id)
   }
 
-  canceled
+  canceled.size
 }

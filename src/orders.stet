@@ -54,13 +54,19 @@ NewOrder is backend.Change {
 
 // Cancels whatever hasn't been collected.
 export mutation cancel(user: User, edit db: State, edit tx: Tx, order_id: Text) {
-  open = access.own_order(db, user, order_id).filter(((_, saved)) => saved.status.is_open())
-  if open.is_empty() {
+  parts = access.own_order(db, user, order_id)
+  if not parts.any(((_, saved)) => saved.status.is_open()) {
     fail calls.invalid("There's nothing left to cancel in this order.")
   }
 
-  for (id, _) in open {
-    saved = access.own_pickup(db, user, id)
+  before = copy db  // Reading from this lets the proof follow each row through the loop.
+  for (id, _) in parts {
+    invariant every key: Text {
+      pickup.at_most_canceled(before.pickups.row(key), db.pickups.row(key), :by_fan, tx.now)
+    }
+
+    saved = access.own_pickup(before, user, id)
+    if not saved.status.is_open() { continue }
     db.pickups.put(id, Private(user.id, saved.with_status(:canceled(:by_fan), tx.now)))
   }
 }

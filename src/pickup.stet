@@ -6,7 +6,7 @@ import server/store
 import ../share/goods { Sku }
 import ../share/plan { Line }
 import ../share/ring { Section }
-import ../share/status { Status }
+import ../share/status { Reason, Status }
 
 // `tag` is a few letters to write on the bag. It isn't a secret, and may not be unique.
 pub data Pickup {
@@ -76,4 +76,19 @@ pub PickupIndexes is store.Indexes<Text, Private<Pickup>> {
       @held.add_amount(shelf_key(pickup.stand_id, line.sku), line.quantity)
     }
   }
+}
+
+// Whether a row is as it was, or else was open and has only been canceled. The loops that cancel
+// pickups state this, so that the rules can be proved for them.
+pub spec fn at_most_canceled(
+  before: Private<Pickup>?,
+  after: Private<Pickup>?,
+  reason: Reason,
+  now: Moment,
+) -> Bool {
+  identical(before, after)
+    or (before is some(stored)
+      and stored.read(private_rows.read_as(stored.owner)) is some(was)
+      and was.status.is_open()
+      and identical(after, some(Private(stored.owner, was.with_status(:canceled(reason), now)))))
 }
