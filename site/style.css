@@ -9,7 +9,10 @@
 }
 
 h1 { font-weight: 800; letter-spacing: -0.02em }
+main p, main h3 { margin-block: 0 }
+.alert { max-width: none }
 .short-form { max-width: 26rem }
+.problem { max-width: 36rem; margin: 15vh auto; padding: 1rem; text-align: center }
 
 /* Signing in */
 .doorway { display: grid; min-height: 100dvh; grid-template-rows: auto 1fr }
@@ -21,6 +24,7 @@ h1 { font-weight: 800; letter-spacing: -0.02em }
   .doorway { grid-template: 1fr / 1fr 1fr }
   .doorway > main { margin: auto }
 }
+.sign-in button { width: 100% }
 .sign-in { width: 100%; max-width: 24rem; margin-inline: auto }
 .signed-out { visibility: hidden }
 .sign-in-again { width: 26rem; border: 0; background: none; box-shadow: none }
@@ -57,7 +61,7 @@ fieldset[name=code] { display: contents }
 /* A map or a list beside what goes with it */
 .halves { display: grid; gap: 1.5rem 3rem; align-items: start }
 .halves > * { min-width: 0 }
-@media (min-width: 56rem) { .halves { grid-template-columns: 2fr 3fr } }
+@media (min-width: 56rem) { .halves { grid-template-columns: 1fr 1fr } }
 
 /* The shop */
 .hero { padding: clamp(1.25rem, 4vw, 2.25rem); border-radius: calc(var(--radius) * 1.5); background: repeating-linear-gradient(115deg, #0000 0 3rem, #ffffff0a 3rem 6rem), var(--navy); color: #dbe4ff; border-bottom: 5px solid var(--gold) }
@@ -80,11 +84,12 @@ fieldset[name=code] { display: contents }
 @media (max-width: 48rem) { .bag-bar { bottom: 4.75rem } }
 
 /* The bag and the route */
-.bag > li { flex-wrap: nowrap }
+.bag > li { flex-wrap: nowrap; align-items: center }
 .bag > li > .stepper { display: flex; flex: none }
 .seat-field { font-size: 1.05rem; font-weight: 700 }
 .seat-field input { width: 9rem; height: 3rem; font-size: 1.5rem; font-weight: 700 }
-.route { display: grid; gap: 1rem }
+.route { display: grid; grid-template-columns: repeat(auto-fit, minmax(min(19rem, 100%), 1fr)); gap: 1rem 1.5rem; align-items: center }
+@media (min-width: 72rem) { .halves:has(.route) { grid-template-columns: 1fr 2.4fr; column-gap: 2rem } }
 .route-hint { color: var(--muted-foreground); text-align: center }
 .stop { display: grid; gap: 0.5rem }
 .stop-heading { display: flex; gap: 0.75rem; align-items: center }
@@ -113,7 +118,7 @@ fieldset[name=code] { display: contents }
 .lane { padding: 0.75rem; border-radius: calc(var(--radius) * 1.5); background: var(--muted) }
 .lane h2 { padding: 0.25rem 0.5rem 0 }
 .lane .card { background: var(--card) }
-.lane .card > button { min-height: 2.75rem; font-weight: 600 }
+.lane .card > button { width: 100%; min-height: 2.75rem; font-weight: 600 }
 .tag { flex: none; min-width: 3.4em; padding: 0.3em 0.4em; border-radius: 0.4rem; background: var(--gold); color: var(--navy); letter-spacing: 0.08em; text-align: center }
 .stop-heading .tag { font-size: 1.25rem }
 .handover input[name=code] { height: 3.25rem; font-size: 1.75rem; font-weight: 700; letter-spacing: 0.3em; text-align: center }

@@ -4,7 +4,7 @@ import site
 import ./account_screen
 import ./bag_screen
 import ./counter_screen
-import ./layout { Doorway }
+import ./layout { Doorway, Layout }
 import ./order_screens
 import ./people_screen
 import ./pickups_screen
@@ -20,12 +20,14 @@ const config = site.Config {}
 
 // This takes a screen's place if there's no such address, or if a query that the screen awaits is
 // refused.
-view ErrorPage(error: CallError) at else in Doorway {
+view ErrorPage(error: CallError) at else in Layout {
   // If a session has just ended, the layout is already offering a sign-in.
   if error.kind is :signed_out and not Server.session_ended {
-    <SignInForm/>
+    <Doorway><SignInForm/></Doorway>
   } else {
-    <h1>{error.message}</h1>
-    <a href="/">"Go to the shop"</a>
+    <div class="problem stack">
+      <h1>{error.message}</h1>
+      <a href="/">"Go to the shop"</a>
+    </div>
   }
 }

@@ -30,6 +30,7 @@ pub view HandoverDialog(ticket: Ticket, on.close) {
     } else if ticket.is_locked {
       <p role="alert" class="alert warning">"The code is locked. Ask the fan to get a new one."</p>
     }
+    // allow(unchecked-edit): the form starts blank, and a pickup's goods and price never change.
     <form class="handover" data-never-store="" on.submit={await hand_over(form)}>
       <Lines lines={ticket.lines}/>
       <p class="total"><span>"To pay"</span><span class="number">{@due}</span></p>

@@ -28,15 +28,12 @@ view CounterScreen() at "/counter" in Shell {
         "Behind section {@board.section}" if not @board.is_open { " · Closed to new orders" }
       </p>
     </hgroup>
-    <label class="input">
-      <Icon name={icons.search}/>
-      <input
-        type="search"
-        aria-label="Find a pickup"
-        placeholder="Name or order"
-        value={edit @search}
-      />
-    </label>
+    <input
+      type="search"
+      aria-label="Find a pickup"
+      placeholder="Name or order"
+      value={edit @search}
+    />
   </header>
   <div class="board">
     <Lane title="To set aside" tickets={@found.filter(it => it.status is :waiting)}/>

@@ -10,7 +10,7 @@ import ./my_bag
 import ./sign_in { SignInAgain }
 
 // Goes around every screen.
-view Layout(children: view()) {
+pub view Layout(children: view()) {
   <title>"Nearest Stand"</title>
   if Server.session_ended { <SignInAgain/> }
 
@@ -25,8 +25,8 @@ view Layout(children: view()) {
   if Server.session_ended { <title>"Sign in again"</title> }
 }
 
-// Goes around the screens that a visitor can see.
-pub view Doorway(children: view()) in Layout {
+// Goes around the forms that a visitor can see.
+pub view Doorway(children: view()) {
   <div class="doorway">
     <aside>
       <p class="brand"><Icon name={icons.map_pin}/>"Nearest Stand"</p>
@@ -36,6 +36,8 @@ pub view Doorway(children: view()) in Layout {
     <main class="stack">children()</main>
   </div>
 }
+
+pub view VisitorLayout(children: view()) in Layout { <Doorway>children()</Doorway> }
 
 // Goes around the screens that need an account.
 pub view Shell(children: view()) in Layout {

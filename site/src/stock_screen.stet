@@ -19,7 +19,7 @@ view StockScreen() at "/manage/stock" in Office {
   <hgroup>
     <h1>"Stock"</h1>
     <p>
-      "Under each stand is what it has free to promise. Choose a number to change that stand's counts."
+      "Under each stand is what it has free to promise, in gold if that's running low. Choose a number to change that stand's counts."
     </p>
   </hgroup>
   <DataTable
