@@ -39,19 +39,48 @@ test "only a manager can tell what a member's email address is" with scenarios {
   })
 }
 
+test "only the fan can tell what their code is" with scenarios {
+  set_time_limit(5m)
+  two_worlds.run(play_with_stock, worlds => {
+    (manager, ann) = (signed_in("admin"), joined("ann"))
+    ned = people.worker_at(north_id(manager), "ned")
+    part = counter.order_one(ann, 101, only_item(ann))
+    ned.send(Server.counter.set_aside(part.id))
+    renewing = Server.orders.renew_code(part.id)
+    _ = worlds.secretly(owner: ann, outsiders: [ned, manager], () => ann.post_call(renewing))
+  })
+}
+
+test "another stand's worker can't tell how a fan's pickup is going" with scenarios {
+  set_time_limit(5m)
+  two_worlds.run(play_with_stock, worlds => {
+    (manager, ann) = (signed_in("admin"), joined("ann"))
+    ned = people.worker_at(north_id(manager), "ned")
+    sue = people.worker_at(manager.send(Server.stands.list())[1].id, "sue")
+    part = counter.order_one(ann, 101, only_item(ann))
+    setting_aside = Server.counter.set_aside(part.id)
+    _ = worlds.secretly(
+      owner: ned,
+      outsiders: [sue, anonymous()],
+      () => ned.post_call(setting_aside),
+    )
+    _ = sue.post_call(Server.counter.hand_over(part.id, counter.code_of(part), :cash))
+  })
+}
+
+fn north_id(manager: TestClient) -> Text { manager.send(Server.stands.list())[0].id }
+
+fn only_item(fan: TestClient) -> Sku {
+  Sku { product_id: fan.send(Server.shop.catalog()).products[0].id, size: :one_size }
+}
+
+// Starts a server on which North and South have plenty of caps.
 fn play_with_stock(scene: fn()) {
   play(() => {
     manager = signed_in("admin")
     cap = Sku { product_id: products.add_product(manager, "Cap", 25, [:one_size]), size: :one_size }
-    for name in ["North", "South"] {
-      stock.set_count(
-        manager,
-        stands.add_stand(manager, name, if name == "North" { 101 } else { 117 }),
-        cap,
-        500,
-      )
-    }
-
+    stock.set_count(manager, stands.add_stand(manager, "North", 101), cap, 500)
+    stock.set_count(manager, stands.add_stand(manager, "South", 117), cap, 500)
     scene()
   })
 }
@@ -64,10 +93,10 @@ const only_for_managers = """
 
 // Returns a worker at North, who has served the fan once.
 fn staffed_stand(manager: TestClient, fan: TestClient, name: Str, cap: Sku) -> TestClient {
-  worker = people.worker_at(manager.send(Server.stands.list())[0].id, name)
+  worker = people.worker_at(north_id(manager), name)
   counter.serve(worker, counter.order_one(fan, 101, cap))
   worker.send(Server.counter.cancel_missing(counter.order_one(fan, 101, cap).id, cap))
-  stock.set_count(manager, manager.send(Server.stands.list())[0].id, cap, 500)
+  stock.set_count(manager, north_id(manager), cap, 500)
   worker
 }
 
@@ -76,7 +105,7 @@ fn set_up_users(name: Str) -> Customer {
   (user, signed_out, admin) = (joined(name), joined("old-{name}"), signed_in("admin"))
   expect signed_out.post("/_calls/sign_out", "").status() == 204
   (leaver, leaver_id) = invited("left-{name}", :manager)
-  cap = Sku { product_id: user.send(Server.shop.catalog()).products[0].id, size: :one_size }
+  cap = only_item(user)
   _ = order(user, 101, [(cap, 1)])
   clerk = staffed_stand(admin, user, "clerk-{name}", cap)
   Customer {
