@@ -182,6 +182,7 @@ test "a worker serves a fan, whose screen keeps up" with test_tabs {
     desk.click("Set aside {tag}")
     expect desk.texts(css(".lane h2")) == ["To set aside (0)", "Ready for the fan (1)"]
     expect becomes_true(15s, () => phone.is_visible("Ready"))
+    expect desk.texts(css(".lane .primary")) == ["Hand over · $139.99"]
     desk.click("Hand over {tag}")
     expect desk.texts(css(".total .number")) == ["$139.99"]
     desk.click("Cash")
@@ -254,5 +255,20 @@ test "if one stand can't find its half, the fan is told and keeps the other" wit
     expect phone.texts(css(".badge")) == ["Canceled", "Waiting"]
     expect phone.has_text(css("main"), "the stand couldn't find Jersey (M)")
     expect phone.is_visible("Section 130 · 4 sections counterclockwise from your seat")
+  })
+}
+
+test "the board shows its own stand's latest finished pickups, newest first" with test_tabs {
+  play(() => {
+    (venue, ann) = (open_venue(), joined("ann"))
+    eve = worker_at(venue.east, "eve")
+    for _ in 0..12 {
+      eve.send(Server.counter.cancel_no_show(order_one(ann, 110, venue.cap).id))
+    }
+
+    serve(eve, order_one(ann, 110, venue.cap))
+    ann.send(Server.orders.cancel(order(ann, 130, [(venue.mug, 1)])))
+    badges = eve.open_tab("/counter").texts(css(".finished .badge"))
+    expect badges.size == 12 and badges[0] == "Collected"
   })
 }

@@ -113,6 +113,10 @@ test "the route on the map goes the short way round" with test_tabs {
     expect tab.attribute(css(".leg"), "d") == "M -87.0 0.0 A 87 87 0 0 1 33.3 -80.4"
     tab.type("Your section", "117")
     expect tab.attribute(css(".leg"), "d") == "M 0.0 87.0 A 87 87 0 0 0 33.3 -80.4"
+
+    // The third jersey is at East, in section 110, and the walk goes on from there to North.
+    tab.click("One more Jersey (M)")
+    expect tab.attribute(css(".onward"), "d") == "M 91.2 18.1 A 93 93 0 0 0 35.6 -85.9"
   })
 }
 

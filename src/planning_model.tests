@@ -11,10 +11,11 @@ import ./state { Product, Shelf, Stand, State }
 
 type Seat = Int where 1 <= it <= 9
 type Few = Int where 0 <= it <= 3
+type Several = Int where 0 <= it <= 4  // Four never come from one stand.
 
 // The counts are of one product in two sizes.
 data Kiosk { section: Seat, is_open: Bool, small: Few, large: Few }
-data Wish { seat: Seat, small: Few, large: Few }
+data Wish { seat: Seat, small: Several, large: Several }
 
 fn sku(size: ItemSize) -> Sku { Sku { product_id: "tee", size } }
 
@@ -111,7 +112,7 @@ fn hold(edit db: State, edit kiosks: List<Kiosk>, found: Plan) -> (Int, Int) {
 }
 
 test "each fan gets just what they asked for, by the least walk, from what's left" (
-  stocked: [Kiosk; 5],
+  stocked: [Kiosk; 8],
   wishes: [Wish; 6],
 ) {
   var kiosks = stocked.map(kiosk => copy kiosk), db = stadium_of(stocked)
