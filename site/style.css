@@ -9,7 +9,7 @@
 }
 
 h1 { font-weight: 800; letter-spacing: -0.02em }
-main p, main h3 { margin-block: 0 }
+main > * p, main h3, .doorway p { margin-block: 0 }
 .alert { max-width: none }
 .short-form { max-width: 26rem }
 .problem { max-width: 36rem; margin: 15vh auto; padding: 1rem; text-align: center }

@@ -93,22 +93,21 @@ view Directions(ring: Ring, request: Request) {
     <RouteMap ring={ring} seat={request.seat} stops={@stops} on.pick={my_bag.set_seat("{value}")}/>
     if @shown.value is some(quote) {
       match quote.outcome {
-        :planned(found) => {
-          <Proposal ring={ring} proposed={found}/>
+        :planned(found) => <Proposal ring={ring} proposed={found}>
           <Reserve
             key={quote.request}
             request={quote.request}
             proposed={found}
             is_current={quote.request == request}
           />
-        }
+        </Proposal>
         :refused(reason) => <p role="alert" class="alert warning">{reason}</p>
       }
     }
   </div>
 }
 
-view Proposal(ring: Ring, proposed: Plan) {
+view Proposal(ring: Ring, proposed: Plan, children: view()) {
   <div class="stack">
     if proposed.stops.size == 1 {
       <h2>"The closest stand with everything"</h2>
@@ -129,6 +128,7 @@ view Proposal(ring: Ring, proposed: Plan) {
       </div>
     }
     <p class="total">"Total " <span class="number">{dollars(proposed.total())}</span></p>
+    children()
   </div>
 }
 

@@ -72,7 +72,6 @@ view OrderScreen(id: Text) at "/orders/{id}" in Shell {
       <h1>"Order {@order.tag}"</h1>
       <p>"From section {@order.seat} · {locale.date_time(@order.placed_at)}"</p>
     </hgroup>
-    if @is_open { <button on.click={await cancel()}>"Cancel order"</button> }
   </header>
   <div class="halves">
     <div class="stack">
@@ -85,6 +84,7 @@ view OrderScreen(id: Text) at "/orders/{id}" in Shell {
         }
         <PickupTicket part={part} number={index.map(at => at + 1)} way={way}/>
       }
+      if @is_open { <button on.click={await cancel()}>"Cancel order"</button> }
     </div>
     if @is_open {
       <div class="card"><RouteMap ring={@page.ring} seat={@order.seat} stops={@route}/></div>

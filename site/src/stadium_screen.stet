@@ -110,6 +110,7 @@ view StandsTable(reports: List<StandReport>) {
       label="Stands"
       empty="There are no stands yet."
       class="stands"
+      cards={false}
     >
       view cell(report, field) {
         match field {
