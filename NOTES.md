@@ -35,9 +35,13 @@ Holding goods:
 - An order has up to 12 different items, and up to 10 of each. A fan may have 3 orders open at a time.
 - Canceling an order cancels whatever hasn't been collected.
 - After 5 wrong tries a code stops working, and the fan has to get a new one from their order.
-- If a worker cancels because an item is missing, that stand stops offering the item until a manager has recounted it.
+- If a worker cancels because an item is missing, that stand stops offering the item until a manager next saves that product's counts there.
 - A count can't be set below what's held. Cancel those pickups first.
 - A closed stand takes no new orders, and still hands over those that it has. The same goes for a product that's off sale.
 - A stand can't move while it has open pickups, and the sections can't be renumbered while any stand has.
 - A stand that has ever had a pickup can be closed, but not removed. A size can't be dropped from a product while a stand has some.
+- Disabling an account takes its owner off their stand, and leaves their orders for a manager to cancel.
+- A bag stays on the fan's device, and holds nothing until they reserve it.
+- An open stand gets orders even if nobody is posted there. The manager is warned.
+- A fan's list has all their open orders, and those of their latest 40 pickups. A counter shows its latest 12 finished pickups.
 - Prices are in US dollars. Fans pay at the stand, and the app only records whether it was by cash or card.
