@@ -29,8 +29,8 @@ Holding goods:
 
 ## Other rules
 - Sections are numbered clockwise, and the last is next to the first. A ring has 2 to 120 of them, and starts as 101 to 132.
-- If two stands or pairs are equally good, the one with the lower section number wins.
-- In a split order the nearer stand comes first, and supplies all that it can, even part of one line. Each stand has its own code, and is paid for its own part.
+- If two stands or pairs are equally good, the one with the lower section number wins. Pairs are compared by their lower section, and then by their higher one.
+- In a split order the nearer stand comes first, or the one with the lower section if they're as near. It supplies all that it can, even part of one line. Each stand has its own code, and is paid for its own part.
 - An order that would take three stands is refused.
 - An order has up to 12 different items, and up to 10 of each. A fan may have 3 orders open at a time.
 - Canceling an order cancels whatever hasn't been collected.

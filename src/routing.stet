@@ -30,15 +30,41 @@ spec fn walk_by(ring: Ring, seat: Section, a: Supplier, b: Supplier) -> Int {
     + ring.distance(b.section, seat)
 }
 
+// Whether `a` is nearer than `b`, or else as near and not behind a higher section.
+spec fn comes_first(ring: Ring, seat: Section, a: Supplier, b: Supplier) -> Bool {
+  spec to_a = ring.distance(seat, a.section)
+  spec to_b = ring.distance(seat, b.section)
+  to_a < to_b or (to_a == to_b and a.section <= b.section)
+}
+
+// Whether the pair `a` and `b` is a shorter walk than `c` and `d`, or else is as short and doesn't
+// lose the tie. That goes by each pair's lower section, and then by its higher one.
+spec fn is_as_good(
+  ring: Ring,
+  seat: Section,
+  a: Supplier,
+  b: Supplier,
+  c: Supplier,
+  d: Supplier,
+) -> Bool {
+  spec low = min(a.section, b.section)
+  spec other_low = min(c.section, d.section)
+  if walk_by(ring, seat, a, b) != walk_by(ring, seat, c, d) {
+    walk_by(ring, seat, a, b) < walk_by(ring, seat, c, d)
+  } else if low != other_low {
+    low < other_low
+  } else {
+    max(a.section, b.section) <= max(c.section, d.section)
+  }
+}
+
 // ## Choosing
 
 pub fn best_route(ring: Ring, seat: Section, wanted: [BagLine], stands: [Supplier]) -> Route? {
-  // A single stand has the whole order, and no nearer one has.
+  // A single stand has the whole order, and no nearer one has. The lower section wins a tie.
   claim if result is some(:single(chosen)) {
     chosen < stands.size and fills_alone(wanted, stands[chosen]) and every i in 0..stands.size {
-      if fills_alone(wanted, stands[i]) {
-        ring.distance(seat, stands[chosen].section) <= ring.distance(seat, stands[i].section)
-      }
+      if fills_alone(wanted, stands[i]) { comes_first(ring, seat, stands[chosen], stands[i]) }
     }
   }
 
@@ -47,7 +73,7 @@ pub fn best_route(ring: Ring, seat: Section, wanted: [BagLine], stands: [Supplie
     every i in 0..stands.size { not fills_alone(wanted, stands[i]) }
   }
 
-  // A pair has the whole order, and no other pair that has is a shorter walk.
+  // A pair has the whole order, and no other pair that has is a shorter walk or wins a tie.
   claim if result is some(:pair(a, b)) {
     a < stands.size
       and b < stands.size
@@ -56,11 +82,14 @@ pub fn best_route(ring: Ring, seat: Section, wanted: [BagLine], stands: [Supplie
       and every i in 0..stands.size {
         every j in 0..stands.size {
           if i != j and fill_together(wanted, stands[i], stands[j]) {
-            walk_by(ring, seat, stands[a], stands[b]) <= walk_by(ring, seat, stands[i], stands[j])
+            is_as_good(ring, seat, stands[a], stands[b], stands[i], stands[j])
           }
         }
       }
   }
+
+  // The fan goes to the nearer of the two first.
+  claim if result is some(:pair(a, b)) { comes_first(ring, seat, stands[a], stands[b]) }
 
   // Nobody goes away empty-handed when two stands would do.
   claim if result is none {
@@ -73,7 +102,7 @@ pub fn best_route(ring: Ring, seat: Section, wanted: [BagLine], stands: [Supplie
   (a, b) = try shortest_pair(ring, seat, wanted, stands)
 
   // The walk is as long in either direction, so the nearer stand may as well come first.
-  if ring.distance(seat, stands[b].section) < ring.distance(seat, stands[a].section) {
+  if stand_rank(ring, seat, stands[b].section) < stand_rank(ring, seat, stands[a].section) {
     :pair(b, a)
   } else {
     :pair(a, b)
@@ -87,7 +116,7 @@ fn nearest_with_everything(
   stands: [Supplier],
 ) -> Size? {
   able = List.filled_by(stands.size, i => i).filter(i => has_all(wanted, stands[i]))
-  able.min_by(i => ring.distance(seat, stands[i].section))
+  able.min_by(i => stand_rank(ring, seat, stands[i].section))
 }
 
 fn shortest_pair(
@@ -96,8 +125,18 @@ fn shortest_pair(
   wanted: [BagLine],
   stands: [Supplier],
 ) -> (Size, Size)? {
+  claim if result is some((a, b)) {
+    is_able_pair(wanted, stands, a, b) and every i in 0..stands.size {
+      every j in 0..stands.size {
+        if is_able_pair(wanted, stands, i, j) {
+          is_as_good(ring, seat, stands[a], stands[b], stands[i], stands[j])
+        }
+      }
+    }
+  }
+
   able_pairs(wanted, stands)
-    .min_by(((i, j)) => round_trip(ring, seat, stands[i].section, stands[j].section))
+    .min_by(((i, j)) => pair_rank(ring, seat, stands[i].section, stands[j].section))
 }
 
 fn able_pairs(wanted: [BagLine], stands: [Supplier]) -> List<(Size, Size)> {
@@ -155,8 +194,14 @@ fn have_all(wanted: [BagLine], a: Supplier, b: Supplier) -> Bool {
   wanted.all(line => line.quantity <= a.free_of(line.sku) + b.free_of(line.sku))
 }
 
-fn round_trip(ring: Ring, seat: Section, first: Section, second: Section) -> Int {
-  ring.distance(seat, first) + ring.distance(first, second) + ring.distance(second, seat)
+// The least rank is the best.
+fn stand_rank(ring: Ring, seat: Section, section: Section) -> (Int, Int) {
+  (ring.distance(seat, section), section)
+}
+
+fn pair_rank(ring: Ring, seat: Section, a: Section, b: Section) -> (Int, Int, Int) {
+  round_trip = ring.distance(seat, a) + ring.distance(a, b) + ring.distance(b, seat)
+  (round_trip, min(a, b), max(a, b))
 }
 
 // ## Splitting

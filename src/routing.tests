@@ -26,8 +26,25 @@ test "a far stand with everything beats a pair next door" {
   expect route_from(101, stands) == some(:single(2))
 }
 
-test "of two stands that are as near, the first wins" {
+test "of two stands that are as near, the one with the lower section wins" {
   expect route_from(110, [stand_at(108, 2, 1), stand_at(112, 2, 1)]) == some(:single(0))
+  expect route_from(101, [stand_at(131, 2, 1), stand_at(103, 2, 1)]) == some(:single(1))
+}
+
+test "of two pairs with the same walk, the one with the lowest section wins" {
+  stands = [stand_at(106, 2, 0), stand_at(108, 0, 1), stand_at(112, 2, 0), stand_at(114, 0, 1)]
+  expect route_from(110, stands) == some(:pair(1, 0))  // 108 and 112 are 8 too, as are 112 and 114.
+}
+
+test "if they share that section, their other stand decides" {
+  // The second stand at 105 can pair with 108 or 110, and the first only with 110.
+  stands = [stand_at(105, 0, 1), stand_at(105, 1, 1), stand_at(108, 1, 0), stand_at(110, 2, 0)]
+  expect route_from(115, stands) == some(:pair(2, 1))
+}
+
+test "if both stands of a pair are as near, the one with the lower section comes first" {
+  expect route_from(110, [stand_at(108, 2, 0), stand_at(112, 0, 1)]) == some(:pair(0, 1))
+  expect route_from(101, [stand_at(131, 2, 0), stand_at(103, 0, 1)]) == some(:pair(1, 0))
 }
 
 test "the best pair needn't include the nearest stand" {
