@@ -1,131 +1,175 @@
-// routing.stet is proved, but not the code that feeds it and uses its answer. So this places
-// generated orders on generated stadiums, and compares each plan with what a slow search finds.
+// A slow search for where a fan should be sent, written from the brief and NOTES.md alone. This
+// compares whole plans with it, on generated rings and stadiums.
 import server/private_rows { Private }
 import ../share/bag { BagLine }
-import ../share/goods { ItemSize, Sku }
+import ../share/goods { Sku }
 import ../share/plan { Plan }
 import ../share/ring { Ring }
+import ../share/status { Status }
 import ./pickup { Pickup, shelf_key }
 import ./planning { Request }
 import ./state { Product, Shelf, Stand, State }
 
-type Seat = Int where 1 <= it <= 9
-type Few = Int where 0 <= it <= 3
-type Several = Int where 0 <= it <= 4  // Four never come from one stand.
+// ## The search
 
-// The counts are of one product in two sizes.
-data Kiosk { section: Seat, is_open: Bool, small: Few, large: Few }
-data Wish { seat: Seat, small: Several, large: Several }
+// Each list of counts has one for every item.
+pub data Kiosk { section: Int, is_open: Bool, free: List<Int> }
 
-fn sku(size: ItemSize) -> Sku { Sku { product_id: "tee", size } }
+// `kiosk` is a position in the list of kiosks.
+pub data Visit { kiosk: Int, counts: List<Int> }
 
-fn stadium_of(kiosks: [Kiosk]) -> State {
-  var db = State { ring: Ring { first: 1, last: 9 } }
-  db.products.insert("tee", Product {
-    name: "Tee",
-    price: 7,
-    kind: :tee,
-    color: :red,
-    sizes: [:s, :l],
-  })
-
-  for i, kiosk in kiosks {
-    db.stands.insert("{i}", Stand { name: "{i}", section: kiosk.section, is_open: kiosk.is_open })
-    db.shelves.put(shelf_key("{i}", sku(:s)), Shelf { on_hand: kiosk.small })
-    db.shelves.put(shelf_key("{i}", sku(:l)), Shelf { on_hand: kiosk.large })
+// Returns every trip that the rules allow. There's more than one only if stands share a section.
+pub fn best_trips(ring: Ring, kiosks: [Kiosk], seat: Int, wanted: [Int]) -> List<List<Visit>> {
+  var trips = List<List<Visit>>()
+  for i, a in kiosks {
+    if not a.is_open { continue }
+    taken = List.filled_by(wanted.size, item => min(wanted[item], a.free[item]))
+    rest = List.filled_by(wanted.size, item => wanted[item] - taken[item])
+    first = Visit { kiosk: i, counts: taken }
+    if rest.sum() == 0 { trips.push([first]) }
+    for j, b in kiosks {
+      has_rest = List.filled_by(rest.size, item => rest[item] <= b.free[item]).all(it => it)
+      if i != j and b.is_open and has_rest { trips.push([first, Visit { kiosk: j, counts: rest }]) }
+    }
   }
 
-  db
+  least = trips.map(trip => effort(ring, kiosks, seat, trip)).min()
+  trips.filter(trip => effort(ring, kiosks, seat, trip) == least)
 }
 
-fn request_of(wish: Wish) -> Request {
-  var wanted = List<BagLine>()
-  if wish.small > 0 { wanted.push(BagLine { sku: sku(:s), quantity: wish.small }) }
-  if wish.large > 0 { wanted.push(BagLine { sku: sku(:l), quantity: wish.large }) }
-  Request { seat: wish.seat, bag: wanted }
+// What makes one trip better than another, with what matters most first.
+fn effort(ring: Ring, kiosks: [Kiosk], seat: Int, trip: [Visit]) -> List<Int> {
+  (first, last) = (kiosks[trip[0].kiosk].section, kiosks[trip[trip.size - 1].kiosk].section)
+  walk = paces(ring, seat, first) + paces(ring, first, last) + paces(ring, last, seat)
+  [trip.size, walk, min(first, last), max(first, last), paces(ring, seat, first), first]
 }
 
 // Sends someone each way, a section at a time, until one of them arrives.
-fn paces(from: Int, to: Int) -> Int {
+fn paces(ring: Ring, from: Int, to: Int) -> Int {
   var left = from, right = from, count = 0
   while left != to and right != to {
-    left = if left == 1 { 9 } else { left - 1 }
-    right = if right == 9 { 1 } else { right + 1 }
+    left = if left == ring.first { ring.last } else { left - 1 }
+    right = if right == ring.last { ring.first } else { right + 1 }
     count += 1
   }
 
   count
 }
 
-// The number of stops, and the length of the walk there and back.
-fn effort(seat: Int, sections: [Int]) -> (Int, Int) {
-  (first, last) = (sections[0], sections[sections.size - 1])
-  (sections.size, paces(seat, first) + paces(first, last) + paces(last, seat))
+pub fn trip_of(found: Plan, stand_ids: [Text], skus: [Sku]) -> List<Visit> {
+  found.stops.map(stop => Visit {
+    kiosk: stand_ids.find(stop.stand_id) else panic("there's no such stand"),
+    counts: skus.map(sku => stop.lines.filter(it => it.sku == sku).sum(it => Int(it.quantity))),
+  })
 }
 
-fn least_effort(kiosks: [Kiosk], wish: Wish) -> (Int, Int)? {
-  open = kiosks.filter(kiosk => kiosk.is_open)
-  var efforts = List<(Int, Int)>()
-  for i, a in open {
-    if a.small >= wish.small and a.large >= wish.large {
-      efforts.push(effort(wish.seat, [a.section]))
-    }
-
-    for b in open[..i] {
-      if Int(a.small) + b.small >= wish.small and Int(a.large) + b.large >= wish.large {
-        efforts.push(effort(wish.seat, [a.section, b.section]))
-      }
-    }
+pub fn bag_of(skus: [Sku], wanted: [Int]) -> List<BagLine> {
+  var lines = List<BagLine>()
+  for item, quantity in wanted {
+    if quantity > 0 { lines.push(BagLine { sku: skus[item], quantity }) }
   }
 
-  efforts.min()
+  lines
 }
 
-// Holds a plan's goods in the State, takes them from the model, and returns how many of each size
-// they were.
-fn hold(edit db: State, edit kiosks: List<Kiosk>, found: Plan) -> (Int, Int) {
-  var small = 0, large = 0
-  for stop in found.stops {
-    edit kiosk = kiosks[stop.stand_id.to_int() else panic("ids are positions")]
-    small_here = stop.lines.filter(it => it.sku.size is :s).sum(it => Int(it.quantity))
-    large_here = stop.lines.filter(it => it.sku.size is :l).sum(it => Int(it.quantity))
-    expect kiosk.is_open and kiosk.section == stop.section and small_here + large_here > 0
-    expect small_here <= kiosk.small and large_here <= kiosk.large
-    (kiosk.small, kiosk.large) = (kiosk.small - small_here, kiosk.large - large_here)
-    (small, large) = (small + small_here, large + large_here)
+// ## Generated stadiums
 
-    at = Moment.epoch()
-    held = Pickup {
+// Most rings are small, so that ties are common.
+type Shape = small(first: Start, extra: Dozen) | largest(first: Start)
+type Start = Int where 1 <= it <= 9_880
+type Dozen = Int where 0 <= it <= 12
+type Place = Int where 0 <= it < 120
+type Few = Int where 0 <= it <= 3
+type Several = Int where 0 <= it <= 4  // Four never come from one stand.
+
+data Stocked { place: Place, is_open: Bool, counts: [Few; 3], to_recount: Dozen }
+
+// `status` is what becomes of the order's pickups.
+data Wish { place: Place, counts: [Several; 3], status: Status }
+
+const items = [
+  Sku { product_id: "tee", size: :s },
+  Sku { product_id: "tee", size: :l },
+  Sku { product_id: "cap", size: :s },
+]
+
+const cents = [700, 700, 1250]
+
+fn ring_of(shape: Shape) -> Ring {
+  match shape {
+    :small(first, extra) => Ring { first, last: first + 1 + extra }
+    :largest(first) => Ring { first, last: first + 119 }
+  }
+}
+
+fn section_at(ring: Ring, place: Int) -> Int { ring.first + place % (ring.last - ring.first + 1) }
+
+fn stadium_of(ring: Ring, stocked: [Stocked]) -> (State, List<Kiosk>) {
+  var db = State { ring }, kiosks = List<Kiosk>()
+  tee = Product { name: "Tee", price: 7, kind: :tee, color: :red, sizes: [:s, :l] }
+  db.products.insert("tee", tee)
+  db.products.insert("cap", Product { ..tee, name: "Cap", price: 12.5, sizes: [:s] })
+  for i, stand in stocked {
+    (section, is_open) = (section_at(ring, stand.place), stand.is_open)
+    db.stands.insert("{i}", Stand { name: "{i}", section, is_open })
+    var free = List<Int>()
+    for item, on_hand in stand.counts {
+      needs_recount = stand.to_recount == item + 1
+      db.shelves.put(shelf_key("{i}", items[item]), Shelf { on_hand, needs_recount })
+      free.push(if needs_recount { 0 } else { on_hand })
+    }
+
+    kiosks.push(Kiosk { section, is_open, free })
+  }
+
+  (db, kiosks)
+}
+
+// Saves a plan's pickups as they'd be in that status, and takes their goods from the model.
+fn save(edit db: State, edit kiosks: List<Kiosk>, found: Plan, trip: [Visit], status: Status) {
+  at = Moment.epoch()
+  for i, stop in found.stops {
+    db.pickups.insert("{db.pickups.size()}", Private("fan", Pickup {
       order_id: "",
       tag: "",
       seat: found.seat,
       stand_id: stop.stand_id,
       lines: stop.lines,
       placed_at: at,
+      status,
       status_at: at,
+    }))
+
+    if status is :canceled(_) { continue }
+    for item, count in trip[i].counts {
+      kiosks[trip[i].kiosk].free[item] -= count
+      if status is :collected(_) {
+        _ = db.shelves.update(shelf_key(stop.stand_id, items[item]), it => { it.on_hand -= count })
+      }
     }
-
-    db.pickups.insert("{db.pickups.size()}", Private("fan", held))
   }
-
-  (small, large)
 }
 
 test "each fan gets just what they asked for, by the least walk, from what's left" (
-  stocked: [Kiosk; 8],
+  shape: Shape,
+  stocked: [Stocked; 8],
   wishes: [Wish; 6],
 ) {
-  var kiosks = stocked.map(kiosk => copy kiosk), db = stadium_of(stocked)
+  ring = ring_of(shape)
+  var (db, kiosks) = stadium_of(ring, stocked)
   for wish in wishes {
-    if wish.small == 0 and wish.large == 0 { continue }
-    least = least_effort(kiosks, wish)
-    found = planning.plan_for(db, request_of(wish)) catch _ {
-      expect least is none
+    (seat, wanted) = (section_at(ring, wish.place), wish.counts.map(count => Int(count)))
+    if wanted.sum() == 0 { continue }
+    allowed = best_trips(ring, kiosks, seat, wanted)
+    found = planning.plan_for(db, Request { seat, bag: bag_of(items, wanted) }) catch _ {
+      expect allowed.is_empty()
       continue
     }
 
-    expect least == effort(wish.seat, found.stops.map(stop => Int(stop.section)))
-    expect hold(edit db, edit kiosks, found) == (Int(wish.small), Int(wish.large))
-    expect found.total().units == 700 * (Int(wish.small) + wish.large)
+    trip = trip_of(found, List.filled_by(kiosks.size, i => "{i}"), items)
+    expect allowed.has(trip) and trip.all(visit => visit.counts.sum() > 0)
+    expect found.stops.map(it => Int(it.section)) == trip.map(it => kiosks[it.kiosk].section)
+    expect found.total().units == List.filled_by(3, item => cents[item] * wanted[item]).sum()
+    save(edit db, edit kiosks, found, trip, wish.status)
   }
 }
