@@ -3,7 +3,7 @@
 import calls
 import server/backend { Staff, User }
 import server/private_rows { Private }
-import ./pickup { Pickup }
+import ./pickup { Code, Pickup }
 import ./roles { Role }
 import ./state { State }
 
@@ -35,6 +35,12 @@ pub fn own_order(db: State, user: User, order_id: Str) -> List<(Text, Pickup)> {
 pub fn own_pickup(db: State, user: User, id: Str) -> Pickup {
   if db.pickups.get(id) is some(stored) and own(user, stored) is some(saved) { return saved }
   fail calls.not_found("You have no such order.")
+}
+
+// Returns the code of a pickup that's known to be the user's own.
+pub fn own_code(db: State, user: User, id: Str) -> Code {
+  if db.codes.get(id) is some(stored) and own(user, stored) is some(code) { return code }
+  panic("a code is saved with each pickup, for its fan")
 }
 
 // ## Workers

@@ -47,7 +47,6 @@ fn my_order(db: State, user: User, id: Str) -> MyOrder {
 
 fn my_pickup(db: State, user: User, id: Str, saved: Pickup) -> MyPickup {
   stand = stands.find(db, saved.stand_id)
-  stored_code = db.codes.get(id) else panic("a code is saved with each pickup")
   MyPickup {
     id,
     stop: Stop {
@@ -57,7 +56,7 @@ fn my_pickup(db: State, user: User, id: Str, saved: Pickup) -> MyPickup {
       lines: saved.lines,
     },
     status: saved.status,
-    code: if saved.status.is_open() { access.own(user, stored_code)?.digits } else { none },
+    code: if saved.status.is_open() { access.own_code(db, user, id).digits } else { none },
     is_locked: saved.is_locked(),
   }
 }

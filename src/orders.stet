@@ -14,10 +14,10 @@ const max_open_orders = 3
 // to. It's worked out again here, so it can't be used to choose a stand or a price.
 // allow(mass-assignment): the plan is only compared.
 export mutation place(_: User, request: Request, seen: Seen<Plan>) -> After<NewOrder, Text> {
-  After(NewOrder { request, seen, tag: random_tag(), codes: [random_code(), random_code()] })
+  After(NewOrder { request, seen, tag: random_tag(), codes: random_codes() })
 }
 
-data NewOrder { request: Request, seen: Seen<Plan>, tag: Text, codes: List<Code> }
+data NewOrder { request: Request, seen: Seen<Plan>, tag: Text, codes: TwoCodes }
 
 NewOrder is backend.Change {
   fn save(self, user: User, edit db: State, edit tx: Tx) -> Text {
@@ -45,7 +45,7 @@ NewOrder is backend.Change {
       }
 
       db.pickups.insert(id, Private(tx.user_id, added))
-      db.codes.insert(id, Private(tx.user_id, @codes[i]))
+      db.codes.insert(id, Private(tx.user_id, if i == 0 { @codes.first } else { @codes.second }))
     }
 
     order_id
@@ -73,17 +73,19 @@ export mutation cancel(user: User, edit db: State, edit tx: Tx, order_id: Text) 
 
 // This also unlocks a pickup at which too many wrong codes were tried.
 export mutation renew_code(_: User, pickup_id: Text) -> After<NewCode, ()> {
-  After(NewCode { pickup_id, code: random_code() })
+  After(NewCode { pickup_id, codes: random_codes() })
 }
 
-data NewCode { pickup_id: Text, code: Code }
+data NewCode { pickup_id: Text, codes: TwoCodes }
 
 NewCode is backend.Change {
   fn save(self, user: User, edit db: State, edit _tx: Tx) {
     saved = access.own_pickup(db, user, @pickup_id)
     saved.check_open()
+    old_code = access.own_code(db, user, @pickup_id)
+    code = if @codes.first == old_code { @codes.second } else { @codes.first }
     db.pickups.put(@pickup_id, Private(user.id, Pickup { ..saved, wrong_codes: 0 }))
-    db.codes.put(@pickup_id, Private(user.id, @code))
+    db.codes.put(@pickup_id, Private(user.id, code))
   }
 }
 
@@ -92,7 +94,19 @@ fn open_order_ids(db: State, user: User) -> Set<Text> {
   Set.of(open.filter_map(stored => access.own(user, stored)?.order_id))
 }
 
-fn random_code() -> Code { Code { digits: Random.below(10_000).zero_pad(4) } }
+// These differ, so that a split order's stands never share a code, and a new code is never the old.
+data TwoCodes { first: Code, second: Code } where first != second
+
+fn random_codes() -> TwoCodes { two_codes(Random.below(10_000), Random.below(9_999)) }
+
+// `other` picks one of the 9,999 numbers that aren't `first`.
+fn two_codes(first: Int, other: Int) -> TwoCodes {
+  second = if other < first { other } else { other + 1 }
+  TwoCodes {
+    first: Code { digits: first.zero_pad(4) },
+    second: Code { digits: second.zero_pad(4) },
+  }
+}
 
 // A tag has no vowels, so that it never spells anything.
 fn random_tag() -> Text {

@@ -111,3 +111,11 @@ test "a manager can't take away goods that are held, or move the stand that has 
     expect manager.send(renumbering) fails e and e.message.contains("East has open pickups")
   })
 }
+
+test "two codes have four digits, and differ even if the same number is drawn for both" {
+  number = each(0, 41, 9_998)
+  drawn = two_codes(number, number)
+  expect drawn.first.digits == number.zero_pad(4)
+    and drawn.second.digits == (number + 1).zero_pad(4)
+  expect two_codes(9_999, 0).second.digits == "0000"
+}

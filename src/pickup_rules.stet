@@ -4,6 +4,9 @@ import server/private_rows { Private }
 import ./pickup { Pickup, ShelfKey, shelf_key }
 import ./state { State }
 
+// This is from NOTES.md, and is kept apart from the limit that the counter uses.
+const tries_allowed = 5
+
 // The rules may look inside anyone's pickup. main.stet stops other code from calling this.
 fn contents(stored: Private<Pickup>) -> Pickup {
   stored.read(private_rows.read_as(stored.owner)) else panic("an owner can read their own row")
@@ -47,6 +50,29 @@ pub fn is_by_right_person(actor: Actor, before: Private<Pickup>?, after: Private
     :canceled(_) => actor.id == earlier.owner or actor.is_manager
     else => actor.id == earlier.owner and now.status == was.status
   }
+}
+
+// A wrong try adds one, and only a new code from the fan takes the count back to 0.
+pub fn counts_tries(
+  actor: Actor,
+  before: Private<Pickup>?,
+  after: Private<Pickup>?,
+  has_new_code: Bool,
+) -> Bool {
+  later = after else return true
+  now = contents(later)
+  was = contents(before else return now.wrong_codes == 0)
+  if now.wrong_codes == was.wrong_codes { return true }
+  is_wrong_try = actor.stand_id == was.stand_id
+    and now.status is :ready
+    and was.wrong_codes < tries_allowed
+    and now.wrong_codes == was.wrong_codes + 1
+  is_wrong_try or (actor.id == later.owner and has_new_code and now.wrong_codes == 0)
+}
+
+pub fn respects_lock(before: Private<Pickup>?, after: Private<Pickup>?) -> Bool {
+  (some(earlier), some(later)) = (before, after) else return true
+  contents(later).status is not :collected(_) or contents(earlier).wrong_codes < tries_allowed
 }
 
 // A count falls by just what this change hands over. Only a recount, by a manager, differs.

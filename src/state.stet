@@ -146,9 +146,27 @@ pub State is saved_state.Stored {
     )
     proved require kept_people
 
-    only_own_codes = codes.all_old_rows(before.codes, code => code.owner == tx.user_id)
-      and codes.all_new_values(before.codes, code => code.owner, owner => owner == tx.user_id)
-    tx.guard_rule("only the fan sets their code", only_own_codes)
+    only_own_codes = codes.all_changes(before.codes, (id, was, now) => {
+      pickups.get(id)?.owner == tx.user_id
+        and (was is none or was?.owner == tx.user_id)
+        and now?.owner == tx.user_id
+    })
+
+    kept_codes = tx.keeps_rule("only the fan sets their code", only_own_codes)
+    proved require kept_codes
+
+    tries_counted = pickups.all_changes(before.pickups, (id, was, now) => {
+      has_new_code = codes.get(id) != before.codes.get(id)
+      pickup_rules.counts_tries(actor, was, now, has_new_code)
+    })
+
+    kept_tries = tx.keeps_rule("wrong tries add up until the fan gets a new code", tries_counted)
+    proved require kept_tries
+
+    lock_holds =
+      pickups.all_changes(before.pickups, (_, was, now) => pickup_rules.respects_lock(was, now))
+    kept_lock = tx.keeps_rule("nothing is handed over after five wrong tries", lock_holds)
+    proved require kept_lock
 
     stands_stay_put = stands.all_changes(before.stands, (id, was, now) => {
       was?.section == now?.section or not after.has_open_pickups(id)

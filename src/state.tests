@@ -12,6 +12,7 @@ fn caps_for(
   quantity: Int,
   status: Status = :waiting,
   stand_id: Str = "north",
+  wrong_codes: Int = 0,
 ) -> Private<Pickup> {
   line = Line { sku: one_cap, name: "Cap", kind: :cap, color: :red, price: 25, quantity }
   at = Moment.epoch()
@@ -24,8 +25,15 @@ fn caps_for(
     placed_at: at,
     status,
     status_at: at,
+    wrong_codes,
   })
 }
+
+fn bos_cap(wrong_codes: Int) -> Private<Pickup> {
+  caps_for("bo", 1, status: :ready, wrong_codes: wrong_codes)
+}
+
+fn code_for(owner: Str, digits: Str) -> Private<Code> { Private(owner, Code { digits }) }
 
 fn set_caps(edit db: State, on_hand: Count) {
   db.shelves.put(shelf_key("north", one_cap), Shelf { on_hand })
@@ -33,26 +41,27 @@ fn set_caps(edit db: State, on_hand: Count) {
 
 // North has five caps. It holds two for Ann, and has set one aside for Bo. Cy has collected one,
 // and Di has canceled one. Ned works at North, and Sue at South.
-fn sample_state() -> State {
+fn sample_state(bos_wrong_codes: Int) -> State {
   var sample = State {}
   sample.stands.insert("north", Stand { name: "North", section: 101 })
   sample.stands.insert("south", Stand { name: "South", section: 117 })
   sample.products.insert("cap", cap)
   set_caps(edit sample, 5)
   sample.pickups.insert("ann's", caps_for("ann", 2))
-  sample.pickups.insert("bo's", caps_for("bo", 1, status: :ready))
+  sample.pickups.insert("bo's", bos_cap(bos_wrong_codes))
   sample.pickups.insert("cy's", caps_for("cy", 1, status: :collected(:cash)))
   sample.pickups.insert("di's", caps_for("di", 1, status: :canceled(:by_fan)))
   sample.postings.insert("ned", "north")
   sample.postings.insert("sue", "south")
-  sample.codes.insert("ann's", Private("ann", Code { digits: "1234" }))
+  sample.codes.insert("ann's", code_for("ann", "1234"))
+  sample.codes.insert("bo's", code_for("bo", "5678"))
   sample
 }
 
 // Returns the name of the rule that stops this edit of the sample, or none if it's allowed. The
 // user "boss" is a manager.
-fn broken_rule(user_id: Str, make_edit: fn(edit State)) -> Text? {
-  before = sample_state()
+fn broken_rule(user_id: Str, make_edit: fn(edit State), bos_wrong_codes: Int = 0) -> Text? {
+  before = sample_state(bos_wrong_codes)
   role: Role = if user_id == "boss" { :manager } else { :member }
   var after = copy before, tx = saved_state.fake_tx(user_id, Moment.epoch(), role.rank())
   make_edit(edit after)
@@ -97,8 +106,8 @@ test "only a manager says who works where" {
 }
 
 // Marks Bo's one cap as collected, and leaves this many at the stand.
-fn collect(edit db: State, on_hand: Count) {
-  db.pickups.put("bo's", caps_for("bo", 1, status: :collected(:card)))
+fn collect(edit db: State, on_hand: Count, wrong_codes: Int = 0) {
+  db.pickups.put("bo's", caps_for("bo", 1, status: :collected(:card), wrong_codes: wrong_codes))
   set_caps(edit db, on_hand)
 }
 
@@ -150,10 +159,43 @@ test "what was ordered never changes" {
 }
 
 test "only the fan sets their code" {
-  code = Code { digits: "0000" }
+  (rule, code) = ("only the fan sets their code", Code { digits: "0000" })
   expect broken_rule("ann", db => db.codes.put("ann's", Private("ann", code))) is none
   expect broken_rule("boss", db => db.codes.put("ann's", Private(each("ann", "boss"), code)))
-    == "only the fan sets their code"
+    == rule
+  expect broken_rule("ann", db => db.codes.remove("ann's")) == rule
+  expect broken_rule("ann", db => db.codes.put(each("cy's", "nobody's"), Private("ann", code)))
+    == rule
+}
+
+test "wrong tries add up until the fan gets a new code" {
+  rule = "wrong tries add up until the fan gets a new code"
+  expect broken_rule("ned", db => db.pickups.put("bo's", bos_cap(5)), bos_wrong_codes: 4) is none
+  expect broken_rule(
+    "ned",
+    db => db.pickups.put("bo's", bos_cap(each(-1, 0, 2, 5))),
+    bos_wrong_codes: 3,
+  ) == rule
+  expect broken_rule("ned", db => db.pickups.put("bo's", bos_cap(6)), bos_wrong_codes: 5) == rule
+  expect broken_rule("bo", db => db.pickups.put("bo's", bos_cap(1))) == rule
+  expect broken_rule("ned", db => db.pickups.put("ann's", caps_for("ann", 2, wrong_codes: 1)))
+    == rule
+  expect broken_rule("di", db => db.pickups.put("new", caps_for("di", 1, wrong_codes: -9))) == rule
+
+  expect broken_rule("bo", db => renew(edit db, "9999", 0), bos_wrong_codes: 5) is none
+  expect broken_rule("bo", db => renew(edit db, "5678", 0), bos_wrong_codes: 5) == rule
+  expect broken_rule("bo", db => renew(edit db, "9999", -1), bos_wrong_codes: 5) == rule
+}
+
+fn renew(edit db: State, digits: Str, wrong_codes: Int) {
+  db.pickups.put("bo's", bos_cap(wrong_codes))
+  db.codes.put("bo's", code_for("bo", digits))
+}
+
+test "nothing is handed over after five wrong tries" {
+  expect broken_rule("ned", db => collect(edit db, 4, wrong_codes: 4), bos_wrong_codes: 4) is none
+  expect broken_rule("ned", db => collect(edit db, 4, wrong_codes: 5), bos_wrong_codes: 5)
+    == "nothing is handed over after five wrong tries"
 }
 
 test "a stand stays where fans were sent" {
