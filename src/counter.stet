@@ -93,6 +93,27 @@ export mutation hand_over(
   code: Digits,
   payment: Payment,
 ) -> Handover {
+  spec was = pickup.inside((old db).pickups.row(id))
+  spec is_right = (old db).pickups.row(id) is some(stored)
+    and (old db).codes.row(id) == Private(stored.owner, Code { digits: code })
+
+  // A code can be tried just when the pickup is set aside at the worker's stand, and isn't locked.
+  claim succeeds
+    == (was is some(it)
+      and (old db).postings.row(user.id) == it.stand_id
+      and it.status is :ready
+      and it.wrong_codes < 5)
+
+  // The right code always collects it, and no other does. No guess goes uncounted.
+  claim if succeeds and is_right {
+    result is :collected and pickup.inside(db.pickups.row(id))?.status == :collected(payment)
+  }
+
+  claim if succeeds and not is_right and was is some(it) {
+    result is :wrong_code(_)
+      and pickup.inside(db.pickups.row(id)) == Pickup { ..it, wrong_codes: it.wrong_codes + 1 }
+  }
+
   FansPickup { fan_id, saved } = access.stand_pickup(db, user, id)
   saved.check_open()
   if saved.status is not :ready { fail calls.invalid("Set the goods aside first.") }
@@ -109,6 +130,7 @@ export mutation hand_over(
 
   for line in saved.lines { take_from_shelf(edit db, saved.stand_id, line) }
   db.pickups.put(id, Private(fan_id, saved.with_status(:collected(payment), tx.now)))
+  db.codes_given.put(id, Private(user.id, Code { digits: code }))
   :collected
 }
 

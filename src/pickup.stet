@@ -78,6 +78,12 @@ pub PickupIndexes is store.Indexes<Text, Private<Pickup>> {
   }
 }
 
+// What's in a row, for a claim. Code has to ask access.stet.
+pub spec fn inside<T: Copy>(row: Private<T>?) -> T? {
+  stored = try row
+  stored.read(private_rows.read_as(stored.owner))
+}
+
 // Whether a row is as it was, or else was open and has only been canceled. The loops that cancel
 // pickups state this, so that the rules can be proved for them.
 pub spec fn at_most_canceled(

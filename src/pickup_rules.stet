@@ -1,14 +1,14 @@
 // What `State.rules` asks of a change to a pickup. The mutations make their own checks, and don't
 // call these, so that one slip can't undo both.
 import server/private_rows { Private }
-import ./pickup { Pickup, ShelfKey, shelf_key }
+import ./pickup { Code, Pickup, ShelfKey, shelf_key }
 import ./state { State }
 
 // This is from NOTES.md, and is kept apart from the limit that the counter uses.
 const tries_allowed = 5
 
-// The rules may look inside anyone's pickup. main.stet stops other code from calling this.
-fn contents(stored: Private<Pickup>) -> Pickup {
+// The rules may look inside anyone's row. main.stet stops other code from calling this.
+fn contents<T: Copy>(stored: Private<T>) -> T {
   stored.read(private_rows.read_as(stored.owner)) else panic("an owner can read their own row")
 }
 
@@ -73,6 +73,18 @@ pub fn counts_tries(
 pub fn respects_lock(before: Private<Pickup>?, after: Private<Pickup>?) -> Bool {
   (some(earlier), some(later)) = (before, after) else return true
   contents(later).status is not :collected(_) or contents(earlier).wrong_codes < tries_allowed
+}
+
+pub fn has_code_if_collected(
+  worker_id: Str,
+  after: Private<Pickup>?,
+  fans_code: Private<Code>?,
+  entered: Private<Code>?,
+) -> Bool {
+  later = after else return true
+  if contents(later).status is not :collected(_) { return true }
+  (some(expected), some(given)) = (fans_code, entered) else return false
+  expected.owner == later.owner and given.owner == worker_id and contents(given) == contents(expected)
 }
 
 // A count falls by just what this change hands over. Only a recount, by a manager, differs.

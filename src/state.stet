@@ -44,6 +44,10 @@ pub type State {
   // The fan owns both of these, and access.stet says who else may look inside a pickup.
   pub pickups: store.Table<Text, Private<Pickup>, store.InMemory, PickupIndexes> = store.Table(),
   pub codes: store.Table<Text, Private<Code>> = store.Table(),  // by pickup id
+
+  // What was entered at each handover, by pickup id, so that the rules can compare it with the
+  // fan's code. The worker owns it, so a mutation can't pass by copying the fan's row.
+  pub codes_given: store.Table<Text, Private<Code>> = store.Table(),
 }
 
 pub State is store.Tables
@@ -90,7 +94,8 @@ pub State is saved_state.Stored {
   // These run after every change. If one is broken, nothing is saved. Each `proved require` also
   // proves that no mutation can break its rule.
   fn rules(before: State, after: State, edit tx: saved_state.Tx) {
-    State { ring, names, stands, postings, products, shelves: _, pickups, codes } = after
+    State { ring, names, stands, postings, products, shelves: _, pickups, codes, codes_given } =
+      after
     is_manager = tx.role >= Role.manager.rank()
 
     only_own_name = names.all_changes(before.names, (member_id, _, _) => member_id == tx.user_id)
@@ -167,6 +172,13 @@ pub State is saved_state.Stored {
       pickups.all_changes(before.pickups, (_, was, now) => pickup_rules.respects_lock(was, now))
     kept_lock = tx.keeps_rule("nothing is handed over after five wrong tries", lock_holds)
     proved require kept_lock
+
+    codes_match = pickups.all_changes(before.pickups, (id, _, now) => {
+      pickup_rules.has_code_if_collected(tx.user_id, now, before.codes.get(id), codes_given.get(id))
+    })
+
+    kept_match = tx.keeps_rule("nothing is handed over without the fan's code", codes_match)
+    proved require kept_match
 
     stands_stay_put = stands.all_changes(before.stands, (id, was, now) => {
       was?.section == now?.section or not after.has_open_pickups(id)

@@ -105,9 +105,10 @@ test "only a manager says who works where" {
     == "only a manager says who works where"
 }
 
-// Marks Bo's one cap as collected, and leaves this many at the stand.
+// Marks Bo's one cap as collected from Ned, and leaves this many at the stand.
 fn collect(edit db: State, on_hand: Count, wrong_codes: Int = 0) {
   db.pickups.put("bo's", caps_for("bo", 1, status: :collected(:card), wrong_codes: wrong_codes))
+  db.codes_given.put("bo's", code_for("ned", "5678"))
   set_caps(edit db, on_hand)
 }
 
@@ -196,6 +197,19 @@ test "nothing is handed over after five wrong tries" {
   expect broken_rule("ned", db => collect(edit db, 4, wrong_codes: 4), bos_wrong_codes: 4) is none
   expect broken_rule("ned", db => collect(edit db, 4, wrong_codes: 5), bos_wrong_codes: 5)
     == "nothing is handed over after five wrong tries"
+}
+
+test "nothing is handed over without the fan's code" {
+  rule = "nothing is handed over without the fan's code"
+  expect broken_rule("ned", db => collect(edit db, 4)) is none
+  expect broken_rule("ned", db => {
+    collect(edit db, 4)
+    match each("none", "Ann's", "copied") {
+      "none" => db.codes_given.remove("bo's")
+      "Ann's" => db.codes_given.put("bo's", code_for("ned", "1234"))
+      else => db.codes_given.put("bo's", code_for("bo", "5678"))
+    }
+  }) == rule
 }
 
 test "a stand stays where fans were sent" {
