@@ -13,15 +13,17 @@ import server/http
 import server/private_rows
 import server/saved_state
 import ./access
+import ./holds
 import ./people
 import ./routes
 import ./state { database }
 
-// Only these can look inside a saved pickup or code.
+// Only these can look inside a saved pickup or code. `holds.count` returns just a total.
 claim never uses private_rows.read_as except [
   access.own,
   access.stand_pickup,
   access.any_pickup,
+  holds.count,
   state.State.rules,
   state.State.invariants,
 ]

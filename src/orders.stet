@@ -25,7 +25,7 @@ NewOrder is backend.Change {
       fail calls.invalid("You have {max_open_orders} orders waiting. Collect or cancel one first.")
     }
 
-    current = planning.plan_for(db, @request)
+    current = planning.plan_for(db, @request, :counted)
     @seen.check_unchanged(
       current,
       message: "The stands or prices have just changed. Check them, and reserve again.",

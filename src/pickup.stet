@@ -60,6 +60,14 @@ pub data PickupIndexes {
 
 pub PickupIndexes is store.Indexes<Text, Private<Pickup>> {
   fn add_keys(edit self, _id: Text, stored: Private<Pickup>) {
+    claim every key: ShelfKey {
+      @held.has(key)
+        == ((old @held).has(key)
+          or (inside(some(stored)) is some(saved)
+            and saved.status.is_open()
+            and any line in saved.lines { shelf_key(saved.stand_id, line.sku) == key }))
+    }
+
     pickup = stored.read_for_index(@order)
     @fan.add(stored.owner)
     @order.add(pickup.order_id)
@@ -72,7 +80,13 @@ pub PickupIndexes is store.Indexes<Text, Private<Pickup>> {
 
     @open_for_fan.add(stored.owner)
     @open_at_stand.add(pickup.stand_id)
-    for line in pickup.lines {
+    for done, line in pickup.lines {
+      invariant every key: ShelfKey {
+        @held.has(key)
+          == ((old @held).has(key)
+            or any i in 0..done { shelf_key(pickup.stand_id, pickup.lines[i].sku) == key })
+      }
+
       @held.add_amount(shelf_key(pickup.stand_id, line.sku), line.quantity)
     }
   }

@@ -84,7 +84,9 @@ pub fn has_code_if_collected(
   later = after else return true
   if contents(later).status is not :collected(_) { return true }
   (some(expected), some(given)) = (fans_code, entered) else return false
-  expected.owner == later.owner and given.owner == worker_id and contents(given) == contents(expected)
+  expected.owner == later.owner
+    and given.owner == worker_id
+    and contents(given) == contents(expected)
 }
 
 // A count falls by just what this change hands over. Only a recount, by a manager, differs.

@@ -2,8 +2,10 @@
 import calls { CallError }
 import server/backend { User }
 import ../share/bag { BagLine, Quantity, max_lines }
+import ../share/goods { Sku }
 import ../share/plan { Line, Plan, Stop }
 import ../share/ring { Section }
+import ./holds
 import ./routing { Supplier }
 import ./stands
 import ./state { Product, Stand, State }
@@ -17,21 +19,25 @@ pub data Quote { request: Request, outcome: Outcome }
 
 // Nothing is held until the fan places the order.
 export query quote(_: User, db: State, request: Request) -> Quote {
-  found = plan_for(db, request) catch CallError(refusal) {
+  found = plan_for(db, request, :indexed) catch CallError(refusal) {
     return Quote { request, outcome: :refused(refusal.message) }
   }
 
   Quote { request, outcome: :planned(found) }
 }
 
-pub fn plan_for(db: State, request: Request) -> Plan {
+// How a plan learns what's held. A quote is run again after every save, so it takes the index's
+// total. An order counts the pickups, which is proved, and is refused unless it matches its quote.
+pub type Tally = indexed | counted
+
+pub fn plan_for(db: State, request: Request, tally: Tally) -> Plan {
   Request { seat, bag: wanted } = request
   stands.check_on_ring(db.ring, seat)
   lines = priced_lines(db, wanted)
   open_stands = stands.in_ring_order(db).filter(((_, stand)) => stand.is_open)
   suppliers = open_stands.map(((id, stand)) => Supplier {
     section: stand.section,
-    free: Map.of(wanted, line => (line.sku, db.free(id, line.sku))),
+    free: Map.of(wanted, line => (line.sku, free_at(db, id, line.sku, tally))),
   })
 
   stops: List<Stop> = match routing.best_route(db.ring, seat, wanted, suppliers) {
@@ -47,6 +53,12 @@ pub fn plan_for(db: State, request: Request) -> Plan {
   }
 
   Plan { seat, stops }
+}
+
+fn free_at(db: State, stand_id: Str, sku: Sku, tally: Tally) -> Size {
+  if tally is :indexed { return db.free(stand_id, sku) }
+  shelf = db.shelf(stand_id, sku)
+  if shelf.needs_recount { 0 } else { Int(shelf.on_hand) - holds.count(db, stand_id, sku) }
 }
 
 fn priced_lines(db: State, wanted: [BagLine]) -> List<Line> {

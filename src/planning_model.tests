@@ -1,5 +1,6 @@
 // A slow search for where a fan should be sent, written from the brief and NOTES.md alone. This
 // compares whole plans with it, on generated rings and stadiums.
+import server/backend
 import server/private_rows { Private }
 import ../share/bag { BagLine }
 import ../share/goods { Sku }
@@ -161,10 +162,14 @@ test "each fan gets just what they asked for, by the least walk, from what's lef
     (seat, wanted) = (section_at(ring, wish.place), wish.counts.map(count => Int(count)))
     if wanted.sum() == 0 { continue }
     allowed = best_trips(ring, kiosks, seat, wanted)
-    found = planning.plan_for(db, Request { seat, bag: bag_of(items, wanted) }) catch _ {
-      expect allowed.is_empty()
+    request = Request { seat, bag: bag_of(items, wanted) }
+    quoted = planning.quote(backend.fake_user("fan"), db, request).outcome
+    found = planning.plan_for(db, request, :counted) catch _ {
+      expect allowed.is_empty() and quoted is :refused(_)
       continue
     }
+
+    expect quoted == :planned(found)
 
     trip = trip_of(found, List.filled_by(kiosks.size, i => "{i}"), items)
     expect allowed.has(trip) and trip.all(visit => visit.counts.sum() > 0)

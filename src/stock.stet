@@ -4,6 +4,7 @@ import fields
 import server/backend { Staff }
 import ../share/goods { Count, ItemSize, Sku }
 import ../share/plan { item_name }
+import ./holds
 import ./pickup { shelf_key }
 import ./products { ListedProduct, ProductDetails }
 import ./stands { ListedStand }
@@ -97,7 +98,7 @@ export mutation recount(
 }
 
 fn check_covers_holds(db: State, stand_id: Str, sku: Sku, count: Count) {
-  held = db.held(stand_id, sku)
+  held = holds.count(db, stand_id, sku)
   if count >= held { return }
   name = item_name(products.find(db, sku.product_id).name, sku.size)
   fail calls.invalid(
