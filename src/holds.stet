@@ -13,6 +13,7 @@ import ./state { State }
 
 pub spec fn quantity_in(lines: [Line], sku: Sku) -> Int {
   claim result >= 0
+  claim (result > 0) == any line in lines { line.sku == sku }
 
   lines.sum(line => if line.sku == sku { line.quantity } else { 0 })
 }

@@ -1,12 +1,14 @@
 // Turns a fan's bag into a plan, from the stock as it is now. routing.stet chooses the stands.
 import calls { CallError }
 import server/backend { User }
-import ../share/bag { BagLine, Quantity, max_lines }
+import ../share/bag { BagLine, max_lines }
 import ../share/goods { Sku }
 import ../share/plan { Line, Plan, Stop }
 import ../share/ring { Section }
-import ./holds
+import ./fair_plan { asked_for, can_spare, is_as_listed }
+import ./holds { quantity_in }
 import ./routing { Supplier }
+import ./splitting { are_different_items, are_for, is_share, split_lines }
 import ./stands
 import ./state { Product, Stand, State }
 
@@ -31,23 +33,35 @@ export query quote(_: User, db: State, request: Request) -> Quote {
 pub type Tally = indexed | counted
 
 pub fn plan_for(db: State, request: Request, tally: Tally) -> Plan {
+  // There's one stand, or two different ones.
+  claim if succeeds {
+    result.seat == request.seat
+      and (result.stops.size == 1
+        or (result.stops.size == 2 and result.stops[0].stand_id != result.stops[1].stand_id))
+  }
+
+  // The fan gets just what they asked for.
+  claim if succeeds {
+    every sku: Sku {
+      result.stops.sum(stop => quantity_in(stop.lines, sku)) == asked_for(request.bag, sku)
+    }
+  }
+
+  claim if succeeds and tally is :counted {
+    every stop in result.stops { fair_plan.can_be_served(db, stop) }
+  }
+
   Request { seat, bag: wanted } = request
   stands.check_on_ring(db.ring, seat)
   lines = priced_lines(db, wanted)
-  open_stands = stands.in_ring_order(db).filter(((_, stand)) => stand.is_open)
-  suppliers = open_stands.map(((id, stand)) => Supplier {
-    section: stand.section,
-    free: Map.of(wanted, line => (line.sku, free_at(db, id, line.sku, tally))),
-  })
-
+  open_stands = open_stands_of(db)
+  suppliers = suppliers_of(db, open_stands, wanted, tally)
   stops: List<Stop> = match routing.best_route(db.ring, seat, wanted, suppliers) {
     some(:single(only)) => [stop_at(open_stands[only], lines)]
     some(:pair(first, second)) => {
-      shares = routing.share_out(wanted, suppliers[first])
-      [
-        stop_at(open_stands[first], part_of(lines, shares.map(share => share.0))),
-        stop_at(open_stands[second], part_of(lines, shares.map(share => share.1))),
-      ]
+      (here, there) = split_lines(wanted, lines, suppliers[first])
+      prove is_share(here, lines, suppliers[first]) and is_share(there, lines, suppliers[second])
+      [stop_at(open_stands[first], here), stop_at(open_stands[second], there)]
     }
     none => fail calls.invalid(why_no_route(lines, suppliers))
   }
@@ -55,13 +69,73 @@ pub fn plan_for(db: State, request: Request, tally: Tally) -> Plan {
   Plan { seat, stops }
 }
 
+fn open_stands_of(db: State) -> List<(Text, Stand)> {
+  claim every (id, stand) in result { db.stands.row(id) == stand and stand.is_open }
+  claim every id: Text {
+    if db.stands.row(id)?.is_open == true {
+      any listed in result { listed.0 == id }
+    }
+  }
+
+  claim every i in 0..result.size {
+    every j in 0..i { result[i].0 != result[j].0 }
+  }
+
+  db.stands.all().to_list().filter(((_, stand)) => stand.is_open)
+}
+
+fn suppliers_of(
+  db: State,
+  listed: [(Text, Stand)],
+  wanted: [BagLine],
+  tally: Tally,
+) -> List<Supplier> {
+  claim result.size == listed.size
+  claim every i in 0..listed.size {
+    result[i].section == listed[i].1.section and every line in wanted {
+      tally is :indexed or result[i].free.get(line.sku) == can_spare(db, listed[i].0, line.sku)
+    }
+  }
+
+  listed.map(((id, stand)) => Supplier {
+    section: stand.section,
+    free: free_items(db, id, wanted, tally),
+  })
+}
+
+fn free_items(db: State, stand_id: Str, wanted: [BagLine], tally: Tally) -> Map<Sku, Size> {
+  claim every line in wanted {
+    tally is :indexed or result.get(line.sku) == can_spare(db, stand_id, line.sku)
+  }
+
+  Map.of(wanted, line => (line.sku, free_at(db, stand_id, line.sku, tally)))
+}
+
 fn free_at(db: State, stand_id: Str, sku: Sku, tally: Tally) -> Size {
+  claim tally is :indexed or result == can_spare(db, stand_id, sku)
+
   if tally is :indexed { return db.free(stand_id, sku) }
   shelf = db.shelf(stand_id, sku)
   if shelf.needs_recount { 0 } else { Int(shelf.on_hand) - holds.count(db, stand_id, sku) }
 }
 
 fn priced_lines(db: State, wanted: [BagLine]) -> List<Line> {
+  claim if succeeds {
+    every sku: Sku { quantity_in(result, sku) == asked_for(wanted, sku) }
+  }
+
+  claim if succeeds {
+    every line in result { quantity_in(result, line.sku) == line.quantity }
+  }
+
+  claim if succeeds {
+    0 < result.size == wanted.size and are_different_items(result)
+  }
+
+  claim if succeeds {
+    are_for(result, wanted) and every line in result { is_as_listed(db, line) }
+  }
+
   if wanted.is_empty() { fail calls.invalid("Your bag is empty.") }
   if wanted.size > max_lines {
     fail calls.invalid("An order can have up to {max_lines} different items.")
@@ -90,16 +164,6 @@ fn priced_line(db: State, wanted: BagLine) -> Line {
 fn stop_at(listed: (Text, Stand), lines: [Line]) -> Stop {
   (stand_id, stand) = listed
   Stop { stand_id, stand_name: stand.name, section: stand.section, lines }
-}
-
-// The lines with other quantities, leaving out those that are 0.
-fn part_of(lines: [Line], quantities: [Int]) -> List<Line> {
-  var part = List<Line>()
-  for i, line in lines {
-    if Quantity.of(quantities[i]) is some(quantity) { part.push(Line { ..line, quantity }) }
-  }
-
-  part
 }
 
 fn why_no_route(lines: [Line], suppliers: [Supplier]) -> Text {

@@ -14,11 +14,11 @@ pub fn Supplier.free_of(self, sku: Sku) -> Size { @free.get(sku) else 0 }
 // ## What the brief asks for
 // The claims use these, and the code doesn't, so that one slip can't change both.
 
-spec fn fills_alone(wanted: [BagLine], stand: Supplier) -> Bool {
+pub spec fn fills_alone(wanted: [BagLine], stand: Supplier) -> Bool {
   every line in wanted { line.quantity <= (stand.free.get(line.sku) else 0) }
 }
 
-spec fn fill_together(wanted: [BagLine], a: Supplier, b: Supplier) -> Bool {
+pub spec fn fill_together(wanted: [BagLine], a: Supplier, b: Supplier) -> Bool {
   every line in wanted {
     line.quantity <= (a.free.get(line.sku) else 0) + (b.free.get(line.sku) else 0)
   }
