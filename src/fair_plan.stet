@@ -3,8 +3,10 @@
 import ../share/bag { BagLine }
 import ../share/goods { Sku }
 import ../share/plan { Line, Stop }
+import ../share/ring { Section }
 import ./holds { quantity_in }
 import ./pickup { shelf_key }
+import ./routing
 import ./state { State }
 
 // ## What a stand may promise
@@ -14,10 +16,15 @@ pub spec fn can_spare(db: State, stand_id: Str, sku: Sku) -> Int {
   holds.on_hand(db, stand_id, sku) - holds.promised(db, stand_id, sku)
 }
 
-pub spec fn is_as_listed(db: State, line: Line) -> Bool {
-  db.products.row(line.sku.product_id) is some(product)
+pub spec fn is_on_sale(db: State, sku: Sku) -> Bool {
+  db.products.row(sku.product_id) is some(product)
     and product.is_on_sale
-    and product.sizes.has(line.sku.size)
+    and product.sizes.has(sku.size)
+}
+
+pub spec fn is_as_listed(db: State, line: Line) -> Bool {
+  is_on_sale(db, line.sku)
+    and db.products.row(line.sku.product_id) is some(product)
     and line.name == product.name
     and line.price == product.price
 }
@@ -37,4 +44,55 @@ pub spec fn can_be_served(db: State, stop: Stop) -> Bool {
 
 pub spec fn asked_for(wanted: [BagLine], sku: Sku) -> Int {
   wanted.sum(line => if line.sku == sku { line.quantity } else { 0 })
+}
+
+// ## Where a fan is sent
+
+// Whether nothing but a lack of stock could be a reason to refuse it.
+pub spec fn is_proper_bag(db: State, wanted: [BagLine]) -> Bool {
+  1 <= wanted.size <= 12
+    and (every i in 0..wanted.size {
+      every j in 0..i { wanted[i].sku != wanted[j].sku }
+    })
+    and every line in wanted { is_on_sale(db, line.sku) }
+}
+
+pub spec fn can_fill(db: State, wanted: [BagLine], id: Str) -> Bool {
+  db.stands.row(id)?.is_open == true
+    and every line in wanted { line.quantity <= can_spare(db, id, line.sku) }
+}
+
+pub spec fn can_fill_together(db: State, wanted: [BagLine], a: Str, b: Str) -> Bool {
+  a != b
+    and db.stands.row(a)?.is_open == true
+    and db.stands.row(b)?.is_open == true
+    and every line in wanted {
+      line.quantity <= can_spare(db, a, line.sku) + can_spare(db, b, line.sku)
+    }
+}
+
+pub spec fn is_nearest(db: State, seat: Section, wanted: [BagLine], chosen: Section) -> Bool {
+  every id: Text {
+    if can_fill(db, wanted, id) and db.stands.row(id) is some(other) {
+      routing.comes_first(db.ring, seat, chosen, other.section)
+    }
+  }
+}
+
+pub spec fn is_best_pair(
+  db: State,
+  seat: Section,
+  wanted: [BagLine],
+  first: Section,
+  second: Section,
+) -> Bool {
+  routing.comes_first(db.ring, seat, first, second) and every a: Text {
+    every b: Text {
+      if can_fill_together(db, wanted, a, b)
+          and db.stands.row(a) is some(one)
+          and db.stands.row(b) is some(other) {
+        routing.is_as_good(db.ring, seat, first, second, one.section, other.section)
+      }
+    }
+  }
 }

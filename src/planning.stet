@@ -5,7 +5,7 @@ import ../share/bag { BagLine, max_lines }
 import ../share/goods { Sku }
 import ../share/plan { Line, Plan, Stop }
 import ../share/ring { Section }
-import ./fair_plan { asked_for, can_spare, is_as_listed }
+import ./fair_plan { asked_for, can_fill, can_fill_together, can_spare, is_as_listed }
 import ./holds { quantity_in }
 import ./routing { Supplier }
 import ./splitting { are_different_items, are_for, is_share, split_lines }
@@ -51,11 +51,52 @@ pub fn plan_for(db: State, request: Request, tally: Tally) -> Plan {
     every stop in result.stops { fair_plan.can_be_served(db, stop) }
   }
 
+  // No other stand that could fill the order is nearer.
+  claim if succeeds and tally is :counted and result.stops.size == 1 {
+    fair_plan.is_nearest(db, request.seat, request.bag, result.stops[0].section)
+  }
+
+  // It's split only if no stand could, and then between the pair with the shortest walk.
+  claim if succeeds and tally is :counted and result.stops.size == 2 {
+    (every id: Text { not can_fill(db, request.bag, id) })
+      and fair_plan.is_best_pair(
+        db,
+        request.seat,
+        request.bag,
+        result.stops[0].section,
+        result.stops[1].section,
+      )
+  }
+
+  // Nobody is turned away while one stand or two could serve them.
+  claim if fails
+      and tally is :counted
+      and db.ring.first <= request.seat <= db.ring.last
+      and fair_plan.is_proper_bag(db, request.bag) {
+    every a: Text {
+      not can_fill(db, request.bag, a)
+        and every b: Text { not can_fill_together(db, request.bag, a, b) }
+    }
+  }
+
   Request { seat, bag: wanted } = request
   stands.check_on_ring(db.ring, seat)
   lines = priced_lines(db, wanted)
   open_stands = open_stands_of(db)
   suppliers = suppliers_of(db, open_stands, wanted, tally)
+
+  // So what's true of every able pair of suppliers is true of every able pair of stands.
+  prove every a: Text {
+    every b: Text {
+      if tally is :counted and can_fill_together(db, wanted, a, b) {
+        open_stands.find_where(it => it.0 == a) is some(i)
+          and open_stands.find_where(it => it.0 == b) is some(j)
+          and i != j
+          and routing.fill_together(wanted, suppliers[i], suppliers[j])
+      }
+    }
+  }
+
   stops: List<Stop> = match routing.best_route(db.ring, seat, wanted, suppliers) {
     some(:single(only)) => [stop_at(open_stands[only], lines)]
     some(:pair(first, second)) => {
@@ -120,6 +161,7 @@ fn free_at(db: State, stand_id: Str, sku: Sku, tally: Tally) -> Size {
 }
 
 fn priced_lines(db: State, wanted: [BagLine]) -> List<Line> {
+  claim if fair_plan.is_proper_bag(db, wanted) { succeeds }
   claim if succeeds {
     every sku: Sku { quantity_in(result, sku) == asked_for(wanted, sku) }
   }

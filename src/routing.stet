@@ -24,37 +24,33 @@ pub spec fn fill_together(wanted: [BagLine], a: Supplier, b: Supplier) -> Bool {
   }
 }
 
-spec fn walk_by(ring: Ring, seat: Section, a: Supplier, b: Supplier) -> Int {
-  ring.distance(seat, a.section)
-    + ring.distance(a.section, b.section)
-    + ring.distance(b.section, seat)
+spec fn walk_by(ring: Ring, seat: Section, a: Section, b: Section) -> Int {
+  ring.distance(seat, a) + ring.distance(a, b) + ring.distance(b, seat)
 }
 
-// Whether `a` is nearer than `b`, or else as near and not behind a higher section.
-spec fn comes_first(ring: Ring, seat: Section, a: Supplier, b: Supplier) -> Bool {
-  spec to_a = ring.distance(seat, a.section)
-  spec to_b = ring.distance(seat, b.section)
-  to_a < to_b or (to_a == to_b and a.section <= b.section)
+// Whether `a` is nearer than `b`, or else as near and not a higher section.
+pub spec fn comes_first(ring: Ring, seat: Section, a: Section, b: Section) -> Bool {
+  spec to_a = ring.distance(seat, a)
+  spec to_b = ring.distance(seat, b)
+  to_a < to_b or (to_a == to_b and a <= b)
 }
 
 // Whether the pair `a` and `b` is a shorter walk than `c` and `d`, or else is as short and doesn't
 // lose the tie. That goes by each pair's lower section, and then by its higher one.
-spec fn is_as_good(
+pub spec fn is_as_good(
   ring: Ring,
   seat: Section,
-  a: Supplier,
-  b: Supplier,
-  c: Supplier,
-  d: Supplier,
+  a: Section,
+  b: Section,
+  c: Section,
+  d: Section,
 ) -> Bool {
-  spec low = min(a.section, b.section)
-  spec other_low = min(c.section, d.section)
   if walk_by(ring, seat, a, b) != walk_by(ring, seat, c, d) {
     walk_by(ring, seat, a, b) < walk_by(ring, seat, c, d)
-  } else if low != other_low {
-    low < other_low
+  } else if min(a, b) != min(c, d) {
+    min(a, b) < min(c, d)
   } else {
-    max(a.section, b.section) <= max(c.section, d.section)
+    max(a, b) <= max(c, d)
   }
 }
 
@@ -64,7 +60,9 @@ pub fn best_route(ring: Ring, seat: Section, wanted: [BagLine], stands: [Supplie
   // A single stand has the whole order, and no nearer one has. The lower section wins a tie.
   claim if result is some(:single(chosen)) {
     chosen < stands.size and fills_alone(wanted, stands[chosen]) and every i in 0..stands.size {
-      if fills_alone(wanted, stands[i]) { comes_first(ring, seat, stands[chosen], stands[i]) }
+      if fills_alone(wanted, stands[i]) {
+        comes_first(ring, seat, stands[chosen].section, stands[i].section)
+      }
     }
   }
 
@@ -82,14 +80,23 @@ pub fn best_route(ring: Ring, seat: Section, wanted: [BagLine], stands: [Supplie
       and every i in 0..stands.size {
         every j in 0..stands.size {
           if i != j and fill_together(wanted, stands[i], stands[j]) {
-            is_as_good(ring, seat, stands[a], stands[b], stands[i], stands[j])
+            is_as_good(
+              ring,
+              seat,
+              stands[a].section,
+              stands[b].section,
+              stands[i].section,
+              stands[j].section,
+            )
           }
         }
       }
   }
 
   // The fan goes to the nearer of the two first.
-  claim if result is some(:pair(a, b)) { comes_first(ring, seat, stands[a], stands[b]) }
+  claim if result is some(:pair(a, b)) {
+    comes_first(ring, seat, stands[a].section, stands[b].section)
+  }
 
   // Nobody goes away empty-handed when two stands would do.
   claim if result is none {
@@ -129,7 +136,14 @@ fn shortest_pair(
     is_able_pair(wanted, stands, a, b) and every i in 0..stands.size {
       every j in 0..stands.size {
         if is_able_pair(wanted, stands, i, j) {
-          is_as_good(ring, seat, stands[a], stands[b], stands[i], stands[j])
+          is_as_good(
+            ring,
+            seat,
+            stands[a].section,
+            stands[b].section,
+            stands[i].section,
+            stands[j].section,
+          )
         }
       }
     }
@@ -216,7 +230,12 @@ pub fn share_out(wanted: [BagLine], first: Supplier) -> List<(Int, Int)> {
       and 0 <= result[i].1
   }
 
-  // Nor does the second, if the two have enough between them.
+  // The second is only asked for what the first hasn't got.
+  claim every i, line in wanted {
+    result[i].1 == 0 or result[i].0 == (first.free.get(line.sku) else 0)
+  }
+
+  // Nor does it give more than it has, if the two have enough between them.
   claim every second: Supplier {
     if fill_together(wanted, first, second) {
       every i, line in wanted { result[i].1 <= (second.free.get(line.sku) else 0) }
