@@ -2,8 +2,10 @@
 import calls { Seen }
 import server/backend { After, Tx, User }
 import server/private_rows { Private }
-import ../share/plan { Plan }
+import ../share/goods { Sku }
+import ../share/plan { Plan, Stop }
 import ./access
+import ./holds
 import ./pickup { Code, Pickup }
 import ./planning { Request }
 import ./state { State }
@@ -17,7 +19,7 @@ export mutation place(_: User, request: Request, seen: Seen<Plan>) -> After<NewO
   After(NewOrder { request, seen, tag: random_tag(), codes: random_codes() })
 }
 
-data NewOrder { request: Request, seen: Seen<Plan>, tag: Text, codes: TwoCodes }
+pub data NewOrder { request: Request, seen: Seen<Plan>, tag: Text, codes: TwoCodes }
 
 NewOrder is backend.Change {
   fn save(self, user: User, edit db: State, edit tx: Tx) -> Text {
@@ -32,24 +34,74 @@ NewOrder is backend.Change {
     )
 
     order_id = tx.new_id()
-    for i, stop in current.stops {
-      id = tx.new_id()
-      added = Pickup {
-        order_id,
-        tag: @tag,
-        seat: current.seat,
-        stand_id: stop.stand_id,
-        lines: stop.lines,
-        placed_at: tx.now,
-        status_at: tx.now,
-      }
-
-      db.pickups.insert(id, Private(tx.user_id, added))
-      db.codes.insert(id, Private(tx.user_id, if i == 0 { @codes.first } else { @codes.second }))
+    @add_pickup(edit db, edit tx, order_id, current.stops[0], @codes.first)
+    if current.stops.size > 1 {
+      @add_pickup(edit db, edit tx, order_id, current.stops[1], @codes.second)
     }
 
     order_id
   }
+}
+
+inline fn NewOrder.add_pickup(
+  self,
+  edit db: State,
+  edit tx: Tx,
+  order_id: Str,
+  stop: Stop,
+  code: Code,
+) {
+  id = tx.new_id()
+  added = Pickup {
+    order_id,
+    tag: @tag,
+    seat: @request.seat,
+    stand_id: stop.stand_id,
+    lines: stop.lines,
+    placed_at: tx.now,
+    status_at: tx.now,
+  }
+
+  db.pickups.insert(id, Private(tx.user_id, added))
+  db.codes.insert(id, Private(tx.user_id, code))
+}
+
+// Nothing calls this. The claims would be on `save`, but would then hide it from the rules' proofs.
+pub fn saves_what_was_seen(order: NewOrder, user: User, edit db: State, edit tx: Tx) -> Text {
+  // Each stop that the fan agreed to becomes a pickup, and no other pickup is touched.
+  claim if succeeds {
+    every stop in order.seen.value.stops {
+      any id: Text {
+        (old db).pickups.row(id) is none and is_for(db.pickups.row(id), result, stop)
+      }
+    }
+  }
+
+  claim if succeeds {
+    every id: Text {
+      identical(db.pickups.row(id), (old db).pickups.row(id))
+        or any stop in order.seen.value.stops { is_for(db.pickups.row(id), result, stop) }
+    }
+  }
+
+  // None is held twice.
+  claim if succeeds {
+    every stop in order.seen.value.stops {
+      every sku: Sku {
+        holds.promised(db, stop.stand_id, sku)
+          == holds.promised(old db, stop.stand_id, sku) + holds.quantity_in(stop.lines, sku)
+      }
+    }
+  }
+
+  order.save(user, edit db, edit tx)
+}
+
+spec fn is_for(row: Private<Pickup>?, order_id: Str, stop: Stop) -> Bool {
+  pickup.inside(row) is some(saved)
+    and saved.order_id == order_id
+    and saved.stand_id == stop.stand_id
+    and saved.lines == stop.lines
 }
 
 // Cancels whatever hasn't been collected.

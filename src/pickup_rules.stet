@@ -1,6 +1,7 @@
 // What `State.rules` asks of a change to a pickup. The mutations make their own checks, and don't
 // call these, so that one slip can't undo both.
 import server/private_rows { Private }
+import ../share/plan { Line }
 import ./pickup { Code, Pickup, ShelfKey, shelf_key }
 import ./state { State }
 
@@ -15,6 +16,24 @@ fn contents<T: Copy>(stored: Private<T>) -> T {
 pub fn is_own_if_new(user_id: Str, before: Private<Pickup>?, after: Private<Pickup>?) -> Bool {
   (none, some(added)) = (before, after) else return true
   added.owner == user_id and contents(added).status is :waiting
+}
+
+// A new pickup is of goods that its stand was offering, as they were listed.
+pub fn is_on_offer_if_new(db: State, before: Private<Pickup>?, after: Private<Pickup>?) -> Bool {
+  (none, some(added)) = (before, after) else return true
+  Pickup { stand_id, lines, .. } = contents(added)
+  db.stands.get(stand_id)?.is_open == true
+    and not lines.is_empty()
+    and lines.all(line => is_on_offer(db, stand_id, line))
+}
+
+fn is_on_offer(db: State, stand_id: Str, line: Line) -> Bool {
+  product = db.products.get(line.sku.product_id) else return false
+  product.is_on_sale
+    and product.sizes.has(line.sku.size)
+    and line.name == product.name
+    and line.price == product.price
+    and db.shelves.get(shelf_key(stand_id, line.sku))?.needs_recount != true
 }
 
 pub fn keeps_terms(before: Private<Pickup>?, after: Private<Pickup>?) -> Bool {

@@ -124,6 +124,21 @@ pub State is saved_state.Stored {
     kept_orders_for_self = tx.keeps_rule("a fan orders only for themselves", orders_for_self)
     proved require kept_orders_for_self
 
+    on_offer = pickups.all_changes(before.pickups, (_, was, now) => {
+      pickup_rules.is_on_offer_if_new(before, was, now)
+    })
+
+    kept_offer =
+      tx.keeps_rule("an order is of goods that an open stand offers, at today's prices", on_offer)
+    proved require kept_offer
+
+    have_codes = pickups.all_changes(before.pickups, (id, was, now) => {
+      was is not none or codes.get(id)?.owner == now?.owner
+    })
+
+    kept_have_codes = tx.keeps_rule("a new pickup has a code", have_codes)
+    proved require kept_have_codes
+
     same_terms =
       pickups.all_changes(before.pickups, (_, was, now) => pickup_rules.keeps_terms(was, now))
     kept_terms = tx.keeps_rule("what was ordered never changes", same_terms)

@@ -35,6 +35,11 @@ fn bos_cap(wrong_codes: Int) -> Private<Pickup> {
 
 fn code_for(owner: Str, digits: Str) -> Private<Code> { Private(owner, Code { digits }) }
 
+fn order(edit db: State, added: Private<Pickup>) {
+  db.pickups.put("new", added)
+  db.codes.put("new", code_for(added.owner, "4321"))
+}
+
 fn set_caps(edit db: State, on_hand: Count) {
   db.shelves.put(shelf_key("north", one_cap), Shelf { on_hand })
 }
@@ -61,7 +66,10 @@ fn sample_state(bos_wrong_codes: Int) -> State {
 // Returns the name of the rule that stops this edit of the sample, or none if it's allowed. The
 // user "boss" is a manager.
 fn broken_rule(user_id: Str, make_edit: fn(edit State), bos_wrong_codes: Int = 0) -> Text? {
-  before = sample_state(bos_wrong_codes)
+  broken_from(sample_state(bos_wrong_codes), user_id, make_edit)
+}
+
+fn broken_from(before: State, user_id: Str, make_edit: fn(edit State)) -> Text? {
   role: Role = if user_id == "boss" { :manager } else { :member }
   var after = copy before, tx = saved_state.fake_tx(user_id, Moment.epoch(), role.rank())
   make_edit(edit after)
@@ -147,9 +155,33 @@ test "only its stand serves a pickup, and only it, its fan or a manager cancels 
 
 test "a fan orders only for themselves" {
   rule = "a fan orders only for themselves"
-  expect broken_rule("di", db => db.pickups.put("new", caps_for("di", 1))) is none
-  expect broken_rule(each("ann", "boss"), db => db.pickups.put("new", caps_for("di", 1))) == rule
-  expect broken_rule("di", db => db.pickups.put("new", caps_for("di", 1, status: :ready))) == rule
+  expect broken_rule("di", db => order(edit db, caps_for("di", 1))) is none
+  expect broken_rule(each("ann", "boss"), db => order(edit db, caps_for("di", 1))) == rule
+  expect broken_rule("di", db => order(edit db, caps_for("di", 1, status: :ready))) == rule
+}
+
+test "an order is of goods that an open stand offers, at today's prices" {
+  var before = sample_state(0)
+  expect broken_from(before, "di", db => order(edit db, caps_for("di", 1))) is none
+  match each("closed", "gone", "recount", "unlisted", "off sale", "size", "price", "name") {
+    "closed" => before.stands.put("north", Stand { name: "North", section: 101, is_open: false })
+    "gone" => before.stands.remove("north")
+    "recount" =>
+      before.shelves.put(shelf_key("north", one_cap), Shelf { on_hand: 5, needs_recount: true })
+    "unlisted" => before.products.remove("cap")
+    "off sale" => before.products.put("cap", Product { ..cap, is_on_sale: false })
+    "size" => before.products.put("cap", Product { ..cap, sizes: [:m] })
+    "price" => before.products.put("cap", Product { ..cap, price: 26 })
+    else => before.products.put("cap", Product { ..cap, name: "Hat" })
+  }
+
+  expect broken_from(before, "di", db => order(edit db, caps_for("di", 1)))
+    == "an order is of goods that an open stand offers, at today's prices"
+}
+
+test "a new pickup has a code" {
+  expect broken_rule("di", db => db.pickups.put("new", caps_for("di", 1)))
+    == "a new pickup has a code"
 }
 
 test "what was ordered never changes" {
@@ -181,7 +213,7 @@ test "wrong tries add up until the fan gets a new code" {
   expect broken_rule("bo", db => db.pickups.put("bo's", bos_cap(1))) == rule
   expect broken_rule("ned", db => db.pickups.put("ann's", caps_for("ann", 2, wrong_codes: 1)))
     == rule
-  expect broken_rule("di", db => db.pickups.put("new", caps_for("di", 1, wrong_codes: -9))) == rule
+  expect broken_rule("di", db => order(edit db, caps_for("di", 1, wrong_codes: -9))) == rule
 
   expect broken_rule("bo", db => renew(edit db, "9999", 0), bos_wrong_codes: 5) is none
   expect broken_rule("bo", db => renew(edit db, "5678", 0), bos_wrong_codes: 5) == rule
@@ -223,10 +255,9 @@ test "a stand stays where fans were sent" {
 
 test "a stand never holds more than it has" {
   rule = "a stand never holds more than it has"
-  expect broken_rule("di", db => db.pickups.put("new", caps_for("di", 2))) is none
-  expect broken_rule("di", db => db.pickups.put("new", caps_for("di", 3))) == rule
-  expect broken_rule("di", db => db.pickups.put("new", caps_for("di", 1, stand_id: "south")))
-    == rule
+  expect broken_rule("di", db => order(edit db, caps_for("di", 2))) is none
+  expect broken_rule("di", db => order(edit db, caps_for("di", 3))) == rule
+  expect broken_rule("di", db => order(edit db, caps_for("di", 1, stand_id: "south"))) == rule
   expect broken_rule("boss", db => set_caps(edit db, 3)) is none
   expect broken_rule("boss", db => set_caps(edit db, 2)) == rule
 }
