@@ -10,6 +10,7 @@ import ./account
 import ./pickup
 import ./stands
 import ./state { State }
+import ./holds
 
 pub data PickupRow {
   key id: Text,
@@ -57,6 +58,8 @@ export mutation cancel(staff: Staff, edit db: State, edit tx: Tx, ids: List<Text
     invariant every key: Text {
       pickup.at_most_canceled(before.pickups.row(key), db.pickups.row(key), :by_manager, tx.now)
     }
+
+    invariant holds.stays_covered(before, db)
 
     FansPickup { fan_id, saved } = access.any_pickup(before, staff, id)
     if not saved.status.is_open() { continue }

@@ -2,13 +2,15 @@
 import calls
 import server/backend { Tx, User }
 import server/private_rows { Private }
+import server/store
 import ../share/goods { Count, Sku }
 import ../share/plan { Line }
 import ../share/ring { Section }
 import ../share/status { Payment, Reason, Status }
 import ./access { FansPickup }
 import ./account
-import ./pickup { Code, Pickup, max_wrong_codes, shelf_key }
+import ./holds
+import ./pickup { Code, Pickup, ShelfKey, max_wrong_codes, shelf_key }
 import ./stands
 import ./state { Shelf, State }
 
@@ -128,16 +130,38 @@ export mutation hand_over(
     return :wrong_code(max_wrong_codes - wrong_codes)
   }
 
-  for line in saved.lines { take_from_shelf(edit db, saved.stand_id, line) }
+  take_from_shelves(edit db.shelves, saved.stand_id, saved.lines)
   db.pickups.put(id, Private(fan_id, saved.with_status(:collected(payment), tx.now)))
   db.codes_given.put(id, Private(user.id, Code { digits: code }))
   :collected
 }
 
-fn take_from_shelf(edit db: State, stand_id: Str, line: Line) {
-  shelf = db.shelf(stand_id, line.sku)
-  on_hand = Count.of(shelf.on_hand - line.quantity) else panic("a stand has all that it holds")
-  db.shelves.put(shelf_key(stand_id, line.sku), Shelf { ..shelf, on_hand })
+fn take_from_shelves(edit shelves: store.Table<ShelfKey, Shelf>, stand_id: Str, lines: [Line]) {
+  claim are_taken(old shelves, shelves, stand_id, lines)
+
+  for done, line in lines {
+    invariant are_taken(old shelves, shelves, stand_id, lines[..done])
+
+    key = shelf_key(stand_id, line.sku)
+    shelf = shelves.get(key) else Shelf {}
+    on_hand = Count.of(shelf.on_hand - line.quantity) else panic("a stand has all that it holds")
+    shelves.put(key, Shelf { ..shelf, on_hand })
+  }
+}
+
+spec fn are_taken(
+  before: store.Table<ShelfKey, Shelf>,
+  after: store.Table<ShelfKey, Shelf>,
+  stand_id: Str,
+  lines: [Line],
+) -> Bool {
+  after.has_same_origin(before) and every id: Text {
+    every sku: Sku {
+      (before.row(shelf_key(id, sku))?.on_hand else 0)
+          - (after.row(shelf_key(id, sku))?.on_hand else 0)
+        == if id == stand_id { holds.quantity_in(lines, sku) } else { 0 }
+    }
+  }
 }
 
 export mutation cancel_no_show(user: User, edit db: State, edit tx: Tx, id: Text) {

@@ -37,6 +37,22 @@ pub spec fn on_hand(db: State, stand_id: Str, sku: Sku) -> Int {
   db.shelves.row(shelf_key(stand_id, sku))?.on_hand else 0
 }
 
+// Whether every shelf that had enough for its open pickups still has.
+pub spec fn stays_covered(before: State, after: State) -> Bool {
+  every stand_id: Text {
+    every sku: Sku {
+      if promised(before, stand_id, sku) <= on_hand(before, stand_id, sku) {
+        promised(after, stand_id, sku) <= on_hand(after, stand_id, sku)
+      }
+    }
+  }
+}
+
+// `State.rules` proves `stays_covered` of every change, so this stays true.
+pub proof fn starts_covered(stand_id: Str, sku: Sku) {
+  claim promised(State {}, stand_id, sku) <= on_hand(State {}, stand_id, sku)
+}
+
 // ## Counting
 
 // This looks inside other fans' pickups, and gives away only the total.
@@ -64,7 +80,7 @@ fn count_in(stored: Private<Pickup>, stand_id: Str, sku: Sku) -> Size {
 }
 
 // A sum over some of the rows is the sum over all of them, if the rest hold none of the item.
-proof fn others_add_nothing(
+pub proof fn others_add_nothing(
   rows: SpecMap<Text, Private<Pickup>>,
   ids: [Text],
   stand_id: Str,

@@ -5,6 +5,7 @@ import server/private_rows { Private }
 import ../share/goods { Sku }
 import ../share/plan { Plan, Stop }
 import ./access
+import ./fair_plan
 import ./holds
 import ./pickup { Code, Pickup }
 import ./planning { Request }
@@ -19,10 +20,37 @@ export mutation place(_: User, request: Request, seen: Seen<Plan>) -> After<NewO
   After(NewOrder { request, seen, tag: random_tag(), codes: random_codes() })
 }
 
-pub data NewOrder { request: Request, seen: Seen<Plan>, tag: Text, codes: TwoCodes }
+data NewOrder { request: Request, seen: Seen<Plan>, tag: Text, codes: TwoCodes }
 
 NewOrder is backend.Change {
   fn save(self, user: User, edit db: State, edit tx: Tx) -> Text {
+    spec agreed = @seen.value.stops
+
+    // Each stop that the fan agreed to becomes a pickup, and its goods are held once.
+    claim if succeeds {
+      every stop in agreed {
+        fair_plan.can_be_served(old db, stop)
+          and (any id: Text { is_added(old db, db, id, tx.user_id, stop) })
+          and every sku: Sku {
+            holds.promised(db, stop.stand_id, sku)
+              == holds.promised(old db, stop.stand_id, sku) + holds.quantity_in(stop.lines, sku)
+          }
+      }
+    }
+
+    // Nothing else changes.
+    claim identical(db, State { ..old db, pickups: db.pickups, codes: db.codes })
+    claim db.pickups.has_same_origin((old db).pickups) and db.codes.has_same_origin((old db).codes)
+    claim if succeeds {
+      every id: Text {
+        (identical(db.pickups.row(id), (old db).pickups.row(id))
+            and identical(db.codes.row(id), (old db).codes.row(id)))
+          or any stop in agreed { is_added(old db, db, id, tx.user_id, stop) }
+      }
+    }
+
+    claim if succeeds { holds.stays_covered(old db, db) }
+
     if open_order_ids(db, user).size >= max_open_orders {
       fail calls.invalid("You have {max_open_orders} orders waiting. Collect or cancel one first.")
     }
@@ -66,42 +94,17 @@ inline fn NewOrder.add_pickup(
   db.codes.insert(id, Private(tx.user_id, code))
 }
 
-// Nothing calls this. The claims would be on `save`, but would then hide it from the rules' proofs.
-pub fn saves_what_was_seen(order: NewOrder, user: User, edit db: State, edit tx: Tx) -> Text {
-  // Each stop that the fan agreed to becomes a pickup, and no other pickup is touched.
-  claim if succeeds {
-    every stop in order.seen.value.stops {
-      any id: Text {
-        (old db).pickups.row(id) is none and is_for(db.pickups.row(id), result, stop)
-      }
-    }
-  }
-
-  claim if succeeds {
-    every id: Text {
-      identical(db.pickups.row(id), (old db).pickups.row(id))
-        or any stop in order.seen.value.stops { is_for(db.pickups.row(id), result, stop) }
-    }
-  }
-
-  // None is held twice.
-  claim if succeeds {
-    every stop in order.seen.value.stops {
-      every sku: Sku {
-        holds.promised(db, stop.stand_id, sku)
-          == holds.promised(old db, stop.stand_id, sku) + holds.quantity_in(stop.lines, sku)
-      }
-    }
-  }
-
-  order.save(user, edit db, edit tx)
-}
-
-spec fn is_for(row: Private<Pickup>?, order_id: Str, stop: Stop) -> Bool {
-  pickup.inside(row) is some(saved)
-    and saved.order_id == order_id
+// Whether `id` is a new pickup for that stop, which is waiting, and has a code.
+spec fn is_added(before: State, after: State, id: Str, fan_id: Str, stop: Stop) -> Bool {
+  before.pickups.row(id) is none
+    and before.codes.row(id) is none
+    and after.pickups.row(id)?.owner == fan_id
+    and after.codes.row(id)?.owner == fan_id
+    and pickup.inside(after.pickups.row(id)) is some(saved)
     and saved.stand_id == stop.stand_id
     and saved.lines == stop.lines
+    and saved.status is :waiting
+    and saved.wrong_codes == 0
 }
 
 // Cancels whatever hasn't been collected.
@@ -116,6 +119,8 @@ export mutation cancel(user: User, edit db: State, edit tx: Tx, order_id: Text) 
     invariant every key: Text {
       pickup.at_most_canceled(before.pickups.row(key), db.pickups.row(key), :by_fan, tx.now)
     }
+
+    invariant holds.stays_covered(before, db)
 
     saved = access.own_pickup(before, user, id)
     if not saved.status.is_open() { continue }

@@ -68,6 +68,8 @@ pub PickupIndexes is store.Indexes<Text, Private<Pickup>> {
             and any line in saved.lines { shelf_key(saved.stand_id, line.sku) == key }))
     }
 
+    claim inside(some(stored)) is some(saved) and @stand.has(saved.stand_id)
+
     pickup = stored.read_for_index(@order)
     @fan.add(stored.owner)
     @order.add(pickup.order_id)

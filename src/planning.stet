@@ -51,6 +51,17 @@ pub fn plan_for(db: State, request: Request, tally: Tally) -> Plan {
     every stop in result.stops { fair_plan.can_be_served(db, stop) }
   }
 
+  // Whatever the plan is, it takes nothing that's promised to someone else.
+  claim if succeeds and tally is :counted {
+    every stop in result.stops {
+      every sku: Sku {
+        quantity_in(stop.lines, sku) == 0
+          or quantity_in(stop.lines, sku) + holds.promised(db, stop.stand_id, sku)
+            <= holds.on_hand(db, stop.stand_id, sku)
+      }
+    }
+  }
+
   // No other stand that could fill the order is nearer.
   claim if succeeds and tally is :counted and result.stops.size == 1 {
     fair_plan.is_nearest(db, request.seat, request.bag, result.stops[0].section)

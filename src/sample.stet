@@ -57,7 +57,7 @@ const sample_products: List<(Product, List<Count>)> = [
 ]
 
 export mutation load(_: Staff, edit db: State, edit tx: Tx) {
-  if db.stands.size() > 0 or db.products.size() > 0 {
+  if db.stands.size() > 0 or db.products.size() > 0 or db.pickups.size() > 0 {
     fail calls.invalid("The sample can only be loaded while there are no stands or products.")
   }
 

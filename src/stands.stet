@@ -2,7 +2,9 @@
 import calls { Edit, Seen }
 import unicode
 import server/backend { Staff, Tx }
+import ../share/goods { Sku }
 import ../share/ring { Ring, Section }
+import ./holds
 import ./state { Name, Stand, State }
 
 pub data StandDetails { name: Name, section: Section, is_open: Bool = true }
@@ -66,15 +68,31 @@ export mutation update(
 export mutation remove(_: Staff, edit db: State, seen: Seen<ListedStand>) {
   id = seen.value.id
   seen.check_unchanged(ListedStand(id, find(db, id)))
-  if db.pickups.count_by(it => it.stand, id) > 0 {
+  check_never_used(db, id)
+  for key in db.shelves.all().under(id).keys() {
+    invariant holds.stays_covered(old db, db)
+
+    db.shelves.remove(key)
+  }
+
+  for worker_id in workers_at(db, id) { db.postings.remove(worker_id) }
+  db.stands.remove(id)
+}
+
+fn check_never_used(db: State, id: Str) {
+  claim if succeeds {
+    every sku: Sku { holds.promised(db, id, sku) == 0 }
+  }
+
+  if not db.pickups.all_with_key(it => it.stand, id).keys().is_empty() {
     fail calls.invalid(
       "This stand has had orders, which need it for their records. Close it instead."
     )
   }
 
-  for key in db.shelves.all().under(id).keys() { db.shelves.remove(key) }
-  for worker_id in workers_at(db, id) { db.postings.remove(worker_id) }
-  db.stands.remove(id)
+  prove every sku: Sku { holds.promised(db, id, sku) == 0 } by {
+    holds.others_add_nothing(db.pickups.contents(), [], id, sku)
+  }
 }
 
 // allow(mass-assignment): a manager sets both of a ring's fields.

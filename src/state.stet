@@ -6,6 +6,7 @@ import server/saved_state
 import server/store
 import ../share/goods { Color, Count, ItemSize, Kind, Price, Sku }
 import ../share/ring { Ring, Section }
+import ./holds
 import ./pickup { Code, Pickup, PickupIndexes, ShelfKey, shelf_key }
 import ./pickup_rules
 import ./roles { Role }
@@ -200,6 +201,11 @@ pub State is saved_state.Stored {
     }) and (ring == before.ring or not stands.all().keys().any(id => after.has_open_pickups(id)))
 
     tx.guard_rule("a stand stays where fans were sent", stands_stay_put)
+
+    // No goods are ever promised twice. `invariants` also checks this, from the index's totals.
+    if not tx.skips_proof {
+      proved require holds.stays_covered(before, after)
+    }
   }
 
   // These are true of all the rows, and a release tests them on those that it starts with.

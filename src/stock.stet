@@ -89,6 +89,8 @@ export mutation recount(
   }
 
   for count in counts {
+    invariant holds.stays_covered(old db, db)
+
     sku = Sku { product_id, size: count.size }
     check_covers_holds(db, stand_id, sku, count.on_hand)
     db.shelves.put(shelf_key(stand_id, sku), Shelf { on_hand: count.on_hand })
@@ -98,6 +100,8 @@ export mutation recount(
 }
 
 fn check_covers_holds(db: State, stand_id: Str, sku: Sku, count: Count) {
+  claim succeeds == (count >= holds.promised(db, stand_id, sku))
+
   held = holds.count(db, stand_id, sku)
   if count >= held { return }
   name = item_name(products.find(db, sku.product_id).name, sku.size)
