@@ -53,6 +53,39 @@ pub proof fn starts_covered(stand_id: Str, sku: Sku) {
   claim promised(State {}, stand_id, sku) <= on_hand(State {}, stand_id, sku)
 }
 
+spec fn sold_in(row: Private<Pickup>?, stand_id: Str, sku: Sku) -> Int {
+  saved = pickup.inside(row) else return 0
+  if saved.stand_id == stand_id and saved.status is :collected(_) {
+    quantity_in(saved.lines, sku)
+  } else {
+    0
+  }
+}
+
+// Whether every count has fallen by just what was handed over, or else was recounted.
+pub spec fn counts_follow_sales(before: State, after: State, may_recount: Bool) -> Bool {
+  every stand_id: Text {
+    every sku: Sku {
+      spec sold = after.pickups.sum(row => sold_in(row, stand_id, sku))
+        - before.pickups.sum(row => sold_in(row, stand_id, sku))
+      on_hand(before, stand_id, sku) - on_hand(after, stand_id, sku) == sold
+        or (may_recount and sold == 0)
+    }
+  }
+}
+
+// Whether each stand that holds something for a fan is still where they were sent.
+pub spec fn stands_stay_put(before: State, after: State) -> Bool {
+  every stand_id: Text {
+    every id: Text {
+      if pickup.is_open_at(after.pickups.row(id), stand_id)
+          and before.stands.row(stand_id) is some(stand) {
+        after.ring == before.ring and after.stands.row(stand_id)?.section == stand.section
+      }
+    }
+  }
+}
+
 // ## Counting
 
 // This looks inside other fans' pickups, and gives away only the total.

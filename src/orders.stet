@@ -49,7 +49,9 @@ NewOrder is backend.Change {
       }
     }
 
-    claim if succeeds { holds.stays_covered(old db, db) }
+    claim if succeeds {
+      holds.stays_covered(old db, db) and holds.counts_follow_sales(old db, db, false)
+    }
 
     if open_order_ids(db, user).size >= max_open_orders {
       fail calls.invalid("You have {max_open_orders} orders waiting. Collect or cancel one first.")
@@ -120,7 +122,7 @@ export mutation cancel(user: User, edit db: State, edit tx: Tx, order_id: Text) 
       pickup.at_most_canceled(before.pickups.row(key), db.pickups.row(key), :by_fan, tx.now)
     }
 
-    invariant holds.stays_covered(before, db)
+    invariant holds.stays_covered(before, db) and holds.counts_follow_sales(before, db, false)
 
     saved = access.own_pickup(before, user, id)
     if not saved.status.is_open() { continue }

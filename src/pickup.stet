@@ -68,7 +68,9 @@ pub PickupIndexes is store.Indexes<Text, Private<Pickup>> {
             and any line in saved.lines { shelf_key(saved.stand_id, line.sku) == key }))
     }
 
-    claim inside(some(stored)) is some(saved) and @stand.has(saved.stand_id)
+    claim inside(some(stored)) is some(saved)
+      and @stand.has(saved.stand_id)
+      and (@open_at_stand.has(saved.stand_id) or not saved.status.is_open())
 
     pickup = stored.read_for_index(@order)
     @fan.add(stored.owner)
@@ -98,6 +100,10 @@ pub PickupIndexes is store.Indexes<Text, Private<Pickup>> {
 pub spec fn inside<T: Copy>(row: Private<T>?) -> T? {
   stored = try row
   stored.read(private_rows.read_as(stored.owner))
+}
+
+pub spec fn is_open_at(row: Private<Pickup>?, stand_id: Str) -> Bool {
+  inside(row) is some(saved) and saved.stand_id == stand_id and saved.status is :waiting | :ready
 }
 
 // Whether a row is as it was, or else was open and has only been canceled. The loops that cancel

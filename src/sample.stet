@@ -64,6 +64,10 @@ export mutation load(_: Staff, edit db: State, edit tx: Tx) {
   db.ring = Ring {}
   var stand_ids = List<Text>()
   for stand in sample_stands {
+    invariant every key: Text {
+      if db.stands.row(key) is some(added) { 101 <= added.section <= 132 }
+    }
+
     id = tx.new_id()
     db.stands.insert(id, stand)
     stand_ids.push(id)

@@ -5,6 +5,7 @@ import server/backend { Staff, Tx }
 import ../share/goods { Sku }
 import ../share/ring { Ring, Section }
 import ./holds
+import ./pickup
 import ./state { Name, Stand, State }
 
 pub data StandDetails { name: Name, section: Section, is_open: Bool = true }
@@ -25,6 +26,12 @@ pub fn find(db: State, id: Str) -> Stand {
 
 // Every stand with its id, clockwise from the first section.
 pub fn in_ring_order(db: State) -> List<(Text, Stand)> {
+  claim every id: Text {
+    if db.stands.row(id) is some(stand) {
+      any i in 0..result.size { result[i] == (id, stand) }
+    }
+  }
+
   db.stands.all().to_list().sorted_by(((_, stand)) => stand.section)
 }
 
@@ -98,7 +105,14 @@ fn check_never_used(db: State, id: Str) {
 // allow(mass-assignment): a manager sets both of a ring's fields.
 export mutation renumber(_: Staff, edit db: State, change: Edit<Ring>) -> Ring {
   ring = change.over(db.ring)
-  for (id, stand) in in_ring_order(db) {
+  ordered = in_ring_order(db)
+  for done, (id, stand) in ordered {
+    invariant every i in 0..done {
+      ring.has(ordered[i].1.section) and every key: Text {
+        ring == db.ring or not pickup.is_open_at(db.pickups.row(key), ordered[i].0)
+      }
+    }
+
     if ring != db.ring and db.has_open_pickups(id) {
       fail calls.invalid("{stand.name} has open pickups. Renumber once they're finished.")
     }

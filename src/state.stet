@@ -73,7 +73,9 @@ pub fn State.is_covered(self, key: ShelfKey) -> Bool {
 }
 
 pub fn State.has_open_pickups(self, stand_id: Str) -> Bool {
-  @pickups.count_by(it => it.open_at_stand, stand_id) > 0
+  claim result or every id: Text { not pickup.is_open_at(@pickups.row(id), stand_id) }
+
+  not @pickups.all_with_key(it => it.open_at_stand, stand_id).keys().is_empty()
 }
 
 pub const database = saved_state.Database<State>.new()
@@ -95,8 +97,7 @@ pub State is saved_state.Stored {
   // These run after every change. If one is broken, nothing is saved. Each `proved require` also
   // proves that no mutation can break its rule.
   fn rules(before: State, after: State, edit tx: saved_state.Tx) {
-    State { ring, names, stands, postings, products, shelves: _, pickups, codes, codes_given } =
-      after
+    State { ring, names, stands, postings, products, shelves, pickups, codes, codes_given } = after
     is_manager = tx.role >= Role.manager.rank()
 
     only_own_name = names.all_changes(before.names, (member_id, _, _) => member_id == tx.user_id)
@@ -117,6 +118,20 @@ pub State is saved_state.Stored {
 
     counts_add_up = pickup_rules.counts_add_up(before, after, is_manager)
     tx.guard_rule("a count falls by what's handed over, unless a manager recounts", counts_add_up)
+
+    recounts_wait = shelves.all_changes(before.shelves, (key, was, now) => {
+      match (was?.needs_recount == true, now?.needs_recount == true) {
+        (false, true) => before.postings.get(tx.user_id) == key.0
+        (true, false) => is_manager
+        else => true
+      }
+    })
+
+    kept_recounts = tx.keeps_rule(
+      "only its stand reports an item missing, and only a manager clears that",
+      recounts_wait,
+    )
+    proved require kept_recounts
 
     orders_for_self = pickups.all_changes(before.pickups, (_, was, now) => {
       pickup_rules.is_own_if_new(tx.user_id, was, now)
@@ -202,9 +217,12 @@ pub State is saved_state.Stored {
 
     tx.guard_rule("a stand stays where fans were sent", stands_stay_put)
 
-    // No goods are ever promised twice. `invariants` also checks this, from the index's totals.
+    // These three are proved from the rows alone. Their guards, above and in `invariants`, are
+    // written another way, since they may only look at what changed.
     if not tx.skips_proof {
       proved require holds.stays_covered(before, after)
+      proved require holds.counts_follow_sales(before, after, is_manager)
+      proved require holds.stands_stay_put(before, after)
     }
   }
 
@@ -214,7 +232,8 @@ pub State is saved_state.Stored {
 
     on_ring = stands.all_new_values(before.stands, stand => stand.section, it => ring.has(it))
       and (ring == before.ring or stands.all().values().all(stand => ring.has(stand.section)))
-    checks.guard_rule("every stand is on the ring", on_ring)
+    kept_ring = checks.keeps_rule("every stand is on the ring", on_ring)
+    proved require kept_ring
 
     // This can be broken by lowering a count, or by adding a pickup.
     is_covered = shelves.all_changes(before.shelves, (key, _, _) => after.is_covered(key))

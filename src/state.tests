@@ -128,6 +128,21 @@ test "a count falls by what's handed over, unless a manager recounts" {
   expect broken_rule("ned", db => collect(edit db, each(3, 5))) == rule
 }
 
+fn mark_caps(edit db: State, needs_recount: Bool) {
+  db.shelves.put(shelf_key("north", one_cap), Shelf { on_hand: 5, needs_recount })
+}
+
+test "only its stand reports an item missing, and only a manager clears that" {
+  rule = "only its stand reports an item missing, and only a manager clears that"
+  expect broken_rule("ned", db => mark_caps(edit db, true)) is none
+  expect broken_rule(each("ann", "sue", "boss"), db => mark_caps(edit db, true)) == rule
+
+  var before = sample_state(0)
+  mark_caps(edit before, true)
+  expect broken_from(before, "boss", db => mark_caps(edit db, false)) is none
+  expect broken_from(before, each("ann", "ned"), db => mark_caps(edit db, false)) == rule
+}
+
 test "a pickup is set aside before it's collected, and is finished once" {
   rule = "a pickup is set aside before it's collected, and is finished once"
   expect broken_rule("ned", db => {
@@ -166,8 +181,7 @@ test "an order is of goods that an open stand offers, at today's prices" {
   match each("closed", "gone", "recount", "unlisted", "off sale", "size", "price", "name") {
     "closed" => before.stands.put("north", Stand { name: "North", section: 101, is_open: false })
     "gone" => before.stands.remove("north")
-    "recount" =>
-      before.shelves.put(shelf_key("north", one_cap), Shelf { on_hand: 5, needs_recount: true })
+    "recount" => mark_caps(edit before, true)
     "unlisted" => before.products.remove("cap")
     "off sale" => before.products.put("cap", Product { ..cap, is_on_sale: false })
     "size" => before.products.put("cap", Product { ..cap, sizes: [:m] })
