@@ -39,6 +39,8 @@ pub fn own_pickup(db: State, user: User, id: Str) -> Pickup {
 
 // Returns the code of a pickup that's known to be the user's own.
 pub fn own_code(db: State, user: User, id: Str) -> Code {
+  claim identical(db.codes.row(id), some(Private(user.id, result)))
+
   if db.codes.get(id) is some(stored) and own(user, stored) is some(code) { return code }
   panic("a code is saved with each pickup, for its fan")
 }

@@ -25,7 +25,7 @@ pub data OrderPage { ring: Ring, order: MyOrder }
 const history_size = 40
 
 export query one(user: User, db: State, id: Text) -> OrderPage {
-  OrderPage { ring: db.ring, order: my_order(db, user, id) }
+  OrderPage { ring: db.ring, order: with_codes(db, user, my_order(db, user, id)) }
 }
 
 // Lists the open orders, however old they are, and then the latest of the rest.
@@ -33,19 +33,17 @@ export query list(user: User, db: State) -> List<MyOrder> {
   open = db.pickups.all_with_key(it => it.open_for_fan, user.id).reversed().values()
   latest = db.pickups.all_with_key(it => it.fan, user.id).reversed().limit(history_size).values()
   ids = Set.of((open + latest).filter_map(stored => access.own(user, stored)?.order_id))
-  var orders = List<MyOrder>()
-  for id in ids { orders.push(my_order(db, user, id)) }
-  orders
+  ids.into_list().map(id => my_order(db, user, id)).map(order => with_codes(db, user, order))
 }
 
 fn my_order(db: State, user: User, id: Str) -> MyOrder {
   parts = access.own_order(db, user, id)
   Pickup { tag, seat, placed_at, .. } = parts[0].1
-  pickups = parts.map(((pickup_id, saved)) => my_pickup(db, user, pickup_id, saved))
+  pickups = parts.map(((pickup_id, saved)) => my_pickup(db, pickup_id, saved))
   MyOrder { id, tag, seat, placed_at, pickups }
 }
 
-fn my_pickup(db: State, user: User, id: Str, saved: Pickup) -> MyPickup {
+fn my_pickup(db: State, id: Str, saved: Pickup) -> MyPickup {
   stand = stands.find(db, saved.stand_id)
   MyPickup {
     id,
@@ -56,7 +54,35 @@ fn my_pickup(db: State, user: User, id: Str, saved: Pickup) -> MyPickup {
       lines: saved.lines,
     },
     status: saved.status,
-    code: if saved.status.is_open() { access.own_code(db, user, id).digits } else { none },
+    code: none,
     is_locked: saved.is_locked(),
+  }
+}
+
+// This is a step of its own, so that privacy.stet can tell that nothing else depends on a code.
+fn with_codes(db: State, user: User, order: MyOrder) -> MyOrder {
+  claim identical(result, with_own_codes(db, user.id, order))
+
+  pickups = order.pickups.map(part => MyPickup {
+    ..part,
+    code: if part.status.is_open() { access.own_code(db, user, part.id).digits } else { none },
+  })
+
+  MyOrder { ..order, pickups }
+}
+
+pub spec fn with_own_codes(db: State, user_id: Str, order: MyOrder) -> MyOrder {
+  MyOrder { ..order, pickups: order.pickups.map(part => with_own_code(db, user_id, part)) }
+}
+
+spec fn with_own_code(db: State, user_id: Str, part: MyPickup) -> MyPickup {
+  spec row = db.codes.row(part.id)
+  MyPickup {
+    ..part,
+    code: if part.status.is_open() and row?.owner == user_id {
+      pickup.inside(row)?.digits
+    } else {
+      none
+    },
   }
 }

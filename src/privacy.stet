@@ -1,0 +1,146 @@
+// Proves that no reply gives away someone else's code. Nothing calls this: `stet prove` proves it.
+import server/backend { Now, Staff, Tx, User }
+import server/private_rows { Private }
+import ../share/goods { Sku }
+import ../share/status { Payment }
+import ./account
+import ./all_pickups
+import ./counter { Digits, Handover }
+import ./my_orders
+import ./overview
+import ./pickup { Code, Pickup }
+import ./planning { Request }
+import ./products
+import ./shop
+import ./stands
+import ./state { State }
+import ./stock
+
+// Another code for one pickup.
+pub data Swap { pickup_id: Text, code: Code }
+
+// Returns the State with that code in place of the real one, unless the real one is the viewer's.
+fn swapped(db: State, viewer_id: Str, swap: Swap) -> State {
+  var other = copy db
+  if db.codes.get(swap.pickup_id) is some(real) and real.owner != viewer_id {
+    other.codes.put(swap.pickup_id, Private(real.owner, swap.code))
+  }
+
+  other
+}
+
+// A refusal is compared too, since it could name the code.
+type Outcome<T, E> = replied(T) | refused(E)
+
+fn outcome<T, E>(call: fn() -> T fails E) -> Outcome<T, E> {
+  :replied(call() catch refusal { return :refused(refusal) })
+}
+
+// Whether a call ends in the same way with either State.
+fn agree<T, E>(db: State, other: State, call: fn(State) -> T fails E) -> ProofOnly<Bool> {
+  real = outcome(() => call(db))
+  changed = outcome(() => call(other))
+  proof_only(identical(real, changed))
+}
+
+// Every query that takes the State. Add a case for each new one.
+pub type Query = me | catalog | quote(Request) | order(Text) | orders | board
+
+pub type ManagerQuery =
+  | pickups
+  | overview(Now)
+  | stock
+  | stock_at(Text)
+  | stands
+  | stand(Text)
+  | products
+
+pub fn no_query_tells(db: State, user: User, query: Query, swap: Swap) -> ProofOnly<Bool>
+    fails nothing {
+  claim result
+
+  other = swapped(db, user.id, swap)
+  prove every order: my_orders.MyOrder {
+    identical(
+      my_orders.with_own_codes(db, user.id, order),
+      my_orders.with_own_codes(other, user.id, order),
+    )
+  }
+
+  match query {
+    :me => agree(db, other, it => account.me(user, it))
+    :catalog => agree(db, other, it => shop.catalog(user, it))
+    :quote(request) => agree(db, other, it => planning.quote(user, it, request))
+    :order(id) => agree(db, other, it => my_orders.one(user, it, id))
+    :orders => agree(db, other, it => my_orders.list(user, it))
+    :board => agree(db, other, it => counter.board(user, it))
+  }
+}
+
+pub fn no_manager_query_tells(
+  db: State,
+  staff: Staff,
+  query: ManagerQuery,
+  swap: Swap,
+) -> ProofOnly<Bool> fails nothing {
+  claim result
+
+  other = swapped(db, staff.id, swap)
+  match query {
+    :pickups => agree(db, other, it => all_pickups.list(staff, it))
+    :overview(now) => agree(db, other, it => overview.today(staff, it, now))
+    :stock => agree(db, other, it => stock.everywhere(staff, it))
+    :stock_at(id) => agree(db, other, it => stock.at_stand(staff, it, id))
+    :stands => agree(db, other, it => stands.list(staff, it))
+    :stand(id) => agree(db, other, it => stands.one(staff, it, id))
+    :products => agree(db, other, it => products.list(staff, it))
+  }
+}
+
+// Everything that a worker can do to a pickup.
+pub type Deed = set_aside | hand_over(Digits, Payment) | no_show | missing(Sku)
+
+// Short of guessing it, a worker gets the same reply and leaves the same pickup, whatever its code.
+pub fn no_deed_tells(
+  db: State,
+  user: User,
+  edit tx: Tx,
+  id: Text,
+  deed: Deed,
+  swap: Swap,
+) -> ProofOnly<Bool> fails nothing {
+  claim result
+
+  other = swapped(db, user.id, swap)
+  if deed is :hand_over(guess, _) and (is_code(db, id, guess) or is_code(other, id, guess)) {
+    return proof_only(true)
+  }
+
+  real = outcome(() => try_deed(copy db, user, edit tx, id, deed))
+  changed = outcome(() => try_deed(copy other, user, edit tx, id, deed))
+  proof_only(identical(real, changed))
+}
+
+fn try_deed(
+  take db: State,
+  user: User,
+  edit tx: Tx,
+  id: Text,
+  deed: Deed,
+) -> (Handover?, Private<Pickup>?) {
+  var reply: Handover? = none
+  match deed {
+    // allow(lost-edit): the copy is only compared.
+    :set_aside => counter.set_aside(user, edit db, edit tx, id)
+    :hand_over(guess, payment) =>
+      reply = counter.hand_over(user, edit db, edit tx, id, guess, payment)
+    :no_show => counter.cancel_no_show(user, edit db, edit tx, id)
+    :missing(sku) => counter.cancel_missing(user, edit db, edit tx, id, sku)
+  }
+
+  (reply, db.pickups.get(id))
+}
+
+fn is_code(db: State, id: Str, guess: Str) -> Bool {
+  db.codes.get(id) is some(real) and real == Private(real.owner, Code { digits: guess })
+}
