@@ -22,9 +22,13 @@ pub fn own<T>(user: User, stored: Private<T>) -> read T? {
 
 // The pickups of one of the user's own orders, with their ids, in the order that they're visited.
 pub fn own_order(db: State, user: User, order_id: Str) -> List<(Text, Pickup)> {
+  claim if succeeds {
+    every (id, saved) in result { identical(db.pickups.row(id), some(Private(user.id, saved))) }
+  }
+
   var parts = List<(Text, Pickup)>()
-  for row in db.pickups.all_with_key(it => it.order, order_id) {
-    if own(user, row.value()) is some(saved) { parts.push((row.key(), saved)) }
+  for (id, stored) in db.pickups.all_with_key(it => it.order, order_id).to_list() {
+    if own(user, stored) is some(saved) { parts.push((id, saved)) }
   }
 
   if parts.is_empty() { fail calls.not_found("You have no such order.") }
@@ -58,6 +62,9 @@ pub fn stand_of(db: State, user: User) -> Text {
 // Returns the pickup if it's at the stand where the user works.
 pub fn stand_pickup(db: State, user: User, id: Str) -> FansPickup {
   claim if succeeds { db.postings.row(user.id) == result.saved.stand_id }
+  claim if succeeds {
+    identical(db.pickups.row(id), some(Private(result.fan_id, result.saved)))
+  }
 
   stand_id = stand_of(db, user)
   if db.pickups.get(id) is some(stored)

@@ -37,6 +37,8 @@ export query list(user: User, db: State) -> List<MyOrder> {
 }
 
 fn my_order(db: State, user: User, id: Str) -> MyOrder {
+  claim if succeeds { is_own(db, user.id, result) }
+
   parts = access.own_order(db, user, id)
   Pickup { tag, seat, placed_at, .. } = parts[0].1
   pickups = parts.map(((pickup_id, saved)) => my_pickup(db, pickup_id, saved))
@@ -69,6 +71,19 @@ fn with_codes(db: State, user: User, order: MyOrder) -> MyOrder {
   })
 
   MyOrder { ..order, pickups }
+}
+
+// ## For the claims
+
+// Whether each of an order's pickups is this user's, and is shown as it was saved.
+pub spec fn is_own(db: State, user_id: Str, order: MyOrder) -> Bool {
+  every part in order.pickups {
+    db.pickups.row(part.id)?.owner == user_id
+      and pickup.inside(db.pickups.row(part.id)) is some(saved)
+      and part.stop.stand_id == saved.stand_id
+      and part.stop.lines == saved.lines
+      and part.status == saved.status
+  }
 }
 
 pub spec fn with_own_codes(db: State, user_id: Str, order: MyOrder) -> MyOrder {

@@ -1,12 +1,13 @@
-// Proves that no reply gives away someone else's code. Nothing calls this: `stet prove` proves it.
+// Proves that no reply gives away someone else's code, and that fans and workers are shown only
+// their own pickups. Nothing calls this code: `stet prove` proves it.
 import server/backend { Now, Staff, Tx, User }
 import server/private_rows { Private }
 import ../share/goods { Sku }
 import ../share/status { Payment }
 import ./account
 import ./all_pickups
-import ./counter { Digits, Handover }
-import ./my_orders
+import ./counter { Board, Digits, Handover, Ticket }
+import ./my_orders { MyOrder }
 import ./overview
 import ./pickup { Code, Pickup }
 import ./planning { Request }
@@ -15,6 +16,8 @@ import ./shop
 import ./stands
 import ./state { State }
 import ./stock
+
+// ## Codes
 
 // Another code for one pickup.
 pub data Swap { pickup_id: Text, code: Code }
@@ -60,7 +63,7 @@ pub fn no_query_tells(db: State, user: User, query: Query, swap: Swap) -> ProofO
   claim result
 
   other = swapped(db, user.id, swap)
-  prove every order: my_orders.MyOrder {
+  prove every order: MyOrder {
     identical(
       my_orders.with_own_codes(db, user.id, order),
       my_orders.with_own_codes(other, user.id, order),
@@ -143,4 +146,41 @@ fn try_deed(
 
 fn is_code(db: State, id: Str, guess: Str) -> Bool {
   db.codes.get(id) is some(real) and real == Private(real.owner, Code { digits: guess })
+}
+
+// ## Pickups
+// On the queries themselves, these claims would hide their bodies from the proofs above.
+
+pub fn fan_sees_own_order(db: State, user: User, id: Text) -> MyOrder {
+  claim if succeeds { my_orders.is_own(db, user.id, result) }
+
+  my_orders.one(user, db, id).order
+}
+
+pub fn fan_lists_own_orders(db: State, user: User) -> List<MyOrder> {
+  claim if succeeds {
+    every order in result { my_orders.is_own(db, user.id, order) }
+  }
+
+  my_orders.list(user, db)
+}
+
+pub fn worker_sees_own_stand(db: State, user: User) -> Board {
+  claim if succeeds {
+    every shown in result.open { is_at_own_stand(db, user.id, shown) }
+  }
+
+  claim if succeeds {
+    every shown in result.finished { is_at_own_stand(db, user.id, shown) }
+  }
+
+  counter.board(user, db)
+}
+
+// Whether a ticket shows a pickup at the stand where this user works, as it was saved.
+spec fn is_at_own_stand(db: State, user_id: Str, shown: Ticket) -> Bool {
+  pickup.inside(db.pickups.row(shown.id)) is some(saved)
+    and db.postings.row(user_id) == saved.stand_id
+    and shown.lines == saved.lines
+    and shown.status == saved.status
 }
