@@ -1,7 +1,8 @@
+import extra/data_table { Query }
 import server/access_test { Customer }
 import server/scenarios { TestClient, anonymous }
 import server/two_worlds
-import ../share/goods { Sku }
+import ../share/goods { ItemSize, Sku }
 import ./account { joined, signed_in }
 import ./main { play }
 import ./orders { order }
@@ -11,6 +12,9 @@ import ./stock
 import ./stands
 import ./shop
 import ./counter
+import ./sample
+import ./my_orders
+import ./reset
 
 // This fails if a user can see or change what's another's, or use what's only for managers. It
 // finds each export by itself.
@@ -28,7 +32,7 @@ test "each route keeps users apart" with scenarios {
 // a secret, and fails if any route then sends an outsider something different.
 test "only a manager can tell what a member's email address is" with scenarios {
   set_time_limit(5m)
-  two_worlds.run(play, worlds => {
+  two_worlds.run(play_with_stock, worlds => {
     (admin, (bo, _)) = (signed_in("admin"), invited("bo"))
     _ = worlds.secretly_either(
       owner: admin,
@@ -36,9 +40,21 @@ test "only a manager can tell what a member's email address is" with scenarios {
       () => admin.post_call(Server.people.invite("Ann", "ann@example.com", :member)),
       () => admin.post_call(Server.people.invite("Ann", "amy@example.com", :member)),
     )
+
+    ann_id = admin.send(Server.people.list(Query { search: "Ann" })).rows[0].id
+    (placing, part) =
+      (orders.reserving(bo, 101, [(only_item(bo), 1)]), counter.order_one(bo, 101, only_item(bo)))
+    for outsider in [bo, anonymous()] {
+      _ = outsider.post_call(Server.people.withdraw(ann_id))
+      _ = outsider.post_call(Server.sample.load())
+      _ = outsider.post_call(placing)
+      _ = outsider.post_call(Server.counter.hand_over(part.id, counter.code_of(part), :cash))
+    }
   })
 }
 
+// Nobody here calls hand_over, since two_worlds would then try Ann's real code, which is meant to
+// work. privacy.stet proves that a wrong one tells nothing.
 test "only the fan can tell what their code is" with scenarios {
   set_time_limit(5m)
   two_worlds.run(play_with_stock, worlds => {
@@ -47,7 +63,38 @@ test "only the fan can tell what their code is" with scenarios {
     part = counter.order_one(ann, 101, only_item(ann))
     ned.send(Server.counter.set_aside(part.id))
     renewing = Server.orders.renew_code(part.id)
-    _ = worlds.secretly(owner: ann, outsiders: [ned, manager], () => ann.post_call(renewing))
+    (bo, _) = invited("bo")
+    _ = worlds.secretly(owner: ann, outsiders: [ned, manager, bo], () => ann.post_call(renewing))
+
+    manager.send(Server.people.invite("Cy", "cy@example.com", :member))
+    withdrawing = Server.people.withdraw(people.id_of(manager, "cy"))
+    for outsider in [ned, manager, bo] {
+      _ = outsider.post_call(withdrawing)
+      _ = outsider.post_call(Server.sample.load())
+    }
+  })
+}
+
+// The stock is the same in both worlds, since anyone can see that goods are held.
+test "a fan can't tell where another fan sits" with scenarios {
+  set_time_limit(5m)
+  two_worlds.run(play_with_stock, worlds => {
+    (ann, (bo, _)) = (joined("ann"), invited("bo"))
+    wanted = [(only_item(ann), 1)]
+    (near, far) = (orders.reserving(ann, 101, wanted), orders.reserving(ann, 105, wanted))
+    _ = worlds.secretly_either(
+      owner: ann,
+      outsiders: [bo],
+      () => ann.post_call(near),
+      () => ann.post_call(far),
+    )
+
+    theirs = ann.send(Server.my_orders.list())[0]
+    part = theirs.pickups[0]
+    _ = bo.post_call(near)
+    _ = bo.post_call(Server.orders.cancel(theirs.id))
+    _ = bo.post_call(Server.orders.renew_code(part.id))
+    _ = bo.post_call(Server.counter.hand_over(part.id, counter.code_of(part), :cash))
   })
 }
 
@@ -100,6 +147,18 @@ fn staffed_stand(manager: TestClient, fan: TestClient, name: Str, cap: Sku) -> T
   worker
 }
 
+// The access test tries each size, and learns from these calls how to make one work.
+fn order_every_size(manager: TestClient, fan: TestClient, worker: TestClient, name: Str) {
+  product_id = products.add_product(manager, "Tee for {name}", 20, ItemSize.all)
+  for size in ItemSize.all {
+    sku = Sku { product_id, size }
+    stock.set_count(manager, north_id(manager), sku, 500)
+    worker.send(Server.counter.cancel_missing(counter.order_one(fan, 101, sku).id, sku))
+  }
+
+  stock.set_count(manager, north_id(manager), Sku { product_id, size: :m }, 500)
+}
+
 // This is called for each of two users, on one server.
 fn set_up_users(name: Str) -> Customer {
   (user, signed_out, admin) = (joined(name), joined("old-{name}"), signed_in("admin"))
@@ -108,6 +167,7 @@ fn set_up_users(name: Str) -> Customer {
   cap = only_item(user)
   _ = order(user, 101, [(cap, 1)])
   clerk = staffed_stand(admin, user, "clerk-{name}", cap)
+  order_every_size(admin, user, clerk, name)
   Customer {
     people: [user],
     staff: [copy admin, copy clerk],  // They may see a fan's pickups.

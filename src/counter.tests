@@ -93,6 +93,21 @@ test "five wrong tries lock a code, until its fan gets a new one" {
   })
 }
 
+test "of eight guesses that are made at once, just five are answered" {
+  play(() => {
+    venue = open_venue()
+    workers = [worker_at(venue.east, "eve"), worker_at(venue.east, "eli")]
+    cap = order_one(joined("ann"), 110, venue.cap)
+    workers[0].send(Server.counter.set_aside(cap.id))
+    guessing = Server.counter.hand_over(cap.id, wrong_code(cap), :cash)
+    simulate(only: [], () => {
+      replies = tasks.map_index(8, i => workers[i % 2].post_call(guessing))
+      expect replies.count(reply => reply.status() == 200) == 5
+      expect workers[0].send(handing_over(cap)) fails e and e.message.contains("locked")
+    })
+  })
+}
+
 test "each half of a split order has its own code, and canceling leaves what was collected" {
   play(() => {
     (venue, ann) = (open_venue(), joined("ann"))
