@@ -14,7 +14,6 @@ import ./shop
 import ./counter
 import ./sample
 import ./my_orders
-import ./reset
 
 // This fails if a user can see or change what's another's, or use what's only for managers. It
 // finds each export by itself.

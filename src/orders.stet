@@ -120,6 +120,8 @@ export mutation cancel(user: User, edit db: State, edit tx: Tx, order_id: Text) 
   for (id, _) in parts {
     invariant every key: Text {
       pickup.at_most_canceled(before.pickups.row(key), db.pickups.row(key), :by_fan, tx.now)
+        and (before.pickups.row(key)?.owner == user.id
+          or identical(before.pickups.row(key), db.pickups.row(key)))
     }
 
     invariant holds.stays_covered(before, db) and holds.counts_follow_sales(before, db, false)
