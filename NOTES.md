@@ -22,6 +22,7 @@ Finding a stand:
 
 Holding goods:
 - Goods that are held for one fan are never promised to another until that pickup is collected or canceled. So a stand never holds more than it has.
+- A new pickup is at an open stand, of goods that are on sale and not waiting for a recount, at today's prices.
 - Goods are handed over only after they've been set aside, and only with the fan's code and a payment.
 - Nobody is charged twice: a pickup that's been collected or canceled never changes again.
 - What's in a pickup, what it costs, where it is and whose it is never change.
@@ -30,11 +31,11 @@ Holding goods:
 ## Other rules
 - Sections are numbered clockwise, and the last is next to the first. A ring has 2 to 120 of them, and starts as 101 to 132.
 - If two stands or pairs are equally good, the one with the lower section number wins. Pairs are compared by their lower section, and then by their higher one.
-- In a split order the nearer stand comes first, or the one with the lower section if they're as near. It supplies all that it can, even part of one line. Each stand has its own code, and is paid for its own part.
+- In a split order the nearer stand comes first, or the one with the lower section if they're as near. It supplies all that it can, even part of one line. Each stand gets a different code, and is paid for its own part.
 - An order that would take three stands is refused.
 - An order has up to 12 different items, and up to 10 of each. A fan may have 3 orders open at a time.
 - Canceling an order cancels whatever hasn't been collected.
-- After 5 wrong tries a code stops working, and the fan has to get a new one from their order.
+- After 5 wrong tries a code stops working, and the fan has to get a new one from their order. It always differs from the one that it replaces.
 - If a worker cancels because an item is missing, that stand stops offering the item until a manager next saves that product's counts there.
 - A count can't be set below what's held. Cancel those pickups first.
 - A closed stand takes no new orders, and still hands over those that it has. The same goes for a product that's off sale.

@@ -7,26 +7,43 @@ Fans order team merchandise from their seats, and are sent to the closest stand 
 
 Open http://127.0.0.1:8080, sign in with those, and choose Manage and then "Load a sample stadium". To try the counter, post yourself to a stand under People. Anyone can join as a fan, with a code that's mailed to them, which `SMTP=log` prints. `stet test` runs the tests, which need Node 22.15 or later.
 
-NOTES.md has the rules and the open questions. In the code, start at src/routing.stet, which chooses the stands, src/state.stet, which has the data and its rules, and src/access.stet, which says who sees what. The page is in site/, and share/ is for both sides.
+NOTES.md has the rules and the open questions. In the code, start at src/routing.stet, which chooses the stands, src/state.stet, which has the data and its rules, and src/access.stet, which says who sees what. src/holds.stet, src/fair_plan.stet and src/privacy.stet state much of what's proved. The page is in site/, and share/ is for both sides.
 
 ## How sure each rule is
-**Proved**
+The proofs take the store's tables and the sign-in on trust, and say nothing of a call that panics.
+
+**Proved of every mutation,** including any that's added later
+- Goods are never promised twice: a stand's open pickups never add up to more than its count of an item.
+- A count falls by just what's handed over, unless a manager recounts it. Only a stand's workers report an item missing there, and only a manager clears that.
+- A new pickup is in its own fan's name and has a code. It's at an open stand, of goods that are on sale and not waiting for a recount, at today's prices.
+- A pickup's goods, prices, stand and fan never change. It's set aside before it's collected, and never changes once it's finished.
+- It's collected only if a worker at its stand enters the fan's code, and never after five wrong tries. The count of tries only goes up by one, or back to 0 when the fan gets a different code. Only the fan sets their code.
+- Only its stand's workers serve a pickup, and only they, the fan or a manager cancel it.
+- Only a manager changes the sections, stands, products or who works where. Every stand is on the ring, and one with open pickups doesn't move.
+
+**Proved of placing an order**
 - Distance is the shorter way round the ring.
-- Given what each open stand has free, the one that's chosen is the nearest with everything. An order is split only if there's no such stand, and then between the pair with the shortest walk there and back. No route is found only if no pair would do. A split adds up to the order, and asks neither stand for more than it has free. Working out what's free, and turning the choice into pickups, is only tested, against a slow search on generated stadiums.
-- No mutation changes a pickup's goods, prices, stand or fan, collects it before it's set aside, or changes it once it's finished.
-- No mutation lets anyone order in another's name, lets anyone but a stand's workers serve its pickups, or lets anyone but them, the fan or a manager cancel one.
-- No mutation lets anyone but a manager change the sections, stands, products or who works where.
+- The fan goes to the nearest open stand that can spare everything. An order is split only if there's no such stand, and then between the pair with the shortest walk there and back, nearer stand first. Ties go to the lower sections.
+- The stops add up to just what was asked for. They're the stands, goods and prices of the plan that the page sent back, and each becomes one pickup.
+- The planner turns a proper bag down only if no stand or pair could fill it. That the order is then accepted, within the limit of three, is only tested.
+
+**Proved of the counter and of today's queries.** A new query has to be added to src/privacy.stet.
+- If a pickup is set aside and isn't locked, the right code collects it, and each wrong one is counted.
+- No reply or refusal depends on someone else's code, unless a worker guesses it. That covers each query that takes the State, and all four things that a worker can do. It leaves out timing, the list of people and the other mutations.
+- The pickups in a fan's orders are their own, and those on a worker's board are their stand's. It isn't proved that the lists are complete, or that other replies tell nothing about a pickup. The compiler does limit looking inside pickups and codes to the rules, three functions in src/access.stet, and the count of what's held.
 
 **Checked on every save,** which is refused if it would break one
-- A stand never holds more than it has, so nothing is promised twice. Adding up what's held from the open pickups is only tested.
-- A count falls by just what's handed over, unless a manager recounts it.
-- A stand with open pickups doesn't move, and only the fan sets their code.
+- Only a manager sets someone else's name.
+- The rules for every mutation are checked too. The check on holds uses the store's own totals, and not the planner's count.
+- The proofs are about changes. Rows that another release saved are only checked, at the start, for holds and for stands being on the ring.
 
 **Only tested**
-- A handover needs the right code, and five wrong ones lock it.
-- Fans see only their own orders, workers see only their own stand's pickups, and nobody but the fan sees a code. The compiler also limits looking inside those rows to the rules and three functions in src/access.stet.
-- A fan gets the stands and prices that they were shown. Races, lost replies and crashes never order or hand over twice.
-- Everything that the page shows. Nothing has been tried with a full stadium's worth of fans at once.
+- The shop, a quote and the stock sheet take what's held from the store's totals. An order counts the pickups again, and is refused if its plan differs from the quote. That count took about 1 ms with 5,000 open pickups of the item.
+- That the nearer stand of a pair supplies all that it can is proved only of the function that works out the shares. Whole plans are compared with a slow search, on generated rings and stadiums.
+- Proper requests are accepted, and the lists and takings are right. The server is compared with a plain model through generated days of orders, handovers, wrong codes, cancellations, recounts, closures, price changes and restarts.
+- No other route shows a code, or another person's pickup or email address. Anyone can see how many of an item are free.
+- Races, lost replies and crashes never order or hand over twice, or allow a sixth guess. Each race is tried in only a few orders of its tasks.
+- The rest of NOTES.md's "Other rules", and everything that the page shows. Nothing has been tried with a full stadium's worth of fans at once.
 
 ## Parts that were left out
 Products are drawn, so there are no `uploads`. Stock is counted in small forms and not in data_table's `grid`, since those ask what to keep if a sale changes a count meanwhile. The map fits a phone, so it isn't `zoomable`. The manager's sections are links with their own addresses, and not `tabs`.
