@@ -1,6 +1,6 @@
 import calls { ExportCall }
 import tasks
-import server/scenarios { TestClient }
+import server/scenarios { TestClient, kill, start, wait }
 import ../share/goods { Sku }
 import ./account { joined }
 import ./main { play }
@@ -90,6 +90,25 @@ test "a fan can have three orders open, and a split one counts once" {
     for _ in 0..2 { _ = order(ann, 110, [(venue.cap, 1)]) }
     expect order(ann, 110, [(venue.cap, 1)]) fails e and e.message.contains("You have 3 orders")
     _ = order(joined("bo"), 110, [(venue.cap, 1)])
+  })
+}
+
+test "a fan can order 50 times in any 24 hours, even if each order is split and canceled" {
+  play(() => {
+    (venue, ann) = (open_venue(), joined("ann"))
+    split = reserving(ann, 102, [(venue.jersey_m, 1), (venue.mug, 1)])
+    ann.send(Server.orders.cancel(ann.send(split)))
+    wait(1h)
+    for _ in 1..50 { ann.send(Server.orders.cancel(ann.send(split))) }
+    kill()
+    wait(22h)
+    start([])
+    expect ann.send(split) fails e and e.message.contains("50 orders in the last 24 hours")
+    _ = order(joined("bo"), 110, [(venue.cap, 1)])
+
+    wait(90m)
+    ann.send(Server.orders.cancel(ann.send(split)))
+    expect ann.send(split) fails e and e.message.contains("50 orders in the last 24 hours")
   })
 }
 
