@@ -5,8 +5,9 @@ import ../share/plan { Line }
 import ./pickup { Code, Pickup, ShelfKey, shelf_key }
 import ./state { State }
 
-// This is from NOTES.md, and is kept apart from the limit that the counter uses.
+// These are from NOTES.md, and are kept apart from the limits that the mutations use.
 const tries_allowed = 5
+const pickups_in_a_day = 100
 
 // The rules may look inside anyone's row. main.stet stops other code from calling this.
 fn contents<T: Copy>(stored: Private<T>) -> T {
@@ -34,6 +35,12 @@ fn is_on_offer(db: State, stand_id: Str, line: Line) -> Bool {
     and line.name == product.name
     and line.price == product.price
     and db.shelves.get(shelf_key(stand_id, line.sku))?.needs_recount != true
+}
+
+// Pickups are kept for good, so one account mustn't be able to add them without end.
+pub fn is_within_daily_share(db: State, fan_id: Str, now: Moment) -> Bool {
+  latest = db.pickups.all_with_key(it => it.fan, fan_id).reversed().limit(pickups_in_a_day + 1)
+  latest.values().count(stored => contents(stored).placed_at > now - 24h) <= pickups_in_a_day
 }
 
 pub fn keeps_terms(before: Private<Pickup>?, after: Private<Pickup>?) -> Bool {

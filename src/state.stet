@@ -155,6 +155,12 @@ pub State is saved_state.Stored {
     kept_have_codes = tx.keeps_rule("a new pickup has a code", have_codes)
     proved require kept_have_codes
 
+    within_share = pickups.all_changes(before.pickups, (_, was, _) => {
+      was is not none or pickup_rules.is_within_daily_share(after, tx.user_id, tx.now)
+    })
+
+    tx.guard_rule("a fan adds at most 100 pickups in a day", within_share)
+
     same_terms =
       pickups.all_changes(before.pickups, (_, was, now) => pickup_rules.keeps_terms(was, now))
     kept_terms = tx.keeps_rule("what was ordered never changes", same_terms)

@@ -198,6 +198,20 @@ test "a new pickup has a code" {
     == "a new pickup has a code"
 }
 
+test "a fan adds at most 100 pickups in a day" {
+  var before = sample_state(0)
+  for n in 0..99 {
+    before.pickups.put("{n}", caps_for("ed", 1, status: :canceled(:by_fan)))
+  }
+
+  expect broken_from(before, "ed", db => order(edit db, caps_for("ed", 1))) is none
+
+  before.pickups.put("99", caps_for("ed", 1, status: :canceled(:by_fan)))
+  expect broken_from(before, "di", db => order(edit db, caps_for("di", 1))) is none
+  expect broken_from(before, "ed", db => order(edit db, caps_for("ed", 1)))
+    == "a fan adds at most 100 pickups in a day"
+}
+
 test "what was ordered never changes" {
   rule = "what was ordered never changes"
   changed = each(caps_for("ann", 1), caps_for("di", 2), caps_for("ann", 2, stand_id: "south"))
