@@ -33,7 +33,7 @@ Holding goods:
 - If two stands or pairs are equally good, the one with the lower section number wins. Pairs are compared by their lower section, and then by their higher one.
 - In a split order the nearer stand comes first, or the one with the lower section if they're as near. It supplies all that it can, even part of one line. Each stand gets a different code, and is paid for its own part.
 - An order that would take three stands is refused.
-- An order has up to 12 different items, and up to 10 of each. A fan may have 3 orders open at a time.
+- An order has up to 12 different items, and up to 10 of each. A fan may have 3 orders open at a time, and may place 50 in any 24 hours, counting those that were canceled.
 - Canceling an order cancels whatever hasn't been collected.
 - After 5 wrong tries a code stops working, and the fan has to get a new one from their order. It always differs from the one that it replaces.
 - If a worker cancels because an item is missing, that stand stops offering the item until a manager next saves that product's counts there.

@@ -25,7 +25,7 @@ The proofs take the store's tables and the sign-in on trust, and say nothing of 
 - Distance is the shorter way round the ring.
 - The fan goes to the nearest open stand that can spare everything. An order is split only if there's no such stand, and then between the pair with the shortest walk there and back, nearer stand first. Ties go to the lower sections.
 - The stops add up to just what was asked for. They're the stands, goods and prices of the plan that the page sent back, and each becomes one pickup.
-- The planner turns a proper bag down only if no stand or pair could fill it. That the order is then accepted, within the limit of three, is only tested.
+- The planner turns a proper bag down only if no stand or pair could fill it. That the order is then accepted, within the limits on orders, is only tested.
 
 **Proved of the counter and of today's queries.** A new query has to be added to src/privacy.stet.
 - If a pickup is set aside and isn't locked, the right code collects it, and each wrong one is counted.
@@ -34,6 +34,7 @@ The proofs take the store's tables and the sign-in on trust, and say nothing of 
 
 **Checked on every save,** which is refused if it would break one
 - Only a manager sets someone else's name.
+- A fan adds at most 100 pickups in 24 hours.
 - The rules for every mutation are checked too. The check on holds uses the store's own totals, and not the planner's count.
 - The proofs are about changes. Rows that another release saved are only checked, at the start, for holds and for stands being on the ring.
 

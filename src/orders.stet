@@ -12,6 +12,7 @@ import ./planning { Request }
 import ./state { State }
 
 const max_open_orders = 3
+const max_daily_orders = 50
 
 // Holds the goods for a request, and returns the order's id. `seen` is the plan that the fan agreed
 // to. It's worked out again here, so it can't be used to choose a stand or a price.
@@ -55,6 +56,12 @@ NewOrder is backend.Change {
 
     if open_order_ids(db, user).size >= max_open_orders {
       fail calls.invalid("You have {max_open_orders} orders waiting. Collect or cancel one first.")
+    }
+
+    if recent_order_ids(db, user, tx.now - 24h).size >= max_daily_orders {
+      fail calls.invalid(
+        "You've placed {max_daily_orders} orders in the last 24 hours. Try again tomorrow."
+      )
     }
 
     current = planning.plan_for(db, @request, :counted)
@@ -153,6 +160,13 @@ NewCode is backend.Change {
 fn open_order_ids(db: State, user: User) -> Set<Text> {
   open = db.pickups.all_with_key(it => it.open_for_fan, user.id).values()
   Set.of(open.filter_map(stored => access.own(user, stored)?.order_id))
+}
+
+// An order has at most two pickups, so this reads enough of them to reach the daily limit.
+fn recent_order_ids(db: State, user: User, since: Moment) -> Set<Text> {
+  latest = db.pickups.all_with_key(it => it.fan, user.id).reversed().limit(2 * max_daily_orders)
+  own = latest.values().filter_map(stored => copy access.own(user, stored))
+  Set.of(own.filter(it => it.placed_at > since).map(it => it.order_id))
 }
 
 // These differ, so that a split order's stands never share a code, and a new code is never the old.
