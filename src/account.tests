@@ -80,3 +80,14 @@ test "nobody joins without the code that was mailed to their address" with scena
     expect anonymous().send(Server.account.sign_in("bo@example.com", "a-password")) fails _
   })
 }
+
+// All of a scene's clients have one address, as the fans on a stadium's Wi-Fi do.
+test "a crowd on one network can join and sign in" with scenarios {
+  set_time_limit(2m)
+  play(() => {
+    for n in 0..700 {
+      _ = joined("fan{n}")
+      expect signed_in("fan{n}").send(Server.account.me()).name == "fan{n}"
+    }
+  })
+}

@@ -21,3 +21,15 @@ test "a mailed link replaces a forgotten password, and works once" with scenario
     expect anonymous().send(Server.reset.set_password(code, "a-third-password")) fails _
   })
 }
+
+test "a crowd on one network can ask for new passwords" with scenarios {
+  play(() => {
+    (_, since) = (joined("ann"), checkpoint())
+    for n in 0..400 {
+      anonymous().send(Server.reset.send_link("fan{n}@example.com"))
+    }
+
+    anonymous().send(Server.reset.send_link("ann@example.com"))
+    anonymous().send(Server.reset.set_password(mailed_code("ann", since), "another-password"))
+  })
+}
