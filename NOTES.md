@@ -45,4 +45,5 @@ Holding goods:
 - A bag stays on the fan's device, and holds nothing until they reserve it.
 - An open stand gets orders even if nobody is posted there. The manager is warned.
 - A fan's list has all their open orders, and those of their latest 40 pickups. A counter shows its latest 12 finished pickups.
+- From one internet address, 5,000 people an hour can join, and 500 can ask for a new password.
 - Prices are in US dollars. Fans pay at the stand, and the app only records whether it was by cash or card.

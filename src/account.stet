@@ -1,10 +1,11 @@
 // Joining, signing in, and a user's own account.
 import calls
-import server/backend { Password, Session, User }
+import server/backend { Password, Request, Session, User }
+import server/email_codes
 import ../share/joining { anyone_may_join }
 import ./access
 import ./account_mail
-import ./state { database, State }
+import ./state { database, hourly_joins_per_network, State }
 
 pub type UserName = state.UserName
 
@@ -36,9 +37,26 @@ export mutation join(
 
   if not anyone_may_join { fail calls.forbidden("You need an invitation to join.") }
   account_mail.check_can_send()
+  if code is none { return mail_code(session.request, email) }
   backend.sign_up_with_code(edit session, email, password, code, database, (draft, user) => {
     draft.state.names.insert(user.id, name)
   })
+}
+
+// sign_up_with_code would do this too, but its limit on each network can't be raised.
+fn mail_code(request: Request, email: Str) {
+  email_codes.request(
+    request,
+    email,
+    database,
+    max_hourly_per_ip: hourly_joins_per_network,
+  ) catch e {
+    if e.status == 429 {
+      fail calls.invalid("There have been too many attempts. Try again later.")
+    }
+
+    fail e
+  }
 }
 
 export mutation sign_in(edit session: Session, email: Text, password: Password) by anyone {

@@ -81,6 +81,29 @@ test "nobody joins without the code that was mailed to their address" with scena
   })
 }
 
+test "someone who mistypes their address is told so" with scenarios {
+  play(() => {
+    joining = Server.account.join("Ann", "ann.example.com", "a-password", none)
+    expect anonymous().send(joining) fails e
+      and e.kind is :invalid
+      and e.message == "That isn't a valid email address."
+  })
+}
+
+test "one network can't have codes mailed without end" with scenarios {
+  set_time_limit(2m)
+  play(() => {
+    for n in 0..6_000 {
+      reply = post_join("fan{n}", none)
+      if reply.status() == 200 { continue }
+      expect n >= 5_000 and reply.contains("There have been too many attempts.")
+      return
+    }
+
+    panic("nobody was refused")
+  })
+}
+
 // All of a scene's clients have one address, as the fans on a stadium's Wi-Fi do.
 test "a crowd on one network can join and sign in" with scenarios {
   set_time_limit(2m)

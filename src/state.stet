@@ -80,12 +80,17 @@ pub fn State.has_open_pickups(self, stand_id: Str) -> Bool {
 
 pub const database = saved_state.Database<State>.new()
 
+// Everyone on a stadium's Wi-Fi may have one internet address, so the library's limits are too low.
+pub const hourly_joins_per_network = 5_000
+pub const hourly_resets_per_network = 500
+
 // Users sign in with an email address that they've shown is theirs. Their session is in a cookie.
 pub const store_options: saved_state.Options = saved_state.Options {
   members: members.Options {
     token_transport: :cookie,
     names: :confirmed_emails,
     top_role: Role.manager.rank(),  // so that a manager who leaves can be removed by another
+    max_hourly_sign_ups_per_ip: hourly_joins_per_network,
   },
 }
 
