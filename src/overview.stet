@@ -36,9 +36,8 @@ export query today(staff: Staff, db: State, now: Now) -> Overview {
 
 fn report(staff: Staff, db: State, id: Str, stand: Stand, since: Moment) -> StandReport {
   open_ids = db.pickups.all_with_key(it => it.open_at_stand, id).keys()
-  finished_ids = db.pickups.all_by(it => it.finished_at_stand).under(id).from((id, since)).keys()
-  pickups =
-    (open_ids + finished_ids).map(pickup_id => access.any_pickup(db, staff, pickup_id).saved)
+  paid_ids = db.pickups.all_by(it => it.collected_at_stand).under(id).from((id, since)).keys()
+  pickups = (open_ids + paid_ids).map(pickup_id => access.any_pickup(db, staff, pickup_id).saved)
   StandReport {
     id,
     name: stand.name,

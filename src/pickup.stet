@@ -55,6 +55,7 @@ pub data PickupIndexes {
   open_at_stand: store.Index<Text>,
   finished: store.Index<Moment>,
   finished_at_stand: store.Index<(Text, Moment)>,
+  collected_at_stand: store.Index<(Text, Moment)>,
   held: store.Index<ShelfKey>,
 }
 
@@ -79,6 +80,10 @@ pub PickupIndexes is store.Indexes<Text, Private<Pickup>> {
     if not pickup.status.is_open() {
       @finished.add(pickup.status_at)
       @finished_at_stand.add((pickup.stand_id, pickup.status_at))
+      if pickup.status is :collected(_) {
+        @collected_at_stand.add((pickup.stand_id, pickup.status_at))
+      }
+
       return
     }
 

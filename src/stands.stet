@@ -91,7 +91,7 @@ fn check_never_used(db: State, id: Str) {
     every sku: Sku { holds.promised(db, id, sku) == 0 }
   }
 
-  if not db.pickups.all_with_key(it => it.stand, id).keys().is_empty() {
+  if db.pickups.count_by(it => it.stand, id) > 0 {
     fail calls.invalid(
       "This stand has had orders, which need it for their records. Close it instead."
     )
