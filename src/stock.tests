@@ -1,5 +1,5 @@
 import test_tabs { css }
-import server/scenarios { TestClient }
+import server/scenarios { TestClient, wait }
 import ./account { signed_in }
 import ./main { play }
 import ./products { add_product, edit_product }
@@ -8,6 +8,7 @@ import ./small_stadium
 import ./orders
 import ./counter
 import ./people
+import ./planning
 
 with scenarios
 
@@ -100,5 +101,27 @@ test "saving a count that was right after all offers the item again" with test_t
     expect tab.is_visible("Recount") and orders.left_in_shop(ann, venue.mug) == 0
     tab.click("Save Mug")
     expect not tab.is_visible("Recount") and orders.left_in_shop(ann, venue.mug) == 1
+  })
+}
+
+test "a manager who is typing is told of an item that goes missing, before saving" with test_tabs {
+  play(() => {
+    (venue, ann) = (small_stadium.open_venue(), account.joined("ann"))
+    (ned, part) =
+      (people.worker_at(venue.north, "ned"), counter.order_one(ann, 103, venue.jersey_m))
+    tab = venue.manager.open_tab("/manage/stands/{venue.north}")
+    tab.type("Jersey, L", "5")
+    ned.send(Server.counter.cancel_missing(part.id, venue.jersey_m))
+    wait(each(0s, 10s))
+    tab.click("Save Jersey")
+    expect planning.answer(ann, 103, [(venue.jersey_m, 1)]) == "East: 1 Jersey (M)"
+    expect tab.is_visible("Recount") and tab.value("Jersey, L") == "5"
+
+    wait(2s)
+    tab.type("Jersey, M", "1")
+    tab.click("Save Jersey")
+    expect planning.answer(ann, 103, [(venue.jersey_m, 1), (venue.jersey_l, 5)])
+      == "North: 1 Jersey (M), 5 Jersey (L)"
+    expect not tab.is_visible("Recount")
   })
 }
