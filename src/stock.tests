@@ -9,6 +9,7 @@ import ./orders
 import ./counter
 import ./people
 import ./planning
+import ./my_orders
 
 with scenarios
 
@@ -123,5 +124,38 @@ test "a manager who is typing is told of an item that goes missing, before savin
     expect planning.answer(ann, 103, [(venue.jersey_m, 1), (venue.jersey_l, 5)])
       == "North: 1 Jersey (M), 5 Jersey (L)"
     expect not tab.is_visible("Recount")
+  })
+}
+
+// Everything that can happen to a shelf while its form is open.
+type Meanwhile = order | set_aside | sale | fan_cancels | no_show | missing | recount | new_price
+
+test "a form that was opened earlier never undoes what has happened to a shelf since" {
+  play(() => {
+    (venue, ann) = (small_stadium.open_venue(), account.joined("ann"))
+    (manager, north, medium) = (venue.manager, venue.north, venue.jersey_m)
+    (ned, id) = (people.worker_at(north, "ned"), orders.order(ann, 103, [(medium, 1)]))
+    part = my_orders.pickups_of(ann, id)[0]
+    opened = saved_counts(manager, north, medium.product_id)
+    meanwhile = Meanwhile.all[each(0..Meanwhile.all.size)]
+    match meanwhile {
+      :order => _ = orders.order(ann, 103, [(medium, 1)])
+      :set_aside => ned.send(Server.counter.set_aside(part.id))
+      :sale => counter.serve(ned, part)
+      :fan_cancels => ann.send(Server.orders.cancel(id))
+      :no_show => ned.send(Server.counter.cancel_no_show(part.id))
+      :missing => ned.send(Server.counter.cancel_missing(part.id, medium))
+      :recount => set_count(manager, north, medium, 7)
+      :new_price => edit_product(manager, medium.product_id, it => { it.price = 5 })
+    }
+
+    // Only the large size is edited, so the sheet's row for the medium one has to stay as it is.
+    before = manager.send(Server.stock.everywhere()).rows[0]
+    typed = opened.map(it => if it.size is :l { SizeCount { ..it, on_hand: 5 } } else { it })
+    _ = manager.post_call(Server.stock.recount(north, medium.product_id, Edit.of(opened, typed)))
+    expect manager.send(Server.stock.everywhere()).rows[0] == before
+
+    is_saved = on_hand(manager, north, venue.jersey_l) == 5
+    expect is_saved == (meanwhile is not :sale | :missing | :recount)
   })
 }
