@@ -36,7 +36,7 @@ Holding goods:
 - An order has up to 12 different items, and up to 10 of each. A fan may have 3 orders open at a time, and may place 50 in any 24 hours, counting those that were canceled.
 - Canceling an order cancels whatever hasn't been collected.
 - After 5 wrong tries a code stops working, and the fan has to get a new one from their order. It always differs from the one that it replaces.
-- If a worker cancels because an item is missing, that stand stops offering the item until a manager next saves that product's counts there.
+- If a worker cancels because an item is missing, that stand stops offering the item until a manager next saves that product's counts there. A save is stopped once if the report came while they were typing.
 - A count can't be set below what's held. Cancel those pickups first.
 - A closed stand takes no new orders, and still hands over those that it has. The same goes for a product that's off sale.
 - A stand can't move while it has open pickups, and the sections can't be renumbered while any stand has.

@@ -10,9 +10,10 @@ import ./products { ListedProduct, ProductDetails }
 import ./stands { ListedStand }
 import ./state { Shelf, State }
 
-pub data SizeCount { key size: ItemSize, on_hand: Count }
+// This has all that a save overwrites. So a form's save is stopped if any of it has changed unseen.
+pub data SizeCount { key size: ItemSize, on_hand: Count, needs_recount: Bool = false }
 
-pub data SizeNote { size: ItemSize, held: Int, needs_recount: Bool }
+pub data SizeNote { size: ItemSize, held: Int }
 
 // One product at one stand. The notes are apart from the counts, so that a new order doesn't
 // disturb a manager who is typing.
@@ -34,7 +35,8 @@ pub data StockSheet { stands: List<ListedStand>, rows: List<StockRow> }
 
 fn counts_of(db: State, stand_id: Str, product_id: Str) -> List<SizeCount> {
   products.find(db, product_id).sizes.map(size => {
-    SizeCount { size, on_hand: db.shelf(stand_id, Sku { product_id, size }).on_hand }
+    Shelf { on_hand, needs_recount } = db.shelf(stand_id, Sku { product_id, size })
+    SizeCount { size, on_hand, needs_recount }
   })
 }
 
@@ -48,8 +50,7 @@ export query at_stand(_: Staff, db: State, stand_id: Text) -> List<ProductStock>
 }
 
 fn note_on(db: State, stand_id: Str, sku: Sku) -> SizeNote {
-  needs_recount = db.shelf(stand_id, sku).needs_recount
-  SizeNote { size: sku.size, held: db.held(stand_id, sku), needs_recount }
+  SizeNote { size: sku.size, held: db.held(stand_id, sku) }
 }
 
 export query everywhere(_: Staff, db: State) -> StockSheet {
@@ -73,7 +74,7 @@ export query everywhere(_: Staff, db: State) -> StockSheet {
 }
 
 // Saves what was counted of one product, and offers any size that needed a recount again. Since
-// this takes an Edit, it can't undo a sale that was made while the form was open.
+// this takes an Edit, it can't undo a sale or a report that was made while the form was open.
 export mutation recount(
   _: Staff,
   edit db: State,
@@ -96,7 +97,7 @@ export mutation recount(
     db.shelves.put(shelf_key(stand_id, sku), Shelf { on_hand: count.on_hand })
   }
 
-  counts
+  counts_of(db, stand_id, product_id)
 }
 
 fn check_covers_holds(db: State, stand_id: Str, sku: Sku, count: Count) {

@@ -1,12 +1,13 @@
 // The form in which a manager counts one product at one stand.
 import editing { Draft }
 import widgets/toasts
-import ../../src/stock { ProductStock, SizeNote }
+import ../../share/goods { ItemSize }
+import ../../src/stock { ProductStock }
 import ./merchandise { Picture, dollars }
 
 pub view StockForm(stand_id: Str, stocked: ProductStock) {
   live details = stocked.product.details
-  live needs_recount = stocked.notes.any(it => it.needs_recount)
+  live needs_recount = stocked.counts.any(it => it.needs_recount)
   var draft = Draft.of(stocked.counts)
 
   <form
@@ -40,7 +41,7 @@ pub view StockForm(stand_id: Str, stocked: ProductStock) {
               required
             />
           </label>
-          if stocked.notes.first_where(it => it.size == size) is some(note) { <Note note={note}/> }
+          <Notes stocked={stocked} size={size}/>
         </div>
       }
     </div>
@@ -53,7 +54,11 @@ pub view StockForm(stand_id: Str, stocked: ProductStock) {
   </form>
 }
 
-view Note(note: SizeNote) {
-  if note.held > 0 { <small class="held muted">"{note.held} held"</small> }
-  if note.needs_recount { <small class="danger">"Recount"</small> }
+view Notes(stocked: ProductStock, size: ItemSize) {
+  if stocked.notes.first_where(it => it.size == size) is some(note) and note.held > 0 {
+    <small class="held muted">"{note.held} held"</small>
+  }
+  if stocked.counts.any(it => it.size == size and it.needs_recount) {
+    <small class="danger">"Recount"</small>
+  }
 }
