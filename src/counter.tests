@@ -174,6 +174,20 @@ test "a no-show's goods go back on sale, but missing ones wait for a recount" {
   })
 }
 
+test "no two bags at a busy stand have the same tag" {
+  play(() => {
+    venue = open_venue()
+    set_count(venue.manager, venue.east, venue.cap, 300)
+    for n in 0..100 {
+      fan = joined("fan{n}")
+      for _ in 0..3 { _ = order_one(fan, 110, venue.cap) }
+    }
+
+    open = worker_at(venue.east, "eve").send(Server.counter.board()).open
+    expect Set.of(open.map(it => it.tag)).size == 300
+  })
+}
+
 // ## Through the page
 
 fn first_tag(worker: TestClient) -> Text { worker.send(Server.counter.board()).open[0].tag }
