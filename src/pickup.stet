@@ -53,6 +53,7 @@ pub data PickupIndexes {
   stand: store.Index<Text>,
   open_for_fan: store.Index<Text>,
   open_at_stand: store.Index<Text>,
+  open_tag: store.Index<(Text, Text)>,  // the stand and the tag
   finished: store.Index<Moment>,
   finished_at_stand: store.Index<(Text, Moment)>,
   collected_at_stand: store.Index<(Text, Moment)>,
@@ -89,6 +90,7 @@ pub PickupIndexes is store.Indexes<Text, Private<Pickup>> {
 
     @open_for_fan.add(stored.owner)
     @open_at_stand.add(pickup.stand_id)
+    @open_tag.add((pickup.stand_id, pickup.tag))
     for done, line in pickup.lines {
       invariant every key: ShelfKey {
         @held.has(key)

@@ -37,6 +37,12 @@ fn is_on_offer(db: State, stand_id: Str, line: Line) -> Bool {
     and db.shelves.get(shelf_key(stand_id, line.sku))?.needs_recount != true
 }
 
+pub fn has_own_tag_if_new(db: State, before: Private<Pickup>?, after: Private<Pickup>?) -> Bool {
+  (none, some(added)) = (before, after) else return true
+  Pickup { stand_id, tag, .. } = contents(added)
+  db.pickups.count_by(it => it.open_tag, (stand_id, tag)) == 1
+}
+
 // Pickups are kept for good, so one account mustn't be able to add them without end.
 pub fn is_within_daily_share(db: State, fan_id: Str, now: Moment) -> Bool {
   latest = db.pickups.all_with_key(it => it.fan, fan_id).reversed().limit(pickups_in_a_day + 1)

@@ -160,6 +160,13 @@ pub State is saved_state.Stored {
     kept_have_codes = tx.keeps_rule("a new pickup has a code", have_codes)
     proved require kept_have_codes
 
+    // This isn't an invariant, since an earlier release may have saved two that share a tag.
+    tags_differ = pickups.all_changes(before.pickups, (_, was, now) => {
+      pickup_rules.has_own_tag_if_new(after, was, now)
+    })
+
+    tx.guard_rule("a new pickup's tag is on no other bag at its stand", tags_differ)
+
     within_share = pickups.all_changes(before.pickups, (_, was, _) => {
       was is not none or pickup_rules.is_within_daily_share(after, tx.user_id, tx.now)
     })

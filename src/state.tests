@@ -18,7 +18,7 @@ fn caps_for(
   at = Moment.epoch()
   Private(fan, Pickup {
     order_id: "o",
-    tag: "BCD",
+    tag: fan,
     seat: 101,
     stand_id,
     lines: [line],
@@ -196,6 +196,14 @@ test "an order is of goods that an open stand offers, at today's prices" {
 test "a new pickup has a code" {
   expect broken_rule("di", db => db.pickups.put("new", caps_for("di", 1)))
     == "a new pickup has a code"
+}
+
+test "a new pickup's tag is on no other bag at its stand" {
+  // In these tests a pickup's tag is its fan's name.
+  expect broken_rule("cy", db => order(edit db, caps_for("cy", 1))) is none
+  fan = each("ann", "bo")
+  expect broken_rule(fan, db => order(edit db, caps_for(fan, 1)))
+    == "a new pickup's tag is on no other bag at its stand"
 }
 
 test "a fan adds at most 100 pickups in a day" {
