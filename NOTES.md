@@ -23,6 +23,7 @@ Finding a stand:
 Holding goods:
 - Goods that are held for one fan are never promised to another until that pickup is collected or canceled. So a stand never holds more than it has.
 - A new pickup is at an open stand, of goods that are on sale and not waiting for a recount, at today's prices.
+- A new pickup's tag, which is written on its bag, differs from those of its stand's other open pickups.
 - Goods are handed over only after they've been set aside, and only with the fan's code and a payment.
 - Nobody is charged twice: a pickup that's been collected or canceled never changes again.
 - What's in a pickup, what it costs, where it is and whose it is never change.

@@ -34,7 +34,7 @@ The proofs take the store's tables and the sign-in on trust, and say nothing of 
 
 **Checked on every save,** which is refused if it would break one
 - Only a manager sets someone else's name.
-- A fan adds at most 100 pickups in 24 hours.
+- A fan adds at most 100 pickups in 24 hours, and a new one's tag differs from those of its stand's other open pickups.
 - The rules for every mutation are checked too. The check on holds uses the store's own totals, and not the planner's count.
 - The proofs are about changes. Rows that another release saved are only checked, at the start, for holds and for stands being on the ring.
 

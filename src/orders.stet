@@ -10,6 +10,7 @@ import ./holds
 import ./pickup { Code, Pickup }
 import ./planning { Request }
 import ./state { State }
+import ./tags
 
 const max_open_orders = 3
 const max_daily_orders = 50
@@ -18,10 +19,10 @@ const max_daily_orders = 50
 // to. It's worked out again here, so it can't be used to choose a stand or a price.
 // allow(mass-assignment): the plan is only compared.
 export mutation place(_: User, request: Request, seen: Seen<Plan>) -> After<NewOrder, Text> {
-  After(NewOrder { request, seen, tag: random_tag(), codes: random_codes() })
+  After(NewOrder { request, seen, tag_start: tags.random_start(), codes: random_codes() })
 }
 
-data NewOrder { request: Request, seen: Seen<Plan>, tag: Text, codes: TwoCodes }
+data NewOrder { request: Request, seen: Seen<Plan>, tag_start: Int, codes: TwoCodes }
 
 NewOrder is backend.Change {
   fn save(self, user: User, edit db: State, edit tx: Tx) -> Text {
@@ -71,9 +72,10 @@ NewOrder is backend.Change {
     )
 
     order_id = tx.new_id()
-    @add_pickup(edit db, edit tx, order_id, current.stops[0], @codes.first)
+    tag = tags.first_free(db, current.stops, @tag_start)
+    @add_pickup(edit db, edit tx, order_id, tag, current.stops[0], @codes.first)
     if current.stops.size > 1 {
-      @add_pickup(edit db, edit tx, order_id, current.stops[1], @codes.second)
+      @add_pickup(edit db, edit tx, order_id, tag, current.stops[1], @codes.second)
     }
 
     order_id
@@ -85,13 +87,14 @@ inline fn NewOrder.add_pickup(
   edit db: State,
   edit tx: Tx,
   order_id: Str,
+  tag: Str,
   stop: Stop,
   code: Code,
 ) {
   id = tx.new_id()
   added = Pickup {
     order_id,
-    tag: @tag,
+    tag,
     seat: @request.seat,
     stand_id: stop.stand_id,
     lines: stop.lines,
@@ -181,10 +184,4 @@ fn two_codes(first: Int, other: Int) -> TwoCodes {
     first: Code { digits: first.zero_pad(4) },
     second: Code { digits: second.zero_pad(4) },
   }
-}
-
-// A tag has no vowels, so that it never spells anything.
-fn random_tag() -> Text {
-  letters = "BCDFGHJLMNPRSTVWXZ"
-  List.filled_by(3, _ => "{Char(letters[Random.below(letters.size)])}").join("")
 }

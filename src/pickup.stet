@@ -8,7 +8,7 @@ import ../share/plan { Line }
 import ../share/ring { Section }
 import ../share/status { Reason, Status }
 
-// `tag` is a few letters to write on the bag. It isn't a secret, and may not be unique.
+// `tag` is a few letters to write on the bag. It isn't a secret.
 pub data Pickup {
   order_id: Text,
   tag: Text,
