@@ -42,6 +42,21 @@ test "an order is placed once, whatever the network does" with test_tabs {
   })
 }
 
+test "what a fan adds while their order is on its way stays in the bag" with test_tabs {
+  play(() => {
+    (_, ann) = (open_venue(), joined("ann"))
+    (tab, shop) = (open_bag(ann, 1, []), ann.open_tab("/"))
+    tab.type("Your section", "102")
+    tab.set_network(:lost_reply(1))
+    tab.click("Reserve it")
+    shop.click("Add Mug")
+    wait(45s)
+    expect tab.texts(css(".what")) == ["1 × Jersey (M)"]
+    tab.visit("/bag")
+    expect tab.texts(css(".bag strong")) == ["Mug"]
+  })
+}
+
 test "a fan whose stand changes while they look has to agree to the new one" with test_tabs {
   play(() => {
     (venue, ann) = (open_venue(), joined("ann"))
