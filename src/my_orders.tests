@@ -57,6 +57,31 @@ test "what a fan adds while their order is on its way stays in the bag" with tes
   })
 }
 
+test "the bag loses just what was ordered, however it's edited meanwhile" with test_tabs {
+  play(() => {
+    (_, ann) = (open_venue(), joined("ann"))
+    (tab, shop) = (open_bag(ann, 2, ["Cap"]), ann.open_tab("/"))
+    tab.type("Your section", "102")
+    shop.click("Jersey in M")
+    tab.set_network(:lost_request(1))
+    tab.click("Reserve it")
+
+    (jerseys, caps, mugs) = (each(1..=3), each(0..=2), each(0..=1))
+    for (name, ordered, wanted) in [("Jersey", 2, jerseys), ("Cap", 1, caps)] {
+      if wanted > ordered { shop.click("One more {name}") }
+      if wanted < ordered { shop.click("One less {name}") }
+    }
+
+    if mugs > 0 { shop.click("Add Mug") }
+    wait(45s)
+    expect ann.send(Server.my_orders.list()).size == 1
+    tab.visit("/bag")
+    extra = [("Jersey (M)", jerseys - 2), ("Cap", caps - 1), ("Mug", mugs)].filter(it => it.1 > 0)
+    expect tab.texts(css(".bag strong")) == extra.map(it => Text(it.0))
+    expect tab.texts(css(".bag output")) == extra.map(it => "{it.1}")
+  })
+}
+
 test "a fan whose stand changes while they look has to agree to the new one" with test_tabs {
   play(() => {
     (venue, ann) = (open_venue(), joined("ann"))
