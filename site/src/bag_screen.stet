@@ -151,5 +151,5 @@ view Reserve(request: Request, proposed: Plan, is_current: Bool) {
 fn reserve(request: Request, seen: calls.Seen<Plan>) {
   id = await Server.orders.place(request, seen)
   router.push("/orders/{id}")
-  my_bag.empty()
+  my_bag.take_out(request.bag)
 }

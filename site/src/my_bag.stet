@@ -22,9 +22,14 @@ pub fn set_seat(typed: Str) {
   @saved.change(it => { it.seat = typed })
 }
 
-pub fn empty() { @saved.change(it => it.lines.clear()) }
+// The fan may have added to the bag while their order was on its way, and that stays.
+pub fn take_out(ordered: [BagLine]) {
+  for line in ordered {
+    set_quantity(line.sku, quantity_of(line.sku) - line.quantity)
+  }
+}
 
-// A quantity of 0 takes the item out.
+// A quantity of 0 or less takes the item out.
 pub fn set_quantity(sku: Sku, count: Int) {
   @saved.change(it => {
     match (it.lines.find_where(line => line.sku == sku), Quantity.of(count)) {
