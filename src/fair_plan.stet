@@ -96,3 +96,18 @@ pub spec fn is_best_pair(
     }
   }
 }
+
+// The stops have just what's wanted. They're the nearest stand that can fill it, or if there's
+// none, the best pair.
+pub spec fn is_best_plan(db: State, seat: Section, wanted: [BagLine], stops: [Stop]) -> Bool {
+  (every sku: Sku {
+    stops.sum(stop => quantity_in(stop.lines, sku)) == asked_for(wanted, sku)
+  })
+    and if stops.size == 1 {
+      is_nearest(db, seat, wanted, stops[0].section)
+    } else {
+      stops.size == 2
+        and (every id: Text { not can_fill(db, wanted, id) })
+        and is_best_pair(db, seat, wanted, stops[0].section, stops[1].section)
+    }
+}

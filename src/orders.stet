@@ -28,6 +28,11 @@ NewOrder is backend.Change {
   fn save(self, user: User, edit db: State, edit tx: Tx) -> Text {
     spec agreed = @seen.value.stops
 
+    // The fan can only agree to the best plan for their own seat and bag.
+    claim if succeeds {
+      fair_plan.is_best_plan(old db, @request.seat, @request.bag, agreed)
+    }
+
     // Each stop that the fan agreed to becomes a pickup, and its goods are held once.
     claim if succeeds {
       every stop in agreed {
