@@ -19,7 +19,7 @@ The proofs take the store's tables and the sign-in on trust, and say nothing of 
 - A pickup's goods, prices, stand and fan never change. It's set aside before it's collected, and never changes once it's finished.
 - It's collected only if a worker at its stand enters the fan's code, and never after five wrong tries. The count of tries only goes up by one, or back to 0 when the fan gets a different code. Only the fan sets their code.
 - Only its stand's workers serve a pickup, and only they, the fan or a manager cancel it.
-- Only a manager changes the sections, stands, products or who works where. Every stand is on the ring, and one with open pickups doesn't move.
+- Only a manager changes the sections, stands, products or who works where. Every stand is on the ring, one with open pickups doesn't move, and one that has had any isn't removed.
 
 **Proved of placing an order**
 - Distance is the shorter way round the ring.

@@ -131,6 +131,15 @@ test "a manager can't take away goods that are held, or move the stand that has 
   })
 }
 
+test "a stand can't be removed even once its pickups are finished" {
+  play(() => {
+    (venue, ann) = (open_venue(), joined("ann"))
+    ann.send(Server.orders.cancel(order(ann, 110, [(venue.cap, 1)])))
+    removing = Server.stands.remove(Seen.of(venue.manager.send(Server.stands.one(venue.east))))
+    expect venue.manager.send(removing) fails e and e.message.contains("Close it instead")
+  })
+}
+
 test "two codes have four digits, and differ even if the same number is drawn for both" {
   number = each(0, 41, 9_998)
   drawn = two_codes(number, number)

@@ -235,6 +235,15 @@ pub State is saved_state.Stored {
 
     tx.guard_rule("a stand stays where fans were sent", stands_stay_put)
 
+    // A fan's orders and the manager's pickups can't be listed if one's stand has gone.
+    used_stands_stay = stands.all_changes(before.stands, (id, _, now) => {
+      now is not none or pickups.count_by(it => it.stand, id) == 0
+    })
+
+    kept_used_stands =
+      tx.keeps_rule("a stand that has had a pickup isn't removed", used_stands_stay)
+    proved require kept_used_stands
+
     // These three are proved from the rows alone. Their guards, above and in `invariants`, are
     // written another way, since they may only look at what changed.
     if not tx.skips_proof {

@@ -289,6 +289,14 @@ test "a stand stays where fans were sent" {
   expect broken_rule("boss", db => { db.ring = Ring { last: 140 } }) == rule
 }
 
+test "a stand that has had a pickup isn't removed" {
+  var before = sample_state(0)
+  expect broken_from(before, "boss", db => db.stands.remove("south")) is none
+  before.pickups.put("ed's", caps_for("ed", 1, status: :canceled(:by_fan), stand_id: "south"))
+  expect broken_from(before, "boss", db => db.stands.remove("south"))
+    == "a stand that has had a pickup isn't removed"
+}
+
 test "a stand never holds more than it has" {
   rule = "a stand never holds more than it has"
   expect broken_rule("di", db => order(edit db, caps_for("di", 2))) is none
