@@ -147,3 +147,12 @@ test "two codes have four digits, and differ even if the same number is drawn fo
     and drawn.second.digits == (number + 1).zero_pad(4)
   expect two_codes(9_999, 0).second.digits == "0000"
 }
+
+// The rules only compare codes, so they'd all hold even if every fan had the same one.
+test "codes are spread over all 10,000, so that five guesses seldom find one" {
+  drawn = List.filled_by(5_000, _ => random_codes())
+  for codes in [drawn.map(it => it.first.digits), drawn.map(it => it.second.digits)] {
+    // Fair draws give about 3,935 different ones, give or take 25.
+    expect 3_750 < Set.of(codes).size < 4_120
+  }
+}
