@@ -2,8 +2,13 @@
 
 ## Open questions
 - **What is a pair's "walk"?** We count the whole trip: from the seat to one stand, on to the other, and back to the seat, each leg the shorter way round. Leaving out the way back would sometimes choose a pair that strands the fan far from their seat.
-- **Should a hold run out?** The brief holds goods until the order is collected or canceled, so nothing expires by itself. The stand or a manager cancels a pickup that nobody came for.
+- **Should a hold run out?** The brief holds goods until the order is collected or canceled, so nothing expires by itself. The stand or a manager cancels a pickup that nobody came for. Until then, anyone who joins can tie up 30 of each of 12 items, for free and from anywhere, and can do it again with another email address.
 - **If one stand cancels its half of a split order, should the other half go too?** We keep it, tell the fan, and let them cancel it.
+- **Should canceled goods wait until a worker has put them back?** They go on sale at once, while they may still be in a bag. The counter says to put them back, but only until 12 more pickups have finished there, so a manager's canceling of many can hide some. The alternative is a "Put back" step, and a list that stays until it's done.
+- **Should a stand with nobody to serve get orders?** It does while it's open, and the fan is told to wait in their seat. The manager is warned if nobody is posted there, but not if its only worker hasn't accepted their invitation. The alternative is to skip such a stand.
+- **Should saving one size's count clear the report of another?** The form has all of a product's sizes, and saving it vouches for them all. So a manager who only restocks L also puts a missing M back on offer, though it's marked "Recount". The alternative is to confirm each size.
+- **May a worker say that nobody came for a pickup that wasn't set aside?** They may, as it's their only way to cancel one whose goods are there. But that fan was told to stay in their seat, and is then told that they didn't come.
+- **Are the limits on orders and on joining right?** The brief has none. 50 orders a day keeps one account from filling the server. 5,000 new fans an hour from one address allows for the stadium's Wi-Fi, but also lets a stranger have that many codes mailed, or make that many accounts. Old orders are never removed.
 
 ## Rules that always hold
 Who may see and do what:

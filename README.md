@@ -5,7 +5,7 @@ Fans order team merchandise from their seats, and are sent to the closest stand 
     stet build
     SMTP=log ADMIN_EMAIL=you@example.com ADMIN_PASSWORD=a-password tmp/main
 
-Open http://127.0.0.1:8080, sign in with those, and choose Manage and then "Load a sample stadium". To try the counter, post yourself to a stand under People. Anyone can join as a fan, with a code that's mailed to them, which `SMTP=log` prints. `stet test` runs the tests, which need Node 22.15 or later.
+Open http://127.0.0.1:8080, sign in with those, and choose Manage and then "Load a sample stadium". To try the counter, post yourself to a stand under People. Anyone can join as a fan, with a code that's mailed to them, which `SMTP=log` prints. `stet test` runs the tests, which need Node 22.15 or later. `slow/full_house.py tmp/main` takes a few minutes, and isn't among them.
 
 NOTES.md has the rules and the open questions. In the code, start at src/routing.stet, which chooses the stands, src/state.stet, which has the data and its rules, and src/access.stet, which says who sees what. src/holds.stet, src/fair_plan.stet and src/privacy.stet state much of what's proved. The page is in site/, and share/ is for both sides.
 
@@ -14,10 +14,10 @@ The proofs take the store's tables and the sign-in on trust, and say nothing of 
 
 **Proved of every mutation,** including any that's added later
 - Goods are never promised twice: a stand's open pickups never add up to more than its count of an item.
-- A count falls by just what's handed over, unless a manager recounts it. Only a stand's workers report an item missing there, and only a manager clears that.
+- A count falls by just what's handed over, unless a manager makes the change. Only a stand's workers report an item missing there, and only a manager clears that.
 - A new pickup is in its own fan's name and has a code. It's at an open stand, of goods that are on sale and not waiting for a recount, at today's prices.
 - A pickup's goods, prices, stand and fan never change. It's set aside before it's collected, and never changes once it's finished.
-- It's collected only if a worker at its stand enters the fan's code, and never after five wrong tries. The count of tries only goes up by one, or back to 0 when the fan gets a different code. Only the fan sets their code.
+- It's collected only if a worker at its stand saves a code that matches the fan's, and never after five wrong tries have been counted. The count of tries only goes up by one, or back to 0 when the fan gets a different code. Only the fan sets their code.
 - Only its stand's workers serve a pickup, and only they, the fan or a manager cancel it.
 - Only a manager changes the sections, stands, products or who works where. Every stand is on the ring, one with open pickups doesn't move, and one that has had any isn't removed.
 
@@ -30,7 +30,7 @@ The proofs take the store's tables and the sign-in on trust, and say nothing of 
 **Proved of the counter and of today's queries.** A new query has to be added to src/privacy.stet.
 - If a pickup is set aside and isn't locked, the right code collects it, and each wrong one is counted.
 - No reply or refusal depends on someone else's code, unless a worker guesses it. That covers each query that takes the State, and all four things that a worker can do. It leaves out timing, the list of people and the other mutations.
-- The pickups in a fan's orders are their own, and those on a worker's board are their stand's. It isn't proved that the lists are complete, or that other replies tell nothing about a pickup. The compiler does limit looking inside pickups and codes to the rules, three functions in src/access.stet, and the count of what's held.
+- The pickups in a fan's orders are their own, and those on a worker's board are their stand's. It isn't proved that the lists are complete, or that other replies tell nothing about a pickup. The compiler does limit looking inside pickups and codes to the rules, three functions in src/access.stet, and the count of what's held. But any code can compare a saved code with a guess, as `hand_over` does, so nothing stops a new export from answering guesses without counting them.
 
 **Checked on every save,** which is refused if it would break one
 - Only a manager sets someone else's name.
@@ -42,9 +42,12 @@ The proofs take the store's tables and the sign-in on trust, and say nothing of 
 - The shop, a quote and the stock sheet take what's held from the store's totals. An order counts the pickups again, and is refused if its plan differs from the quote. That count took about 1 ms with 5,000 open pickups of the item.
 - That the nearer stand of a pair supplies all that it can is proved only of the function that works out the shares. Whole plans are compared with a slow search, on generated rings and stadiums.
 - Proper requests are accepted, and the lists and takings are right. The server is compared with a plain model through generated days of orders, handovers, wrong codes, cancellations, recounts, closures, price changes and restarts.
+- Codes are drawn evenly from all 10,000.
+- A count that's saved late never undoes a sale, a recount or a report of a missing item.
 - No other route shows a code, or another person's pickup or email address. Anyone can see how many of an item are free.
 - Races, lost replies and crashes never order or hand over twice, or allow a sixth guess. Each race is tried in only a few orders of its tasks.
-- The rest of NOTES.md's "Other rules", and everything that the page shows. Nothing has been tried with a full stadium's worth of fans at once.
+- The rest of NOTES.md's "Other rules", and everything that the page shows.
+- The screens' queries stay quick after 5,000 fans have each canceled 50 orders, in slow/full_house.py. By hand, with 20,000 accounts, 30 stands, 5,000 pages following changes and 20 orders a second, a quote and its order took about 6 ms. Nothing larger has been tried.
 
 ## Parts that were left out
 Products are drawn, so there are no `uploads`. Stock is counted in small forms and not in data_table's `grid`, since those ask what to keep if a sale changes a count meanwhile. The map fits a phone, so it isn't `zoomable`. The manager's sections are links with their own addresses, and not `tabs`.
@@ -55,6 +58,7 @@ Stet's pages are experimental, and `stet doc KNOWN.pages` lists their known bugs
 For a hosting service, run `stet release --verify --target x86_64-linux-gnu` and then `stet deploy docker`, which adds a Dockerfile and out/backup. Ship everything in out/, and give it these settings. `stet doc DEPLOY BACKUPS` has the rest.
 - HOST=0.0.0.0 serves other machines, and PORT is 8080 by default. HOSTS lists the names that people call it by, separated by commas, such as notes.example.com or a router's nas.lan or nas.fritz.box. The server refuses any other, apart from an address or a local name such as localhost.
 - STET_BEHIND_PROXY=https says that a proxy in front of it handles TLS. With no proxy, as on a local network, set it to `none`. Passwords and cookies then travel unencrypted.
+- STET_MEMORY is its memory limit, which is otherwise the machine's. That also sets how many open pages can follow changes at once, which was 5,625 at 4G. Any more wait their turn.
 - DATA is the folder that it saves in, which has to be on a disk that lasts. After the first start, set DATA_THERE=1, so that it won't start empty if that disk is missing. Back it up with `out/backup --from FOLDER --to NEW_FOLDER`, and never with cp.
 - ADMIN_EMAIL and ADMIN_PASSWORD add a manager. Use an address that's yours, since its mail can reset the password. If no manager can sign in, a new address adds another. Managers can demote or disable each other.
 - SMTP is the mail relay's HOST:PORT, and SMTP_LOGIN is user:password@HOST if it needs a login. MAIL_FROM is the sender's address, and SITE_URL is where a mail's links lead.
