@@ -52,26 +52,31 @@ test "only a manager can tell what a member's email address is" with scenarios {
   })
 }
 
-// Nobody here calls hand_over, since two_worlds would then try Ann's real code, which is meant to
-// work. privacy.stet proves that a wrong one tells nothing.
+// two_worlds would give hand_over the code from Ann's own screen, which is meant to work. So that's
+// left out, and the outsiders try a wrong one here. privacy.stet proves that no wrong one tells.
 test "only the fan can tell what their code is" with scenarios {
   set_time_limit(5m)
-  two_worlds.run(play_with_stock, worlds => {
-    (manager, ann) = (signed_in("admin"), joined("ann"))
-    ned = people.worker_at(north_id(manager), "ned")
-    part = counter.order_one(ann, 101, only_item(ann))
-    ned.send(Server.counter.set_aside(part.id))
-    renewing = Server.orders.renew_code(part.id)
-    (bo, _) = invited("bo")
-    _ = worlds.secretly(owner: ann, outsiders: [ned, manager, bo], () => ann.post_call(renewing))
+  two_worlds.run(
+    play_with_stock,
+    worlds => {
+      (manager, ann) = (signed_in("admin"), joined("ann"))
+      ned = people.worker_at(north_id(manager), "ned")
+      part = counter.order_one(ann, 101, only_item(ann))
+      ned.send(Server.counter.set_aside(part.id))
+      renewing = Server.orders.renew_code(part.id)
+      (bo, _) = invited("bo")
+      _ = worlds.secretly(owner: ann, outsiders: [ned, manager, bo], () => ann.post_call(renewing))
 
-    manager.send(Server.people.invite("Cy", "cy@example.com", :member))
-    withdrawing = Server.people.withdraw(people.id_of(manager, "cy"))
-    for outsider in [ned, manager, bo] {
-      _ = outsider.post_call(withdrawing)
-      _ = outsider.post_call(Server.sample.load())
-    }
-  })
+      manager.send(Server.people.invite("Cy", "cy@example.com", :member))
+      withdrawing = Server.people.withdraw(people.id_of(manager, "cy"))
+      for outsider in [ned, manager, bo] {
+        _ = outsider.post_call(withdrawing)
+        _ = outsider.post_call(Server.sample.load())
+        _ = outsider.post_call(Server.counter.hand_over(part.id, counter.wrong_code(part), :cash))
+      }
+    },
+    except: ["POST /_calls/counter/hand_over"],
+  )
 }
 
 // The stock is the same in both worlds, since anyone can see that goods are held.
@@ -140,6 +145,9 @@ const only_for_managers = """
 // Returns a worker at North, who has served the fan once.
 fn staffed_stand(manager: TestClient, fan: TestClient, name: Str, cap: Sku) -> TestClient {
   worker = people.worker_at(north_id(manager), name)
+
+  // The access test needs a count that it can send again, which one that clears a report isn't.
+  stock.set_count(manager, north_id(manager), cap, 500)
   counter.serve(worker, counter.order_one(fan, 101, cap))
   worker.send(Server.counter.cancel_missing(counter.order_one(fan, 101, cap).id, cap))
   stock.set_count(manager, north_id(manager), cap, 500)
