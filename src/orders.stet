@@ -78,11 +78,13 @@ NewOrder is backend.Change {
 
     order_id = tx.new_id()
     tag = tags.first_free(db, current.stops, @tag_start)
-    @add_pickup(edit db, edit tx, order_id, tag, current.stops[0], @codes.first)
+    first_id = @add_pickup(edit db, edit tx, order_id, tag, current.stops[0], @codes.first)
     if current.stops.size > 1 {
-      @add_pickup(edit db, edit tx, order_id, tag, current.stops[1], @codes.second)
+      second_id = @add_pickup(edit db, edit tx, order_id, tag, current.stops[1], @codes.second)
+      prove is_added(old db, db, second_id, tx.user_id, agreed[1])
     }
 
+    prove is_added(old db, db, first_id, tx.user_id, agreed[0])
     order_id
   }
 }
@@ -95,7 +97,7 @@ inline fn NewOrder.add_pickup(
   tag: Str,
   stop: Stop,
   code: Code,
-) {
+) -> Text {
   id = tx.new_id()
   added = Pickup {
     order_id,
@@ -109,6 +111,7 @@ inline fn NewOrder.add_pickup(
 
   db.pickups.insert(id, Private(tx.user_id, added))
   db.codes.insert(id, Private(tx.user_id, code))
+  id
 }
 
 // Whether `id` is a new pickup for that stop, which is waiting, and has a code.
