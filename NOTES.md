@@ -1,14 +1,10 @@
 # Notes
 
 ## Open questions
-- **What is a pair's "walk"?** We count the whole trip: from the seat to one stand, on to the other, and back to the seat, each leg the shorter way round. Leaving out the way back would sometimes choose a pair that strands the fan far from their seat.
-- **Should a hold run out?** The brief holds goods until the order is collected or canceled, so nothing expires by itself. The stand or a manager cancels a pickup that nobody came for. Until then, anyone who joins can tie up 30 of each of 12 items, for free and from anywhere, and can do it again with another email address.
-- **If one stand cancels its half of a split order, should the other half go too?** We keep it, tell the fan, and let them cancel it.
 - **Should canceled goods wait until a worker has put them back?** They go on sale at once, while they may still be in a bag. The counter says to put them back, but only until 12 more pickups have finished there, so a manager's canceling of many can hide some. The alternative is a "Put back" step, and a list that stays until it's done.
 - **Should a stand with nobody to serve get orders?** It does while it's open, and the fan is told to wait in their seat. The manager is warned if nobody is posted there, but not if its only worker hasn't accepted their invitation. The alternative is to skip such a stand.
 - **Should saving one size's count clear the report of another?** The form has all of a product's sizes, and saving it vouches for them all. So a manager who only restocks L also puts a missing M back on offer, though it's marked "Recount". The alternative is to confirm each size.
 - **May a worker say that nobody came for a pickup that wasn't set aside?** They may, as it's their only way to cancel one whose goods are there. But that fan was told to stay in their seat, and is then told that they didn't come.
-- **Are the limits on orders and on joining right?** The brief has none. 50 orders a day keeps one account from filling the server. 5,000 new fans an hour from one address allows for the stadium's Wi-Fi, but also lets a stranger have that many codes mailed, or make that many accounts. Old orders are never removed.
 
 ## Rules that always hold
 Who may see and do what:
@@ -23,10 +19,12 @@ Finding a stand:
 - Distance is counted in sections, the shorter way around the ring.
 - A fan is sent to the nearest open stand that has their whole order.
 - An order is split only when no single open stand can fill it, and then between the pair with the shortest walk.
+- A pair's walk is from the seat to one stand, on to the other, and back to the seat.
 - A fan gets exactly what they ordered, at the stands and prices that they were shown, or else nothing is ordered.
 
 Holding goods:
 - Goods that are held for one fan are never promised to another until that pickup is collected or canceled. So a stand never holds more than it has.
+- A hold doesn't run out by itself.
 - A new pickup is at an open stand, of goods that are on sale and not waiting for a recount, at today's prices.
 - A new pickup's tag, which is written on its bag, differs from those of its stand's other open pickups.
 - Goods are handed over only after they've been set aside, and only with the fan's code and a payment.
@@ -40,13 +38,14 @@ Holding goods:
 - In a split order the nearer stand comes first, or the one with the lower section if they're as near. It supplies all that it can, even part of one line. Each stand gets a different code, and is paid for its own part.
 - An order that would take three stands is refused.
 - An order has up to 12 different items, and up to 10 of each. A fan may have 3 orders open at a time, and may place 50 in any 24 hours, counting those that were canceled.
-- Canceling an order cancels whatever hasn't been collected.
+- Canceling an order cancels whatever hasn't been collected. If one stand cancels its half of a split order, the other half stays.
+- Old orders are kept.
 - After 5 wrong tries a code stops working, and the fan has to get a new one from their order. It always differs from the one that it replaces.
 - If a worker cancels because an item is missing, that stand stops offering the item until a manager next saves that product's counts there. A save is stopped once if the report came while they were typing.
 - A count can't be set below what's held. Cancel those pickups first.
 - A closed stand takes no new orders, and still hands over those that it has. The same goes for a product that's off sale.
 - A stand can't move while it has open pickups, and the sections can't be renumbered while any stand has.
-- A stand that has ever had a pickup can be closed, but not removed. A size can't be dropped from a product while a stand has some.
+- A stand that has ever had a pickup can be closed, but not removed. Removing an unused stand removes all its stock. A size can't be dropped from a product while a stand has some.
 - Disabling an account takes its owner off their stand, and leaves their orders for a manager to cancel.
 - A bag stays on the fan's device, and holds nothing until they reserve it.
 - An open stand gets orders even if nobody is posted there. The manager is warned.

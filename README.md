@@ -9,6 +9,11 @@ Open http://127.0.0.1:8080, sign in with those, and choose Manage and then "Load
 
 NOTES.md has the rules and the open questions. In the code, start at src/routing.stet, which chooses the stands, src/state.stet, which has the data and its rules, and src/access.stet, which says who sees what. src/holds.stet, src/fair_plan.stet and src/privacy.stet state much of what's proved. The page is in site/, and share/ is for both sides.
 
+## Goods that are tied up
+A hold doesn't run out by itself. One account can have 3 orders open, each with up to 10 of each of 12 items. So it can tie up 360 pieces, and up to 30 of any one item, for free and from anywhere. Anyone with another email address can do it again.
+
+To free them, a manager opens Manage and then Pickups, ticks that fan's pickups, and cancels them. The goods go on sale at once. Disabling the account under People stops it from ordering again, but frees nothing by itself.
+
 ## How sure each rule is
 The proofs take the store's tables and the sign-in on trust, and say nothing of a call that panics.
 
