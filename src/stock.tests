@@ -10,6 +10,7 @@ import ./counter
 import ./people
 import ./planning
 import ./my_orders
+import ./two_stands { TwoStands, open_two_stands }
 
 with scenarios
 
@@ -124,6 +125,32 @@ test "a manager who is typing is told of an item that goes missing, before savin
     expect planning.answer(ann, 103, [(venue.jersey_m, 1), (venue.jersey_l, 5)])
       == "North: 1 Jersey (M), 5 Jersey (L)"
     expect not tab.is_visible("Recount")
+  })
+}
+
+// A new fan orders one, and Eve can't find it.
+pub fn report_missing(venue: TwoStands, fan_name: Str, sku: Sku) {
+  part = counter.order_one(account.joined(fan_name), 101, sku)
+  venue.eve.send(Server.counter.cancel_missing(part.id, sku))
+}
+
+test "restocking one size leaves the missing ones off offer" with test_tabs {
+  play(() => {
+    (venue, cy) = (open_two_stands(), account.joined("cy"))
+    report_missing(venue, "ann", venue.small)
+    report_missing(venue, "bo", venue.medium)
+    tab = venue.manager.open_tab("/manage/stands/{venue.a}")
+    tab.type("Tee, L", "25")
+    for _ in 0..2 {
+      tab.click("Save Tee")
+      expect venue.free() == [0, 0, 25]
+      expect tab.texts(css(".counts .danger")) == ["Recount", "Recount"]
+      for sku in [venue.small, venue.medium] {
+        expect orders.order(cy, 101, [(sku, 1)]) fails e and e.message.contains("sold out")
+      }
+
+      wait(2s)
+    }
   })
 }
 

@@ -1,0 +1,48 @@
+// A stadium with stand A behind section 101, where Eve works, and B behind 117, where Sue does.
+// Only A has Tees: 5 of S, 3 of M and 20 of L.
+import server/scenarios { TestClient }
+import ../share/goods { Sku }
+import ./account { signed_in }
+import ./people { worker_at }
+import ./products { add_product }
+import ./stands { add_stand }
+import ./stock { set_count }
+
+pub data TwoStands {
+  manager: TestClient,
+  a: Text,
+  b: Text,
+  eve: TestClient,
+  sue: TestClient,
+  small: Sku,
+  medium: Sku,
+  large: Sku,
+}
+
+pub fn open_two_stands() -> TwoStands {
+  manager = signed_in("admin")
+  (a, b) = (add_stand(manager, "A", 101), add_stand(manager, "B", 117))
+  product_id = add_product(manager, "Tee", 20, [:s, :m, :l])
+  it = TwoStands {
+    manager,
+    a,
+    b,
+    eve: worker_at(a, "eve"),
+    sue: worker_at(b, "sue"),
+    small: Sku { product_id, size: :s },
+    medium: Sku { product_id, size: :m },
+    large: Sku { product_id, size: :l },
+  }
+
+  set_count(manager, a, it.small, 5)
+  set_count(manager, a, it.medium, 3)
+  set_count(manager, a, it.large, 20)
+  it
+}
+
+// How many of S, M and L are free at A.
+pub fn TwoStands.free(self) -> List<Int> {
+  sheet = @manager.send(Server.stock.everywhere())
+  column = sheet.stands.find_where(it => it.id == @a) else panic("it isn't listed")
+  sheet.rows[..3].map(row => row.free[column])
+}
