@@ -11,7 +11,13 @@ import ./stands { ListedStand }
 import ./state { Shelf, State }
 
 // This has all that a save overwrites. So a form's save is stopped if any of it has changed unseen.
-pub data SizeCount { key size: ItemSize, on_hand: Count, needs_recount: Bool = false }
+// `is_confirmed` is the manager's word that a reported size's count is right. It's never saved.
+pub data SizeCount {
+  key size: ItemSize,
+  on_hand: Count,
+  needs_recount: Bool = false,
+  is_confirmed: Bool = false,
+}
 
 pub data SizeNote { size: ItemSize, held: Int }
 
@@ -82,6 +88,22 @@ export mutation recount(
   product_id: Text,
   change: Edit<List<SizeCount>>,
 ) -> List<SizeCount> {
+  spec entered = change.over(counts_of(old db, stand_id, product_id)) catch _ { List<SizeCount>() }
+
+  // Every shelf in the stadium keeps its count and its report, unless the manager changed or
+  // confirmed that very one.
+  claim if succeeds {
+    every id: Text {
+      every sku: Sku {
+        db.shelf(id, sku) == (old db).shelf(id, sku) or any count in entered {
+          (id, sku) == (stand_id, Sku { product_id, size: count.size })
+            and (count.is_confirmed or count.on_hand != (old db).shelf(id, sku).on_hand)
+            and db.shelf(id, sku).on_hand == count.on_hand
+        }
+      }
+    }
+  }
+
   _ = stands.find(db, stand_id)
   saved = counts_of(db, stand_id, product_id)
   counts = change.over(saved)

@@ -154,6 +154,41 @@ test "restocking one size leaves the missing ones off offer" with test_tabs {
   })
 }
 
+// `erased` is a forged form, which just says that the size needs no recount.
+type Entry = left | raised | lowered | confirmed | erased
+
+test "a save clears just the reports of the sizes that it changes or confirms" (
+  sizes: [(Bool, Entry); 3],
+) {
+  play(() => {
+    venue = open_two_stands()
+    product_id = venue.small.product_id
+    for i, sku in [venue.small, venue.medium, venue.large] {
+      if sizes[i].0 { report_missing(venue, "fan{i}", sku) }
+    }
+
+    opened = saved_counts(venue.manager, venue.a, product_id)
+    var typed = copy opened
+    for i, (_, entry) in sizes {
+      match entry {
+        :left => {}
+        :raised => typed[i].on_hand += 1
+        :lowered => typed[i].on_hand -= 1
+        :confirmed => typed[i].is_confirmed = true
+        :erased => typed[i].needs_recount = false
+      }
+    }
+
+    saved = venue.manager.send(Server.stock.recount(venue.a, product_id, Edit.of(opened, typed)))
+    for i, (was_reported, entry) in sizes {
+      SizeCount { size, on_hand: count, .. } = typed[i]
+      needs_recount = was_reported and entry is :left | :erased
+      expect saved[i] == SizeCount { size, on_hand: count, needs_recount }
+      expect venue.free()[i] == if needs_recount { 0 } else { count }
+    }
+  })
+}
+
 // Everything that can happen to a shelf while its form is open.
 type Meanwhile = order | set_aside | sale | fan_cancels | no_show | missing | recount | new_price
 
