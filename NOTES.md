@@ -3,7 +3,6 @@
 ## Open questions
 - **Should canceled goods wait until a worker has put them back?** They go on sale at once, while they may still be in a bag. The counter says to put them back, but only until 12 more pickups have finished there, so a manager's canceling of many can hide some. The alternative is a "Put back" step, and a list that stays until it's done.
 - **Should a stand with nobody to serve get orders?** It does while it's open, and the fan is told to wait in their seat. The manager is warned if nobody is posted there, but not if its only worker hasn't accepted their invitation. The alternative is to skip such a stand.
-- **Should saving one size's count clear the report of another?** The form has all of a product's sizes, and saving it vouches for them all. So a manager who only restocks L also puts a missing M back on offer, though it's marked "Recount". The alternative is to confirm each size.
 - **May a worker say that nobody came for a pickup that wasn't set aside?** They may, as it's their only way to cancel one whose goods are there. But that fan was told to stay in their seat, and is then told that they didn't come.
 
 ## Rules that always hold
@@ -26,6 +25,7 @@ Holding goods:
 - Goods that are held for one fan are never promised to another until that pickup is collected or canceled. So a stand never holds more than it has.
 - A hold doesn't run out by itself.
 - A new pickup is at an open stand, of goods that are on sale and not waiting for a recount, at today's prices.
+- An item that's reported missing isn't offered at that stand again until a manager recounts or confirms that very size.
 - A new pickup's tag, which is written on its bag, differs from those of its stand's other open pickups.
 - Goods are handed over only after they've been set aside, and only with the fan's code and a payment.
 - Nobody is charged twice: a pickup that's been collected or canceled never changes again.
@@ -41,7 +41,7 @@ Holding goods:
 - Canceling an order cancels whatever hasn't been collected. If one stand cancels its half of a split order, the other half stays.
 - Old orders are kept.
 - After 5 wrong tries a code stops working, and the fan has to get a new one from their order. It always differs from the one that it replaces.
-- If a worker cancels because an item is missing, that stand stops offering the item until a manager next saves that product's counts there. A save is stopped once if the report came while they were typing.
+- A save clears a size's report only if the manager changes that size's count, or ticks its "Confirm". No size starts confirmed. A save is stopped once if a report came while they were typing.
 - A count can't be set below what's held. Cancel those pickups first.
 - A closed stand takes no new orders, and still hands over those that it has. The same goes for a product that's off sale.
 - A stand can't move while it has open pickups, and the sections can't be renumbered while any stand has.

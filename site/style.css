@@ -55,7 +55,8 @@ fieldset[name=code] { display: contents }
 .counts { display: flex; flex: 1 1 18rem; flex-wrap: wrap; gap: 0.5rem }
 .counts > div { width: 5rem }
 .counts small { display: block }
-.counts input { width: 100%; min-width: 0 }
+.counts input[inputmode] { width: 100%; min-width: 0 }
+.counts .confirm { gap: 0.35rem; font-size: 0.875rem; white-space: nowrap }
 .stock-form > button { align-self: center }
 
 /* A map or a list beside what goes with it */

@@ -150,7 +150,7 @@ fn staffed_stand(manager: TestClient, fan: TestClient, name: Str, cap: Sku) -> T
   stock.set_count(manager, north_id(manager), cap, 500)
   counter.serve(worker, counter.order_one(fan, 101, cap))
   worker.send(Server.counter.cancel_missing(counter.order_one(fan, 101, cap).id, cap))
-  stock.set_count(manager, north_id(manager), cap, 500)
+  stock.set_count(manager, north_id(manager), cap, 500, is_confirmed: true)
   worker
 }
 
@@ -161,9 +161,8 @@ fn order_every_size(manager: TestClient, fan: TestClient, worker: TestClient, na
     sku = Sku { product_id, size }
     stock.set_count(manager, north_id(manager), sku, 500)
     worker.send(Server.counter.cancel_missing(counter.order_one(fan, 101, sku).id, sku))
+    stock.set_count(manager, north_id(manager), sku, 500, is_confirmed: true)
   }
-
-  stock.set_count(manager, north_id(manager), Sku { product_id, size: :m }, 500)
 }
 
 // This is called for each of two users, on one server.

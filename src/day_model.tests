@@ -31,6 +31,7 @@ type Age = Int where 0 <= it <= 3  // 0 is the latest pickup.
 
 type Chore =
   | recount(StandNumber, Item, Amount)
+  | save_unchanged(stand: StandNumber, item: Item, is_confirmed: Bool)
   | open_or_close(StandNumber)
   | start_or_stop_selling(Item)
   | reprice(Item, Dollars)
@@ -232,10 +233,15 @@ fn do_chore(cast: Cast, edit model: Model, chore: Chore) {
     :recount(stand, item, count) => {
       is_done = is_accepted(() => set_count(manager, stand_ids[stand], skus[item], count))
       expect is_done == (count >= model.held(stand, item))
-      if is_done {
+      if is_done and count != model.on_hand[stand][item] {
         model.on_hand[stand][item] = count
         model.is_missing[stand][item] = false
       }
+    }
+    :save_unchanged(stand, item, is_confirmed) => {
+      count = model.on_hand[stand][item]
+      set_count(manager, stand_ids[stand], skus[item], count, is_confirmed: is_confirmed)
+      if is_confirmed { model.is_missing[stand][item] = false }
     }
     :open_or_close(stand) => {
       model.is_open[stand] = not model.is_open[stand]

@@ -79,8 +79,8 @@ export query everywhere(_: Staff, db: State) -> StockSheet {
   StockSheet { stands: listed, rows }
 }
 
-// Saves what was counted of one product, and offers any size that needed a recount again. Since
-// this takes an Edit, it can't undo a sale or a report that was made while the form was open.
+// Saves the sizes of one product that were changed or confirmed, and offers those again. Since this
+// takes an Edit, it can't undo a sale or a report that was made while the form was open.
 export mutation recount(
   _: Staff,
   edit db: State,
@@ -89,19 +89,8 @@ export mutation recount(
   change: Edit<List<SizeCount>>,
 ) -> List<SizeCount> {
   spec entered = change.over(counts_of(old db, stand_id, product_id)) catch _ { List<SizeCount>() }
-
-  // Every shelf in the stadium keeps its count and its report, unless the manager changed or
-  // confirmed that very one.
   claim if succeeds {
-    every id: Text {
-      every sku: Sku {
-        db.shelf(id, sku) == (old db).shelf(id, sku) or any count in entered {
-          (id, sku) == (stand_id, Sku { product_id, size: count.size })
-            and (count.is_confirmed or count.on_hand != (old db).shelf(id, sku).on_hand)
-            and db.shelf(id, sku).on_hand == count.on_hand
-        }
-      }
-    }
+    changes_only_entered(old db, db, stand_id, product_id, entered)
   }
 
   _ = stands.find(db, stand_id)
@@ -111,15 +100,38 @@ export mutation recount(
     fail calls.invalid("Give a count for each of this product's sizes.")
   }
 
-  for count in counts {
+  for i, count in counts {
     invariant holds.stays_covered(old db, db)
+    invariant changes_only_entered(old db, db, stand_id, product_id, counts)
 
+    if count.on_hand == saved[i].on_hand and not count.is_confirmed { continue }
     sku = Sku { product_id, size: count.size }
     check_covers_holds(db, stand_id, sku, count.on_hand)
     db.shelves.put(shelf_key(stand_id, sku), Shelf { on_hand: count.on_hand })
   }
 
   counts_of(db, stand_id, product_id)
+}
+
+// Whether every shelf in the stadium keeps its count and its report, unless the manager changed or
+// confirmed that very one.
+spec fn changes_only_entered(
+  before: State,
+  after: State,
+  stand_id: Str,
+  product_id: Str,
+  entered: [SizeCount],
+) -> Bool {
+  every id: Text {
+    every sku: Sku {
+      after.shelf(id, sku) == before.shelf(id, sku) or any count in entered {
+        id == stand_id
+          and sku == Sku { product_id, size: count.size }
+          and (count.is_confirmed or count.on_hand != before.shelf(id, sku).on_hand)
+          and after.shelf(id, sku).on_hand == count.on_hand
+      }
+    }
+  }
 }
 
 fn check_covers_holds(db: State, stand_id: Str, sku: Sku, count: Count) {

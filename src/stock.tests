@@ -1,5 +1,5 @@
 import test_tabs { css }
-import server/scenarios { TestClient, wait }
+import server/scenarios { TestClient, becomes_true, wait }
 import ./account { signed_in }
 import ./main { play }
 import ./products { add_product, edit_product }
@@ -23,10 +23,20 @@ pub fn on_hand(manager: TestClient, stand_id: Str, sku: Sku) -> Int {
   saved_counts(manager, stand_id, sku.product_id).filter(it => it.size == sku.size)[0].on_hand
 }
 
-pub fn set_count(manager: TestClient, stand_id: Str, sku: Sku, count: Count) {
+pub fn set_count(
+  manager: TestClient,
+  stand_id: Str,
+  sku: Sku,
+  count: Count,
+  is_confirmed: Bool = false,
+) {
   saved = saved_counts(manager, stand_id, sku.product_id)
-  counts =
-    saved.map(it => if it.size == sku.size { SizeCount { ..it, on_hand: count } } else { it })
+  counts = saved.map(it => if it.size == sku.size {
+    SizeCount { ..it, on_hand: count, is_confirmed }
+  } else {
+    it
+  })
+
   _ = manager.send(Server.stock.recount(stand_id, sku.product_id, Edit.of(saved, counts)))
 }
 
@@ -94,13 +104,14 @@ test "a manager sees what's on hand, held and free" with test_tabs {
   })
 }
 
-test "saving a count that was right after all offers the item again" with test_tabs {
+test "confirming a count that was right after all offers the item again" with test_tabs {
   play(() => {
     (venue, ann) = (small_stadium.open_venue(), account.joined("ann"))
     mug = counter.order_one(ann, 130, venue.mug)
     people.worker_at(venue.west, "wes").send(Server.counter.cancel_missing(mug.id, venue.mug))
     tab = venue.manager.open_tab("/manage/stands/{venue.west}")
     expect tab.is_visible("Recount") and orders.left_in_shop(ann, venue.mug) == 0
+    tab.click("Confirm Mug, One size")
     tab.click("Save Mug")
     expect not tab.is_visible("Recount") and orders.left_in_shop(ann, venue.mug) == 1
   })
@@ -134,7 +145,7 @@ pub fn report_missing(venue: TwoStands, fan_name: Str, sku: Sku) {
   venue.eve.send(Server.counter.cancel_missing(part.id, sku))
 }
 
-test "restocking one size leaves the missing ones off offer" with test_tabs {
+test "restocking one size leaves each missing one off offer until it's counted" with test_tabs {
   play(() => {
     (venue, cy) = (open_two_stands(), account.joined("cy"))
     report_missing(venue, "ann", venue.small)
@@ -151,6 +162,37 @@ test "restocking one size leaves the missing ones off offer" with test_tabs {
 
       wait(2s)
     }
+
+    expect tab.count(css(".confirm")) == 2
+    expect not tab.is_checked("Confirm Tee, S") and not tab.is_checked("Confirm Tee, M")
+    tab.click("Confirm Tee, M")
+    tab.click("Save Tee")
+    expect venue.free() == [0, 3, 25] and tab.texts(css(".counts .danger")) == ["Recount"]
+    tab.type("Tee, S", "4")
+    tab.click("Save Tee")
+    expect venue.free() == [4, 3, 25] and not tab.is_visible("Recount")
+  })
+}
+
+test "a size that's reported again doesn't start confirmed" with test_tabs {
+  play(() => {
+    venue = open_two_stands()
+    report_missing(venue, "ann", venue.medium)
+    tab = venue.manager.open_tab("/manage/stands/{venue.a}")
+    tab.click("Confirm Tee, M")
+    match each("here", "elsewhere") {
+      "here" => tab.click("Save Tee")
+      else => set_count(venue.manager, venue.a, venue.medium, 3, is_confirmed: true)
+    }
+
+    expect becomes_true(15s, () => not tab.is_visible("Recount"))
+    report_missing(venue, "bo", venue.medium)
+    expect becomes_true(15s, () => tab.is_visible("Recount"))
+    expect not tab.is_checked("Confirm Tee, M")
+
+    tab.click("Confirm Tee, M")
+    tab.reload()
+    expect not tab.is_checked("Confirm Tee, M")
   })
 }
 

@@ -7,8 +7,19 @@ import ./merchandise { Picture, dollars }
 
 pub view StockForm(stand_id: Str, stocked: ProductStock) {
   live details = stocked.product.details
-  live needs_recount = stocked.counts.any(it => it.needs_recount)
+  live reported = stocked.counts.filter(it => it.needs_recount).map(it => it.size)
   var draft = Draft.of(stocked.counts)
+
+  // If someone else clears a report, its tick mustn't be left over for the next one.
+  task drop_old_ticks {
+    restart on @reported
+
+    for i in 0..@draft.size {
+      if @draft[i].size.value() is some(size) and not @reported.has(size) {
+        @draft[i].is_confirmed.set(false)
+      }
+    }
+  }
 
   <form
     class="stock-form"
@@ -42,13 +53,21 @@ pub view StockForm(stand_id: Str, stocked: ProductStock) {
             />
           </label>
           <Notes stocked={stocked} size={size}/>
+          if @reported.has(size) {
+            <label class="confirm">
+              <input
+                type="checkbox"
+                aria-label="Confirm {@details.name}, {size.label}"
+                data-never-store=""
+                checked={edit @draft[i].is_confirmed}
+              />
+              "Confirm"
+            </label>
+          }
         </div>
       }
     </div>
-    <button
-      aria-label="Save {@details.name}"
-      class.primary={@needs_recount or @draft.value() != stocked.counts}
-    >
+    <button aria-label="Save {@details.name}" class.primary={@draft.value() != stocked.counts}>
       "Save"
     </button>
   </form>
