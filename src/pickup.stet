@@ -19,6 +19,7 @@ pub data Pickup {
   status: Status = :waiting,
   status_at: Moment,
   wrong_codes: Int = 0,
+  needs_put_back: Bool = false,  // It's canceled, and its goods are still in their bag.
 }
 
 // A code is short enough to say aloud, so it can only be tried a few times.

@@ -59,6 +59,7 @@ pub fn keeps_terms(before: Private<Pickup>?, after: Private<Pickup>?) -> Bool {
       status: now.status,
       status_at: now.status_at,
       wrong_codes: now.wrong_codes,
+      needs_put_back: now.needs_put_back,
     }
 }
 
@@ -81,6 +82,16 @@ pub fn is_by_right_person(actor: Actor, before: Private<Pickup>?, after: Private
   match now.status {
     :canceled(_) => actor.id == earlier.owner or actor.is_manager
     else => actor.id == earlier.owner and now.status == was.status
+  }
+}
+
+pub fn tracks_bag(actor: Actor, before: Private<Pickup>?, after: Private<Pickup>?) -> Bool {
+  now = contents(after else return true)
+  was = contents(before else return not now.needs_put_back)
+  match (was.status, now.status) {
+    (:ready, :canceled(_)) => now.needs_put_back
+    (:canceled(_), _) if was.needs_put_back => now.needs_put_back or actor.stand_id == was.stand_id
+    else => was.needs_put_back or not now.needs_put_back
   }
 }
 

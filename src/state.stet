@@ -200,6 +200,11 @@ pub State is saved_state.Stored {
     )
     proved require kept_people
 
+    bags_tracked =
+      pickups.all_changes(before.pickups, (_, was, now) => pickup_rules.tracks_bag(actor, was, now))
+    kept_bags = tx.keeps_rule("a canceled bag is listed until its stand puts it back", bags_tracked)
+    proved require kept_bags
+
     only_own_codes = codes.all_changes(before.codes, (id, was, now) => {
       pickups.get(id)?.owner == tx.user_id
         and (was is none or was?.owner == tx.user_id)
