@@ -1,7 +1,6 @@
 # Notes
 
 ## Open questions
-- **Should canceled goods wait until a worker has put them back?** They go on sale at once, while they may still be in a bag. The counter says to put them back, but only until 12 more pickups have finished there, so a manager's canceling of many can hide some. The alternative is a "Put back" step, and a list that stays until it's done.
 - **Should a stand with nobody to serve get orders?** It does while it's open, and the fan is told to wait in their seat. The manager is warned if nobody is posted there, but not if its only worker hasn't accepted their invitation. The alternative is to skip such a stand.
 - **May a worker say that nobody came for a pickup that wasn't set aside?** They may, as it's their only way to cancel one whose goods are there. But that fan was told to stay in their seat, and is then told that they didn't come.
 
@@ -26,9 +25,10 @@ Holding goods:
 - A hold doesn't run out by itself.
 - A new pickup is at an open stand, of goods that are on sale and not waiting for a recount, at today's prices.
 - An item that's reported missing isn't offered at that stand again until a manager recounts or confirms that very size.
-- A new pickup's tag, which is written on its bag, differs from those of its stand's other open pickups.
+- A new pickup's tag, which is written on its bag, differs from those of its stand's other open pickups, and from those on its list to put back.
+- A pickup that's canceled after it was set aside stays on its own stand's "To put back" list, and on no other's, until a worker there marks it put back. Nobody else can.
 - Goods are handed over only after they've been set aside, and only with the fan's code and a payment.
-- Nobody is charged twice: a pickup that's been collected or canceled never changes again.
+- Nobody is charged twice: a pickup that's been collected or canceled never changes again, except that a canceled one's bag is marked put back. That changes no count, hold or takings, and nothing that the fan sees.
 - What's in a pickup, what it costs, where it is and whose it is never change.
 - A stand's count goes down by just what it hands over, unless a manager recounts it.
 
@@ -39,6 +39,8 @@ Holding goods:
 - An order that would take three stands is refused.
 - An order has up to 12 different items, and up to 10 of each. A fan may have 3 orders open at a time, and may place 50 in any 24 hours, counting those that were canceled.
 - Canceling an order cancels whatever hasn't been collected. If one stand cancels its half of a split order, the other half stays.
+- Canceled goods go on sale at once, even while they're still in a bag.
+- "To put back" shows each bag's tag, fan and goods, earliest canceled first. Those canceled together are in the order that they were placed. The counter's search covers the list, and it's hidden while it's empty. A second marking is refused. Pickups that were canceled before the list existed aren't on it.
 - Old orders are kept.
 - After 5 wrong tries a code stops working, and the fan has to get a new one from their order. It always differs from the one that it replaces.
 - A save clears a size's report only if the manager changes that size's count, or ticks its "Confirm". No size starts confirmed. A save is stopped once if a report came while they were typing.

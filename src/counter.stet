@@ -26,12 +26,14 @@ pub data Ticket {
   is_locked: Bool,
 }
 
-// The open tickets are oldest first, and the finished ones newest first.
+// The open tickets are oldest first, those to put back earliest canceled first, and the finished
+// ones newest first.
 pub data Board {
   stand_name: Text,
   section: Section,
   is_open: Bool,
   open: List<Ticket>,
+  to_put_back: List<Ticket>,
   finished: List<Ticket>,
 }
 
@@ -48,6 +50,7 @@ export query board(user: User, db: State) -> Board {
   stand_id = access.stand_of(db, user)
   stand = stands.find(db, stand_id)
   open = db.pickups.all_with_key(it => it.open_at_stand, stand_id).keys()
+  to_put_back = db.pickups.all_by(it => it.to_put_back).under(stand_id).keys()
   finished = db.pickups
     .all_by(it => it.finished_at_stand)
     .under(stand_id)
@@ -59,6 +62,7 @@ export query board(user: User, db: State) -> Board {
     section: stand.section,
     is_open: stand.is_open,
     open: open.map(id => ticket(db, user, id)),
+    to_put_back: to_put_back.map(id => ticket(db, user, id)),
     finished: finished.map(id => ticket(db, user, id)),
   }
 }
@@ -184,4 +188,14 @@ export mutation cancel_missing(user: User, edit db: State, edit tx: Tx, id: Text
     ..db.shelf(saved.stand_id, sku),
     needs_recount: true,
   })
+}
+
+// The goods went back on sale when the pickup was canceled, so this only takes it off the list.
+export mutation put_back(user: User, edit db: State, id: Text) {
+  FansPickup { fan_id, saved } = access.stand_pickup(db, user, id)
+  if saved.status is not :canceled(_) or not saved.needs_put_back {
+    fail calls.invalid("Order {saved.tag} has nothing to put back.")
+  }
+
+  db.pickups.put(id, Private(fan_id, Pickup { ..saved, needs_put_back: false }))
 }

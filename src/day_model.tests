@@ -40,7 +40,13 @@ type Chore =
 type Canceler = fan | manager | no_show | missing(Item)
 
 // `serve` sets a pickup aside, or hands it over if that has been done.
-type Deed = serve(Payment) | hand_over(Payment) | guess(Amount) | renew | cancel(Canceler)
+type Deed =
+  | serve(Payment)
+  | hand_over(Payment)
+  | guess(Amount)
+  | renew
+  | cancel(Canceler)
+  | put_back
 
 // Someone tries to order in every turn, so that the rest has pickups to work on.
 data Turn { fan: Fan, seat: Seat, counts: [Amount; 2], deeds: [(Age, Deed); 3], chore: Chore }
@@ -59,9 +65,15 @@ data Ticket {
   dollars: Int,
   status: Status = :waiting,
   wrong_tries: Int = 0,
+  was_set_aside: Bool = false,
+  was_put_back: Bool = false,
 }
 
 fn Ticket.is_open(self) -> Bool { @status is :waiting | :ready }
+
+fn Ticket.is_to_put_back(self) -> Bool {
+  @status is :canceled(_) and @was_set_aside and not @was_put_back
+}
 
 data Model {
   on_hand: List<List<Int>> = [[4, 2], [4, 4], [1, 5]],  // by stand and item
@@ -157,7 +169,16 @@ fn set_aside(cast: Cast, edit ticket: Ticket) {
   is_done =
     is_accepted(() => cast.workers[ticket.stand].send(Server.counter.set_aside(ticket.part.id)))
   expect is_done == (ticket.status is :waiting)
-  if is_done { ticket.status = :ready }
+  if not is_done { return }
+  ticket.status = :ready
+  ticket.was_set_aside = true
+}
+
+fn put_back(cast: Cast, edit ticket: Ticket) {
+  is_done =
+    is_accepted(() => cast.workers[ticket.stand].send(Server.counter.put_back(ticket.part.id)))
+  expect is_done == ticket.is_to_put_back()
+  if is_done { ticket.was_put_back = true }
 }
 
 fn try_code(cast: Cast, edit model: Model, at: Int, is_right: Bool, payment: Payment) {
@@ -224,6 +245,7 @@ fn do_deed(cast: Cast, edit model: Model, at: Int, deed: Deed) {
     :guess(times) => for _ in 0..=times { try_code(cast, edit model, at, false, :cash) }
     :renew => renew(cast, edit model.tickets[at])
     :cancel(canceler) => cancel(cast, edit model, at, canceler)
+    :put_back => put_back(cast, edit model.tickets[at])
   }
 }
 
@@ -287,6 +309,9 @@ fn compare_screens(cast: Cast, model: Model) {
     here = model.tickets.filter(it => it.stand == stand)
     board = cast.workers[stand].send(Server.counter.board())
     expect board.open.map(it => it.id) == here.filter(it => it.is_open()).map(it => it.part.id)
+    expect board.to_put_back.map(it => it.id).sorted()
+      == here.filter(it => it.is_to_put_back()).map(it => it.part.id)
+    expect board.to_put_back == board.to_put_back.sorted_by(it => it.status_at)
     expect board.finished.size == min(here.count(it => not it.is_open()), 12)
     for (payment, taken) in [(Payment.cash, report.cash), (Payment.card, report.card)] {
       paid = here.filter(it => it.status == :collected(payment))

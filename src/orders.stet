@@ -125,6 +125,7 @@ spec fn is_added(before: State, after: State, id: Str, fan_id: Str, stop: Stop) 
     and saved.lines == stop.lines
     and saved.status is :waiting
     and saved.wrong_codes == 0
+    and not saved.needs_put_back
 }
 
 // Cancels whatever hasn't been collected.

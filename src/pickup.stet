@@ -36,7 +36,8 @@ pub fn Pickup.check_open(self) {
 }
 
 pub fn Pickup.with_status(self, next: Status, now: Moment) -> Pickup {
-  Pickup { ..self, status: next, status_at: now }
+  needs_put_back = @status is :ready and next is :canceled(_)
+  Pickup { ..self, status: next, status_at: now, needs_put_back }
 }
 
 // What a fan says at the counter, to show that a pickup is theirs.
@@ -54,7 +55,8 @@ pub data PickupIndexes {
   stand: store.Index<Text>,
   open_for_fan: store.Index<Text>,
   open_at_stand: store.Index<Text>,
-  open_tag: store.Index<(Text, Text)>,  // the stand and the tag
+  tag_in_use: store.Index<(Text, Text)>,     // the stand and the tag
+  to_put_back: store.Index<(Text, Moment)>,  // the stand, and when it was canceled
   finished: store.Index<Moment>,
   finished_at_stand: store.Index<(Text, Moment)>,
   collected_at_stand: store.Index<(Text, Moment)>,
@@ -86,12 +88,17 @@ pub PickupIndexes is store.Indexes<Text, Private<Pickup>> {
         @collected_at_stand.add((pickup.stand_id, pickup.status_at))
       }
 
+      if pickup.needs_put_back {
+        @to_put_back.add((pickup.stand_id, pickup.status_at))
+        @tag_in_use.add((pickup.stand_id, pickup.tag))
+      }
+
       return
     }
 
     @open_for_fan.add(stored.owner)
     @open_at_stand.add(pickup.stand_id)
-    @open_tag.add((pickup.stand_id, pickup.tag))
+    @tag_in_use.add((pickup.stand_id, pickup.tag))
     for done, line in pickup.lines {
       invariant every key: ShelfKey {
         @held.has(key)

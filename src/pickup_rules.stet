@@ -40,7 +40,7 @@ fn is_on_offer(db: State, stand_id: Str, line: Line) -> Bool {
 pub fn has_own_tag_if_new(db: State, before: Private<Pickup>?, after: Private<Pickup>?) -> Bool {
   (none, some(added)) = (before, after) else return true
   Pickup { stand_id, tag, .. } = contents(added)
-  db.pickups.count_by(it => it.open_tag, (stand_id, tag)) == 1
+  db.pickups.count_by(it => it.tag_in_use, (stand_id, tag)) == 1
 }
 
 // Pickups are kept for good, so one account mustn't be able to add them without end.
@@ -65,9 +65,11 @@ pub fn keeps_terms(before: Private<Pickup>?, after: Private<Pickup>?) -> Bool {
 
 pub fn is_in_order(before: Private<Pickup>?, after: Private<Pickup>?) -> Bool {
   (some(earlier), some(later)) = (before, after) else return true
-  match (contents(earlier).status, contents(later).status) {
+  (was, now) = (contents(earlier), contents(later))
+  match (was.status, now.status) {
     (:waiting, :waiting | :ready | :canceled(_)) => true
     (:ready, :ready | :collected(_) | :canceled(_)) => true
+    (:canceled(_), _) => now == Pickup { ..was, needs_put_back: false }
     else => false
   }
 }

@@ -101,7 +101,7 @@ pub fn no_manager_query_tells(
 }
 
 // Everything that a worker can do to a pickup.
-pub type Deed = set_aside | hand_over(Digits, Payment) | no_show | missing(Sku)
+pub type Deed = set_aside | hand_over(Digits, Payment) | no_show | missing(Sku) | put_back
 
 // Short of guessing it, a worker gets the same reply and leaves the same pickup, whatever its code.
 pub fn no_deed_tells(
@@ -139,6 +139,7 @@ fn try_deed(
       reply = counter.hand_over(user, edit db, edit tx, id, guess, payment)
     :no_show => counter.cancel_no_show(user, edit db, edit tx, id)
     :missing(sku) => counter.cancel_missing(user, edit db, edit tx, id, sku)
+    :put_back => counter.put_back(user, edit db, id)
   }
 
   (reply, db.pickups.get(id))
@@ -168,6 +169,10 @@ pub fn fan_lists_own_orders(db: State, user: User) -> List<MyOrder> {
 pub fn worker_sees_own_stand(db: State, user: User) -> Board {
   claim if succeeds {
     every shown in result.open { is_at_own_stand(db, user.id, shown) }
+  }
+
+  claim if succeeds {
+    every shown in result.to_put_back { is_at_own_stand(db, user.id, shown) }
   }
 
   claim if succeeds {

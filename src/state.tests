@@ -13,6 +13,7 @@ fn caps_for(
   status: Status = :waiting,
   stand_id: Str = "north",
   wrong_codes: Int = 0,
+  needs_put_back: Bool = false,
 ) -> Private<Pickup> {
   line = Line { sku: one_cap, name: "Cap", kind: :cap, color: :red, price: 25, quantity }
   at = Moment.epoch()
@@ -26,6 +27,7 @@ fn caps_for(
     status,
     status_at: at,
     wrong_codes,
+    needs_put_back,
   })
 }
 
@@ -95,7 +97,7 @@ test "only a manager changes the stadium and its products" {
 // Cancels the open pickups too, since they'd stop it.
 fn renumber(edit db: State, last: Section) {
   db.pickups.put("ann's", caps_for("ann", 2, status: :canceled(:by_manager)))
-  db.pickups.put("bo's", caps_for("bo", 1, status: :canceled(:by_manager)))
+  db.pickups.put("bo's", caps_for("bo", 1, status: :canceled(:by_manager), needs_put_back: true))
   db.ring = Ring { last }
 }
 
@@ -168,6 +170,28 @@ test "only its stand serves a pickup, and only it, its fan or a manager cancels 
   expect broken_rule(each("bo", "sue"), db => db.pickups.put("ann's", canceled)) == rule
 }
 
+fn cancel(edit db: State, fan: Str, quantity: Int, needs_put_back: Bool) {
+  canceled = caps_for(fan, quantity, status: :canceled(:by_fan), needs_put_back: needs_put_back)
+  db.pickups.put("{fan}'s", canceled)
+}
+
+test "a canceled bag is listed until its stand puts it back" {
+  rule = "a canceled bag is listed until its stand puts it back"
+  expect broken_rule("bo", db => cancel(edit db, "bo", 1, needs_put_back: true)) is none
+  expect broken_rule("bo", db => cancel(edit db, "bo", 1, needs_put_back: false)) == rule
+  expect broken_rule("ann", db => cancel(edit db, "ann", 2, needs_put_back: true)) == rule
+  expect broken_rule("di", db => order(edit db, caps_for("di", 1, needs_put_back: true))) == rule
+  expect broken_rule("ned", db => cancel(edit db, "di", 1, needs_put_back: true))
+    == "a pickup is set aside before it's collected, and is finished once"
+
+  var before = sample_state(0)
+  cancel(edit before, "di", 1, needs_put_back: true)
+  for user in ["ned", "di", "boss"] {
+    broken = broken_from(before, user, db => cancel(edit db, "di", 1, needs_put_back: false))
+    expect if user == "ned" { broken is none } else { broken == rule }
+  }
+}
+
 test "a fan orders only for themselves" {
   rule = "a fan orders only for themselves"
   expect broken_rule("di", db => order(edit db, caps_for("di", 1))) is none
@@ -203,6 +227,11 @@ test "a new pickup's tag is on no other bag at its stand" {
   expect broken_rule("cy", db => order(edit db, caps_for("cy", 1))) is none
   fan = each("ann", "bo")
   expect broken_rule(fan, db => order(edit db, caps_for(fan, 1)))
+    == "a new pickup's tag is on no other bag at its stand"
+
+  var before = sample_state(0)
+  cancel(edit before, "di", 1, needs_put_back: true)
+  expect broken_from(before, "di", db => order(edit db, caps_for("di", 1)))
     == "a new pickup's tag is on no other bag at its stand"
 }
 

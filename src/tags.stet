@@ -7,12 +7,12 @@ const letters = "BCDFGHJLMNPRSTVWXZ"
 
 pub fn random_start() -> Int { Random.below(letters.size.pow(3)) }
 
-// Returns the first tag from `start` on that no open pickup has at any of these stops.
+// Returns the first tag from `start` on that's on no open pickup or canceled bag at these stops.
 pub fn first_free(db: State, stops: [Stop], start: Int) -> Text {
   var number = start
   loop {
     tag = spelled(number)
-    if stops.all(stop => db.pickups.count_by(it => it.open_tag, (stop.stand_id, tag)) == 0) {
+    if stops.all(stop => db.pickups.count_by(it => it.tag_in_use, (stop.stand_id, tag)) == 0) {
       return tag
     }
 

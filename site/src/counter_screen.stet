@@ -43,6 +43,16 @@ view CounterScreen() at "/counter" in Shell {
       on.serve={@serving_id = value}
     />
   </div>
+  if not @board.to_put_back.is_empty() {
+    <section>
+      <h2>"To put back"</h2>
+      <ul class="list put-back">
+        for ticket in @board.to_put_back if matches(ticket, @search) {
+          <PutBackRow ticket={ticket}/>
+        }
+      </ul>
+    </section>
+  }
   if not @board.finished.is_empty() {
     <section>
       <h2>"Just finished"</h2>
@@ -97,6 +107,16 @@ view TicketCard(ticket: Ticket, on.serve) {
       </button>
     }
   </article>
+}
+
+view PutBackRow(ticket: Ticket) {
+  <li>
+    <strong class="tag">{ticket.tag}</strong>
+    <div>"{ticket.fan_name} · {plan.summary(ticket.lines)}"</div>
+    <button aria-label="Put back {ticket.tag}" on.click={await Server.counter.put_back(ticket.id)}>
+      "It's put back"
+    </button>
+  </li>
 }
 
 view FinishedRow(ticket: Ticket) {
