@@ -11,6 +11,7 @@ import ./planning { answer }
 import ./small_stadium { open_venue }
 import ./stands { edit_stand }
 import ./stock { on_hand, set_count }
+import ./two_stands { open_two_stands }
 
 with scenarios
 
@@ -171,6 +172,14 @@ test "a no-show's goods go back on sale, but missing ones wait for a recount" {
     expect answer(ann, 110, [(venue.cap, 1)]) == "South: 1 Cap"
     set_count(venue.manager, venue.east, venue.cap, 1)
     expect answer(ann, 110, [(venue.cap, 1)]) == "East: 1 Cap"
+  })
+}
+
+test "a fan who was told to stay seated can't be told that nobody came" {
+  play(() => {
+    venue = open_two_stands()
+    tees = order_one(joined("ann"), 101, venue.medium, 2)
+    expect venue.eve.send(Server.counter.cancel_no_show(tees.id)) fails e and e.kind is :invalid
   })
 }
 
