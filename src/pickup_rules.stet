@@ -74,6 +74,17 @@ pub fn is_in_order(before: Private<Pickup>?, after: Private<Pickup>?) -> Bool {
   }
 }
 
+// Each reason is listed, so that a new one has to say when it's true.
+pub fn has_true_reason(before: Private<Pickup>?, after: Private<Pickup>?) -> Bool {
+  (some(earlier), some(later)) = (before, after) else return true
+  (was, now) = (contents(earlier).status, contents(later).status)
+  :canceled(reason) = now else return true
+  was == now or match reason {
+    :no_show => was is :ready
+    :by_fan | :by_manager | :missing(_) => true
+  }
+}
+
 // Who is making a change. `stand_id` is where they work.
 pub data Actor { id: Text, is_manager: Bool, stand_id: Text? }
 

@@ -184,6 +184,11 @@ pub State is saved_state.Stored {
       tx.keeps_rule("a pickup is set aside before it's collected, and is finished once", in_order)
     proved require kept_order
 
+    true_reasons =
+      pickups.all_changes(before.pickups, (_, was, now) => pickup_rules.has_true_reason(was, now))
+    kept_reasons = tx.keeps_rule("a reason for canceling fits how far the pickup got", true_reasons)
+    proved require kept_reasons
+
     actor = pickup_rules.Actor {
       id: tx.user_id,
       is_manager,
