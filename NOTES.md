@@ -2,7 +2,6 @@
 
 ## Open questions
 - **Should a stand with nobody to serve get orders?** It does while it's open, and the fan is told to wait in their seat. The manager is warned if nobody is posted there, but not if its only worker hasn't accepted their invitation. The alternative is to skip such a stand.
-- **May a worker say that nobody came for a pickup that wasn't set aside?** They may, as it's their only way to cancel one whose goods are there. But that fan was told to stay in their seat, and is then told that they didn't come.
 
 ## Rules that always hold
 Who may see and do what:
@@ -28,6 +27,7 @@ Holding goods:
 - A new pickup's tag, which is written on its bag, differs from those of its stand's other open pickups, and from those on its list to put back.
 - A pickup that's canceled after it was set aside stays on its own stand's "To put back" list, and on no other's, until a worker there marks it put back. Nobody else can.
 - Goods are handed over only after they've been set aside, and only with the fan's code and a payment.
+- A fan is never newly told that nobody came for goods that weren't set aside.
 - Nobody is charged twice: a pickup that's been collected or canceled never changes again, except that a canceled one's bag is marked put back. That changes no count, hold or takings, and nothing that the fan sees.
 - What's in a pickup, what it costs, where it is and whose it is never change.
 - A stand's count goes down by just what it hands over, unless a manager recounts it.
@@ -39,6 +39,7 @@ Holding goods:
 - An order that would take three stands is refused.
 - An order has up to 12 different items, and up to 10 of each. A fan may have 3 orders open at a time, and may place 50 in any 24 hours, counting those that were canceled.
 - Canceling an order cancels whatever hasn't been collected. If one stand cancels its half of a split order, the other half stays.
+- A worker can cancel with "We can't prepare it" only before a pickup is set aside, and with "Nobody came for it" only after. Neither reports an item missing.
 - Canceled goods go on sale at once, even while they're still in a bag.
 - "To put back" shows each bag's tag, fan and goods, earliest canceled first. Those canceled together are in the order that they were placed. The counter's search covers the list, and it's hidden while it's empty. A second marking is refused. Pickups that were canceled before the list existed aren't on it.
 - Old orders are kept.

@@ -7,7 +7,7 @@ pub table Payment | label: Str {
 }
 
 // `missing` has the name of the item that the stand couldn't find.
-pub type Reason = by_fan | by_manager | no_show | missing(Text)
+pub type Reason = by_fan | by_manager | no_show | missing(Text) | unprepared
 
 pub type Status = waiting | ready | collected(Payment) | canceled(Reason)
 
@@ -35,5 +35,6 @@ pub fn Status.detail(self) -> Text {
     :canceled(:by_manager) => "A manager canceled"
     :canceled(:no_show) => "Nobody came"
     :canceled(:missing(item)) => "{item} was missing"
+    :canceled(:unprepared) => "The stand couldn't prepare it"
   }
 }

@@ -71,6 +71,7 @@ test "only the fan can tell what their code is" with scenarios {
       withdrawing = Server.people.withdraw(people.id_of(manager, "cy"))
       for outsider in [ned, manager, bo] {
         _ = outsider.post_call(withdrawing)
+        _ = outsider.post_call(Server.counter.cancel_unprepared(part.id))
         _ = outsider.post_call(Server.sample.load())
         _ = outsider.post_call(Server.counter.hand_over(part.id, counter.wrong_code(part), :cash))
       }

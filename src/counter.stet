@@ -172,7 +172,18 @@ spec fn are_taken(
 export mutation cancel_no_show(user: User, edit db: State, edit tx: Tx, id: Text) {
   FansPickup { fan_id, saved } = access.stand_pickup(db, user, id)
   saved.check_open()
+  if saved.status is not :ready {
+    fail calls.invalid("This isn't set aside yet, so the fan was told to stay in their seat.")
+  }
+
   db.pickups.put(id, Private(fan_id, saved.with_status(:canceled(:no_show), tx.now)))
+}
+
+export mutation cancel_unprepared(user: User, edit db: State, edit tx: Tx, id: Text) {
+  FansPickup { fan_id, saved } = access.stand_pickup(db, user, id)
+  saved.check_open()
+  if saved.status is :ready { fail calls.invalid("Someone has already set this aside.") }
+  db.pickups.put(id, Private(fan_id, saved.with_status(:canceled(:unprepared), tx.now)))
 }
 
 // The count must be wrong, so this also stops the stand from promising that item to the next fan.

@@ -8,10 +8,12 @@ import ./my_orders { MyPickup, pickups_of }
 import ./orders { left_in_shop, order }
 import ./people { id_of, worker_at }
 import ./planning { answer }
+import ./put_back { bags_to_put_back }
 import ./small_stadium { open_venue }
 import ./stands { edit_stand }
 import ./stock { on_hand, set_count }
 import ./two_stands { open_two_stands }
+import ./overview
 
 with scenarios
 
@@ -33,6 +35,11 @@ fn handing_over(part: MyPickup, payment: Payment = :card) -> ExportCall<Handover
 pub fn serve(worker: TestClient, part: MyPickup, payment: Payment = :card) {
   worker.send(Server.counter.set_aside(part.id))
   expect worker.send(handing_over(part, payment)) is :collected
+}
+
+pub fn wait_in_vain(worker: TestClient, part: MyPickup) {
+  worker.send(Server.counter.set_aside(part.id))
+  worker.send(Server.counter.cancel_no_show(part.id))
 }
 
 test "goods are set aside and then handed over, once, and only then leave the count" {
@@ -71,6 +78,7 @@ test "only a stand's own workers see or touch its pickups" {
       expect other.send(Server.counter.set_aside(cap.id)) fails e and e.kind == kind
       expect other.send(handing_over(cap)) fails e and e.kind == kind
       expect other.send(Server.counter.cancel_no_show(cap.id)) fails e and e.kind == kind
+      expect other.send(Server.counter.cancel_unprepared(cap.id)) fails e and e.kind == kind
       expect other.send(Server.counter.cancel_missing(cap.id, venue.cap)) fails e and e.kind == kind
     }
   })
@@ -165,7 +173,7 @@ test "a no-show's goods go back on sale, but missing ones wait for a recount" {
   play(() => {
     (venue, ann) = (open_venue(), joined("ann"))
     eve = worker_at(venue.east, "eve")
-    eve.send(Server.counter.cancel_no_show(order_one(ann, 110, venue.cap, 3).id))
+    wait_in_vain(eve, order_one(ann, 110, venue.cap, 3))
     cap = order_one(ann, 110, venue.cap)
     expect eve.send(Server.counter.cancel_missing(cap.id, venue.mug)) fails e and e.kind is :invalid
     eve.send(Server.counter.cancel_missing(cap.id, venue.cap))
@@ -296,13 +304,49 @@ test "if one stand can't find its half, the fan is told and keeps the other" wit
   })
 }
 
+test "before a pickup is set aside, its stand can say that it can't prepare it" with test_tabs {
+  play(() => {
+    (venue, ann) = (open_two_stands(), joined("ann"))
+    id = order(ann, 101, [(venue.medium, 2)])
+    desk = venue.eve.open_tab("/counter")
+    desk.click("Problem with {first_tag(venue.eve)}")
+    expect not desk.is_visible("Nobody came for it")
+    desk.click("We can't prepare it")
+    desk.click("Cancel it")
+
+    expect ann.open_tab("/orders/{id}").is_visible("Sorry, the stand couldn't prepare this.")
+    expect desk.has_text(css(".finished"), "The stand couldn't prepare it")
+    expect venue.manager.open_tab("/manage/pickups").is_visible("The stand couldn't prepare it")
+    expect venue.free() == [5, 3, 20] and bags_to_put_back(venue.eve).is_empty()
+    expect venue.manager.send(Server.overview.today()).reports.all(it => it.to_recount.is_empty())
+  })
+}
+
+test "once a pickup is set aside, its stand can say that nobody came instead" with test_tabs {
+  play(() => {
+    (venue, ann) = (open_two_stands(), joined("ann"))
+    id = order(ann, 101, [(venue.medium, 2)])
+    (eve, tees) = (venue.eve, pickups_of(ann, id)[0])
+    eve.send(Server.counter.set_aside(tees.id))
+    expect eve.send(Server.counter.cancel_unprepared(tees.id)) fails e and e.kind is :invalid
+    expect pickups_of(ann, id)[0].status is :ready
+
+    desk = eve.open_tab("/counter")
+    desk.click("Problem with {first_tag(eve)}")
+    expect not desk.is_visible("We can't prepare it")
+    desk.click("Nobody came for it")
+    desk.click("Cancel it")
+    phone = ann.open_tab("/orders/{id}")
+    expect phone.is_visible("The stand canceled this because nobody came for it.")
+    expect bags_to_put_back(eve) == [tees.id]
+  })
+}
+
 test "the board shows its own stand's latest finished pickups, newest first" with test_tabs {
   play(() => {
     (venue, ann) = (open_venue(), joined("ann"))
     eve = worker_at(venue.east, "eve")
-    for _ in 0..12 {
-      eve.send(Server.counter.cancel_no_show(order_one(ann, 110, venue.cap).id))
-    }
+    for _ in 0..12 { wait_in_vain(eve, order_one(ann, 110, venue.cap)) }
 
     serve(eve, order_one(ann, 110, venue.cap))
     ann.send(Server.orders.cancel(order(ann, 130, [(venue.mug, 1)])))

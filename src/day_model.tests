@@ -37,7 +37,7 @@ type Chore =
   | reprice(Item, Dollars)
   | restart
 
-type Canceler = fan | manager | no_show | missing(Item)
+type Canceler = fan | manager | no_show | unprepared | missing(Item)
 
 // `serve` sets a pickup aside, or hands it over if that has been done.
 type Deed =
@@ -224,8 +224,14 @@ fn cancel(cast: Cast, edit model: Model, at: Int, canceler: Canceler) {
       if is_open { model.tickets[at].status = :canceled(:by_manager) }
     }
     :no_show => {
-      expect is_accepted(() => worker.send(Server.counter.cancel_no_show(id))) == is_open
-      if is_open { model.tickets[at].status = :canceled(:no_show) }
+      is_done = is_accepted(() => worker.send(Server.counter.cancel_no_show(id)))
+      expect is_done == (ticket.status is :ready)
+      if is_done { model.tickets[at].status = :canceled(:no_show) }
+    }
+    :unprepared => {
+      is_done = is_accepted(() => worker.send(Server.counter.cancel_unprepared(id)))
+      expect is_done == (ticket.status is :waiting)
+      if is_done { model.tickets[at].status = :canceled(:unprepared) }
     }
     :missing(item) => {
       is_done = is_accepted(() => worker.send(Server.counter.cancel_missing(id, cast.skus[item])))

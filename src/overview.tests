@@ -1,7 +1,7 @@
 import test_tabs { css }
 import server/scenarios { wait }
 import ./account { joined }
-import ./counter { order_one, serve }
+import ./counter { order_one, serve, wait_in_vain }
 import ./main { play }
 import ./people { worker_at }
 import ./small_stadium { open_venue }
@@ -19,7 +19,7 @@ test "the overview adds up what's open, and what was paid in the last 24 hours" 
     serve(eve, order_one(ann, 110, venue.cap, 2), :cash)
     serve(eve, order_one(ann, 110, venue.jersey_m), :card)
     serve(wes, order_one(ann, 130, venue.mug), :card)
-    eve.send(Server.counter.cancel_no_show(order_one(ann, 110, venue.cap).id))
+    wait_in_vain(eve, order_one(ann, 110, venue.cap))
     eve.send(Server.counter.set_aside(order_one(ann, 110, venue.cap).id))
     _ = order_one(bo, 118, venue.jersey_l)
 

@@ -81,6 +81,7 @@ pub fn has_true_reason(before: Private<Pickup>?, after: Private<Pickup>?) -> Boo
   :canceled(reason) = now else return true
   was == now or match reason {
     :no_show => was is :ready
+    :unprepared => was is :waiting
     :by_fan | :by_manager | :missing(_) => true
   }
 }

@@ -101,7 +101,13 @@ pub fn no_manager_query_tells(
 }
 
 // Everything that a worker can do to a pickup.
-pub type Deed = set_aside | hand_over(Digits, Payment) | no_show | missing(Sku) | put_back
+pub type Deed =
+  | set_aside
+  | hand_over(Digits, Payment)
+  | no_show
+  | unprepared
+  | missing(Sku)
+  | put_back
 
 // Short of guessing it, a worker gets the same reply and leaves the same pickup, whatever its code.
 pub fn no_deed_tells(
@@ -138,6 +144,7 @@ fn try_deed(
     :hand_over(guess, payment) =>
       reply = counter.hand_over(user, edit db, edit tx, id, guess, payment)
     :no_show => counter.cancel_no_show(user, edit db, edit tx, id)
+    :unprepared => counter.cancel_unprepared(user, edit db, edit tx, id)
     :missing(sku) => counter.cancel_missing(user, edit db, edit tx, id, sku)
     :put_back => counter.put_back(user, edit db, id)
   }

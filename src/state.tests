@@ -192,6 +192,20 @@ test "a canceled bag is listed until its stand puts it back" {
   }
 }
 
+test "a reason for canceling fits how far the pickup got" {
+  rule = "a reason for canceling fits how far the pickup got"
+  ending = each(Status.canceled(:no_show), Status.canceled(:unprepared))
+  anns = caps_for("ann", 2, status: ending)
+  bos = caps_for("bo", 1, status: ending, needs_put_back: true)
+  if_waiting = broken_rule("ned", db => db.pickups.put("ann's", anns))
+  if_ready = broken_rule("ned", db => db.pickups.put("bo's", bos))
+  if ending is :canceled(:no_show) {
+    expect if_waiting == rule and if_ready is none
+  } else {
+    expect if_waiting is none and if_ready == rule
+  }
+}
+
 test "a fan orders only for themselves" {
   rule = "a fan orders only for themselves"
   expect broken_rule("di", db => order(edit db, caps_for("di", 1))) is none

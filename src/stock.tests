@@ -247,7 +247,7 @@ test "a form that was opened earlier never undoes what has happened to a shelf s
       :set_aside => ned.send(Server.counter.set_aside(part.id))
       :sale => counter.serve(ned, part)
       :fan_cancels => ann.send(Server.orders.cancel(id))
-      :no_show => ned.send(Server.counter.cancel_no_show(part.id))
+      :no_show => counter.wait_in_vain(ned, part)
       :missing => ned.send(Server.counter.cancel_missing(part.id, medium))
       :recount => set_count(manager, north, medium, 7)
       :new_price => edit_product(manager, medium.product_id, it => { it.price = 5 })

@@ -64,6 +64,12 @@ pub view CancelMenu(ticket: Ticket) {
     }
   }
 
+  fn cancel_unprepared() {
+    if await agrees(ticket, "Its goods go back on sale.") {
+      await Server.counter.cancel_unprepared(ticket.id)
+    }
+  }
+
   fn cancel_missing(line: Line) {
     if await agrees(
       ticket,
@@ -75,7 +81,11 @@ pub view CancelMenu(ticket: Ticket) {
 
   <Menu class="ghost icon" aria-label="Problem with {ticket.tag}">
     view label() { <Icon name={icons.ellipsis}/> }
-    <MenuItem on.click={await cancel_no_show()}>"Nobody came for it"</MenuItem>
+    if ticket.status is :ready {
+      <MenuItem on.click={await cancel_no_show()}>"Nobody came for it"</MenuItem>
+    } else {
+      <MenuItem on.click={await cancel_unprepared()}>"We can't prepare it"</MenuItem>
+    }
     for line in ticket.lines {
       <MenuItem on.click={await cancel_missing(line)}>"Can't find {line.label()}"</MenuItem>
     }

@@ -137,5 +137,6 @@ fn news(of: Status) -> Text {
     :canceled(:no_show) => "The stand canceled this because nobody came for it."
     :canceled(:missing(item)) =>
       "Sorry, the stand couldn't find {item}. Order again, and we'll look elsewhere."
+    :canceled(:unprepared) => "Sorry, the stand couldn't prepare this."
   }
 }
