@@ -1,11 +1,13 @@
 import test_tabs { css }
-import server/scenarios { wait }
-import ./account { joined }
+import server/scenarios { anonymous, becomes_true, checkpoint, wait }
+import ./account { joined, mailed_code }
 import ./counter { order_one, serve, wait_in_vain }
 import ./main { play }
 import ./people { worker_at }
+import ./reset
 import ./small_stadium { open_venue }
-import ./stands { edit_stand }
+import ./stands { add_stand, edit_stand }
+import ./two_stands { open_two_stands }
 
 with scenarios
 
@@ -45,5 +47,22 @@ test "a manager is warned of stands with no workers, and of goods that are missi
       "Fans can be sent to North and West, where nobody works. Post a worker",
       "East couldn't find Jersey (M). Recount its stock",
     ]
+  })
+}
+
+test "a stand has no worker until one accepts their invitation" with test_tabs {
+  play(() => {
+    (manager, since) = (open_two_stands().manager, checkpoint())
+    stand_id = add_stand(manager, "C", 125)
+    manager.send(Server.people.invite("Zed", "zed@example.com", :member, stand_id: stand_id))
+    tab = manager.open_tab("/manage")
+    expect tab.texts(css("tbody td:nth-child(3)")) == ["1", "1", "0"]
+    expect tab.texts(css(".alert")) == ["Fans can be sent to C, where nobody works. Post a worker"]
+
+    code = mailed_code("zed", since)
+    wait(1m)
+    anonymous().send(Server.reset.set_password(code, "a-password"))
+    expect becomes_true(15s, () => tab.texts(css("tbody td:nth-child(3)")) == ["1", "1", "1"])
+    expect tab.count(css(".alert")) == 0
   })
 }
