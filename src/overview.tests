@@ -1,6 +1,8 @@
+import calls { ExportCall }
 import test_tabs { css }
-import server/scenarios { anonymous, becomes_true, checkpoint, wait }
-import ./account { joined, mailed_code }
+import extra/data_table { Query }
+import server/scenarios { Checkpoint, TestClient, anonymous, becomes_true, checkpoint, wait }
+import ./account { joined, mailed_code, signed_in }
 import ./counter { order_one, serve, wait_in_vain }
 import ./main { play }
 import ./people { worker_at }
@@ -50,11 +52,15 @@ test "a manager is warned of stands with no workers, and of goods that are missi
   })
 }
 
+fn inviting_zed(stand_id: Str) -> ExportCall<()> {
+  Server.people.invite("Zed", "zed@example.com", :member, stand_id: stand_id)
+}
+
 test "a stand has no worker until one accepts their invitation" with test_tabs {
   play(() => {
     (manager, since) = (open_two_stands().manager, checkpoint())
     stand_id = add_stand(manager, "C", 125)
-    manager.send(Server.people.invite("Zed", "zed@example.com", :member, stand_id: stand_id))
+    manager.send(inviting_zed(stand_id))
     tab = manager.open_tab("/manage")
     expect tab.texts(css("tbody td:nth-child(3)")) == ["1", "1", "0"]
     expect tab.texts(css(".alert")) == ["Fans can be sent to C, where nobody works. Post a worker"]
@@ -64,5 +70,40 @@ test "a stand has no worker until one accepts their invitation" with test_tabs {
     anonymous().send(Server.reset.set_password(code, "a-password"))
     expect becomes_true(15s, () => tab.texts(css("tbody td:nth-child(3)")) == ["1", "1", "1"])
     expect tab.count(css(".alert")) == 0
+  })
+}
+
+// All that can happen to a worker's account. Any of it may be refused.
+type Staffing = invite | accept | withdraw | post | take_off | disable | enable | promote
+
+fn try_staffing(manager: TestClient, stand_id: Str, step: Staffing, since: Checkpoint) {
+  id = manager.send(Server.people.list(Query { search: "zed@" })).rows.first()?.id else ""
+  _ = match step {
+    :invite => manager.post_call(inviting_zed(stand_id))
+    :accept =>
+      anonymous().post_call(Server.reset.set_password(mailed_code("zed", since), "a-password"))
+    :withdraw => manager.post_call(Server.people.withdraw(id))
+    :post => manager.post_call(Server.people.post(id, stand_id))
+    :take_off => manager.post_call(Server.people.post(id, none))
+    :disable => manager.post_call(Server.people.set_disabled(id, true))
+    :enable => manager.post_call(Server.people.set_disabled(id, false))
+    :promote => manager.post_call(Server.people.set_role(id, :manager))
+  }
+}
+
+test "someone counts as a worker just while they're posted and can sign in" (steps: [Staffing; 8]) {
+  play(() => {
+    (manager, since) = (signed_in("admin"), checkpoint())
+    stand_id = add_stand(manager, "C", 125)
+    manager.send(inviting_zed(stand_id))
+    signing_in = Server.account.sign_in("zed@example.com", "a-password")
+    for step in steps {
+      wait(1h)  // so that no sign-in is refused for coming after too many others
+      try_staffing(manager, stand_id, step, since)
+      is_posted = manager.send(Server.people.list(Query {})).rows.any(it => it.stand_id == stand_id)
+      can_sign_in = anonymous().post_call(signing_in).status() == 200
+      workers = manager.send(Server.overview.today()).reports[0].workers
+      expect workers == if is_posted and can_sign_in { 1 } else { 0 }
+    }
   })
 }
