@@ -1,7 +1,7 @@
 # Notes
 
 ## Open questions
-- **Should a stand with nobody to serve get orders?** It does while it's open, and the fan is told to wait in their seat. The manager is warned if nobody is posted there, but not if its only worker hasn't accepted their invitation. The alternative is to skip such a stand.
+There are none.
 
 ## Rules that always hold
 Who may see and do what:
@@ -51,7 +51,7 @@ Holding goods:
 - A stand that has ever had a pickup can be closed, but not removed. Removing an unused stand removes all its stock. A size can't be dropped from a product while a stand has some.
 - Disabling an account takes its owner off their stand, and leaves their orders for a manager to cancel.
 - A bag stays on the fan's device, and holds nothing until they reserve it.
-- An open stand gets orders even if nobody is posted there. The manager is warned.
+- An open stand gets orders even if nobody works there. The manager is warned. Someone who hasn't accepted their invitation doesn't count as a worker.
 - A fan's list has all their open orders, and those of their latest 40 pickups. A counter shows its latest 12 finished pickups.
 - From one internet address, 5,000 people an hour can join, and 500 can ask for a new password.
 - Prices are in US dollars. Fans pay at the stand, and the app only records whether it was by cash or card.

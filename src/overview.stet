@@ -1,6 +1,7 @@
 // How the day is going at each stand, for a manager.
 import fields
 import server/backend { Now, Staff }
+import server/members { Members }
 import ../share/goods { Sku, Usd }
 import ../share/plan { item_name }
 import ../share/ring { Ring, Section }
@@ -8,9 +9,9 @@ import ../share/status { Payment }
 import ./access
 import ./pickup { Pickup }
 import ./stands
-import ./state { Stand, State }
+import ./state { database, Stand, State }
 
-// `collected`, `cash` and `card` cover the last 24 hours.
+// `workers` counts those who can sign in. `collected`, `cash` and `card` cover the last 24 hours.
 pub data StandReport {
   key id: Text,
   name: Text,
@@ -29,12 +30,24 @@ pub StandReport is fields.Fields
 
 pub data Overview { ring: Ring, reports: List<StandReport> }
 
-export query today(staff: Staff, db: State, now: Now) -> Overview {
-  reports = stands.in_ring_order(db).map(((id, stand)) => report(staff, db, id, stand, now - 24h))
+export query today(staff: Staff, now: Now) -> Overview {
+  summarize(staff, database.state(), database.members(), now)
+}
+
+pub fn summarize(staff: Staff, db: State, accounts: Members, now: Moment) -> Overview {
+  reports =
+    stands.in_ring_order(db).map(((id, stand)) => report(staff, db, accounts, id, stand, now - 24h))
   Overview { ring: db.ring, reports }
 }
 
-fn report(staff: Staff, db: State, id: Str, stand: Stand, since: Moment) -> StandReport {
+fn report(
+  staff: Staff,
+  db: State,
+  accounts: Members,
+  id: Str,
+  stand: Stand,
+  since: Moment,
+) -> StandReport {
   open_ids = db.pickups.all_with_key(it => it.open_at_stand, id).keys()
   paid_ids = db.pickups.all_by(it => it.collected_at_stand).under(id).from((id, since)).keys()
   pickups = (open_ids + paid_ids).map(pickup_id => access.any_pickup(db, staff, pickup_id).saved)
@@ -43,7 +56,7 @@ fn report(staff: Staff, db: State, id: Str, stand: Stand, since: Moment) -> Stan
     name: stand.name,
     section: stand.section,
     is_open: stand.is_open,
-    workers: stands.workers_at(db, id).size,
+    workers: stands.workers_at(db, id).count(worker_id => can_sign_in(accounts, worker_id)),
     waiting: pickups.count(it => it.status is :waiting),
     ready: pickups.count(it => it.status is :ready),
     collected: pickups.count(it => it.status is :collected(_)),
@@ -51,6 +64,10 @@ fn report(staff: Staff, db: State, id: Str, stand: Stand, since: Moment) -> Stan
     card: takings(pickups, :card),
     to_recount: items_to_recount(db, id),
   }
+}
+
+fn can_sign_in(accounts: Members, id: Str) -> Bool {
+  accounts.get(id) is some(member) and not member.invited and not member.disabled
 }
 
 fn takings(pickups: [Pickup], payment: Payment) -> Usd {

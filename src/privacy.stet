@@ -1,6 +1,7 @@
 // Proves that no reply gives away someone else's code, and that fans and workers are shown only
 // their own pickups. Nothing calls this code: `stet prove` proves it.
 import server/backend { Now, Staff, Tx, User }
+import server/members { Members }
 import server/private_rows { Private }
 import ../share/goods { Sku }
 import ../share/status { Payment }
@@ -51,7 +52,7 @@ pub type Query = me | catalog | quote(Request) | order(Text) | orders | board
 
 pub type ManagerQuery =
   | pickups
-  | overview(Now)
+  | overview(Members, Now)
   | stock
   | stock_at(Text)
   | stands
@@ -91,7 +92,7 @@ pub fn no_manager_query_tells(
   other = swapped(db, staff.id, swap)
   match query {
     :pickups => agree(db, other, it => all_pickups.list(staff, it))
-    :overview(now) => agree(db, other, it => overview.today(staff, it, now))
+    :overview(accounts, now) => agree(db, other, it => overview.summarize(staff, it, accounts, now))
     :stock => agree(db, other, it => stock.everywhere(staff, it))
     :stock_at(id) => agree(db, other, it => stock.at_stand(staff, it, id))
     :stands => agree(db, other, it => stands.list(staff, it))
