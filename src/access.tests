@@ -68,10 +68,11 @@ test "only the fan can tell what their code is" with scenarios {
       _ = worlds.secretly(owner: ann, outsiders: [ned, manager, bo], () => ann.post_call(renewing))
 
       manager.send(Server.people.invite("Cy", "cy@example.com", :member))
+      waiting = counter.order_one(ann, 101, only_item(ann))
       withdrawing = Server.people.withdraw(people.id_of(manager, "cy"))
       for outsider in [ned, manager, bo] {
         _ = outsider.post_call(withdrawing)
-        _ = outsider.post_call(Server.counter.cancel_unprepared(part.id))
+        _ = outsider.post_call(Server.counter.cancel_unprepared(waiting.id))
         _ = outsider.post_call(Server.sample.load())
         _ = outsider.post_call(Server.counter.hand_over(part.id, counter.wrong_code(part), :cash))
       }
