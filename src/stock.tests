@@ -14,7 +14,7 @@ import ./two_stands { TwoStands, open_two_stands }
 
 with scenarios
 
-fn saved_counts(manager: TestClient, stand_id: Str, product_id: Str) -> List<SizeCount> {
+pub fn saved_counts(manager: TestClient, stand_id: Str, product_id: Str) -> List<SizeCount> {
   stocked = manager.send(Server.stock.at_stand(stand_id))
   (stocked.first_where(it => it.product.id == product_id) else panic("it isn't listed")).counts
 }
