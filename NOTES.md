@@ -30,7 +30,7 @@ Holding goods:
 - A fan is never newly told that nobody came for goods that weren't set aside.
 - Nobody is charged twice: a pickup that's been collected or canceled never changes again, except that a canceled one's bag is marked put back. That changes no count, hold or takings, and nothing that the fan sees.
 - What's in a pickup, what it costs, where it is and whose it is never change.
-- A stand's count goes down by just what it hands over, unless a manager recounts it.
+- A count changes only by what's handed over, or by a manager's recount of that item at that stand. Loading the sample, removing an unused stand and dropping a size are the only exceptions, to this and to the rule on missing items.
 
 ## Other rules
 - Sections are numbered clockwise, and the last is next to the first. A ring has 2 to 120 of them, and starts as 101 to 132.

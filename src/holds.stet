@@ -7,6 +7,7 @@ import server/private_rows { Private }
 import ../share/goods { Sku }
 import ../share/plan { Line }
 import ./pickup { Pickup, shelf_key }
+import ./pickup_rules
 import ./state { State }
 
 // ## What the brief asks for
@@ -69,7 +70,9 @@ pub spec fn counts_follow_sales(before: State, after: State, may_recount: Bool) 
       spec sold = after.pickups.sum(row => sold_in(row, stand_id, sku))
         - before.pickups.sum(row => sold_in(row, stand_id, sku))
       on_hand(before, stand_id, sku) - on_hand(after, stand_id, sku) == sold
-        or (may_recount and sold == 0)
+        or (may_recount
+          and sold == 0
+          and pickup_rules.is_counted_afresh(before, after, shelf_key(stand_id, sku)))
     }
   }
 }

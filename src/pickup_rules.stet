@@ -146,11 +146,20 @@ pub fn has_code_if_collected(
     and contents(given) == contents(expected)
 }
 
+// Whether a change may set this shelf outright: it recounts that very shelf, removes it along with
+// its stand, or fills an empty stadium, as the sample does. Dropping a size touches no shelf.
+pub fn is_counted_afresh(before: State, after: State, key: ShelfKey) -> Bool {
+  shelf = after.shelves.get(key) else return not after.stands.has(key.0)
+  shelf.recounts > (before.shelves.get(key)?.recounts else 0)
+    or (before.stands.size() == 0 and before.products.size() == 0)
+}
+
 // A count falls by just what this change hands over. Only a recount, by a manager, differs.
 pub fn counts_add_up(before: State, after: State, is_manager: Bool) -> Bool {
   after.shelves.all_changes(before.shelves, (key, _, _) => {
     handed = handed_over(before, after, key)
-    fall(before, after, key) == handed or (is_manager and handed == 0)
+    fall(before, after, key) == handed
+      or (is_manager and handed == 0 and is_counted_afresh(before, after, key))
   })
     and after.pickups.all_changes(before.pickups, (_, _, now) => {
       saved = contents(now else return true)

@@ -78,6 +78,10 @@ export mutation remove(_: Staff, edit db: State, seen: Seen<ListedStand>) {
   check_never_used(db, id)
   for key in db.shelves.all().under(id).keys() {
     invariant holds.stays_covered(old db, db)
+    invariant every other: pickup.ShelfKey {
+      db.shelves.row(other) == (old db).shelves.row(other)
+        or (other.0 == id and db.shelves.row(other) is none)
+    }
 
     db.shelves.remove(key)
   }

@@ -31,8 +31,9 @@ pub data Product {
 }
 
 // What one stand has of one size of a product, including what it holds for fans. It needs a recount
-// once a worker has failed to find one.
-pub data Shelf { on_hand: Count = 0, needs_recount: Bool = false }
+// once a worker has failed to find one. Only `stock.recount` adds to `recounts`, which is how the
+// rules tell a recount from any other change that a manager makes.
+pub data Shelf { on_hand: Count = 0, needs_recount: Bool = false, recounts: Int = 0 }
 
 pub type State {
   pub ring: Ring = Ring {},
@@ -127,13 +128,13 @@ pub State is saved_state.Stored {
     recounts_wait = shelves.all_changes(before.shelves, (key, was, now) => {
       match (was?.needs_recount == true, now?.needs_recount == true) {
         (false, true) => before.postings.get(tx.user_id) == key.0
-        (true, false) => is_manager
+        (true, false) => is_manager and pickup_rules.is_counted_afresh(before, after, key)
         else => true
       }
     })
 
     kept_recounts = tx.keeps_rule(
-      "only its stand reports an item missing, and only a manager clears that",
+      "only its stand reports an item missing, and only a recount clears that",
       recounts_wait,
     )
     proved require kept_recounts

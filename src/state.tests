@@ -46,6 +46,10 @@ fn set_caps(edit db: State, on_hand: Count) {
   db.shelves.put(shelf_key("north", one_cap), Shelf { on_hand })
 }
 
+fn recount_caps(edit db: State, on_hand: Count, stand_id: Str = "north") {
+  db.shelves.put(shelf_key(stand_id, one_cap), Shelf { on_hand, recounts: 1 })
+}
+
 // North has five caps. It holds two for Ann, and has set one aside for Bo. Cy has collected one,
 // and Di has canceled one. Ned works at North, and Sue at South.
 fn sample_state(bos_wrong_codes: Int) -> State {
@@ -124,25 +128,48 @@ fn collect(edit db: State, on_hand: Count, wrong_codes: Int = 0) {
 
 test "a count falls by what's handed over, unless a manager recounts" {
   rule = "a count falls by what's handed over, unless a manager recounts"
-  expect broken_rule("boss", db => set_caps(edit db, 9)) is none
-  expect broken_rule(each("ann", "ned"), db => set_caps(edit db, each(4, 9))) == rule
+  expect broken_rule("boss", db => recount_caps(edit db, 9)) is none
+  expect broken_rule(each("ann", "ned", "boss"), db => set_caps(edit db, each(4, 9))) == rule
+  expect broken_rule("ned", db => recount_caps(edit db, 9)) == rule
   expect broken_rule("ned", db => collect(edit db, 4)) is none
   expect broken_rule("ned", db => collect(edit db, each(3, 5))) == rule
+}
+
+test "recounting or removing one stand's stock doesn't let a manager change another's" {
+  rule = "a count falls by what's handed over, unless a manager recounts"
+  var before = sample_state(0)
+  before.shelves.put(shelf_key("south", one_cap), Shelf { on_hand: 2, needs_recount: true })
+  expect broken_from(before, "boss", db => db.shelves.remove(shelf_key("south", one_cap))) == rule
+
+  (is_removed, at_north) = (each(true, false), each(5, 6))
+  broken = broken_from(before, "boss", db => {
+    if is_removed {
+      db.shelves.remove(shelf_key("south", one_cap))
+      db.stands.remove("south")
+    } else {
+      recount_caps(edit db, 9, stand_id: "south")
+    }
+
+    set_caps(edit db, at_north)
+  })
+
+  expect if at_north == 5 { broken is none } else { broken == rule }
 }
 
 fn mark_caps(edit db: State, needs_recount: Bool) {
   db.shelves.put(shelf_key("north", one_cap), Shelf { on_hand: 5, needs_recount })
 }
 
-test "only its stand reports an item missing, and only a manager clears that" {
-  rule = "only its stand reports an item missing, and only a manager clears that"
+test "only its stand reports an item missing, and only a recount clears that" {
+  rule = "only its stand reports an item missing, and only a recount clears that"
   expect broken_rule("ned", db => mark_caps(edit db, true)) is none
   expect broken_rule(each("ann", "sue", "boss"), db => mark_caps(edit db, true)) == rule
 
   var before = sample_state(0)
   mark_caps(edit before, true)
-  expect broken_from(before, "boss", db => mark_caps(edit db, false)) is none
-  expect broken_from(before, each("ann", "ned"), db => mark_caps(edit db, false)) == rule
+  expect broken_from(before, "boss", db => recount_caps(edit db, 5)) is none
+  expect broken_from(before, "ned", db => recount_caps(edit db, 5)) == rule
+  expect broken_from(before, each("ann", "ned", "boss"), db => mark_caps(edit db, false)) == rule
 }
 
 test "a pickup is set aside before it's collected, and is finished once" {
@@ -345,6 +372,6 @@ test "a stand never holds more than it has" {
   expect broken_rule("di", db => order(edit db, caps_for("di", 2))) is none
   expect broken_rule("di", db => order(edit db, caps_for("di", 3))) == rule
   expect broken_rule("di", db => order(edit db, caps_for("di", 1, stand_id: "south"))) == rule
-  expect broken_rule("boss", db => set_caps(edit db, 3)) is none
-  expect broken_rule("boss", db => set_caps(edit db, 2)) == rule
+  expect broken_rule("boss", db => recount_caps(edit db, 3)) is none
+  expect broken_rule("boss", db => recount_caps(edit db, 2)) == rule
 }

@@ -5,7 +5,7 @@ import server/backend { Staff }
 import ../share/goods { Count, ItemSize, Sku }
 import ../share/plan { item_name }
 import ./holds
-import ./pickup { shelf_key }
+import ./pickup { ShelfKey, shelf_key }
 import ./products { ListedProduct, ProductDetails }
 import ./stands { ListedStand }
 import ./state { Shelf, State }
@@ -41,7 +41,7 @@ pub data StockSheet { stands: List<ListedStand>, rows: List<StockRow> }
 
 fn counts_of(db: State, stand_id: Str, product_id: Str) -> List<SizeCount> {
   products.find(db, product_id).sizes.map(size => {
-    Shelf { on_hand, needs_recount } = db.shelf(stand_id, Sku { product_id, size })
+    Shelf { on_hand, needs_recount, recounts: _ } = db.shelf(stand_id, Sku { product_id, size })
     SizeCount { size, on_hand, needs_recount }
   })
 }
@@ -103,11 +103,17 @@ export mutation recount(
   for i, count in counts {
     invariant holds.stays_covered(old db, db)
     invariant changes_only_entered(old db, db, stand_id, product_id, counts)
+    invariant every key: ShelfKey {
+      db.shelves.row(key) == (old db).shelves.row(key)
+        or (db.shelves.row(key) is some(shelf)
+          and shelf.recounts > ((old db).shelves.row(key)?.recounts else 0))
+    }
 
     if count.on_hand == saved[i].on_hand and not count.is_confirmed { continue }
     sku = Sku { product_id, size: count.size }
     check_covers_holds(db, stand_id, sku, count.on_hand)
-    db.shelves.put(shelf_key(stand_id, sku), Shelf { on_hand: count.on_hand })
+    recounts = db.shelf(stand_id, sku).recounts + 1
+    db.shelves.put(shelf_key(stand_id, sku), Shelf { on_hand: count.on_hand, recounts })
   }
 
   counts_of(db, stand_id, product_id)
