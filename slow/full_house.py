@@ -1,8 +1,9 @@
 #!/usr/bin/env python3
 """Has 5,000 fans join from one address, and then order and cancel as often as they may.
 
-The fans' orders are as large as they can be, and all go to one stand. Every screen has to work
-afterward, and stay quick. This takes some minutes: stet build && slow/full_house.py tmp/main
+The fans' orders are as large as they can be, and all go to one stand, which is also left with 500
+bags to put back. Every screen has to work afterward, and stay quick.
+This takes some minutes: stet build && slow/full_house.py tmp/main
 """
 import http.client
 import json
@@ -68,10 +69,15 @@ def mailed_codes(log):
     return codes if len(codes) == FANS else None
 
 
-def order_and_cancel(cookie, request, plan):
+def order_and_cancel(cookie, request, plan, worker=None):
+    """If there's a worker, they set each order aside before it's canceled."""
     fan = Client(cookie)
     for _ in range(50):
-        fan.call("orders/cancel", order_id=fan.call("orders/place", request=request, seen=plan))
+        order_id = fan.call("orders/place", request=request, seen=plan)
+        if worker:
+            pickup = fan.call("my_orders/one", id=order_id)["order"]["pickups"][0]
+            worker.call("counter/set_aside", id=pickup["id"])
+        fan.call("orders/cancel", order_id=order_id)
     assert fan.try_call("orders/place", request=request, seen=plan)[0] == 400
 
 
@@ -94,9 +100,12 @@ def play(log):
     with multiprocessing.Pool(6) as pool:
         pool.starmap(join, [(f"fan{n}@example.com", None) for n in range(FANS)])
         cookies = pool.starmap(join, wait_for(lambda: mailed_codes(log)))
-        pool.starmap(order_and_cancel, [(cookie, request, plan) for cookie in cookies])
+        pool.starmap(order_and_cancel, [(cookie, request, plan) for cookie in cookies[10:]])
 
     manager, fan = Client(manager.cookie), Client(cookies[0])
+    for cookie in cookies[:10]:
+        order_and_cancel(cookie, request, plan, worker=manager)
+    assert len(manager.call("counter/board")["to_put_back"]) == 500
     for export in ["overview/today", "all_pickups/list", "stock/everywhere", "counter/board"]:
         check_is_quick(manager, export)
     check_is_quick(manager, "stock/at_stand", stand_id=stand)
