@@ -19,9 +19,12 @@ The proofs take the store's tables and the sign-in on trust, and say nothing of 
 
 **Proved of every mutation,** including any that's added later
 - Goods are never promised twice: a stand's open pickups never add up to more than its count of an item.
-- A count falls by just what's handed over, unless a manager makes the change. Only a stand's workers report an item missing there, and only a manager clears that.
+- A count changes by just what's handed over, and a report of a missing item stays, unless a manager's change records a recount of that item at that stand. The exceptions are removing stock along with its stand, and filling a stadium that had no stands or products, as the sample does. That only the stock form's save records a recount is only tested.
+- Only a stand's workers report an item missing there.
 - A new pickup is in its own fan's name and has a code. It's at an open stand, of goods that are on sale and not waiting for a recount, at today's prices.
-- A pickup's goods, prices, stand and fan never change. It's set aside before it's collected, and never changes once it's finished.
+- A pickup's goods, prices, stand and fan never change. It's set aside before it's collected, and never changes once it's finished, except that a canceled one is marked put back.
+- A pickup is marked to be put back just when it's canceled after being set aside, and stays so until a worker at its stand says otherwise. That the counter then lists it, in order, is only tested.
+- "Nobody came" is newly given only for a pickup that's set aside, and "couldn't prepare it" only for one that isn't.
 - It's collected only if a worker at its stand saves a code that matches the fan's, and never after five wrong tries have been counted. The count of tries only goes up by one, or back to 0 when the fan gets a different code. Only the fan sets their code.
 - Only its stand's workers serve a pickup, and only they, the fan or a manager cancel it.
 - Only a manager changes the sections, stands, products or who works where. Every stand is on the ring, one with open pickups doesn't move, and one that has had any isn't removed.
@@ -32,27 +35,31 @@ The proofs take the store's tables and the sign-in on trust, and say nothing of 
 - The stops add up to just what was asked for. They're the stands, goods and prices of the plan that the page sent back, and each becomes one pickup.
 - The planner turns a proper bag down only if no stand or pair could fill it. That the order is then accepted, within the limits on orders, is only tested.
 
+**Proved of saving a count**
+- A save changes no count and clears no report, except of a size that the manager changed or confirmed, in that product at that stand. Any count that it changes becomes what was entered. That each such size is then saved and offered again is only tested.
+
 **Proved of the counter and of today's queries.** A new query has to be added to src/privacy.stet.
 - If a pickup is set aside and isn't locked, the right code collects it, and each wrong one is counted.
-- No reply or refusal depends on someone else's code, unless a worker guesses it. That covers each query that takes the State, and all four things that a worker can do. It leaves out timing, the list of people and the other mutations.
+- No reply or refusal depends on someone else's code, unless a worker guesses it. That covers each query that takes the State, the function behind the overview, and all six things that a worker can do. It leaves out timing, the list of people and the other mutations.
 - The pickups in a fan's orders are their own, and those on a worker's board are their stand's. It isn't proved that the lists are complete, or that other replies tell nothing about a pickup. The compiler does limit looking inside pickups and codes to the rules, three functions in src/access.stet, and the count of what's held. But any code can compare a saved code with a guess, as `hand_over` does, so nothing stops a new export from answering guesses without counting them.
 
 **Checked on every save,** which is refused if it would break one
 - Only a manager sets someone else's name.
-- A fan adds at most 100 pickups in 24 hours, and a new one's tag differs from those of its stand's other open pickups.
+- A fan adds at most 100 pickups in 24 hours, and a new one's tag differs from those of its stand's other open pickups and bags to put back.
 - The rules for every mutation are checked too. The check on holds uses the store's own totals, and not the planner's count.
 - The proofs are about changes. Rows that another release saved are only checked, at the start, for holds and for stands being on the ring.
 
 **Only tested**
 - The shop, a quote and the stock sheet take what's held from the store's totals. An order counts the pickups again, and is refused if its plan differs from the quote. That count took about 1 ms with 5,000 open pickups of the item.
 - That the nearer stand of a pair supplies all that it can is proved only of the function that works out the shares. Whole plans are compared with a slow search, on generated rings and stadiums.
-- Proper requests are accepted, and the lists and takings are right. The server is compared with a plain model through generated days of orders, handovers, wrong codes, cancellations, recounts, closures, price changes and restarts.
+- Proper requests are accepted, and the lists and takings are right. The server is compared with a plain model through generated days of orders, handovers, wrong codes, cancellations, bags put back, recounts, closures, price changes and restarts.
+- A stand's count of workers has just those who can sign in.
 - Codes are drawn evenly from all 10,000.
 - A count that's saved late never undoes a sale, a recount or a report of a missing item.
 - No other route shows a code, or another person's pickup or email address. Anyone can see how many of an item are free.
 - Races, lost replies and crashes never order or hand over twice, or allow a sixth guess. Each race is tried in only a few orders of its tasks.
 - The rest of NOTES.md's "Other rules", and everything that the page shows.
-- The screens' queries stay quick after 5,000 fans have each canceled 50 orders, in slow/full_house.py. By hand, with 20,000 accounts, 30 stands, 5,000 pages following changes and 20 orders a second, a quote and its order took about 6 ms. Nothing larger has been tried.
+- The screens' queries stay quick after 5,000 fans have each canceled 50 orders, with 500 bags to put back, in slow/full_house.py. That list has no limit, and with 20,000 of the largest bags at one stand, its counter's query took 1.2 s. By hand, with 20,000 accounts, 30 stands, 5,000 pages following changes and 20 orders a second, a quote and its order took about 6 ms. Nothing larger has been tried.
 
 ## Parts that were left out
 Products are drawn, so there are no `uploads`. Stock is counted in small forms and not in data_table's `grid`, since those ask what to keep if a sale changes a count meanwhile. The map fits a phone, so it isn't `zoomable`. The manager's sections are links with their own addresses, and not `tabs`.
