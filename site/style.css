@@ -121,6 +121,7 @@ fieldset[name=code] { display: contents }
 .lane .card { background: var(--card) }
 .lane .card > button { width: 100%; min-height: 2.75rem; font-weight: 600 }
 .tag { flex: none; min-width: 3.4em; padding: 0.3em 0.4em; border-radius: 0.4rem; background: var(--gold); color: var(--navy); letter-spacing: 0.08em; text-align: center }
+.list.finished small { white-space: normal }
 .stop-heading .tag { font-size: 1.25rem }
 .handover input[name=code] { height: 3.25rem; font-size: 1.75rem; font-weight: 700; letter-spacing: 0.3em; text-align: center }
 .payment { display: grid; grid-template-columns: 1fr 1fr; gap: 0.5rem }
