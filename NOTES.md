@@ -11,6 +11,8 @@ Who may see and do what:
 - Only a stand's own workers set its pickups aside and hand them over.
 - Only a manager changes the sections, the stands, the products, the counts of stock and who works where. A manager sees every pickup, and may cancel one.
 - Only the fan ever sees their pickup code. Workers and managers don't.
+- Only a stand's own workers sell there to people who walk up. They see that stand's sales and no other's. A manager sees every sale, and a fan none.
+- A stand's workers can void its sales that are less than 15 minutes old. A manager can void any sale, at any time.
 
 Finding a stand:
 - Distance is counted in sections, the shorter way around the ring.
@@ -30,7 +32,16 @@ Holding goods:
 - A fan is never newly told that nobody came for goods that weren't set aside.
 - Nobody is charged twice: a pickup that's been collected or canceled never changes again, except that a canceled one's bag is marked put back. That changes no count, hold or takings, and nothing that the fan sees.
 - What's in a pickup, what it costs, where it is and whose it is never change.
-- A count changes only by what's handed over, or by a manager's recount of that item at that stand. Loading the sample, removing an unused stand and dropping a size are the only exceptions, to this and to the rule on missing items.
+- A count changes only by what's handed over, by a sale or its void, or by a manager's recount of that item at that stand. Loading the sample, removing an unused stand and dropping a size are the only exceptions, to this and to the rule on missing items.
+
+Selling to people who walk up:
+- Goods that are held for a fan, set aside or not, are never sold to someone who walks up.
+- A sale is at an open stand, of goods that are on sale and not waiting for a recount. It goes through whole, at the prices shown, or not at all.
+- A sale lowers its own stand's counts by exactly what was sold, once, even if it's sent again after a lost reply.
+- A sale's goods, prices, payment, stand, worker and time never change, and it stays on record.
+- A void is of the whole sale, and happens once. Its goods go back on the counts, except an item that a manager has recounted or confirmed at that stand since the sale, or a size that the product no longer has. So it gives back no more than was sold, and never adds to a later recount.
+- A void never clears a report of a missing item.
+- A count that's saved late undoes neither a sale nor a void.
 
 ## Other rules
 - Sections are numbered clockwise, and the last is next to the first. A ring has 2 to 120 of them, and starts as 101 to 132.
@@ -42,15 +53,22 @@ Holding goods:
 - A worker can cancel with "We can't prepare it" only before a pickup is set aside, and with "Nobody came for it" only after. Neither reports an item missing.
 - Canceled goods go on sale at once, even while they're still in a bag.
 - "To put back" shows each bag's tag, fan and goods, earliest canceled first. Those canceled together are in the order that they were placed. The counter's search covers the list, and it's hidden while it's empty. A second marking is refused. Pickups that were canceled before the list existed aren't on it.
+- "Just finished" asks for goods to be put back only while their bag is on "To put back".
 - Old orders are kept.
+- A sale has 1 to 12 different items, and 1 to 10 of each. It doesn't count toward anyone's limits on orders.
+- Picking goods at the till holds nothing. A refusal says why, names every item that's short, and keeps what was picked. Cash or card is chosen afresh for each sale.
+- The till lists its stand's sales that are less than 15 minutes old, newest first, including those that are voided. "Sales" lists the stadium's latest 500.
+- A void asks first, and says which counts stay as they are. A closed stand's sales can still be voided. If a size was dropped and has been added again, a void gives it back.
+- Cash and card takings include the sales that were made in the last 24 hours and aren't voided, and "Walk-up" is their part. "Collected" counts only pickups.
 - After 5 wrong tries a code stops working, and the fan has to get a new one from their order. It always differs from the one that it replaces.
 - A save clears a size's report only if the manager changes that size's count, or ticks its "Confirm". No size starts confirmed. A save is stopped once if a report came while they were typing.
 - A count can't be set below what's held. Cancel those pickups first.
-- A closed stand takes no new orders, and still hands over those that it has. The same goes for a product that's off sale.
+- A closed stand takes no new orders and sells nothing, and still hands over the orders that it has. The same goes for a product that's off sale.
 - A stand can't move while it has open pickups, and the sections can't be renumbered while any stand has.
-- A stand that has ever had a pickup can be closed, but not removed. Removing an unused stand removes all its stock. A size can't be dropped from a product while a stand has some.
+- A stand that has ever had a pickup or a sale can be closed, but not removed. Removing an unused stand removes all its stock. A size can't be dropped from a product while a stand has some.
 - Disabling an account takes its owner off their stand, and leaves their orders for a manager to cancel.
-- A bag stays on the fan's device, and holds nothing until they reserve it.
+- A bag stays on the fan's device, and holds nothing until they reserve it. On a phone, its stand, total and "Reserve it" come into view once it has a section.
+- Directions name the next section along the route, from the seat or from the first stand.
 - An open stand gets orders even if nobody works there. The manager is warned. Someone who hasn't accepted their invitation doesn't count as a worker.
 - A fan's list has all their open orders, and those of their latest 40 pickups. A counter shows its latest 12 finished pickups.
 - From one internet address, 5,000 people an hour can join, and 500 can ask for a new password.
