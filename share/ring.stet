@@ -35,6 +35,25 @@ pub fn Ring.steps(self, from: Section, to: Section) -> Int {
   if (to - from).floor_mod(@size()) == length { length } else { -length }
 }
 
+// The first section that's passed on the shorter way from one section to a different one.
+pub fn Ring.next_toward(self, from: Section, to: Section) -> Section {
+  // It's next to the start, and following it never leads away from the goal.
+  claim if @has(from) and @has(to) and from != to {
+    @has(result)
+      and @distance(from, result) == 1
+      and @distance(result, to) == @distance(from, to) - 1
+  }
+
+  if @steps(from, to) > 0 {
+    if from == @last { @first } else { from + 1 }
+  } else {
+    if from == @first { @last } else { from - 1 }
+  }
+}
+
 expect Ring {}.steps(103, 106) == 3 and Ring {}.steps(106, 103) == -3
 expect Ring {}.steps(131, 102) == 3 and Ring {}.steps(102, 131) == -3
 expect Ring {}.steps(101, 117) == 16 and Ring {}.steps(110, 110) == 0
+expect Ring {}.next_toward(130, 101) == 131 and Ring {}.next_toward(104, 101) == 103
+expect Ring {}.next_toward(132, 103) == 101 and Ring {}.next_toward(101, 130) == 132
+expect Ring {}.next_toward(101, 117) == 102  // Half way round, it's the way that the map draws.

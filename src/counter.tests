@@ -300,7 +300,7 @@ test "if one stand can't find its half, the fan is told and keeps the other" wit
     phone = ann.open_tab("/orders/{id}")
     expect phone.texts(css(".badge")) == ["Canceled", "Waiting"]
     expect phone.has_text(css("main"), "the stand couldn't find Jersey (M)")
-    expect phone.is_visible("Section 130 · 4 sections counterclockwise from your seat")
+    expect phone.is_visible("Section 130 · 4 sections from your seat, toward 101")
   })
 }
 

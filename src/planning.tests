@@ -89,8 +89,8 @@ test "the bag shows each stop, the way there and the total" with test_tabs {
     tab.type("Your section", "102")
     expect tab.texts(css(".stop h3")) == ["North", "West"]
     expect tab.texts(css(".way")) == [
-      "Section 103 · 1 section clockwise from your seat",
-      "Section 130 · 5 sections counterclockwise from the first stand",
+      "Section 103 · 1 section from your seat, toward 103",
+      "Section 130 · 5 sections from the first stand, toward 102",
     ]
     expect tab.texts(css(".lines .what")) == ["2 × Jersey (M)", "1 × Mug"]
     expect tab.texts(css(".lines .number")) == ["$179.98", "$12.50"]

@@ -37,9 +37,9 @@ pub fn way_to(ring: Ring, seat: Section, stops: [Stop], index: Int) -> Text {
     return if index == 0 { "Right behind your section, {to}" } else { "Also behind section {to}" }
   }
 
-  direction = if steps > 0 { "clockwise" } else { "counterclockwise" }
+  length = steps.abs().with_noun("section", "sections")
   start = if index == 0 { "your seat" } else { "the first stand" }
-  "Section {to} · {steps.abs().with_noun("section", "sections")} {direction} from {start}"
+  "Section {to} · {length} from {start}, toward {ring.next_toward(from, to)}"
 }
 
 pub view StopHeading(number: Int?, name: Str, way: Str, children: view()) {
