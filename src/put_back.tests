@@ -1,6 +1,6 @@
 // The counter's list of bags that were canceled after they had been set aside.
 import tasks
-import test_tabs { css }
+import test_tabs { BrowserTab, css }
 import server/scenarios { TestClient, kill, start }
 import ./account { joined }
 import ./all_pickups
@@ -122,4 +122,25 @@ test "the counter shows each bag's tag, fan and goods, earliest canceled first" 
     desk.click("Put back {tags[0]}")
     expect not desk.is_visible("To put back")
   })
+}
+
+test "a finished pickup asks to be put back only while its bag is on the list" with test_tabs {
+  play(() => {
+    (venue, ann) = (open_two_stands(), joined("ann"))
+    ann.send(Server.orders.cancel(order(ann, 101, [(venue.small, 1)])))
+    id = order(ann, 101, [(venue.large, 1)])
+    venue.eve.send(Server.counter.set_aside(pickups_of(ann, id)[0].id))
+    ann.send(Server.orders.cancel(id))
+
+    desk = venue.eve.open_tab("/counter")
+    expect endings(desk)
+      == ["The fan canceled. Put back anything that was set aside.", "The fan canceled"]
+    desk.click(css(".put-back button"))
+    expect endings(desk) == ["The fan canceled", "The fan canceled"]
+  })
+}
+
+// What "Just finished" says after each pickup's time.
+fn endings(desk: BrowserTab) -> List<Text> {
+  desk.texts(css(".finished small")).map(line => "{line.cut_text(" · ").1 else line}")
 }

@@ -57,7 +57,9 @@ view CounterScreen() at "/counter" in Shell {
     <section>
       <h2>"Just finished"</h2>
       <ul class="list finished">
-        for ticket in @board.finished if matches(ticket, @search) { <FinishedRow ticket={ticket}/> }
+        for ticket in @board.finished if matches(ticket, @search) {
+          <FinishedRow ticket={ticket} needs_put_back={@board.to_put_back.has(ticket)}/>
+        }
       </ul>
     </section>
   }
@@ -119,21 +121,23 @@ view PutBackRow(ticket: Ticket) {
   </li>
 }
 
-view FinishedRow(ticket: Ticket) {
+view FinishedRow(ticket: Ticket, needs_put_back: Bool) {
   <li>
     <strong class="tag">{ticket.tag}</strong>
     <div>
       "{ticket.fan_name} · {plan.summary(ticket.lines)}"
-      <small>"{locale.moment_time(ticket.status_at)} · {ending(ticket)}"</small>
+      <small>"{locale.moment_time(ticket.status_at)} · {ending(ticket, needs_put_back)}"</small>
     </div>
     <StatusBadge of={ticket.status}/>
   </li>
 }
 
-fn ending(ticket: Ticket) -> Text {
+fn ending(ticket: Ticket, needs_put_back: Bool) -> Text {
   if ticket.status is :collected(_) {
     "{ticket.status.detail()}, {dollars(plan.total(ticket.lines))}"
-  } else {
+  } else if needs_put_back {
     "{ticket.status.detail()}. Put back anything that was set aside."
+  } else {
+    ticket.status.detail()
   }
 }
