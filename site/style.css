@@ -6,7 +6,9 @@
   --radius: 0.75rem;
   --navy: #0d1f4b;
   --gold: #fbbf24;
+  --bottom-bar: 0px;
 }
+@media (max-width: 48rem) { :root { --bottom-bar: 3.5rem } }
 
 h1 { font-weight: 800; letter-spacing: -0.02em }
 main > * p, main h3, .doorway p { margin-block: 0 }
@@ -104,6 +106,12 @@ fieldset[name=code] { display: contents }
 .total { display: flex; justify-content: space-between; padding-top: 0.6rem; border-top: 1px solid var(--border); font-size: 1.1rem; font-weight: 700 }
 .reserve { display: grid; gap: 0.5rem; text-align: center }
 .reserve button { min-height: 3rem; font-size: 1.05rem; font-weight: 700 }
+/* On a phone the answer comes before the map, and its total stays in view however long it is. */
+@media (width < 56rem) {
+  #answer { order: -1 }
+  #answer, #answer-title { scroll-margin-block: 4.25rem var(--bottom-bar) }
+  .checkout { position: sticky; bottom: var(--bottom-bar); padding-bottom: 0.5rem; background: var(--card) }
+}
 
 /* A fan's orders */
 .order-cards { display: grid; grid-template-columns: repeat(auto-fill, minmax(min(20rem, 100%), 1fr)); gap: 1rem; align-items: start; padding: 0; list-style: none }

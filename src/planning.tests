@@ -3,9 +3,11 @@ import server/scenarios { TestClient, becomes_true }
 import ../share/goods { Sku }
 import ./account { joined }
 import ./main { play }
-import ./products { edit_product }
+import ./products { add_product, edit_product }
 import ./small_stadium { open_venue }
 import ./stands { edit_stand }
+import ./stock { set_count }
+import ./two_stands { open_two_stands }
 
 with scenarios
 
@@ -129,5 +131,61 @@ test "an item that goes off sale can be taken out of the bag" with test_tabs {
     expect becomes_true(15s, () => tab.is_visible("This item is no longer on sale."))
     tab.click("Take it out")
     expect tab.texts(css(".stop h3")) == ["East"]
+  })
+}
+
+// Whether it's all between the bars at the top and the foot of the window.
+pub fn is_in_view(phone: BrowserTab, target: Str) -> Bool {
+  (box, top) = (phone.bounding_box(target), phone.bounding_box(css(".shell > header")))
+  bottom = phone.bounding_box(css("nav[aria-label=Main]"))
+  max(top.y + top.height, 0.0) <= box.y and box.y + box.height <= bottom.y
+}
+
+fn shows_answer(phone: BrowserTab, stand: Str, total: Str) -> Bool {
+  is_in_view(phone, css(".stop h3", text: stand))
+    and is_in_view(phone, css(".total .number", text: total))
+    and is_in_view(phone, "Reserve it")
+}
+
+test "on a phone, entering a section brings the answer into view" with test_tabs {
+  play(() => {
+    _ = open_two_stands().add_caps()
+    phone = joined("ann").open_tab("/")
+    phone.resize(390, 800)
+    for button in ["Tee in S", "Add Tee", "Tee in L", "Add Tee", "Add Cap", "Find my stand"] {
+      phone.click(button)
+    }
+
+    phone.type("Your section", "130")
+    expect shows_answer(phone, "A", "$68.00") and is_in_view(phone, css(".way"))
+    expect phone.texts(css(".way")) == ["Section 101 · 3 sections from your seat, toward 131"]
+    phone.click(css(".section", text: "104"))
+    expect shows_answer(phone, "A", "$68.00")
+    expect phone.texts(css(".way")) == ["Section 101 · 3 sections from your seat, toward 103"]
+
+    // The section is kept for the next visit.
+    phone.click("Shop")
+    phone.click("Find my stand")
+    expect shows_answer(phone, "A", "$68.00")
+  })
+}
+
+test "the answer to the longest bag is in view too" with test_tabs {
+  play(() => {
+    venue = open_two_stands()
+    names = List.filled_by(12, n => "Commemorative Championship Pin {n}")
+    for name in names {
+      product_id = add_product(venue.manager, name, 5, [:one_size])
+      set_count(venue.manager, venue.a, Sku { product_id, size: :one_size }, 1)
+    }
+
+    phone = joined("ann").open_tab("/")
+    phone.resize(390, 800)
+    for name in names { phone.click("Add {name}") }
+    phone.click("Find my stand")
+    phone.type("Your section", "130")
+    expect shows_answer(phone, "A", "$60.00")
+    phone.click(css(".section", text: "104"))
+    expect shows_answer(phone, "A", "$60.00")
   })
 }

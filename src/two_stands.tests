@@ -40,6 +40,13 @@ pub fn open_two_stands() -> TwoStands {
   it
 }
 
+// Adds Caps, at $28, of which A has 4.
+pub fn TwoStands.add_caps(self) -> Sku {
+  cap = Sku { product_id: add_product(@manager, "Cap", 28, [:one_size]), size: :one_size }
+  set_count(@manager, @a, cap, 4)
+  cap
+}
+
 // How many of S, M and L are free at A.
 pub fn TwoStands.free(self) -> List<Int> {
   sheet = @manager.send(Server.stock.everywhere())

@@ -88,6 +88,20 @@ view Directions(ring: Ring, request: Request) {
   live latest = Server.planning.quote(request)
   live shown = calls.keep_previous(@latest)
   live stops = if @shown.value?.outcome is some(:planned(found)) { found.stops } else { [] }
+  live answered_seat = @shown.value?.request.seat
+
+  // On a phone the answer is below the bag. Only a new section brings it up, so that the bag's
+  // buttons stay under the fan's finger.
+  task show_answer {
+    restart on @answered_seat
+
+    if @answered_seat is not none and Window.matches_media("(width < 56rem)") {
+      Window.scroll_into_view("answer")
+
+      // If it doesn't all fit, the top is the part to show, since the total follows the window.
+      if not @stops.is_empty() { Window.scroll_into_view("answer-title") }
+    }
+  }
 
   <div class="card route" aria-busy={@latest is none}>
     <RouteMap ring={ring} seat={request.seat} stops={@stops} on.pick={my_bag.set_seat("{value}")}/>
@@ -101,19 +115,19 @@ view Directions(ring: Ring, request: Request) {
             is_current={quote.request == request}
           />
         </Proposal>
-        :refused(reason) => <p role="alert" class="alert warning">{reason}</p>
+        :refused(reason) => <p id="answer" role="alert" class="alert warning">{reason}</p>
       }
     }
   </div>
 }
 
 view Proposal(ring: Ring, proposed: Plan, children: view()) {
-  <div class="stack">
+  <div id="answer" class="stack">
     if proposed.stops.size == 1 {
-      <h2>"The closest stand with everything"</h2>
+      <h2 id="answer-title">"The closest stand with everything"</h2>
     } else {
       <hgroup>
-        <h2>"It takes two stops"</h2>
+        <h2 id="answer-title">"It takes two stops"</h2>
         <p>"No one stand has it all. This pair is the shortest walk there and back."</p>
       </hgroup>
     }
@@ -127,8 +141,10 @@ view Proposal(ring: Ring, proposed: Plan, children: view()) {
         <Lines lines={stop.lines}/>
       </div>
     }
-    <p class="total">"Total " <span class="number">{dollars(proposed.total())}</span></p>
-    children()
+    <div class="checkout stack">
+      <p class="total">"Total " <span class="number">{dollars(proposed.total())}</span></p>
+      children()
+    </div>
   </div>
 }
 
