@@ -8,6 +8,7 @@ import ../share/goods { Sku }
 import ../share/plan { Line }
 import ./pickup { Pickup, shelf_key }
 import ./pickup_rules
+import ./sale { Sale }
 import ./state { State }
 
 // ## What the brief asks for
@@ -63,12 +64,19 @@ spec fn sold_in(row: Private<Pickup>?, stand_id: Str, sku: Sku) -> Int {
   }
 }
 
-// Whether every count has fallen by just what was handed over, or else was recounted.
+spec fn taken_by(row: Private<Sale>?, stand_id: Str, sku: Sku) -> Int {
+  saved = pickup.inside(row) else return 0
+  if row?.owner == stand_id { quantity_in(saved.lines, sku) } else { 0 }
+}
+
+// Whether every count has fallen by just what was handed over or sold, or else was recounted.
 pub spec fn counts_follow_sales(before: State, after: State, may_recount: Bool) -> Bool {
   every stand_id: Text {
     every sku: Sku {
       spec sold = after.pickups.sum(row => sold_in(row, stand_id, sku))
         - before.pickups.sum(row => sold_in(row, stand_id, sku))
+        + after.sales.sum(row => taken_by(row, stand_id, sku))
+        - before.sales.sum(row => taken_by(row, stand_id, sku))
       on_hand(before, stand_id, sku) - on_hand(after, stand_id, sku) == sold
         or (may_recount
           and sold == 0

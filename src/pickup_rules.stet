@@ -3,6 +3,7 @@
 import server/private_rows { Private }
 import ../share/plan { Line }
 import ./pickup { Code, Pickup, ShelfKey, shelf_key }
+import ./sale_rules
 import ./state { State }
 
 // These are from NOTES.md, and are kept apart from the limits that the mutations use.
@@ -10,7 +11,7 @@ const tries_allowed = 5
 const pickups_in_a_day = 100
 
 // The rules may look inside anyone's row. main.stet stops other code from calling this.
-fn contents<T: Copy>(stored: Private<T>) -> T {
+pub fn contents<T: Copy>(stored: Private<T>) -> T {
   stored.read(private_rows.read_as(stored.owner)) else panic("an owner can read their own row")
 }
 
@@ -28,7 +29,7 @@ pub fn is_on_offer_if_new(db: State, before: Private<Pickup>?, after: Private<Pi
     and lines.all(line => is_on_offer(db, stand_id, line))
 }
 
-fn is_on_offer(db: State, stand_id: Str, line: Line) -> Bool {
+pub fn is_on_offer(db: State, stand_id: Str, line: Line) -> Bool {
   product = db.products.get(line.sku.product_id) else return false
   product.is_on_sale
     and product.sizes.has(line.sku.size)
@@ -154,33 +155,46 @@ pub fn is_counted_afresh(before: State, after: State, key: ShelfKey) -> Bool {
     or (before.stands.size() == 0 and before.products.size() == 0)
 }
 
-// A count falls by just what this change hands over. Only a recount, by a manager, differs.
+// A count falls by just what this change hands over or sells. Only a recount, by a manager, differs.
 pub fn counts_add_up(before: State, after: State, is_manager: Bool) -> Bool {
   after.shelves.all_changes(before.shelves, (key, _, _) => {
-    handed = handed_over(before, after, key)
-    fall(before, after, key) == handed
-      or (is_manager and handed == 0 and is_counted_afresh(before, after, key))
+    gone = goods_gone(before, after, key)
+    fall(before, after, key) == gone
+      or (is_manager and gone == 0 and is_counted_afresh(before, after, key))
   })
     and after.pickups.all_changes(before.pickups, (_, _, now) => {
       saved = contents(now else return true)
       keys = saved.lines.map(line => shelf_key(saved.stand_id, line.sku))
-      saved.status is not :collected(_)
-        or keys.all(key => fall(before, after, key) == handed_over(before, after, key))
+      saved.status is not :collected(_) or fall_by_goods_gone(before, after, keys)
     })
+    and after.sales.all_changes(before.sales, (_, _, now) => {
+      fall_by_goods_gone(before, after, sale_rules.shelves_of(now else return true))
+    })
+}
+
+fn fall_by_goods_gone(before: State, after: State, keys: [ShelfKey]) -> Bool {
+  keys.all(key => fall(before, after, key) == goods_gone(before, after, key))
 }
 
 fn fall(before: State, after: State, key: ShelfKey) -> i128 {
   i128(before.shelves.get(key)?.on_hand else 0) - i128(after.shelves.get(key)?.on_hand else 0)
 }
 
+fn goods_gone(before: State, after: State, key: ShelfKey) -> i128 {
+  handed_over(before, after, key) + sale_rules.sold(before, after, key)
+}
+
 fn handed_over(before: State, after: State, key: ShelfKey) -> i128 {
   after.pickups.total_change(before.pickups, stored => {
     saved = contents(stored)
     if saved.status is not :collected(_) { return 0 }
-    saved.lines
-      .filter(line => shelf_key(saved.stand_id, line.sku) == key)
-      .sum(line => Int(line.quantity))
+    quantity_from(key, saved.stand_id, saved.lines)
   })
+}
+
+// How many of a stand's lines' goods come from one shelf.
+pub fn quantity_from(key: ShelfKey, stand_id: Str, lines: [Line]) -> Int {
+  lines.filter(line => shelf_key(stand_id, line.sku) == key).sum(line => Int(line.quantity))
 }
 
 pub fn is_covered_by_stock(db: State, stored: Private<Pickup>) -> Bool {

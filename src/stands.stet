@@ -101,6 +101,12 @@ fn check_never_used(db: State, id: Str) {
     )
   }
 
+  if db.sales.count_by(it => it.stand, id) > 0 {
+    fail calls.invalid(
+      "This stand has had sales, which need it for their records. Close it instead."
+    )
+  }
+
   prove every sku: Sku { holds.promised(db, id, sku) == 0 } by {
     holds.others_add_nothing(db.pickups.contents(), [], id, sku)
   }

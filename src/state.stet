@@ -10,6 +10,8 @@ import ./holds
 import ./pickup { Code, Pickup, PickupIndexes, ShelfKey, shelf_key }
 import ./pickup_rules
 import ./roles { Role }
+import ./sale { Sale, SaleIndexes }
+import ./sale_rules
 
 // A form shows the message that follows each `where`.
 pub type UserName = Text
@@ -50,6 +52,9 @@ pub type State {
   // What was entered at each handover, by pickup id, so that the rules can compare it with the
   // fan's code. The worker owns it, so a mutation can't pass by copying the fan's row.
   pub codes_given: store.Table<Text, Private<Code>> = store.Table(),
+
+  // Each is owned by its stand, and access.stet says who may look inside.
+  pub sales: store.Table<Text, Private<Sale>, store.InMemory, SaleIndexes> = store.Table(),
 }
 
 pub State is store.Tables
@@ -103,7 +108,8 @@ pub State is saved_state.Stored {
   // These run after every change. If one is broken, nothing is saved. Each `proved require` also
   // proves that no mutation can break its rule.
   fn rules(before: State, after: State, edit tx: saved_state.Tx) {
-    State { ring, names, stands, postings, products, shelves, pickups, codes, codes_given } = after
+    State { ring, names, stands, postings, products, shelves, pickups, codes, codes_given, sales } =
+      after
     is_manager = tx.role >= Role.manager.rank()
 
     only_own_name = names.all_changes(before.names, (member_id, _, _) => member_id == tx.user_id)
@@ -123,7 +129,7 @@ pub State is saved_state.Stored {
     proved require kept_crew
 
     counts_add_up = pickup_rules.counts_add_up(before, after, is_manager)
-    tx.guard_rule("a count falls by what's handed over, unless a manager recounts", counts_add_up)
+    tx.guard_rule("a count follows handovers and sales, unless a manager recounts", counts_add_up)
 
     recounts_wait = shelves.all_changes(before.shelves, (key, was, now) => {
       match (was?.needs_recount == true, now?.needs_recount == true) {
@@ -254,6 +260,43 @@ pub State is saved_state.Stored {
     kept_used_stands =
       tx.keeps_rule("a stand that has had a pickup isn't removed", used_stands_stay)
     proved require kept_used_stands
+
+    stands_with_sales_stay = stands.all_changes(before.stands, (id, _, now) => {
+      now is not none or sales.count_by(it => it.stand, id) == 0
+    })
+
+    kept_selling_stands =
+      tx.keeps_rule("a stand that has had a sale isn't removed", stands_with_sales_stay)
+    proved require kept_selling_stands
+
+    sold_by_worker = sales.all_changes(before.sales, (_, was, now) => {
+      sale_rules.is_own_if_new(actor, tx.now, was, now)
+    })
+
+    kept_sellers =
+      tx.keeps_rule("only a stand's workers sell there, in their own name", sold_by_worker)
+    proved require kept_sellers
+
+    sold_on_offer = sales.all_changes(before.sales, (_, was, now) => {
+      sale_rules.is_on_offer_if_new(before, was, now)
+    })
+
+    kept_sale_offer = tx.keeps_rule(
+      "a sale is of goods that an open stand offers, at today's prices",
+      sold_on_offer,
+    )
+    proved require kept_sale_offer
+
+    recounts_noted = sales.all_changes(before.sales, (_, was, now) => {
+      sale_rules.notes_recounts_if_new(before, was, now)
+    })
+
+    kept_notes = tx.keeps_rule("a sale notes the recounts that came before it", recounts_noted)
+    proved require kept_notes
+
+    same_sales = sales.all_changes(before.sales, (_, was, now) => sale_rules.keeps_terms(was, now))
+    kept_sales = tx.keeps_rule("what was sold never changes", same_sales)
+    proved require kept_sales
 
     // These three are proved from the rows alone. Their guards, above and in `invariants`, are
     // written another way, since they may only look at what changed.

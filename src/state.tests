@@ -126,8 +126,8 @@ fn collect(edit db: State, on_hand: Count, wrong_codes: Int = 0) {
   set_caps(edit db, on_hand)
 }
 
-test "a count falls by what's handed over, unless a manager recounts" {
-  rule = "a count falls by what's handed over, unless a manager recounts"
+test "a count follows handovers and sales, unless a manager recounts" {
+  rule = "a count follows handovers and sales, unless a manager recounts"
   expect broken_rule("boss", db => recount_caps(edit db, 9)) is none
   expect broken_rule(each("ann", "ned", "boss"), db => set_caps(edit db, each(4, 9))) == rule
   expect broken_rule("ned", db => recount_caps(edit db, 9)) == rule
@@ -136,7 +136,7 @@ test "a count falls by what's handed over, unless a manager recounts" {
 }
 
 test "recounting or removing one stand's stock doesn't let a manager change another's" {
-  rule = "a count falls by what's handed over, unless a manager recounts"
+  rule = "a count follows handovers and sales, unless a manager recounts"
   var before = sample_state(0)
   before.shelves.put(shelf_key("south", one_cap), Shelf { on_hand: 2, needs_recount: true })
   expect broken_from(before, "boss", db => db.shelves.remove(shelf_key("south", one_cap))) == rule
@@ -374,4 +374,113 @@ test "a stand never holds more than it has" {
   expect broken_rule("di", db => order(edit db, caps_for("di", 1, stand_id: "south"))) == rule
   expect broken_rule("boss", db => recount_caps(edit db, 3)) is none
   expect broken_rule("boss", db => recount_caps(edit db, 2)) == rule
+}
+
+// ## Sales
+
+fn caps_sold(quantity: Int, worker_id: Str = "ned") -> Sale {
+  Sale {
+    worker_id,
+    lines: [Line { sku: one_cap, name: "Cap", kind: :cap, color: :red, price: 25, quantity }],
+    payment: :cash,
+    sold_at: Moment.epoch(),
+    recounts: Map.of([one_cap], sku => (sku, 0)),
+  }
+}
+
+// Records a sale at North, and leaves this many caps there.
+fn sell(edit db: State, sold: Sale, on_hand: Count) {
+  db.sales.put("sale", Private("north", sold))
+  set_caps(edit db, on_hand)
+}
+
+test "a sale lowers its own stand's count by just what was sold" {
+  rule = "a count follows handovers and sales, unless a manager recounts"
+  expect broken_rule("ned", db => sell(edit db, caps_sold(1), 4)) is none
+  expect broken_rule("ned", db => sell(edit db, caps_sold(1), each(3, 5))) == rule
+  expect broken_rule("sue", db => {
+    db.sales.put("sale", Private("south", caps_sold(1, worker_id: "sue")))
+    set_caps(edit db, 4)
+  }) == rule
+}
+
+test "goods that are held for a fan are never sold" {
+  expect broken_rule("ned", db => sell(edit db, caps_sold(2), 3)) is none
+  expect broken_rule("ned", db => sell(edit db, caps_sold(3), 2))
+    == "a stand never holds more than it has"
+}
+
+test "only a stand's workers sell there, in their own name" {
+  rule = "only a stand's workers sell there, in their own name"
+  other = each("ann", "sue", "boss")
+  expect broken_rule(other, db => sell(edit db, caps_sold(1, worker_id: other), 4)) == rule
+  expect broken_rule("ned", db => sell(edit db, caps_sold(1, worker_id: other), 4)) == rule
+  postdated = Sale { ..caps_sold(1), sold_at: Moment.epoch() + 1h }
+  expect broken_rule("ned", db => sell(edit db, postdated, 4)) == rule
+}
+
+test "a sale is of goods that an open stand offers, at today's prices" {
+  var before = sample_state(0), sold = caps_sold(1), left = 4
+  match each("closed", "off sale", "size", "price", "empty", "long") {
+    "closed" => before.stands.put("north", Stand { name: "North", section: 101, is_open: false })
+    "off sale" => before.products.put("cap", Product { ..cap, is_on_sale: false })
+    "size" => before.products.put("cap", Product { ..cap, sizes: [:m] })
+    "price" => before.products.put("cap", Product { ..cap, price: 26 })
+    "empty" => (sold.lines, left) = ([], 5)
+    else => {
+      set_caps(edit before, 17)
+      sold.lines = sold.lines.flat_map(line => List.filled(13, line))
+    }
+  }
+
+  expect broken_from(before, "ned", db => sell(edit db, sold, left))
+    == "a sale is of goods that an open stand offers, at today's prices"
+}
+
+test "goods that are waiting for a recount aren't sold" {
+  var before = sample_state(0)
+  mark_caps(edit before, true)
+  expect broken_from(before, "ned", db => {
+    db.sales.put("sale", Private("north", caps_sold(1)))
+    db.shelves.put(shelf_key("north", one_cap), Shelf { on_hand: 4, needs_recount: true })
+  }) == "a sale is of goods that an open stand offers, at today's prices"
+}
+
+test "a sale notes the recounts that came before it" {
+  recounts = each(Map<Sku, Int>(), Map.of([one_cap], sku => (sku, 1)))
+  expect broken_rule("ned", db => sell(edit db, Sale { ..caps_sold(1), recounts }, 4))
+    == "a sale notes the recounts that came before it"
+}
+
+// Ned has sold one of North's five caps.
+fn after_sale() -> State {
+  var sample = sample_state(0)
+  sell(edit sample, caps_sold(1), 4)
+  sample
+}
+
+test "what was sold never changes" {
+  var sold = caps_sold(1), left = 4
+  match each("goods", "price", "payment", "worker", "time", "recounts") {
+    "goods" => (sold, left) = (caps_sold(2), 3)
+    "price" => sold.lines[0].price = 1
+    "payment" => sold.payment = :card
+    "worker" => sold.worker_id = "sue"
+    "time" => sold.sold_at += 1h
+    else => sold.recounts[one_cap] = 1
+  }
+
+  (user, rule) = (each("ned", "boss"), "what was sold never changes")
+  expect broken_from(after_sale(), user, db => sell(edit db, sold, left)) == rule
+  expect broken_from(after_sale(), user, db => {
+    db.sales.remove("sale")
+    set_caps(edit db, 5)
+  }) == rule
+}
+
+test "a stand that has had a sale isn't removed" {
+  var before = sample_state(0)
+  before.sales.put("sale", Private("south", caps_sold(1, worker_id: "sue")))
+  expect broken_from(before, "boss", db => db.stands.remove("south"))
+    == "a stand that has had a sale isn't removed"
 }
