@@ -14,6 +14,7 @@ import ./shop
 import ./counter
 import ./sample
 import ./my_orders
+import ./till
 
 // This fails if a user can see or change what's another's, or use what's only for managers. It
 // finds each export by itself.
@@ -142,15 +143,17 @@ fn play_with_stock(scene: fn()) {
 const only_for_managers = """
   /_calls/* except /_calls/account/* /_calls/reset/* /_calls/session /_calls/sign_out
   /_calls/shop/* /_calls/planning/* /_calls/orders/* /_calls/my_orders/* /_calls/counter/*
+  /_calls/till/*
   """
 
-// Returns a worker at North, who has served the fan once.
+// Returns a worker at North, who has served the fan once, and made a sale.
 fn staffed_stand(manager: TestClient, fan: TestClient, name: Str, cap: Sku) -> TestClient {
   worker = people.worker_at(north_id(manager), name)
 
   // The access test needs a count that it can send again, which one that clears a report isn't.
   stock.set_count(manager, north_id(manager), cap, 500)
   counter.serve(worker, counter.order_one(fan, 101, cap))
+  _ = till.sell_to_walk_up(worker, [(cap, 1)])
   worker.send(Server.counter.cancel_missing(counter.order_one(fan, 101, cap).id, cap))
   stock.set_count(manager, north_id(manager), cap, 500, is_confirmed: true)
   worker
@@ -182,6 +185,7 @@ fn set_up_users(name: Str) -> Customer {
     staff_only: [
       "/_calls/all_pickups/*", "/_calls/counter/*", "/_calls/overview/*", "/_calls/people/*",
       "/_calls/products/*", "/_calls/sample/*", "/_calls/stands/*", "/_calls/stock/*",
+      "/_calls/till/*",
     ],
     refused: [(signed_out, "/_calls/account/me"), (clerk, only_for_managers)],
     leavers: [(leaver, admin.new_call(Server.people.set_disabled(leaver_id, true)))],

@@ -141,7 +141,7 @@ export mutation hand_over(
   :collected
 }
 
-fn take_from_shelves(edit shelves: store.Table<ShelfKey, Shelf>, stand_id: Str, lines: [Line]) {
+pub fn take_from_shelves(edit shelves: store.Table<ShelfKey, Shelf>, stand_id: Str, lines: [Line]) {
   claim are_taken(old shelves, shelves, stand_id, lines)
 
   for done, line in lines {

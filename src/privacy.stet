@@ -17,6 +17,7 @@ import ./shop
 import ./stands
 import ./state { State }
 import ./stock
+import ./till
 
 // ## Codes
 
@@ -48,7 +49,7 @@ fn agree<T, E>(db: State, other: State, call: fn(State) -> T fails E) -> ProofOn
 }
 
 // Every query that takes the State. Add a case for each new one.
-pub type Query = me | catalog | quote(Request) | order(Text) | orders | board
+pub type Query = me | catalog | quote(Request) | order(Text) | orders | board | till
 
 pub type ManagerQuery =
   | pickups
@@ -78,6 +79,7 @@ pub fn no_query_tells(db: State, user: User, query: Query, swap: Swap) -> ProofO
     :order(id) => agree(db, other, it => my_orders.one(user, it, id))
     :orders => agree(db, other, it => my_orders.list(user, it))
     :board => agree(db, other, it => counter.board(user, it))
+    :till => agree(db, other, it => till.goods_on_sale(user, it))
   }
 }
 

@@ -17,6 +17,7 @@ import ./shop
 import ./stands
 import ./state { database }
 import ./stock
+import ./till
 
 // To keep one user from filling the server, add `calls_per_tenant` (`stet doc OVERLOAD`).
 pub fn config() -> http.Config {
@@ -41,6 +42,7 @@ pub fn add(edit router: backend.Router) {
   shop.add_routes(edit router)
   stands.add_routes(edit router)
   stock.add_routes(edit router)
+  till.add_routes(edit router)
   backend.add_sign_out(edit router, database)
   router.background(() => account_mail.send_codes(database))
   router.background(() => account_mail.send_links(database))

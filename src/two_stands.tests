@@ -6,7 +6,7 @@ import ./account { signed_in }
 import ./people { worker_at }
 import ./products { add_product }
 import ./stands { add_stand }
-import ./stock { set_count }
+import ./stock { on_hand, set_count }
 
 pub data TwoStands {
   manager: TestClient,
@@ -45,6 +45,11 @@ pub fn TwoStands.add_caps(self) -> Sku {
   cap = Sku { product_id: add_product(@manager, "Cap", 28, [:one_size]), size: :one_size }
   set_count(@manager, @a, cap, 4)
   cap
+}
+
+// A's counts of S, M and L.
+pub fn TwoStands.counts(self) -> List<Int> {
+  [@small, @medium, @large].map(sku => on_hand(@manager, @a, sku))
 }
 
 // How many of S, M and L are free at A.

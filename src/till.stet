@@ -1,0 +1,122 @@
+// How a stand's workers sell to people who walk up.
+import calls { Seen }
+import server/backend { Tx, User }
+import server/private_rows { Private }
+import ../share/bag { max_lines }
+import ../share/goods { Color, ItemSize, Kind, Price, Sku }
+import ../share/plan { Line }
+import ../share/status { Payment }
+import ./access
+import ./counter
+import ./holds
+import ./products
+import ./sale { Sale }
+import ./stands
+import ./state { Product, State }
+
+pub data TillSize { key size: ItemSize, free: Int, needs_recount: Bool }
+
+pub data TillProduct {
+  key id: Text,
+  name: Text,
+  price: Price,
+  kind: Kind,
+  color: Color,
+  sizes: List<TillSize>,
+}
+
+pub data Till { stand_id: Text, stand_name: Text, is_open: Bool, products: List<TillProduct> }
+
+// What a worker has picked, as their till showed it.
+pub data Basket { stand_id: Text, lines: List<Line> }
+
+export query goods_on_sale(user: User, db: State) -> Till {
+  stand_id = access.stand_of(db, user)
+  stand = stands.find(db, stand_id)
+  on_sale = db.products.all().to_list().filter(((_, product)) => product.is_on_sale)
+  Till {
+    stand_id,
+    stand_name: stand.name,
+    is_open: stand.is_open,
+    products: on_sale.map(((id, product)) => till_product(db, stand_id, id, product)),
+  }
+}
+
+fn till_product(db: State, stand_id: Str, id: Str, product: Product) -> TillProduct {
+  Product { name, price, kind, color, .. } = product
+  sizes = product.sizes.map(size => {
+    sku = Sku { product_id: id, size }
+    TillSize {
+      size,
+      free: db.free(stand_id, sku),
+      needs_recount: db.shelf(stand_id, sku).needs_recount,
+    }
+  })
+
+  TillProduct { id, name, price, kind, color, sizes }
+}
+
+// Records a sale, and returns its id. The basket's stand and prices are only compared with the
+// saved ones, so it can't be used to choose either.
+export mutation sell(
+  user: User,
+  edit db: State,
+  edit tx: Tx,
+  seen: Seen<Basket>,
+  payment: Payment,
+) -> Text {
+  stand_id = access.stand_of(db, user)
+  if seen.value.stand_id != stand_id {
+    fail calls.invalid("You've been posted to another stand. Check the sale, and record it again.")
+  }
+
+  if not stands.find(db, stand_id).is_open {
+    fail calls.invalid("This stand is closed, so it can't sell anything.")
+  }
+
+  lines = seen.value.lines
+  check_can_sell(db, stand_id, lines)
+  seen.check_unchanged(
+    Basket { stand_id, lines: lines.map(line => as_listed(db, line)) },
+    message: "A price or a product has just changed. Check the total, and record it again.",
+  )
+
+  id = tx.new_id()
+  recounts = Map.of(lines, line => (line.sku, db.shelf(stand_id, line.sku).recounts))
+  sold = Sale { worker_id: user.id, lines, payment, sold_at: tx.now, recounts }
+  counter.take_from_shelves(edit db.shelves, stand_id, lines)
+  db.sales.insert(id, Private(stand_id, sold))
+  id
+}
+
+fn check_can_sell(db: State, stand_id: Str, lines: [Line]) {
+  if lines.is_empty() { fail calls.invalid("Pick something to sell first.") }
+  if lines.size > max_lines {
+    fail calls.invalid("A sale can have up to {max_lines} different items.")
+  }
+
+  // Each line is checked by itself, so two for one item could both count on the same goods.
+  if Set.of(lines.map(line => line.sku)).size < lines.size {
+    fail calls.invalid("The same item is in this sale twice.")
+  }
+
+  problems = lines.filter_map(line => problem_with(db, stand_id, line))
+  if not problems.is_empty() { fail calls.invalid(problems.join(" ")) }
+}
+
+fn problem_with(db: State, stand_id: Str, line: Line) -> Text? {
+  is_on_sale = db.products.get(line.sku.product_id) is some(product)
+    and product.is_on_sale
+    and product.sizes.has(line.sku.size)
+  if not is_on_sale { return "{line.label()} is no longer on sale." }
+  shelf = db.shelf(stand_id, line.sku)
+  if shelf.needs_recount { return "{line.label()} is waiting for a recount." }
+  free = Int(shelf.on_hand) - holds.count(db, stand_id, line.sku)
+  if line.quantity <= free { return none }
+  "{line.label()} is short, with {free} free here."
+}
+
+fn as_listed(db: State, line: Line) -> Line {
+  Product { name, kind, color, price, .. } = products.find(db, line.sku.product_id)
+  Line { ..line, name, kind, color, price }
+}
