@@ -5,6 +5,7 @@ import server/backend { Staff, User }
 import server/private_rows { Private }
 import ./pickup { Code, Pickup }
 import ./roles { Role }
+import ./sale { Sale }
 import ./state { State }
 
 pub fn is_manager(user: User) -> Bool { user.role >= Role.manager.rank() }
@@ -76,6 +77,8 @@ pub fn stand_pickup(db: State, user: User, id: Str) -> FansPickup {
   fail calls.not_found("Your stand has no such pickup.")
 }
 
+pub data StandsSale { stand_id: Text, saved: Sale }
+
 // ## Managers
 
 // Only the server's own check of a manager's role makes a Staff.
@@ -86,4 +89,13 @@ pub fn any_pickup(db: State, _: Staff, id: Str) -> FansPickup {
   }
 
   fail calls.not_found("There's no such pickup.")
+}
+
+pub fn any_sale(db: State, _: Staff, id: Str) -> StandsSale {
+  if db.sales.get(id) is some(stored)
+      and stored.read(private_rows.read_as(stored.owner)) is some(saved) {
+    return StandsSale { stand_id: stored.owner, saved }
+  }
+
+  fail calls.not_found("There's no such sale.")
 }

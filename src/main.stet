@@ -19,11 +19,12 @@ import ./privacy
 import ./routes
 import ./state { database }
 
-// Only these can look inside a saved pickup or code. `holds.count` returns just a total.
+// Only these can look inside a saved pickup, code or sale. `holds.count` returns just a total.
 claim never uses private_rows.read_as except [
   access.own,
   access.stand_pickup,
   access.any_pickup,
+  access.any_sale,
   holds.count,
   state.State.rules,
   state.State.invariants,

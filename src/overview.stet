@@ -8,10 +8,12 @@ import ../share/ring { Ring, Section }
 import ../share/status { Payment }
 import ./access
 import ./pickup { Pickup }
+import ./sale { Sale }
 import ./stands
 import ./state { database, Stand, State }
 
-// `workers` counts those who can sign in. `collected`, `cash` and `card` cover the last 24 hours.
+// `workers` counts those who can sign in. `collected` and the takings cover the last 24 hours.
+// `walk_up` is the part of `cash` and `card` that came from sales.
 pub data StandReport {
   key id: Text,
   name: Text,
@@ -23,6 +25,7 @@ pub data StandReport {
   collected: Int,
   cash: Usd,
   card: Usd,
+  walk_up: Usd,
   to_recount: List<Text>,
 }
 
@@ -51,6 +54,9 @@ fn report(
   open_ids = db.pickups.all_with_key(it => it.open_at_stand, id).keys()
   paid_ids = db.pickups.all_by(it => it.collected_at_stand).under(id).from((id, since)).keys()
   pickups = (open_ids + paid_ids).map(pickup_id => access.any_pickup(db, staff, pickup_id).saved)
+  sale_ids = db.sales.all_by(it => it.sold_at_stand).under(id).from((id, since)).keys()
+  sales = sale_ids.map(sale_id => access.any_sale(db, staff, sale_id).saved)
+  (cash_sales, card_sales) = (sales_takings(sales, :cash), sales_takings(sales, :card))
   StandReport {
     id,
     name: stand.name,
@@ -60,8 +66,9 @@ fn report(
     waiting: pickups.count(it => it.status is :waiting),
     ready: pickups.count(it => it.status is :ready),
     collected: pickups.count(it => it.status is :collected(_)),
-    cash: takings(pickups, :cash),
-    card: takings(pickups, :card),
+    cash: takings(pickups, :cash) + cash_sales,
+    card: takings(pickups, :card) + card_sales,
+    walk_up: cash_sales + card_sales,
     to_recount: items_to_recount(db, id),
   }
 }
@@ -72,6 +79,10 @@ fn can_sign_in(accounts: Members, id: Str) -> Bool {
 
 fn takings(pickups: [Pickup], payment: Payment) -> Usd {
   pickups.filter(it => it.status == :collected(payment)).sum(it => plan.total(it.lines))
+}
+
+fn sales_takings(sales: [Sale], payment: Payment) -> Usd {
+  sales.sum(it => if it.payment == payment { plan.total(it.lines) } else { 0 })
 }
 
 fn items_to_recount(db: State, stand_id: Str) -> List<Text> {

@@ -9,6 +9,7 @@ import ./people { worker_at }
 import ./reset
 import ./small_stadium { open_venue }
 import ./stands { add_stand, edit_stand }
+import ./till { sell_to_walk_up }
 import ./two_stands { open_two_stands }
 
 with scenarios
@@ -30,12 +31,30 @@ test "the overview adds up what's open, and what was paid in the last 24 hours" 
     tab = venue.manager.open_tab("/manage")
     expect tab.texts(css(".stats dd")) == ["2", "1", "3", "$152.49"]
     expect tab.texts(css(".stands a")) == ["North", "East", "South", "West"]
-    expect tab.texts(css("tbody td:not(:first-child)")).chunks(6).map(row => row.join(" ")) == [
-      "103 0 1 0 $0.00 $0.00",
-      "110 1 0 1 $50.00 $89.99",
-      "118 0 1 0 $0.00 $0.00",
-      "130 1 0 0 $0.00 $12.50",
+    expect tab.texts(css("tbody td:not(:first-child)")).chunks(7).map(row => row.join(" ")) == [
+      "103 0 1 0 $0.00 $0.00 $0.00",
+      "110 1 0 1 $50.00 $89.99 $0.00",
+      "118 0 1 0 $0.00 $0.00 $0.00",
+      "130 1 0 0 $0.00 $12.50 $0.00",
     ]
+  })
+}
+
+test "the takings include the last 24 hours' sales, but those aren't collected" with test_tabs {
+  play(() => {
+    venue = open_two_stands()
+    _ = sell_to_walk_up(venue.eve, [(venue.large, 7)])
+    wait(2h)
+    _ = sell_to_walk_up(venue.eve, [(venue.small, 1), (venue.add_caps(), 1)], :card)
+    wait(23h)
+    _ = sell_to_walk_up(venue.eve, [(venue.medium, 1)], :cash)
+    serve(venue.eve, order_one(joined("ann"), 102, venue.medium, 2), :card)
+
+    tab = venue.manager.open_tab("/manage")
+    expect tab.texts(css(".stats dd")) == ["0", "0", "1", "$108.00"]
+    expect tab.texts(css("thead th"))[5..] == ["Cash", "Card", "Walk-up"]
+    expect tab.texts(css("tbody td:nth-child(n+6)")).chunks(3).map(row => row.join(" "))
+      == ["$20.00 $88.00 $68.00", "$0.00 $0.00 $0.00"]
   })
 }
 

@@ -3,7 +3,7 @@ import json
 import tasks
 import server/scenarios { TestClient, kill, start }
 import ./account { joined }
-import ./counter { order_one, serve }
+import ./counter { code_of, order_one }
 import ./main { play }
 import ./orders { order, reserving }
 import ./people { id_of, worker_at }
@@ -53,6 +53,7 @@ test "a sale lowers its own stand's counts at once, and for good" {
     for _ in 0..2 {
       expect venue.counts() == [5, 1, 20] and on_hand(venue.manager, venue.a, cap) == 3
       expect free_at_till(venue.eve) == [5, 1, 20, 3] and free_at_till(venue.sue) == [0, 2, 0, 0]
+      expect venue.takings() == "cash 0.00, card 68.00, walk-up 68.00, collected 0"
       expect answer(ann, 102, [(venue.medium, 2)]) == "B: 2 Tee (M)"
       kill()
       start([])
@@ -83,7 +84,8 @@ test "goods that are held for a fan aren't sold, whether or not they're set asid
   play(() => {
     (venue, ann) = (open_two_stands(), joined("ann"))
     (eve, tees) = (venue.eve, order_one(ann, 102, venue.medium, 2))
-    if each(true, false) { eve.send(Server.counter.set_aside(tees.id)) }
+    is_set_aside = each(true, false)
+    if is_set_aside { eve.send(Server.counter.set_aside(tees.id)) }
     expect free_at_till(eve) == [5, 1, 20]
     expect sell_to_walk_up(eve, [(venue.medium, 2), (venue.large, 1)]) fails e
       and e.message == "Tee (M) is short, with 1 free here."
@@ -92,6 +94,11 @@ test "goods that are held for a fan aren't sold, whether or not they're set asid
     expect venue.counts() == [5, 3, 20]
     _ = sell_to_walk_up(eve, [(venue.medium, 1)])
     expect venue.counts() == [5, 2, 20] and free_at_till(eve) == [5, 0, 20]
+
+    if not is_set_aside { eve.send(Server.counter.set_aside(tees.id)) }
+    expect eve.send(Server.counter.hand_over(tees.id, code_of(tees), :card)) is :collected
+    expect venue.counts() == [5, 0, 20]
+    expect venue.takings() == "cash 20.00, card 40.00, walk-up 20.00, collected 1"
   })
 }
 

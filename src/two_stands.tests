@@ -3,6 +3,7 @@
 import server/scenarios { TestClient }
 import ../share/goods { Sku }
 import ./account { signed_in }
+import ./overview
 import ./people { worker_at }
 import ./products { add_product }
 import ./stands { add_stand }
@@ -45,6 +46,12 @@ pub fn TwoStands.add_caps(self) -> Sku {
   cap = Sku { product_id: add_product(@manager, "Cap", 28, [:one_size]), size: :one_size }
   set_count(@manager, @a, cap, 4)
   cap
+}
+
+// A's line of the manager's overview.
+pub fn TwoStands.takings(self) -> Text {
+  it = @manager.send(Server.overview.today()).reports[0]
+  "cash {it.cash}, card {it.card}, walk-up {it.walk_up}, collected {it.collected}"
 }
 
 // A's counts of S, M and L.

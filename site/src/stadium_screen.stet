@@ -101,6 +101,7 @@ view StandsTable(reports: List<StandReport>) {
     column("ready", "Ready"),
     column("cash", "Cash"),
     column("card", "Card"),
+    column("walk_up", "Walk-up"),
   ]
   live listed = data_table.table(reports, it => it.id, @columns, default_sort: "section")
 
@@ -117,6 +118,7 @@ view StandsTable(reports: List<StandReport>) {
           "name" => <StandLink report={report} number={(reports.find(report) else 0) + 1}/>
           "cash" => "{dollars(report.cash)}"
           "card" => "{dollars(report.card)}"
+          "walk_up" => "{dollars(report.walk_up)}"
           else => "{@listed.cell_text(report, field)}"
         }
       }
