@@ -136,6 +136,32 @@ fieldset[name=code] { display: contents }
 .payment label { padding: 0.75rem; border: 1px solid var(--border); border-radius: var(--radius) }
 .payment label:has(:checked) { border-color: var(--primary) }
 
+/* The till. On a phone the sale stays at the foot of the window, while the goods scroll. */
+.till { display: flex; flex-direction: column; gap: 1rem 2rem }
+.till fieldset { min-width: 0; gap: 0 }
+.till-product { display: grid; grid-template-columns: auto 1fr auto; gap: 0.5rem 0.75rem; align-items: center; padding-block: 0.75rem; border-top: 1px solid var(--border) }
+.till-product .picture { width: 1.9rem; height: 1.9rem; border-radius: 0.4rem }
+.till-product h2 { margin: 0; font-size: 1rem }
+.till-sizes { display: grid; grid-column: 1 / -1; grid-template-columns: repeat(auto-fill, minmax(4.1rem, 1fr)); gap: 0.35rem }
+.till-sizes button { flex-direction: column; gap: 0; height: auto; min-height: 3rem; padding: 0.25rem; touch-action: manipulation; scroll-margin-bottom: 22rem }
+.till-sizes small { color: inherit }
+.till-sale { position: sticky; bottom: calc(var(--bottom-bar) + 0.5rem); padding: 0.75rem; background: var(--card); box-shadow: 0 0 1.5rem #0003 }
+.picked { max-height: 8.5rem; overflow-y: auto }
+.picked-row { display: flex; gap: 0.75rem; align-items: center; padding-bottom: 0.35rem }
+.picked-row > :first-child { flex: 1 }
+.picked-row small { display: block }
+.till-sale form { display: grid; grid-template-columns: 1fr 1fr; gap: 0.5rem; max-width: none }
+.till-sale form > :not(.segmented, button) { grid-column: 1 / -1 }
+.till-sale form button { flex: 1; place-self: stretch; height: auto; min-height: 2.75rem; font-weight: 700 }
+.till-sale .segmented { width: 100% }
+.till-sale .segmented [aria-pressed=true] { background: var(--navy); color: var(--gold) }
+.till-sale .total { padding-top: 0; border: 0 }
+@media (min-width: 56rem) {
+  .till { display: grid; grid-template-columns: 1fr 24rem; align-items: start }
+  .till-sale { top: 5rem; bottom: auto; box-shadow: none }
+  .picked { max-height: 55dvh }
+}
+
 /* The manager's overview */
 .overview { display: grid; grid-template-columns: minmax(0, 1fr); gap: 1.5rem; align-items: start }
 @media (min-width: 68rem) { .overview { grid-template-columns: 23rem minmax(0, 1fr) } }

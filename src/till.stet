@@ -5,6 +5,7 @@ import server/private_rows { Private }
 import ../share/bag { max_lines }
 import ../share/goods { Color, ItemSize, Kind, Price, Sku }
 import ../share/plan { Line }
+import ../share/selling { terms_changed }
 import ../share/status { Payment }
 import ./access
 import ./counter
@@ -66,9 +67,7 @@ export mutation sell(
   payment: Payment,
 ) -> Text {
   stand_id = access.stand_of(db, user)
-  if seen.value.stand_id != stand_id {
-    fail calls.invalid("You've been posted to another stand. Check the sale, and record it again.")
-  }
+  if seen.value.stand_id != stand_id { fail calls.invalid(terms_changed) }
 
   if not stands.find(db, stand_id).is_open {
     fail calls.invalid("This stand is closed, so it can't sell anything.")
@@ -78,7 +77,7 @@ export mutation sell(
   check_can_sell(db, stand_id, lines)
   seen.check_unchanged(
     Basket { stand_id, lines: lines.map(line => as_listed(db, line)) },
-    message: "A price or a product has just changed. Check the total, and record it again.",
+    message: terms_changed,
   )
 
   id = tx.new_id()

@@ -73,7 +73,7 @@ test "only a stand's own workers sell there" {
 
     venue.manager.send(Server.people.post(id_of(venue.manager, "eve"), venue.b))
     for other in [venue.sue, venue.eve] {
-      expect other.send(at_a) fails e and e.message.contains("posted to another stand")
+      expect other.send(at_a) fails e and e.message == terms_changed
     }
 
     expect venue.counts() == [5, 3, 20] and free_at_till(venue.sue) == [0, 2, 0]
@@ -118,7 +118,7 @@ test "a sale is refused, and says why, if anything has changed since its goods w
     expect venue.eve.send(stale) fails e
       and e.kind is :invalid
       and e.message == match change {
-        "price" => "A price or a product has just changed. Check the total, and record it again."
+        "price" => terms_changed
         "missing" => "Tee (S) is waiting for a recount."
         "off sale" => "Cap is no longer on sale."
         else => "This stand is closed, so it can't sell anything."

@@ -15,6 +15,7 @@ import ./sign_in { SignInForm }
 import ./stadium_screen
 import ./stand_screen
 import ./stock_screen
+import ./till_screen
 
 const config = site.Config {}
 

@@ -66,6 +66,10 @@ pub view Shell(children: view()) in Layout {
             <Icon name={icons.store}/>
             "Counter"
           </a>
+          <a href="/till" aria-current={page_if(is_under("till"))}>
+            <Icon name={icons.banknote}/>
+            "Till"
+          </a>
         }
         if @me.is_manager {
           <a href="/manage" aria-current={page_if(is_under("manage"))}>

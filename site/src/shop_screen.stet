@@ -112,22 +112,24 @@ view AddToBag(product: ShopProduct, offer: Offer?) {
 
 // Changes how many of an item are in the bag.
 pub view Stepper(sku: Sku, name: Str, most: Int) {
-  live quantity = my_bag.quantity_of(sku)
+  <QuantityStepper name={name} quantity={my_bag.quantity_of(sku)} most={most} on.set={my_bag.set_quantity(sku, value)}/>
+}
 
+pub view QuantityStepper(name: Str, quantity: Int, most: Int, on.set: Int) {
   <div class="stepper">
     <button
       class="icon"
       aria-label="One less {name}"
-      on.click={my_bag.set_quantity(sku, @quantity - 1)}
+      on.click={on.set(quantity - 1)}
     >
-      <Icon name={if @quantity == 1 { icons.trash_2 } else { icons.minus }}/>
+      <Icon name={if quantity == 1 { icons.trash_2 } else { icons.minus }}/>
     </button>
-    <output>"{@quantity}"</output>
+    <output>"{quantity}"</output>
     <button
       class="icon"
       aria-label="One more {name}"
-      disabled={@quantity >= most}
-      on.click={my_bag.set_quantity(sku, @quantity + 1)}
+      disabled={quantity >= most}
+      on.click={on.set(quantity + 1)}
     >
       <Icon name={icons.plus}/>
     </button>

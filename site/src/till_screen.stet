@@ -1,0 +1,156 @@
+// A worker's till, for people who walk up to their stand.
+import calls
+import widgets/toasts
+import ../../share/bag { Quantity, max_lines, max_quantity }
+import ../../share/goods { Sku }
+import ../../share/plan { Line, item_name }
+import ../../share/selling { terms_changed }
+import ../../share/status { Payment }
+import ../../src/till { Basket, Till, TillProduct, TillSize }
+import ./layout { Shell }
+import ./merchandise { Picture, dollars }
+import ./shop_screen { QuantityStepper }
+
+// These outlast the screen, so that a worker can serve a pickup in the middle of a sale.
+var picked: List<Line> = []
+var payment: Payment? = none
+var last_sale = ""
+
+fn quantity_of(sku: Sku) -> Int { @picked.first_where(line => line.sku == sku)?.quantity else 0 }
+
+// A quantity of 0 takes the item out.
+fn set_quantity(line: Line, count: Int) {
+  @last_sale = ""
+  match (@picked.find_where(it => it.sku == line.sku), Quantity.of(count)) {
+    (some(at), some(quantity)) => @picked[at].quantity = quantity
+    (none, some(quantity)) => @picked.push(Line { ..line, quantity })
+    (_, none) => @picked.retain(it => it.sku != line.sku)
+  }
+}
+
+fn line_of(product: TillProduct, sku: Sku, quantity: Quantity) -> Line {
+  TillProduct { name, kind, color, price, .. } = product
+  Line { sku, name, kind, color, price, quantity }
+}
+
+// An item that has gone off sale stays as it was picked, so that a refusal can name it.
+fn at_todays_price(shown: Till, line: Line) -> Line {
+  product = shown.products.first_where(it => it.id == line.sku.product_id) else return line
+  line_of(product, line.sku, line.quantity)
+}
+
+view TillScreen() at "/till" in Shell {
+  live shown = await Server.till.goods_on_sale()
+  live lines = @picked.map(line => at_todays_price(@shown, line))
+  live is_sending = not Server.till.sell.pending.is_empty()
+
+  <title>"Till"</title>
+  <h1>"Till at {@shown.stand_name}"</h1>
+  if not @shown.is_open {
+    <p class="alert warning">"This stand is closed, so it can't sell anything."</p>
+  }
+  <div class="till">
+    <fieldset class="till-goods" aria-label="Goods" disabled={@is_sending}>
+      if @shown.products.is_empty() { <p class="empty">"Nothing is on sale."</p> }
+      for product in @shown.products { <ProductRow product={product}/> }
+    </fieldset>
+    <div class="till-sale card">
+      <fieldset class="picked" aria-label="Picked" follow={@picked.size} disabled={@is_sending}>
+        for line in @lines { <PickedRow shown={@shown} line={line}/> }
+      </fieldset>
+      <p role="status" class="success">{@last_sale}</p>
+      <Checkout key={@picked} basket={Basket { stand_id: @shown.stand_id, lines: @lines }}/>
+    </div>
+  </div>
+}
+
+view ProductRow(product: TillProduct) {
+  <div class="till-product">
+    <Picture kind={product.kind} color={product.color}/>
+    <h2>{product.name}</h2>
+    <span class="number">{dollars(product.price)}</span>
+    <div class="till-sizes">
+      for offer in product.sizes { <SizeButton product={product} offer={offer}/> }
+    </div>
+  </div>
+}
+
+view SizeButton(product: TillProduct, offer: TillSize) {
+  live sku = Sku { product_id: product.id, size: offer.size }
+
+  fn pick() {
+    count = quantity_of(@sku)
+    if count == max_quantity {
+      return toasts.show("A sale can have up to {max_quantity} of each item.", kind: :warning)
+    }
+
+    if count == 0 and @picked.size >= max_lines {
+      return toasts.show("A sale can have up to {max_lines} different items.", kind: :warning)
+    }
+
+    set_quantity(line_of(product, @sku, 1), count + 1)
+  }
+
+  <button
+    aria-label="Pick {item_name(product.name, offer.size)}"
+    aria-description={stock_note(offer)}
+    class.primary={quantity_of(@sku) > 0}
+    disabled={offer.free == 0}
+    on.click={pick()}
+  >
+    <strong>{offer.size.label}</strong>
+    <small>{stock_note(offer)}</small>
+  </button>
+}
+
+fn stock_note(offer: TillSize) -> Text {
+  if offer.needs_recount { "Recount" } else { "{offer.free} free" }
+}
+
+view PickedRow(shown: Till, line: Line) {
+  live product = shown.products.first_where(it => it.id == line.sku.product_id)
+  live offer = @product?.sizes.first_where(it => it.size == line.sku.size)
+
+  <div class="picked-row">
+    <div>
+      {line.label()}
+      match @offer {
+        none => <small class="danger">"Off sale"</small>
+        some(it) => if it.free < line.quantity { <small class="danger">{stock_note(it)}</small> }
+      }
+    </div>
+    <span class="number">{dollars(line.amount())}</span>
+    <QuantityStepper
+      name={line.label()}
+      quantity={line.quantity}
+      most={max_quantity}
+      on.set={set_quantity(line, value)}
+    />
+  </div>
+}
+
+// This starts over with each pick, so only a change that the worker didn't make stops a press. The
+// button stays on while goods look short, since a sale whose reply was lost may have taken them.
+view Checkout(basket: Basket) {
+  live decision = calls.deciding_on(basket)
+  live due = dollars(plan.total(basket.lines))
+
+  fn record() {
+    paid_by = @payment else fail calls.invalid("Choose cash or card.")
+    receipt = "Sold {plan.summary(basket.lines)} for {@due}, by {paid_by.label}."
+    _ = await Server.till.sell(@decision.seen, paid_by) catch e {
+      fail if e.code == "changed_elsewhere" { calls.invalid(terms_changed) } else { e }
+    }
+
+    (@picked, @payment, @last_sale) = ([], none, receipt)
+  }
+
+  <form data-never-store="" on.submit={await record()}>
+    <p class="total">"Total " <span class="number">{@due}</span></p>
+    <div class="segmented" role="group" aria-label="How did they pay?">
+      <button type="button" aria-pressed={@payment == :cash} on.click={@payment = :cash}>"Cash"</button>
+      <button type="button" aria-pressed={@payment == :card} on.click={@payment = :card}>"Card"</button>
+    </div>
+    <button class="primary" disabled={basket.lines.is_empty()}>"Record sale"</button>
+  </form>
+}

@@ -1,0 +1,152 @@
+// The till, as a worker uses it.
+import test_server
+import test_tabs { BrowserTab, css }
+import server/scenarios { becomes_true, wait }
+import ../share/goods { Sku }
+import ../share/selling { terms_changed }
+import ./account { joined }
+import ./counter { order_one }
+import ./main { play }
+import ./planning { is_in_view }
+import ./products { add_product, edit_product }
+import ./stands { edit_stand }
+import ./stock { report_missing, set_count }
+import ./two_stands { open_two_stands }
+
+with scenarios
+
+pub fn ring_up(till: BrowserTab, items: [Str], payment: Str) {
+  for item in items { till.click("Pick {item}") }
+  till.click(payment)
+  till.click("Record sale")
+}
+
+fn picks(till: BrowserTab) -> List<Text> { till.texts(css(".picked-row")) }
+
+fn total(till: BrowserTab) -> Text { till.texts(css(".total .number")).join("") }
+
+test "a worker picks goods, sees the total, and records a sale" with test_tabs {
+  play(() => {
+    venue = open_two_stands()
+    _ = venue.add_caps()
+    till = venue.eve.open_tab("/counter")
+    till.click("Till")
+    expect till.texts(css(".till-product"))
+      == ["Tee $20.00 S 5 free M 3 free L 20 free", "Cap $28.00 One size 4 free"]
+    expect till.is_disabled("Record sale")
+
+    for item in ["Tee (M)", "Tee (S)", "Cap", "Tee (M)"] { till.click("Pick {item}") }
+    till.click("One less Tee (S)")
+    till.click("Counter")
+    till.click("Till")
+    expect picks(till) == ["Tee (M) $40.00 2", "Cap $28.00 1"] and total(till) == "$68.00"
+    till.click("Record sale")
+    expect till.is_visible("Choose cash or card.") and venue.free() == [5, 3, 20]
+
+    ring_up(till, [], "Card")
+    expect till.is_visible("Sold 2 × Tee (M), 1 × Cap for $68.00, by card.")
+    expect till.texts(css(".till-sizes small")) == ["5 free", "1 free", "20 free", "3 free"]
+    expect picks(till).is_empty() and till.count(css("[aria-pressed=true]")) == 0
+    expect venue.takings() == "cash 0.00, card 68.00, walk-up 68.00, collected 0"
+    expect not joined("ann").open_tab("/").is_visible("Till")
+  })
+}
+
+test "a refusal names what's short, and keeps what was picked" with test_tabs {
+  play(() => {
+    venue = open_two_stands()
+    _ = order_one(joined("ann"), 102, venue.medium, 2)
+    till = venue.eve.open_tab("/till")
+    expect till.texts(css(".till-sizes small")) == ["5 free", "1 free", "20 free"]
+    ring_up(till, ["Tee (M)", "Tee (M)", "Tee (L)"], "Cash")
+    expect till.is_visible("Tee (M) is short, with 1 free here.") and venue.counts() == [5, 3, 20]
+    expect picks(till) == ["Tee (M) 1 free $40.00 2", "Tee (L) $20.00 1"]
+
+    till.click("One less Tee (M)")
+    till.click("Record sale")
+    expect venue.counts() == [5, 2, 19] and till.is_disabled("Pick Tee (M)")
+  })
+}
+
+test "a new price stops a sale once, whether or not the till has heard of it" with test_tabs {
+  play(() => {
+    venue = open_two_stands()
+    (till, tee) = (venue.eve.open_tab("/till"), venue.large.product_id)
+    till.click("Pick Tee (L)")
+    till.click("Cash")
+    edit_product(venue.manager, tee, it => { it.price = 25 })
+    wait(each(0s, 3s))
+    till.click("Record sale")
+    expect till.is_visible(terms_changed)
+    expect venue.counts() == [5, 3, 20] and total(till) == "$25.00"
+
+    wait(1s)
+    till.click("Record sale")
+    edit_product(venue.manager, tee, it => { it.price = 30 })
+    expect venue.takings() == "cash 25.00, card 0.00, walk-up 25.00, collected 0"
+  })
+}
+
+test "the till shows why goods that were picked can no longer be sold" with test_tabs {
+  play(() => {
+    venue = open_two_stands()
+    (cap, till) = (venue.add_caps(), venue.eve.open_tab("/till"))
+    for item in ["Tee (S)", "Cap"] { till.click("Pick {item}") }
+    report_missing(venue, "ann", venue.small)
+    edit_product(venue.manager, cap.product_id, it => { it.is_on_sale = false })
+    wait(3s)
+    expect till.texts(css(".till-product")) == ["Tee $20.00 S Recount M 3 free L 20 free"]
+    expect picks(till) == ["Tee (S) Recount $20.00 1", "Cap Off sale $28.00 1"]
+    ring_up(till, [], "Cash")
+    expect till.is_visible("Tee (S) is waiting for a recount. Cap is no longer on sale.")
+
+    edit_stand(venue.manager, venue.a, it => { it.is_open = false })
+    expect becomes_true(
+      15s,
+      () => till.is_visible("This stand is closed, so it can't sell anything."),
+    )
+  })
+}
+
+// The till sends a sale again by itself after a short gap, and the worker does after a long one.
+test "a sale whose reply is lost is recorded once, and the next buyer's is too" with test_tabs {
+  play(() => {
+    venue = open_two_stands()
+    (till, is_long_gap) = (venue.eve.open_tab("/till"), each(false, true))
+    for left in [19, 18] {
+      till.set_network(:lost_reply(if is_long_gap { test_server.every_time } else { 1 }))
+      ring_up(till, ["Tee (L)"], "Cash")
+      wait(1m)
+      till.set_network(:ok)
+      wait(1m)
+      expect picks(till).size == if is_long_gap { 1 } else { 0 }
+      if is_long_gap { till.click("Record sale") }
+      expect picks(till).is_empty() and venue.counts() == [5, 3, left]
+    }
+
+    expect venue.takings() == "cash 40.00, card 0.00, walk-up 40.00, collected 0"
+  })
+}
+
+test "on a phone the total and its button stay in view, up to the limits on a sale" with test_tabs {
+  play(() => {
+    venue = open_two_stands()
+    for n in 0..12 {
+      sku = Sku {
+        product_id: add_product(venue.manager, "Pin {n}", 5, [:one_size]),
+        size: :one_size,
+      }
+
+      set_count(venue.manager, venue.a, sku, 1)
+    }
+
+    till = venue.eve.open_tab("/till")
+    till.resize(390, 800)
+    for _ in 0..11 { till.click("Pick Tee (L)") }
+    expect till.is_visible("A sale can have up to 10 of each item.") and total(till) == "$200.00"
+    wait(10s)
+    for n in 0..12 { till.click("Pick Pin {n}") }
+    expect till.is_visible("A sale can have up to 12 different items.") and total(till) == "$255.00"
+    expect [css(".total"), "Cash", "Record sale"].all(target => is_in_view(till, target))
+  })
+}
