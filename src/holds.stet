@@ -64,9 +64,12 @@ spec fn sold_in(row: Private<Pickup>?, stand_id: Str, sku: Sku) -> Int {
   }
 }
 
+// What a walk-up sale took, less what its void gave back.
 spec fn taken_by(row: Private<Sale>?, stand_id: Str, sku: Sku) -> Int {
   saved = pickup.inside(row) else return 0
-  if row?.owner == stand_id { quantity_in(saved.lines, sku) } else { 0 }
+  if row?.owner != stand_id { return 0 }
+  void = saved.voided else return quantity_in(saved.lines, sku)
+  quantity_in(saved.lines, sku) - quantity_in(void.returned, sku)
 }
 
 // Whether every count has fallen by just what was handed over or sold, or else was recounted.

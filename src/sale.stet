@@ -14,7 +14,11 @@ pub data Sale {
   // How often each item's shelf had been recounted by then. Times couldn't tell a recount that came
   // later from one in the same instant.
   recounts: Map<Sku, Int>,
+  voided: Void? = none,
 }
+
+// `returned` has the lines that went back on the counts.
+pub data Void { user_id: Text, at: Moment, returned: List<Line> }
 
 pub data SaleIndexes {
   stand: store.Index<Text>,

@@ -145,6 +145,16 @@ pub State is saved_state.Stored {
     )
     proved require kept_recounts
 
+    // A void trusts `recounts` to say whether a shelf has been recounted since the sale.
+    recounts_remembered = shelves.all_changes(before.shelves, (key, was, now) => {
+      (was?.recounts else 0) == (now?.recounts else 0)
+        or (is_manager and pickup_rules.is_counted_afresh(before, after, key))
+    })
+
+    kept_memory =
+      tx.keeps_rule("only a manager recounts, and it's never forgotten", recounts_remembered)
+    proved require kept_memory
+
     orders_for_self = pickups.all_changes(before.pickups, (_, was, now) => {
       pickup_rules.is_own_if_new(tx.user_id, was, now)
     })
@@ -297,6 +307,31 @@ pub State is saved_state.Stored {
     same_sales = sales.all_changes(before.sales, (_, was, now) => sale_rules.keeps_terms(was, now))
     kept_sales = tx.keeps_rule("what was sold never changes", same_sales)
     proved require kept_sales
+
+    voided_once =
+      sales.all_changes(before.sales, (_, was, now) => sale_rules.is_voided_once(was, now))
+    kept_voids = tx.keeps_rule("a sale is voided once, and stays so", voided_once)
+    proved require kept_voids
+
+    voided_by_right_person = sales.all_changes(before.sales, (_, was, now) => {
+      sale_rules.is_voided_by_right_person(actor, tx.now, was, now)
+    })
+
+    kept_voiders = tx.keeps_rule(
+      "only a manager voids a sale, or its stand within 15 minutes",
+      voided_by_right_person,
+    )
+    proved require kept_voiders
+
+    right_goods_back = sales.all_changes(before.sales, (_, was, now) => {
+      sale_rules.returns_right_goods(before, was, now)
+    })
+
+    kept_returns = tx.keeps_rule(
+      "a void gives back what's still listed and hasn't been recounted",
+      right_goods_back,
+    )
+    proved require kept_returns
 
     // These three are proved from the rows alone. Their guards, above and in `invariants`, are
     // written another way, since they may only look at what changed.

@@ -2,6 +2,7 @@
 // rule were weakened or removed.
 import ../share/plan { Line }
 import ../share/status { Status }
+import ./sale { Void }
 
 const cap = Product { name: "Cap", price: 25, kind: :cap, color: :red, sizes: [:one_size] }
 
@@ -476,6 +477,72 @@ test "what was sold never changes" {
     db.sales.remove("sale")
     set_caps(edit db, 5)
   }) == rule
+}
+
+// Voids Ned's sale, and says that this many caps went back on the count.
+fn void(edit db: State, user_id: Str, returned: Int, sold: Sale = caps_sold(1)) {
+  lines: List<Line> = if returned == 0 { [] } else { caps_sold(returned).lines }
+  voided = Void { user_id, at: Moment.epoch(), returned: lines }
+  db.sales.put("sale", Private("north", Sale { ..sold, voided }))
+  shelf = db.shelf("north", one_cap)
+  db.shelves.put(shelf_key("north", one_cap), Shelf { ..shelf, on_hand: shelf.on_hand + returned })
+}
+
+test "a void raises its stand's count by just what it says went back" {
+  expect broken_from(after_sale(), "ned", db => void(edit db, "ned", 1)) is none
+  expect broken_from(after_sale(), "ned", db => {
+    void(edit db, "ned", 1)
+    set_caps(edit db, each(4, 6))
+  }) == "a count follows handovers and sales, unless a manager recounts"
+}
+
+test "a sale is voided once, and stays so" {
+  var before = after_sale()
+  void(edit before, "ned", 1)
+  rule = "a sale is voided once, and stays so"
+  expect broken_from(before, "boss", db => sell(edit db, caps_sold(1), 4)) == rule
+  expect broken_from(before, "boss", db => {
+    void(edit db, "boss", 1)
+    set_caps(edit db, 5)
+  }) == rule
+}
+
+test "only a manager voids a sale, or its stand within 15 minutes" {
+  (user, age) = (each("ned", "sue", "ann", "boss"), each(15m - 1ms, 15m))
+  var before = sample_state(0)
+  sold = Sale { ..caps_sold(1), sold_at: Moment.epoch() - age }
+  sell(edit before, sold, 4)
+  rule = "only a manager voids a sale, or its stand within 15 minutes"
+  broken = broken_from(before, user, db => void(edit db, user, 1, sold: sold))
+  expect if user == "boss" or (user == "ned" and age < 15m) {
+    broken is none
+  } else {
+    broken == rule
+  }
+
+  expect broken_from(before, user, db => void(edit db, "someone else", 1, sold: sold)) == rule
+}
+
+test "a void gives back what's still listed and hasn't been recounted" {
+  var before = after_sale()
+  since = each("nothing", "recount", "dropped")
+  if since == "recount" { recount_caps(edit before, 9) }
+  if since == "dropped" { before.products.put("cap", Product { ..cap, sizes: [:m] }) }
+  (user, returned) = (each("ned", "boss"), each(0, 1, 2))
+  broken = broken_from(before, user, db => void(edit db, user, returned))
+  if returned == if since == "nothing" { 1 } else { 0 } {
+    expect broken is none
+  } else {
+    expect broken == "a void gives back what's still listed and hasn't been recounted"
+  }
+}
+
+test "only a manager recounts, and it's never forgotten" {
+  rule = "only a manager recounts, and it's never forgotten"
+  expect broken_rule("ned", db => recount_caps(edit db, 5)) == rule
+  var before = sample_state(0)
+  recount_caps(edit before, 5)
+  expect broken_from(before, each("ned", "boss"), db => set_caps(edit db, 5)) == rule
 }
 
 test "a stand that has had a sale isn't removed" {
