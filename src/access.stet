@@ -79,6 +79,45 @@ pub fn stand_pickup(db: State, user: User, id: Str) -> FansPickup {
 
 pub data StandsSale { stand_id: Text, saved: Sale }
 
+// Returns the sale if it was at the stand where the user works.
+pub fn stand_sale(db: State, user: User, id: Str) -> StandsSale {
+  claim if succeeds { db.postings.row(user.id) == result.stand_id }
+  claim if succeeds {
+    identical(db.sales.row(id), some(Private(result.stand_id, result.saved)))
+  }
+
+  stand_id = stand_of(db, user)
+  if db.sales.get(id) is some(stored)
+      and stored.read(private_rows.read_as(stand_id)) is some(saved) {
+    return StandsSale { stand_id, saved }
+  }
+
+  fail calls.not_found("Your stand has no such sale.")
+}
+
+pub const time_to_void = 15m
+
+// A manager may void any sale, and a worker one of their stand's that's still new.
+pub fn sale_to_void(db: State, user: User, id: Str, now: Moment) -> StandsSale {
+  claim if succeeds {
+    identical(db.sales.row(id), some(Private(result.stand_id, result.saved)))
+  }
+
+  claim succeeds
+    == (db.sales.row(id) is some(stored)
+      and pickup.inside(some(stored)) is some(saved)
+      and (is_manager(user)
+        or (db.postings.row(user.id) == stored.owner and now < saved.sold_at + 15m)))
+
+  if is_manager(user) { return sale_anywhere(db, id) }
+  found = stand_sale(db, user, id)
+  if now - found.saved.sold_at >= time_to_void {
+    fail calls.invalid("This sale is 15 minutes old or more, so only a manager can void it.")
+  }
+
+  found
+}
+
 // ## Managers
 
 // Only the server's own check of a manager's role makes a Staff.
@@ -91,7 +130,9 @@ pub fn any_pickup(db: State, _: Staff, id: Str) -> FansPickup {
   fail calls.not_found("There's no such pickup.")
 }
 
-pub fn any_sale(db: State, _: Staff, id: Str) -> StandsSale {
+pub fn any_sale(db: State, _: Staff, id: Str) -> StandsSale { sale_anywhere(db, id) }
+
+fn sale_anywhere(db: State, id: Str) -> StandsSale {
   if db.sales.get(id) is some(stored)
       and stored.read(private_rows.read_as(stored.owner)) is some(saved) {
     return StandsSale { stand_id: stored.owner, saved }

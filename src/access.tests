@@ -1,3 +1,4 @@
+import calls { ExportCall }
 import extra/data_table { Query }
 import server/access_test { Customer }
 import server/scenarios { TestClient, anonymous }
@@ -15,6 +16,7 @@ import ./counter
 import ./sample
 import ./my_orders
 import ./till
+import ./sales
 
 // This fails if a user can see or change what's another's, or use what's only for managers. It
 // finds each export by itself.
@@ -44,7 +46,9 @@ test "only a manager can tell what a member's email address is" with scenarios {
     ann_id = admin.send(Server.people.list(Query { search: "Ann" })).rows[0].id
     (placing, part) =
       (orders.reserving(bo, 101, [(only_item(bo), 1)]), counter.order_one(bo, 101, only_item(bo)))
+    selling = selling_at_north(admin)
     for outsider in [bo, anonymous()] {
+      _ = outsider.post_call(selling)
       _ = outsider.post_call(Server.people.withdraw(ann_id))
       _ = outsider.post_call(Server.sample.load())
       _ = outsider.post_call(placing)
@@ -99,6 +103,7 @@ test "a fan can't tell where another fan sits" with scenarios {
     theirs = ann.send(Server.my_orders.list())[0]
     part = theirs.pickups[0]
     _ = bo.post_call(near)
+    _ = bo.post_call(selling_at_north(signed_in("admin")))
     _ = bo.post_call(Server.orders.cancel(theirs.id))
     _ = bo.post_call(Server.orders.renew_code(part.id))
     _ = bo.post_call(Server.counter.hand_over(part.id, counter.code_of(part), :cash))
@@ -118,11 +123,44 @@ test "another stand's worker can't tell how a fan's pickup is going" with scenar
       outsiders: [sue, anonymous()],
       () => ned.post_call(setting_aside),
     )
+    _ = sue.post_call(till.selling(sue, [(only_item(sue), 1)]))
     _ = sue.post_call(Server.counter.hand_over(part.id, counter.code_of(part), :cash))
   })
 }
 
+// The stock is the same in both worlds, since anyone can see how many are free.
+test "only its stand and a manager can tell how a sale was paid for" with scenarios {
+  set_time_limit(5m)
+  two_worlds.run(play_with_stock, worlds => {
+    (manager, (ann, _)) = (signed_in("admin"), invited("ann"))
+    ned = people.worker_at(north_id(manager), "ned")
+    sue = people.worker_at(manager.send(Server.stands.list())[1].id, "sue")
+    wanted = [(only_item(ann), 1)]
+    (by_cash, by_card) = (till.selling(ned, wanted, :cash), till.selling(ned, wanted, :card))
+    _ = worlds.secretly_either(
+      owner: ned,
+      outsiders: [sue, ann, anonymous()],
+      () => ned.post_call(by_cash),
+      () => ned.post_call(by_card),
+    )
+
+    (voiding, part) = (
+      Server.sales.void(ned.send(Server.sales.recent())[0].id),
+      counter.order_one(ann, 117, only_item(ann)),
+    )
+    for outsider in [sue, ann] {
+      _ = outsider.post_call(voiding)
+      _ = outsider.post_call(by_cash)
+      _ = outsider.post_call(Server.counter.hand_over(part.id, counter.code_of(part), :cash))
+    }
+  })
+}
+
 fn north_id(manager: TestClient) -> Text { manager.send(Server.stands.list())[0].id }
+
+fn selling_at_north(manager: TestClient) -> ExportCall<Text> {
+  till.selling(people.worker_at(north_id(manager), "vic"), [(only_item(manager), 1)])
+}
 
 fn only_item(fan: TestClient) -> Sku {
   Sku { product_id: fan.send(Server.shop.catalog()).products[0].id, size: :one_size }
@@ -143,16 +181,17 @@ fn play_with_stock(scene: fn()) {
 const only_for_managers = """
   /_calls/* except /_calls/account/* /_calls/reset/* /_calls/session /_calls/sign_out
   /_calls/shop/* /_calls/planning/* /_calls/orders/* /_calls/my_orders/* /_calls/counter/*
-  /_calls/till/*
+  /_calls/till/* /_calls/sales/recent /_calls/sales/void
   """
 
-// Returns a worker at North, who has served the fan once, and made a sale.
+// Returns a worker at North, who has served the fan once, made two sales and voided one.
 fn staffed_stand(manager: TestClient, fan: TestClient, name: Str, cap: Sku) -> TestClient {
   worker = people.worker_at(north_id(manager), name)
 
   // The access test needs a count that it can send again, which one that clears a report isn't.
   stock.set_count(manager, north_id(manager), cap, 500)
   counter.serve(worker, counter.order_one(fan, 101, cap))
+  _ = worker.send(Server.sales.void(till.sell_to_walk_up(worker, [(cap, 1)])))
   _ = till.sell_to_walk_up(worker, [(cap, 1)])
   worker.send(Server.counter.cancel_missing(counter.order_one(fan, 101, cap).id, cap))
   stock.set_count(manager, north_id(manager), cap, 500, is_confirmed: true)
@@ -185,7 +224,7 @@ fn set_up_users(name: Str) -> Customer {
     staff_only: [
       "/_calls/all_pickups/*", "/_calls/counter/*", "/_calls/overview/*", "/_calls/people/*",
       "/_calls/products/*", "/_calls/sample/*", "/_calls/stands/*", "/_calls/stock/*",
-      "/_calls/till/*",
+      "/_calls/till/*", "/_calls/sales/*",
     ],
     refused: [(signed_out, "/_calls/account/me"), (clerk, only_for_managers)],
     leavers: [(leaver, admin.new_call(Server.people.set_disabled(leaver_id, true)))],

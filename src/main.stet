@@ -24,6 +24,8 @@ claim never uses private_rows.read_as except [
   access.own,
   access.stand_pickup,
   access.any_pickup,
+  access.stand_sale,
+  access.sale_to_void,
   access.any_sale,
   holds.count,
   state.State.rules,

@@ -13,7 +13,7 @@ import ./stands
 import ./state { database, Stand, State }
 
 // `workers` counts those who can sign in. `collected` and the takings cover the last 24 hours.
-// `walk_up` is the part of `cash` and `card` that came from sales.
+// `walk_up` is the part of `cash` and `card` that came from sales which aren't voided.
 pub data StandReport {
   key id: Text,
   name: Text,
@@ -82,7 +82,7 @@ fn takings(pickups: [Pickup], payment: Payment) -> Usd {
 }
 
 fn sales_takings(sales: [Sale], payment: Payment) -> Usd {
-  sales.sum(it => if it.payment == payment { plan.total(it.lines) } else { 0 })
+  sales.sum(it => if it.payment == payment and it.voided is none { plan.total(it.lines) } else { 0 })
 }
 
 fn items_to_recount(db: State, stand_id: Str) -> List<Text> {

@@ -1,5 +1,5 @@
 // Proves that no reply gives away someone else's code, and that fans and workers are shown only
-// their own pickups. Nothing calls this code: `stet prove` proves it.
+// their own pickups and sales. Nothing calls this code: `stet prove` proves it.
 import server/backend { Now, Staff, Tx, User }
 import server/members { Members }
 import server/private_rows { Private }
@@ -13,6 +13,7 @@ import ./overview
 import ./pickup { Code, Pickup }
 import ./planning { Request }
 import ./products
+import ./sales
 import ./shop
 import ./stands
 import ./state { State }
@@ -49,7 +50,7 @@ fn agree<T, E>(db: State, other: State, call: fn(State) -> T fails E) -> ProofOn
 }
 
 // Every query that takes the State. Add a case for each new one.
-pub type Query = me | catalog | quote(Request) | order(Text) | orders | board | till
+pub type Query = me | catalog | quote(Request) | order(Text) | orders | board | till | recent_sales(Now)
 
 pub type ManagerQuery =
   | pickups
@@ -59,6 +60,7 @@ pub type ManagerQuery =
   | stands
   | stand(Text)
   | products
+  | sales
 
 pub fn no_query_tells(db: State, user: User, query: Query, swap: Swap) -> ProofOnly<Bool>
     fails nothing {
@@ -80,6 +82,7 @@ pub fn no_query_tells(db: State, user: User, query: Query, swap: Swap) -> ProofO
     :orders => agree(db, other, it => my_orders.list(user, it))
     :board => agree(db, other, it => counter.board(user, it))
     :till => agree(db, other, it => till.goods_on_sale(user, it))
+    :recent_sales(now) => agree(db, other, it => sales.recent(user, it, now))
   }
 }
 
@@ -100,6 +103,7 @@ pub fn no_manager_query_tells(
     :stands => agree(db, other, it => stands.list(staff, it))
     :stand(id) => agree(db, other, it => stands.one(staff, it, id))
     :products => agree(db, other, it => products.list(staff, it))
+    :sales => agree(db, other, it => sales.latest(staff, it))
   }
 }
 
@@ -198,4 +202,16 @@ spec fn is_at_own_stand(db: State, user_id: Str, shown: Ticket) -> Bool {
     and db.postings.row(user_id) == saved.stand_id
     and shown.lines == saved.lines
     and shown.status == saved.status
+}
+
+// ## Sales
+
+// Someone who works nowhere gets no list at all.
+pub fn worker_sees_own_sales(db: State, user: User, now: Now) -> List<sales.SaleRow> {
+  claim if succeeds {
+    db.postings.row(user.id) is some(stand_id)
+      and every shown in result { db.sales.row(shown.id)?.owner == stand_id }
+  }
+
+  sales.recent(user, db, now)
 }

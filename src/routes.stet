@@ -12,6 +12,7 @@ import ./people
 import ./planning
 import ./products
 import ./reset
+import ./sales
 import ./sample
 import ./shop
 import ./stands
@@ -38,6 +39,7 @@ pub fn add(edit router: backend.Router) {
   planning.add_routes(edit router)
   products.add_routes(edit router)
   reset.add_routes(edit router)
+  sales.add_routes(edit router)
   sample.add_routes(edit router)
   shop.add_routes(edit router)
   stands.add_routes(edit router)

@@ -1,0 +1,90 @@
+// The record of walk-up sales, and how one that was a mistake is voided.
+import calls
+import fields
+import server/backend { Now, Staff, Tx, User }
+import server/private_rows { Private }
+import server/store
+import ../share/goods { Count, Usd }
+import ../share/plan { Line }
+import ../share/status { Payment }
+import ./access { StandsSale }
+import ./account
+import ./pickup { ShelfKey, shelf_key }
+import ./sale { Sale, Void }
+import ./stands
+import ./state { Shelf, State }
+
+// `voided_by` is a name.
+pub data SaleRow {
+  key id: Text,
+  sold_at: Moment,
+  stand_name: Text,
+  worker_name: Text,
+  items: Text,
+  total: Usd,
+  payment: Payment,
+  voided_by: Text?,
+}
+
+pub SaleRow is fields.Fields
+
+const latest_shown = 500
+
+// The sales at a worker's stand that are still new enough for them to void, newest first.
+export query recent(user: User, db: State, now: Now) -> List<SaleRow> {
+  stand_id = access.stand_of(db, user)
+  ids = db.sales
+    .all_by(it => it.sold_at_stand)
+    .under(stand_id)
+    .after((stand_id, now - access.time_to_void))
+    .reversed()
+    .keys()
+  ids.map(id => row(db, id, access.stand_sale(db, user, id)))
+}
+
+// The latest at every stand, newest first.
+export query latest(staff: Staff, db: State) -> List<SaleRow> {
+  ids = db.sales.all().reversed().limit(latest_shown).keys()
+  ids.map(id => row(db, id, access.any_sale(db, staff, id)))
+}
+
+fn row(db: State, id: Str, found: StandsSale) -> SaleRow {
+  Sale { worker_id, lines, payment, sold_at, voided, .. } = found.saved
+  SaleRow {
+    id,
+    sold_at,
+    stand_name: stands.find(db, found.stand_id).name,
+    worker_name: account.name_of(db, worker_id),
+    items: plan.summary(lines),
+    total: plan.total(lines),
+    payment,
+    voided_by: voided.map(it => account.name_of(db, it.user_id)),
+  }
+}
+
+// Returns the names of the items whose counts stay as they are.
+export mutation void(user: User, edit db: State, edit tx: Tx, id: Text) -> List<Text> {
+  StandsSale { stand_id, saved } = access.sale_to_void(db, user, id, tx.now)
+  if saved.voided is not none { fail calls.invalid("This sale has already been voided.") }
+  returned = saved.lines.filter(line => can_return(db, stand_id, saved, line))
+  return_to_shelves(edit db.shelves, stand_id, returned)
+  voided = Void { user_id: user.id, at: tx.now, returned }
+  db.sales.put(id, Private(stand_id, Sale { ..saved, voided }))
+  saved.lines.filter(line => not returned.has(line)).map(line => line.label())
+}
+
+fn can_return(db: State, stand_id: Str, sold: Sale, line: Line) -> Bool {
+  is_listed =
+    db.products.get(line.sku.product_id) is some(product) and product.sizes.has(line.sku.size)
+  is_listed and sold.recounts.get(line.sku) == db.shelf(stand_id, line.sku).recounts
+}
+
+fn return_to_shelves(edit shelves: store.Table<ShelfKey, Shelf>, stand_id: Str, lines: [Line]) {
+  for line in lines {
+    key = shelf_key(stand_id, line.sku)
+    shelf = shelves.get(key) else Shelf {}
+    on_hand =
+      Count.of(shelf.on_hand + line.quantity) else panic("it's no more than the last recount")
+    shelves.put(key, Shelf { ..shelf, on_hand })
+  }
+}
