@@ -36,7 +36,7 @@ main > * p, main h3, .doorway p { margin-block: 0 }
 fieldset[name=code] { display: contents }
 
 /* The manager's second row of links */
-.office { display: flex; gap: 1.25rem; overflow-x: auto; border-bottom: 1px solid var(--border) }
+.office { display: flex; gap: min(1.25rem, 3.5vw); overflow-x: auto; border-bottom: 1px solid var(--border) }
 .office a { padding-block: 0.6rem; border-bottom: 2px solid transparent; color: var(--muted-foreground); font-weight: 500; text-decoration: none }
 .office a[aria-current] { border-color: var(--primary); color: var(--foreground) }
 
@@ -129,7 +129,7 @@ fieldset[name=code] { display: contents }
 .lane .card { background: var(--card) }
 .lane .card > button { width: 100%; min-height: 2.75rem; font-weight: 600 }
 .tag { flex: none; min-width: 3.4em; padding: 0.3em 0.4em; border-radius: 0.4rem; background: var(--gold); color: var(--navy); letter-spacing: 0.08em; text-align: center }
-.list.finished small { white-space: normal }
+.list.finished small, .list.recent small { white-space: normal }
 .stop-heading .tag { font-size: 1.25rem }
 .handover input[name=code] { height: 3.25rem; font-size: 1.75rem; font-weight: 700; letter-spacing: 0.3em; text-align: center }
 .payment { display: grid; grid-template-columns: 1fr 1fr; gap: 0.5rem }

@@ -10,6 +10,7 @@ import ./people_screen
 import ./pickups_screen
 import ./products_screen
 import ./reset_screens
+import ./sales_screen
 import ./shop_screen
 import ./sign_in { SignInForm }
 import ./stadium_screen

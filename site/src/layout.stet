@@ -104,6 +104,7 @@ pub view Office(children: view()) in Shell {
     <a href="/manage/products" aria-current={page_if(@topic == "products")}>"Products"</a>
     <a href="/manage/stock" aria-current={page_if(@topic == "stock")}>"Stock"</a>
     <a href="/manage/pickups" aria-current={page_if(@topic == "pickups")}>"Pickups"</a>
+    <a href="/manage/sales" aria-current={page_if(@topic == "sales")}>"Sales"</a>
     <a href="/manage/people" aria-current={page_if(@topic == "people")}>"People"</a>
   </nav>
   children()

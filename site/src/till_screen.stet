@@ -1,15 +1,18 @@
 // A worker's till, for people who walk up to their stand.
 import calls
+import locale
 import widgets/toasts
 import ../../share/bag { Quantity, max_lines, max_quantity }
 import ../../share/goods { Sku }
 import ../../share/plan { Line, item_name }
 import ../../share/selling { terms_changed }
 import ../../share/status { Payment }
+import ../../src/sales { SaleRow }
 import ../../src/till { Basket, Till, TillProduct, TillSize }
 import ./layout { Shell }
 import ./merchandise { Picture, dollars }
 import ./shop_screen { QuantityStepper }
+import ./voiding { VoidButton }
 
 // These outlast the screen, so that a worker can serve a pickup in the middle of a sale.
 var picked: List<Line> = []
@@ -41,6 +44,7 @@ fn at_todays_price(shown: Till, line: Line) -> Line {
 
 view TillScreen() at "/till" in Shell {
   live shown = await Server.till.goods_on_sale()
+  live recent = await Server.sales.recent()
   live lines = @picked.map(line => at_todays_price(@shown, line))
   live is_sending = not Server.till.sell.pending.is_empty()
 
@@ -62,6 +66,26 @@ view TillScreen() at "/till" in Shell {
       <Checkout key={@picked} basket={Basket { stand_id: @shown.stand_id, lines: @lines }}/>
     </div>
   </div>
+  <section>
+    <h2>"Recent sales"</h2>
+    if @recent.is_empty() { <p class="muted">"No sales in the last 15 minutes."</p> }
+    <ul class="list recent">
+      for sold in @recent { <RecentRow sold={sold}/> }
+    </ul>
+  </section>
+}
+
+view RecentRow(sold: SaleRow) {
+  <li>
+    <div>
+      {sold.items}
+      <small>
+        "{locale.moment_time(sold.sold_at)} · {sold.worker_name} · "
+        "{dollars(sold.total)} by {sold.payment.label}"
+      </small>
+    </div>
+    <VoidButton sold={sold}/>
+  </li>
 }
 
 view ProductRow(product: TillProduct) {
