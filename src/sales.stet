@@ -85,6 +85,6 @@ fn return_to_shelves(edit shelves: store.Table<ShelfKey, Shelf>, stand_id: Str, 
     shelf = shelves.get(key) else Shelf {}
     on_hand =
       Count.of(shelf.on_hand + line.quantity) else panic("it's no more than the last recount")
-    shelves.put(key, Shelf { ..shelf, on_hand })
+    shelves.put(key, Shelf { ..shelf, on_hand, voids: shelf.voids + 1 })
   }
 }

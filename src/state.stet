@@ -34,8 +34,9 @@ pub data Product {
 
 // What one stand has of one size of a product, including what it holds for fans. It needs a recount
 // once a worker has failed to find one. Only `stock.recount` adds to `recounts`, which is how the
-// rules tell a recount from any other change that a manager makes.
-pub data Shelf { on_hand: Count = 0, needs_recount: Bool = false, recounts: Int = 0 }
+// rules tell a recount from any other change that a manager makes. `voids` is how many voids have
+// added to it.
+pub data Shelf { on_hand: Count = 0, needs_recount: Bool = false, recounts: Int = 0, voids: Int = 0 }
 
 pub type State {
   pub ring: Ring = Ring {},

@@ -12,11 +12,13 @@ import ./state { Shelf, State }
 
 // This has all that a save overwrites. So a form's save is stopped if any of it has changed unseen.
 // `is_confirmed` is the manager's word that a reported size's count is right. It's never saved.
+// `voids` stops the save even if a void and a sale have left the count where it was.
 pub data SizeCount {
   key size: ItemSize,
   on_hand: Count,
   needs_recount: Bool = false,
   is_confirmed: Bool = false,
+  voids: Int = 0,
 }
 
 pub data SizeNote { size: ItemSize, held: Int }
@@ -41,8 +43,9 @@ pub data StockSheet { stands: List<ListedStand>, rows: List<StockRow> }
 
 fn counts_of(db: State, stand_id: Str, product_id: Str) -> List<SizeCount> {
   products.find(db, product_id).sizes.map(size => {
-    Shelf { on_hand, needs_recount, recounts: _ } = db.shelf(stand_id, Sku { product_id, size })
-    SizeCount { size, on_hand, needs_recount }
+    Shelf { on_hand, needs_recount, voids, recounts: _ } =
+      db.shelf(stand_id, Sku { product_id, size })
+    SizeCount { size, on_hand, needs_recount, voids }
   })
 }
 
@@ -80,7 +83,7 @@ export query everywhere(_: Staff, db: State) -> StockSheet {
 }
 
 // Saves the sizes of one product that were changed or confirmed, and offers those again. Since this
-// takes an Edit, it can't undo a sale or a report that was made while the form was open.
+// takes an Edit, it can't undo a sale, a void or a report that was made while the form was open.
 export mutation recount(
   _: Staff,
   edit db: State,
@@ -112,8 +115,9 @@ export mutation recount(
     if count.on_hand == saved[i].on_hand and not count.is_confirmed { continue }
     sku = Sku { product_id, size: count.size }
     check_covers_holds(db, stand_id, sku, count.on_hand)
-    recounts = db.shelf(stand_id, sku).recounts + 1
-    db.shelves.put(shelf_key(stand_id, sku), Shelf { on_hand: count.on_hand, recounts })
+    Shelf { recounts, voids, .. } = db.shelf(stand_id, sku)
+    counted = Shelf { on_hand: count.on_hand, recounts: recounts + 1, voids }
+    db.shelves.put(shelf_key(stand_id, sku), counted)
   }
 
   counts_of(db, stand_id, product_id)

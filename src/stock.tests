@@ -10,6 +10,8 @@ import ./counter
 import ./people
 import ./planning
 import ./my_orders
+import ./sales
+import ./till { sell_to_walk_up }
 import ./two_stands { TwoStands, open_two_stands }
 
 with scenarios
@@ -261,5 +263,46 @@ test "a form that was opened earlier never undoes what has happened to a shelf s
 
     is_saved = on_hand(manager, north, venue.jersey_l) == 5
     expect is_saved == (meanwhile is not :sale | :missing | :recount)
+  })
+}
+
+test "saving one size late leaves another's sale or void in place" with test_tabs {
+  play(() => {
+    venue = open_two_stands()
+    (eve, is_void) = (venue.eve, each(false, true))
+    earlier = sell_to_walk_up(eve, [(venue.small, 1)])
+    tab = venue.manager.open_tab("/manage/stands/{venue.a}")
+    is_typed_first = each(true, false)
+    if is_typed_first { tab.type("Tee, M", "4") }
+    id = sell_to_walk_up(eve, [(venue.large, 1)])
+    if is_void { _ = eve.send(Server.sales.void(earlier)) }
+    wait(each(0s, 10s))
+    if not is_typed_first { tab.type("Tee, M", "4") }
+    for _ in 0..2 {
+      if venue.counts()[1] == 3 { tab.click("Save Tee") }
+      wait(2s)
+    }
+
+    expect venue.counts() == [if is_void { 5 } else { 4 }, 4, 19]
+
+    // That wasn't a recount of L, so the void still gives it back.
+    expect eve.send(Server.sales.void(id)).is_empty() and venue.counts()[2] == 20
+  })
+}
+
+test "a late count is stopped even if a void and a sale have left the same number" {
+  play(() => {
+    venue = open_two_stands()
+    (manager, tee, one_large) = (venue.manager, venue.large.product_id, [(venue.large, 1)])
+    mistake = sell_to_walk_up(venue.eve, one_large)
+
+    // The manager finds 20 where the form says 19, and then one of those is really sold.
+    opened = saved_counts(manager, venue.a, tee)
+    typed = opened.map(it => if it.size is :l { SizeCount { ..it, on_hand: 20 } } else { it })
+    _ = venue.eve.send(Server.sales.void(mistake))
+    _ = sell_to_walk_up(venue.eve, one_large)
+    expect manager.send(Server.stock.recount(venue.a, tee, Edit.of(opened, typed))) fails e
+      and e.code == "changed_elsewhere"
+    expect venue.counts() == [5, 3, 19]
   })
 }
