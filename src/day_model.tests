@@ -1,8 +1,9 @@
 // Plays generated days on the real server and on a plain model, and compares them after each step.
 // The model has no index, and adds up what's held from its list of tickets each time.
 import calls { Seen }
-import server/scenarios { TestClient, kill, start }
+import server/scenarios { TestClient, kill, start, wait }
 import ../share/goods { Sku, Usd }
+import ../share/plan { Line }
 import ../share/ring { Ring }
 import ../share/status { Payment, Status }
 import ./account { joined }
@@ -15,7 +16,9 @@ import ./planning_model { Kiosk, bag_of, best_trips, trip_of }
 import ./products { add_product, edit_product }
 import ./stands { add_stand, edit_stand }
 import ./stock { set_count }
+import ./till { Basket }
 import ./orders
+import ./sales
 import ./all_pickups
 import ./overview
 
@@ -27,7 +30,8 @@ type Item = Int where 0 <= it <= 1
 type Seat = Int where 101 <= it <= 132
 type Amount = Int where 0 <= it <= 5
 type Dollars = Int where 1 <= it <= 99
-type Age = Int where 0 <= it <= 3  // 0 is the latest pickup.
+type Age = Int where 0 <= it <= 3  // 0 is the latest pickup or sale.
+type Few = Int where 0 <= it <= 2
 
 type Chore =
   | recount(StandNumber, Item, Amount)
@@ -36,6 +40,7 @@ type Chore =
   | start_or_stop_selling(Item)
   | reprice(Item, Dollars)
   | restart
+  | wait_eight_minutes
 
 type Canceler = fan | manager | no_show | unprepared | missing(Item)
 
@@ -48,8 +53,21 @@ type Deed =
   | cancel(Canceler)
   | put_back
 
-// Someone tries to order in every turn, so that the rest has pickups to work on.
-data Turn { fan: Fan, seat: Seat, counts: [Amount; 2], deeds: [(Age, Deed); 3], chore: Chore }
+data WalkUp { stand: StandNumber, counts: [Few; 2], payment: Payment }
+
+type Voider = own_worker | other_worker | manager
+
+// Someone tries to order in every turn, and someone walks up, so that the rest has pickups and
+// sales to work on.
+data Turn {
+  fan: Fan,
+  seat: Seat,
+  counts: [Amount; 2],
+  deeds: [(Age, Deed); 3],
+  walk_up: WalkUp,
+  chore: Chore,
+  void: (Age, Voider)?,
+}
 
 const sections = [103, 111, 127]
 const item_names = ["Cap", "Mug"]
@@ -75,6 +93,17 @@ fn Ticket.is_to_put_back(self) -> Bool {
   @status is :canceled(_) and @was_set_aside and not @was_put_back
 }
 
+data Receipt {
+  id: Text,
+  stand: Int,
+  counts: List<Int>,
+  dollars: Int,
+  payment: Payment,
+  minutes_old: Int = 0,
+  is_recounted: List<Bool> = [false, false],  // by item, since the sale
+  is_voided: Bool = false,
+}
+
 data Model {
   on_hand: List<List<Int>> = [[4, 2], [4, 4], [1, 5]],  // by stand and item
   is_missing: List<List<Bool>> = List.filled(3, [false, false]),
@@ -82,6 +111,7 @@ data Model {
   is_on_sale: List<Bool> = [true, true],
   dollars: List<Int> = [25, 12],
   tickets: List<Ticket> = [],
+  receipts: List<Receipt> = [],
 }
 
 fn Model.held(self, stand: Int, item: Int) -> Int {
@@ -90,6 +120,13 @@ fn Model.held(self, stand: Int, item: Int) -> Int {
 
 fn Model.free(self, stand: Int, item: Int) -> Int {
   if @is_missing[stand][item] { 0 } else { @on_hand[stand][item] - @held(stand, item) }
+}
+
+fn Model.note_recount(edit self, stand: Int, item: Int) {
+  @is_missing[stand][item] = false
+  for edit receipt in @receipts {
+    if receipt.stand == stand { receipt.is_recounted[item] = true }
+  }
 }
 
 fn Model.kiosks(self) -> List<Kiosk> {
@@ -255,6 +292,52 @@ fn do_deed(cast: Cast, edit model: Model, at: Int, deed: Deed) {
   }
 }
 
+fn sell(cast: Cast, edit model: Model, walk_up: WalkUp) {
+  WalkUp { stand, counts, payment } = walk_up
+  items = [0, 1].filter(item => counts[item] > 0)
+  lines = items.map(item => Line {
+    sku: cast.skus[item],
+    name: item_names[item],
+    kind: :jersey,
+    color: :navy,
+    price: Usd.units(100 * model.dollars[item]),
+    quantity: counts[item],
+  })
+
+  selling = Server.till.sell(Seen.of(Basket { stand_id: cast.stand_ids[stand], lines }), payment)
+  var id = ""
+  is_done = is_accepted(() => { id = cast.workers[stand].send(selling) })
+  are_free = items.all(item => model.is_on_sale[item] and counts[item] <= model.free(stand, item))
+  expect is_done == (model.is_open[stand] and not items.is_empty() and are_free)
+  if not is_done { return }
+
+  for item in items { model.on_hand[stand][item] -= counts[item] }
+  dollars = items.sum(item => counts[item] * model.dollars[item])
+  model.receipts.push(Receipt { id, stand, counts: counts.map(it => Int(it)), dollars, payment })
+}
+
+fn void(cast: Cast, edit model: Model, at: Int, voider: Voider) {
+  receipt = copy model.receipts[at]
+  voiding = Server.sales.void(receipt.id)
+  if voider is :other_worker {
+    expect cast.workers[(receipt.stand + 1) % 3].send(voiding) fails e and e.kind is :not_found
+    return
+  }
+
+  client = if voider is :manager { cast.manager } else { cast.workers[receipt.stand] }
+  var told = List<Text>()
+  is_done = is_accepted(() => { told = client.send(voiding) })
+  expect is_done == (not receipt.is_voided and (voider is :manager or receipt.minutes_old < 15))
+  if not is_done { return }
+
+  model.receipts[at].is_voided = true
+  staying = [0, 1].filter(item => receipt.counts[item] > 0 and receipt.is_recounted[item])
+  expect told == staying.map(item => "{item_names[item]}")
+  for item, count in receipt.counts {
+    if not staying.has(item) { model.on_hand[receipt.stand][item] += count }
+  }
+}
+
 fn do_chore(cast: Cast, edit model: Model, chore: Chore) {
   Cast { manager, stand_ids, skus, .. } = cast
   match chore {
@@ -263,13 +346,13 @@ fn do_chore(cast: Cast, edit model: Model, chore: Chore) {
       expect is_done == (count >= model.held(stand, item))
       if is_done and count != model.on_hand[stand][item] {
         model.on_hand[stand][item] = count
-        model.is_missing[stand][item] = false
+        model.note_recount(stand, item)
       }
     }
     :save_unchanged(stand, item, is_confirmed) => {
       count = model.on_hand[stand][item]
       set_count(manager, stand_ids[stand], skus[item], count, is_confirmed: is_confirmed)
-      if is_confirmed { model.is_missing[stand][item] = false }
+      if is_confirmed { model.note_recount(stand, item) }
     }
     :open_or_close(stand) => {
       model.is_open[stand] = not model.is_open[stand]
@@ -286,6 +369,10 @@ fn do_chore(cast: Cast, edit model: Model, chore: Chore) {
     :restart => {
       kill()
       start([])
+    }
+    :wait_eight_minutes => {
+      wait(8m)
+      for edit receipt in model.receipts { receipt.minutes_old += 8 }
     }
   }
 }
@@ -319,14 +406,27 @@ fn compare_screens(cast: Cast, model: Model) {
       == here.filter(it => it.is_to_put_back()).map(it => it.part.id)
     expect board.to_put_back == board.to_put_back.sorted_by(it => it.status_at)
     expect board.finished.size == min(here.count(it => not it.is_open()), 12)
+    receipts = model.receipts.filter(it => it.stand == stand)
+    expect cast.workers[stand].send(Server.sales.recent()).map(it => it.id)
+      == receipts.filter(it => it.minutes_old < 15).map(it => it.id).reversed()
+    expect till.free_at_till(cast.workers[stand])
+      == [0, 1].filter(item => model.is_on_sale[item]).map(item => model.free(stand, item))
+    standing = receipts.filter(it => not it.is_voided)
+    expect report.walk_up.units == 100 * standing.sum(it => it.dollars)
+    expect report.collected == here.count(it => it.status is :collected(_))
     for (payment, taken) in [(Payment.cash, report.cash), (Payment.card, report.card)] {
       paid = here.filter(it => it.status == :collected(payment))
-      expect taken.units == 100 * paid.sum(it => it.dollars)
+      sold = standing.filter(it => it.payment == payment)
+      expect taken.units == 100 * (paid.sum(it => it.dollars) + sold.sum(it => it.dollars))
     }
   }
+
+  listed = cast.manager.send(Server.sales.latest()).reversed()
+  expect listed.map(it => (it.id, it.total.units, it.payment, it.voided_by is not none))
+    == model.receipts.map(it => (it.id, 100 * it.dollars, it.payment, it.is_voided))
 }
 
-test "the server agrees with a plain model through a day of orders, handovers and recounts" (
+test "the server agrees with a plain model through a day of orders, sales and recounts" (
   turns: [Turn; 10],
 ) {
   set_time_limit(5m)
@@ -342,8 +442,15 @@ test "the server agrees with a plain model through a day of orders, handovers an
         compare_stock(cast, model)
       }
 
+      sell(cast, edit model, turn.walk_up)
+      compare_stock(cast, model)
       do_chore(cast, edit model, turn.chore)
       compare_stock(cast, model)
+      if turn.void is some((age, voider)) and not model.receipts.is_empty() {
+        void(cast, edit model, max(model.receipts.size - 1 - age, 0), voider)
+        compare_stock(cast, model)
+      }
+
       compare_screens(cast, model)
     }
   })
