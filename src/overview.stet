@@ -82,7 +82,11 @@ fn takings(pickups: [Pickup], payment: Payment) -> Usd {
 }
 
 fn sales_takings(sales: [Sale], payment: Payment) -> Usd {
-  sales.sum(it => if it.payment == payment and it.voided is none { plan.total(it.lines) } else { 0 })
+  sales.sum(it => if it.payment == payment and it.voided is none {
+    plan.total(it.lines)
+  } else {
+    0
+  })
 }
 
 fn items_to_recount(db: State, stand_id: Str) -> List<Text> {

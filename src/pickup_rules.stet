@@ -155,7 +155,8 @@ pub fn is_counted_afresh(before: State, after: State, key: ShelfKey) -> Bool {
     or (before.stands.size() == 0 and before.products.size() == 0)
 }
 
-// A count falls by just what this change hands over or sells. Only a recount, by a manager, differs.
+// A count falls by just what this change hands over or sells. Only a recount, by a manager,
+// differs.
 pub fn counts_add_up(before: State, after: State, is_manager: Bool) -> Bool {
   after.shelves.all_changes(before.shelves, (key, _, _) => {
     gone = goods_gone(before, after, key)

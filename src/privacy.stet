@@ -50,7 +50,15 @@ fn agree<T, E>(db: State, other: State, call: fn(State) -> T fails E) -> ProofOn
 }
 
 // Every query that takes the State. Add a case for each new one.
-pub type Query = me | catalog | quote(Request) | order(Text) | orders | board | till | recent_sales(Now)
+pub type Query =
+  | me
+  | catalog
+  | quote(Request)
+  | order(Text)
+  | orders
+  | board
+  | till
+  | recent_sales(Now)
 
 pub type ManagerQuery =
   | pickups

@@ -20,10 +20,7 @@ pub data Sale {
 // `returned` has the lines that went back on the counts.
 pub data Void { user_id: Text, at: Moment, returned: List<Line> }
 
-pub data SaleIndexes {
-  stand: store.Index<Text>,
-  sold_at_stand: store.Index<(Text, Moment)>,
-}
+pub data SaleIndexes { stand: store.Index<Text>, sold_at_stand: store.Index<(Text, Moment)> }
 
 pub SaleIndexes is store.Indexes<Text, Private<Sale>> {
   fn add_keys(edit self, _id: Text, stored: Private<Sale>) {

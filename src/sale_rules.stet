@@ -11,8 +11,12 @@ import ./state { State }
 const items_allowed = 12
 const time_to_void = 15m
 
-pub fn is_own_if_new(actor: Actor, now: Moment, before: Private<Sale>?, after: Private<Sale>?)
-    -> Bool {
+pub fn is_own_if_new(
+  actor: Actor,
+  now: Moment,
+  before: Private<Sale>?,
+  after: Private<Sale>?,
+) -> Bool {
   (none, some(added)) = (before, after) else return true
   Sale { worker_id, sold_at, voided, .. } = contents(added)
   actor.stand_id == added.owner and worker_id == actor.id and sold_at == now and voided is none

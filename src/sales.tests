@@ -1,7 +1,6 @@
 import calls { Seen }
 import tasks
 import server/scenarios { TestClient, kill, start, wait }
-import ../share/goods { Sku }
 import ./account { joined }
 import ./main { play }
 import ./orders { order }

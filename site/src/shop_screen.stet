@@ -112,16 +112,17 @@ view AddToBag(product: ShopProduct, offer: Offer?) {
 
 // Changes how many of an item are in the bag.
 pub view Stepper(sku: Sku, name: Str, most: Int) {
-  <QuantityStepper name={name} quantity={my_bag.quantity_of(sku)} most={most} on.set={my_bag.set_quantity(sku, value)}/>
+  <QuantityStepper
+    name={name}
+    quantity={my_bag.quantity_of(sku)}
+    most={most}
+    on.set={my_bag.set_quantity(sku, value)}
+  />
 }
 
 pub view QuantityStepper(name: Str, quantity: Int, most: Int, on.set: Int) {
   <div class="stepper">
-    <button
-      class="icon"
-      aria-label="One less {name}"
-      on.click={on.set(quantity - 1)}
-    >
+    <button class="icon" aria-label="One less {name}" on.click={on.set(quantity - 1)}>
       <Icon name={if quantity == 1 { icons.trash_2 } else { icons.minus }}/>
     </button>
     <output>"{quantity}"</output>

@@ -19,7 +19,9 @@ var picked: List<Line> = []
 var payment: Payment? = none
 var last_sale = ""
 
-fn quantity_of(sku: Sku) -> Int { @picked.first_where(line => line.sku == sku)?.quantity else 0 }
+fn quantity_of(sku: Sku) -> Int {
+  @picked.first_where(line => line.sku == sku)?.quantity else 0
+}
 
 // A quantity of 0 takes the item out.
 fn set_quantity(line: Line, count: Int) {
@@ -172,8 +174,12 @@ view Checkout(basket: Basket) {
   <form data-never-store="" on.submit={await record()}>
     <p class="total">"Total " <span class="number">{@due}</span></p>
     <div class="segmented" role="group" aria-label="How did they pay?">
-      <button type="button" aria-pressed={@payment == :cash} on.click={@payment = :cash}>"Cash"</button>
-      <button type="button" aria-pressed={@payment == :card} on.click={@payment = :card}>"Card"</button>
+      <button type="button" aria-pressed={@payment == :cash} on.click={@payment = :cash}>
+        "Cash"
+      </button>
+      <button type="button" aria-pressed={@payment == :card} on.click={@payment = :card}>
+        "Card"
+      </button>
     </div>
     <button class="primary" disabled={basket.lines.is_empty()}>"Record sale"</button>
   </form>
