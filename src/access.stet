@@ -103,15 +103,14 @@ pub fn sale_to_void(db: State, user: User, id: Str, now: Moment) -> StandsSale {
     identical(db.sales.row(id), some(Private(result.stand_id, result.saved)))
   }
 
-  claim succeeds
-    == (db.sales.row(id) is some(stored)
-      and pickup.inside(some(stored)) is some(saved)
-      and (is_manager(user)
-        or (db.postings.row(user.id) == stored.owner and now < saved.sold_at + 15m)))
+  claim if succeeds {
+    is_manager(user)
+      or (db.postings.row(user.id) == result.stand_id and now < result.saved.sold_at + 15m)
+  }
 
   if is_manager(user) { return sale_anywhere(db, id) }
   found = stand_sale(db, user, id)
-  if now - found.saved.sold_at >= time_to_void {
+  if now >= found.saved.sold_at + time_to_void {
     fail calls.invalid("This sale is 15 minutes old or more, so only a manager can void it.")
   }
 

@@ -154,7 +154,7 @@ pub fn take_from_shelves(edit shelves: store.Table<ShelfKey, Shelf>, stand_id: S
   }
 }
 
-spec fn are_taken(
+pub spec fn are_taken(
   before: store.Table<ShelfKey, Shelf>,
   after: store.Table<ShelfKey, Shelf>,
   stand_id: Str,

@@ -88,6 +88,30 @@ pub spec fn counts_follow_sales(before: State, after: State, may_recount: Bool) 
   }
 }
 
+// How many of an item a void owes its stand's count. That's never more than the sale took, and is
+// nothing once the shelf has been recounted.
+pub spec fn due_back(db: State, stand_id: Str, sold: Sale, sku: Sku) -> Int {
+  opaque
+
+  spec is_listed = db.products.row(sku.product_id) is some(product) and product.sizes.has(sku.size)
+  spec recounts = db.shelves.row(shelf_key(stand_id, sku))?.recounts else 0
+  if is_listed and sold.recounts.has((sku, recounts)) { quantity_in(sold.lines, sku) } else { 0 }
+}
+
+// Whether each new void gives back just what's due.
+pub spec fn voids_return_dues(before: State, after: State) -> Bool {
+  every id: Text {
+    if before.sales.row(id) is some(stored)
+        and pickup.inside(some(stored)) is some(sold)
+        and sold.voided is none
+        and pickup.inside(after.sales.row(id))?.voided is some(void) {
+      every sku: Sku {
+        quantity_in(void.returned, sku) == due_back(before, stored.owner, sold, sku)
+      }
+    }
+  }
+}
+
 // Whether each stand that holds something for a fan is still where they were sent.
 pub spec fn stands_stay_put(before: State, after: State) -> Bool {
   every stand_id: Text {

@@ -13,7 +13,7 @@ pub data Sale {
 
   // How often each item's shelf had been recounted by then. Times couldn't tell a recount that came
   // later from one in the same instant.
-  recounts: Map<Sku, Int>,
+  recounts: List<(Sku, Int)>,
   voided: Void? = none,
 }
 

@@ -33,7 +33,8 @@ pub fn is_on_offer_if_new(db: State, before: Private<Sale>?, after: Private<Sale
 pub fn notes_recounts_if_new(db: State, before: Private<Sale>?, after: Private<Sale>?) -> Bool {
   (none, some(added)) = (before, after) else return true
   Sale { lines, recounts, .. } = contents(added)
-  lines.all(line => recounts.get(line.sku) == db.shelf(added.owner, line.sku).recounts)
+  lines.all(line => recounts.any(((sku, _)) => sku == line.sku))
+    and recounts.all(((sku, count)) => count == db.shelf(added.owner, sku).recounts)
 }
 
 pub fn keeps_terms(before: Private<Sale>?, after: Private<Sale>?) -> Bool {
@@ -55,7 +56,7 @@ pub fn is_voided_by_right_person(
   after: Private<Sale>?,
 ) -> Bool {
   (some(earlier), some(later)) = (before, after) else return true
-  void = contents(later).voided else return true
+  (none, some(void)) = (contents(earlier).voided, contents(later).voided) else return true
   is_in_time = now < contents(earlier).sold_at + time_to_void
   void.user_id == actor.id
     and void.at == now
@@ -64,7 +65,7 @@ pub fn is_voided_by_right_person(
 
 pub fn returns_right_goods(db: State, before: Private<Sale>?, after: Private<Sale>?) -> Bool {
   (some(earlier), some(later)) = (before, after) else return true
-  void = contents(later).voided else return true
+  (none, some(void)) = (contents(earlier).voided, contents(later).voided) else return true
   was = contents(earlier)
   void.returned == was.lines.filter(line => goes_back(db, earlier.owner, was, line))
 }
@@ -72,7 +73,7 @@ pub fn returns_right_goods(db: State, before: Private<Sale>?, after: Private<Sal
 fn goes_back(db: State, stand_id: Str, sold: Sale, line: Line) -> Bool {
   product = db.products.get(line.sku.product_id) else return false
   product.sizes.has(line.sku.size)
-    and sold.recounts.get(line.sku) == db.shelf(stand_id, line.sku).recounts
+    and sold.recounts.has((line.sku, db.shelf(stand_id, line.sku).recounts))
 }
 
 // The shelves that a sale is about.

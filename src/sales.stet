@@ -4,11 +4,13 @@ import fields
 import server/backend { Now, Staff, Tx, User }
 import server/private_rows { Private }
 import server/store
-import ../share/goods { Count, Usd }
+import ../share/goods { Count, Sku, Usd }
 import ../share/plan { Line }
 import ../share/status { Payment }
 import ./access { StandsSale }
 import ./account
+import ./counter
+import ./holds
 import ./pickup { ShelfKey, shelf_key }
 import ./sale { Sale, Void }
 import ./stands
@@ -66,25 +68,56 @@ fn row(db: State, id: Str, found: StandsSale) -> SaleRow {
 export mutation void(user: User, edit db: State, edit tx: Tx, id: Text) -> List<Text> {
   StandsSale { stand_id, saved } = access.sale_to_void(db, user, id, tx.now)
   if saved.voided is not none { fail calls.invalid("This sale has already been voided.") }
-  returned = saved.lines.filter(line => can_return(db, stand_id, saved, line))
+  returned = goods_to_return(db, stand_id, saved)
   return_to_shelves(edit db.shelves, stand_id, returned)
   voided = Void { user_id: user.id, at: tx.now, returned }
   db.sales.put(id, Private(stand_id, Sale { ..saved, voided }))
-  saved.lines.filter(line => not returned.has(line)).map(line => line.label())
+  names_left_out(saved.lines, returned)
+}
+
+fn names_left_out(sold: [Line], returned: [Line]) -> List<Text> {
+  claim result.size == sold.count(line => not returned.has(line))
+
+  sold.filter(line => not returned.has(line)).map(line => line.label())
+}
+
+fn goods_to_return(db: State, stand_id: Str, sold: Sale) -> List<Line> {
+  claim every sku: Sku {
+    holds.quantity_in(result, sku) == holds.due_back(db, stand_id, sold, sku)
+  }
+
+  sold.lines.filter(line => can_return(db, stand_id, sold, line))
 }
 
 fn can_return(db: State, stand_id: Str, sold: Sale, line: Line) -> Bool {
   is_listed =
     db.products.get(line.sku.product_id) is some(product) and product.sizes.has(line.sku.size)
-  is_listed and sold.recounts.get(line.sku) == db.shelf(stand_id, line.sku).recounts
+  is_listed and sold.recounts.has((line.sku, db.shelf(stand_id, line.sku).recounts))
 }
 
 fn return_to_shelves(edit shelves: store.Table<ShelfKey, Shelf>, stand_id: Str, lines: [Line]) {
-  for line in lines {
+  // Taking the lines again would bring the counts back to where they were.
+  claim counter.are_taken(shelves, old shelves, stand_id, lines)
+  claim keep_recounts_and_reports(old shelves, shelves)
+
+  for done, line in lines {
+    invariant counter.are_taken(shelves, old shelves, stand_id, lines[..done])
+    invariant keep_recounts_and_reports(old shelves, shelves)
+
     key = shelf_key(stand_id, line.sku)
     shelf = shelves.get(key) else Shelf {}
     on_hand =
       Count.of(shelf.on_hand + line.quantity) else panic("it's no more than the last recount")
     shelves.put(key, Shelf { ..shelf, on_hand, voids: shelf.voids + 1 })
+  }
+}
+
+spec fn keep_recounts_and_reports(
+  before: store.Table<ShelfKey, Shelf>,
+  after: store.Table<ShelfKey, Shelf>,
+) -> Bool {
+  after.has_same_origin(before) and every key: ShelfKey {
+    (after.row(key)?.recounts else 0) == (before.row(key)?.recounts else 0)
+      and (after.row(key)?.needs_recount == true) == (before.row(key)?.needs_recount == true)
   }
 }

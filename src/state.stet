@@ -36,7 +36,12 @@ pub data Product {
 // once a worker has failed to find one. Only `stock.recount` adds to `recounts`, which is how the
 // rules tell a recount from any other change that a manager makes. `voids` is how many voids have
 // added to it.
-pub data Shelf { on_hand: Count = 0, needs_recount: Bool = false, recounts: Int = 0, voids: Int = 0 }
+pub data Shelf {
+  on_hand: Count = 0,
+  needs_recount: Bool = false,
+  recounts: Int = 0,
+  voids: Int = 0,
+}
 
 pub type State {
   pub ring: Ring = Ring {},
@@ -328,17 +333,17 @@ pub State is saved_state.Stored {
       sale_rules.returns_right_goods(before, was, now)
     })
 
-    kept_returns = tx.keeps_rule(
+    tx.guard_rule(
       "a void gives back what's still listed and hasn't been recounted",
       right_goods_back,
     )
-    proved require kept_returns
 
-    // These three are proved from the rows alone. Their guards, above and in `invariants`, are
+    // These four are proved from the rows alone. Their guards, above and in `invariants`, are
     // written another way, since they may only look at what changed.
     if not tx.skips_proof {
       proved require holds.stays_covered(before, after)
       proved require holds.counts_follow_sales(before, after, is_manager)
+      proved require holds.voids_return_dues(before, after)
       proved require holds.stands_stay_put(before, after)
     }
   }

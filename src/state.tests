@@ -385,7 +385,7 @@ fn caps_sold(quantity: Int, worker_id: Str = "ned") -> Sale {
     lines: [Line { sku: one_cap, name: "Cap", kind: :cap, color: :red, price: 25, quantity }],
     payment: :cash,
     sold_at: Moment.epoch(),
-    recounts: Map.of([one_cap], sku => (sku, 0)),
+    recounts: [(one_cap, 0)],
   }
 }
 
@@ -448,7 +448,8 @@ test "goods that are waiting for a recount aren't sold" {
 }
 
 test "a sale notes the recounts that came before it" {
-  recounts = each(Map<Sku, Int>(), Map.of([one_cap], sku => (sku, 1)))
+  choices: List<List<(Sku, Int)>> = [[], [(one_cap, 1)], [(one_cap, 0), (one_cap, 1)]]
+  recounts = choices[each(0..3)]
   expect broken_rule("ned", db => sell(edit db, Sale { ..caps_sold(1), recounts }, 4))
     == "a sale notes the recounts that came before it"
 }
@@ -468,7 +469,7 @@ test "what was sold never changes" {
     "payment" => sold.payment = :card
     "worker" => sold.worker_id = "sue"
     "time" => sold.sold_at += 1h
-    else => sold.recounts[one_cap] = 1
+    else => sold.recounts = [(one_cap, 1)]
   }
 
   (user, rule) = (each("ned", "boss"), "what was sold never changes")

@@ -9,7 +9,9 @@ import ../share/selling { terms_changed }
 import ../share/status { Payment }
 import ./access
 import ./counter
+import ./fair_plan
 import ./holds
+import ./pickup
 import ./products
 import ./sale { Sale }
 import ./stands
@@ -66,6 +68,25 @@ export mutation sell(
   seen: Seen<Basket>,
   payment: Payment,
 ) -> Text {
+  spec basket = seen.value
+
+  // Just what the worker agreed to is recorded, at the stand that they were shown.
+  claim if succeeds {
+    (old db).sales.row(result) is none
+      and db.sales.row(result)?.owner == basket.stand_id
+      and pickup.inside(db.sales.row(result)) is some(saved)
+      and saved.lines == basket.lines
+      and saved.payment == payment
+  }
+
+  // It takes nothing that a fan is waiting for.
+  claim if succeeds {
+    every line in basket.lines {
+      holds.quantity_in(basket.lines, line.sku)
+        <= fair_plan.can_spare(old db, basket.stand_id, line.sku)
+    }
+  }
+
   stand_id = access.stand_of(db, user)
   if seen.value.stand_id != stand_id { fail calls.invalid(terms_changed) }
 
@@ -81,10 +102,11 @@ export mutation sell(
   )
 
   id = tx.new_id()
-  recounts = Map.of(lines, line => (line.sku, db.shelf(stand_id, line.sku).recounts))
+  recounts = lines.map(line => (line.sku, db.shelf(stand_id, line.sku).recounts))
   sold = Sale { worker_id: user.id, lines, payment, sold_at: tx.now, recounts }
   counter.take_from_shelves(edit db.shelves, stand_id, lines)
   db.sales.insert(id, Private(stand_id, sold))
+  prove holds.counts_follow_sales(old db, db, false)
   id
 }
 
