@@ -2,7 +2,8 @@
 """Has 5,000 fans join from one address, and then order and cancel as often as they may.
 
 The fans' orders are as large as they can be, and all go to one stand, which is also left with 500
-bags to put back. Every screen has to work afterward, and stay quick.
+bags to put back, and then makes 1,000 of the largest sales. Every screen has to work afterward, and
+stay quick.
 This takes some minutes: stet build && slow/full_house.py tmp/main
 """
 import http.client
@@ -18,6 +19,7 @@ import time
 PORT = int(os.environ.get("PORT", 8099))
 PASSWORD = "a-password"
 FANS = 5000
+SALES = 1000
 
 
 class Client:
@@ -49,7 +51,7 @@ def wait_for(find):
 def stock_stand(manager):
     """Returns the stand's id, and a request for 12 different items from it."""
     stand = manager.call("stands/add", details={"name": "North", "section": 101})
-    count = {"was": [{"size": "m", "on_hand": 0}], "now": [{"size": "m", "on_hand": 999}]}
+    count = {"was": [{"size": "m", "on_hand": 0}], "now": [{"size": "m", "on_hand": 99999}]}
     bag = []
     for n in range(12):
         product = manager.call("products/add", details={"name": f"{n:-<40}", "price": 1, "sizes": ["m"]})
@@ -106,7 +108,12 @@ def play(log):
     for cookie in cookies[:10]:
         order_and_cancel(cookie, request, plan, worker=manager)
     assert len(manager.call("counter/board")["to_put_back"]) == 500
+    for _ in range(SALES):
+        manager.call("till/sell", seen={"stand_id": stand, "lines": plan["stops"][0]["lines"]}, payment="card")
+    assert len(manager.call("sales/recent")) == SALES
     for export in ["overview/today", "all_pickups/list", "stock/everywhere", "counter/board"]:
+        check_is_quick(manager, export)
+    for export in ["till/goods_on_sale", "sales/recent", "sales/latest"]:
         check_is_quick(manager, export)
     check_is_quick(manager, "stock/at_stand", stand_id=stand)
     check_is_quick(manager, "people/list", query={})

@@ -1,7 +1,8 @@
 #!/usr/bin/env python3
 """Runs the largest order through the built server, in a stadium of 120 sections and 60 stands.
 
-The order is split, survives the server being killed, and is then collected.
+The order is split, survives the server being killed, and is then collected. The largest sale is
+then made at one of its stands, and voided after another kill.
 """
 import http.cookiejar
 import json
@@ -68,6 +69,24 @@ def collect(order_id):
         call("counter/hand_over", id=pickup["id"], code=pickup["code"], payment="card")
 
 
+def sell_largest_sale():
+    till = call("till/goods_on_sale")
+    lines = []
+    for product in till["products"]:
+        count = {"was": [{"size": "m", "on_hand": 2}], "now": [{"size": "m", "on_hand": 10}]}
+        call("stock/recount", stand_id=till["stand_id"], product_id=product["id"], change=count)
+        shown = {field: product[field] for field in ["name", "kind", "color", "price"]}
+        lines.append({"sku": {"product_id": product["id"], "size": "m"}, "quantity": 10, **shown})
+    return call("till/sell", seen={"stand_id": till["stand_id"], "lines": lines}, payment="cash")
+
+
+def check_sales(walk_up, on_hand):
+    reports = call("overview/today")["reports"]
+    assert sum(report["walk_up"] for report in reports) == walk_up, reports
+    rows = call("stock/everywhere")["rows"]
+    assert [row["on_hand"] for row in rows] == [on_hand] * 12, rows
+
+
 server = start_server()
 try:
     call("account/sign_in", **LOGIN)
@@ -80,6 +99,14 @@ try:
     assert takings == [719999.28, 479999.52], takings
     rows = call("stock/everywhere")["rows"]
     assert [(row["on_hand"], row["held"]) for row in rows] == [(350, 0)] * 12, rows
+
+    sale_id = sell_largest_sale()
+    server.kill()
+    server.wait()
+    server = start_server()
+    check_sales(walk_up=1199998.80, on_hand=348)
+    assert call("sales/void", id=sale_id) == []
+    check_sales(walk_up=0, on_hand=358)
 finally:
     server.kill()
     server.wait()
