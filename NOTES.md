@@ -1,7 +1,7 @@
 # Notes
 
 ## Open questions
-There are none.
+- A manager may void any sale, but "Sales" lists only the latest 500, so no screen reaches an older one. A busy game can pass 500. Should the screen page further back? Today it doesn't.
 
 ## Rules that always hold
 Who may see and do what:
@@ -56,12 +56,13 @@ Selling to people who walk up:
 - "Just finished" asks for goods to be put back only while their bag is on "To put back".
 - Old orders are kept.
 - A sale has 1 to 12 different items, and 1 to 10 of each. It doesn't count toward anyone's limits on orders.
-- Picking goods at the till holds nothing. A refusal says why, names every item that's short, and keeps what was picked. Cash or card is chosen afresh for each sale.
+- Picking goods at the till holds nothing. A refusal says why, names every item that's short, and keeps what was picked. Cash or card is chosen afresh for each sale. What's picked survives a visit to another screen, but not a reload.
+- If a price changes after goods are picked, the next press is stopped once. If a sale's reply is lost, pressing again finishes that same sale, and a press with anything changed is stopped once.
 - The till lists its stand's sales that are less than 15 minutes old, newest first, including those that are voided. "Sales" lists the stadium's latest 500.
 - A void asks first, and says which counts stay as they are. A closed stand's sales can still be voided. If a size was dropped and has been added again, a void gives it back.
 - Cash and card takings include the sales that were made in the last 24 hours and aren't voided, and "Walk-up" is their part. "Collected" counts only pickups.
 - After 5 wrong tries a code stops working, and the fan has to get a new one from their order. It always differs from the one that it replaces.
-- A save clears a size's report only if the manager changes that size's count, or ticks its "Confirm". No size starts confirmed. A save is stopped once if a report came while they were typing.
+- A save clears a size's report only if the manager changes that size's count, or ticks its "Confirm". No size starts confirmed. A save is stopped once if a report, a handover, a sale or a void of that product came while they were typing.
 - A count can't be set below what's held. Cancel those pickups first.
 - A closed stand takes no new orders and sells nothing, and still hands over the orders that it has. The same goes for a product that's off sale.
 - A stand can't move while it has open pickups, and the sections can't be renumbered while any stand has.
