@@ -1,7 +1,8 @@
 # Notes
 
 ## Open questions
-- A manager may void any sale, but "Sales" lists only the latest 500, so no screen reaches an older one. A busy game can pass 500. Should the screen page further back? Today it doesn't.
+- A move was to take any number up to the first stand's count, but that count includes what's held for fans. Today held goods can't be moved, since a stand never holds more than it has. Should a move ever take their pickups along?
+- A void puts goods back, so it could take a count that a move had raised past 99,999. Today the move is refused if it leaves no room for that, so that every sale can still be voided. Should the void be refused instead?
 
 ## Rules that always hold
 Who may see and do what:
@@ -9,7 +10,7 @@ Who may see and do what:
 - A fan sees the shop and their own orders, and nobody else's. They place and cancel only their own.
 - A worker is someone whom a manager has posted to one stand. They see that stand's pickups and no other's.
 - Only a stand's own workers set its pickups aside and hand them over.
-- Only a manager changes the sections, the stands, the products, the counts of stock and who works where. A manager sees every pickup, and may cancel one.
+- Only a manager changes the sections, the stands, the products, the counts of stock and who works where, and only a manager moves stock. A manager sees every pickup, and may cancel one.
 - Only the fan ever sees their pickup code. Workers and managers don't.
 - Only a stand's own workers sell there to people who walk up. They see that stand's sales and no other's. A manager sees every sale, and a fan none.
 - A stand's workers can void its sales that are less than 15 minutes old. A manager can void any sale, at any time.
@@ -32,7 +33,7 @@ Holding goods:
 - A fan is never newly told that nobody came for goods that weren't set aside.
 - Nobody is charged twice: a pickup that's been collected or canceled never changes again, except that a canceled one's bag is marked put back. That changes no count, hold or takings, and nothing that the fan sees.
 - What's in a pickup, what it costs, where it is and whose it is never change.
-- A count changes only by what's handed over, by a sale or its void, or by a manager's recount of that item at that stand. Loading the sample, removing an unused stand and dropping a size are the only exceptions, to this and to the rule on missing items.
+- A count changes only by what's handed over, by a sale or its void, by a manager's move, or by a manager's recount of that item at that stand. Loading the sample, removing an unused stand and dropping a size are the only exceptions, to this and to the rule on missing items.
 
 Selling to people who walk up:
 - Goods that are held for a fan, set aside or not, are never sold to someone who walks up.
@@ -42,6 +43,13 @@ Selling to people who walk up:
 - A void is of the whole sale, and happens once. Its goods go back on the counts, except an item that a manager has recounted or confirmed at that stand since the sale, or a size that the product no longer has. So it gives back no more than was sold, and never adds to a later recount.
 - A void never clears a report of a missing item.
 - A count that's saved late undoes neither a sale nor a void.
+
+Moving stock:
+- A move lowers one stand's count of an item and raises another's by the same number, together or not at all. It changes no other count, and never the stadium's total.
+- A move happens once, even if it's sent again after a lost reply, and a count that's saved late doesn't undo it.
+- Goods that are held for a fan are never moved.
+- A move isn't a recount. It clears no report of a missing item, and an earlier sale's void still gives its goods back to the stand that sold them.
+- No count passes 99,999. So a move leaves room for all that voids could still give back to the count that it raises.
 
 ## Other rules
 - Sections are numbered clockwise, and the last is next to the first. A ring has 2 to 120 of them, and starts as 101 to 132.
@@ -58,15 +66,18 @@ Selling to people who walk up:
 - A sale has 1 to 12 different items, and 1 to 10 of each. It doesn't count toward anyone's limits on orders.
 - Picking goods at the till holds nothing. A refusal says why, names every item that's short, and keeps what was picked. Cash or card is chosen afresh for each sale. What's picked survives a visit to another screen, but not a reload.
 - If a price changes after goods are picked, the next press is stopped once. If a sale's reply is lost, pressing again finishes that same sale, and a press with anything changed is stopped once.
-- The till lists its stand's sales that are less than 15 minutes old, newest first, including those that are voided. "Sales" lists the stadium's latest 500.
+- The till lists its stand's sales that are less than 15 minutes old, newest first, including those that are voided. A link beside the till's heading leads to that list, and keeps what's picked.
+- "Sales" starts with the stadium's latest 500, and "Older" and "Newer" go 500 at a time, to every sale. New sales don't shift an older 500, and "Newer" skips none, so its last step may repeat some. The search and filters cover only the 500 that are showing, and stay set from one 500 to the next.
 - A void asks first, and says which counts stay as they are. A closed stand's sales can still be voided. If a size was dropped and has been added again, a void gives it back.
 - Cash and card takings include the sales that were made in the last 24 hours and aren't voided, and "Walk-up" is their part. "Collected" counts only pickups.
 - After 5 wrong tries a code stops working, and the fan has to get a new one from their order. It always differs from the one that it replaces.
-- A save clears a size's report only if the manager changes that size's count, or ticks its "Confirm". No size starts confirmed. A save is stopped once if a report, a handover, a sale or a void of that product came while they were typing.
+- A save clears a size's report only if the manager changes that size's count, or ticks its "Confirm". No size starts confirmed. A save is stopped once if a report, a handover, a sale, a void or a move of that product came while they were typing.
 - A count can't be set below what's held. Cancel those pickups first.
+- A move is of a whole number from 1 up to what the first stand has and doesn't hold, to a different stand. Either stand may be closed or waiting to recount that item, and the product may be off sale. The form shows both stands' counts, holds and reports.
+- A move goes by the counts as they are when it's sent, so a sale meanwhile stops it only if too few are left. A refusal says why, and keeps what was entered. Moves are saved, but no screen lists them.
 - A closed stand takes no new orders and sells nothing, and still hands over the orders that it has. The same goes for a product that's off sale.
 - A stand can't move while it has open pickups, and the sections can't be renumbered while any stand has.
-- A stand that has ever had a pickup or a sale can be closed, but not removed. Removing an unused stand removes all its stock. A size can't be dropped from a product while a stand has some.
+- A stand that has ever had a pickup or a sale can be closed, but not removed. Removing an unused stand removes all its stock, including any that was moved there. A size can't be dropped from a product while a stand has some.
 - Disabling an account takes its owner off their stand, and leaves their orders for a manager to cancel.
 - A bag stays on the fan's device, and holds nothing until they reserve it. On a phone, its stand, total and "Reserve it" come into view once it has a section.
 - Directions name the next section along the route, from the seat or from the first stand.
