@@ -59,7 +59,7 @@ export mutation cancel(staff: Staff, edit db: State, edit tx: Tx, ids: List<Text
       pickup.at_most_canceled(before.pickups.row(key), db.pickups.row(key), :by_manager, tx.now)
     }
 
-    invariant holds.stays_covered(before, db) and holds.counts_follow_sales(before, db, false)
+    invariant holds.stays_covered(before, db) and holds.counts_follow_goods(before, db, false)
 
     FansPickup { fan_id, saved } = access.any_pickup(before, staff, id)
     if not saved.status.is_open() { continue }

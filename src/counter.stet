@@ -137,7 +137,7 @@ export mutation hand_over(
   take_from_shelves(edit db.shelves, saved.stand_id, saved.lines)
   db.pickups.put(id, Private(fan_id, saved.with_status(:collected(payment), tx.now)))
   db.codes_given.put(id, Private(user.id, Code { digits: code }))
-  prove holds.counts_follow_sales(old db, db, false)
+  prove holds.counts_follow_goods(old db, db, false)
   :collected
 }
 

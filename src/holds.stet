@@ -6,6 +6,7 @@
 import server/private_rows { Private }
 import ../share/goods { Sku }
 import ../share/plan { Line }
+import ./move { Move }
 import ./pickup { Pickup, shelf_key }
 import ./pickup_rules
 import ./sale { Sale }
@@ -72,17 +73,28 @@ spec fn taken_by(row: Private<Sale>?, stand_id: Str, sku: Sku) -> Int {
   quantity_in(saved.lines, sku) - quantity_in(void.returned, sku)
 }
 
-// Whether every count has fallen by just what was handed over or sold, or else was recounted.
-pub spec fn counts_follow_sales(before: State, after: State, may_recount: Bool) -> Bool {
+// What a move took from a stand, which is negative at the stand that it went to.
+spec fn moved_from(moved: Move, stand_id: Str, sku: Sku) -> Int {
+  if moved.sku != sku { return 0 }
+  spec left: Int = if moved.from_id == stand_id { moved.quantity } else { 0 }
+  spec arrived: Int = if moved.to_id == stand_id { moved.quantity } else { 0 }
+  left - arrived
+}
+
+// Whether every count has fallen by just what was handed over, sold or moved away, or else was
+// recounted.
+pub spec fn counts_follow_goods(before: State, after: State, may_recount: Bool) -> Bool {
   every stand_id: Text {
     every sku: Sku {
-      spec sold = after.pickups.sum(row => sold_in(row, stand_id, sku))
+      spec gone = after.pickups.sum(row => sold_in(row, stand_id, sku))
         - before.pickups.sum(row => sold_in(row, stand_id, sku))
         + after.sales.sum(row => taken_by(row, stand_id, sku))
         - before.sales.sum(row => taken_by(row, stand_id, sku))
-      on_hand(before, stand_id, sku) - on_hand(after, stand_id, sku) == sold
+        + after.moves.sum(row => moved_from(row, stand_id, sku))
+        - before.moves.sum(row => moved_from(row, stand_id, sku))
+      on_hand(before, stand_id, sku) - on_hand(after, stand_id, sku) == gone
         or (may_recount
-          and sold == 0
+          and gone == 0
           and pickup_rules.is_counted_afresh(before, after, shelf_key(stand_id, sku)))
     }
   }

@@ -57,7 +57,7 @@ NewOrder is backend.Change {
     }
 
     claim if succeeds {
-      holds.stays_covered(old db, db) and holds.counts_follow_sales(old db, db, false)
+      holds.stays_covered(old db, db) and holds.counts_follow_goods(old db, db, false)
     }
 
     if open_order_ids(db, user).size >= max_open_orders {
@@ -143,7 +143,7 @@ export mutation cancel(user: User, edit db: State, edit tx: Tx, order_id: Text) 
           or identical(before.pickups.row(key), db.pickups.row(key)))
     }
 
-    invariant holds.stays_covered(before, db) and holds.counts_follow_sales(before, db, false)
+    invariant holds.stays_covered(before, db) and holds.counts_follow_goods(before, db, false)
 
     saved = access.own_pickup(before, user, id)
     if not saved.status.is_open() { continue }

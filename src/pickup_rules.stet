@@ -2,6 +2,7 @@
 // call these, so that one slip can't undo both.
 import server/private_rows { Private }
 import ../share/plan { Line }
+import ./move_rules
 import ./pickup { Code, Pickup, ShelfKey, shelf_key }
 import ./sale_rules
 import ./state { State }
@@ -155,8 +156,8 @@ pub fn is_counted_afresh(before: State, after: State, key: ShelfKey) -> Bool {
     or (before.stands.size() == 0 and before.products.size() == 0)
 }
 
-// A count falls by just what this change hands over or sells. Only a recount, by a manager,
-// differs.
+// A count falls by just what this change hands over, sells or moves away. Only a recount, by a
+// manager, differs.
 pub fn counts_add_up(before: State, after: State, is_manager: Bool) -> Bool {
   after.shelves.all_changes(before.shelves, (key, _, _) => {
     gone = goods_gone(before, after, key)
@@ -171,6 +172,9 @@ pub fn counts_add_up(before: State, after: State, is_manager: Bool) -> Bool {
     and after.sales.all_changes(before.sales, (_, _, now) => {
       fall_by_goods_gone(before, after, sale_rules.shelves_of(now else return true))
     })
+    and after.moves.all_changes(before.moves, (_, _, now) => {
+      fall_by_goods_gone(before, after, move_rules.shelves_of(now else return true))
+    })
 }
 
 fn fall_by_goods_gone(before: State, after: State, keys: [ShelfKey]) -> Bool {
@@ -182,7 +186,7 @@ fn fall(before: State, after: State, key: ShelfKey) -> i128 {
 }
 
 fn goods_gone(before: State, after: State, key: ShelfKey) -> i128 {
-  handed_over(before, after, key) + sale_rules.sold(before, after, key)
+  handed_over(before, after, key) + sale_rules.sold(before, after, key) + move_rules.moved_away(before, after, key)
 }
 
 fn handed_over(before: State, after: State, key: ShelfKey) -> i128 {

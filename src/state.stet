@@ -7,6 +7,8 @@ import server/store
 import ../share/goods { Color, Count, ItemSize, Kind, Price, Sku }
 import ../share/ring { Ring, Section }
 import ./holds
+import ./move { Move }
+import ./move_rules
 import ./pickup { Code, Pickup, PickupIndexes, ShelfKey, shelf_key }
 import ./pickup_rules
 import ./roles { Role }
@@ -61,6 +63,8 @@ pub type State {
 
   // Each is owned by its stand, and access.stet says who may look inside.
   pub sales: store.Table<Text, Private<Sale>, store.InMemory, SaleIndexes> = store.Table(),
+
+  pub moves: store.Table<Text, Move> = store.Table(),
 }
 
 pub State is store.Tables
@@ -114,8 +118,20 @@ pub State is saved_state.Stored {
   // These run after every change. If one is broken, nothing is saved. Each `proved require` also
   // proves that no mutation can break its rule.
   fn rules(before: State, after: State, edit tx: saved_state.Tx) {
-    State { ring, names, stands, postings, products, shelves, pickups, codes, codes_given, sales } =
-      after
+    State {
+      ring,
+      names,
+      stands,
+      postings,
+      products,
+      shelves,
+      pickups,
+      codes,
+      codes_given,
+      sales,
+      moves,
+    } = after
+
     is_manager = tx.role >= Role.manager.rank()
 
     only_own_name = names.all_changes(before.names, (member_id, _, _) => member_id == tx.user_id)
@@ -135,7 +151,10 @@ pub State is saved_state.Stored {
     proved require kept_crew
 
     counts_add_up = pickup_rules.counts_add_up(before, after, is_manager)
-    tx.guard_rule("a count follows handovers and sales, unless a manager recounts", counts_add_up)
+    tx.guard_rule(
+      "a count follows handovers, sales and moves, unless a manager recounts",
+      counts_add_up,
+    )
 
     recounts_wait = shelves.all_changes(before.shelves, (key, was, now) => {
       match (was?.needs_recount == true, now?.needs_recount == true) {
@@ -338,11 +357,27 @@ pub State is saved_state.Stored {
       right_goods_back,
     )
 
+    same_moves = moves.all_old_rows(before.moves, _ => false)
+    kept_moves = tx.keeps_rule("a move is never changed or forgotten", same_moves)
+    proved require kept_moves
+
+    moved_by_manager = is_manager or moves.all_changes(before.moves, (_, _, _) => false)
+    kept_movers = tx.keeps_rule("only a manager moves stock", moved_by_manager)
+    proved require kept_movers
+
+    moved_between_stands = moves.all_changes(before.moves, (_, _, now) => {
+      move_rules.is_between_listed_shelves(after, now else return true)
+    })
+
+    kept_destinations =
+      tx.keeps_rule("a move is of a listed item, between two stands", moved_between_stands)
+    proved require kept_destinations
+
     // These four are proved from the rows alone. Their guards, above and in `invariants`, are
     // written another way, since they may only look at what changed.
     if not tx.skips_proof {
       proved require holds.stays_covered(before, after)
-      proved require holds.counts_follow_sales(before, after, is_manager)
+      proved require holds.counts_follow_goods(before, after, is_manager)
       proved require holds.voids_return_dues(before, after)
       proved require holds.stands_stay_put(before, after)
     }

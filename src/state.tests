@@ -127,8 +127,8 @@ fn collect(edit db: State, on_hand: Count, wrong_codes: Int = 0) {
   set_caps(edit db, on_hand)
 }
 
-test "a count follows handovers and sales, unless a manager recounts" {
-  rule = "a count follows handovers and sales, unless a manager recounts"
+test "a count follows handovers, sales and moves, unless a manager recounts" {
+  rule = "a count follows handovers, sales and moves, unless a manager recounts"
   expect broken_rule("boss", db => recount_caps(edit db, 9)) is none
   expect broken_rule(each("ann", "ned", "boss"), db => set_caps(edit db, each(4, 9))) == rule
   expect broken_rule("ned", db => recount_caps(edit db, 9)) == rule
@@ -137,7 +137,7 @@ test "a count follows handovers and sales, unless a manager recounts" {
 }
 
 test "recounting or removing one stand's stock doesn't let a manager change another's" {
-  rule = "a count follows handovers and sales, unless a manager recounts"
+  rule = "a count follows handovers, sales and moves, unless a manager recounts"
   var before = sample_state(0)
   before.shelves.put(shelf_key("south", one_cap), Shelf { on_hand: 2, needs_recount: true })
   expect broken_from(before, "boss", db => db.shelves.remove(shelf_key("south", one_cap))) == rule
@@ -396,7 +396,7 @@ fn sell(edit db: State, sold: Sale, on_hand: Count) {
 }
 
 test "a sale lowers its own stand's count by just what was sold" {
-  rule = "a count follows handovers and sales, unless a manager recounts"
+  rule = "a count follows handovers, sales and moves, unless a manager recounts"
   expect broken_rule("ned", db => sell(edit db, caps_sold(1), 4)) is none
   expect broken_rule("ned", db => sell(edit db, caps_sold(1), each(3, 5))) == rule
   expect broken_rule("sue", db => {
@@ -494,7 +494,7 @@ test "a void raises its stand's count by just what it says went back" {
   expect broken_from(after_sale(), "ned", db => {
     void(edit db, "ned", 1)
     set_caps(edit db, each(4, 6))
-  }) == "a count follows handovers and sales, unless a manager recounts"
+  }) == "a count follows handovers, sales and moves, unless a manager recounts"
 }
 
 test "a sale is voided once, and stays so" {
@@ -551,4 +551,81 @@ test "a stand that has had a sale isn't removed" {
   before.sales.put("sale", Private("south", caps_sold(1, worker_id: "sue")))
   expect broken_from(before, "boss", db => db.stands.remove("south"))
     == "a stand that has had a sale isn't removed"
+}
+
+// ## Moves
+
+const two_caps_south = Move { sku: one_cap, from_id: "north", to_id: "south", quantity: 2 }
+
+// Records a move, and leaves this many of its item at each end.
+fn carry(edit db: State, moved: Move, left: Count, arrived: Count) {
+  db.moves.put("move", moved)
+  db.shelves.put(shelf_key(moved.from_id, moved.sku), Shelf { on_hand: left })
+  db.shelves.put(shelf_key(moved.to_id, moved.sku), Shelf { on_hand: arrived })
+}
+
+test "a move changes its two counts by just its number, and no others" {
+  rule = "a count follows handovers, sales and moves, unless a manager recounts"
+  (left, arrived) = (each(3, 4, 5), each(0, 1, 2, 3))
+  broken = broken_rule("boss", db => carry(edit db, two_caps_south, left, arrived))
+  expect if (left, arrived) == (3, 2) { broken is none } else { broken == rule }
+
+  expect broken_rule("boss", db => {
+    carry(edit db, two_caps_south, 3, 2)
+    match each("unrecorded", "another size", "recounted") {
+      "unrecorded" => db.moves.remove("move")
+      "another size" =>
+        db.shelves.put(shelf_key("south", Sku { ..one_cap, size: :m }), Shelf { on_hand: 2 })
+      else => recount_caps(edit db, 9, stand_id: "south")
+    }
+  }) == rule
+}
+
+test "a move that changes no count is refused" {
+  expect broken_rule("boss", db => db.moves.put("move", two_caps_south))
+    == "a count follows handovers, sales and moves, unless a manager recounts"
+}
+
+test "only a manager moves stock" {
+  expect broken_rule(each("ann", "ned", "sue"), db => carry(edit db, two_caps_south, 3, 2))
+    == "only a manager moves stock"
+}
+
+test "goods that are held for a fan are never moved" {
+  expect broken_rule("boss", db => carry(edit db, Move { ..two_caps_south, quantity: 3 }, 2, 3))
+    == "a stand never holds more than it has"
+}
+
+test "a move clears no report, at either end" {
+  var before = sample_state(0)
+  (stand_id, on_hand) = each(("north", 5), ("south", 0))
+  before.shelves.put(shelf_key(stand_id, one_cap), Shelf { on_hand, needs_recount: true })
+  expect broken_from(before, "boss", db => carry(edit db, two_caps_south, 3, 2))
+    == "only its stand reports an item missing, and only a recount clears that"
+}
+
+test "a move is never changed or forgotten" {
+  var before = sample_state(0)
+  carry(edit before, two_caps_south, 3, 2)
+  rule = "a move is never changed or forgotten"
+  smaller = Move { ..two_caps_south, quantity: 1 }
+  expect broken_from(before, "boss", db => carry(edit db, smaller, 4, 1)) == rule
+  expect broken_from(before, "boss", db => {
+    carry(edit db, two_caps_south, 5, 0)
+    db.moves.remove("move")
+  }) == rule
+}
+
+test "a move is of a listed item, between two stands" {
+  var before = sample_state(0), moved = two_caps_south, left = 3, arrived = 2
+  match each("same", "from", "to", "product", "size") {
+    "same" => (moved.to_id, left, arrived) = ("north", 5, 5)
+    "from" => before.stands.remove("north")
+    "to" => moved.to_id = "nowhere"
+    "product" => before.products.remove("cap")
+    else => before.products.put("cap", Product { ..cap, sizes: [:m] })
+  }
+
+  expect broken_from(before, "boss", db => carry(edit db, moved, left, arrived))
+    == "a move is of a listed item, between two stands"
 }

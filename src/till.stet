@@ -106,7 +106,7 @@ export mutation sell(
   sold = Sale { worker_id: user.id, lines, payment, sold_at: tx.now, recounts }
   counter.take_from_shelves(edit db.shelves, stand_id, lines)
   db.sales.insert(id, Private(stand_id, sold))
-  prove holds.counts_follow_sales(old db, db, false)
+  prove holds.counts_follow_goods(old db, db, false)
   id
 }
 
