@@ -14,6 +14,7 @@ import ./stands
 import ./shop
 import ./counter
 import ./sample
+import ./moves
 import ./my_orders
 import ./till
 import ./sales
@@ -49,6 +50,7 @@ test "only a manager can tell what a member's email address is" with scenarios {
     selling = selling_at_north(admin)
     for outsider in [bo, anonymous()] {
       _ = outsider.post_call(selling)
+      _ = outsider.post_call(moving_south(admin))
       _ = outsider.post_call(Server.people.withdraw(ann_id))
       _ = outsider.post_call(Server.sample.load())
       _ = outsider.post_call(placing)
@@ -77,6 +79,7 @@ test "only the fan can tell what their code is" with scenarios {
       withdrawing = Server.people.withdraw(people.id_of(manager, "cy"))
       for outsider in [ned, manager, bo] {
         _ = outsider.post_call(withdrawing)
+        _ = outsider.post_call(moving_south(manager))
         _ = outsider.post_call(Server.counter.cancel_unprepared(waiting.id))
         _ = outsider.post_call(Server.sample.load())
         _ = outsider.post_call(Server.counter.hand_over(part.id, counter.wrong_code(part), :cash))
@@ -162,6 +165,11 @@ fn selling_at_north(manager: TestClient) -> ExportCall<Text> {
   till.selling(people.worker_at(north_id(manager), "vic"), [(only_item(manager), 1)])
 }
 
+fn moving_south(manager: TestClient) -> ExportCall<Text> {
+  listed = manager.send(Server.stands.list())
+  moves.moving(1, only_item(manager), listed[0].id, listed[1].id)
+}
+
 fn only_item(fan: TestClient) -> Sku {
   Sku { product_id: fan.send(Server.shop.catalog()).products[0].id, size: :one_size }
 }
@@ -224,7 +232,7 @@ fn set_up_users(name: Str) -> Customer {
     staff_only: [
       "/_calls/all_pickups/*", "/_calls/counter/*", "/_calls/overview/*", "/_calls/people/*",
       "/_calls/products/*", "/_calls/sample/*", "/_calls/stands/*", "/_calls/stock/*",
-      "/_calls/till/*", "/_calls/sales/*",
+      "/_calls/till/*", "/_calls/sales/*", "/_calls/moves/*",
     ],
     refused: [(signed_out, "/_calls/account/me"), (clerk, only_for_managers)],
     leavers: [(leaver, admin.new_call(Server.people.set_disabled(leaver_id, true)))],

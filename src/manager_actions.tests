@@ -8,6 +8,7 @@ import ./account { joined }
 import ./all_pickups
 import ./counter { order_one }
 import ./main { play }
+import ./moves
 import ./orders { order }
 import ./people { id_of }
 import ./products { add_product, edit_product }
@@ -38,6 +39,7 @@ type Action =
   | update_product
   | recount_other_product
   | recount_other_stand
+  | move_other_product
   | cancel_pickup
   | invite
   | withdraw
@@ -52,11 +54,12 @@ fn act(venue: TwoStands, step: Action) {
     :add_stand => _ = add_stand(manager, "C", 125)
     :update_stand => edit_stand(manager, a, it => { it.section = 102 })
     :renumber => _ = manager.send(Server.stands.renumber(Edit.of(Ring {}, Ring { last: 140 })))
-    :add_product => _ = add_product(manager, "Cap", 25, [:one_size])
+    :add_product => _ = add_product(manager, "Mug", 25, [:one_size])
     :update_product => edit_product(manager, medium.product_id, it => { it.name = "Shirt" })
     :recount_other_product =>
       set_count(manager, a, Sku { product_id: add_product(manager, "Top", 9, [:m]), size: :m }, 8)
     :recount_other_stand => set_count(manager, b, medium, 8)
+    :move_other_product => _ = manager.send(moves.moving(1, venue.add_caps(), a, b))
     :cancel_pickup =>
       _ = manager.send(Server.all_pickups.cancel([order_one(joined("bo"), 101, venue.large).id]))
     :invite => manager.send(Server.people.invite("Zed", "zed@example.com", :member, stand_id: a))

@@ -5,6 +5,7 @@ import ./account
 import ./account_mail
 import ./all_pickups
 import ./counter
+import ./moves
 import ./my_orders
 import ./orders
 import ./overview
@@ -32,6 +33,7 @@ pub fn add(edit router: backend.Router) {
   account.add_routes(edit router)
   all_pickups.add_routes(edit router)
   counter.add_routes(edit router)
+  moves.add_routes(edit router)
   my_orders.add_routes(edit router)
   orders.add_routes(edit router)
   overview.add_routes(edit router)

@@ -1,0 +1,69 @@
+// How a manager moves stock from one stand to another.
+import calls
+import server/backend { Staff, Tx }
+import ../share/goods { Count, ItemSize, Sku }
+import ../share/plan { item_name }
+import ./holds
+import ./move { Move, MoveQuantity }
+import ./pickup { ShelfKey, shelf_key }
+import ./products
+import ./stands
+import ./state { Shelf, State }
+
+// This has no counts, so a sale that's made while the form is open needn't stop the move.
+pub data MoveDetails {
+  product_id: Text,
+  size: ItemSize,
+  from_id: Text,
+  to_id: Text,
+  quantity: MoveQuantity,
+}
+
+// Returns a sentence that says what was moved.
+export mutation add(_: Staff, edit db: State, edit tx: Tx, details: MoveDetails) -> Text {
+  MoveDetails { product_id, size, from_id, to_id, quantity } = details
+  sku = Sku { product_id, size }
+  product = products.find(db, product_id)
+  if not product.sizes.has(size) {
+    fail calls.invalid("{product.name} doesn't come in {size.label}.", field: "size")
+  }
+
+  if from_id == to_id {
+    fail calls.invalid("Choose two different stands.", field: "to_id")
+  }
+
+  item = item_name(product.name, size)
+  (from_name, to_name) = (stands.find(db, from_id).name, stands.find(db, to_id).name)
+  lowered = shelf_without(db, from_id, sku, quantity, item)
+  raised = shelf_with(db, to_id, sku, quantity, item)
+  db.shelves.put(shelf_key(from_id, sku), lowered)
+  db.shelves.put(shelf_key(to_id, sku), raised)
+  db.moves.insert(tx.new_id(), Move { sku, from_id, to_id, quantity })
+  "Moved {quantity} × {item} from {from_name} to {to_name}."
+}
+
+// Returns the shelf as it would be with that many fewer, unless it can't spare them.
+fn shelf_without(db: State, stand_id: Str, sku: Sku, quantity: MoveQuantity, item: Str) -> Shelf {
+  (name, shelf) = (stands.find(db, stand_id).name, db.shelf(stand_id, sku))
+  held = holds.count(db, stand_id, sku)
+  spare = Int(shelf.on_hand) - held
+  if quantity <= spare { return Shelf { ..shelf, on_hand: shelf.on_hand - quantity } }
+  reason = if held == 0 {
+    "{name} has {shelf.on_hand} of {item}, which is too few."
+  } else {
+    "{name} has {shelf.on_hand} of {item} and is holding {held} for fans, which leaves {spare} to move."
+  }
+
+  fail calls.invalid(reason, field: "quantity")
+}
+
+// Returns the shelf as it would be with that many more, unless it has no room for them.
+fn shelf_with(db: State, stand_id: Str, sku: Sku, quantity: MoveQuantity, item: Str) -> Shelf {
+  (name, shelf) = (stands.find(db, stand_id).name, db.shelf(stand_id, sku))
+  on_hand = Count.of(Int(shelf.on_hand) + quantity) else fail calls.invalid(
+    "{name} has {Int(shelf.on_hand).with_commas()} of {item}, and no count may pass 99,999.",
+    field: "quantity",
+  )
+
+  Shelf { ..shelf, on_hand }
+}
