@@ -57,13 +57,18 @@ fn shelf_without(db: State, stand_id: Str, sku: Sku, quantity: MoveQuantity, ite
   fail calls.invalid(reason, field: "quantity")
 }
 
-// Returns the shelf as it would be with that many more, unless it has no room for them.
+// Returns the shelf as it would be with that many more, unless it has no room for them. A void
+// can't be refused for lack of room, so its goods need theirs too.
 fn shelf_with(db: State, stand_id: Str, sku: Sku, quantity: MoveQuantity, item: Str) -> Shelf {
   (name, shelf) = (stands.find(db, stand_id).name, db.shelf(stand_id, sku))
-  on_hand = Count.of(Int(shelf.on_hand) + quantity) else fail calls.invalid(
-    "{name} has {Int(shelf.on_hand).with_commas()} of {item}, and no count may pass 99,999.",
-    field: "quantity",
-  )
+  (raised, voidable) = (Int(shelf.on_hand) + quantity, db.voidable(stand_id, sku))
+  if Count.of(raised + voidable) is not none { return Shelf { ..shelf, on_hand: raised } }
+  has = "{name} has {Int(shelf.on_hand).with_commas()} of {item}"
+  reason = if voidable == 0 {
+    "{has}, and no count may pass 99,999."
+  } else {
+    "{has}, and voids of its sales could give back {voidable.with_commas()} more. No count may pass 99,999."
+  }
 
-  Shelf { ..shelf, on_hand }
+  fail calls.invalid(reason, field: "quantity")
 }

@@ -184,3 +184,25 @@ test "when a move, a sale and an order all want the same goods, just one gets th
     })
   })
 }
+
+test "a move leaves room for what voids could give back" {
+  play(() => {
+    venue = open_for_moves()
+    TwoStands { manager, a, b, sue, medium, large, .. } = venue
+    set_count(manager, b, large, 50)
+    before_recount = sell_to_walk_up(sue, [(large, 10)])
+    set_count(manager, b, large, 99_995)
+    _ = sue.send(Server.sales.void(sell_to_walk_up(sue, [(large, 7)])))
+    _ = sell_to_walk_up(venue.eve, [(large, 1)])
+    standing = sell_to_walk_up(sue, [(medium, 1), (large, 3)])
+
+    // Of all those, only the last three can still come back to B's count of L.
+    expect manager.send(moving(5, large, a, b)) fails e
+      and e.message
+        == "B has 99,992 of Tee (L), and voids of its sales could give back 3 more. No count may pass 99,999."
+    _ = manager.send(moving(4, large, a, b))
+    expect manager.send(Server.sales.void(before_recount)) == ["Tee (L)"]
+    expect manager.send(Server.sales.void(standing)).is_empty()
+    expect both_counts(venue) == [5, 3, 15, 0, 2, 99_999]
+  })
+}

@@ -4,6 +4,7 @@ import server/store
 import ../share/goods { Sku }
 import ../share/plan { Line }
 import ../share/status { Payment }
+import ./pickup { ShelfKey, shelf_key }
 
 pub data Sale {
   worker_id: Text,
@@ -20,11 +21,24 @@ pub data Sale {
 // `returned` has the lines that went back on the counts.
 pub data Void { user_id: Text, at: Moment, returned: List<Line> }
 
-pub data SaleIndexes { stand: store.Index<Text>, sold_at_stand: store.Index<(Text, Moment)> }
+// `voidable` adds up the goods in sales that aren't voided, by their shelf and its `recounts` then.
+pub data SaleIndexes {
+  stand: store.Index<Text>,
+  sold_at_stand: store.Index<(Text, Moment)>,
+  voidable: store.Index<(ShelfKey, Int)>,
+}
 
 pub SaleIndexes is store.Indexes<Text, Private<Sale>> {
   fn add_keys(edit self, _id: Text, stored: Private<Sale>) {
+    claim @stand.has(stored.owner)
+
+    sold = stored.read_for_index(@stand)
     @stand.add(stored.owner)
-    @sold_at_stand.add((stored.owner, stored.read_for_index(@stand).sold_at))
+    @sold_at_stand.add((stored.owner, sold.sold_at))
+    if sold.voided is not none { return }
+    for (sku, recounts) in sold.recounts {
+      quantity = sold.lines.filter(line => line.sku == sku).sum(line => Int(line.quantity))
+      @voidable.add_amount((shelf_key(stored.owner, sku), recounts), quantity)
+    }
   }
 }

@@ -106,8 +106,7 @@ fn return_to_shelves(edit shelves: store.Table<ShelfKey, Shelf>, stand_id: Str, 
 
     key = shelf_key(stand_id, line.sku)
     shelf = shelves.get(key) else Shelf {}
-    on_hand =
-      Count.of(shelf.on_hand + line.quantity) else panic("it's no more than the last recount")
+    on_hand = Count.of(shelf.on_hand + line.quantity) else panic("a move leaves room for voids")
     shelves.put(key, Shelf { ..shelf, on_hand, voids: shelf.voids + 1 })
   }
 }

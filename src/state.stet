@@ -84,6 +84,11 @@ pub fn State.free(self, stand_id: Str, sku: Sku) -> Size {
   if shelf.needs_recount { 0 } else { Int(shelf.on_hand) - @held(stand_id, sku) }
 }
 
+// How many voids could still add to a count, which is all that's been sold since its last recount.
+pub fn State.voidable(self, stand_id: Str, sku: Sku) -> Size {
+  @sales.sum_by(it => it.voidable, (shelf_key(stand_id, sku), @shelf(stand_id, sku).recounts))
+}
+
 pub fn State.is_covered(self, key: ShelfKey) -> Bool {
   @pickups.sum_by(it => it.held, key) <= (@shelves.get(key)?.on_hand else 0)
 }
