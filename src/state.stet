@@ -7,7 +7,7 @@ import server/store
 import ../share/goods { Color, Count, ItemSize, Kind, Price, Sku }
 import ../share/ring { Ring, Section }
 import ./holds
-import ./move { Move }
+import ./move { Move, MoveIndexes }
 import ./move_rules
 import ./pickup { Code, Pickup, PickupIndexes, ShelfKey, shelf_key }
 import ./pickup_rules
@@ -64,7 +64,7 @@ pub type State {
   // Each is owned by its stand, and access.stet says who may look inside.
   pub sales: store.Table<Text, Private<Sale>, store.InMemory, SaleIndexes> = store.Table(),
 
-  pub moves: store.Table<Text, Move> = store.Table(),
+  pub moves: store.Table<Text, Move, store.InMemory, MoveIndexes> = store.Table(),
 }
 
 pub State is store.Tables

@@ -12,13 +12,14 @@ import ./state { Shelf, State }
 
 // This has all that a save overwrites. So a form's save is stopped if any of it has changed unseen.
 // `is_confirmed` is the manager's word that a reported size's count is right. It's never saved.
-// `voids` stops the save even if a void and a sale have left the count where it was.
+// `voids` and `moves` stop the save even if those and a sale have left the count where it was.
 pub data SizeCount {
   key size: ItemSize,
   on_hand: Count,
   needs_recount: Bool = false,
   is_confirmed: Bool = false,
   voids: Int = 0,
+  moves: Int = 0,
 }
 
 pub data SizeNote { size: ItemSize, held: Int }
@@ -43,9 +44,10 @@ pub data StockSheet { stands: List<ListedStand>, rows: List<StockRow> }
 
 fn counts_of(db: State, stand_id: Str, product_id: Str) -> List<SizeCount> {
   products.find(db, product_id).sizes.map(size => {
-    Shelf { on_hand, needs_recount, voids, recounts: _ } =
-      db.shelf(stand_id, Sku { product_id, size })
-    SizeCount { size, on_hand, needs_recount, voids }
+    sku = Sku { product_id, size }
+    Shelf { on_hand, needs_recount, voids, recounts: _ } = db.shelf(stand_id, sku)
+    moves = db.moves.count_by(it => it.shelf, shelf_key(stand_id, sku))
+    SizeCount { size, on_hand, needs_recount, voids, moves }
   })
 }
 
@@ -83,7 +85,7 @@ export query everywhere(_: Staff, db: State) -> StockSheet {
 }
 
 // Saves the sizes of one product that were changed or confirmed, and offers those again. Since this
-// takes an Edit, it can't undo a sale, a void or a report that was made while the form was open.
+// takes an Edit, it can't undo a sale, a void, a move or a report since the form was opened.
 export mutation recount(
   _: Staff,
   edit db: State,

@@ -9,6 +9,7 @@ import ./orders
 import ./counter
 import ./people
 import ./planning
+import ./moves { both_counts, moving, open_for_moves }
 import ./my_orders
 import ./sales
 import ./till { sell_to_walk_up }
@@ -304,5 +305,60 @@ test "a late count is stopped even if a void and a sale have left the same numbe
     expect manager.send(Server.stock.recount(venue.a, tee, Edit.of(opened, typed))) fails e
       and e.code == "changed_elsewhere"
     expect venue.counts() == [5, 3, 19]
+  })
+}
+
+test "saving one size late leaves another's move in place, at either end" with test_tabs {
+  play(() => {
+    (venue, (deputy, _)) = (open_for_moves(), people.invited("max", :manager))
+    (stand_id, expected) = each((venue.b, [5, 3, 14, 0, 4, 6]), (venue.a, [5, 4, 14, 0, 2, 6]))
+    tab = venue.manager.open_tab("/manage/stands/{stand_id}")
+    is_typed_first = each(true, false)
+    if is_typed_first { tab.type("Tee, M", "4") }
+    _ = deputy.send(moving(6, venue.large, venue.a, venue.b))
+    wait(each(0s, 10s))
+    if not is_typed_first { tab.type("Tee, M", "4") }
+    for _ in 0..2 {
+      if on_hand(venue.manager, stand_id, venue.medium) != 4 { tab.click("Save Tee") }
+      wait(2s)
+    }
+
+    expect both_counts(venue) == expected
+  })
+}
+
+test "a late count is stopped even if moves and sales have left the same number" with test_tabs {
+  play(() => {
+    venue = open_for_moves()
+    TwoStands { manager, a, b, medium, .. } = venue
+    tab = manager.open_tab("/manage/stands/{b}")
+    tab.type("Tee, M", "1")
+    _ = manager.send(moving(1, medium, a, b))
+    match each("sold", "moved back") {
+      "sold" => _ = sell_to_walk_up(venue.sue, [(medium, 1)])
+      else => _ = manager.send(moving(1, medium, b, a))
+    }
+
+    wait(each(0s, 10s))
+    tab.click("Save Tee")
+    expect on_hand(manager, b, medium) == 2 and tab.value("Tee, M") == "1"
+  })
+}
+
+test "a move stops a late count at either end, and at no other stand" {
+  play(() => {
+    venue = open_for_moves()
+    TwoStands { manager, a, b, small, medium, .. } = venue
+    (c, tee) = (add_stand(manager, "C", 125), small.product_id)
+    stand_id = each(a, b, c)
+    opened = saved_counts(manager, stand_id, tee)
+    _ = manager.send(moving(1, medium, a, b))
+
+    // These put both counts back to what the form has.
+    set_count(manager, a, medium, 3)
+    set_count(manager, b, medium, 2)
+    typed = opened.map(it => if it.size is :m { SizeCount { ..it, on_hand: 9 } } else { it })
+    _ = manager.post_call(Server.stock.recount(stand_id, tee, Edit.of(opened, typed)))
+    expect (on_hand(manager, stand_id, medium) == 9) == (stand_id == c)
   })
 }
