@@ -75,6 +75,7 @@ Moving stock:
 - A count can't be set below what's held. Cancel those pickups first.
 - A move is of a whole number from 1 up to what the first stand has and doesn't hold, to a different stand. Either stand may be closed or waiting to recount that item, and the product may be off sale. The form shows both stands' counts, holds and reports.
 - A move goes by the counts as they are when it's sent, so a sale meanwhile stops it only if too few are left. A refusal says why, and keeps what was entered. Moves are saved, but no screen lists them.
+- If a move's reply is lost, sending it again finishes that same move. After a reload the page says so if it was made, and otherwise the form still has it. What's entered stays on the device until it's moved or canceled.
 - A closed stand takes no new orders and sells nothing, and still hands over the orders that it has. The same goes for a product that's off sale.
 - A stand can't move while it has open pickups, and the sections can't be renumbered while any stand has.
 - A stand that has ever had a pickup or a sale can be closed, but not removed. Removing an unused stand removes all its stock, including any that was moved there. A size can't be dropped from a product while a stand has some.

@@ -60,6 +60,7 @@ fieldset[name=code] { display: contents }
 .counts input[inputmode] { width: 100%; min-width: 0 }
 .counts .confirm { gap: 0.35rem; font-size: 0.875rem; white-space: nowrap }
 .stock-form > button { align-self: center }
+.move-count { display: flex; gap: 0.75rem; min-height: 1lh; padding-top: 0.25rem }
 
 /* A map or a list beside what goes with it */
 .halves { display: grid; gap: 1.5rem 3rem; align-items: start }

@@ -186,7 +186,9 @@ fn fall(before: State, after: State, key: ShelfKey) -> i128 {
 }
 
 fn goods_gone(before: State, after: State, key: ShelfKey) -> i128 {
-  handed_over(before, after, key) + sale_rules.sold(before, after, key) + move_rules.moved_away(before, after, key)
+  handed_over(before, after, key)
+    + sale_rules.sold(before, after, key)
+    + move_rules.moved_away(before, after, key)
 }
 
 fn handed_over(before: State, after: State, key: ShelfKey) -> i128 {

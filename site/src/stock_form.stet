@@ -73,7 +73,7 @@ pub view StockForm(stand_id: Str, stocked: ProductStock) {
   </form>
 }
 
-view Notes(stocked: ProductStock, size: ItemSize) {
+pub view Notes(stocked: ProductStock, size: ItemSize) {
   if stocked.notes.first_where(it => it.size == size) is some(note) and note.held > 0 {
     <small class="held muted">"{note.held} held"</small>
   }

@@ -1,10 +1,13 @@
 // What every stand has free of every item, for a manager who's deciding what to move or restock.
 import extra/data_table { DataTable, column }
+import ../../src/products
 import ../../src/stock
 import ./layout { Office }
+import ./move_form { MoveDialog }
 
 view StockScreen() at "/manage/stock" in Office {
   live sheet = await Server.stock.everywhere()
+  live listed = await Server.products.list()
   live stand_columns =
     @sheet.stands.map(stand => column(stand.id, stand.details.name, numeric: true, has_data: false))
   live columns = [
@@ -14,14 +17,18 @@ view StockScreen() at "/manage/stock" in Office {
     column("held", "Held"),
   ] + @stand_columns
   live items = data_table.table(@sheet.rows, row => row.id, @columns)
+  var is_moving = false
 
   <title>"Stock"</title>
-  <hgroup>
-    <h1>"Stock"</h1>
-    <p>
-      "Under each stand is what it has free to promise, in gold if that's running low. Choose a number to change that stand's counts."
-    </p>
-  </hgroup>
+  <header>
+    <hgroup>
+      <h1>"Stock"</h1>
+      <p>
+        "Under each stand is what it has free to promise, in gold if that's running low. Choose a number to change that stand's counts."
+      </p>
+    </hgroup>
+    <button class="primary" on.click={@is_moving = true}>"Move stock"</button>
+  </header>
   <DataTable
     table={@items}
     label="Stock"
@@ -37,6 +44,9 @@ view StockScreen() at "/manage/stock" in Office {
       }
     }
   </DataTable>
+  if @is_moving {
+    <MoveDialog products={@listed} stands={@sheet.stands} on.close={@is_moving = false}/>
+  }
 }
 
 view FreeCount(stand_id: Str, count: Int) {

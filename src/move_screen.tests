@@ -1,0 +1,182 @@
+// "Move stock", as a manager uses it.
+import test_server
+import test_tabs { BrowserTab, css }
+import server/scenarios { becomes_true, wait }
+import ./account { joined }
+import ./counter { order_one }
+import ./main { play }
+import ./moves { both_counts, open_for_moves }
+import ./products { add_product }
+import ./stock { report_missing }
+import ./till { sell_to_walk_up }
+
+with scenarios
+
+const fields = ["Product", "Size", "From", "To", "How many"]
+
+fn fill_in(tab: BrowserTab, quantity: Str, size: Str, from: Str, to: Str) {
+  tab.click("Move stock")
+  tab.type("Product", "Tee")
+  tab.type("Size", size)
+  tab.type("From", from)
+  tab.type("To", to)
+  tab.type("How many", quantity)
+}
+
+fn counts_shown(tab: BrowserTab) -> List<Text> { tab.texts(css(".move-count")) }
+
+test "a manager moves stock, which the sheet and an open till then show" with test_tabs {
+  play(() => {
+    venue = open_for_moves()
+    (tab, till) = (venue.manager.open_tab("/manage/stock"), venue.sue.open_tab("/till"))
+    fill_in(tab, "6", "L", "A", "B")
+    expect counts_shown(tab) == ["20 on hand", "0 on hand"]
+    tab.click("Move")
+    expect tab.is_visible("Moved 6 × Tee (L) from A to B.") and not tab.is_visible("How many")
+    expect tab.texts(css("tbody td")).chunks(6).map(row => row.join(" "))
+      == ["Tee S 5 0 5 0", "Tee M 5 0 3 2", "Tee L 20 0 14 6"]
+    expect becomes_true(
+      3s,
+      () => till.texts(css(".till-sizes small")) == ["0 free", "2 free", "6 free"],
+    )
+  })
+}
+
+test "a fan who hasn't reserved is sent to the stand that a move has filled" with test_tabs {
+  play(() => {
+    venue = open_for_moves()
+    phone = joined("ann").open_tab("/")
+    for button in ["Tee in M", "Add Tee", "Tee in L", "Add Tee", "Find my stand"] {
+      phone.click(button)
+    }
+
+    phone.type("Your section", "116")
+    expect phone.texts(css(".stop h3")) == ["A"]
+    _ = venue.manager.send(moves.moving(1, venue.large, venue.a, venue.b))
+    expect becomes_true(3s, () => phone.texts(css(".stop h3")) == ["B"])
+
+    // A route that has changed under the fan stops one press.
+    for _ in 0..2 {
+      wait(2s)
+      if phone.is_visible("Reserve it") { phone.click("Reserve it") }
+    }
+
+    expect venue.sue.send(Server.counter.board()).open.size == 1
+    expect venue.eve.send(Server.counter.board()).open.is_empty()
+  })
+}
+
+test "a refusal says why, and keeps what was entered" with test_tabs {
+  play(() => {
+    venue = open_for_moves()
+    tab = venue.manager.open_tab("/manage/stock")
+    (quantity, size, from, to, reason) = each(
+      ("0", "L", "A", "B", "Enter a whole number from 1 to 99999."),
+      ("1.5", "L", "A", "B", "Enter a whole number."),
+      ("21", "L", "A", "B", "A has 20 of Tee (L), which is too few."),
+      ("1", "L", "A", "A", "Choose two different stands."),
+      ("1", "S", "B", "A", "B has 0 of Tee (S), which is too few."),
+    )
+
+    fill_in(tab, quantity, size, from, to)
+    entered = fields.map(field => tab.value(field))
+    tab.click("Move")
+    expect tab.texts(css(".field-error")) == [reason]
+    expect fields.map(field => tab.value(field)) == entered
+    expect both_counts(venue) == [5, 3, 20, 0, 2, 0]
+  })
+}
+
+test "a sale while the form is open stops a move only if too few are left" with test_tabs {
+  play(() => {
+    venue = open_for_moves()
+    (tab, pause) = (venue.manager.open_tab("/manage/stock"), each(0s, 10s))
+    fill_in(tab, "6", "L", "A", "B")
+    _ = sell_to_walk_up(venue.eve, [(venue.large, 1)])
+    wait(pause)
+    tab.click("Move")
+    expect both_counts(venue) == [5, 3, 13, 0, 2, 6]
+
+    fill_in(tab, "3", "M", "A", "B")
+    _ = sell_to_walk_up(venue.eve, [(venue.medium, 1)])
+    wait(pause)
+    tab.click("Move")
+    expect tab.is_visible("A has 2 of Tee (M), which is too few.") and tab.value("How many") == "3"
+    expect becomes_true(3s, () => counts_shown(tab) == ["2 on hand", "2 on hand"])
+    tab.type("How many", "2")
+    tab.click("Move")
+    expect both_counts(venue) == [5, 0, 13, 0, 4, 6]
+  })
+}
+
+// The page sends a move again by itself after a short gap, and the manager does after a long one.
+// The last move leaves nothing, so it would be refused if it were taken for a new one.
+test "a move whose reply is lost happens once, and so does the next box's" with test_tabs {
+  play(() => {
+    venue = open_for_moves()
+    (tab, is_long_gap) = (venue.manager.open_tab("/manage/stock"), each(false, true))
+    for (quantity, left) in [("6", 14), ("6", 8), ("8", 0)] {
+      fill_in(tab, quantity, "L", "A", "B")
+      tab.set_network(:lost_reply(if is_long_gap { test_server.every_time } else { 1 }))
+      tab.click("Move")
+      wait(1m)
+      tab.set_network(:ok)
+      wait(1m)
+      expect tab.is_visible("How many") == is_long_gap
+      if is_long_gap { tab.click("Move") }
+      expect not tab.is_visible("How many") and both_counts(venue) == [5, 3, left, 0, 2, 20 - left]
+    }
+  })
+}
+
+test "the form shows what's held or reported, and offers only a product's own sizes"
+    with test_tabs {
+  play(() => {
+    venue = open_for_moves()
+    _ = venue.add_caps()
+    _ = add_product(venue.manager, "Top", 9, [:m, :xl])
+    _ = order_one(joined("ann"), 101, venue.medium, 2)
+    report_missing(venue, "bo", venue.medium)
+    tab = venue.manager.open_tab("/manage/stock")
+    fill_in(tab, "1", "M", "A", "B")
+    expect counts_shown(tab) == ["3 on hand 2 held Recount", "2 on hand"]
+
+    tab.type("Product", "Top")
+    expect tab.value("Size") == "m" and counts_shown(tab) == ["0 on hand", "0 on hand"]
+    tab.type("Product", "Cap")
+    expect tab.value("Size") == "one_size" and counts_shown(tab) == ["4 on hand", "0 on hand"]
+    tab.type("Product", "Tee")
+    expect tab.value("Size") == "" and counts_shown(tab).is_empty()
+    tab.click("Move")
+    expect tab.count(css(".field-error")) == 1 and both_counts(venue) == [5, 3, 20, 0, 2, 0]
+  })
+}
+
+test "after a reload, the manager is told whether a move without a reply was made" with test_tabs {
+  play(() => {
+    venue = open_for_moves()
+    (tab, has_arrived) = (venue.manager.open_tab("/manage/stock"), each(true, false))
+    fill_in(tab, "6", "L", "A", "B")
+    tab.set_network(if has_arrived { :lost_reply(test_server.every_time) } else { :offline })
+    tab.click("Move")
+    wait(1m)
+    tab.set_network(:ok)
+    tab.reload()
+    expect tab.is_visible("The form that you sent before this page loaded was saved.")
+      == has_arrived
+    tab.click("Move stock")
+    expect tab.value("How many") == if has_arrived { "" } else { "6" }
+    tab.click("Move")
+    expect both_counts(venue) == [5, 3, 14, 0, 2, 6]
+  })
+}
+
+test "the form starts blank after a move, and after Cancel" with test_tabs {
+  play(() => {
+    tab = open_for_moves().manager.open_tab("/manage/stock")
+    fill_in(tab, "6", "L", "A", "B")
+    tab.click(each("Move", "Cancel"))
+    tab.click("Move stock")
+    expect fields.all(field => tab.value(field) == "")
+  })
+}
