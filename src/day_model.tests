@@ -9,6 +9,7 @@ import ../share/status { Payment, Status }
 import ./account { joined }
 import ./counter
 import ./main { play }
+import ./moves { moving }
 import ./my_orders { MyPickup, pickups_of }
 import ./people { worker_at }
 import ./planning { Request }
@@ -55,6 +56,10 @@ type Deed =
 
 data WalkUp { stand: StandNumber, counts: [Few; 2], payment: Payment }
 
+type Boxful = Int where 1 <= it <= 4
+
+data Errand { from: StandNumber, to: StandNumber, item: Item, count: Boxful }
+
 type Voider = own_worker | other_worker | manager
 
 // Someone tries to order in every turn, and someone walks up, so that the rest has pickups and
@@ -65,6 +70,7 @@ data Turn {
   counts: [Amount; 2],
   deeds: [(Age, Deed); 3],
   walk_up: WalkUp,
+  errand: Errand?,
   chore: Chore,
   void: (Age, Voider)?,
 }
@@ -316,6 +322,17 @@ fn sell(cast: Cast, edit model: Model, walk_up: WalkUp) {
   model.receipts.push(Receipt { id, stand, counts: counts.map(it => Int(it)), dollars, payment })
 }
 
+fn move_stock(cast: Cast, edit model: Model, errand: Errand) {
+  Errand { from, to, item, count } = errand
+  call = moving(count, cast.skus[item], cast.stand_ids[from], cast.stand_ids[to])
+  is_done = is_accepted(() => { _ = cast.manager.send(call) })
+  expect is_done == (from != to and count <= model.on_hand[from][item] - model.held(from, item))
+  if not is_done { return }
+
+  model.on_hand[from][item] -= count
+  model.on_hand[to][item] += count
+}
+
 fn void(cast: Cast, edit model: Model, at: Int, voider: Voider) {
   receipt = copy model.receipts[at]
   voiding = Server.sales.void(receipt.id)
@@ -426,7 +443,7 @@ fn compare_screens(cast: Cast, model: Model) {
     == model.receipts.map(it => (it.id, 100 * it.dollars, it.payment, it.is_voided))
 }
 
-test "the server agrees with a plain model through a day of orders, sales and recounts" (
+test "the server agrees with a plain model through a day of orders, sales, moves and recounts" (
   turns: [Turn; 10],
 ) {
   set_time_limit(5m)
@@ -444,6 +461,11 @@ test "the server agrees with a plain model through a day of orders, sales and re
 
       sell(cast, edit model, turn.walk_up)
       compare_stock(cast, model)
+      if turn.errand is some(errand) {
+        move_stock(cast, edit model, errand)
+        compare_stock(cast, model)
+      }
+
       do_chore(cast, edit model, turn.chore)
       compare_stock(cast, model)
       if turn.void is some((age, voider)) and not model.receipts.is_empty() {
