@@ -438,7 +438,7 @@ fn compare_screens(cast: Cast, model: Model) {
     }
   }
 
-  listed = cast.manager.send(Server.sales.latest()).reversed()
+  listed = cast.manager.send(Server.sales.latest()).rows.reversed()
   expect listed.map(it => (it.id, it.total.units, it.payment, it.voided_by is not none))
     == model.receipts.map(it => (it.id, 100 * it.dollars, it.payment, it.is_voided))
 }

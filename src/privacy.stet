@@ -68,7 +68,7 @@ pub type ManagerQuery =
   | stands
   | stand(Text)
   | products
-  | sales
+  | sales(Text)
 
 pub fn no_query_tells(db: State, user: User, query: Query, swap: Swap) -> ProofOnly<Bool>
     fails nothing {
@@ -111,7 +111,7 @@ pub fn no_manager_query_tells(
     :stands => agree(db, other, it => stands.list(staff, it))
     :stand(id) => agree(db, other, it => stands.one(staff, it, id))
     :products => agree(db, other, it => products.list(staff, it))
-    :sales => agree(db, other, it => sales.latest(staff, it))
+    :sales(before) => agree(db, other, it => sales.latest(staff, it, before: before))
   }
 }
 

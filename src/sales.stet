@@ -30,6 +30,9 @@ pub data SaleRow {
 
 pub SaleRow is fields.Fields
 
+// `older` and `newer` are what to pass `latest` for the next sales each way, if there are any.
+pub data SalesPage { rows: List<SaleRow>, older: Text?, newer: Text? }
+
 const latest_shown = 500
 
 // The sales at a worker's stand that are still new enough for them to void, newest first.
@@ -44,10 +47,22 @@ export query recent(user: User, db: State, now: Now) -> List<SaleRow> {
   ids.map(id => row(db, id, access.stand_sale(db, user, id)))
 }
 
-// The latest at every stand, newest first.
-export query latest(staff: Staff, db: State) -> List<SaleRow> {
-  ids = db.sales.all().reversed().limit(latest_shown).keys()
-  ids.map(id => row(db, id, access.any_sale(db, staff, id)))
+// The latest at every stand, newest first, that were made before the sale with this id. With "",
+// they're the latest of all. Going by an id keeps new sales from shifting an older page.
+export query latest(staff: Staff, db: State, before: Text = "") -> SalesPage {
+  bound: Text? = if before.is_empty() { none } else { before }
+  earlier = db.sales.all().before(bound).reversed().limit(latest_shown + 1).keys()
+  ids = earlier[..min(earlier.size, latest_shown)]
+  SalesPage {
+    rows: ids.map(id => row(db, id, access.any_sale(db, staff, id))),
+    older: if earlier.size > latest_shown { ids.last() } else { none },
+    newer: bound.map(id => next_bound(db, id)),
+  }
+}
+
+// Returns the `before` of the page whose oldest sale is this one.
+fn next_bound(db: State, id: Text) -> Text {
+  db.sales.all().from(id).limit(latest_shown + 1).keys().get(latest_shown) else ""
 }
 
 fn row(db: State, id: Str, found: StandsSale) -> SaleRow {

@@ -45,7 +45,8 @@ test "a stand's workers can void a sale for 15 minutes, and a manager at any tim
     start([])
     expect venue.counts() == [5, 3, 20]
     expect venue.takings() == "cash 0.00, card 0.00, walk-up 0.00, collected 0"
-    expect manager.send(Server.sales.latest()).map(it => "{it.worker_name}, {it.voided_by else ""}")
+    expect manager.send(Server.sales.latest()).rows
+        .map(it => "{it.worker_name}, {it.voided_by else ""}")
       == ["eve, Manager", "eve, eli"]
 
     removing = Server.stands.remove(Seen.of(manager.send(Server.stands.one(venue.a))))
@@ -134,7 +135,45 @@ test "a manager's list has the latest 500 sales, newest first" {
     set_count(venue.manager, venue.a, venue.large, 501)
     one_large = till.selling(venue.eve, [(venue.large, 1)])
     ids = List.filled_by(501, _ => venue.eve.send(one_large))
-    expect venue.manager.send(Server.sales.latest()).map(it => it.id) == ids[1..].reversed()
+    expect venue.manager.send(Server.sales.latest()).rows.map(it => it.id) == ids[1..].reversed()
     expect listed_at_till(venue.eve) == ids.reversed()
+  })
+}
+
+// Follows the pages one way from this one, and returns them all.
+fn pages_from(
+  manager: TestClient,
+  take first: SalesPage,
+  step: fn(SalesPage) -> Text?,
+) -> List<SalesPage> {
+  var pages: List<SalesPage> = [first]
+  while step(pages[pages.size - 1]) is some(before) {
+    pages.push(manager.send(Server.sales.latest(before: before)))
+  }
+
+  pages
+}
+
+fn ids_on(page: SalesPage) -> List<Text> { page.rows.map(it => it.id) }
+
+test "older and newer pages reach every sale, even while more are made" {
+  set_time_limit(2m)
+  play(() => {
+    venue = open_two_stands()
+    set_count(venue.manager, venue.a, venue.large, 2_000)
+    (manager, one_large) = (venue.manager, till.selling(venue.eve, [(venue.large, 1)]))
+    var ids = List<Text>(), pages = List<SalesPage>()
+    for total in [1, 499, 500, 501, 1_000, 1_001] {
+      while ids.size < total { ids.insert(0, venue.eve.send(one_large)) }
+      pages = pages_from(manager, manager.send(Server.sales.latest()), it => it.older)
+      expect pages.map(ids_on) == ids.chunks(500).map(chunk => chunk.map(id => id))
+      expect pages_from(manager, pages[pages.size - 1], it => it.newer) == pages.reversed()
+    }
+
+    newest = venue.eve.send(one_large)
+    expect pages_from(manager, pages[0], it => it.older).map(ids_on) == pages.map(ids_on)
+    expect pages_from(manager, manager.send(Server.sales.latest(before: ids[999])), it => it.newer)
+        .map(ids_on)
+      == pages.reversed().map(ids_on) + [[newest] + ids[..499]]
   })
 }

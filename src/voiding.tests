@@ -102,3 +102,40 @@ test "a manager sees every stand's sales as they were made, and voids an old one
     expect venue.takings() == "cash 0.00, card 40.00, walk-up 40.00, collected 0"
   })
 }
+
+test "a manager goes back 500 sales at a time, and voids the first of 1,001" with test_tabs {
+  set_time_limit(2m)
+  play(() => {
+    venue = open_two_stands()
+    set_count(venue.manager, venue.a, venue.large, 2_000)
+    one_large = till.selling(venue.eve, [(venue.large, 1)], :cash)
+    for count in [1, 500, 500] {
+      for _ in 0..count { _ = venue.eve.send(one_large) }
+      wait(1h)
+    }
+
+    tab = venue.manager.open_tab("/manage/sales")
+    expect tab.screen().contains("The search and filters cover only the 500")
+    expect shows(tab, "1–25 of 500", "11:00 AM") and tab.is_disabled("Newer")
+    tab.click("Next page")
+    tab.click("Older")
+    expect shows(tab, "1–25 of 500", "10:00 AM")
+    tab.click("Older")
+    expect shows(tab, "1–1 of 1", "9:00 AM") and tab.is_disabled("Older")
+
+    void(tab, "1 × Tee (L)")
+    expect tab.is_visible("Voided by Manager") and venue.counts() == [5, 3, 1_000]
+    expect venue.takings() == "cash 20000.00, card 0.00, walk-up 20000.00, collected 0"
+
+    tab.type("Search", "eve")
+    wait(1s)
+    tab.click("Newer")
+    expect shows(tab, "1–25 of 500", "10:00 AM") and tab.value("Search") == "eve"
+    tab.click("Newer")
+    expect shows(tab, "1–25 of 500", "11:00 AM") and tab.is_disabled("Newer")
+  })
+}
+
+fn shows(tab: BrowserTab, range: Str, first_time: Str) -> Bool {
+  tab.is_visible(range) and tab.texts(css("tbody td"))[0] == "Mar 1, 2027, {first_time}"
+}
