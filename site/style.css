@@ -138,6 +138,9 @@ fieldset[name=code] { display: contents }
 .payment label:has(:checked) { border-color: var(--primary) }
 
 /* The till. On a phone the sale stays at the foot of the window, while the goods scroll. */
+.till-heading { display: flex; gap: 1rem; align-items: baseline }
+.till-heading a { flex: none; padding-block: 0.5rem }
+#recent-sales { scroll-margin-top: 4.25rem }
 .till { display: flex; flex-direction: column; gap: 1rem 2rem }
 .till fieldset { min-width: 0; gap: 0 }
 .till-product { display: grid; grid-template-columns: auto 1fr auto; gap: 0.5rem 0.75rem; align-items: center; padding-block: 0.75rem; border-top: 1px solid var(--border) }

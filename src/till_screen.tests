@@ -2,7 +2,7 @@
 import test_server
 import test_tabs { BrowserTab, css }
 import server/scenarios { becomes_true, wait }
-import ../share/goods { Sku }
+import ../share/goods { Sku, Usd }
 import ../share/selling { terms_changed }
 import ./account { joined }
 import ./counter { order_one }
@@ -12,6 +12,8 @@ import ./products { add_product, edit_product }
 import ./stands { edit_stand }
 import ./stock { report_missing, set_count }
 import ./two_stands { open_two_stands }
+import ./sample
+import ./people
 
 with scenarios
 
@@ -148,5 +150,26 @@ test "on a phone the total and its button stay in view, up to the limits on a sa
     for n in 0..12 { till.click("Pick Pin {n}") }
     expect till.is_visible("A sale can have up to 12 different items.") and total(till) == "$255.00"
     expect [css(".total"), "Cash", "Record sale"].all(target => is_in_view(till, target))
+  })
+}
+
+test "on a phone a link brings the recent sales into view, and keeps what's picked" with test_tabs {
+  play(() => {
+    manager = account.signed_in("admin")
+    manager.send(Server.sample.load())
+    till = people.worker_at(manager.send(Server.stands.list())[0].id, "eve").open_tab("/till")
+    till.resize(390, 800)
+    (link, heading) = (css("a", text: "Recent sales"), css("h2", text: "Recent sales"))
+    expect is_in_view(till, link)
+    for _ in 0..each(1, 12) { ring_up(till, ["Classic Cap"], "Cash") }
+    till.click("Card")
+    for count in [1, 2] {
+      till.click("Pick Home Jersey (S)")
+      expect not is_in_view(till, heading)
+      till.click(link)
+      expect is_in_view(till, heading) and is_in_view(till, css(".recent li:first-child"))
+      expect picks(till) == ["Home Jersey (S) ${Usd(89.99) * count} {count}"]
+      expect till.texts(css("[aria-pressed=true]")) == ["Card"]
+    }
   })
 }

@@ -51,7 +51,10 @@ view TillScreen() at "/till" in Shell {
   live is_sending = not Server.till.sell.pending.is_empty()
 
   <title>"Till"</title>
-  <h1>"Till at {@shown.stand_name}"</h1>
+  <div class="till-heading">
+    <h1>"Till at {@shown.stand_name}"</h1>
+    <a href="#recent-sales">"Recent sales"</a>
+  </div>
   if not @shown.is_open {
     <p class="alert warning">"This stand is closed, so it can't sell anything."</p>
   }
@@ -68,7 +71,7 @@ view TillScreen() at "/till" in Shell {
       <Checkout key={@picked} basket={Basket { stand_id: @shown.stand_id, lines: @lines }}/>
     </div>
   </div>
-  <section>
+  <section id="recent-sales">
     <h2>"Recent sales"</h2>
     if @recent.is_empty() { <p class="muted">"No sales in the last 15 minutes."</p> }
     <ul class="list recent">
