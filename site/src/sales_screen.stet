@@ -54,7 +54,11 @@ view SalesScreen(before: Text = "") at "/manage/sales" in Office {
 view StepButton(label: Str, before: Text?) {
   fn step() {
     id = before else return
-    if id.is_empty() { router.push("/manage/sales") } else { router.push("/manage/sales?before={id}") }
+    if id.is_empty() {
+      router.push("/manage/sales")
+    } else {
+      router.push("/manage/sales?before={id}")
+    }
   }
 
   <button disabled={before is none} on.click={step()}>{label}</button>
