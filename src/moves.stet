@@ -21,6 +21,19 @@ pub data MoveDetails {
 
 // Returns a sentence that says what was moved.
 export mutation add(_: Staff, edit db: State, edit tx: Tx, details: MoveDetails) -> Text {
+  // Just what the manager entered is moved, and every other count, report and row stays as it was.
+  claim if succeeds {
+    moves_just(old db, db, details)
+      and identical(db, State { ..old db, shelves: db.shelves, moves: db.moves })
+  }
+
+  // The two stands have as many between them as they had, so the stadium does too.
+  claim if succeeds {
+    every sku: Sku {
+      between_both(db, details, sku) == between_both(old db, details, sku)
+    }
+  }
+
   MoveDetails { product_id, size, from_id, to_id, quantity } = details
   sku = Sku { product_id, size }
   product = products.find(db, product_id)
@@ -40,6 +53,30 @@ export mutation add(_: Staff, edit db: State, edit tx: Tx, details: MoveDetails)
   db.shelves.put(shelf_key(to_id, sku), raised)
   db.moves.insert(tx.new_id(), Move { sku, from_id, to_id, quantity })
   "Moved {quantity} × {item} from {from_name} to {to_name}."
+}
+
+spec fn moves_just(before: State, after: State, entered: MoveDetails) -> Bool {
+  every id: Text {
+    every sku: Sku {
+      spec is_item = sku == Sku { product_id: entered.product_id, size: entered.size }
+      spec rise = holds.on_hand(after, id, sku) - holds.on_hand(before, id, sku)
+      spec is_rise_right = if is_item and id == entered.from_id {
+        rise == -Int(entered.quantity)
+      } else if is_item and id == entered.to_id {
+        rise == entered.quantity
+      } else {
+        rise == 0
+      }
+
+      is_rise_right
+        and Shelf { ..after.shelf(id, sku), on_hand: 0 }
+          == Shelf { ..before.shelf(id, sku), on_hand: 0 }
+    }
+  }
+}
+
+spec fn between_both(db: State, entered: MoveDetails, sku: Sku) -> Int {
+  holds.on_hand(db, entered.from_id, sku) + holds.on_hand(db, entered.to_id, sku)
 }
 
 // Returns the shelf as it would be with that many fewer, unless it can't spare them.

@@ -87,6 +87,7 @@ export mutation void(user: User, edit db: State, edit tx: Tx, id: Text) -> List<
   return_to_shelves(edit db.shelves, stand_id, returned)
   voided = Void { user_id: user.id, at: tx.now, returned }
   db.sales.put(id, Private(stand_id, Sale { ..saved, voided }))
+  prove holds.counts_follow_goods(old db, db, false)
   names_left_out(saved.lines, returned)
 }
 
