@@ -2,8 +2,8 @@
 """Has 5,000 fans join from one address, and then order and cancel as often as they may.
 
 The fans' orders are as large as they can be, and all go to one stand, which is also left with 500
-bags to put back, and then makes 1,000 of the largest sales. Every screen has to work afterward, and
-stay quick.
+bags to put back, and then makes 1,000 of the largest sales. A manager moves the largest count to
+another stand and back 10,000 times. Every screen has to work afterward, and stay quick.
 This takes some minutes: stet build && slow/full_house.py tmp/main
 """
 import http.client
@@ -20,6 +20,8 @@ PORT = int(os.environ.get("PORT", 8099))
 PASSWORD = "a-password"
 FANS = 5000
 SALES = 1000
+ROUND_TRIPS = 10000
+FULL_COUNT = {"was": [{"size": "m", "on_hand": 0}], "now": [{"size": "m", "on_hand": 99999}]}
 
 
 class Client:
@@ -51,11 +53,10 @@ def wait_for(find):
 def stock_stand(manager):
     """Returns the stand's id, and a request for 12 different items from it."""
     stand = manager.call("stands/add", details={"name": "North", "section": 101})
-    count = {"was": [{"size": "m", "on_hand": 0}], "now": [{"size": "m", "on_hand": 99999}]}
     bag = []
     for n in range(12):
         product = manager.call("products/add", details={"name": f"{n:-<40}", "price": 1, "sizes": ["m"]})
-        manager.call("stock/recount", stand_id=stand, product_id=product, change=count)
+        manager.call("stock/recount", stand_id=stand, product_id=product, change=FULL_COUNT)
         bag.append({"sku": {"product_id": product, "size": "m"}, "quantity": 10})
     return stand, {"seat": 101, "bag": bag}
 
@@ -92,6 +93,18 @@ def check_is_quick(client, export, **arguments):
     assert min(times) < 0.05, (export, times)
 
 
+def move_back_and_forth(manager, stand):
+    other = manager.call("stands/add", details={"name": "South", "section": 117})
+    product = manager.call("products/add", details={"name": "Crate", "price": 1, "sizes": ["m"]})
+    manager.call("stock/recount", stand_id=stand, product_id=product, change=FULL_COUNT)
+    there = {"product_id": product, "size": "m", "from_id": stand, "to_id": other, "quantity": 99999}
+    for _ in range(ROUND_TRIPS):
+        manager.call("moves/add", details=there)
+        manager.call("moves/add", details=there | {"from_id": other, "to_id": stand})
+    assert manager.call("stock/everywhere")["rows"][-1]["free"] == [99999, 0]
+    check_is_quick(manager, "moves/add", details=there | {"quantity": 1})
+
+
 def play(log):
     wait_for(lambda: f"ready {PORT}" in log())
     manager = Client()
@@ -111,10 +124,13 @@ def play(log):
     for _ in range(SALES):
         manager.call("till/sell", seen={"stand_id": stand, "lines": plan["stops"][0]["lines"]}, payment="card")
     assert len(manager.call("sales/recent")) == SALES
+    move_back_and_forth(manager, stand)
     for export in ["overview/today", "all_pickups/list", "stock/everywhere", "counter/board"]:
         check_is_quick(manager, export)
     for export in ["till/goods_on_sale", "sales/recent", "sales/latest"]:
         check_is_quick(manager, export)
+    check_is_quick(manager, "sales/latest", before=manager.call("sales/latest")["older"])
+    check_is_quick(manager, "products/list")
     check_is_quick(manager, "stock/at_stand", stand_id=stand)
     check_is_quick(manager, "people/list", query={})
     check_is_quick(fan, "shop/catalog")
