@@ -1,13 +1,13 @@
 # Nearest Stand
 
-Fans order team merchandise from their seats, and are sent to the closest stand that has all of it, or else to the pair with the shortest walk. The stand's workers set it aside, and hand it over when the fan gives a code and pays. They also sell to people who walk up, at a till. A manager lists the stands, products and stock, and posts the workers.
+Fans order team merchandise from their seats, and are sent to the closest stand that has all of it, or else to the pair with the shortest walk. The stand's workers set it aside, and hand it over when the fan gives a code and pays. They also sell to people who walk up, at a till. A manager lists the stands, products and stock, moves stock between stands, and posts the workers.
 
     stet build
     SMTP=log ADMIN_EMAIL=you@example.com ADMIN_PASSWORD=a-password tmp/main
 
 Open http://127.0.0.1:8080, sign in with those, and choose Manage and then "Load a sample stadium". To try the counter and the till, post yourself to a stand under People. Anyone can join as a fan, with a code that's mailed to them, which `SMTP=log` prints. `stet test` runs the tests, which need Node 22.15 or later. `slow/full_house.py tmp/main` takes a few minutes, and isn't among them.
 
-NOTES.md has the rules and the open questions. In the code, start at src/routing.stet, which chooses the stands, src/state.stet, which has the data and its rules, and src/access.stet, which says who sees what. src/till.stet and src/sales.stet make and void walk-up sales. src/holds.stet, src/fair_plan.stet and src/privacy.stet state much of what's proved. The page is in site/, and share/ is for both sides.
+NOTES.md has the rules and the open questions. In the code, start at src/routing.stet, which chooses the stands, src/state.stet, which has the data and its rules, and src/access.stet, which says who sees what. src/till.stet and src/sales.stet make and void walk-up sales, and src/moves.stet moves stock. src/holds.stet, src/fair_plan.stet and src/privacy.stet state much of what's proved. The page is in site/, and share/ is for both sides.
 
 ## Goods that are tied up
 A hold doesn't run out by itself. One account can have 3 orders open, each with up to 10 of each of 12 items. So it can tie up 360 pieces, and up to 30 of any one item, for free and from anywhere. Anyone with another email address can do it again.
@@ -18,8 +18,8 @@ To free them, a manager opens Manage and then Pickups, ticks that fan's pickups,
 The proofs take the store's tables and the sign-in on trust, and say nothing of a call that panics.
 
 **Proved of every mutation,** including any that's added later
-- Goods are never promised twice: a stand's open pickups never add up to more than its count of an item. So nothing that's held for a fan is sold at a till.
-- A count changes by just what's handed over, sold or given back by a void, and a report of a missing item stays, unless a manager's change records a recount of that item at that stand. The exceptions are removing stock along with its stand, and filling a stadium that had no stands or products, as the sample does. That only the stock form's save records a recount is only tested.
+- Goods are never promised twice: a stand's open pickups never add up to more than its count of an item. So nothing that's held for a fan is sold at a till, or moved to another stand.
+- A count changes by just what's handed over, sold, given back by a void or moved, and a report of a missing item stays, unless a manager's change records a recount of that item at that stand. The exceptions are removing stock along with its stand, and filling a stadium that had no stands or products, as the sample does. That only the stock form's save records a recount is only tested.
 - Only a stand's workers report an item missing there.
 - A new pickup is in its own fan's name and has a code. It's at an open stand, of goods that are on sale and not waiting for a recount, at today's prices.
 - A pickup's goods, prices, stand and fan never change. It's set aside before it's collected, and never changes once it's finished, except that a canceled one is marked put back.
@@ -31,6 +31,7 @@ The proofs take the store's tables and the sign-in on trust, and say nothing of 
 - A new sale is in the name of a worker at its stand, which is open. It has 1 to 12 lines, of goods that are on sale and not waiting for a recount, at today's prices. Its goods, prices, payment, stand, worker and time never change, and it's never removed.
 - A sale is voided at most once, by a manager, or by a worker at its stand while it's less than 15 minutes old.
 - A void gives back just the items that haven't been recounted there since the sale, in sizes that their product still has. Only a manager records a recount, and none is forgotten. That whoever voids is told of the rest is only tested.
+- Only a manager records a move. It's of a listed item, between two different stands, and is never changed or removed. It takes as many from one count as it adds to the other.
 
 **Proved of placing an order**
 - Distance is the shorter way round the ring, and the next section along a route is one step nearer. That the directions name it is only tested.
@@ -41,12 +42,15 @@ The proofs take the store's tables and the sign-in on trust, and say nothing of 
 **Proved of recording a sale**
 - It has the stand, goods, prices and payment that the till sent, and only goods that were free. That a proper sale or void is accepted is only tested.
 
+**Proved of making a move**
+- The first count falls and the second rises by just the number that was entered, so the stadium's total stays. No other count changes, and no report, pickup or sale, and it isn't taken for a recount. That a proper move is accepted, and that it leaves room under 99,999 for voids, is only tested.
+
 **Proved of saving a count**
 - A save changes no count and clears no report, except of a size that the manager changed or confirmed, in that product at that stand. Any count that it changes becomes what was entered. That each such size is then saved and offered again is only tested.
 
 **Proved of the counter and of today's queries.** A new query has to be added to src/privacy.stet.
 - If a pickup is set aside and isn't locked, the right code collects it, and each wrong one is counted.
-- No reply or refusal depends on someone else's code, unless a worker guesses it. That covers each query that takes the State, the function behind the overview, and all six things that a worker can do to a pickup. It leaves out timing, the list of people and the other mutations, including sales and voids.
+- No reply or refusal depends on someone else's code, unless a worker guesses it. That covers each query that takes the State, the function behind the overview, and all six things that a worker can do to a pickup. It leaves out timing, the list of people and the other mutations, including sales, voids and moves.
 - The pickups in a fan's orders are their own, and those on a worker's board are their stand's. It isn't proved that the lists are complete, or that other replies tell nothing about a pickup. The compiler does limit looking inside pickups and codes to the rules, three functions in src/access.stet, and the count of what's held. But any code can compare a saved code with a guess, as `hand_over` does, so nothing stops a new export from answering guesses without counting them.
 - The sales on a worker's till are their stand's, and someone who works nowhere gets no such list. The compiler limits looking inside sales to the rules and three more functions in src/access.stet. That no other reply tells an outsider about a sale is only tested.
 
@@ -59,17 +63,18 @@ The proofs take the store's tables and the sign-in on trust, and say nothing of 
 **Only tested**
 - The shop, a quote and the stock sheet take what's held from the store's totals. An order counts the pickups again, and is refused if its plan differs from the quote. That count took about 1 ms with 5,000 open pickups of the item.
 - That the nearer stand of a pair supplies all that it can is proved only of the function that works out the shares. Whole plans are compared with a slow search, on generated rings and stadiums.
-- Proper requests are accepted, and the lists and takings are right. The server is compared with a plain model through generated days of orders, handovers, wrong codes, cancellations, bags put back, sales, voids, recounts, closures, price changes and restarts.
+- Proper requests are accepted, and the lists and takings are right. The server is compared with a plain model through generated days of orders, handovers, wrong codes, cancellations, bags put back, sales, voids, moves, recounts, closures, price changes and restarts.
 - A stand's count of workers has just those who can sign in.
 - Codes are drawn evenly from all 10,000.
-- A count that's saved late never undoes a handover, a sale, a void, a recount or a report of a missing item.
+- A count that's saved late never undoes a handover, a sale, a void, a move, a recount or a report of a missing item.
 - No other route shows a code, or another person's pickup or email address. Anyone can see how many of an item are free.
-- Races, lost replies and crashes never order or hand over twice, or allow a sixth guess. Races never oversell, and a sale that's sent again after a lost reply is recorded once. Each race is tried in only a few orders of its tasks.
+- Races, lost replies and crashes never order or hand over twice, or allow a sixth guess. Races never oversell, and a sale or a move that's sent again after a lost reply is recorded once. Of two moves that want the same goods, just one succeeds. Each race is tried in only a few orders of its tasks.
+- "Older" and "Newer" reach every sale.
 - The rest of NOTES.md's "Other rules", and everything that the page shows.
-- The screens' queries stay quick after 5,000 fans have each canceled 50 orders, with 500 bags to put back and 1,000 new sales, in slow/full_house.py. The list of bags has no limit, and with 20,000 of the largest at one stand, its counter's query took 1.2 s. Nor has a till's list of sales. With 17,000 at one stand in 15 minutes, that took 112 ms, and the overview 26 ms. By hand, with 20,000 accounts, 30 stands, 5,000 pages following changes and 20 orders a second, a quote and its order took about 6 ms. Nothing larger has been tried.
+- The screens' queries stay quick after 5,000 fans have each canceled 50 orders, with 500 bags to put back, 1,000 new sales and 20,000 moves, in slow/full_house.py. The list of bags has no limit, and with 20,000 of the largest at one stand, its counter's query took 1.2 s. Nor has a till's list of sales. With 17,000 at one stand in 15 minutes, that took 112 ms, and the overview 26 ms. By hand, with 20,000 accounts, 30 stands, 5,000 pages following changes and 20 orders a second, a quote and its order took about 6 ms. Nothing larger has been tried.
 
 ## Parts that were left out
-Products are drawn, so there are no `uploads`. Stock is counted in small forms and not in data_table's `grid`, since those ask what to keep if a sale changes a count meanwhile. The till's recent sales are a plain list like the counter's, and not a data_table. The map fits a phone, so it isn't `zoomable`. The manager's sections are links with their own addresses, and not `tabs`.
+Products are drawn, so there are no `uploads`. Stock is counted in small forms and not in data_table's `grid`, since those ask what to keep if a sale changes a count meanwhile. The till's recent sales are a plain list like the counter's, and not a data_table. "Older" and "Newer" aren't its `pagination`, since each new sale would shift numbered pages. "Move stock" has plain selects and no `combobox`, since its lists are short. The map fits a phone, so it isn't `zoomable`. The manager's sections are links with their own addresses, and not `tabs`.
 
 ## Putting it online
 Stet's pages are experimental, and `stet doc KNOWN.pages` lists their known bugs.
