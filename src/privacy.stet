@@ -87,11 +87,26 @@ pub fn no_query_tells(db: State, user: User, query: Query, swap: Swap) -> ProofO
     :catalog => agree(db, other, it => shop.catalog(user, it))
     :quote(request) => agree(db, other, it => planning.quote(user, it, request))
     :order(id) => agree(db, other, it => my_orders.one(user, it, id))
-    :orders => agree(db, other, it => my_orders.list(user, it))
+    :orders => orders_agree(db, user, swap)
     :board => agree(db, other, it => counter.board(user, it))
     :till => agree(db, other, it => till.goods_on_sale(user, it))
     :recent_sales(now) => agree(db, other, it => sales.recent(user, it, now))
   }
+}
+
+// This case is the slowest to prove, so it has a claim of its own.
+fn orders_agree(db: State, user: User, swap: Swap) -> ProofOnly<Bool> fails nothing {
+  claim result
+
+  other = swapped(db, user.id, swap)
+  prove every order: MyOrder {
+    identical(
+      my_orders.with_own_codes(db, user.id, order),
+      my_orders.with_own_codes(other, user.id, order),
+    )
+  }
+
+  agree(db, other, it => my_orders.list(user, it))
 }
 
 pub fn no_manager_query_tells(
