@@ -15,49 +15,60 @@ A hold doesn't run out by itself. One account can have 3 orders open, each with 
 To free them, a manager opens Manage and then Pickups, ticks that fan's pickups, and cancels them. The goods go on sale at once. Disabling the account under People stops it from ordering again, but frees nothing by itself.
 
 ## How sure each rule is
-The proofs take the store's tables and the sign-in on trust, and say nothing of a call that panics.
+The proofs are about the server, and not about what the page shows or sends. They take the store's tables and the sign-in on trust, and say nothing of a call that panics. Unless a line says so, they don't promise that a proper request is accepted, or that a list is complete. Those are only tested.
 
-**Proved of every mutation,** including any that's added later
+**Proved of every change to the data,** including any kind that's added later
+
+Stock:
 - Goods are never promised twice: a stand's open pickups never add up to more than its count of an item. So nothing that's held for a fan is sold at a till, or moved to another stand.
-- A count changes by just what's handed over, sold, given back by a void or moved, and a report of a missing item stays, unless a manager's change records a recount of that item at that stand. The exceptions are removing stock along with its stand, and filling a stadium that had no stands or products, as the sample does. That only the stock form's save records a recount is only tested.
-- Only a stand's workers report an item missing there.
-- A new pickup is in its own fan's name and has a code. It's at an open stand, of goods that are on sale and not waiting for a recount, at today's prices.
-- A pickup's goods, prices, stand and fan never change. It's set aside before it's collected, and never changes once it's finished, except that a canceled one is marked put back.
-- A pickup is marked to be put back just when it's canceled after being set aside, and stays so until a worker at its stand says otherwise. That the counter then lists it, in order, is only tested.
-- "Nobody came" is newly given only for a pickup that's set aside, and "couldn't prepare it" only for one that isn't.
-- It's collected only if a worker at its stand saves a code that matches the fan's, and never after five wrong tries have been counted. The count of tries only goes up by one, or back to 0 when the fan gets a different code. Only the fan sets their code.
-- Only its stand's workers serve a pickup, and only they, the fan or a manager cancel it.
-- Only a manager changes the sections, stands, products or who works where. Every stand is on the ring, one with open pickups doesn't move, and one that has had a pickup or a sale isn't removed.
-- A new sale is in the name of a worker at its stand, which is open. It has 1 to 12 lines, of goods that are on sale and not waiting for a recount, at today's prices. Its goods, prices, payment, stand, worker and time never change, and it's never removed.
-- A sale is voided at most once, by a manager, or by a worker at its stand while it's less than 15 minutes old.
-- A void gives back just the items that haven't been recounted there since the sale, in sizes that their product still has. Only a manager records a recount, and none is forgotten. That whoever voids is told of the rest is only tested.
-- Only a manager records a move. It's of a listed item, between two different stands, and is never changed or removed. It takes as many from one count as it adds to the other.
+- A count changes by just what's handed over, sold, given back by a void or moved, unless a manager recounts that item at that stand.
+- Only a stand's workers report an item missing there, and the report stays until a manager recounts it.
+- Those two rules have two exceptions: removing a stand along with its stock, and filling an empty stadium, as the sample does. And it's only tested that nothing but the stock form's save is taken for a recount.
+- Only a manager moves stock. A move is of a listed item, between two different stands, and takes as many from one count as it adds to the other. Its record is never changed or removed.
+
+Pickups:
+- A new pickup is in the name of the fan who ordered it, and has a code, which only they set. It's at an open stand, of goods that are on sale and not waiting for a recount, at today's prices.
+- Its goods, prices, stand and fan never change. Once it's collected or canceled, nothing about it changes, except that a canceled bag is marked put back.
+- Only its stand's workers set it aside and hand it over. Only they, the fan or a manager cancel it.
+- It's collected only after it's set aside, only with the fan's code, and never once five wrong tries have been counted. That count rises one at a time, and starts again only when the fan gets a different code.
+- If it's canceled after being set aside, and only then, it's marked to be put back. Only a worker at its stand clears that mark.
+- It's canceled with "Nobody came" only if it's set aside, and with "couldn't prepare it" only if it isn't.
+
+Sales:
+- A new sale is in the name of a worker at its stand, which is open. It has 1 to 12 lines, of goods that are on sale and not waiting for a recount, at today's prices.
+- Its goods, prices, payment, stand, worker and time never change, and it's never removed.
+- It's voided at most once: by a manager, or by a worker at its stand while it's less than 15 minutes old.
+- A void gives back all its goods, except an item that has been recounted there since the sale, or a size that the product no longer has. Only a manager recounts, and no recount is forgotten. That whoever voids is told what stayed is only tested.
+
+The stadium:
+- Only a manager changes the sections, stands, products or who works where.
+- Every stand is on the ring. One with open pickups doesn't move, and one that has had a pickup or a sale isn't removed.
 
 **Proved of placing an order**
-- Distance is the shorter way round the ring, and the next section along a route is one step nearer. That the directions name it is only tested.
+
+These cover "Reserve it". What the bag shows before that, whether it's a stand or "sold out", is only tested. If it shows the wrong stands, the order is refused.
+- Distance is the shorter way round the ring, and the next section along a route is one step nearer.
 - The fan goes to the nearest open stand that can spare everything. An order is split only if there's no such stand, and then between the pair with the shortest walk there and back, nearer stand first. Ties go to the lower sections.
-- The stops add up to just what was asked for. They're the stands, goods and prices of the plan that the page sent back, and each becomes one pickup.
-- The planner turns a proper bag down only if no stand or pair could fill it. That the order is then accepted, within the limits on orders, is only tested.
+- The stops add up to just what was asked for. Each becomes one pickup, with the stand, goods and prices that the page sent.
+- The search for stands gives up on a proper bag only if no stand or pair could fill it.
 
-**Proved of recording a sale**
-- It has the stand, goods, prices and payment that the till sent, and only goods that were free. That a proper sale or void is accepted is only tested.
+**Proved of a sale, a move and a count**
 
-**Proved of making a move**
-- The first count falls and the second rises by just the number that was entered, so the stadium's total stays. No other count changes, and no report, pickup or sale, and it isn't taken for a recount. That a proper move is accepted, and that it leaves room under 99,999 for voids, is only tested.
+These cover one request. That a repeated one isn't saved twice, and that a late count is stopped, are only tested.
+- A sale has the stand, goods, prices and payment that the till sent, and takes only goods that were free.
+- A move lowers the first count and raises the second by just the number that was entered, so the stadium's total stays. It changes no other count, report, pickup or sale, and isn't taken for a recount. That it leaves room under 99,999 for voids is only tested.
+- Saving one product's counts at a stand touches only the sizes that are confirmed, or whose number differs from the saved one. Any count that it changes becomes what was entered. That each such size is then saved and offered again is only tested.
 
-**Proved of saving a count**
-- A save changes no count and clears no report, except of a size that the manager changed or confirmed, in that product at that stand. Any count that it changes becomes what was entered. That each such size is then saved and offered again is only tested.
-
-**Proved of the counter and of today's queries.** A new query has to be added to src/privacy.stet.
+**Proved of codes, and of who sees what.** This covers today's queries, and a new one has to be added to src/privacy.stet.
 - If a pickup is set aside and isn't locked, the right code collects it, and each wrong one is counted.
-- No reply or refusal depends on someone else's code, unless a worker guesses it. That covers each query that takes the State, the function behind the overview, and all six things that a worker can do to a pickup. It leaves out timing, the list of people and the other mutations, including sales, voids and moves.
-- The pickups in a fan's orders are their own, and those on a worker's board are their stand's. It isn't proved that the lists are complete, or that other replies tell nothing about a pickup. The compiler does limit looking inside pickups and codes to the rules, three functions in src/access.stet, and the count of what's held. But any code can compare a saved code with a guess, as `hand_over` does, so nothing stops a new export from answering guesses without counting them.
-- The sales on a worker's till are their stand's, and someone who works nowhere gets no such list. The compiler limits looking inside sales to the rules and three more functions in src/access.stet. That no other reply tells an outsider about a sale is only tested.
+- No reply or refusal gives away someone else's code, unless a worker guesses it. That covers every query but the list of people, and all six things that a worker can do to a pickup. It leaves out other changes, such as orders, sales, voids and moves, and how long a reply takes. Nor does anything stop new code from checking guesses without counting them.
+- The pickups in a fan's orders are their own. The pickups on a worker's counter and the sales on their till are their stand's, and someone who works nowhere gets no list of sales.
+- Apart from the store's indexes, only the functions that src/main.stet lists can read a saved pickup, code or sale. That no other reply tells an outsider about a pickup or a sale is only tested.
 
 **Checked on every save,** which is refused if it would break one
 - Only a manager sets someone else's name.
 - A fan adds at most 100 pickups in 24 hours, and a new one's tag differs from those of its stand's other open pickups and bags to put back.
-- The rules for every mutation are checked too. The check on holds uses the store's own totals, and not the planner's count.
+- The rules that are proved of every change are checked too. The check on holds uses the store's own totals, and not the planner's count.
 - The proofs are about changes. Rows that another release saved are only checked, at the start, for holds and for stands being on the ring.
 
 **Only tested**
@@ -66,9 +77,9 @@ The proofs take the store's tables and the sign-in on trust, and say nothing of 
 - Proper requests are accepted, and the lists and takings are right. The server is compared with a plain model through generated days of orders, handovers, wrong codes, cancellations, bags put back, sales, voids, moves, recounts, closures, price changes and restarts.
 - A stand's count of workers has just those who can sign in.
 - Codes are drawn evenly from all 10,000.
-- A count that's saved late never undoes a handover, a sale, a void, a move, a recount or a report of a missing item.
+- A count that's saved late never undoes a handover, a sale, a void, a move, a recount or a report of a missing item. REVIEWS.md has cases where this fails.
 - No other route shows a code, or another person's pickup or email address. Anyone can see how many of an item are free.
-- Races, lost replies and crashes never order or hand over twice, or allow a sixth guess. Races never oversell, and a sale or a move that's sent again after a lost reply is recorded once. Of two moves that want the same goods, just one succeeds. Each race is tried in only a few orders of its tasks.
+- Races, lost replies and crashes never order or hand over twice, or allow a sixth guess. Races never oversell, and a sale or a move that's sent again after a lost reply is recorded once. Of two moves that want the same goods, just one succeeds. Each race is tried in only a few orders of its tasks. REVIEWS.md has cases where a lost reply leads to a second order, or to a later sale or move being dropped.
 - "Older" and "Newer" reach every sale.
 - The rest of NOTES.md's "Other rules", and everything that the page shows.
 - The screens' queries stay quick after 5,000 fans have each canceled 50 orders, with 500 bags to put back, 1,000 new sales and 20,000 moves, in slow/full_house.py. The list of bags has no limit, and with 20,000 of the largest at one stand, its counter's query took 1.2 s. Nor has a till's list of sales. With 17,000 at one stand in 15 minutes, that took 112 ms, and the overview 26 ms. By hand, with 20,000 accounts, 30 stands, 5,000 pages following changes and 20 orders a second, a quote and its order took about 6 ms. Nothing larger has been tried.
