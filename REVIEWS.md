@@ -40,3 +40,36 @@ Each of these is as NOTES.md or README.md says, and could still hurt someone. I 
 - **Removing a stand removes stock that has just been moved there.** The manager is asked "Remove B and its stock?", another moves 6 of L to B, and the first confirms. Nothing stops it, and the stadium's L falls from 20 to 14.
 - **Saving a count that's unchanged isn't a recount.** Eve sells an L, and the manager finds 19, types 19 and reads "Saved the count of Tee." Voiding that sale then makes it 20. "Confirm" is offered only for a size that's reported missing.
 - **One fan can tie up an item for good.** Two free orders held all 20 of A's L, and two days later none was free or could be moved.
+
+## 2027-01-09, of 6a19e5c
+This is the same code, so I looked where the review above didn't, and its six bugs still stand. In scenes I tried changing screens during a slow sale or order, handovers with a lost reply or a cancellation, sizes that change under a typed count, and the tables' sorting, search, filters and ticks. I also tried odd prices and counts, a German browser, a shared tablet, and collecting a split order backward. In Chromium, against the built server, I tried long names and double taps on a phone. On the built server I tried invitations, ADMIN_EMAIL, data from three earlier releases, a mail relay that refuses or hangs, and 30 stands with 200 products. I killed it four times while eight callers sold, voided and moved, and the counts and takings still added up. It refused to start on a journal that was cut in half, or that another server was using.
+
+The cases start from `open_for_moves()`, as above, unless they name the sample stadium.
+
+### Bugs, worst first
+1. **A late count isn't stopped by a second report of a missing item, and clears it.**
+   - Input: Ann and Bo each order an L. Eve cancels Ann's with "Can't find Tee (L)". On A's screen the manager types 12 for L, and stays there. A minute later Eve cancels Bo's in the same way. A minute after that, the manager presses Save.
+   - Right: the save is stopped once. NOTES.md says so of a report that came while they were typing, and README.md says that a late count never undoes one.
+   - Seen: the first press says "Saved the count of Tee." The report is gone, and fans are offered 12 of what Eve has just failed to find. Nothing on the screen tells of the second report. Ticking "Confirm" in place of typing does the same, and offers 20.
+2. **A buyer who walks away leaves their "Card" or "Cash" chosen for the next sale.**
+   - Input: Eve picks 1 of L and chooses Card. The buyer leaves, so she takes the L out, and nothing is picked. Ten minutes later she picks 1 of S for someone who pays cash, and presses "Record sale" without choosing.
+   - Right: "Choose cash or card.", since NOTES.md says that it's chosen afresh for each sale.
+   - Seen: "Sold 1 × Tee (S) for $20.00, by card.", and the takings have $20.00 under Card and nothing under Cash. "Card" had stayed lit, even after a visit to Counter.
+3. **One fan's long name pushes the links off every worker's phone at that stand.**
+   - Input: in the sample stadium, a fan joins with the name `christopher.vanderbilt1987@example.com` and orders a scarf. A worker opens that stand's Counter in Chromium, emulating a phone of 390 by 800.
+   - Right: the counter fits the phone, with Counter, Till and the other links along the bottom, as it does for the name "Chris". A name may have 100 characters.
+   - Seen: the name runs over its card's "…" button and off the screen. The page becomes 494 by 1,014, with the bar of links at its foot, out of view. With a name of 100 Ws it's 1,560 by 3,200, and the Till link is three screens to the right and four down. Handing over still opens in view.
+4. **The search on Sales doesn't find a total or a time as it's shown.**
+   - Input: Eve sells 2 of L. The row shows "$40.00", and a time such as "2:00 PM". The manager searches for either.
+   - Right: that sale, since its amount and time are what a manager has to go on when a buyer comes back.
+   - Seen: no rows, as if there were no such sale. "40.00" without the sign finds it. On Pickups, "$20.00" finds nothing either.
+
+Bug 1 of the review above also drops a count. The manager saves 25 for L in an outage, and Eve sells 5. The manager presses Save, and reads that the earlier try was saved. Five more arrive, so the manager types 25 and saves. It says "Saved the count of Tee.", with the "saved only once" notice, and L stays 20.
+
+### For the owner to decide
+Each of these may be deliberate, and could still hurt someone.
+- **A paid pickup soon can't be looked up.** NOTES.md says that a manager sees every pickup, but Pickups has only the latest 500 that are finished, and no "Older". After 500 cancellations, which ten fans may make in a day, a collected pickup was off the list while its $19.50 was still in the takings.
+- **Fans with the same name can't be told apart on Pickups.** Two accounts named Ann differ only by their orders' tags. So a manager who follows README.md's advice on goods that are tied up can't tell which Ann's pickups to cancel, or which account to disable.
+- **A disabled manager's invitations still work.** Bo invited a second address as a manager, and was then disabled. The link still set a password, and that account was a manager. A manager has to notice the invitation under People, and withdraw it.
+- **Inviting someone again replaces their role and stand.** That's the only way to send a new link, and the form starts with no stand and "Worker or fan". Sent with those, it turned an invited manager at A into a fan, with no warning.
+- **The sample stadium replaces the sections without asking.** Sections 1 to 60 became 101 to 132. Its eight products then stay for good, since a product can only be renamed or taken off sale.
