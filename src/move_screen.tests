@@ -6,6 +6,7 @@ import ./account { joined }
 import ./counter { order_one }
 import ./main { play }
 import ./moves { both_counts, open_for_moves }
+import ./outages { press_in_outage }
 import ./products { add_product }
 import ./stock { report_missing }
 import ./till { sell_to_walk_up }
@@ -126,6 +127,25 @@ test "a move whose reply is lost happens once, and so does the next box's" with 
       if is_long_gap { tab.click("Move") }
       expect not tab.is_visible("How many") and both_counts(venue) == [5, 3, left, 0, 2, 20 - left]
     }
+  })
+}
+
+test "once a move without a reply is canceled, the same move is a second box" with test_tabs {
+  play(() => {
+    venue = open_for_moves()
+    tab = venue.manager.open_tab("/manage/stock")
+    fill_in(tab, "6", "L", "A", "B")
+    press_in_outage(tab, "Move")
+    tab.click("Cancel")
+    wait(3h)
+    fill_in(tab, "6", "L", "A", "B")
+    for _ in 0..2 {
+      if tab.is_visible("How many") { tab.click("Move") }
+      wait(1s)
+    }
+
+    expect tab.is_visible("Moved 6 × Tee (L) from A to B.")
+    expect both_counts(venue) == [5, 3, 8, 0, 2, 12]
   })
 }
 

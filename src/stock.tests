@@ -11,6 +11,7 @@ import ./people
 import ./planning
 import ./moves { both_counts, moving, open_for_moves }
 import ./my_orders
+import ./outages { press_in_outage, says_earlier_try_was_saved }
 import ./sales
 import ./till { sell_to_walk_up }
 import ./two_stands { TwoStands, open_two_stands }
@@ -360,5 +361,23 @@ test "a move stops a late count at either end, and at no other stand" {
     typed = opened.map(it => if it.size is :m { SizeCount { ..it, on_hand: 9 } } else { it })
     _ = manager.post_call(Server.stock.recount(stand_id, tee, Edit.of(opened, typed)))
     expect (on_hand(manager, stand_id, medium) == 9) == (stand_id == c)
+  })
+}
+
+test "a count that's typed again after its first try was saved is a new count" with test_tabs {
+  play(() => {
+    venue = open_for_moves()
+    tab = venue.manager.open_tab("/manage/stands/{venue.a}")
+    tab.type("Tee, L", "25")
+    press_in_outage(tab, "Save Tee")
+    _ = sell_to_walk_up(venue.eve, [(venue.large, 5)])
+    wait(10s)
+    tab.click("Save Tee")
+    expect says_earlier_try_was_saved(tab) and venue.counts() == [5, 3, 20]
+
+    wait(2s)
+    tab.type("Tee, L", "25")
+    tab.click("Save Tee")
+    expect venue.counts() == [5, 3, 25]
   })
 }

@@ -7,6 +7,7 @@ import ../share/selling { terms_changed }
 import ./account { joined }
 import ./counter { order_one }
 import ./main { play }
+import ./outages { press_in_outage, says_earlier_try_was_saved }
 import ./planning { is_in_view }
 import ./products { add_product, edit_product }
 import ./stands { edit_stand }
@@ -14,6 +15,7 @@ import ./stock { report_missing, set_count }
 import ./two_stands { open_two_stands }
 import ./sample
 import ./people
+import ./sales
 
 with scenarios
 
@@ -127,6 +129,37 @@ test "a sale whose reply is lost is recorded once, and the next buyer's is too" 
     }
 
     expect venue.takings() == "cash 40.00, card 0.00, walk-up 40.00, collected 0"
+  })
+}
+
+test "once a sale without a reply is taken out, the same goods make a new sale" with test_tabs {
+  play(() => {
+    venue = open_two_stands()
+    till = venue.eve.open_tab("/till")
+    for button in ["Pick Tee (L)", "Cash"] { till.click(button) }
+    press_in_outage(till, "Record sale")
+    till.click("One less Tee (L)")
+    wait(10m)
+    ring_up(till, ["Tee (L)"], "Cash")
+    expect till.is_visible("Sold 1 × Tee (L) for $20.00, by cash.")
+    expect venue.manager.send(Server.sales.latest()).rows.size == 2
+    expect venue.counts() == [5, 3, 18]
+    expect venue.takings() == "cash 40.00, card 0.00, walk-up 40.00, collected 0"
+  })
+}
+
+test "adding to a sale without a reply stops one press, to say that it was saved" with test_tabs {
+  play(() => {
+    venue = open_two_stands()
+    till = venue.eve.open_tab("/till")
+    for button in ["Pick Tee (L)", "Cash"] { till.click(button) }
+    press_in_outage(till, "Record sale")
+    for button in ["Pick Tee (S)", "Record sale"] { till.click(button) }
+    expect says_earlier_try_was_saved(till) and venue.counts() == [5, 3, 19]
+
+    wait(2s)
+    for button in ["One less Tee (L)", "Record sale"] { till.click(button) }
+    expect venue.counts() == [4, 3, 19]
   })
 }
 
