@@ -15,7 +15,7 @@ with scenarios
 
 const fields = ["Product", "Size", "From", "To", "How many"]
 
-fn fill_in(tab: BrowserTab, quantity: Str, size: Str, from: Str, to: Str) {
+pub fn fill_in(tab: BrowserTab, quantity: Str, size: Str, from: Str, to: Str) {
   tab.click("Move stock")
   tab.type("Product", "Tee")
   tab.type("Size", size)
