@@ -60,13 +60,15 @@ fn till_product(db: State, stand_id: Str, id: Str, product: Product) -> TillProd
 }
 
 // Records a sale, and returns its id. The basket's stand and prices are only compared with the
-// saved ones, so it can't be used to choose either.
+// saved ones, so it can't be used to choose either. `_entry_id` only makes a new sale's call differ
+// from an earlier one's, so that it isn't taken for a repeat.
 export mutation sell(
   user: User,
   edit db: State,
   edit tx: Tx,
   seen: Seen<Basket>,
   payment: Payment,
+  _entry_id: Text = "",
 ) -> Text {
   spec basket = seen.value
 

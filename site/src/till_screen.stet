@@ -1,6 +1,7 @@
 // A worker's till, for people who walk up to their stand.
 import calls
 import locale
+import page
 import widgets/toasts
 import ../../share/bag { Quantity, max_lines, max_quantity }
 import ../../share/goods { Sku }
@@ -19,6 +20,24 @@ var picked: List<Line> = []
 var payment: Payment? = none
 var last_sale = ""
 
+// A call with the same arguments as one whose reply was lost is taken for another try at it. So a
+// sale is sent with an id, which it keeps only while it's all still entered.
+data SentSale { entry_id: Text, lines: List<Line> }
+
+var last_sent: SentSale? = none
+
+fn entry_id_for(lines: [Line]) -> Text {
+  if @last_sent is some(sent) and sent.lines == lines { return sent.entry_id }
+  entry_id = page.uuid()
+  @last_sent = SentSale { entry_id, lines }
+  entry_id
+}
+
+fn choose(paid_by: Payment) {
+  if @payment != paid_by { @last_sent = none }
+  @payment = paid_by
+}
+
 fn quantity_of(sku: Sku) -> Int {
   @picked.first_where(line => line.sku == sku)?.quantity else 0
 }
@@ -30,6 +49,10 @@ fn set_quantity(line: Line, count: Int) {
     (some(at), some(quantity)) => @picked[at].quantity = quantity
     (none, some(quantity)) => @picked.push(Line { ..line, quantity })
     (_, none) => @picked.retain(it => it.sku != line.sku)
+  }
+
+  if @last_sent is some(sent) and sent.lines.any(it => quantity_of(it.sku) < it.quantity) {
+    @last_sent = none
   }
 }
 
@@ -68,7 +91,7 @@ view TillScreen() at "/till" in Shell {
         for line in @lines { <PickedRow shown={@shown} line={line}/> }
       </fieldset>
       <p role="status" class="success">{@last_sale}</p>
-      <Checkout key={@picked} basket={Basket { stand_id: @shown.stand_id, lines: @lines }}/>
+      <Checkout key={@picked.is_empty()} basket={Basket { stand_id: @shown.stand_id, lines: @lines }}/>
     </div>
   </div>
   <section id="recent-sales">
@@ -158,8 +181,9 @@ view PickedRow(shown: Till, line: Line) {
   </div>
 }
 
-// This starts over with each pick, so only a change that the worker didn't make stops a press. The
-// button stays on while goods look short, since a sale whose reply was lost may have taken them.
+// This starts over with each buyer. Until then it's one form, so it stops a changed sale once if an
+// earlier try may have been saved. The button stays on while goods look short, since that try may
+// have taken them.
 view Checkout(basket: Basket) {
   live decision = calls.deciding_on(basket)
   live due = dollars(plan.total(basket.lines))
@@ -167,20 +191,20 @@ view Checkout(basket: Basket) {
   fn record() {
     paid_by = @payment else fail calls.invalid("Choose cash or card.")
     receipt = "Sold {plan.summary(basket.lines)} for {@due}, by {paid_by.label}."
-    _ = await Server.till.sell(@decision.seen, paid_by) catch e {
+    _ = await Server.till.sell(@decision.seen, paid_by, entry_id_for(basket.lines)) catch e {
       fail if e.code == "changed_elsewhere" { calls.invalid(terms_changed) } else { e }
     }
 
-    (@picked, @payment, @last_sale) = ([], none, receipt)
+    (@picked, @payment, @last_sent, @last_sale) = ([], none, none, receipt)
   }
 
   <form data-never-store="" on.submit={await record()}>
     <p class="total">"Total " <span class="number">{@due}</span></p>
     <div class="segmented" role="group" aria-label="How did they pay?">
-      <button type="button" aria-pressed={@payment == :cash} on.click={@payment = :cash}>
+      <button type="button" aria-pressed={@payment == :cash} on.click={choose(:cash)}>
         "Cash"
       </button>
-      <button type="button" aria-pressed={@payment == :card} on.click={@payment = :card}>
+      <button type="button" aria-pressed={@payment == :card} on.click={choose(:card)}>
         "Card"
       </button>
     </div>
