@@ -108,7 +108,13 @@ test "a press repeats a sale just while that's still entered, and otherwise make
 // ## Moves
 
 // How a manager leaves a move without a reply, before entering the same one again.
-type Parting = cancel | cancel_and_reload | reload | close_and_say_so | be_told
+type Parting =
+  | cancel
+  | cancel_and_reload
+  | cancel_while_waiting
+  | reload
+  | close_and_say_so
+  | be_told
 
 test "once a move without a reply is left behind, the same one entered again is new"
     with test_tabs {
@@ -117,10 +123,19 @@ test "once a move without a reply is left behind, the same one entered again is 
     venue = open_for_moves()
     tab = venue.manager.open_tab("/manage/stock")
     fill_in(tab, "6", "L", "A", "B")
-    press_in_outage(tab, "Move", each(Loss.its_reply, Loss.all_replies))
     parting = Parting.all[each(0..Parting.all.size)]
+    if parting is not :cancel_while_waiting { press_in_outage(tab, "Move") }
     match parting {
       :cancel | :cancel_and_reload => tab.click("Cancel")
+      // While every reply is lost, the page goes on waiting to hear.
+      :cancel_while_waiting => {
+        outages.start_losing(tab, :all_replies)
+        tab.click("Move")
+        wait(1m)
+        tab.click("Cancel")
+        tab.set_network(:ok)
+        wait(1m)
+      }
       :reload => {}
       :close_and_say_so => {
         tab.press("escape")
@@ -143,6 +158,18 @@ test "once a move without a reply is left behind, the same one entered again is 
     }
 
     expect not tab.is_visible("How many") and both_counts(venue) == [5, 3, 8, 0, 2, 12]
+  })
+}
+
+test "a move that's still entered is repeated, even if its dialog was closed" with test_tabs {
+  play(() => {
+    venue = open_for_moves()
+    tab = venue.manager.open_tab("/manage/stock")
+    fill_in(tab, "6", "L", "A", "B")
+    press_in_outage(tab, "Move")
+    tab.press("escape")
+    for button in ["Move stock", "It wasn't saved", "Move"] { tab.click(button) }
+    expect not tab.is_visible("How many") and both_counts(venue) == [5, 3, 14, 0, 2, 6]
   })
 }
 

@@ -11,12 +11,15 @@ import ./stands
 import ./state { Shelf, State }
 
 // This has no counts, so a sale that's made while the form is open needn't stop the move.
+// `entry_id` only makes a new move's call differ from an earlier one's, so that it isn't taken for a
+// repeat.
 pub data MoveDetails {
   product_id: Text,
   size: ItemSize,
   from_id: Text,
   to_id: Text,
   quantity: MoveQuantity,
+  entry_id: Text = "",
 }
 
 // Returns a sentence that says what was moved.
@@ -34,7 +37,7 @@ export mutation add(_: Staff, edit db: State, edit tx: Tx, details: MoveDetails)
     }
   }
 
-  MoveDetails { product_id, size, from_id, to_id, quantity } = details
+  MoveDetails { product_id, size, from_id, to_id, quantity, entry_id: _ } = details
   sku = Sku { product_id, size }
   product = products.find(db, product_id)
   if not product.sizes.has(size) {

@@ -1,6 +1,7 @@
 // The dialog in which a manager moves stock from one stand to another.
 import drafts
 import editing { Draft }
+import page
 import widgets/dialog
 import widgets/toasts
 import ../../share/goods { ItemSize, Sku }
@@ -32,9 +33,11 @@ pub view MoveDialog(products: List<ListedProduct>, stands: List<ListedStand>, on
 
   <dialog.Dialog aria-label="Move stock" on.close={on.close()}>
     <h2>"Move stock"</h2>
+    // A press repeats a move whose reply was lost only if nothing has been entered since.
     <form
       edits={edit @draft}
       key={1}
+      on.input={@draft.entry_id.set(page.uuid())}
       on.submit={
         toasts.show(await Server.moves.add(form), kind: :success)
         await on.close()
