@@ -13,6 +13,7 @@ import ./state { Shelf, State }
 // This has all that a save overwrites. So a form's save is stopped if any of it has changed unseen.
 // `is_confirmed` is the manager's word that a reported size's count is right. It's never saved.
 // `voids` and `moves` stop the save even if those and a sale have left the count where it was.
+// `recounts` keeps a count that's typed again from being taken for a repeat of the earlier one.
 pub data SizeCount {
   key size: ItemSize,
   on_hand: Count,
@@ -20,6 +21,7 @@ pub data SizeCount {
   is_confirmed: Bool = false,
   voids: Int = 0,
   moves: Int = 0,
+  recounts: Int = 0,
 }
 
 pub data SizeNote { size: ItemSize, held: Int }
@@ -45,9 +47,9 @@ pub data StockSheet { stands: List<ListedStand>, rows: List<StockRow> }
 fn counts_of(db: State, stand_id: Str, product_id: Str) -> List<SizeCount> {
   products.find(db, product_id).sizes.map(size => {
     sku = Sku { product_id, size }
-    Shelf { on_hand, needs_recount, voids, recounts: _ } = db.shelf(stand_id, sku)
+    Shelf { on_hand, needs_recount, voids, recounts } = db.shelf(stand_id, sku)
     moves = db.moves.count_by(it => it.shelf, shelf_key(stand_id, sku))
-    SizeCount { size, on_hand, needs_recount, voids, moves }
+    SizeCount { size, on_hand, needs_recount, voids, moves, recounts }
   })
 }
 

@@ -229,7 +229,8 @@ test "a save clears just the reports of the sizes that it changes or confirms" (
     for i, (was_reported, entry) in sizes {
       SizeCount { size, on_hand: count, .. } = typed[i]
       needs_recount = was_reported and entry is :left | :erased
-      expect saved[i] == SizeCount { size, on_hand: count, needs_recount }
+      recounts = opened[i].recounts + if entry is :left | :erased { 0 } else { 1 }
+      expect saved[i] == SizeCount { size, on_hand: count, needs_recount, recounts }
       expect venue.free()[i] == if needs_recount { 0 } else { count }
     }
   })

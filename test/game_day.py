@@ -72,8 +72,10 @@ def collect(order_id):
 def sell_largest_sale():
     till = call("till/goods_on_sale")
     lines = []
-    for product in till["products"]:
-        count = {"was": [{"size": "m", "on_hand": 2}], "now": [{"size": "m", "on_hand": 10}]}
+    for product, stocked in zip(till["products"], call("stock/at_stand", stand_id=till["stand_id"])):
+        [saved] = stocked["counts"]
+        assert saved["on_hand"] == 2, stocked
+        count = {"was": [saved], "now": [saved | {"on_hand": 10}]}
         call("stock/recount", stand_id=till["stand_id"], product_id=product["id"], change=count)
         shown = {field: product[field] for field in ["name", "kind", "color", "price"]}
         lines.append({"sku": {"product_id": product["id"], "size": "m"}, "quantity": 10, **shown})

@@ -2,7 +2,7 @@
 import editing { Draft }
 import widgets/toasts
 import ../../share/goods { ItemSize }
-import ../../src/stock { ProductStock }
+import ../../src/stock { ProductStock, SizeCount }
 import ./merchandise { Picture, dollars }
 
 pub view StockForm(stand_id: Str, stocked: ProductStock) {
@@ -21,12 +21,29 @@ pub view StockForm(stand_id: Str, stocked: ProductStock) {
     }
   }
 
+  // The sizes that a save would recount.
+  live entered =
+    @draft.value()?.filter(count => not stocked.counts.has(count)) else List<SizeCount>()
+
+  // Whether each of these is known to have been recounted since.
+  fn are_recounted(sent: [SizeCount]) -> Bool {
+    latest = await Server.stock.at_stand(stand_id) catch _ { return false }
+    saved = latest.first_where(it => it.product.id == stocked.product.id)?.counts else return false
+    sent.all(count => saved.any(it => it.size == count.size and it.recounts > count.recounts))
+  }
+
   <form
     class="stock-form"
     edits={edit @draft}
     key={stocked.product.id}
     on.submit={
-      await Server.stock.recount(stand_id, stocked.product.id, form)
+      sent = copy @entered
+      await Server.stock.recount(stand_id, stocked.product.id, form) catch e {
+        // A count that was saved with no reply would otherwise be taken for someone else's change.
+        if e.kind is :uncertain and await are_recounted(sent) { form.reset() }
+        fail e
+      }
+
       toasts.show("Saved the count of {@details.name}.", kind: :success)
     }
   >
