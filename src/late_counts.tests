@@ -2,11 +2,14 @@
 // press.
 import calls { Edit }
 import test_tabs { BrowserTab }
-import server/scenarios { wait }
+import server/scenarios { kill, start, wait }
+import ../share/goods { Sku }
 import ./account { joined }
 import ./counter { order_one }
 import ./main { play }
-import ./moves { open_for_moves }
+import ./moves { moving, open_for_moves }
+import ./my_orders { MyPickup }
+import ./products { edit_product }
 import ./stock { SizeCount, report_missing, saved_counts, set_count }
 import ./till { sell_to_walk_up }
 import ./two_stands { TwoStands }
@@ -69,4 +72,125 @@ test "a void stops a late count even if it gives nothing back" with test_tabs {
     save(tab)
     expect venue.counts() == [5, 3, 12]
   })
+}
+
+test "a void of a size that has been dropped stops a late count of the others" {
+  play(() => {
+    venue = open_for_moves()
+    TwoStands { manager, a, eve, small, .. } = venue
+    id = sell_to_walk_up(eve, [(small, 5)])
+    edit_product(manager, small.product_id, it => { it.sizes = [:m, :l] })
+    opened = saved_counts(manager, a, small.product_id)
+    _ = eve.send(Server.sales.void(id))
+    expect is_stopped(venue, opened)
+  })
+}
+
+// ## Whatever happens meanwhile
+
+// Each is of one L, so that they often cancel out. The column says whether it makes a count of A's
+// Tees late.
+table Event   | is_news: Bool {
+  report      | true
+  confirm     | true
+  sale        | true
+  void        | true
+  handover    | true
+  move_in     | true
+  move_out    | true
+  count_more  | true
+  count_fewer | true
+  order       | false
+  no_show     | false
+  new_price   | false
+  sale_at_b   | false
+  sale_of_cap | false
+  restart     | false
+}
+
+// `waiting` has pickups of one L at A, and `sales` has the sales of one that aren't voided.
+data Day { venue: TwoStands, cap: Sku, waiting: List<MyPickup>, sales: List<Text>, fans: Int = 0 }
+
+fn begin_day(pickups: Int) -> Day {
+  venue = open_for_moves()
+  set_count(venue.manager, venue.a, venue.large, 50)
+  set_count(venue.manager, venue.b, venue.large, 50)
+  cap = venue.add_caps()
+  set_count(venue.manager, venue.a, cap, 50)
+  waiting = List.filled_by(pickups, n => order_one(joined("early{n}"), 101, venue.large))
+  Day { venue, cap, waiting, sales: [sell_to_walk_up(venue.eve, [(venue.large, 1)])] }
+}
+
+// Returns false if it can't happen now.
+fn Day.play_out(edit self, event: Event) -> Bool {
+  TwoStands { manager, a, b, eve, sue, large, .. } = copy @venue
+  saved = saved_counts(manager, a, large.product_id)[2]
+  match event {
+    :report => eve.send(Server.counter.cancel_missing(@next_pickup().id, large))
+    :confirm => set_count(manager, a, large, saved.on_hand, is_confirmed: true)
+    :sale if saved.needs_recount => return false
+    :sale => @sales.push(sell_to_walk_up(eve, [(large, 1)]))
+    :void => _ = manager.send(Server.sales.void(@sales.pop() else return false))
+    :handover => counter.serve(eve, @next_pickup())
+    :move_in => _ = manager.send(moving(1, large, b, a))
+    :move_out => _ = manager.send(moving(1, large, a, b))
+    :count_more => set_count(manager, a, large, saved.on_hand + 1)
+    :count_fewer => set_count(manager, a, large, saved.on_hand - 1)
+    :order => {
+      @fans += 1
+      _ = order_one(joined("late{@fans}"), 101, large)
+    }
+    :no_show => counter.wait_in_vain(eve, @next_pickup())
+    :new_price => edit_product(manager, large.product_id, it => { it.price += 1 })
+    :sale_at_b => _ = sell_to_walk_up(sue, [(large, 1)])
+    :sale_of_cap => _ = sell_to_walk_up(eve, [(@cap, 1)])
+    :restart => {
+      kill()
+      start([])
+    }
+  }
+
+  true
+}
+
+fn Day.next_pickup(edit self) -> MyPickup {
+  @waiting.pop() else panic("there's one for each event")
+}
+
+// This enters nothing, so it changes nothing if it goes through.
+fn is_stopped(venue: TwoStands, opened: List<SizeCount>) -> Bool {
+  saving = Server.stock.recount(venue.a, venue.large.product_id, Edit.of(opened, opened))
+  _ = venue.manager.send(saving) catch e {
+    expect e.code == "changed_elsewhere"
+    return true
+  }
+
+  false
+}
+
+// A form is opened before each event, and every form is tried after each.
+fn check_every_form(events: [Event]) {
+  play(() => {
+    var day = begin_day(events.count(it => it is :report | :handover | :no_show))
+    var forms = List<(List<SizeCount>, Bool)>()
+    for event in events {
+      forms.push((saved_counts(day.venue.manager, day.venue.a, day.venue.large.product_id), false))
+      is_news = day.play_out(event) and event.is_news
+      for edit form in forms {
+        form.1 = form.1 or is_news
+        expect is_stopped(day.venue, form.0) == form.1
+      }
+    }
+  })
+}
+
+test "the server stops a form just if its product has had news at its stand since" (
+  events: [Event; 12],
+) {
+  set_time_limit(5m)
+  check_every_form(events)
+}
+
+test "the server stops a form after each kind of news, even twice in a row" {
+  check_every_form(Event.all.flat_map(it => List.filled(2, it)))
 }
