@@ -11,8 +11,8 @@ import ./stands
 import ./state { Shelf, State }
 
 // This has no counts, so a sale that's made while the form is open needn't stop the move.
-// `entry_id` only makes a new move's call differ from an earlier one's, so that it isn't taken for a
-// repeat.
+// `entry_id` only makes a new move's call differ from an earlier one's, so that it isn't taken for
+// a repeat.
 pub data MoveDetails {
   product_id: Text,
   size: ItemSize,

@@ -61,6 +61,7 @@ pub data PickupIndexes {
   finished_at_stand: store.Index<(Text, Moment)>,
   collected_at_stand: store.Index<(Text, Moment)>,
   held: store.Index<ShelfKey>,
+  handed_over_or_missing: store.Index<ShelfKey>,
 }
 
 pub PickupIndexes is store.Indexes<Text, Private<Pickup>> {
@@ -86,6 +87,12 @@ pub PickupIndexes is store.Indexes<Text, Private<Pickup>> {
       @finished_at_stand.add((pickup.stand_id, pickup.status_at))
       if pickup.status is :collected(_) {
         @collected_at_stand.add((pickup.stand_id, pickup.status_at))
+      }
+
+      for line in pickup.lines {
+        if pickup.status is :collected(_) or pickup.status == :canceled(:missing(line.label())) {
+          @handed_over_or_missing.add(shelf_key(pickup.stand_id, line.sku))
+        }
       }
 
       if pickup.needs_put_back {

@@ -22,10 +22,13 @@ pub data Sale {
 pub data Void { user_id: Text, at: Moment, returned: List<Line> }
 
 // `voidable` adds up the goods in sales that aren't voided, by their shelf and its `recounts` then.
+// `not_returned` has the lines that a void left off the counts.
 pub data SaleIndexes {
   stand: store.Index<Text>,
   sold_at_stand: store.Index<(Text, Moment)>,
   voidable: store.Index<(ShelfKey, Int)>,
+  shelf: store.Index<ShelfKey>,
+  not_returned: store.Index<ShelfKey>,
 }
 
 pub SaleIndexes is store.Indexes<Text, Private<Sale>> {
@@ -35,6 +38,12 @@ pub SaleIndexes is store.Indexes<Text, Private<Sale>> {
     sold = stored.read_for_index(@stand)
     @stand.add(stored.owner)
     @sold_at_stand.add((stored.owner, sold.sold_at))
+    for line in sold.lines {
+      key = shelf_key(stored.owner, line.sku)
+      @shelf.add(key)
+      if sold.voided is some(void) and not void.returned.has(line) { @not_returned.add(key) }
+    }
+
     if sold.voided is not none { return }
     for (sku, recounts) in sold.recounts {
       quantity = sold.lines.filter(line => line.sku == sku).sum(line => Int(line.quantity))

@@ -89,6 +89,18 @@ pub fn State.voidable(self, stand_id: Str, sku: Sku) -> Size {
   @sales.sum_by(it => it.voidable, (shelf_key(stand_id, sku), @shelf(stand_id, sku).recounts))
 }
 
+// How many handovers, reports, sales, voids, moves and recounts a shelf has had. Their records are
+// kept for good, so each makes this rise, even if it leaves the shelf looking as it did.
+pub fn State.events(self, stand_id: Str, sku: Sku) -> Int {
+  (key, shelf) = (shelf_key(stand_id, sku), @shelf(stand_id, sku))
+  voids = shelf.voids + @sales.count_by(it => it.not_returned, key)
+  shelf.recounts
+    + voids
+    + @sales.count_by(it => it.shelf, key)
+    + @pickups.count_by(it => it.handed_over_or_missing, key)
+    + @moves.count_by(it => it.shelf, key)
+}
+
 pub fn State.is_covered(self, key: ShelfKey) -> Bool {
   @pickups.sum_by(it => it.held, key) <= (@shelves.get(key)?.on_hand else 0)
 }

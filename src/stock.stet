@@ -12,15 +12,15 @@ import ./state { Shelf, State }
 
 // This has all that a save overwrites. So a form's save is stopped if any of it has changed unseen.
 // `is_confirmed` is the manager's word that a reported size's count is right. It's never saved.
-// `voids` and `moves` stop the save even if those and a sale have left the count where it was.
-// `recounts` keeps a count that's typed again from being taken for a repeat of the earlier one.
+// `events` is the whole product's at this stand. It only rises, so no event is hidden by a later
+// one, and a count that's typed again isn't taken for a repeat. `recounts` is how a form learns
+// that a count with no reply was saved.
 pub data SizeCount {
   key size: ItemSize,
   on_hand: Count,
   needs_recount: Bool = false,
   is_confirmed: Bool = false,
-  voids: Int = 0,
-  moves: Int = 0,
+  events: Int = 0,
   recounts: Int = 0,
 }
 
@@ -45,11 +45,11 @@ pub StockRow is fields.Fields
 pub data StockSheet { stands: List<ListedStand>, rows: List<StockRow> }
 
 fn counts_of(db: State, stand_id: Str, product_id: Str) -> List<SizeCount> {
+  // A size that has been dropped can still have a void.
+  events = ItemSize.all.sum(size => db.events(stand_id, Sku { product_id, size }))
   products.find(db, product_id).sizes.map(size => {
-    sku = Sku { product_id, size }
-    Shelf { on_hand, needs_recount, voids, recounts } = db.shelf(stand_id, sku)
-    moves = db.moves.count_by(it => it.shelf, shelf_key(stand_id, sku))
-    SizeCount { size, on_hand, needs_recount, voids, moves, recounts }
+    Shelf { on_hand, needs_recount, recounts, .. } = db.shelf(stand_id, Sku { product_id, size })
+    SizeCount { size, on_hand, needs_recount, events, recounts }
   })
 }
 
@@ -87,7 +87,7 @@ export query everywhere(_: Staff, db: State) -> StockSheet {
 }
 
 // Saves the sizes of one product that were changed or confirmed, and offers those again. Since this
-// takes an Edit, it can't undo a sale, a void, a move or a report since the form was opened.
+// takes an Edit, it can't undo anything that has happened to them since the form was opened.
 export mutation recount(
   _: Staff,
   edit db: State,

@@ -226,11 +226,12 @@ test "a save clears just the reports of the sizes that it changes or confirms" (
     }
 
     saved = venue.manager.send(Server.stock.recount(venue.a, product_id, Edit.of(opened, typed)))
+    events = opened[0].events + sizes.count(((_, entry)) => entry is not :left | :erased)
     for i, (was_reported, entry) in sizes {
       SizeCount { size, on_hand: count, .. } = typed[i]
       needs_recount = was_reported and entry is :left | :erased
       recounts = opened[i].recounts + if entry is :left | :erased { 0 } else { 1 }
-      expect saved[i] == SizeCount { size, on_hand: count, needs_recount, recounts }
+      expect saved[i] == SizeCount { size, on_hand: count, needs_recount, events, recounts }
       expect venue.free()[i] == if needs_recount { 0 } else { count }
     }
   })

@@ -91,7 +91,10 @@ view TillScreen() at "/till" in Shell {
         for line in @lines { <PickedRow shown={@shown} line={line}/> }
       </fieldset>
       <p role="status" class="success">{@last_sale}</p>
-      <Checkout key={@picked.is_empty()} basket={Basket { stand_id: @shown.stand_id, lines: @lines }}/>
+      <Checkout
+        key={@picked.is_empty()}
+        basket={Basket { stand_id: @shown.stand_id, lines: @lines }}
+      />
     </div>
   </div>
   <section id="recent-sales">
