@@ -86,6 +86,24 @@ test "a void of a size that has been dropped stops a late count of the others" {
   })
 }
 
+test "a number from before a report isn't saved after Back or a reload" with test_tabs {
+  play(() => {
+    (venue, is_reloaded) = (open_for_moves(), each(false, true))
+    tab = open_counts(venue)
+    tab.type("Tee, L", "25")
+    if not is_reloaded { tab.click("Stock") }
+    report_missing(venue, "ann", venue.large)
+    if is_reloaded { tab.reload() } else { tab.back() }
+    wait(each(0s, 10s))
+    save(tab)
+    expect venue.counts() == [5, 3, 20] and venue.free() == [5, 3, 0] and tab.is_visible("Recount")
+
+    tab.type("Tee, L", "25")
+    save(tab)
+    expect venue.free() == [5, 3, 25]
+  })
+}
+
 // ## Whatever happens meanwhile
 
 // Each is of one L, so that they often cancel out. The column says whether it makes a count of A's
