@@ -212,3 +212,62 @@ test "the server stops a form just if its product has had news at its stand sinc
 test "the server stops a form after each kind of news, even twice in a row" {
   check_every_form(Event.all.flat_map(it => List.filled(2, it)))
 }
+
+// ## Wherever the manager is meanwhile
+
+type Absence = stays | saves_another | stopped_before | back | reload | link | closed_tab
+
+// Enters something for L, lets the event happen, and presses Save once.
+fn check_first_press(absence: Absence, event: Event, is_typed: Bool, pause: Duration) {
+  play(() => {
+    var day = begin_day(2)
+    venue = copy day.venue
+    if not is_typed { _ = day.play_out(:report) }
+    var tab = open_counts(venue)
+    if is_typed { tab.type("Tee, L", "25") } else { tab.click("Confirm Tee, L") }
+    match absence {
+      :stays | :reload => {}
+      :saves_another => tab.type("Cap, One size", "9")
+      :stopped_before => {
+        _ = sell_to_walk_up(venue.eve, [(venue.small, 1)])
+        save(tab)
+      }
+      :back | :link => tab.click("Products")
+      :closed_tab => tab.close()
+    }
+
+    is_news = day.play_out(event) and event.is_news
+    before = saved_counts(venue.manager, venue.a, venue.large.product_id)
+    match absence {
+      :stays | :stopped_before => {}
+      :saves_another => tab.click("Save Cap")
+      :back => tab.back()
+      :reload => tab.reload()
+      :link => tab.visit("/manage/stands/{venue.a}")
+      :closed_tab => tab = open_counts(venue)
+    }
+
+    wait(pause)
+    save(tab)
+    if is_news {
+      expect saved_counts(venue.manager, venue.a, venue.large.product_id) == before
+    } else if is_typed and absence is :stays | :back | :reload {
+      expect venue.counts()[2] == 25
+    }
+  })
+}
+
+test "what was entered before a product's news is never saved at the first press" (
+  event: Event,
+  is_typed: Bool,
+  is_prompt: Bool,
+) with test_tabs {
+  set_time_limit(5m)
+  absence = Absence.all[each(0..Absence.all.size)]
+  check_first_press(absence, event, is_typed, if is_prompt { 0s } else { 10s })
+}
+
+test "an order or a new price doesn't stop a count, even after Back or a reload" with test_tabs {
+  absence: Absence = each(:stays, :back, :reload)
+  check_first_press(absence, each(Event.order, Event.new_price), true, 10s)
+}
