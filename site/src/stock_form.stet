@@ -10,6 +10,10 @@ pub view StockForm(stand_id: Str, stocked: ProductStock) {
   live reported = stocked.counts.filter(it => it.needs_recount).map(it => it.size)
   var draft = Draft.of(stocked.counts)
 
+  // After Back or a reload, the page puts entries back into a form with the same key, where they'd
+  // pass for new. With this in the key, it does so only if nothing has happened since.
+  var events_when_opened = stocked.counts[0].events
+
   // If someone else clears a report, its tick mustn't be left over for the next one.
   task drop_old_ticks {
     restart on @reported
@@ -35,7 +39,7 @@ pub view StockForm(stand_id: Str, stocked: ProductStock) {
   <form
     class="stock-form"
     edits={edit @draft}
-    key={stocked.product.id}
+    key={(stocked.product.id, @events_when_opened)}
     on.submit={
       sent = copy @entered
       await Server.stock.recount(stand_id, stocked.product.id, form) catch e {
