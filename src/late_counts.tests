@@ -97,10 +97,13 @@ test "a number from before a report isn't saved after Back or a reload" with tes
     wait(each(0s, 10s))
     save(tab)
     expect venue.counts() == [5, 3, 20] and venue.free() == [5, 3, 0] and tab.is_visible("Recount")
+    expect tab.value("Tee, L") == "20" and tab.screen().contains("You had typed")
+    expect tab.is_visible("No count of Tee was changed.")
+    expect not tab.is_visible("Saved the count of Tee.")
 
     tab.type("Tee, L", "25")
     save(tab)
-    expect venue.free() == [5, 3, 25]
+    expect venue.free() == [5, 3, 25] and tab.is_visible("Saved the count of Tee.")
   })
 }
 

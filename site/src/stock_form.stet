@@ -48,7 +48,11 @@ pub view StockForm(stand_id: Str, stocked: ProductStock) {
         fail e
       }
 
-      toasts.show("Saved the count of {@details.name}.", kind: :success)
+      if sent.is_empty() {
+        toasts.show("No count of {@details.name} was changed.")
+      } else {
+        toasts.show("Saved the count of {@details.name}.", kind: :success)
+      }
     }
   >
     <div class="stock-title">
