@@ -76,3 +76,42 @@ test "a fan who took the last one is told of their order, and another that it's 
     see_order(ann, phone)
   })
 }
+
+type Comeback = same_page | reload | closed_tab | second_tab
+
+test "however a try goes astray and the fan comes back, their bag is ordered once" with test_tabs {
+  set_time_limit(5m)
+  play(() => {
+    (venue, ann) = (open_for_moves(), joined("ann"))
+    var phone = open_bag(ann, "L")
+    match each("its reply", "all replies", "its request", "late request") {
+      "its reply" => outages.start_losing(phone, :its_reply)
+      "all replies" => outages.start_losing(phone, :all_replies)
+      "its request" => outages.start_losing(phone, :its_request)
+      else => phone.set_network(:late_request(2m))
+    }
+
+    phone.click("Reserve it")
+    wait(each(1s, 1m))  // The page is still trying after the first.
+    phone.set_network(:ok)
+    match Comeback.all[each(0..Comeback.all.size)] {
+      :same_page => wait(30s)
+      :reload => phone.reload()
+      :closed_tab => {
+        phone.close()
+        phone = ann.open_tab("/bag")
+      }
+      :second_tab => phone = ann.open_tab("/bag")
+    }
+
+    for _ in 0..2 {
+      if phone.is_visible("Reserve it") { phone.click("Reserve it") }
+      wait(1s)
+    }
+
+    wait(2m)
+    expect orders_of(ann) == ["1 × Tee (L)"] and venue.free() == [5, 3, 19]
+    expect phone.is_visible("Bag")
+    if not phone.address().starts_with("/orders/") { see_order(ann, phone) }
+  })
+}
