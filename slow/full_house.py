@@ -135,6 +135,7 @@ def play(log):
     check_is_quick(manager, "people/list", query={})
     check_is_quick(fan, "shop/catalog")
     check_is_quick(fan, "my_orders/list")
+    check_is_quick(fan, "my_orders/from_bag", bag_id="never sent")
     check_is_quick(fan, "planning/quote", request=request)
 
 

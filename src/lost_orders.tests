@@ -1,11 +1,13 @@
 // A fan whose reply is lost is told of their order, and never makes a second by accident.
+import tasks
 import test_tabs { BrowserTab, css }
-import server/scenarios { TestClient, wait }
+import server/scenarios { TestClient, kill, start, wait }
 import ./account { joined }
 import ./main { play }
 import ./moves { open_for_moves }
 import ./my_orders
 import ./outages { Loss, press_in_outage }
+import ./orders { reserving }
 import ./stock { set_count }
 import ../share/plan
 
@@ -27,6 +29,8 @@ fn orders_of(fan: TestClient) -> List<Text> {
   listed = fan.send(Server.my_orders.list()).reversed()
   listed.map(order => plan.summary(order.pickups.flat_map(it => it.stop.lines)))
 }
+
+fn is_at_order(phone: BrowserTab) -> Bool { phone.address().starts_with("/orders/") }
 
 // Follows the link to the fan's latest order, which the page has to be showing.
 fn see_order(fan: TestClient, phone: BrowserTab) {
@@ -60,7 +64,7 @@ test "a fan whose request never arrived can reserve after a reload" with test_ta
     press_in_outage(phone, "Reserve it", :its_request)
     phone.reload()
     phone.click("Reserve it")
-    expect venue.free() == [5, 3, 19] and phone.address().starts_with("/orders/")
+    expect venue.free() == [5, 3, 19] and is_at_order(phone)
   })
 }
 
@@ -71,9 +75,61 @@ test "a fan who took the last one is told of their order, and another that it's 
     set_count(venue.manager, venue.a, venue.small, 1)
     (phone, other) = (open_bag(ann, "S"), open_bag(joined("bo"), "S"))
     press_in_outage(phone, "Reserve it")
-    expect not phone.screen().contains("sold out")
+    expect not phone.screen().contains("sold out") and not phone.screen().contains("You had typed")
     expect other.is_visible("Tee (S) has sold out. Take it out to go on.")
     see_order(ann, phone)
+  })
+}
+
+test "an order is told of in the shop and the bag until it's seen, and takes only its own goods"
+    with test_tabs {
+  play(() => {
+    (_, ann) = (open_for_moves(), joined("ann"))
+    phone = open_bag(ann, "M")
+    phone.click("One more Tee (M)")
+    outages.start_losing(phone, :all_replies)
+    phone.click("Reserve it")
+    wait(1m)
+    phone.click("One more Tee (M)")
+    phone.close()
+
+    later = ann.open_tab("/orders")
+    later.set_network(:ok)
+    later.reload()
+    tag = ann.send(Server.my_orders.list())[0].tag
+    for screen in ["Shop", "Bag (1)"] {
+      later.click(screen)
+      later.reload()
+      expect later.texts(css(".alert.success"))
+        == ["Your order of 2 × Tee (M) went through. See order {tag}"]
+    }
+
+    see_order(ann, later)
+    later.click("Bag (1)")
+    expect later.count(css(".alert.success")) == 0
+    later.click("Reserve it")
+    expect orders_of(ann) == ["2 × Tee (M)", "1 × Tee (M)"]
+  })
+}
+
+test "of several requests for one bag just one is ordered, and only its fan can find it" {
+  play(() => {
+    (venue, ann, bo) = (open_for_moves(), joined("ann"), joined("bo"))
+    call = reserving(ann, 102, [(venue.large, 1)], bag_id: "a bag")
+    simulate(only: [], () => {
+      expect tasks.map_index(3, _ => ann.post_call(call)).count(it => it.status() == 200) == 1
+    })
+
+    id = ann.send(Server.my_orders.list())[0].id
+    ann.send(Server.orders.cancel(id))
+    kill()
+    start([])
+    expect ann.send(reserving(ann, 102, [(venue.small, 1)], bag_id: "a bag")) fails e
+      and e.message == "Your earlier try was saved, so nothing more was ordered."
+    expect ann.send(Server.my_orders.from_bag("a bag"))?.id == id
+    expect ann.send(Server.my_orders.from_bag("another bag")) is none
+    expect bo.send(Server.my_orders.from_bag("a bag")) is none
+    expect bo.send(call) != id and venue.free() == [5, 3, 19]
   })
 }
 
@@ -83,7 +139,8 @@ test "however a try goes astray and the fan comes back, their bag is ordered onc
   set_time_limit(5m)
   play(() => {
     (venue, ann) = (open_for_moves(), joined("ann"))
-    var phone = open_bag(ann, "L")
+    first = open_bag(ann, "L")
+    var phone = copy first
     match each("its reply", "all replies", "its request", "late request") {
       "its reply" => outages.start_losing(phone, :its_reply)
       "all replies" => outages.start_losing(phone, :all_replies)
@@ -94,7 +151,9 @@ test "however a try goes astray and the fan comes back, their bag is ordered onc
     phone.click("Reserve it")
     wait(each(1s, 1m))  // The page is still trying after the first.
     phone.set_network(:ok)
-    match Comeback.all[each(0..Comeback.all.size)] {
+    has_seen_it = is_at_order(first)  // A late request is overtaken by the page's next try.
+    comeback = Comeback.all[each(0..Comeback.all.size)]
+    match comeback {
       :same_page => wait(30s)
       :reload => phone.reload()
       :closed_tab => {
@@ -112,6 +171,10 @@ test "however a try goes astray and the fan comes back, their bag is ordered onc
     wait(2m)
     expect orders_of(ann) == ["1 × Tee (L)"] and venue.free() == [5, 3, 19]
     expect phone.is_visible("Bag")
-    if not phone.address().starts_with("/orders/") { see_order(ann, phone) }
+    if has_seen_it or is_at_order(phone) or (comeback is :second_tab and is_at_order(first)) {
+      return
+    }
+
+    see_order(ann, phone)
   })
 }

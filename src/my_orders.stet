@@ -4,6 +4,7 @@ import ../share/plan { Stop }
 import ../share/ring { Ring, Section }
 import ../share/status { Status }
 import ./access
+import ./orders
 import ./pickup { Pickup }
 import ./stands
 import ./state { State }
@@ -26,6 +27,13 @@ const history_size = 40
 
 export query one(user: User, db: State, id: Text) -> OrderPage {
   OrderPage { ring: db.ring, order: with_codes(db, user, my_order(db, user, id)) }
+}
+
+// The order that this bag became, if it has. It comes without its codes.
+export query from_bag(user: User, db: State, bag_id: Text) -> MyOrder? {
+  id = orders.id_for_bag(user.id, bag_id)
+  if db.pickups.count_by(it => it.order, id) == 0 { return none }
+  my_order(db, user, id)
 }
 
 // Lists the open orders, however old they are, and then the latest of the rest.

@@ -1,5 +1,7 @@
 // How a fan places an order, cancels one, and gets a new code.
 import calls { Seen }
+import codec
+import sha256
 import server/backend { After, Tx, User }
 import server/private_rows { Private }
 import ../share/goods { Sku }
@@ -16,13 +18,26 @@ const max_open_orders = 3
 const max_daily_orders = 50
 
 // Holds the goods for a request, and returns the order's id. `seen` is the plan that the fan agreed
-// to. It's worked out again here, so it can't be used to choose a stand or a price.
+// to. It's worked out again here, so it can't be used to choose a stand or a price. A bag with a
+// `bag_id` is ordered at most once.
 // allow(mass-assignment): the plan is only compared.
-export mutation place(_: User, request: Request, seen: Seen<Plan>) -> After<NewOrder, Text> {
-  After(NewOrder { request, seen, tag_start: tags.random_start(), codes: random_codes() })
+export mutation place(
+  user: User,
+  request: Request,
+  seen: Seen<Plan>,
+  bag_id: Text? = none,
+) -> After<NewOrder, Text> {
+  id = bag_id.map(it => id_for_bag(user.id, it))
+  After(NewOrder { id, request, seen, tag_start: tags.random_start(), codes: random_codes() })
 }
 
-data NewOrder { request: Request, seen: Seen<Plan>, tag_start: Int, codes: TwoCodes }
+// An order's id follows from its bag's, so a page that never got the reply can still find it. Two
+// fans get different ids, whatever their pages send.
+pub fn id_for_bag(fan_id: Str, bag_id: Str) -> Text {
+  codec.hex(sha256.sha256("{fan_id} {bag_id}")[..16])
+}
+
+data NewOrder { id: Text?, request: Request, seen: Seen<Plan>, tag_start: Int, codes: TwoCodes }
 
 NewOrder is backend.Change {
   fn save(self, user: User, edit db: State, edit tx: Tx) -> Text {
@@ -60,6 +75,11 @@ NewOrder is backend.Change {
       holds.stays_covered(old db, db) and holds.counts_follow_goods(old db, db, false)
     }
 
+    order_id = @id else tx.new_id()
+    if db.pickups.count_by(it => it.order, order_id) > 0 {
+      fail calls.invalid("Your earlier try was saved, so nothing more was ordered.")
+    }
+
     if open_order_ids(db, user).size >= max_open_orders {
       fail calls.invalid("You have {max_open_orders} orders waiting. Collect or cancel one first.")
     }
@@ -76,7 +96,6 @@ NewOrder is backend.Change {
       message: "The stands or prices have just changed. Check them, and reserve again.",
     )
 
-    order_id = tx.new_id()
     tag = tags.first_free(db, current.stops, @tag_start)
     first_id = @add_pickup(edit db, edit tx, order_id, tag, current.stops[0], @codes.first)
     if current.stops.size > 1 {

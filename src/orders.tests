@@ -15,10 +15,15 @@ import ../share/ring
 with scenarios
 
 // Gets a plan as the bag would, and returns the call that reserves it.
-pub fn reserving(fan: TestClient, seat: Int, wanted: [(Sku, Int)]) -> ExportCall<Text> {
+pub fn reserving(
+  fan: TestClient,
+  seat: Int,
+  wanted: [(Sku, Int)],
+  bag_id: Text? = none,
+) -> ExportCall<Text> {
   request = request_from(seat, wanted)
   match fan.send(Server.planning.quote(request)).outcome {
-    :planned(found) => Server.orders.place(request, Seen.of(found))
+    :planned(found) => Server.orders.place(request, Seen.of(found), bag_id)
     :refused(reason) => fail calls.invalid(reason)
   }
 }

@@ -55,6 +55,7 @@ pub type Query =
   | catalog
   | quote(Request)
   | order(Text)
+  | order_from_bag(Text)
   | orders
   | board
   | till
@@ -87,6 +88,7 @@ pub fn no_query_tells(db: State, user: User, query: Query, swap: Swap) -> ProofO
     :catalog => agree(db, other, it => shop.catalog(user, it))
     :quote(request) => agree(db, other, it => planning.quote(user, it, request))
     :order(id) => agree(db, other, it => my_orders.one(user, it, id))
+    :order_from_bag(id) => agree(db, other, it => my_orders.from_bag(user, it, id))
     :orders => orders_agree(db, user, swap)
     :board => agree(db, other, it => counter.board(user, it))
     :till => agree(db, other, it => till.goods_on_sale(user, it))
@@ -193,6 +195,12 @@ pub fn fan_sees_own_order(db: State, user: User, id: Text) -> MyOrder {
   claim if succeeds { my_orders.is_own(db, user.id, result) }
 
   my_orders.one(user, db, id).order
+}
+
+pub fn fan_finds_own_order(db: State, user: User, bag_id: Text) -> MyOrder? {
+  claim if succeeds and result is some(order) { my_orders.is_own(db, user.id, order) }
+
+  my_orders.from_bag(user, db, bag_id)
 }
 
 pub fn fan_lists_own_orders(db: State, user: User) -> List<MyOrder> {

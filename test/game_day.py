@@ -58,7 +58,7 @@ def place_largest_order(products):
     request = {"seat": 120, "bag": bag}
     plan = call("planning/quote", request=request)["outcome"]["planned"]
     assert [stop["section"] for stop in plan["stops"]] == [1, 119], plan
-    return call("orders/place", request=request, seen=plan)
+    return call("orders/place", request=request, seen=plan, bag_id="largest")
 
 
 def collect(order_id):
@@ -96,6 +96,7 @@ try:
     server.kill()
     server.wait()
     server = start_server()
+    assert call("my_orders/from_bag", bag_id="largest")["id"] == order_id
     collect(order_id)
     takings = [report["card"] for report in call("overview/today")["reports"] if report["card"]]
     assert takings == [719999.28, 479999.52], takings

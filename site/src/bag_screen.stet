@@ -11,6 +11,7 @@ import ./layout { Shell }
 import ./merchandise { Picture, dollars }
 import ./my_bag
 import ./shop_screen { Stepper }
+import ./unseen_order { UnseenOrder }
 import ../../src/orders
 
 view BagScreen() at "/bag" in Shell {
@@ -20,6 +21,7 @@ view BagScreen() at "/bag" in Shell {
 
   <title>"Your bag"</title>
   <h1>"Your bag"</h1>
+  <UnseenOrder/>
   if my_bag.lines.is_empty() {
     <div class="empty">
       <p>"Your bag is empty."</p>
@@ -165,7 +167,8 @@ view Reserve(request: Request, proposed: Plan, is_current: Bool) {
 }
 
 fn reserve(request: Request, seen: calls.Seen<Plan>) {
-  id = await Server.orders.place(request, seen)
+  bag_id = my_bag.id_to_send()
+  id = await Server.orders.place(request, seen, bag_id)
   router.push("/orders/{id}")
-  my_bag.take_out(request.bag)
+  my_bag.note_ordered(bag_id, id, request.bag)
 }

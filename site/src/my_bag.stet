@@ -1,5 +1,6 @@
 // The fan's bag, which stays on their device until they reserve it. Nothing in it is held yet.
 import json { Json }
+import page
 import storage
 import ../../share/bag { BagLine, Quantity }
 import ../../share/goods { Sku, Usd }
@@ -22,13 +23,6 @@ pub fn set_seat(typed: Str) {
   @saved.change(it => { it.seat = typed })
 }
 
-// The fan may have added to the bag while their order was on its way, and that stays.
-pub fn take_out(ordered: [BagLine]) {
-  for line in ordered {
-    set_quantity(line.sku, quantity_of(line.sku) - line.quantity)
-  }
-}
-
 // A quantity of 0 or less takes the item out.
 pub fn set_quantity(sku: Sku, count: Int) {
   @saved.change(it => {
@@ -47,4 +41,38 @@ pub fn product_of(catalog: Catalog, sku: Sku) -> ShopProduct? {
 
 pub fn total(catalog: Catalog) -> Usd {
   @lines.sum(line => Usd(product_of(catalog, line.sku)?.price else 0) * line.quantity)
+}
+
+// ## Ordering it
+
+// A bag that has been sent to be reserved, until the fan has seen its order. `order_id` is none
+// until that's known to have been saved.
+pub data SentBag { id: Text, order_id: Text? = none }
+
+pub SentBag is Json
+
+// This area outlasts a browser that's killed.
+live sent_slot = storage.slot<SentBag?>("sent bag", none, area: :unsent)
+
+pub live sent = @sent_slot.value
+
+// Every try has the same id until one is known to have been saved, so only one can be.
+pub fn id_to_send() -> Text {
+  if @sent is some(earlier) and earlier.order_id is none { return earlier.id }
+  id = page.uuid()
+  @sent_slot.set(SentBag { id })
+  id
+}
+
+// Takes an order's goods out, once. Whatever the fan has added since stays.
+pub fn note_ordered(id: Str, order_id: Str, ordered: [BagLine]) {
+  if @sent != (SentBag { id }) { return }
+  @sent_slot.set(SentBag { id, order_id })
+  for line in ordered {
+    set_quantity(line.sku, quantity_of(line.sku) - line.quantity)
+  }
+}
+
+pub fn note_seen(order_id: Str) {
+  if @sent?.order_id == order_id { @sent_slot.set(none) }
 }

@@ -8,6 +8,7 @@ import ../../src/orders
 import ./directions { Lines, RouteMap, StopHeading, way_to }
 import ./layout { Shell }
 import ./merchandise { dollars }
+import ./my_bag
 import ./status_badge { StatusBadge }
 
 view OrdersScreen() at "/orders" in Shell {
@@ -52,6 +53,8 @@ view OrderScreen(id: Text) at "/orders/{id}" in Shell {
 
   // The walk leaves out a stop that's been canceled.
   live route = @order.pickups.filter(part => part.status is not :canceled(_)).map(part => part.stop)
+
+  task note_seen { my_bag.note_seen(id) }
 
   fn cancel() {
     detail = "Anything that you haven't collected goes back on sale."

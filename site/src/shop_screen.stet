@@ -8,6 +8,7 @@ import ../../src/shop { Offer, ShopProduct }
 import ./layout { Shell }
 import ./merchandise { Picture, dollars }
 import ./my_bag
+import ./unseen_order { UnseenOrder }
 
 view ShopScreen() at "/" in Shell {
   live catalog = await Server.shop.catalog()
@@ -19,6 +20,7 @@ view ShopScreen() at "/" in Shell {
       <span>"Working today? " <a href="/counter">"Open your stand's counter"</a></span>
     </p>
   }
+  <UnseenOrder/>
   <div class="hero">
     <h1>"Team shop"</h1>
     <p>
