@@ -56,6 +56,27 @@ test "a worker picks goods, sees the total, and records a sale" with test_tabs {
   })
 }
 
+test "cash or card goes with the last pick, and stays while any is left" with test_tabs {
+  play(() => {
+    venue = open_two_stands()
+    till = venue.eve.open_tab("/till")
+    for button in ["Pick Tee (L)", "Card", "One less Tee (L)", "Pick Tee (S)", "Record sale"] {
+      till.click(button)
+    }
+
+    expect till.is_visible("Choose cash or card.") and venue.counts() == [5, 3, 20]
+    ring_up(till, [], "Cash")
+    expect venue.takings() == "cash 20.00, card 0.00, walk-up 20.00, collected 0"
+
+    for button in ["Pick Tee (M)", "Pick Tee (L)", "Card", "One less Tee (M)", "Counter", "Till"] {
+      till.click(button)
+    }
+
+    expect picks(till) == ["Tee (L) $20.00 1"]
+    expect till.texts(css("[aria-pressed=true]")) == ["Card"]
+  })
+}
+
 test "a refusal names what's short, and keeps what was picked" with test_tabs {
   play(() => {
     venue = open_two_stands()
