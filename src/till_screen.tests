@@ -4,6 +4,7 @@ import test_tabs { BrowserTab, css }
 import server/scenarios { becomes_true, wait }
 import ../share/goods { Sku, Usd }
 import ../share/selling { terms_changed }
+import ../share/status { Payment }
 import ./account { joined }
 import ./counter { order_one }
 import ./main { play }
@@ -225,5 +226,52 @@ test "on a phone a link brings the recent sales into view, and keeps what's pick
       expect picks(till) == ["Home Jersey (S) ${Usd(89.99) * count} {count}"]
       expect till.texts(css("[aria-pressed=true]")) == ["Card"]
     }
+  })
+}
+
+type Tap = pick(Bool) | take_out(Bool) | clear | pay(Payment) | visit_counter | record
+
+// A buyer's turn ends when their sale is recorded, or when the last of their picks is taken out.
+test "a sale's payment is the one that was last chosen in its own buyer's turn" (taps: [Tap; 24])
+    with test_tabs {
+  set_time_limit(5m)
+  play(() => {
+    venue = open_two_stands()
+    set_count(venue.manager, venue.a, venue.small, 50)
+    till = venue.eve.open_tab("/till")
+    var picked = List<Text>(), chosen: Payment? = none, paid = List<Payment>()
+    for tap in taps {
+      had_picks = not picked.is_empty()
+      match tap {
+        :pick(is_large) => if picked.size < 10 {
+          picked.push(if is_large { "Tee (L)" } else { "Tee (S)" })
+          till.click("Pick {picked[picked.size - 1]}")
+        }
+        :take_out(is_first) => if had_picks {
+          till.click("One less {picked.remove(if is_first { 0 } else { picked.size - 1 })}")
+        }
+        :clear => while picked.pop() is some(item) { till.click("One less {item}") }
+        :pay(payment) => {
+          till.click(if payment is :cash { "Cash" } else { "Card" })
+          chosen = payment
+        }
+        :visit_counter => for link in ["Counter", "Till"] { till.click(link) }
+        :record => if had_picks {
+          till.click("Record sale")
+          expect till.is_visible("Choose cash or card.") == (chosen is none)
+          if chosen is some(payment) {
+            paid.push(payment)
+            picked.clear()
+          }
+
+          wait(1s)
+        }
+      }
+
+      if had_picks and picked.is_empty() { chosen = none }
+      expect till.texts(css("[aria-pressed=true]")).join("").lower_ascii() == (chosen?.name else "")
+    }
+
+    expect venue.manager.send(Server.sales.latest()).rows.map(it => it.payment).reversed() == paid
   })
 }
