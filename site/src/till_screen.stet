@@ -51,6 +51,7 @@ fn set_quantity(line: Line, count: Int) {
     (_, none) => @picked.retain(it => it.sku != line.sku)
   }
 
+  if @picked.is_empty() { @payment = none }
   if @last_sent is some(sent) and sent.lines.any(it => quantity_of(it.sku) < it.quantity) {
     @last_sent = none
   }
