@@ -1,6 +1,7 @@
 // How a manager moves stock from one stand to another.
 import calls
 import server/backend { Staff, Tx }
+import ../share/entry_id { EntryId }
 import ../share/goods { Count, ItemSize, Sku }
 import ../share/plan { item_name }
 import ./holds
@@ -11,15 +12,13 @@ import ./stands
 import ./state { Shelf, State }
 
 // This has no counts, so a sale that's made while the form is open needn't stop the move.
-// `entry_id` only makes a new move's call differ from an earlier one's, so that it isn't taken for
-// a repeat.
 pub data MoveDetails {
   product_id: Text,
   size: ItemSize,
   from_id: Text,
   to_id: Text,
   quantity: MoveQuantity,
-  entry_id: Text = "",
+  entry_id: EntryId = "",
 }
 
 // Returns a sentence that says what was moved.

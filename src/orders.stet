@@ -4,6 +4,7 @@ import codec
 import sha256
 import server/backend { After, Tx, User }
 import server/private_rows { Private }
+import ../share/entry_id { EntryId }
 import ../share/goods { Sku }
 import ../share/plan { Plan, Stop }
 import ./access
@@ -171,7 +172,11 @@ export mutation cancel(user: User, edit db: State, edit tx: Tx, order_id: Text) 
 }
 
 // This also unlocks a pickup at which too many wrong codes were tried.
-export mutation renew_code(_: User, pickup_id: Text) -> After<NewCode, ()> {
+export mutation renew_code(
+  _: User,
+  pickup_id: Text,
+  _entry_id: EntryId = "",
+) -> After<NewCode, ()> {
   After(NewCode { pickup_id, codes: random_codes() })
 }
 

@@ -10,6 +10,7 @@ import extra/data_table { Query, ServerPage }
 import server/backend { After, Staff, Tx }
 import server/members
 import server/password_reset
+import ../share/entry_id { EntryId }
 import ./account
 import ./account { UserName }
 import ./account_mail
@@ -83,7 +84,14 @@ fn job_title(role: Role, stand_name: Text?) -> Text {
 }
 
 // Makes someone a worker at one stand, or at none.
-export mutation post(_: Staff, edit db: State, edit tx: Tx, id: Text, stand_id: Text?) {
+export mutation post(
+  _: Staff,
+  edit db: State,
+  edit tx: Tx,
+  id: Text,
+  stand_id: Text?,
+  _entry_id: EntryId = "",
+) {
   member = tx.members.get(id) else fail calls.not_found("That account has been removed.")
   if member.disabled and stand_id is not none { fail calls.invalid("Enable their account first.") }
   set_posting(edit db, id, stand_id)
@@ -104,6 +112,7 @@ export mutation invite(
   email: Text,
   role: Role,
   stand_id: Text? = none,
+  _entry_id: EntryId = "",
 ) -> After<Invitation, ()> {
   account_mail.check_can_send()
   After(Invitation { name, email, role, stand_id })
@@ -127,7 +136,14 @@ export mutation withdraw(staff: Staff, edit db: State, edit tx: Tx, id: Text) {
   db.postings.remove(id)
 }
 
-export mutation set_role(staff: Staff, edit _db: State, edit tx: Tx, id: Text, role: Role) {
+export mutation set_role(
+  staff: Staff,
+  edit _db: State,
+  edit tx: Tx,
+  id: Text,
+  role: Role,
+  _entry_id: EntryId = "",
+) {
   members.set_role(edit tx, id, role.rank(), members.as_staff(staff), database)
 }
 
@@ -138,6 +154,7 @@ export mutation set_disabled(
   edit tx: Tx,
   id: Text,
   is_disabled: Bool,
+  _entry_id: EntryId = "",
 ) {
   if is_disabled {
     members.disable(edit tx, id, members.as_staff(staff), database)

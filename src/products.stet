@@ -2,6 +2,7 @@
 import calls { Edit }
 import unicode
 import server/backend { Staff, Tx }
+import ../share/entry_id { EntryId }
 import ../share/goods { Color, ItemSize, Kind, Price, Sku }
 import ./state { Name, Product, State }
 
@@ -30,7 +31,13 @@ export query list(_: Staff, db: State) -> List<ListedProduct> {
     .map(row => ListedProduct { id: row.key(), details: ProductDetails(row.value()) })
 }
 
-export mutation add(_: Staff, edit db: State, edit tx: Tx, details: ProductDetails) -> Text {
+export mutation add(
+  _: Staff,
+  edit db: State,
+  edit tx: Tx,
+  details: ProductDetails,
+  _entry_id: EntryId = "",
+) -> Text {
   id = tx.new_id()
   db.products.insert(id, checked_product(db, id, details))
   id
@@ -41,6 +48,7 @@ export mutation update(
   edit db: State,
   id: Text,
   change: Edit<ProductDetails>,
+  _entry_id: EntryId = "",
 ) -> ProductDetails {
   saved = find(db, id)
   product = checked_product(db, id, change.over(ProductDetails(saved)))

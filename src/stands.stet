@@ -2,6 +2,7 @@
 import calls { Edit, Seen }
 import unicode
 import server/backend { Staff, Tx }
+import ../share/entry_id { EntryId }
 import ../share/goods { Sku }
 import ../share/ring { Ring, Section }
 import ./holds
@@ -47,7 +48,13 @@ export query list(_: Staff, db: State) -> List<ListedStand> { listed(db) }
 
 export query one(_: Staff, db: State, id: Text) -> ListedStand { ListedStand(id, find(db, id)) }
 
-export mutation add(_: Staff, edit db: State, edit tx: Tx, details: StandDetails) -> Text {
+export mutation add(
+  _: Staff,
+  edit db: State,
+  edit tx: Tx,
+  details: StandDetails,
+  _entry_id: EntryId = "",
+) -> Text {
   id = tx.new_id()
   db.stands.insert(id, checked_stand(db, id, details))
   id
@@ -58,6 +65,7 @@ export mutation update(
   edit db: State,
   id: Text,
   change: Edit<StandDetails>,
+  _entry_id: EntryId = "",
 ) -> StandDetails {
   saved = find(db, id)
   details = change.over(StandDetails(saved))
@@ -113,7 +121,12 @@ fn check_never_used(db: State, id: Str) {
 }
 
 // allow(mass-assignment): a manager sets both of a ring's fields.
-export mutation renumber(_: Staff, edit db: State, change: Edit<Ring>) -> Ring {
+export mutation renumber(
+  _: Staff,
+  edit db: State,
+  change: Edit<Ring>,
+  _entry_id: EntryId = "",
+) -> Ring {
   ring = change.over(db.ring)
   ordered = in_ring_order(db)
   for done, (id, stand) in ordered {

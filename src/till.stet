@@ -3,6 +3,7 @@ import calls { Seen }
 import server/backend { Tx, User }
 import server/private_rows { Private }
 import ../share/bag { max_lines }
+import ../share/entry_id { EntryId }
 import ../share/goods { Color, ItemSize, Kind, Price, Sku }
 import ../share/plan { Line }
 import ../share/selling { terms_changed }
@@ -60,15 +61,14 @@ fn till_product(db: State, stand_id: Str, id: Str, product: Product) -> TillProd
 }
 
 // Records a sale, and returns its id. The basket's stand and prices are only compared with the
-// saved ones, so it can't be used to choose either. `_entry_id` only makes a new sale's call differ
-// from an earlier one's, so that it isn't taken for a repeat.
+// saved ones, so it can't be used to choose either.
 export mutation sell(
   user: User,
   edit db: State,
   edit tx: Tx,
   seen: Seen<Basket>,
   payment: Payment,
-  _entry_id: Text = "",
+  _entry_id: EntryId = "",
 ) -> Text {
   spec basket = seen.value
 

@@ -1,5 +1,6 @@
 // A fan's list of orders, and the screen that takes them to the stand with one.
 import locale
+import page { uuid }
 import widgets/dialog
 import ../../share/plan { Stop }
 import ../../share/status { Status }
@@ -116,7 +117,7 @@ view PickupCode(part: MyPickup, code: Str) {
     <p role="alert" class="alert warning">
       "Too many wrong codes were tried, so yours has stopped working."
     </p>
-    <button class="primary" on.click={await Server.orders.renew_code(part.id)}>
+    <button class="primary" on.click={await Server.orders.renew_code(part.id, uuid())}>
       "Get a new code"
     </button>
   } else {

@@ -3,7 +3,7 @@ import editing { Draft }
 import widgets/dialog
 import ../../share/goods { Color, ItemSize, Kind }
 import ../../src/products { ListedProduct, ProductDetails }
-import ./layout { Field, FormButtons, Office }
+import ./layout { EntryIdField, Field, FormButtons, Office }
 import ./merchandise { Picture, dollars }
 
 view ProductsScreen() at "/manage/products" in Office {
@@ -57,6 +57,7 @@ view NewProductDialog(on.close) {
       }
     >
       <ProductFields product={edit @draft}/>
+      <EntryIdField/>
       <FormButtons label="Add product" on.cancel={on.close()}/>
     </form>
   </dialog.Dialog>
@@ -76,6 +77,7 @@ view ProductDialog(product: ListedProduct, on.close) {
       }
     >
       <ProductFields product={edit @draft}/>
+      <EntryIdField/>
       <FormButtons label="Save product" on.cancel={on.close()}/>
     </form>
   </dialog.Dialog>

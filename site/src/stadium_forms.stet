@@ -4,7 +4,7 @@ import router
 import widgets/dialog
 import ../../share/ring { Ring }
 import ../../src/stands { ListedStand, StandDetails }
-import ./layout { Field, FormButtons }
+import ./layout { EntryIdField, Field, FormButtons }
 
 pub view NewStandDialog(on.close) {
   var draft = Draft<StandDetails>.blank()
@@ -20,6 +20,7 @@ pub view NewStandDialog(on.close) {
       }
     >
       <StandFields stand={edit @draft}/>
+      <EntryIdField/>
       <FormButtons label="Add stand" on.cancel={on.close()}/>
     </form>
   </dialog.Dialog>
@@ -39,6 +40,7 @@ pub view StandDialog(stand: ListedStand, on.close) {
       }
     >
       <StandFields stand={edit @draft}/>
+      <EntryIdField/>
       <FormButtons label="Save stand" on.cancel={on.close()}/>
     </form>
   </dialog.Dialog>
@@ -69,6 +71,7 @@ pub view SectionsDialog(ring: Ring, on.close) {
     >
       <Field label="First section" value={edit @draft.first} inputmode="numeric" required/>
       <Field label="Last section" value={edit @draft.last} inputmode="numeric" required/>
+      <EntryIdField/>
       <FormButtons label="Save sections" on.cancel={on.close()}/>
     </form>
   </dialog.Dialog>

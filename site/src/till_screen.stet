@@ -4,6 +4,7 @@ import locale
 import page
 import widgets/toasts
 import ../../share/bag { Quantity, max_lines, max_quantity }
+import ../../share/entry_id { EntryId }
 import ../../share/goods { Sku }
 import ../../share/plan { Line, item_name }
 import ../../share/selling { terms_changed }
@@ -20,13 +21,12 @@ var picked: List<Line> = []
 var payment: Payment? = none
 var last_sale = ""
 
-// A call with the same arguments as one whose reply was lost is taken for another try at it. So a
-// sale is sent with an id, which it keeps only while it's all still entered.
-data SentSale { entry_id: Text, lines: List<Line> }
+// A sale that has been sent keeps its id only while it's all still entered.
+data SentSale { entry_id: EntryId, lines: List<Line> }
 
 var last_sent: SentSale? = none
 
-fn entry_id_for(lines: [Line]) -> Text {
+fn entry_id_for(lines: [Line]) -> EntryId {
   if @last_sent is some(sent) and sent.lines == lines { return sent.entry_id }
   entry_id = page.uuid()
   @last_sent = SentSale { entry_id, lines }
