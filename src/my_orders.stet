@@ -32,7 +32,7 @@ export query one(user: User, db: State, id: Text) -> OrderPage {
 // The order that this bag became, if it has. It comes without its codes.
 export query from_bag(user: User, db: State, bag_id: Text) -> MyOrder? {
   id = orders.id_for_bag(user.id, bag_id)
-  if db.pickups.count_by(it => it.order, id) == 0 { return none }
+  if not db.has_order(id) { return none }
   my_order(db, user, id)
 }
 

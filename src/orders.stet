@@ -61,6 +61,15 @@ NewOrder is backend.Change {
       }
     }
 
+    // It has the id that its bag gives it, which no earlier order has. So a bag is ordered once.
+    claim if succeeds {
+      (@id is none or @id == result) and every id: Text {
+        if pickup.inside(db.pickups.row(id)) is some(saved) {
+          (saved.order_id == result) == ((old db).pickups.row(id) is none)
+        }
+      }
+    }
+
     // Nothing else changes.
     claim identical(db, State { ..old db, pickups: db.pickups, codes: db.codes })
     claim db.pickups.has_same_origin((old db).pickups) and db.codes.has_same_origin((old db).codes)
@@ -77,7 +86,7 @@ NewOrder is backend.Change {
     }
 
     order_id = @id else tx.new_id()
-    if db.pickups.count_by(it => it.order, order_id) > 0 {
+    if db.has_order(order_id) {
       fail calls.invalid("Your earlier try was saved, so nothing more was ordered.")
     }
 

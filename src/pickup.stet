@@ -75,6 +75,7 @@ pub PickupIndexes is store.Indexes<Text, Private<Pickup>> {
     }
 
     claim inside(some(stored)) is some(saved)
+      and @order.has(saved.order_id)
       and @stand.has(saved.stand_id)
       and (@open_at_stand.has(saved.stand_id) or not saved.status.is_open())
 

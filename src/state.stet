@@ -111,6 +111,12 @@ pub fn State.has_open_pickups(self, stand_id: Str) -> Bool {
   not @pickups.all_with_key(it => it.open_at_stand, stand_id).keys().is_empty()
 }
 
+pub fn State.has_order(self, order_id: Str) -> Bool {
+  claim result or every id: Text { pickup.inside(@pickups.row(id))?.order_id != order_id }
+
+  not @pickups.all_with_key(it => it.order, order_id).keys().is_empty()
+}
+
 pub const database = saved_state.Database<State>.new()
 
 // Everyone on a stadium's Wi-Fi may have one internet address, so the library's limits are too low.
