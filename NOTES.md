@@ -1,8 +1,7 @@
 # Notes
 
 ## Open questions
-- A move was to take any number up to the first stand's count, but that count includes what's held for fans. Today held goods can't be moved, since a stand never holds more than it has. Should a move ever take their pickups along?
-- A void puts goods back, so it could take a count that a move had raised past 99,999. Today the move is refused if it leaves no room for that, so that every sale can still be voided. Should the void be refused instead?
+None.
 
 ## Rules that always hold
 Who may see and do what:
@@ -42,14 +41,20 @@ Selling to people who walk up:
 - A sale's goods, prices, payment, stand, worker and time never change, and it stays on record.
 - A void is of the whole sale, and happens once. Its goods go back on the counts, except an item that a manager has recounted or confirmed at that stand since the sale, or a size that the product no longer has. So it gives back no more than was sold, and never adds to a later recount.
 - A void never clears a report of a missing item.
-- A count that's saved late undoes neither a sale nor a void.
+- A sale's payment is one that was chosen for that sale.
 
 Moving stock:
 - A move lowers one stand's count of an item and raises another's by the same number, together or not at all. It changes no other count, and never the stadium's total.
-- A move happens once, even if it's sent again after a lost reply, and a count that's saved late doesn't undo it.
-- Goods that are held for a fan are never moved.
+- A move happens once, even if it's sent again after a lost reply.
+- Goods that are held for a fan are never moved, and nor are their pickups.
 - A move isn't a recount. It clears no report of a missing item, and an earlier sale's void still gives its goods back to the stand that sold them.
-- No count passes 99,999. So a move leaves room for all that voids could still give back to the count that it raises.
+- No count passes 99,999. So a move leaves room for all that voids could still give back to the count that it raises, and a void is never refused for lack of room.
+
+Lost replies and late counts:
+- Each sale, move, count or order that someone is told was saved is saved exactly once, whatever replies were lost.
+- A press repeats an earlier try only while what was sent is still entered. Once the picks are emptied, the form is canceled, or the person has been told what became of that try, the next one is new. It may be stopped once, to say that the earlier try was saved.
+- A fan whose order was saved with no reply is told of it, and led to it, before they can make a second on that device.
+- A count or confirmation that was entered before a handover, sale, void, move, recount or report of that product at that stand is never saved at the first press. That includes a second report, and a void that gives nothing back.
 
 ## Other rules
 - Sections are numbered clockwise, and the last is next to the first. A ring has 2 to 120 of them, and starts as 101 to 132.
@@ -64,23 +69,27 @@ Moving stock:
 - "Just finished" asks for goods to be put back only while their bag is on "To put back".
 - Old orders are kept.
 - A sale has 1 to 12 different items, and 1 to 10 of each. It doesn't count toward anyone's limits on orders.
-- Picking goods at the till holds nothing. A refusal says why, names every item that's short, and keeps what was picked. Cash or card is chosen afresh for each sale. What's picked survives a visit to another screen, but not a reload.
-- If a price changes after goods are picked, the next press is stopped once. If a sale's reply is lost, pressing again finishes that same sale, and a press with anything changed is stopped once.
+- Picking goods at the till holds nothing. A refusal says why, names every item that's short, and keeps what was picked. Cash or card goes with the last pick, and stays while any is left. What's picked survives a visit to another screen, but not a reload.
+- If a price changes after goods are picked, the next press is stopped once. If a sale's reply is lost, pressing again finishes that same sale, and a press with anything changed is stopped once. Taking out any of what was sent, or changing its payment, makes it a new sale even if that's then undone.
 - The till lists its stand's sales that are less than 15 minutes old, newest first, including those that are voided. A link beside the till's heading leads to that list, and keeps what's picked.
 - "Sales" starts with the stadium's latest 500, and "Older" and "Newer" go 500 at a time, to every sale. New sales don't shift an older 500, and "Newer" skips none, so its last step may repeat some. The search and filters cover only the 500 that are showing, and stay set from one 500 to the next.
 - A void asks first, and says which counts stay as they are. A closed stand's sales can still be voided. If a size was dropped and has been added again, a void gives it back.
 - Cash and card takings include the sales that were made in the last 24 hours and aren't voided, and "Walk-up" is their part. "Collected" counts only pickups.
 - After 5 wrong tries a code stops working, and the fan has to get a new one from their order. It always differs from the one that it replaces.
-- A save clears a size's report only if the manager changes that size's count, or ticks its "Confirm". No size starts confirmed. A save is stopped once if a report, a handover, a sale, a void or a move of that product came while they were typing.
+- A save clears a size's report only if the manager changes that size's count, or ticks its "Confirm". No size starts confirmed. A save with neither says that no count was changed.
+- After Back or a reload, a typed count is put back only if that product has had no handover, sale, void, move, recount or report at that stand since its screen was opened. Otherwise a notice quotes it. An order or a new price stops no count.
+- If a count's reply is lost and it turns out to have been saved, its form goes back to showing the saved counts.
 - A count can't be set below what's held. Cancel those pickups first.
 - A move is of a whole number from 1 up to what the first stand has and doesn't hold, to a different stand. Either stand may be closed or waiting to recount that item, and the product may be off sale. The form shows both stands' counts, holds and reports.
 - A move goes by the counts as they are when it's sent, so a sale meanwhile stops it only if too few are left. A refusal says why, and keeps what was entered. Moves are saved, but no screen lists them.
-- If a move's reply is lost, sending it again finishes that same move. After a reload the page says so if it was made, and otherwise the form still has it. What's entered stays on the device until it's moved or canceled.
+- If a move's reply is lost, sending it again finishes that same move, unless anything has been entered since. After a reload the page says so if it was made, and otherwise the form still has it. What's entered stays on the device until it's moved or canceled.
 - A closed stand takes no new orders and sells nothing, and still hands over the orders that it has. The same goes for a product that's off sale.
 - A stand can't move while it has open pickups, and the sections can't be renumbered while any stand has.
 - A stand that has ever had a pickup or a sale can be closed, but not removed. Removing an unused stand removes all its stock, including any that was moved there. A size can't be dropped from a product while a stand has some.
 - Disabling an account takes its owner off their stand, and leaves their orders for a manager to cancel.
 - A bag stays on the fan's device, and holds nothing until they reserve it. On a phone, its stand, total and "Reserve it" come into view once it has a section.
+- An order that was saved with no reply takes its goods out of the bag, and leaves whatever was added since. The shop and the bag link to it until the fan opens it or orders again.
+- A manager's other changes, and a fan's new code, are also new once their dialog has been closed or their button is pressed again.
 - Directions name the next section along the route, from the seat or from the first stand.
 - An open stand gets orders even if nobody works there. The manager is warned. Someone who hasn't accepted their invitation doesn't count as a worker.
 - A fan's list has all their open orders, and those of their latest 40 pickups. A counter shows its latest 12 finished pickups.

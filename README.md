@@ -7,12 +7,17 @@ Fans order team merchandise from their seats, and are sent to the closest stand 
 
 Open http://127.0.0.1:8080, sign in with those, and choose Manage and then "Load a sample stadium". To try the counter and the till, post yourself to a stand under People. Anyone can join as a fan, with a code that's mailed to them, which `SMTP=log` prints. `stet test` runs the tests, which need Node 22.15 or later. `slow/full_house.py tmp/main` takes a few minutes, and isn't among them.
 
-NOTES.md has the rules and the open questions. In the code, start at src/routing.stet, which chooses the stands, src/state.stet, which has the data and its rules, and src/access.stet, which says who sees what. src/till.stet and src/sales.stet make and void walk-up sales, and src/moves.stet moves stock. src/holds.stet, src/fair_plan.stet and src/privacy.stet state much of what's proved. The page is in site/, and share/ is for both sides.
+NOTES.md has the rules and the open questions. In the code, start at src/routing.stet, which chooses the stands, src/state.stet, which has the data and its rules, and src/access.stet, which says who sees what. src/till.stet and src/sales.stet make and void walk-up sales, and src/moves.stet moves stock. share/entry_id.stet says how a new request is told from a repeat. src/holds.stet, src/fair_plan.stet and src/privacy.stet state much of what's proved. The page is in site/, and share/ is for both sides.
 
 ## Goods that are tied up
 A hold doesn't run out by itself. One account can have 3 orders open, each with up to 10 of each of 12 items. So it can tie up 360 pieces, and up to 30 of any one item, for free and from anywhere. Anyone with another email address can do it again.
 
 To free them, a manager opens Manage and then Pickups, ticks that fan's pickups, and cancels them. The goods go on sale at once. Disabling the account under People stops it from ordering again, but frees nothing by itself.
+
+## If a reply is lost
+A fan's device remembers the bag that it sent, so after a reload, or in another tab, the shop and the bag tell them of its order, and it can't be reserved twice. That works only in the same browser, and only while that keeps the site's data. On another device they have a separate bag, and have to look under Orders.
+
+The till remembers a sale only until it's reloaded, and its picks go then too. So after a reload, look under "Recent sales" before picking them again.
 
 ## How sure each rule is
 The proofs are about the server, and not about what the page shows or sends. They take the store's tables and the sign-in on trust, and say nothing of a call that panics. Unless a line says so, they don't promise that a proper request is accepted, or that a list is complete. Those are only tested.
@@ -50,6 +55,7 @@ These cover "Reserve it". What the bag shows before that, whether it's a stand o
 - Distance is the shorter way round the ring, and the next section along a route is one step nearer.
 - The fan goes to the nearest open stand that can spare everything. An order is split only if there's no such stand, and then between the pair with the shortest walk there and back, nearer stand first. Ties go to the lower sections.
 - The stops add up to just what was asked for. Each becomes one pickup, with the stand, goods and prices that the page sent.
+- A new order's id is one that no earlier order has, and is the one that's worked out for its bag. So two requests with that id never both succeed. That every try at a bag gets the same id is only tested.
 - The search for stands gives up on a proper bag only if no stand or pair could fill it.
 
 **Proved of a sale, a move and a count**
@@ -77,9 +83,11 @@ These cover one request. That a repeated one isn't saved twice, and that a late 
 - Proper requests are accepted, and the lists and takings are right. The server is compared with a plain model through generated days of orders, handovers, wrong codes, cancellations, bags put back, sales, voids, moves, recounts, closures, price changes and restarts.
 - A stand's count of workers has just those who can sign in.
 - Codes are drawn evenly from all 10,000.
-- A count that's saved late never undoes a handover, a sale, a void, a move, a recount or a report of a missing item. REVIEWS.md has cases where this fails.
+- A count or confirmation that was entered before a handover, a sale, a void, a move, a recount or a report of its product is never saved at the first press. That's tried on generated days, and after Back, a reload and a closed tab.
+- A sale's payment was chosen for that sale, through generated taps at the till.
 - No other route shows a code, or another person's pickup or email address. Anyone can see how many of an item are free.
-- Races, lost replies and crashes never order or hand over twice, or allow a sixth guess. Races never oversell, and a sale or a move that's sent again after a lost reply is recorded once. Of two moves that want the same goods, just one succeeds. Each race is tried in only a few orders of its tasks. REVIEWS.md has cases where a lost reply leads to a second order, or to a later sale or move being dropped.
+- Races, lost replies and crashes never order or hand over twice, or allow a sixth guess. Races never oversell, and a sale or a move that's sent again after a lost reply is recorded once. Of two moves that want the same goods, just one succeeds. Each race is tried in only a few orders of its tasks.
+- After a lost reply, a sale, a move or a count that's entered afresh is saved as a new one, and a fan is led to their order.
 - "Older" and "Newer" reach every sale.
 - The rest of NOTES.md's "Other rules", and everything that the page shows.
 - The screens' queries stay quick after 5,000 fans have each canceled 50 orders, with 500 bags to put back, 1,000 new sales and 20,000 moves, in slow/full_house.py. The list of bags has no limit, and with 20,000 of the largest at one stand, its counter's query took 1.2 s. Nor has a till's list of sales. With 17,000 at one stand in 15 minutes, that took 112 ms, and the overview 26 ms. By hand, with 20,000 accounts, 30 stands, 5,000 pages following changes and 20 orders a second, a quote and its order took about 6 ms. Nothing larger has been tried.

@@ -1,5 +1,7 @@
 # Reviews
 
+Of the bugs below, 1 to 4 of the first review are fixed, and so are 1 and 2 of the second. The rest are open.
+
 ## 2027-01-09, of 8c96707
 I read the server, the page and the claims, and then ran scenes against the real page. They tried lost replies at the till, the bag and the move form, followed by a reload, a second tab, a restart, Cancel or a day's wait. They also tried late counts, odd numbers in a move, confirming while the row changes, and paging through 1,001 sales as more came in. On the built server I tried strangers' calls, odd cursors, invitations to taken addresses, two managers demoting each other at once, and 5,998 open pickups at one stand, which I canceled together before a kill and a restart. I found no fault in the choice of stands, the holds, who may see what, or a move's arithmetic.
 
