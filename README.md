@@ -7,7 +7,7 @@ Fans order team merchandise from their seats, and are sent to the closest stand 
 
 Open http://127.0.0.1:8080, sign in with those, and choose Manage and then "Load a sample stadium". To try the counter and the till, post yourself to a stand under People. Anyone can join as a fan, with a code that's mailed to them, which `SMTP=log` prints. `stet test` runs the tests, which need Node 22.15 or later. `slow/full_house.py tmp/main` takes a few minutes, and isn't among them.
 
-NOTES.md has the rules and the open questions. In the code, start at src/routing.stet, which chooses the stands, src/state.stet, which has the data and its rules, and src/access.stet, which says who sees what. src/till.stet and src/sales.stet make and void walk-up sales, and src/moves.stet moves stock. share/entry_id.stet says how a new request is told from a repeat. src/holds.stet, src/fair_plan.stet and src/privacy.stet state much of what's proved. The page is in site/, and share/ is for both sides.
+NOTES.md has the rules. In the code, start at src/routing.stet, which chooses the stands, src/state.stet, which has the data and its rules, and src/access.stet, which says who sees what. src/till.stet and src/sales.stet make and void walk-up sales, and src/moves.stet moves stock. share/entry_id.stet says how a new request is told from a repeat. src/holds.stet, src/fair_plan.stet and src/privacy.stet state much of what's proved. The page is in site/, and share/ is for both sides.
 
 ## Goods that are tied up
 A hold doesn't run out by itself. One account can have 3 orders open, each with up to 10 of each of 12 items. So it can tie up 360 pieces, and up to 30 of any one item, for free and from anywhere. Anyone with another email address can do it again.
@@ -18,6 +18,14 @@ To free them, a manager opens Manage and then Pickups, ticks that fan's pickups,
 A fan's device remembers the bag that it sent, so after a reload, or in another tab, the shop and the bag tell them of its order, and it can't be reserved twice. That works only in the same browser, and only while that keeps the site's data. On another device they have a separate bag, and have to look under Orders.
 
 The till remembers a sale only until it's reloaded, and its picks go then too. So after a reload, look under "Recent sales" before picking them again.
+
+## Known limits
+- A disabled or demoted manager's invitations still work, so withdraw them under People.
+- After a lost reply, a visit to Counter empties the till.
+- A new price doesn't stop a sale if it came while the worker was on another screen. The total shown is right.
+- A long unbroken name makes the counter wider than a phone.
+- The searches on Sales and Pickups don't find "$40.00" as it's shown, nor does Sales find a time.
+- Pickups has only the latest 500 that are finished, and doesn't tell apart fans of the same name.
 
 ## How sure each rule is
 The proofs are about the server, and not about what the page shows or sends. They take the store's tables and the sign-in on trust, and say nothing of a call that panics. Unless a line says so, they don't promise that a proper request is accepted, or that a list is complete. Those are only tested.
