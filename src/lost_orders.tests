@@ -1,13 +1,14 @@
 // A fan whose reply is lost is told of their order, and never makes a second by accident.
 import tasks
 import test_tabs { BrowserTab, css }
-import server/scenarios { TestClient, kill, start, wait }
-import ./account { joined }
+import server/scenarios { TestClient, becomes_true, kill, start, wait }
+import ./account { joined, sign_in_by_form }
+import ./counter { wrong_code }
 import ./main { play }
 import ./moves { open_for_moves }
-import ./my_orders
+import ./my_orders { MyPickup, pickups_of }
 import ./outages { Loss, press_in_outage }
-import ./orders { reserving }
+import ./orders { order, reserving }
 import ./stock { set_count }
 import ../share/plan
 
@@ -176,5 +177,67 @@ test "however a try goes astray and the fan comes back, their bag is ordered onc
     }
 
     see_order(ann, phone)
+  })
+}
+
+test "a split order whose reply is lost empties the bag, and is led to after a reload"
+    with test_tabs {
+  play(() => {
+    (_, ann) = (open_for_moves(), joined("ann"))
+    phone = open_bag(ann, "M")
+    for _ in 0..3 { phone.click("One more Tee (M)") }
+    press_in_outage(phone, "Reserve it")
+    phone.reload()
+    wait(1s)
+    expect phone.is_visible("Your bag is empty.")
+    see_order(ann, phone)
+    expect phone.texts(css(".ticket h3")) == ["A", "B"]
+    expect orders_of(ann) == ["3 × Tee (M), 1 × Tee (M)"]
+  })
+}
+
+test "the next fan on a phone isn't told of the last one's order, and can order the same"
+    with test_tabs {
+  play(() => {
+    (venue, ann, bo) = (open_for_moves(), joined("ann"), joined("bo"))
+    phone = open_bag(ann, "L")
+    press_in_outage(phone, "Reserve it")
+    for button in ["Your account", "Sign out"] { phone.click(button) }
+    sign_in_by_form(phone, "bo", "a-password")
+    phone.click("Bag")
+    expect phone.is_visible("Your bag is empty.") and phone.count(css(".alert.success")) == 0
+
+    fill_bag(phone, "L")
+    phone.click("Reserve it")
+    expect is_at_order(phone) and orders_of(bo) == ["1 × Tee (L)"] and venue.free() == [5, 3, 18]
+  })
+}
+
+// ## New codes
+
+fn lock(worker: TestClient, part: MyPickup) {
+  for _ in 0..5 {
+    _ = worker.send(Server.counter.hand_over(part.id, wrong_code(part), :cash))
+  }
+}
+
+test "a code that's locked again after a lost reply is renewed again" with test_tabs {
+  play(() => {
+    (venue, ann) = (open_for_moves(), joined("ann"))
+    id = order(ann, 102, [(venue.large, 1)])
+    first = pickups_of(ann, id)[0]
+    venue.eve.send(Server.counter.set_aside(first.id))
+    lock(venue.eve, first)
+    phone = ann.open_tab("/orders/{id}")
+    press_in_outage(phone, "Get a new code")
+    second = pickups_of(ann, id)[0]
+    expect not second.is_locked
+
+    lock(venue.eve, second)
+    expect becomes_true(15s, () => phone.is_visible("Get a new code"))
+    phone.click("Get a new code")
+    shown = phone.texts(css(".code strong"))[0]
+    expect shown != second.code
+    expect venue.eve.send(Server.counter.hand_over(first.id, shown, :cash)) is :collected
   })
 }

@@ -2,6 +2,7 @@ import test_tabs { css }
 import server/scenarios { TestClient, becomes_true, kill, start, wait }
 import ./account { joined }
 import ./main { play }
+import ./moves
 import ./orders { left_in_shop, order }
 import ./planning { open_bag }
 import ./products { edit_product }
@@ -148,5 +149,19 @@ test "a fan's list has their open orders first, and nobody else's" with test_tab
       expect pickups_of(other, mug) fails e and e.kind is :not_found
       expect other.send(Server.orders.cancel(mug)) fails e and e.kind is :not_found
     }
+  })
+}
+
+test "a fan's list has an open order however old, and then their latest 40, newest first" {
+  play(() => {
+    (venue, ann) = (moves.open_for_moves(), joined("ann"))
+    open = order(ann, 102, [(venue.small, 1)])
+    canceled = List.filled_by(45, _ => {
+      id = order(ann, 102, [(venue.large, 1)])
+      ann.send(Server.orders.cancel(id))
+      id
+    })
+
+    expect ann.send(Server.my_orders.list()).map(it => it.id) == [open] + canceled[5..].reversed()
   })
 }

@@ -2,6 +2,8 @@ import test_tabs { css }
 import server/scenarios { TestClient, anonymous, checkpoint }
 import ./account { mailed_code, signed_in }
 import ./main { play }
+import ./moves
+import ./orders
 import ./reset
 import ./roles { Role }
 
@@ -19,10 +21,12 @@ pub fn worker_at(stand_id: Str, name: Str) -> TestClient {
   worker
 }
 
-pub fn id_of(staff: TestClient, name: Str) -> Text {
+pub fn listing_of(staff: TestClient, name: Str) -> Person {
   everyone = staff.send(Server.people.list(Query { search: "{name}@" })).rows
-  copy (everyone.first_where(it => it.email == "{name}@example.com") else panic("not listed")).id
+  everyone.first_where(it => it.email == "{name}@example.com") else panic("not listed")
 }
+
+pub fn id_of(staff: TestClient, name: Str) -> Text { listing_of(staff, name).id }
 
 test "a manager invites another, demotes them, and disables them" with scenarios, test_tabs {
   play(() => {
@@ -85,5 +89,20 @@ test "a manager posts people to stands, and the list has the crew before the fan
     found = manager.send(Server.people.list(Query { search: "zoe" })).rows
     expect found.size == 1 and found[0].stand_id is none
     expect manager.send(Server.people.post(found[0].id, north)) fails e and e.kind is :not_found
+  })
+}
+
+test "a disabled worker leaves their stand, and their order stays held" with scenarios {
+  play(() => {
+    venue = moves.open_for_moves()
+    (manager, id) = (venue.manager, id_of(venue.manager, "eve"))
+    _ = orders.order(venue.eve, 101, [(venue.large, 2)])
+    manager.send(Server.people.set_disabled(id, true))
+    expect listing_of(manager, "eve").stand_id is none and venue.free() == [5, 3, 18]
+    expect manager.send(Server.people.post(id, venue.a)) fails e
+      and e.message == "Enable their account first."
+
+    manager.send(Server.people.set_disabled(id, false))
+    expect listing_of(manager, "eve").job == "Fan" and venue.free() == [5, 3, 18]
   })
 }

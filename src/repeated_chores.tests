@@ -1,12 +1,12 @@
 // A manager's change whose reply was lost can be made again, once someone has undone it.
 import calls { Edit, Seen }
-import test_tabs { BrowserTab }
-import extra/data_table { Query }
+import test_tabs { BrowserTab, css }
 import server/scenarios { wait }
 import ../share/ring { Ring }
 import ./main { play }
+import ./moves { open_for_moves }
 import ./outages { press_in_outage }
-import ./people
+import ./people { id_of, listing_of }
 import ./products { edit_product }
 import ./stands { edit_stand }
 import ./two_stands { TwoStands, open_two_stands }
@@ -52,7 +52,7 @@ fn prepare(tab: BrowserTab, chore: Chore) {
 // This fails unless the chore has been done.
 fn undo(venue: TwoStands, chore: Chore) {
   TwoStands { manager, a, b, large, .. } = venue
-  eve = manager.send(Server.people.list(Query { search: "eve" })).rows[0]
+  eve = listing_of(manager, "eve")
   match chore {
     :close_stand => {
       expect not manager.send(Server.stands.one(a)).details.is_open
@@ -99,5 +99,50 @@ test "a change that's been undone since its reply was lost is made again" with t
     }
 
     undo(venue, chore)
+  })
+}
+
+fn offer_eve_promotion(tab: BrowserTab) {
+  for button in ["Change eve@example.com", "Make a manager"] { tab.click(button) }
+}
+
+test "someone who's been demoted since a promotion's reply was lost is promoted again"
+    with test_tabs {
+  play(() => {
+    manager = open_for_moves().manager
+    tab = manager.open_tab("/manage/people")
+    offer_eve_promotion(tab)
+    press_in_outage(tab, "Promote")
+    expect listing_of(manager, "eve").role is :manager
+    manager.send(Server.people.set_role(id_of(manager, "eve"), :member))
+    wait(1m)
+
+    offer_eve_promotion(tab)
+    tab.click("Promote")
+    expect listing_of(manager, "eve").role is :manager
+  })
+}
+
+fn enter_zed(tab: BrowserTab) {
+  tab.click("Invite someone")
+  tab.type("Their name", "Zed")
+  tab.type("Their email", "zed@example.com")
+  tab.type("Their stand", "B")
+}
+
+test "an invitation that's been withdrawn since its reply was lost is sent at the first press"
+    with test_tabs {
+  play(() => {
+    manager = open_for_moves().manager
+    tab = manager.open_tab("/manage/people")
+    enter_zed(tab)
+    press_in_outage(tab, "Invite")
+    tab.click("Cancel")
+    manager.send(Server.people.withdraw(id_of(manager, "zed")))
+    wait(1m)
+
+    enter_zed(tab)
+    tab.click("Invite")
+    expect tab.texts(css("tbody tr")).has("Zed zed@example.com Worker at B Invited")
   })
 }

@@ -108,6 +108,20 @@ test "a manager sees what's on hand, held and free" with test_tabs {
   })
 }
 
+test "the sheet marks 1 to 3 free as running low, and keeps up with orders" with test_tabs {
+  play(() => {
+    venue = open_for_moves()
+    _ = orders.order(account.joined("ann"), 102, [(venue.small, 1)])
+    tab = venue.manager.open_tab("/manage/stock")
+    expect tab.texts(css(".free-count")) == ["4", "0", "3", "2", "20", "0"]
+    expect tab.texts(css(".free-count.low")) == ["3", "2"]
+
+    _ = orders.order(account.joined("bo"), 102, [(venue.small, 1)])
+    expect becomes_true(15s, () => tab.texts(css(".free-count"))[0] == "3")
+    expect tab.texts(css(".free-count.low")) == ["3", "3", "2"]
+  })
+}
+
 test "confirming a count that was right after all offers the item again" with test_tabs {
   play(() => {
     (venue, ann) = (small_stadium.open_venue(), account.joined("ann"))
