@@ -8,8 +8,8 @@ import ../share/goods { Sku }
 import ../share/plan { Line }
 import ./move { Move }
 import ./pickup { Pickup, shelf_key }
-import ./pickup_rules
 import ./sale { Sale }
+import ./shelf_rules
 import ./state { State }
 
 // ## What the brief asks for
@@ -95,7 +95,7 @@ pub spec fn counts_follow_goods(before: State, after: State, may_recount: Bool) 
       on_hand(before, stand_id, sku) - on_hand(after, stand_id, sku) == gone
         or (may_recount
           and gone == 0
-          and pickup_rules.is_counted_afresh(before, after, shelf_key(stand_id, sku)))
+          and shelf_rules.is_counted_afresh(before, after, shelf_key(stand_id, sku)))
     }
   }
 }

@@ -1,29 +1,36 @@
-// What `State.rules` asks of a move. As with pickups, the mutation makes its own checks, and
-// doesn't call these.
+// What `State.rules` asks of a move.
+import server/saved_state { Tx }
 import ./move { Move }
-import ./pickup { ShelfKey, shelf_key }
+import ./rule_parts { Actor }
 import ./state { State }
 
+pub fn check_moves(before: State, after: State, actor: Actor, edit tx: Tx) {
+  kept_for_good = tx.keeps_rule(
+    "a move is never changed or forgotten",
+    after.moves.all_old_rows(before.moves, _ => false),
+  )
+  proved require kept_for_good
+
+  by_manager = tx.keeps_rule(
+    "only a manager moves stock",
+    actor.is_manager or after.moves.all_changes(before.moves, (_, _, _) => false),
+  )
+  proved require by_manager
+
+  between_stands = tx.keeps_rule(
+    "a move is of a listed item, between two stands",
+    after.moves.all_changes(before.moves, (_, _, now) => {
+      is_between_listed_shelves(after, now else return true)
+    }),
+  )
+  proved require between_stands
+}
+
 // Otherwise goods could leave for a shelf that no screen shows.
-pub fn is_between_listed_shelves(db: State, moved: Move) -> Bool {
+fn is_between_listed_shelves(db: State, moved: Move) -> Bool {
   moved.from_id != moved.to_id
     and db.stands.has(moved.from_id)
     and db.stands.has(moved.to_id)
     and db.products.get(moved.sku.product_id) is some(product)
     and product.sizes.has(moved.sku.size)
-}
-
-pub fn shelves_of(moved: Move) -> List<ShelfKey> {
-  [shelf_key(moved.from_id, moved.sku), shelf_key(moved.to_id, moved.sku)]
-}
-
-// How many this change moves off a shelf, less those that it moves there.
-pub fn moved_away(before: State, after: State, key: ShelfKey) -> i128 {
-  after.moves.total_change(before.moves, moved => {
-    quantity_if_at(key, moved.from_id, moved) - quantity_if_at(key, moved.to_id, moved)
-  })
-}
-
-fn quantity_if_at(key: ShelfKey, stand_id: Str, moved: Move) -> Int {
-  if shelf_key(stand_id, moved.sku) == key { moved.quantity } else { 0 }
 }

@@ -6,14 +6,18 @@ import server/saved_state
 import server/store
 import ../share/goods { Color, Count, ItemSize, Kind, Price, Sku }
 import ../share/ring { Ring, Section }
+import ./code_rules
 import ./holds
 import ./move { Move, MoveIndexes }
 import ./move_rules
 import ./pickup { Code, Pickup, PickupIndexes, ShelfKey, shelf_key }
 import ./pickup_rules
 import ./roles { Role }
+import ./rule_parts { Actor }
 import ./sale { Sale, SaleIndexes }
 import ./sale_rules
+import ./shelf_rules
+import ./stadium_rules
 
 // A form shows the message that follows each `where`.
 pub type UserName = Text
@@ -101,10 +105,6 @@ pub fn State.events(self, stand_id: Str, sku: Sku) -> Int {
     + @moves.count_by(it => it.shelf, key)
 }
 
-pub fn State.is_covered(self, key: ShelfKey) -> Bool {
-  @pickups.sum_by(it => it.held, key) <= (@shelves.get(key)?.on_hand else 0)
-}
-
 pub fn State.has_open_pickups(self, stand_id: Str) -> Bool {
   claim result or every id: Text { not pickup.is_open_at(@pickups.row(id), stand_id) }
 
@@ -138,289 +138,60 @@ pub State is saved_state.Stored {
   keeps_jobs = true
   staff_role = Role.manager.rank()
 
-  // These run after every change. If one is broken, nothing is saved. Each `proved require` also
-  // proves that no mutation can break its rule.
+  // These run after every change. If one is broken, nothing is saved. The mutations make their own
+  // checks, and don't call the rules', so that one slip can't undo both.
+  //
+  // Each `proved require` also proves that no mutation can break its rule. Those under
+  // `skips_proof` go through all the rows, so their guards, which may only look at what changed,
+  // are written another way.
   fn rules(before: State, after: State, edit tx: saved_state.Tx) {
+    // A new table won't compile until it's listed here, so that its rules aren't forgotten.
     State {
-      ring,
-      names,
-      stands,
-      postings,
-      products,
-      shelves,
-      pickups,
-      codes,
-      codes_given,
-      sales,
-      moves,
+      ring: _,
+      names: _,
+      stands: _,
+      postings: _,
+      products: _,
+      shelves: _,
+      pickups: _,
+      codes: _,
+      codes_given: _,
+      sales: _,
+      moves: _,
     } = after
 
-    is_manager = tx.role >= Role.manager.rank()
-
-    only_own_name = names.all_changes(before.names, (member_id, _, _) => member_id == tx.user_id)
-    tx.guard_rule("only a manager can set someone else's name", only_own_name or is_manager)
-
-    is_same_stadium = ring == before.ring
-      and stands.all_changes(before.stands, (_, _, _) => false)
-      and products.all_changes(before.products, (_, _, _) => false)
-    kept_stadium = tx.keeps_rule(
-      "only a manager changes the stadium and its products",
-      is_manager or is_same_stadium,
-    )
-    proved require kept_stadium
-
-    is_same_crew = postings.all_changes(before.postings, (_, _, _) => false)
-    kept_crew = tx.keeps_rule("only a manager says who works where", is_manager or is_same_crew)
-    proved require kept_crew
-
-    counts_add_up = pickup_rules.counts_add_up(before, after, is_manager)
-    tx.guard_rule(
-      "a count follows handovers, sales and moves, unless a manager recounts",
-      counts_add_up,
-    )
-
-    recounts_wait = shelves.all_changes(before.shelves, (key, was, now) => {
-      match (was?.needs_recount == true, now?.needs_recount == true) {
-        (false, true) => before.postings.get(tx.user_id) == key.0
-        (true, false) => is_manager and pickup_rules.is_counted_afresh(before, after, key)
-        else => true
-      }
-    })
-
-    kept_recounts = tx.keeps_rule(
-      "only its stand reports an item missing, and only a recount clears that",
-      recounts_wait,
-    )
-    proved require kept_recounts
-
-    // A void trusts `recounts` to say whether a shelf has been recounted since the sale.
-    recounts_remembered = shelves.all_changes(before.shelves, (key, was, now) => {
-      (was?.recounts else 0) == (now?.recounts else 0)
-        or (is_manager and pickup_rules.is_counted_afresh(before, after, key))
-    })
-
-    kept_memory =
-      tx.keeps_rule("only a manager recounts, and it's never forgotten", recounts_remembered)
-    proved require kept_memory
-
-    orders_for_self = pickups.all_changes(before.pickups, (_, was, now) => {
-      pickup_rules.is_own_if_new(tx.user_id, was, now)
-    })
-
-    kept_orders_for_self = tx.keeps_rule("a fan orders only for themselves", orders_for_self)
-    proved require kept_orders_for_self
-
-    on_offer = pickups.all_changes(before.pickups, (_, was, now) => {
-      pickup_rules.is_on_offer_if_new(before, was, now)
-    })
-
-    kept_offer =
-      tx.keeps_rule("an order is of goods that an open stand offers, at today's prices", on_offer)
-    proved require kept_offer
-
-    have_codes = pickups.all_changes(before.pickups, (id, was, now) => {
-      was is not none or codes.get(id)?.owner == now?.owner
-    })
-
-    kept_have_codes = tx.keeps_rule("a new pickup has a code", have_codes)
-    proved require kept_have_codes
-
-    // This isn't an invariant, since an earlier release may have saved two that share a tag.
-    tags_differ = pickups.all_changes(before.pickups, (_, was, now) => {
-      pickup_rules.has_own_tag_if_new(after, was, now)
-    })
-
-    tx.guard_rule("a new pickup's tag is on no other bag at its stand", tags_differ)
-
-    within_share = pickups.all_changes(before.pickups, (_, was, _) => {
-      was is not none or pickup_rules.is_within_daily_share(after, tx.user_id, tx.now)
-    })
-
-    tx.guard_rule("a fan adds at most 100 pickups in a day", within_share)
-
-    same_terms =
-      pickups.all_changes(before.pickups, (_, was, now) => pickup_rules.keeps_terms(was, now))
-    kept_terms = tx.keeps_rule("what was ordered never changes", same_terms)
-    proved require kept_terms
-
-    in_order =
-      pickups.all_changes(before.pickups, (_, was, now) => pickup_rules.is_in_order(was, now))
-    kept_order =
-      tx.keeps_rule("a pickup is set aside before it's collected, and is finished once", in_order)
-    proved require kept_order
-
-    true_reasons =
-      pickups.all_changes(before.pickups, (_, was, now) => pickup_rules.has_true_reason(was, now))
-    kept_reasons = tx.keeps_rule("a reason for canceling fits how far the pickup got", true_reasons)
-    proved require kept_reasons
-
-    actor = pickup_rules.Actor {
+    actor = Actor {
       id: tx.user_id,
-      is_manager,
+      is_manager: tx.role >= Role.manager.rank(),
       stand_id: before.postings.get(tx.user_id),
     }
 
-    by_right_person = pickups.all_changes(before.pickups, (_, was, now) => {
-      pickup_rules.is_by_right_person(actor, was, now)
-    })
+    stadium_rules.check_who_changes(before, after, actor, edit tx)
+    stadium_rules.check_stands_stay(before, after, edit tx)
+    shelf_rules.check_counts(before, after, actor, edit tx)
+    pickup_rules.check_ordering(before, after, actor, edit tx)
+    pickup_rules.check_serving(before, after, actor, edit tx)
+    code_rules.check_codes(before, after, actor, edit tx)
+    sale_rules.check_selling(before, after, actor, edit tx)
+    sale_rules.check_voiding(before, after, actor, edit tx)
+    move_rules.check_moves(before, after, actor, edit tx)
 
-    kept_people = tx.keeps_rule(
-      "only its stand serves a pickup, and only it, its fan or a manager cancels one",
-      by_right_person,
-    )
-    proved require kept_people
-
-    bags_tracked =
-      pickups.all_changes(before.pickups, (_, was, now) => pickup_rules.tracks_bag(actor, was, now))
-    kept_bags = tx.keeps_rule("a canceled bag is listed until its stand puts it back", bags_tracked)
-    proved require kept_bags
-
-    only_own_codes = codes.all_changes(before.codes, (id, was, now) => {
-      pickups.get(id)?.owner == tx.user_id
-        and (was is none or was?.owner == tx.user_id)
-        and now?.owner == tx.user_id
-    })
-
-    kept_codes = tx.keeps_rule("only the fan sets their code", only_own_codes)
-    proved require kept_codes
-
-    tries_counted = pickups.all_changes(before.pickups, (id, was, now) => {
-      has_new_code = codes.get(id) != before.codes.get(id)
-      pickup_rules.counts_tries(actor, was, now, has_new_code)
-    })
-
-    kept_tries = tx.keeps_rule("wrong tries add up until the fan gets a new code", tries_counted)
-    proved require kept_tries
-
-    lock_holds =
-      pickups.all_changes(before.pickups, (_, was, now) => pickup_rules.respects_lock(was, now))
-    kept_lock = tx.keeps_rule("nothing is handed over after five wrong tries", lock_holds)
-    proved require kept_lock
-
-    codes_match = pickups.all_changes(before.pickups, (id, _, now) => {
-      pickup_rules.has_code_if_collected(tx.user_id, now, before.codes.get(id), codes_given.get(id))
-    })
-
-    kept_match = tx.keeps_rule("nothing is handed over without the fan's code", codes_match)
-    proved require kept_match
-
-    stands_stay_put = stands.all_changes(before.stands, (id, was, now) => {
-      was?.section == now?.section or not after.has_open_pickups(id)
-    }) and (ring == before.ring or not stands.all().keys().any(id => after.has_open_pickups(id)))
-
-    tx.guard_rule("a stand stays where fans were sent", stands_stay_put)
-
-    // A fan's orders and the manager's pickups can't be listed if one's stand has gone.
-    used_stands_stay = stands.all_changes(before.stands, (id, _, now) => {
-      now is not none or pickups.count_by(it => it.stand, id) == 0
-    })
-
-    kept_used_stands =
-      tx.keeps_rule("a stand that has had a pickup isn't removed", used_stands_stay)
-    proved require kept_used_stands
-
-    stands_with_sales_stay = stands.all_changes(before.stands, (id, _, now) => {
-      now is not none or sales.count_by(it => it.stand, id) == 0
-    })
-
-    kept_selling_stands =
-      tx.keeps_rule("a stand that has had a sale isn't removed", stands_with_sales_stay)
-    proved require kept_selling_stands
-
-    sold_by_worker = sales.all_changes(before.sales, (_, was, now) => {
-      sale_rules.is_own_if_new(actor, tx.now, was, now)
-    })
-
-    kept_sellers =
-      tx.keeps_rule("only a stand's workers sell there, in their own name", sold_by_worker)
-    proved require kept_sellers
-
-    sold_on_offer = sales.all_changes(before.sales, (_, was, now) => {
-      sale_rules.is_on_offer_if_new(before, was, now)
-    })
-
-    kept_sale_offer = tx.keeps_rule(
-      "a sale is of goods that an open stand offers, at today's prices",
-      sold_on_offer,
-    )
-    proved require kept_sale_offer
-
-    recounts_noted = sales.all_changes(before.sales, (_, was, now) => {
-      sale_rules.notes_recounts_if_new(before, was, now)
-    })
-
-    kept_notes = tx.keeps_rule("a sale notes the recounts that came before it", recounts_noted)
-    proved require kept_notes
-
-    same_sales = sales.all_changes(before.sales, (_, was, now) => sale_rules.keeps_terms(was, now))
-    kept_sales = tx.keeps_rule("what was sold never changes", same_sales)
-    proved require kept_sales
-
-    voided_once =
-      sales.all_changes(before.sales, (_, was, now) => sale_rules.is_voided_once(was, now))
-    kept_voids = tx.keeps_rule("a sale is voided once, and stays so", voided_once)
-    proved require kept_voids
-
-    voided_by_right_person = sales.all_changes(before.sales, (_, was, now) => {
-      sale_rules.is_voided_by_right_person(actor, tx.now, was, now)
-    })
-
-    kept_voiders = tx.keeps_rule(
-      "only a manager voids a sale, or its stand within 15 minutes",
-      voided_by_right_person,
-    )
-    proved require kept_voiders
-
-    right_goods_back = sales.all_changes(before.sales, (_, was, now) => {
-      sale_rules.returns_right_goods(before, was, now)
-    })
-
-    tx.guard_rule(
-      "a void gives back what's still listed and hasn't been recounted",
-      right_goods_back,
-    )
-
-    same_moves = moves.all_old_rows(before.moves, _ => false)
-    kept_moves = tx.keeps_rule("a move is never changed or forgotten", same_moves)
-    proved require kept_moves
-
-    moved_by_manager = is_manager or moves.all_changes(before.moves, (_, _, _) => false)
-    kept_movers = tx.keeps_rule("only a manager moves stock", moved_by_manager)
-    proved require kept_movers
-
-    moved_between_stands = moves.all_changes(before.moves, (_, _, now) => {
-      move_rules.is_between_listed_shelves(after, now else return true)
-    })
-
-    kept_destinations =
-      tx.keeps_rule("a move is of a listed item, between two stands", moved_between_stands)
-    proved require kept_destinations
-
-    // These four are proved from the rows alone. Their guards, above and in `invariants`, are
-    // written another way, since they may only look at what changed.
+    // Goods are never promised twice, which `invariants` guards. This has to stay here, since a
+    // function leaves its helpers' `proved require`s to its callers only if it has one of its own.
     if not tx.skips_proof {
       proved require holds.stays_covered(before, after)
-      proved require holds.counts_follow_goods(before, after, is_manager)
-      proved require holds.voids_return_dues(before, after)
-      proved require holds.stands_stay_put(before, after)
     }
   }
 
   // These are true of all the rows, and a release tests them on those that it starts with.
   fn invariants(before: State, after: State, edit checks: saved_state.Checks) {
-    State { ring, stands, shelves, pickups, .. } = after
+    on_ring =
+      checks.keeps_rule("every stand is on the ring", stadium_rules.are_on_ring(before, after))
+    proved require on_ring
 
-    on_ring = stands.all_new_values(before.stands, stand => stand.section, it => ring.has(it))
-      and (ring == before.ring or stands.all().values().all(stand => ring.has(stand.section)))
-    kept_ring = checks.keeps_rule("every stand is on the ring", on_ring)
-    proved require kept_ring
-
-    // This can be broken by lowering a count, or by adding a pickup.
-    is_covered = shelves.all_changes(before.shelves, (key, _, _) => after.is_covered(key))
-      and pickups.all_changes(before.pickups, (_, _, now) => {
-        pickup_rules.is_covered_by_stock(after, now else return true)
-      })
-
-    checks.guard_rule("a stand never holds more than it has", is_covered)
+    checks.guard_rule(
+      "a stand never holds more than it has",
+      shelf_rules.cover_holds(before, after),
+    )
   }
 }

@@ -84,6 +84,8 @@ fn broken_from(before: State, user_id: Str, make_edit: fn(edit State)) -> Text? 
   tx.broken_rule.map(rule => "{rule.text()}")
 }
 
+// ## The stadium
+
 test "only a manager can set someone else's name" {
   expect broken_rule(each("ann", "boss"), db => db.names.put("ann", "Ann")) is none
   expect broken_rule("bo", db => db.names.put("ann", "Ann"))
@@ -97,6 +99,36 @@ test "only a manager changes the stadium and its products" {
   expect broken_rule("ann", db => db.stands.put(each("east", "north"), east)) == rule
   expect broken_rule("ann", db => { db.ring = Ring { last: 140 } }) == rule
   expect broken_rule("ann", db => db.products.put("cap", Product { ..cap, price: 1 })) == rule
+}
+
+test "only a manager says who works where" {
+  expect broken_rule("boss", db => db.postings.put("ann", "north")) is none
+  expect broken_rule("ann", db => db.postings.put("ann", "north"))
+    == "only a manager says who works where"
+}
+
+test "a stand stays where fans were sent" {
+  rule = "a stand stays where fans were sent"
+  moved = Stand { name: "Moved", section: 105 }
+  expect broken_rule("boss", db => db.stands.put("south", moved)) is none
+  expect broken_rule("boss", db => db.stands.put("north", moved)) == rule
+  expect broken_rule("boss", db => db.stands.remove("north")) == rule
+  expect broken_rule("boss", db => { db.ring = Ring { last: 140 } }) == rule
+}
+
+test "a stand that has had a pickup isn't removed" {
+  var before = sample_state(0)
+  expect broken_from(before, "boss", db => db.stands.remove("south")) is none
+  before.pickups.put("ed's", caps_for("ed", 1, status: :canceled(:by_fan), stand_id: "south"))
+  expect broken_from(before, "boss", db => db.stands.remove("south"))
+    == "a stand that has had a pickup isn't removed"
+}
+
+test "a stand that has had a sale isn't removed" {
+  var before = sample_state(0)
+  before.sales.put("sale", Private("south", caps_sold(1, worker_id: "sue")))
+  expect broken_from(before, "boss", db => db.stands.remove("south"))
+    == "a stand that has had a sale isn't removed"
 }
 
 // Cancels the open pickups too, since they'd stop it.
@@ -114,11 +146,7 @@ test "every stand is on the ring" {
   expect broken_rule("boss", db => renumber(edit db, 117)) is none
 }
 
-test "only a manager says who works where" {
-  expect broken_rule("boss", db => db.postings.put("ann", "north")) is none
-  expect broken_rule("ann", db => db.postings.put("ann", "north"))
-    == "only a manager says who works where"
-}
+// ## Shelves
 
 // Marks Bo's one cap as collected from Ned, and leaves this many at the stand.
 fn collect(edit db: State, on_hand: Count, wrong_codes: Int = 0) {
@@ -173,6 +201,84 @@ test "only its stand reports an item missing, and only a recount clears that" {
   expect broken_from(before, each("ann", "ned", "boss"), db => mark_caps(edit db, false)) == rule
 }
 
+test "only a manager recounts, and it's never forgotten" {
+  rule = "only a manager recounts, and it's never forgotten"
+  expect broken_rule("ned", db => recount_caps(edit db, 5)) == rule
+  var before = sample_state(0)
+  recount_caps(edit before, 5)
+  expect broken_from(before, each("ned", "boss"), db => set_caps(edit db, 5)) == rule
+}
+
+test "a stand never holds more than it has" {
+  rule = "a stand never holds more than it has"
+  expect broken_rule("di", db => order(edit db, caps_for("di", 2))) is none
+  expect broken_rule("di", db => order(edit db, caps_for("di", 3))) == rule
+  expect broken_rule("di", db => order(edit db, caps_for("di", 1, stand_id: "south"))) == rule
+  expect broken_rule("boss", db => recount_caps(edit db, 3)) is none
+  expect broken_rule("boss", db => recount_caps(edit db, 2)) == rule
+}
+
+// ## Pickups
+
+test "a fan orders only for themselves" {
+  rule = "a fan orders only for themselves"
+  expect broken_rule("di", db => order(edit db, caps_for("di", 1))) is none
+  expect broken_rule(each("ann", "boss"), db => order(edit db, caps_for("di", 1))) == rule
+  expect broken_rule("di", db => order(edit db, caps_for("di", 1, status: :ready))) == rule
+}
+
+test "an order is of goods that an open stand offers, at today's prices" {
+  var before = sample_state(0)
+  expect broken_from(before, "di", db => order(edit db, caps_for("di", 1))) is none
+  match each("closed", "gone", "recount", "unlisted", "off sale", "size", "price", "name") {
+    "closed" => before.stands.put("north", Stand { name: "North", section: 101, is_open: false })
+    "gone" => before.stands.remove("north")
+    "recount" => mark_caps(edit before, true)
+    "unlisted" => before.products.remove("cap")
+    "off sale" => before.products.put("cap", Product { ..cap, is_on_sale: false })
+    "size" => before.products.put("cap", Product { ..cap, sizes: [:m] })
+    "price" => before.products.put("cap", Product { ..cap, price: 26 })
+    else => before.products.put("cap", Product { ..cap, name: "Hat" })
+  }
+
+  expect broken_from(before, "di", db => order(edit db, caps_for("di", 1)))
+    == "an order is of goods that an open stand offers, at today's prices"
+}
+
+test "a new pickup's tag is on no other bag at its stand" {
+  // In these tests a pickup's tag is its fan's name.
+  expect broken_rule("cy", db => order(edit db, caps_for("cy", 1))) is none
+  fan = each("ann", "bo")
+  expect broken_rule(fan, db => order(edit db, caps_for(fan, 1)))
+    == "a new pickup's tag is on no other bag at its stand"
+
+  var before = sample_state(0)
+  cancel(edit before, "di", 1, needs_put_back: true)
+  expect broken_from(before, "di", db => order(edit db, caps_for("di", 1)))
+    == "a new pickup's tag is on no other bag at its stand"
+}
+
+test "a fan adds at most 100 pickups in a day" {
+  var before = sample_state(0)
+  for n in 0..99 {
+    before.pickups.put("{n}", caps_for("ed", 1, status: :canceled(:by_fan)))
+  }
+
+  expect broken_from(before, "ed", db => order(edit db, caps_for("ed", 1))) is none
+
+  before.pickups.put("99", caps_for("ed", 1, status: :canceled(:by_fan)))
+  expect broken_from(before, "di", db => order(edit db, caps_for("di", 1))) is none
+  expect broken_from(before, "ed", db => order(edit db, caps_for("ed", 1)))
+    == "a fan adds at most 100 pickups in a day"
+}
+
+test "what was ordered never changes" {
+  rule = "what was ordered never changes"
+  changed = each(caps_for("ann", 1), caps_for("di", 2), caps_for("ann", 2, stand_id: "south"))
+  expect broken_rule("boss", db => db.pickups.put("ann's", changed)) == rule
+  expect broken_rule("ann", db => db.pickups.remove("ann's")) == rule
+}
+
 test "a pickup is set aside before it's collected, and is finished once" {
   rule = "a pickup is set aside before it's collected, and is finished once"
   expect broken_rule("ned", db => {
@@ -185,6 +291,20 @@ test "a pickup is set aside before it's collected, and is finished once" {
     db => db.pickups.put("cy's", caps_for("cy", 1, status: :collected(:card))),
   ) == rule
   expect broken_rule("ned", db => db.pickups.put("di's", caps_for("di", 1))) == rule
+}
+
+test "a reason for canceling fits how far the pickup got" {
+  rule = "a reason for canceling fits how far the pickup got"
+  ending = each(Status.canceled(:no_show), Status.canceled(:unprepared))
+  anns = caps_for("ann", 2, status: ending)
+  bos = caps_for("bo", 1, status: ending, needs_put_back: true)
+  if_waiting = broken_rule("ned", db => db.pickups.put("ann's", anns))
+  if_ready = broken_rule("ned", db => db.pickups.put("bo's", bos))
+  if ending is :canceled(:no_show) {
+    expect if_waiting == rule and if_ready is none
+  } else {
+    expect if_waiting is none and if_ready == rule
+  }
 }
 
 test "only its stand serves a pickup, and only it, its fan or a manager cancels one" {
@@ -220,82 +340,11 @@ test "a canceled bag is listed until its stand puts it back" {
   }
 }
 
-test "a reason for canceling fits how far the pickup got" {
-  rule = "a reason for canceling fits how far the pickup got"
-  ending = each(Status.canceled(:no_show), Status.canceled(:unprepared))
-  anns = caps_for("ann", 2, status: ending)
-  bos = caps_for("bo", 1, status: ending, needs_put_back: true)
-  if_waiting = broken_rule("ned", db => db.pickups.put("ann's", anns))
-  if_ready = broken_rule("ned", db => db.pickups.put("bo's", bos))
-  if ending is :canceled(:no_show) {
-    expect if_waiting == rule and if_ready is none
-  } else {
-    expect if_waiting is none and if_ready == rule
-  }
-}
-
-test "a fan orders only for themselves" {
-  rule = "a fan orders only for themselves"
-  expect broken_rule("di", db => order(edit db, caps_for("di", 1))) is none
-  expect broken_rule(each("ann", "boss"), db => order(edit db, caps_for("di", 1))) == rule
-  expect broken_rule("di", db => order(edit db, caps_for("di", 1, status: :ready))) == rule
-}
-
-test "an order is of goods that an open stand offers, at today's prices" {
-  var before = sample_state(0)
-  expect broken_from(before, "di", db => order(edit db, caps_for("di", 1))) is none
-  match each("closed", "gone", "recount", "unlisted", "off sale", "size", "price", "name") {
-    "closed" => before.stands.put("north", Stand { name: "North", section: 101, is_open: false })
-    "gone" => before.stands.remove("north")
-    "recount" => mark_caps(edit before, true)
-    "unlisted" => before.products.remove("cap")
-    "off sale" => before.products.put("cap", Product { ..cap, is_on_sale: false })
-    "size" => before.products.put("cap", Product { ..cap, sizes: [:m] })
-    "price" => before.products.put("cap", Product { ..cap, price: 26 })
-    else => before.products.put("cap", Product { ..cap, name: "Hat" })
-  }
-
-  expect broken_from(before, "di", db => order(edit db, caps_for("di", 1)))
-    == "an order is of goods that an open stand offers, at today's prices"
-}
+// ## Codes
 
 test "a new pickup has a code" {
   expect broken_rule("di", db => db.pickups.put("new", caps_for("di", 1)))
     == "a new pickup has a code"
-}
-
-test "a new pickup's tag is on no other bag at its stand" {
-  // In these tests a pickup's tag is its fan's name.
-  expect broken_rule("cy", db => order(edit db, caps_for("cy", 1))) is none
-  fan = each("ann", "bo")
-  expect broken_rule(fan, db => order(edit db, caps_for(fan, 1)))
-    == "a new pickup's tag is on no other bag at its stand"
-
-  var before = sample_state(0)
-  cancel(edit before, "di", 1, needs_put_back: true)
-  expect broken_from(before, "di", db => order(edit db, caps_for("di", 1)))
-    == "a new pickup's tag is on no other bag at its stand"
-}
-
-test "a fan adds at most 100 pickups in a day" {
-  var before = sample_state(0)
-  for n in 0..99 {
-    before.pickups.put("{n}", caps_for("ed", 1, status: :canceled(:by_fan)))
-  }
-
-  expect broken_from(before, "ed", db => order(edit db, caps_for("ed", 1))) is none
-
-  before.pickups.put("99", caps_for("ed", 1, status: :canceled(:by_fan)))
-  expect broken_from(before, "di", db => order(edit db, caps_for("di", 1))) is none
-  expect broken_from(before, "ed", db => order(edit db, caps_for("ed", 1)))
-    == "a fan adds at most 100 pickups in a day"
-}
-
-test "what was ordered never changes" {
-  rule = "what was ordered never changes"
-  changed = each(caps_for("ann", 1), caps_for("di", 2), caps_for("ann", 2, stand_id: "south"))
-  expect broken_rule("boss", db => db.pickups.put("ann's", changed)) == rule
-  expect broken_rule("ann", db => db.pickups.remove("ann's")) == rule
 }
 
 test "only the fan sets their code" {
@@ -349,32 +398,6 @@ test "nothing is handed over without the fan's code" {
       else => db.codes_given.put("bo's", code_for("bo", "5678"))
     }
   }) == rule
-}
-
-test "a stand stays where fans were sent" {
-  rule = "a stand stays where fans were sent"
-  moved = Stand { name: "Moved", section: 105 }
-  expect broken_rule("boss", db => db.stands.put("south", moved)) is none
-  expect broken_rule("boss", db => db.stands.put("north", moved)) == rule
-  expect broken_rule("boss", db => db.stands.remove("north")) == rule
-  expect broken_rule("boss", db => { db.ring = Ring { last: 140 } }) == rule
-}
-
-test "a stand that has had a pickup isn't removed" {
-  var before = sample_state(0)
-  expect broken_from(before, "boss", db => db.stands.remove("south")) is none
-  before.pickups.put("ed's", caps_for("ed", 1, status: :canceled(:by_fan), stand_id: "south"))
-  expect broken_from(before, "boss", db => db.stands.remove("south"))
-    == "a stand that has had a pickup isn't removed"
-}
-
-test "a stand never holds more than it has" {
-  rule = "a stand never holds more than it has"
-  expect broken_rule("di", db => order(edit db, caps_for("di", 2))) is none
-  expect broken_rule("di", db => order(edit db, caps_for("di", 3))) == rule
-  expect broken_rule("di", db => order(edit db, caps_for("di", 1, stand_id: "south"))) == rule
-  expect broken_rule("boss", db => recount_caps(edit db, 3)) is none
-  expect broken_rule("boss", db => recount_caps(edit db, 2)) == rule
 }
 
 // ## Sales
@@ -536,21 +559,6 @@ test "a void gives back what's still listed and hasn't been recounted" {
   } else {
     expect broken == "a void gives back what's still listed and hasn't been recounted"
   }
-}
-
-test "only a manager recounts, and it's never forgotten" {
-  rule = "only a manager recounts, and it's never forgotten"
-  expect broken_rule("ned", db => recount_caps(edit db, 5)) == rule
-  var before = sample_state(0)
-  recount_caps(edit before, 5)
-  expect broken_from(before, each("ned", "boss"), db => set_caps(edit db, 5)) == rule
-}
-
-test "a stand that has had a sale isn't removed" {
-  var before = sample_state(0)
-  before.sales.put("sale", Private("south", caps_sold(1, worker_id: "sue")))
-  expect broken_from(before, "boss", db => db.stands.remove("south"))
-    == "a stand that has had a sale isn't removed"
 }
 
 // ## Moves
