@@ -7,10 +7,11 @@ import ../share/plan
 import ../share/status { Status }
 import ./access { FansPickup }
 import ./account
+import ./holds
 import ./pickup
+import ./shelf_spec
 import ./stands
 import ./state { State }
-import ./holds
 
 pub data PickupRow {
   key id: Text,
@@ -59,7 +60,7 @@ export mutation cancel(staff: Staff, edit db: State, edit tx: Tx, ids: List<Text
       pickup.at_most_canceled(before.pickups.row(key), db.pickups.row(key), :by_manager, tx.now)
     }
 
-    invariant holds.stays_covered(before, db) and holds.counts_follow_goods(before, db, false)
+    invariant holds.stays_covered(before, db) and shelf_spec.counts_follow_goods(before, db, false)
 
     FansPickup { fan_id, saved } = access.any_pickup(before, staff, id)
     if not saved.status.is_open() { continue }

@@ -2,17 +2,19 @@
 import calls
 import server/backend { Tx, User }
 import server/private_rows { Private }
-import server/store
 import ../share/goods { Count, Sku }
 import ../share/plan { Line }
 import ../share/ring { Section }
 import ../share/status { Payment, Reason, Status }
 import ./access { FansPickup }
 import ./account
-import ./holds
-import ./pickup { Code, Pickup, ShelfKey, max_wrong_codes, shelf_key }
+import ./pickup { Code, Pickup, max_wrong_codes }
+import ./private_row { inside }
+import ./shelf { Shelf, shelf_key }
+import ./shelf_spec
+import ./shelves
 import ./stands
-import ./state { Shelf, State }
+import ./state { State }
 
 pub data Ticket {
   key id: Text,
@@ -99,7 +101,7 @@ export mutation hand_over(
   code: Digits,
   payment: Payment,
 ) -> Handover {
-  spec was = pickup.inside((old db).pickups.row(id))
+  spec was = inside((old db).pickups.row(id))
   spec is_right = (old db).pickups.row(id) is some(stored)
     and (old db).codes.row(id) == Private(stored.owner, Code { digits: code })
 
@@ -112,12 +114,12 @@ export mutation hand_over(
 
   // The right code always collects it, and no other does. No guess goes uncounted.
   claim if succeeds and is_right {
-    result is :collected and pickup.inside(db.pickups.row(id))?.status == :collected(payment)
+    result is :collected and inside(db.pickups.row(id))?.status == :collected(payment)
   }
 
   claim if succeeds and not is_right and was is some(it) {
     result is :wrong_code(_)
-      and pickup.inside(db.pickups.row(id)) == Pickup { ..it, wrong_codes: it.wrong_codes + 1 }
+      and inside(db.pickups.row(id)) == Pickup { ..it, wrong_codes: it.wrong_codes + 1 }
   }
 
   FansPickup { fan_id, saved } = access.stand_pickup(db, user, id)
@@ -134,39 +136,11 @@ export mutation hand_over(
     return :wrong_code(max_wrong_codes - wrong_codes)
   }
 
-  take_from_shelves(edit db.shelves, saved.stand_id, saved.lines)
+  shelves.take_goods(edit db.shelves, saved.stand_id, saved.lines)
   db.pickups.put(id, Private(fan_id, saved.with_status(:collected(payment), tx.now)))
   db.codes_given.put(id, Private(user.id, Code { digits: code }))
-  prove holds.counts_follow_goods(old db, db, false)
+  prove shelf_spec.counts_follow_goods(old db, db, false)
   :collected
-}
-
-pub fn take_from_shelves(edit shelves: store.Table<ShelfKey, Shelf>, stand_id: Str, lines: [Line]) {
-  claim are_taken(old shelves, shelves, stand_id, lines)
-
-  for done, line in lines {
-    invariant are_taken(old shelves, shelves, stand_id, lines[..done])
-
-    key = shelf_key(stand_id, line.sku)
-    shelf = shelves.get(key) else Shelf {}
-    on_hand = Count.of(shelf.on_hand - line.quantity) else panic("a stand has all that it holds")
-    shelves.put(key, Shelf { ..shelf, on_hand })
-  }
-}
-
-pub spec fn are_taken(
-  before: store.Table<ShelfKey, Shelf>,
-  after: store.Table<ShelfKey, Shelf>,
-  stand_id: Str,
-  lines: [Line],
-) -> Bool {
-  after.has_same_origin(before) and every id: Text {
-    every sku: Sku {
-      (before.row(shelf_key(id, sku))?.on_hand else 0)
-          - (after.row(shelf_key(id, sku))?.on_hand else 0)
-        == if id == stand_id { holds.quantity_in(lines, sku) } else { 0 }
-    }
-  }
 }
 
 export mutation cancel_no_show(user: User, edit db: State, edit tx: Tx, id: Text) {

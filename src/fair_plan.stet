@@ -4,16 +4,17 @@ import ../share/bag { BagLine }
 import ../share/goods { Sku }
 import ../share/plan { Line, Stop }
 import ../share/ring { Section }
-import ./holds { quantity_in }
-import ./pickup { shelf_key }
+import ./holds
 import ./routing
+import ./shelf { shelf_key }
+import ./shelf_spec { quantity_in }
 import ./state { State }
 
 // ## What a stand may promise
 
 pub spec fn can_spare(db: State, stand_id: Str, sku: Sku) -> Int {
   if db.shelves.row(shelf_key(stand_id, sku))?.needs_recount == true { return 0 }
-  holds.on_hand(db, stand_id, sku) - holds.promised(db, stand_id, sku)
+  shelf_spec.on_hand(db, stand_id, sku) - holds.promised(db, stand_id, sku)
 }
 
 pub spec fn is_on_sale(db: State, sku: Sku) -> Bool {

@@ -2,7 +2,7 @@
 // rules tell those two changes of count from any others.
 import server/store
 import ../share/goods { Sku }
-import ./pickup { ShelfKey, shelf_key }
+import ./shelf { ShelfKey, shelf_key }
 
 pub type MoveQuantity = Int where 1 <= it <= 99_999, "Enter a whole number from 1 to 99999."
 

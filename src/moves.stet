@@ -6,10 +6,11 @@ import ../share/goods { Count, ItemSize, Sku }
 import ../share/plan { item_name }
 import ./holds
 import ./move { Move, MoveQuantity }
-import ./pickup { ShelfKey, shelf_key }
 import ./products
+import ./shelf { Shelf, shelf_key }
+import ./shelf_spec
 import ./stands
-import ./state { Shelf, State }
+import ./state { State }
 
 // This has no counts, so a sale that's made while the form is open needn't stop the move.
 pub data MoveDetails {
@@ -61,7 +62,7 @@ spec fn moves_just(before: State, after: State, entered: MoveDetails) -> Bool {
   every id: Text {
     every sku: Sku {
       spec is_item = sku == Sku { product_id: entered.product_id, size: entered.size }
-      spec rise = holds.on_hand(after, id, sku) - holds.on_hand(before, id, sku)
+      spec rise = shelf_spec.on_hand(after, id, sku) - shelf_spec.on_hand(before, id, sku)
       spec is_rise_right = if is_item and id == entered.from_id {
         rise == -Int(entered.quantity)
       } else if is_item and id == entered.to_id {
@@ -78,7 +79,7 @@ spec fn moves_just(before: State, after: State, entered: MoveDetails) -> Bool {
 }
 
 spec fn between_both(db: State, entered: MoveDetails, sku: Sku) -> Int {
-  holds.on_hand(db, entered.from_id, sku) + holds.on_hand(db, entered.to_id, sku)
+  shelf_spec.on_hand(db, entered.from_id, sku) + shelf_spec.on_hand(db, entered.to_id, sku)
 }
 
 // Returns the shelf as it would be with that many fewer, unless it can't spare them.

@@ -6,6 +6,7 @@ import ../share/status { Status }
 import ./access
 import ./orders
 import ./pickup { Pickup }
+import ./private_row { inside }
 import ./stands
 import ./state { State }
 
@@ -87,7 +88,7 @@ fn with_codes(db: State, user: User, order: MyOrder) -> MyOrder {
 pub spec fn is_own(db: State, user_id: Str, order: MyOrder) -> Bool {
   every part in order.pickups {
     db.pickups.row(part.id)?.owner == user_id
-      and pickup.inside(db.pickups.row(part.id)) is some(saved)
+      and inside(db.pickups.row(part.id)) is some(saved)
       and part.stop.stand_id == saved.stand_id
       and part.stop.lines == saved.lines
       and part.status == saved.status
@@ -102,10 +103,6 @@ spec fn with_own_code(db: State, user_id: Str, part: MyPickup) -> MyPickup {
   spec row = db.codes.row(part.id)
   MyPickup {
     ..part,
-    code: if part.status.is_open() and row?.owner == user_id {
-      pickup.inside(row)?.digits
-    } else {
-      none
-    },
+    code: if part.status.is_open() and row?.owner == user_id { inside(row)?.digits } else { none },
   }
 }

@@ -12,6 +12,8 @@ import ./fair_plan
 import ./holds
 import ./pickup { Code, Pickup }
 import ./planning { Request }
+import ./private_row { inside }
+import ./shelf_spec
 import ./state { State }
 import ./tags
 
@@ -56,7 +58,8 @@ NewOrder is backend.Change {
           and (any id: Text { is_added(old db, db, id, tx.user_id, stop) })
           and every sku: Sku {
             holds.promised(db, stop.stand_id, sku)
-              == holds.promised(old db, stop.stand_id, sku) + holds.quantity_in(stop.lines, sku)
+              == holds.promised(old db, stop.stand_id, sku)
+                + shelf_spec.quantity_in(stop.lines, sku)
           }
       }
     }
@@ -64,7 +67,7 @@ NewOrder is backend.Change {
     // It has the id that its bag gives it, which no earlier order has. So a bag is ordered once.
     claim if succeeds {
       (@id is none or @id == result) and every id: Text {
-        if pickup.inside(db.pickups.row(id)) is some(saved) {
+        if inside(db.pickups.row(id)) is some(saved) {
           (saved.order_id == result) == ((old db).pickups.row(id) is none)
         }
       }
@@ -82,7 +85,7 @@ NewOrder is backend.Change {
     }
 
     claim if succeeds {
-      holds.stays_covered(old db, db) and holds.counts_follow_goods(old db, db, false)
+      holds.stays_covered(old db, db) and shelf_spec.counts_follow_goods(old db, db, false)
     }
 
     order_id = @id else tx.new_id()
@@ -149,7 +152,7 @@ spec fn is_added(before: State, after: State, id: Str, fan_id: Str, stop: Stop) 
     and before.codes.row(id) is none
     and after.pickups.row(id)?.owner == fan_id
     and after.codes.row(id)?.owner == fan_id
-    and pickup.inside(after.pickups.row(id)) is some(saved)
+    and inside(after.pickups.row(id)) is some(saved)
     and saved.stand_id == stop.stand_id
     and saved.lines == stop.lines
     and saved.status is :waiting
@@ -172,7 +175,7 @@ export mutation cancel(user: User, edit db: State, edit tx: Tx, order_id: Text) 
           or identical(before.pickups.row(key), db.pickups.row(key)))
     }
 
-    invariant holds.stays_covered(before, db) and holds.counts_follow_goods(before, db, false)
+    invariant holds.stays_covered(before, db) and shelf_spec.counts_follow_goods(before, db, false)
 
     saved = access.own_pickup(before, user, id)
     if not saved.status.is_open() { continue }

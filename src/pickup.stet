@@ -3,10 +3,11 @@
 import calls
 import server/private_rows { Private }
 import server/store
-import ../share/goods { Sku }
 import ../share/plan { Line }
 import ../share/ring { Section }
 import ../share/status { Reason, Status }
+import ./private_row { inside }
+import ./shelf { ShelfKey, shelf_key }
 
 // `tag` is a few letters to write on the bag. It isn't a secret.
 pub data Pickup {
@@ -42,10 +43,6 @@ pub fn Pickup.with_status(self, next: Status, now: Moment) -> Pickup {
 
 // What a fan says at the counter, to show that a pickup is theirs.
 pub data Code { digits: Text }
-
-pub type ShelfKey = (Text, Text, Text)
-
-pub fn shelf_key(stand_id: Str, sku: Sku) -> ShelfKey { (stand_id, sku.product_id, sku.size.name) }
 
 // The store works these out from the pickups. So `held` is no separate count that could drift, and
 // goods are released by the very edit that finishes their pickup.
@@ -117,12 +114,6 @@ pub PickupIndexes is store.Indexes<Text, Private<Pickup>> {
       @held.add_amount(shelf_key(pickup.stand_id, line.sku), line.quantity)
     }
   }
-}
-
-// What's in a row, for a claim. Code has to ask access.stet.
-pub spec fn inside<T: Copy>(row: Private<T>?) -> T? {
-  stored = try row
-  stored.read(private_rows.read_as(stored.owner))
 }
 
 pub spec fn is_open_at(row: Private<Pickup>?, stand_id: Str) -> Bool {

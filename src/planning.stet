@@ -6,8 +6,9 @@ import ../share/goods { Sku }
 import ../share/plan { Line, Plan, Stop }
 import ../share/ring { Section }
 import ./fair_plan { asked_for, can_fill, can_fill_together, can_spare, is_as_listed }
-import ./holds { quantity_in }
+import ./holds
 import ./routing { Supplier }
+import ./shelf_spec { quantity_in }
 import ./splitting { are_different_items, are_for, is_share, split_lines }
 import ./stands
 import ./state { Product, Stand, State }
@@ -57,7 +58,7 @@ pub fn plan_for(db: State, request: Request, tally: Tally) -> Plan {
       every sku: Sku {
         quantity_in(stop.lines, sku) == 0
           or quantity_in(stop.lines, sku) + holds.promised(db, stop.stand_id, sku)
-            <= holds.on_hand(db, stop.stand_id, sku)
+            <= shelf_spec.on_hand(db, stop.stand_id, sku)
       }
     }
   }

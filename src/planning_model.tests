@@ -7,9 +7,10 @@ import ../share/goods { Sku }
 import ../share/plan { Plan }
 import ../share/ring { Ring }
 import ../share/status { Status }
-import ./pickup { Pickup, shelf_key }
+import ./pickup { Pickup }
 import ./planning { Request }
-import ./state { Product, Shelf, Stand, State }
+import ./shelf { Shelf, shelf_key }
+import ./state { Product, Stand, State }
 
 // ## The search
 

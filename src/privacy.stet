@@ -12,6 +12,7 @@ import ./my_orders { MyOrder }
 import ./overview
 import ./pickup { Code, Pickup }
 import ./planning { Request }
+import ./private_row { inside }
 import ./products
 import ./sales
 import ./shop
@@ -229,7 +230,7 @@ pub fn worker_sees_own_stand(db: State, user: User) -> Board {
 
 // Whether a ticket shows a pickup at the stand where this user works, as it was saved.
 spec fn is_at_own_stand(db: State, user_id: Str, shown: Ticket) -> Bool {
-  pickup.inside(db.pickups.row(shown.id)) is some(saved)
+  inside(db.pickups.row(shown.id)) is some(saved)
     and db.postings.row(user_id) == saved.stand_id
     and shown.lines == saved.lines
     and shown.status == saved.status

@@ -1,7 +1,7 @@
 // What the rules on every subject share.
 import server/private_rows { Private }
 import ../share/plan { Line }
-import ./pickup { shelf_key }
+import ./shelf { shelf_key }
 import ./state { State }
 
 // Who is making a change. `stand_id` is where they work.

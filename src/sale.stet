@@ -4,7 +4,7 @@ import server/store
 import ../share/goods { Sku }
 import ../share/plan { Line }
 import ../share/status { Payment }
-import ./pickup { ShelfKey, shelf_key }
+import ./shelf { ShelfKey, shelf_key }
 
 pub data Sale {
   worker_id: Text,

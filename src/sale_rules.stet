@@ -2,9 +2,9 @@
 import server/private_rows { Private }
 import server/saved_state { Tx }
 import ../share/plan { Line }
-import ./holds
 import ./rule_parts { Actor, contents, is_on_offer }
 import ./sale { Sale }
+import ./shelf_spec
 import ./state { State }
 
 // These are kept apart from the limits that the mutations use.
@@ -82,7 +82,7 @@ pub fn check_voiding(before: State, after: State, actor: Actor, edit tx: Tx) {
     after.sales.all_changes(before.sales, (_, was, now) => returns_right_goods(before, was, now)),
   )
   if not tx.skips_proof {
-    proved require holds.voids_return_dues(before, after)
+    proved require shelf_spec.voids_return_dues(before, after)
   }
 }
 

@@ -3,18 +3,16 @@ import calls
 import fields
 import server/backend { Now, Staff, Tx, User }
 import server/private_rows { Private }
-import server/store
 import ../share/goods { Count, Sku, Usd }
 import ../share/plan { Line }
 import ../share/status { Payment }
 import ./access { StandsSale }
 import ./account
-import ./counter
-import ./holds
-import ./pickup { ShelfKey, shelf_key }
 import ./sale { Sale, Void }
+import ./shelf_spec
+import ./shelves
 import ./stands
-import ./state { Shelf, State }
+import ./state { State }
 
 // `voided_by` is a name.
 pub data SaleRow {
@@ -84,10 +82,10 @@ export mutation void(user: User, edit db: State, edit tx: Tx, id: Text) -> List<
   StandsSale { stand_id, saved } = access.sale_to_void(db, user, id, tx.now)
   if saved.voided is not none { fail calls.invalid("This sale has already been voided.") }
   returned = goods_to_return(db, stand_id, saved)
-  return_to_shelves(edit db.shelves, stand_id, returned)
+  shelves.return_goods(edit db.shelves, stand_id, returned)
   voided = Void { user_id: user.id, at: tx.now, returned }
   db.sales.put(id, Private(stand_id, Sale { ..saved, voided }))
-  prove holds.counts_follow_goods(old db, db, false)
+  prove shelf_spec.counts_follow_goods(old db, db, false)
   names_left_out(saved.lines, returned)
 }
 
@@ -99,7 +97,7 @@ fn names_left_out(sold: [Line], returned: [Line]) -> List<Text> {
 
 fn goods_to_return(db: State, stand_id: Str, sold: Sale) -> List<Line> {
   claim every sku: Sku {
-    holds.quantity_in(result, sku) == holds.due_back(db, stand_id, sold, sku)
+    shelf_spec.quantity_in(result, sku) == shelf_spec.due_back(db, stand_id, sold, sku)
   }
 
   sold.lines.filter(line => can_return(db, stand_id, sold, line))
@@ -109,30 +107,4 @@ fn can_return(db: State, stand_id: Str, sold: Sale, line: Line) -> Bool {
   is_listed =
     db.products.get(line.sku.product_id) is some(product) and product.sizes.has(line.sku.size)
   is_listed and sold.recounts.has((line.sku, db.shelf(stand_id, line.sku).recounts))
-}
-
-fn return_to_shelves(edit shelves: store.Table<ShelfKey, Shelf>, stand_id: Str, lines: [Line]) {
-  // Taking the lines again would bring the counts back to where they were.
-  claim counter.are_taken(shelves, old shelves, stand_id, lines)
-  claim keep_recounts_and_reports(old shelves, shelves)
-
-  for done, line in lines {
-    invariant counter.are_taken(shelves, old shelves, stand_id, lines[..done])
-    invariant keep_recounts_and_reports(old shelves, shelves)
-
-    key = shelf_key(stand_id, line.sku)
-    shelf = shelves.get(key) else Shelf {}
-    on_hand = Count.of(shelf.on_hand + line.quantity) else panic("a move leaves room for voids")
-    shelves.put(key, Shelf { ..shelf, on_hand, voids: shelf.voids + 1 })
-  }
-}
-
-spec fn keep_recounts_and_reports(
-  before: store.Table<ShelfKey, Shelf>,
-  after: store.Table<ShelfKey, Shelf>,
-) -> Bool {
-  after.has_same_origin(before) and every key: ShelfKey {
-    (after.row(key)?.recounts else 0) == (before.row(key)?.recounts else 0)
-      and (after.row(key)?.needs_recount == true) == (before.row(key)?.needs_recount == true)
-  }
 }

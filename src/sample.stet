@@ -3,8 +3,8 @@ import calls
 import server/backend { Staff, Tx }
 import ../share/goods { Count, ItemSize, Sku }
 import ../share/ring { Ring }
-import ./pickup { shelf_key }
-import ./state { Product, Shelf, Stand, State }
+import ./shelf { Shelf, shelf_key }
+import ./state { Product, Stand, State }
 
 const sample_stands: List<Stand> = [
   Stand { name: "North Team Store", section: 101 },

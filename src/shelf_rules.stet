@@ -2,11 +2,12 @@
 import server/private_rows { Private }
 import server/saved_state { Tx }
 import ../share/plan { Line }
-import ./holds
 import ./move { Move }
-import ./pickup { Pickup, ShelfKey, shelf_key }
+import ./pickup { Pickup }
 import ./rule_parts { Actor, contents }
 import ./sale { Sale }
+import ./shelf { ShelfKey, shelf_key }
+import ./shelf_spec
 import ./state { State }
 
 pub fn check_counts(before: State, after: State, actor: Actor, edit tx: Tx) {
@@ -15,7 +16,7 @@ pub fn check_counts(before: State, after: State, actor: Actor, edit tx: Tx) {
     counts_add_up(before, after, actor.is_manager),
   )
   if not tx.skips_proof {
-    proved require holds.counts_follow_goods(before, after, actor.is_manager)
+    proved require shelf_spec.counts_follow_goods(before, after, actor.is_manager)
   }
 
   reports_wait = tx.keeps_rule(

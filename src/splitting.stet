@@ -2,8 +2,8 @@
 import ../share/bag { BagLine, Quantity }
 import ../share/goods { Sku }
 import ../share/plan { Line }
-import ./holds { quantity_in }
 import ./routing { Supplier }
+import ./shelf_spec { quantity_in }
 
 // Returns what the first stand of a pair supplies, and what the second does.
 pub fn split_lines(wanted: [BagLine], lines: [Line], first: Supplier) -> (List<Line>, List<Line>) {

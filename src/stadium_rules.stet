@@ -1,6 +1,6 @@
 // What `State.rules` asks of a change to the sections, the stands, the products or the people.
 import server/saved_state { Tx }
-import ./holds
+import ./pickup
 import ./rule_parts { Actor }
 import ./state { State }
 
@@ -36,7 +36,7 @@ fn is_same_stadium(before: State, after: State) -> Bool {
 pub fn check_stands_stay(before: State, after: State, edit tx: Tx) {
   tx.guard_rule("a stand stays where fans were sent", moves_no_busy_stand(before, after))
   if not tx.skips_proof {
-    proved require holds.stands_stay_put(before, after)
+    proved require stands_stay_put(before, after)
   }
 
   // Pickups and sales can't be listed if one's stand has gone.
@@ -63,6 +63,19 @@ fn moves_no_busy_stand(before: State, after: State) -> Bool {
   stands.all_changes(before.stands, (id, was, now) => {
     was?.section == now?.section or not after.has_open_pickups(id)
   }) and (ring == before.ring or not stands.all().keys().any(id => after.has_open_pickups(id)))
+}
+
+// Whether each stand that holds something for a fan is still where they were sent. This is for the
+// proof, and doesn't use the guard above or its index.
+spec fn stands_stay_put(before: State, after: State) -> Bool {
+  every stand_id: Text {
+    every id: Text {
+      if pickup.is_open_at(after.pickups.row(id), stand_id)
+          and before.stands.row(stand_id) is some(stand) {
+        after.ring == before.ring and after.stands.row(stand_id)?.section == stand.section
+      }
+    }
+  }
 }
 
 // `State.invariants` guards and proves this.

@@ -7,6 +7,7 @@ import ../share/goods { Sku }
 import ../share/ring { Ring, Section }
 import ./holds
 import ./pickup
+import ./shelf { ShelfKey }
 import ./state { Name, Stand, State }
 
 pub data StandDetails { name: Name, section: Section, is_open: Bool = true }
@@ -86,7 +87,7 @@ export mutation remove(_: Staff, edit db: State, seen: Seen<ListedStand>) {
   check_never_used(db, id)
   for key in db.shelves.all().under(id).keys() {
     invariant holds.stays_covered(old db, db)
-    invariant every other: pickup.ShelfKey {
+    invariant every other: ShelfKey {
       db.shelves.row(other) == (old db).shelves.row(other)
         or (other.0 == id and db.shelves.row(other) is none)
     }

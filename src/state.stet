@@ -10,12 +10,14 @@ import ./code_rules
 import ./holds
 import ./move { Move, MoveIndexes }
 import ./move_rules
-import ./pickup { Code, Pickup, PickupIndexes, ShelfKey, shelf_key }
+import ./pickup { Code, Pickup, PickupIndexes }
 import ./pickup_rules
+import ./private_row { inside }
 import ./roles { Role }
 import ./rule_parts { Actor }
 import ./sale { Sale, SaleIndexes }
 import ./sale_rules
+import ./shelf { Shelf, Shelves, shelf_key }
 import ./shelf_rules
 import ./stadium_rules
 
@@ -38,24 +40,13 @@ pub data Product {
   is_on_sale: Bool = true,
 }
 
-// What one stand has of one size of a product, including what it holds for fans. It needs a recount
-// once a worker has failed to find one. Only `stock.recount` adds to `recounts`, which is how the
-// rules tell a recount from any other change that a manager makes. `voids` is how many voids have
-// added to it.
-pub data Shelf {
-  on_hand: Count = 0,
-  needs_recount: Bool = false,
-  recounts: Int = 0,
-  voids: Int = 0,
-}
-
 pub type State {
   pub ring: Ring = Ring {},
   pub names: store.Table<Text, UserName> = store.Table(),  // by user id
   pub stands: store.Table<Text, Stand> = store.Table(),
   pub postings: store.Table<Text, Text> = store.Table(),  // each worker's stand, by user id
   pub products: store.Table<Text, Product> = store.Table(),
-  pub shelves: store.Table<ShelfKey, Shelf> = store.Table(),
+  pub shelves: Shelves = store.Table(),
 
   // The fan owns both of these, and access.stet says who else may look inside a pickup.
   pub pickups: store.Table<Text, Private<Pickup>, store.InMemory, PickupIndexes> = store.Table(),
@@ -112,7 +103,7 @@ pub fn State.has_open_pickups(self, stand_id: Str) -> Bool {
 }
 
 pub fn State.has_order(self, order_id: Str) -> Bool {
-  claim result or every id: Text { pickup.inside(@pickups.row(id))?.order_id != order_id }
+  claim result or every id: Text { inside(@pickups.row(id))?.order_id != order_id }
 
   not @pickups.all_with_key(it => it.order, order_id).keys().is_empty()
 }

@@ -5,10 +5,10 @@ import server/backend { Staff }
 import ../share/goods { Count, ItemSize, Sku }
 import ../share/plan { item_name }
 import ./holds
-import ./pickup { ShelfKey, shelf_key }
 import ./products { ListedProduct, ProductDetails }
+import ./shelf { Shelf, ShelfKey, shelf_key }
 import ./stands { ListedStand }
-import ./state { Shelf, State }
+import ./state { State }
 
 // This has all that a save overwrites. So a form's save is stopped if any of it has changed unseen.
 // `is_confirmed` is the manager's word that a reported size's count is right. It's never saved.

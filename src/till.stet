@@ -9,12 +9,13 @@ import ../share/plan { Line }
 import ../share/selling { terms_changed }
 import ../share/status { Payment }
 import ./access
-import ./counter
 import ./fair_plan
 import ./holds
-import ./pickup
+import ./private_row { inside }
 import ./products
 import ./sale { Sale }
+import ./shelf_spec
+import ./shelves
 import ./stands
 import ./state { Product, State }
 
@@ -76,7 +77,7 @@ export mutation sell(
   claim if succeeds {
     (old db).sales.row(result) is none
       and db.sales.row(result)?.owner == basket.stand_id
-      and pickup.inside(db.sales.row(result)) is some(saved)
+      and inside(db.sales.row(result)) is some(saved)
       and saved.lines == basket.lines
       and saved.payment == payment
   }
@@ -84,7 +85,7 @@ export mutation sell(
   // It takes nothing that a fan is waiting for.
   claim if succeeds {
     every line in basket.lines {
-      holds.quantity_in(basket.lines, line.sku)
+      shelf_spec.quantity_in(basket.lines, line.sku)
         <= fair_plan.can_spare(old db, basket.stand_id, line.sku)
     }
   }
@@ -106,9 +107,9 @@ export mutation sell(
   id = tx.new_id()
   recounts = lines.map(line => (line.sku, db.shelf(stand_id, line.sku).recounts))
   sold = Sale { worker_id: user.id, lines, payment, sold_at: tx.now, recounts }
-  counter.take_from_shelves(edit db.shelves, stand_id, lines)
+  shelves.take_goods(edit db.shelves, stand_id, lines)
   db.sales.insert(id, Private(stand_id, sold))
-  prove holds.counts_follow_goods(old db, db, false)
+  prove shelf_spec.counts_follow_goods(old db, db, false)
   id
 }
 
