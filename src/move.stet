@@ -8,11 +8,12 @@ pub type MoveQuantity = Int where 1 <= it <= 99_999, "Enter a whole number from 
 
 pub data Move { sku: Sku, from_id: Text, to_id: Text, quantity: MoveQuantity }
 
-pub data MoveIndexes { shelf: store.Index<ShelfKey> }
+// A move is an event at both of its shelves.
+pub data MoveIndexes { shelf_events: store.Index<ShelfKey> }
 
 pub MoveIndexes is store.Indexes<Text, Move> {
   fn add_keys(edit self, _id: Text, moved: Move) {
-    @shelf.add(shelf_key(moved.from_id, moved.sku))
-    @shelf.add(shelf_key(moved.to_id, moved.sku))
+    @shelf_events.add_amount(shelf_key(moved.from_id, moved.sku), 1)
+    @shelf_events.add_amount(shelf_key(moved.to_id, moved.sku), 1)
   }
 }

@@ -41,6 +41,11 @@ pub fn Pickup.with_status(self, next: Status, now: Moment) -> Pickup {
   Pickup { ..self, status: next, status_at: now, needs_put_back }
 }
 
+// Whether it was canceled because this line's item couldn't be found. The saved reason has only the
+// item's label, for people to read. If two lines share a label then both match, which at worst
+// stops a count that wasn't late.
+fn Pickup.reports_missing(self, line: Line) -> Bool { @status == :canceled(:missing(line.label())) }
+
 // What a fan says at the counter, to show that a pickup is theirs.
 pub data Code { digits: Text }
 
@@ -58,7 +63,7 @@ pub data PickupIndexes {
   finished_at_stand: store.Index<(Text, Moment)>,
   collected_at_stand: store.Index<(Text, Moment)>,
   held: store.Index<ShelfKey>,
-  handed_over_or_missing: store.Index<ShelfKey>,
+  shelf_events: store.Index<ShelfKey>,  // each line that was handed over or reported missing
 }
 
 pub PickupIndexes is store.Indexes<Text, Private<Pickup>> {
@@ -88,8 +93,8 @@ pub PickupIndexes is store.Indexes<Text, Private<Pickup>> {
       }
 
       for line in pickup.lines {
-        if pickup.status is :collected(_) or pickup.status == :canceled(:missing(line.label())) {
-          @handed_over_or_missing.add(shelf_key(pickup.stand_id, line.sku))
+        if pickup.status is :collected(_) or pickup.reports_missing(line) {
+          @shelf_events.add_amount(shelf_key(pickup.stand_id, line.sku), 1)
         }
       }
 

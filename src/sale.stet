@@ -22,13 +22,12 @@ pub data Sale {
 pub data Void { user_id: Text, at: Moment, returned: List<Line> }
 
 // `voidable` adds up the goods in sales that aren't voided, by their shelf and its `recounts` then.
-// `not_returned` has the lines that a void left off the counts.
+// A sale is an event at each of its shelves, and its void is another, whatever that gives back.
 pub data SaleIndexes {
   stand: store.Index<Text>,
   sold_at_stand: store.Index<(Text, Moment)>,
   voidable: store.Index<(ShelfKey, Int)>,
-  shelf: store.Index<ShelfKey>,
-  not_returned: store.Index<ShelfKey>,
+  shelf_events: store.Index<ShelfKey>,
 }
 
 pub SaleIndexes is store.Indexes<Text, Private<Sale>> {
@@ -38,10 +37,9 @@ pub SaleIndexes is store.Indexes<Text, Private<Sale>> {
     sold = stored.read_for_index(@stand)
     @stand.add(stored.owner)
     @sold_at_stand.add((stored.owner, sold.sold_at))
+    events: Size = if sold.voided is none { 1 } else { 2 }
     for line in sold.lines {
-      key = shelf_key(stored.owner, line.sku)
-      @shelf.add(key)
-      if sold.voided is some(void) and not void.returned.has(line) { @not_returned.add(key) }
+      @shelf_events.add_amount(shelf_key(stored.owner, line.sku), events)
     }
 
     if sold.voided is not none { return }

@@ -3,14 +3,11 @@ import server/store
 import ../share/goods { Count, Sku }
 
 // It needs a recount once a worker has failed to find one. Only `stock.recount` adds to `recounts`,
-// which is how the rules tell a recount from any other change that a manager makes. `voids` is how
-// many voids have added to it.
-pub data Shelf {
-  on_hand: Count = 0,
-  needs_recount: Bool = false,
-  recounts: Int = 0,
-  voids: Int = 0,
-}
+// which is how the rules tell a recount from any other change that a manager makes.
+pub data Shelf { on_hand: Count = 0, needs_recount: Bool = false, recounts: Int = 0 }
+
+// Earlier releases counted some voids here. The sales have a record of them all.
+pub Shelf is store.Row { removed = ["voids"] }
 
 // The stand's id, the product's id and the size's name.
 pub type ShelfKey = (Text, Text, Text)

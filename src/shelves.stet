@@ -29,6 +29,6 @@ pub fn return_goods(edit shelves: Shelves, stand_id: Str, lines: [Line]) {
     key = shelf_key(stand_id, line.sku)
     shelf = shelves.get(key) else Shelf {}
     on_hand = Count.of(shelf.on_hand + line.quantity) else panic("a move leaves room for voids")
-    shelves.put(key, Shelf { ..shelf, on_hand, voids: shelf.voids + 1 })
+    shelves.put(key, Shelf { ..shelf, on_hand })
   }
 }

@@ -84,16 +84,16 @@ pub fn State.voidable(self, stand_id: Str, sku: Sku) -> Size {
   @sales.sum_by(it => it.voidable, (shelf_key(stand_id, sku), @shelf(stand_id, sku).recounts))
 }
 
-// How many handovers, reports, sales, voids, moves and recounts a shelf has had. Their records are
-// kept for good, so each makes this rise, even if it leaves the shelf looking as it did.
+// How many handovers, reports, sales, voids, moves and recounts a shelf has had. Each makes this
+// rise, even if it leaves the shelf looking as it did. A recount has no row of its own, so the
+// shelf counts those. Every other event's row is kept for good, and adds to its table's
+// `shelf_events`.
 pub fn State.events(self, stand_id: Str, sku: Sku) -> Int {
-  (key, shelf) = (shelf_key(stand_id, sku), @shelf(stand_id, sku))
-  voids = shelf.voids + @sales.count_by(it => it.not_returned, key)
-  shelf.recounts
-    + voids
-    + @sales.count_by(it => it.shelf, key)
-    + @pickups.count_by(it => it.handed_over_or_missing, key)
-    + @moves.count_by(it => it.shelf, key)
+  key = shelf_key(stand_id, sku)
+  (@shelves.get(key)?.recounts else 0)
+    + @pickups.sum_by(it => it.shelf_events, key)
+    + @sales.sum_by(it => it.shelf_events, key)
+    + @moves.sum_by(it => it.shelf_events, key)
 }
 
 pub fn State.has_open_pickups(self, stand_id: Str) -> Bool {

@@ -119,8 +119,7 @@ export mutation recount(
     if count.on_hand == saved[i].on_hand and not count.is_confirmed { continue }
     sku = Sku { product_id, size: count.size }
     check_covers_holds(db, stand_id, sku, count.on_hand)
-    Shelf { recounts, voids, .. } = db.shelf(stand_id, sku)
-    counted = Shelf { on_hand: count.on_hand, recounts: recounts + 1, voids }
+    counted = Shelf { on_hand: count.on_hand, recounts: db.shelf(stand_id, sku).recounts + 1 }
     db.shelves.put(shelf_key(stand_id, sku), counted)
   }
 
