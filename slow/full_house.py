@@ -21,7 +21,10 @@ PASSWORD = "a-password"
 FANS = 5000
 SALES = 1000
 ROUND_TRIPS = 10000
-FULL_COUNT = {"was": [{"size": "m", "on_hand": 0}], "now": [{"size": "m", "on_hand": 99999}]}
+FULL_COUNT = {
+    "was": {"sizes": [{"size": "m", "on_hand": 0}]},
+    "now": {"sizes": [{"size": "m", "on_hand": 99999}]},
+}
 
 
 class Client:

@@ -10,7 +10,7 @@ import ./main { play }
 import ./moves { moving, open_for_moves }
 import ./my_orders { MyPickup }
 import ./products { edit_product }
-import ./stock { SizeCount, report_missing, saved_counts, set_count }
+import ./stock { ProductCounts, entering, report_missing, saved_counts, set_count }
 import ./till { sell_to_walk_up }
 import ./two_stands { TwoStands }
 import ./sales
@@ -52,8 +52,8 @@ test "an old form's confirmation doesn't clear a report that came after someone 
     opened = saved_counts(manager, a, medium.product_id)
     set_count(manager, a, medium, 3, is_confirmed: true)
     report_missing(venue, "bo", medium)
-    ticked = opened.map(it => SizeCount { ..it, is_confirmed: it.size is :m })
-    expect manager.send(Server.stock.recount(a, medium.product_id, Edit.of(opened, ticked))) fails e
+    ticked = entering(opened, :m, 3, is_confirmed: true)
+    expect manager.send(Server.stock.recount(a, medium.product_id, ticked)) fails e
       and e.code == "changed_elsewhere"
     expect venue.free() == [5, 0, 20]
   })
@@ -145,7 +145,7 @@ fn begin_day(pickups: Int) -> Day {
 // Returns false if it can't happen now.
 fn Day.play_out(edit self, event: Event) -> Bool {
   TwoStands { manager, a, b, eve, sue, large, .. } = copy @venue
-  saved = saved_counts(manager, a, large.product_id)[2]
+  saved = saved_counts(manager, a, large.product_id).sizes[2]
   match event {
     :report => eve.send(Server.counter.cancel_missing(@next_pickup().id, large))
     :confirm => set_count(manager, a, large, saved.on_hand, is_confirmed: true)
@@ -179,7 +179,7 @@ fn Day.next_pickup(edit self) -> MyPickup {
 }
 
 // This enters nothing, so it changes nothing if it goes through.
-fn is_stopped(venue: TwoStands, opened: List<SizeCount>) -> Bool {
+fn is_stopped(venue: TwoStands, opened: ProductCounts) -> Bool {
   saving = Server.stock.recount(venue.a, venue.large.product_id, Edit.of(opened, opened))
   _ = venue.manager.send(saving) catch e {
     expect e.code == "changed_elsewhere"
@@ -193,7 +193,7 @@ fn is_stopped(venue: TwoStands, opened: List<SizeCount>) -> Bool {
 fn check_every_form(events: [Event]) {
   play(() => {
     var day = begin_day(events.count(it => it is :report | :handover | :no_show))
-    var forms = List<(List<SizeCount>, Bool)>()
+    var forms = List<(ProductCounts, Bool)>()
     for event in events {
       forms.push((saved_counts(day.venue.manager, day.venue.a, day.venue.large.product_id), false))
       is_news = day.play_out(event) and event.is_news

@@ -31,7 +31,7 @@ pub fn open_for_moves() -> TwoStands {
 // A's counts of S, M and L, and then B's.
 pub fn both_counts(venue: TwoStands) -> List<Int> {
   [venue.a, venue.b].flat_map(id => {
-    saved_counts(venue.manager, id, venue.large.product_id).map(it => Int(it.on_hand))
+    saved_counts(venue.manager, id, venue.large.product_id).sizes.map(it => Int(it.on_hand))
   })
 }
 

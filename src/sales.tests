@@ -64,7 +64,7 @@ test "a void leaves a recounted item's count alone, and never clears a report" {
     expect each(venue.eve, venue.manager).send(Server.sales.void(id)) == ["Tee (S)"]
 
     expect venue.counts() == [5, 3, 20]
-    counts = saved_counts(venue.manager, venue.a, venue.medium.product_id)
+    counts = saved_counts(venue.manager, venue.a, venue.medium.product_id).sizes
     expect counts.map(it => it.needs_recount) == [false, true, false]
     expect sell_to_walk_up(venue.eve, [(venue.medium, 1)]) fails e and e.message.contains("recount")
     expect order(joined("bo"), 102, [(venue.medium, 1)]) fails e and e.message.contains("sold out")

@@ -10,25 +10,26 @@ import ./shelf { Shelf, ShelfKey, shelf_key }
 import ./stands { ListedStand }
 import ./state { State }
 
-// This has all that a save overwrites. So a form's save is stopped if any of it has changed unseen.
 // `is_confirmed` is the manager's word that a reported size's count is right. It's never saved.
-// `events` is the whole product's at this stand. It only rises, so no event is hidden by a later
-// one, and a count that's typed again isn't taken for a repeat. `recounts` is how a form learns
-// that a count with no reply was saved.
+// `recounts` is how a form learns that a count with no reply was saved.
 pub data SizeCount {
   key size: ItemSize,
   on_hand: Count,
   needs_recount: Bool = false,
   is_confirmed: Bool = false,
-  events: Int = 0,
   recounts: Int = 0,
 }
+
+// This has all that a save overwrites. So a form's save is stopped if any of it has changed unseen.
+// `events` adds up `State.events` for the product at this stand. It only rises, so no event is
+// hidden by a later one, and a count that's typed again isn't taken for a repeat.
+pub data ProductCounts { sizes: List<SizeCount>, events: Int = 0 }
 
 pub data SizeNote { size: ItemSize, held: Int }
 
 // One product at one stand. The notes are apart from the counts, so that a new order doesn't
 // disturb a manager who is typing.
-pub data ProductStock { product: ListedProduct, counts: List<SizeCount>, notes: List<SizeNote> }
+pub data ProductStock { product: ListedProduct, counts: ProductCounts, notes: List<SizeNote> }
 
 // One item at every stand. `free` is in the order of the sheet's stands.
 pub data StockRow {
@@ -44,13 +45,15 @@ pub StockRow is fields.Fields
 
 pub data StockSheet { stands: List<ListedStand>, rows: List<StockRow> }
 
-fn counts_of(db: State, stand_id: Str, product_id: Str) -> List<SizeCount> {
+fn counts_of(db: State, stand_id: Str, product_id: Str) -> ProductCounts {
   // A size that has been dropped can still have a void.
   events = ItemSize.all.sum(size => db.events(stand_id, Sku { product_id, size }))
-  products.find(db, product_id).sizes.map(size => {
-    Shelf { on_hand, needs_recount, recounts, .. } = db.shelf(stand_id, Sku { product_id, size })
-    SizeCount { size, on_hand, needs_recount, events, recounts }
+  sizes = products.find(db, product_id).sizes.map(size => {
+    Shelf { on_hand, needs_recount, recounts } = db.shelf(stand_id, Sku { product_id, size })
+    SizeCount { size, on_hand, needs_recount, recounts }
   })
+
+  ProductCounts { sizes, events }
 }
 
 export query at_stand(_: Staff, db: State, stand_id: Text) -> List<ProductStock> {
@@ -93,17 +96,20 @@ export mutation recount(
   edit db: State,
   stand_id: Text,
   product_id: Text,
-  change: Edit<List<SizeCount>>,
-) -> List<SizeCount> {
-  spec entered = change.over(counts_of(old db, stand_id, product_id)) catch _ { List<SizeCount>() }
+  change: Edit<ProductCounts>,
+) -> ProductCounts {
+  spec entered = change.over(counts_of(old db, stand_id, product_id)).sizes catch _ {
+    List<SizeCount>()
+  }
+
   claim if succeeds {
     changes_only_entered(old db, db, stand_id, product_id, entered)
   }
 
   _ = stands.find(db, stand_id)
   saved = counts_of(db, stand_id, product_id)
-  counts = change.over(saved)
-  if counts.map(it => it.size) != saved.map(it => it.size) {
+  counts = change.over(saved).sizes
+  if counts.map(it => it.size) != saved.sizes.map(it => it.size) {
     fail calls.invalid("Give a count for each of this product's sizes.")
   }
 
@@ -116,7 +122,7 @@ export mutation recount(
           and shelf.recounts > ((old db).shelves.row(key)?.recounts else 0))
     }
 
-    if count.on_hand == saved[i].on_hand and not count.is_confirmed { continue }
+    if count.on_hand == saved.sizes[i].on_hand and not count.is_confirmed { continue }
     sku = Sku { product_id, size: count.size }
     check_covers_holds(db, stand_id, sku, count.on_hand)
     counted = Shelf { on_hand: count.on_hand, recounts: db.shelf(stand_id, sku).recounts + 1 }

@@ -18,13 +18,29 @@ import ./two_stands { TwoStands, open_two_stands }
 
 with scenarios
 
-pub fn saved_counts(manager: TestClient, stand_id: Str, product_id: Str) -> List<SizeCount> {
+pub fn saved_counts(manager: TestClient, stand_id: Str, product_id: Str) -> ProductCounts {
   stocked = manager.send(Server.stock.at_stand(stand_id))
   (stocked.first_where(it => it.product.id == product_id) else panic("it isn't listed")).counts
 }
 
 pub fn on_hand(manager: TestClient, stand_id: Str, sku: Sku) -> Int {
-  saved_counts(manager, stand_id, sku.product_id).filter(it => it.size == sku.size)[0].on_hand
+  saved_counts(manager, stand_id, sku.product_id).sizes.filter(it => it.size == sku.size)[0].on_hand
+}
+
+// What a form that began with `opened` sends once one size has been entered.
+pub fn entering(
+  opened: ProductCounts,
+  size: ItemSize,
+  count: Count,
+  is_confirmed: Bool = false,
+) -> Edit<ProductCounts> {
+  sizes = opened.sizes.map(it => if it.size == size {
+    SizeCount { ..it, on_hand: count, is_confirmed }
+  } else {
+    it
+  })
+
+  Edit.of(opened, ProductCounts { ..opened, sizes })
 }
 
 pub fn set_count(
@@ -35,13 +51,8 @@ pub fn set_count(
   is_confirmed: Bool = false,
 ) {
   saved = saved_counts(manager, stand_id, sku.product_id)
-  counts = saved.map(it => if it.size == sku.size {
-    SizeCount { ..it, on_hand: count, is_confirmed }
-  } else {
-    it
-  })
-
-  _ = manager.send(Server.stock.recount(stand_id, sku.product_id, Edit.of(saved, counts)))
+  change = entering(saved, sku.size, count, is_confirmed: is_confirmed)
+  _ = manager.send(Server.stock.recount(stand_id, sku.product_id, change))
 }
 
 test "a manager counts each size at one stand, which leaves the others alone" with test_tabs {
@@ -67,12 +78,12 @@ test "a count isn't saved over a newer one, or for a size that the product doesn
     (north, jersey) = (add_stand(manager, "North", 101), add_product(manager, "Jersey", 90, [:m]))
     stale = saved_counts(manager, north, jersey)
     set_count(manager, north, Sku { product_id: jersey, size: :m }, 4)
-    late = Edit.of(stale, List.filled(1, SizeCount { size: :m, on_hand: 9 }))
+    late = entering(stale, :m, 9)
     expect manager.send(Server.stock.recount(north, jersey, late)) fails e
       and e.code == "changed_elsewhere"
 
     fresh = saved_counts(manager, north, jersey)
-    odd = Edit.of(fresh, List.filled(1, SizeCount { size: :xl, on_hand: 9 }))
+    odd = Edit.of(fresh, ProductCounts { ..fresh, sizes: [SizeCount { size: :xl, on_hand: 9 }] })
     expect manager.send(Server.stock.recount(north, jersey, odd)) fails e and e.kind is :invalid
   })
 }
@@ -232,20 +243,21 @@ test "a save clears just the reports of the sizes that it changes or confirms" (
     for i, (_, entry) in sizes {
       match entry {
         :left => {}
-        :raised => typed[i].on_hand += 1
-        :lowered => typed[i].on_hand -= 1
-        :confirmed => typed[i].is_confirmed = true
-        :erased => typed[i].needs_recount = false
+        :raised => typed.sizes[i].on_hand += 1
+        :lowered => typed.sizes[i].on_hand -= 1
+        :confirmed => typed.sizes[i].is_confirmed = true
+        :erased => typed.sizes[i].needs_recount = false
       }
     }
 
     saved = venue.manager.send(Server.stock.recount(venue.a, product_id, Edit.of(opened, typed)))
-    events = opened[0].events + sizes.count(((_, entry)) => entry is not :left | :erased)
+    changed = sizes.count(((_, entry)) => entry is not :left | :erased)
+    expect saved.events == opened.events + changed
     for i, (was_reported, entry) in sizes {
-      SizeCount { size, on_hand: count, .. } = typed[i]
+      SizeCount { size, on_hand: count, .. } = typed.sizes[i]
       needs_recount = was_reported and entry is :left | :erased
-      recounts = opened[i].recounts + if entry is :left | :erased { 0 } else { 1 }
-      expect saved[i] == SizeCount { size, on_hand: count, needs_recount, events, recounts }
+      recounts = opened.sizes[i].recounts + if entry is :left | :erased { 0 } else { 1 }
+      expect saved.sizes[i] == SizeCount { size, on_hand: count, needs_recount, recounts }
       expect venue.free()[i] == if needs_recount { 0 } else { count }
     }
   })
@@ -275,8 +287,8 @@ test "a form that was opened earlier never undoes what has happened to a shelf s
 
     // Only the large size is edited, so the sheet's row for the medium one has to stay as it is.
     before = manager.send(Server.stock.everywhere()).rows[0]
-    typed = opened.map(it => if it.size is :l { SizeCount { ..it, on_hand: 5 } } else { it })
-    _ = manager.post_call(Server.stock.recount(north, medium.product_id, Edit.of(opened, typed)))
+    typed = entering(opened, :l, 5)
+    _ = manager.post_call(Server.stock.recount(north, medium.product_id, typed))
     expect manager.send(Server.stock.everywhere()).rows[0] == before
 
     is_saved = on_hand(manager, north, venue.jersey_l) == 5
@@ -316,10 +328,10 @@ test "a late count is stopped even if a void and a sale have left the same numbe
 
     // The manager finds 20 where the form says 19, and then one of those is really sold.
     opened = saved_counts(manager, venue.a, tee)
-    typed = opened.map(it => if it.size is :l { SizeCount { ..it, on_hand: 20 } } else { it })
+    typed = entering(opened, :l, 20)
     _ = venue.eve.send(Server.sales.void(mistake))
     _ = sell_to_walk_up(venue.eve, one_large)
-    expect manager.send(Server.stock.recount(venue.a, tee, Edit.of(opened, typed))) fails e
+    expect manager.send(Server.stock.recount(venue.a, tee, typed)) fails e
       and e.code == "changed_elsewhere"
     expect venue.counts() == [5, 3, 19]
   })
@@ -374,8 +386,8 @@ test "a move stops a late count at either end, and at no other stand" {
     // These put both counts back to what the form has.
     set_count(manager, a, medium, 3)
     set_count(manager, b, medium, 2)
-    typed = opened.map(it => if it.size is :m { SizeCount { ..it, on_hand: 9 } } else { it })
-    _ = manager.post_call(Server.stock.recount(stand_id, tee, Edit.of(opened, typed)))
+    typed = entering(opened, :m, 9)
+    _ = manager.post_call(Server.stock.recount(stand_id, tee, typed))
     expect (on_hand(manager, stand_id, medium) == 9) == (stand_id == c)
   })
 }

@@ -45,7 +45,7 @@ def stock_stadium():
         call("products/add", details={"name": f"Item {n}", "price": 9999.99, "sizes": ["m"]})
         for n in range(12)
     ]
-    count = {"was": [{"size": "m", "on_hand": 0}], "now": [{"size": "m", "on_hand": 6}]}
+    count = {"was": {"sizes": [{"size": "m", "on_hand": 0}]}, "now": {"sizes": [{"size": "m", "on_hand": 6}]}}
     for section in range(1, 120, 2):
         stand = call("stands/add", details={"name": f"Stand {section}", "section": section})
         for product in products:
@@ -73,9 +73,10 @@ def sell_largest_sale():
     till = call("till/goods_on_sale")
     lines = []
     for product, stocked in zip(till["products"], call("stock/at_stand", stand_id=till["stand_id"])):
-        [saved] = stocked["counts"]
+        counts = stocked["counts"]
+        [saved] = counts["sizes"]
         assert saved["on_hand"] == 2, stocked
-        count = {"was": [saved], "now": [saved | {"on_hand": 10}]}
+        count = {"was": counts, "now": counts | {"sizes": [saved | {"on_hand": 10}]}}
         call("stock/recount", stand_id=till["stand_id"], product_id=product["id"], change=count)
         shown = {field: product[field] for field in ["name", "kind", "color", "price"]}
         lines.append({"sku": {"product_id": product["id"], "size": "m"}, "quantity": 10, **shown})

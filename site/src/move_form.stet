@@ -100,7 +100,7 @@ view CountAt(stand_id: Text, sku: Sku) {
 
   <p class="move-count" role="status">
     if @stock_here?.first_where(it => it.product.id == sku.product_id) is some(stocked)
-        and stocked.counts.first_where(it => it.size == sku.size) is some(count) {
+        and stocked.counts.sizes.first_where(it => it.size == sku.size) is some(count) {
       <small>"{Int(count.on_hand).with_commas()} on hand"</small>
       <Notes stocked={stocked} size={sku.size}/>
     }

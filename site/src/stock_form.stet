@@ -7,33 +7,33 @@ import ./merchandise { Picture, dollars }
 
 pub view StockForm(stand_id: Str, stocked: ProductStock) {
   live details = stocked.product.details
-  live reported = stocked.counts.filter(it => it.needs_recount).map(it => it.size)
+  live reported = stocked.counts.sizes.filter(it => it.needs_recount).map(it => it.size)
   var draft = Draft.of(stocked.counts)
 
   // After Back or a reload, the page puts entries back into a form with the same key, where they'd
   // pass for new. With this in the key, it does so only if nothing has happened since.
-  var events_when_opened = stocked.counts[0].events
+  var events_when_opened = stocked.counts.events
 
   // If someone else clears a report, its tick mustn't be left over for the next one.
   task drop_old_ticks {
     restart on @reported
 
-    for i in 0..@draft.size {
-      if @draft[i].size.value() is some(size) and not @reported.has(size) {
-        @draft[i].is_confirmed.set(false)
+    for i in 0..@draft.sizes.size {
+      if @draft.sizes[i].size.value() is some(size) and not @reported.has(size) {
+        @draft.sizes[i].is_confirmed.set(false)
       }
     }
   }
 
   // The sizes that a save would recount.
   live entered =
-    @draft.value()?.filter(count => not stocked.counts.has(count)) else List<SizeCount>()
+    @draft.value()?.sizes.filter(count => not stocked.counts.sizes.has(count)) else List<SizeCount>()
 
   // Whether each of these is known to have been recounted since.
   fn are_recounted(sent: [SizeCount]) -> Bool {
     latest = await Server.stock.at_stand(stand_id) catch _ { return false }
     saved = latest.first_where(it => it.product.id == stocked.product.id)?.counts else return false
-    sent.all(count => saved.any(it => it.size == count.size and it.recounts > count.recounts))
+    sent.all(count => saved.sizes.any(it => it.size == count.size and it.recounts > count.recounts))
   }
 
   <form
@@ -65,7 +65,7 @@ pub view StockForm(stand_id: Str, stocked: ProductStock) {
       </div>
     </div>
     <div class="counts">
-      for i, count in @draft {
+      for i, count in @draft.sizes {
         size = count.size.value() else continue
         <div>
           <label>
@@ -73,7 +73,7 @@ pub view StockForm(stand_id: Str, stocked: ProductStock) {
             <input
               aria-label="{@details.name}, {size.label}"
               inputmode="numeric"
-              value={edit @draft[i].on_hand}
+              value={edit @draft.sizes[i].on_hand}
               required
             />
           </label>
@@ -84,7 +84,7 @@ pub view StockForm(stand_id: Str, stocked: ProductStock) {
                 type="checkbox"
                 aria-label="Confirm {@details.name}, {size.label}"
                 data-never-store=""
-                checked={edit @draft[i].is_confirmed}
+                checked={edit @draft.sizes[i].is_confirmed}
               />
               "Confirm"
             </label>
@@ -102,7 +102,7 @@ pub view Notes(stocked: ProductStock, size: ItemSize) {
   if stocked.notes.first_where(it => it.size == size) is some(note) and note.held > 0 {
     <small class="held muted">"{note.held} held"</small>
   }
-  if stocked.counts.any(it => it.size == size and it.needs_recount) {
+  if stocked.counts.sizes.any(it => it.size == size and it.needs_recount) {
     <small class="danger">"Recount"</small>
   }
 }
