@@ -46,6 +46,13 @@ pub proof fn starts_covered(stand_id: Str, sku: Sku) {
 
 // ## Counting
 
+// How many of a shelf's goods no fan is waiting for, whether or not it needs a recount.
+pub fn unheld(db: State, stand_id: Str, sku: Sku) -> Int {
+  claim result == on_hand(db, stand_id, sku) - promised(db, stand_id, sku)
+
+  Int(db.shelf(stand_id, sku).on_hand) - count(db, stand_id, sku)
+}
+
 // This looks inside other fans' pickups, and gives away only the total.
 pub fn count(db: State, stand_id: Str, sku: Sku) -> Size {
   claim result == promised(db, stand_id, sku)

@@ -7,11 +7,12 @@ import ../share/plan { Line, Plan, Stop }
 import ../share/ring { Section }
 import ./fair_plan { asked_for, can_fill, can_fill_together, can_spare, is_as_listed }
 import ./holds
+import ./products
 import ./routing { Supplier }
 import ./shelf_spec { quantity_in }
 import ./splitting { are_different_items, are_for, is_share, split_lines }
 import ./stands
-import ./state { Product, Stand, State }
+import ./state { Stand, State }
 
 pub data Request { seat: Section, bag: List<BagLine> }
 
@@ -168,8 +169,7 @@ fn free_at(db: State, stand_id: Str, sku: Sku, tally: Tally) -> Size {
   claim tally is :indexed or result == can_spare(db, stand_id, sku)
 
   if tally is :indexed { return db.free(stand_id, sku) }
-  shelf = db.shelf(stand_id, sku)
-  if shelf.needs_recount { 0 } else { Int(shelf.on_hand) - holds.count(db, stand_id, sku) }
+  if db.shelf(stand_id, sku).needs_recount { 0 } else { holds.unheld(db, stand_id, sku) }
 }
 
 fn priced_lines(db: State, wanted: [BagLine]) -> List<Line> {
@@ -204,15 +204,9 @@ fn priced_lines(db: State, wanted: [BagLine]) -> List<Line> {
 }
 
 fn priced_line(db: State, wanted: BagLine) -> Line {
-  BagLine { sku, quantity } = wanted
-  if db.products.get(sku.product_id) is some(product)
-      and product.is_on_sale
-      and product.sizes.has(sku.size) {
-    Product { name, kind, color, price, .. } = product
-    return Line { sku, name, kind, color, price, quantity }
-  }
-
-  fail calls.invalid("Something in your bag is no longer on sale. Take it out to go on.")
+  product = products.find_on_sale(db, wanted.sku)
+    else fail calls.invalid("Something in your bag is no longer on sale. Take it out to go on.")
+  products.line_of(product, wanted.sku, wanted.quantity)
 }
 
 fn stop_at(listed: (Text, Stand), lines: [Line]) -> Stop {

@@ -2,8 +2,10 @@
 import calls { Edit }
 import unicode
 import server/backend { Staff, Tx }
+import ../share/bag { Quantity }
 import ../share/entry_id { EntryId }
 import ../share/goods { Color, ItemSize, Kind, Price, Sku }
+import ../share/plan { Line }
 import ./state { Name, Product, State }
 
 pub data ProductDetails {
@@ -24,6 +26,18 @@ pub fn ProductDetails.new(product: Product) -> ProductDetails {
 
 pub fn find(db: State, id: Str) -> Product {
   db.products.get(id) else fail calls.not_found("There's no such product.")
+}
+
+// Returns the item's product if that's on sale, and still comes in this size.
+pub fn find_on_sale(db: State, sku: Sku) -> Product? {
+  product = try db.products.get(sku.product_id)
+  if product.is_on_sale and product.sizes.has(sku.size) { product } else { none }
+}
+
+// Some of one of a product's sizes, with the name and price that it has today.
+pub fn line_of(product: Product, sku: Sku, quantity: Quantity) -> Line {
+  Product { name, kind, color, price, .. } = product
+  Line { sku, name, kind, color, price, quantity }
 }
 
 export query list(_: Staff, db: State) -> List<ListedProduct> {

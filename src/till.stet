@@ -129,18 +129,16 @@ fn check_can_sell(db: State, stand_id: Str, lines: [Line]) {
 }
 
 fn problem_with(db: State, stand_id: Str, line: Line) -> Text? {
-  is_on_sale = db.products.get(line.sku.product_id) is some(product)
-    and product.is_on_sale
-    and product.sizes.has(line.sku.size)
-  if not is_on_sale { return "{line.label()} is no longer on sale." }
-  shelf = db.shelf(stand_id, line.sku)
-  if shelf.needs_recount { return "{line.label()} is waiting for a recount." }
-  free = Int(shelf.on_hand) - holds.count(db, stand_id, line.sku)
+  if products.find_on_sale(db, line.sku) is none { return "{line.label()} is no longer on sale." }
+  if db.shelf(stand_id, line.sku).needs_recount {
+    return "{line.label()} is waiting for a recount."
+  }
+
+  free = holds.unheld(db, stand_id, line.sku)
   if line.quantity <= free { return none }
   "{line.label()} is short, with {free} free here."
 }
 
 fn as_listed(db: State, line: Line) -> Line {
-  Product { name, kind, color, price, .. } = products.find(db, line.sku.product_id)
-  Line { ..line, name, kind, color, price }
+  products.line_of(products.find(db, line.sku.product_id), line.sku, line.quantity)
 }
