@@ -1,7 +1,6 @@
 // What goes around the screens.
 import avatar { Avatar }
 import icons { Icon }
-import page
 import router
 import widgets/dialog
 import widgets/menus
@@ -120,13 +119,6 @@ fn page_if(is_current: Bool) -> Literal? {
 // An input and its label. If what's typed is refused, Stet puts the reason after the label, inside
 // the div.
 pub view Field(label: Str, ...input) {<div><label>{label} <input .../></label></div>}
-
-// Gives a dialog's mutation an EntryId, which lasts until the dialog is closed.
-pub view EntryIdField() {
-  var entry_id = page.uuid()
-
-  <input type="hidden" name="entry_id" value={@entry_id}/>
-}
 
 pub view FormButtons(label: Str, on.cancel) {
   <footer>

@@ -1,7 +1,6 @@
 // The dialog in which a manager moves stock from one stand to another.
 import drafts
 import editing { Draft }
-import page
 import widgets/dialog
 import widgets/toasts
 import ../../share/goods { ItemSize, Sku }
@@ -9,6 +8,7 @@ import ../../src/moves { MoveDetails }
 import ../../src/products { ListedProduct }
 import ../../src/stands { ListedStand }
 import ../../src/stock
+import ./entries { fixed_key, new_entry_id }
 import ./layout { Field }
 import ./stock_form { Notes }
 
@@ -36,8 +36,8 @@ pub view MoveDialog(products: List<ListedProduct>, stands: List<ListedStand>, on
     // A press repeats a move whose reply was lost only if nothing has been entered since.
     <form
       edits={edit @draft}
-      key={1}
-      on.input={@draft.entry_id.set(page.uuid())}
+      key={fixed_key}
+      on.input={@draft.entry_id.set(new_entry_id())}
       on.submit={
         toasts.show(await Server.moves.add(form), kind: :success)
         await on.close()

@@ -1,12 +1,12 @@
 // A fan's list of orders, and the screen that takes them to the stand with one.
 import locale
-import page { uuid }
 import widgets/dialog
 import ../../share/plan { Stop }
 import ../../share/status { Status }
 import ../../src/my_orders { MyOrder, MyPickup }
 import ../../src/orders
 import ./directions { Lines, RouteMap, StopHeading, way_to }
+import ./entries { new_entry_id }
 import ./layout { Shell }
 import ./merchandise { dollars }
 import ./my_bag
@@ -117,7 +117,7 @@ view PickupCode(part: MyPickup, code: Str) {
     <p role="alert" class="alert warning">
       "Too many wrong codes were tried, so yours has stopped working."
     </p>
-    <button class="primary" on.click={await Server.orders.renew_code(part.id, uuid())}>
+    <button class="primary" on.click={await Server.orders.renew_code(part.id, new_entry_id())}>
       "Get a new code"
     </button>
   } else {

@@ -1,13 +1,13 @@
 // The manager's list of accounts, where workers are posted to their stands.
 import icons { Icon }
-import page { uuid }
 import extra/data_table { DataTable, Query, actions_column, column }
 import widgets/dialog
 import widgets/menus { Menu, MenuItem }
 import widgets/toasts
 import ../../src/people { Person }
 import ../../src/stands { ListedStand }
-import ./layout { EntryIdField, Field, FormButtons, Office }
+import ./entries { EntryIdField, new_entry_id }
+import ./layout { Field, FormButtons, Office }
 
 view PeopleScreen(
   edit search: Text = "",
@@ -83,12 +83,12 @@ view PersonMenu(person: Person, choices: [ListedStand]) {
   <Menu class="ghost icon" aria-label="Change {person.email}">
     view label() { <Icon name={icons.ellipsis}/> }
     for stand in choices if stand.id != person.stand_id and not person.is_disabled {
-      <MenuItem on.click={await Server.people.post(person.id, stand.id, uuid())}>
+      <MenuItem on.click={await Server.people.post(person.id, stand.id, new_entry_id())}>
         "Post to {stand.details.name}"
       </MenuItem>
     }
     if person.stand_id is not none {
-      <MenuItem on.click={await Server.people.post(person.id, none, uuid())}>
+      <MenuItem on.click={await Server.people.post(person.id, none, new_entry_id())}>
         "Take off their stand"
       </MenuItem>
     }
@@ -99,13 +99,13 @@ view PersonMenu(person: Person, choices: [ListedStand]) {
 view AccountChoices(person: Person) {
   <hr/>
   if person.role is :manager {
-    <MenuItem on.click={await Server.people.set_role(person.id, :member, uuid())}>
+    <MenuItem on.click={await Server.people.set_role(person.id, :member, new_entry_id())}>
       "Remove as manager"
     </MenuItem>
   } else {
     <MenuItem on.click={await promote(person)}>"Make a manager"</MenuItem>
   }
-  <MenuItem on.click={await Server.people.set_disabled(person.id, not person.is_disabled, uuid())}>
+  <MenuItem on.click={await Server.people.set_disabled(person.id, not person.is_disabled, new_entry_id())}>
     if person.is_disabled { "Enable account" } else { "Disable account" }
   </MenuItem>
   if person.is_invited {
@@ -121,7 +121,7 @@ fn promote(person: Person) {
     detail: manager_warning,
     accept: "Promote",
   ) {
-    await Server.people.set_role(person.id, :manager, uuid())
+    await Server.people.set_role(person.id, :manager, new_entry_id())
   }
 }
 

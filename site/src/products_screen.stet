@@ -3,7 +3,8 @@ import editing { Draft }
 import widgets/dialog
 import ../../share/goods { Color, ItemSize, Kind }
 import ../../src/products { ListedProduct, ProductDetails }
-import ./layout { EntryIdField, Field, FormButtons, Office }
+import ./entries { EntryIdField, fixed_key }
+import ./layout { Field, FormButtons, Office }
 import ./merchandise { Picture, dollars }
 
 view ProductsScreen() at "/manage/products" in Office {
@@ -50,7 +51,7 @@ view NewProductDialog(on.close) {
     <h2>"New product"</h2>
     <form
       edits={edit @draft}
-      key={1}
+      key={fixed_key}
       on.submit={
         _ = await Server.products.add(form)
         await on.close()

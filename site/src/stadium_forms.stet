@@ -4,7 +4,8 @@ import router
 import widgets/dialog
 import ../../share/ring { Ring }
 import ../../src/stands { ListedStand, StandDetails }
-import ./layout { EntryIdField, Field, FormButtons }
+import ./entries { EntryIdField, fixed_key }
+import ./layout { Field, FormButtons }
 
 pub view NewStandDialog(on.close) {
   var draft = Draft<StandDetails>.blank()
@@ -13,7 +14,7 @@ pub view NewStandDialog(on.close) {
     <h2>"New stand"</h2>
     <form
       edits={edit @draft}
-      key={1}
+      key={fixed_key}
       on.submit={
         id = await Server.stands.add(form)
         router.push("/manage/stands/{id}")
@@ -63,7 +64,7 @@ pub view SectionsDialog(ring: Ring, on.close) {
     <p class="muted">"They go clockwise round the concourse, and the last is next to the first."</p>
     <form
       edits={edit @draft}
-      key={1}
+      key={fixed_key}
       on.submit={
         await Server.stands.renumber(form)
         await on.close()
