@@ -105,7 +105,9 @@ view AccountChoices(person: Person) {
   } else {
     <MenuItem on.click={await promote(person)}>"Make a manager"</MenuItem>
   }
-  <MenuItem on.click={await Server.people.set_disabled(person.id, not person.is_disabled, new_entry_id())}>
+  <MenuItem
+    on.click={await Server.people.set_disabled(person.id, not person.is_disabled, new_entry_id())}
+  >
     if person.is_disabled { "Enable account" } else { "Disable account" }
   </MenuItem>
   if person.is_invited {

@@ -26,8 +26,8 @@ pub view StockForm(stand_id: Str, stocked: ProductStock) {
   }
 
   // The sizes that a save would recount.
-  live entered =
-    @draft.value()?.sizes.filter(count => not stocked.counts.sizes.has(count)) else List<SizeCount>()
+  live entered = @draft.value()?.sizes.filter(count => not stocked.counts.sizes.has(count))
+    else List<SizeCount>()
 
   // Whether each of these is known to have been recounted since.
   fn are_recounted(sent: [SizeCount]) -> Bool {

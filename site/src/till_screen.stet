@@ -1,61 +1,18 @@
 // A worker's till, for people who walk up to their stand.
 import calls
 import locale
-import page
 import widgets/toasts
 import ../../share/bag { Quantity, max_lines, max_quantity }
-import ../../share/entry_id { EntryId }
 import ../../share/goods { Sku }
 import ../../share/plan { Line, item_name }
 import ../../share/selling { terms_changed }
-import ../../share/status { Payment }
 import ../../src/sales { SaleRow }
 import ../../src/till { Basket, Till, TillProduct, TillSize }
 import ./layout { Shell }
 import ./merchandise { Picture, dollars }
+import ./sale_in_progress { choose, quantity_of, set_quantity }
 import ./shop_screen { QuantityStepper }
 import ./voiding { VoidButton }
-
-// These outlast the screen, so that a worker can serve a pickup in the middle of a sale.
-var picked: List<Line> = []
-var payment: Payment? = none
-var last_sale = ""
-
-// A sale that has been sent keeps its id only while it's all still entered.
-data SentSale { entry_id: EntryId, lines: List<Line> }
-
-var last_sent: SentSale? = none
-
-fn entry_id_for(lines: [Line]) -> EntryId {
-  if @last_sent is some(sent) and sent.lines == lines { return sent.entry_id }
-  entry_id = page.uuid()
-  @last_sent = SentSale { entry_id, lines }
-  entry_id
-}
-
-fn choose(paid_by: Payment) {
-  if @payment != paid_by { @last_sent = none }
-  @payment = paid_by
-}
-
-fn quantity_of(sku: Sku) -> Int {
-  @picked.first_where(line => line.sku == sku)?.quantity else 0
-}
-
-// A quantity of 0 takes the item out.
-fn set_quantity(line: Line, count: Int) {
-  @last_sale = ""
-  match (@picked.find_where(it => it.sku == line.sku), Quantity.of(count)) {
-    (some(at), some(quantity)) => @picked[at].quantity = quantity
-    (none, some(quantity)) => @picked.push(Line { ..line, quantity })
-    (_, none) => @picked.retain(it => it.sku != line.sku)
-  }
-
-  if @picked.is_empty() { @payment = none }
-  if @last_sent is some(sent) and sent.lines.any(it => quantity_of(it.sku) < it.quantity) {
-    @last_sent = none
-  }
-}
 
 fn line_of(product: TillProduct, sku: Sku, quantity: Quantity) -> Line {
   TillProduct { name, kind, color, price, .. } = product
@@ -71,7 +28,7 @@ fn at_todays_price(shown: Till, line: Line) -> Line {
 view TillScreen() at "/till" in Shell {
   live shown = await Server.till.goods_on_sale()
   live recent = await Server.sales.recent()
-  live lines = @picked.map(line => at_todays_price(@shown, line))
+  live lines = sale_in_progress.picked.map(line => at_todays_price(@shown, line))
   live is_sending = not Server.till.sell.pending.is_empty()
 
   <title>"Till"</title>
@@ -88,12 +45,17 @@ view TillScreen() at "/till" in Shell {
       for product in @shown.products { <ProductRow product={product}/> }
     </fieldset>
     <div class="till-sale card">
-      <fieldset class="picked" aria-label="Picked" follow={@picked.size} disabled={@is_sending}>
+      <fieldset
+        class="picked"
+        aria-label="Picked"
+        follow={sale_in_progress.picked.size}
+        disabled={@is_sending}
+      >
         for line in @lines { <PickedRow shown={@shown} line={line}/> }
       </fieldset>
-      <p role="status" class="success">{@last_sale}</p>
+      <p role="status" class="success">{sale_in_progress.receipt}</p>
       <Checkout
-        key={@picked.is_empty()}
+        key={sale_in_progress.picked.is_empty()}
         basket={Basket { stand_id: @shown.stand_id, lines: @lines }}
       />
     </div>
@@ -140,7 +102,7 @@ view SizeButton(product: TillProduct, offer: TillSize) {
       return toasts.show("A sale can have up to {max_quantity} of each item.", kind: :warning)
     }
 
-    if count == 0 and @picked.size >= max_lines {
+    if count == 0 and sale_in_progress.picked.size >= max_lines {
       return toasts.show("A sale can have up to {max_lines} different items.", kind: :warning)
     }
 
@@ -193,22 +155,31 @@ view Checkout(basket: Basket) {
   live due = dollars(plan.total(basket.lines))
 
   fn record() {
-    paid_by = @payment else fail calls.invalid("Choose cash or card.")
+    paid_by = sale_in_progress.payment else fail calls.invalid("Choose cash or card.")
     receipt = "Sold {plan.summary(basket.lines)} for {@due}, by {paid_by.label}."
-    _ = await Server.till.sell(@decision.seen, paid_by, entry_id_for(basket.lines)) catch e {
+    entry_id = sale_in_progress.id_to_send(basket.lines)
+    _ = await Server.till.sell(@decision.seen, paid_by, entry_id) catch e {
       fail if e.code == "changed_elsewhere" { calls.invalid(terms_changed) } else { e }
     }
 
-    (@picked, @payment, @last_sent, @last_sale) = ([], none, none, receipt)
+    sale_in_progress.finish(receipt)
   }
 
   <form data-never-store="" on.submit={await record()}>
     <p class="total">"Total " <span class="number">{@due}</span></p>
     <div class="segmented" role="group" aria-label="How did they pay?">
-      <button type="button" aria-pressed={@payment == :cash} on.click={choose(:cash)}>
+      <button
+        type="button"
+        aria-pressed={sale_in_progress.payment == :cash}
+        on.click={choose(:cash)}
+      >
         "Cash"
       </button>
-      <button type="button" aria-pressed={@payment == :card} on.click={choose(:card)}>
+      <button
+        type="button"
+        aria-pressed={sale_in_progress.payment == :card}
+        on.click={choose(:card)}
+      >
         "Card"
       </button>
     </div>
