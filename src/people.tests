@@ -1,5 +1,5 @@
 import test_tabs { css }
-import server/scenarios { TestClient, anonymous, checkpoint }
+import server/scenarios { TestClient, anonymous, becomes_true, checkpoint }
 import ./account { mailed_code, signed_in }
 import ./main { play }
 import ./moves
@@ -104,5 +104,19 @@ test "a disabled worker leaves their stand, and their order stays held" with sce
 
     manager.send(Server.people.set_disabled(id, false))
     expect listing_of(manager, "eve").job == "Fan" and venue.free() == [5, 3, 18]
+  })
+}
+
+test "the list is sorted and searched as its address says, even after a reload"
+    with scenarios, test_tabs {
+  play(() => {
+    for name in ["ann", "bo", "joanna"] { _ = account.joined(name) }
+    tab = signed_in("admin").open_tab("/manage/people?sort=-name")
+    names = css("tbody td:first-child")
+    expect tab.texts(names) == ["Manager", "joanna", "bo", "ann"]
+    tab.type("Search", "ann")
+    expect becomes_true(5s, () => tab.texts(names) == ["joanna", "ann"])
+    tab.reload()
+    expect tab.texts(names) == ["joanna", "ann"]
   })
 }

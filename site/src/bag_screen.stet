@@ -10,7 +10,7 @@ import ./directions { Lines, RouteMap, StopHeading, way_to }
 import ./layout { Shell }
 import ./merchandise { Picture, dollars }
 import ./my_bag
-import ./shop_screen { Stepper }
+import ./steppers { BagStepper }
 import ./unseen_order { UnseenOrder }
 import ../../src/orders
 
@@ -78,7 +78,7 @@ view BagRow(catalog: Catalog, line: BagLine) {
       name = item_name(product.name, line.sku.size)
       <Picture kind={product.kind} color={product.color}/>
       <div><strong>{name}</strong><small>"{dollars(product.price)} each"</small></div>
-      <Stepper sku={line.sku} name={name} most={offer.left}/>
+      <BagStepper sku={line.sku} name={name} most={offer.left}/>
     } else {
       <div class="danger">"This item is no longer on sale."</div>
       <button on.click={my_bag.set_quantity(line.sku, 0)}>"Take it out"</button>

@@ -17,22 +17,10 @@ view PeopleScreen(
   edit page_size: Int = 25,
 ) at "/manage/people" in Office {
   live choices = await Server.stands.list()
-  live found = await Server.people.list(Query {
-    search: @search,
-    filter: @filter,
-    sort: @sort,
-    page: @page,
-    page_size: @page_size,
-  })
 
-  live query = Query {
-    search: @search,
-    filter: @filter,
-    sort: @sort,
-    page: @page,
-    page_size: @page_size,
-  }
-
+  // An awaited call can use only the screen's parameters, and so can't be given `query`.
+  live query = query_of(@search, @filter, @sort, @page, @page_size)
+  live found = await Server.people.list(query_of(@search, @filter, @sort, @page, @page_size))
   live columns = [
     column("name", "Name"),
     column("email", "Email", sortable: false),
@@ -71,6 +59,10 @@ view PeopleScreen(
   if @is_inviting {
     <InviteDialog choices={@choices} on.close={@is_inviting = false}/>
   }
+}
+
+fn query_of(search: Str, filter: Str, sort: Str, page: Int, page_size: Int) -> Query {
+  Query { search, filter, sort, page, page_size }
 }
 
 view Job(person: Person) {

@@ -8,6 +8,7 @@ import ../../src/shop { Offer, ShopProduct }
 import ./layout { Shell }
 import ./merchandise { Picture, dollars }
 import ./my_bag
+import ./steppers { BagStepper }
 import ./unseen_order { UnseenOrder }
 
 view ShopScreen() at "/" in Shell {
@@ -99,7 +100,7 @@ view AddToBag(product: ShopProduct, offer: Offer?) {
       if offer is some(it) and 0 < it.left <= 5 { "Only {it.left} left" }
     </small>
     if @sku is some(sku) and @in_bag > 0 {
-      <Stepper sku={sku} name={product.name} most={offer?.left else 0}/>
+      <BagStepper sku={sku} name={product.name} most={offer?.left else 0}/>
     } else {
       <button
         aria-label="Add {product.name}"
@@ -109,32 +110,5 @@ view AddToBag(product: ShopProduct, offer: Offer?) {
         if @is_sold_out or offer?.left == 0 { "Sold out" } else { "Add to bag" }
       </button>
     }
-  </div>
-}
-
-// Changes how many of an item are in the bag.
-pub view Stepper(sku: Sku, name: Str, most: Int) {
-  <QuantityStepper
-    name={name}
-    quantity={my_bag.quantity_of(sku)}
-    most={most}
-    on.set={my_bag.set_quantity(sku, value)}
-  />
-}
-
-pub view QuantityStepper(name: Str, quantity: Int, most: Int, on.set: Int) {
-  <div class="stepper">
-    <button class="icon" aria-label="One less {name}" on.click={on.set(quantity - 1)}>
-      <Icon name={if quantity == 1 { icons.trash_2 } else { icons.minus }}/>
-    </button>
-    <output>"{quantity}"</output>
-    <button
-      class="icon"
-      aria-label="One more {name}"
-      disabled={quantity >= most}
-      on.click={on.set(quantity + 1)}
-    >
-      <Icon name={icons.plus}/>
-    </button>
   </div>
 }

@@ -11,7 +11,7 @@ import ../../src/till { Basket, Till, TillProduct, TillSize }
 import ./layout { Shell }
 import ./merchandise { Picture, dollars }
 import ./sale_in_progress { choose, quantity_of, set_quantity }
-import ./shop_screen { QuantityStepper }
+import ./steppers { QuantityStepper }
 import ./voiding { VoidButton }
 
 fn line_of(product: TillProduct, sku: Sku, quantity: Quantity) -> Line {
