@@ -7,13 +7,13 @@ import ../share/goods { Sku }
 import ./account { joined }
 import ./counter { order_one }
 import ./main { play }
-import ./moves { moving, open_for_moves }
+import ./moves { moving }
 import ./my_orders { MyPickup }
 import ./products { edit_product }
+import ./sales
 import ./stock { ProductCounts, entering, report_missing, saved_counts, set_count }
 import ./till { sell_to_walk_up }
-import ./two_stands { TwoStands }
-import ./sales
+import ./two_stands { TwoStands, open_both_stocked }
 
 with scenarios
 
@@ -28,7 +28,7 @@ fn save(tab: BrowserTab) {
 
 test "a second report of a missing item stops a count or a confirmation once" with test_tabs {
   play(() => {
-    (venue, is_typed) = (open_for_moves(), each(true, false))
+    (venue, is_typed) = (open_both_stocked(), each(true, false))
     parts = ["ann", "bo"].map(name => order_one(joined(name), 102, venue.large))
     venue.eve.send(Server.counter.cancel_missing(parts[0].id, venue.large))
     tab = open_counts(venue)
@@ -46,7 +46,7 @@ test "a second report of a missing item stops a count or a confirmation once" wi
 
 test "an old form's confirmation doesn't clear a report that came after someone else's" {
   play(() => {
-    venue = open_for_moves()
+    venue = open_both_stocked()
     TwoStands { manager, a, medium, .. } = venue
     report_missing(venue, "ann", medium)
     opened = saved_counts(manager, a, medium.product_id)
@@ -61,7 +61,7 @@ test "an old form's confirmation doesn't clear a report that came after someone 
 
 test "a void stops a late count even if it gives nothing back" with test_tabs {
   play(() => {
-    venue = open_for_moves()
+    venue = open_both_stocked()
     id = sell_to_walk_up(venue.eve, [(venue.large, 1)])
     set_count(venue.manager, venue.a, venue.large, 18)
     tab = open_counts(venue)
@@ -76,7 +76,7 @@ test "a void stops a late count even if it gives nothing back" with test_tabs {
 
 test "a void of a size that has been dropped stops a late count of the others" {
   play(() => {
-    venue = open_for_moves()
+    venue = open_both_stocked()
     TwoStands { manager, a, eve, small, .. } = venue
     id = sell_to_walk_up(eve, [(small, 5)])
     edit_product(manager, small.product_id, it => { it.sizes = [:m, :l] })
@@ -88,7 +88,7 @@ test "a void of a size that has been dropped stops a late count of the others" {
 
 test "a number from before a report isn't saved after Back or a reload" with test_tabs {
   play(() => {
-    (venue, is_reloaded) = (open_for_moves(), each(false, true))
+    (venue, is_reloaded) = (open_both_stocked(), each(false, true))
     tab = open_counts(venue)
     tab.type("Tee, L", "25")
     if not is_reloaded { tab.click("Stock") }
@@ -133,7 +133,7 @@ table Event   | is_news: Bool {
 data Day { venue: TwoStands, cap: Sku, waiting: List<MyPickup>, sales: List<Text>, fans: Int = 0 }
 
 fn begin_day(pickups: Int) -> Day {
-  venue = open_for_moves()
+  venue = open_both_stocked()
   set_count(venue.manager, venue.a, venue.large, 50)
   set_count(venue.manager, venue.b, venue.large, 50)
   cap = venue.add_caps()

@@ -5,11 +5,11 @@ import server/scenarios { TestClient, becomes_true, kill, start, wait }
 import ./account { joined, sign_in_by_form }
 import ./counter { wrong_code }
 import ./main { play }
-import ./moves { open_for_moves }
 import ./my_orders { MyPickup, pickups_of }
-import ./outages { Loss, press_in_outage }
 import ./orders { order, reserving }
+import ./outages { Loss, press_in_outage }
 import ./stock { set_count }
+import ./two_stands { open_both_stocked }
 import ../share/plan
 
 with scenarios
@@ -19,7 +19,7 @@ fn fill_bag(phone: BrowserTab, size: Str) {
   phone.type("Your section", "102")
 }
 
-fn open_bag(fan: TestClient, size: Str) -> BrowserTab {
+fn open_bag_of_one_tee(fan: TestClient, size: Str) -> BrowserTab {
   phone = fan.open_tab("/")
   fill_bag(phone, size)
   phone
@@ -43,8 +43,8 @@ fn see_order(fan: TestClient, phone: BrowserTab) {
 test "after a lost reply and a reload, a fan is led to their order, and can order again"
     with test_tabs {
   play(() => {
-    (venue, ann) = (open_for_moves(), joined("ann"))
-    phone = open_bag(ann, "L")
+    (venue, ann) = (open_both_stocked(), joined("ann"))
+    phone = open_bag_of_one_tee(ann, "L")
     press_in_outage(phone, "Reserve it")
     phone.reload()
     if phone.is_visible("Reserve it") { phone.click("Reserve it") }
@@ -60,8 +60,8 @@ test "after a lost reply and a reload, a fan is led to their order, and can orde
 
 test "a fan whose request never arrived can reserve after a reload" with test_tabs {
   play(() => {
-    (venue, ann) = (open_for_moves(), joined("ann"))
-    phone = open_bag(ann, "L")
+    (venue, ann) = (open_both_stocked(), joined("ann"))
+    phone = open_bag_of_one_tee(ann, "L")
     press_in_outage(phone, "Reserve it", :its_request)
     phone.reload()
     phone.click("Reserve it")
@@ -72,9 +72,9 @@ test "a fan whose request never arrived can reserve after a reload" with test_ta
 test "a fan who took the last one is told of their order, and another that it's sold out"
     with test_tabs {
   play(() => {
-    (venue, ann) = (open_for_moves(), joined("ann"))
+    (venue, ann) = (open_both_stocked(), joined("ann"))
     set_count(venue.manager, venue.a, venue.small, 1)
-    (phone, other) = (open_bag(ann, "S"), open_bag(joined("bo"), "S"))
+    (phone, other) = (open_bag_of_one_tee(ann, "S"), open_bag_of_one_tee(joined("bo"), "S"))
     press_in_outage(phone, "Reserve it")
     expect not phone.screen().contains("sold out") and not phone.screen().contains("You had typed")
     expect other.is_visible("Tee (S) has sold out. Take it out to go on.")
@@ -85,8 +85,8 @@ test "a fan who took the last one is told of their order, and another that it's 
 test "an order is told of in the shop and the bag until it's seen, and takes only its own goods"
     with test_tabs {
   play(() => {
-    (_, ann) = (open_for_moves(), joined("ann"))
-    phone = open_bag(ann, "M")
+    (_, ann) = (open_both_stocked(), joined("ann"))
+    phone = open_bag_of_one_tee(ann, "M")
     phone.click("One more Tee (M)")
     outages.start_losing(phone, :all_replies)
     phone.click("Reserve it")
@@ -115,7 +115,7 @@ test "an order is told of in the shop and the bag until it's seen, and takes onl
 
 test "of several requests for one bag just one is ordered, and only its fan can find it" {
   play(() => {
-    (venue, ann, bo) = (open_for_moves(), joined("ann"), joined("bo"))
+    (venue, ann, bo) = (open_both_stocked(), joined("ann"), joined("bo"))
     call = reserving(ann, 102, [(venue.large, 1)], bag_id: "a bag")
     simulate(only: [], () => {
       expect tasks.map_index(3, _ => ann.post_call(call)).count(it => it.status() == 200) == 1
@@ -139,8 +139,8 @@ type Comeback = same_page | reload | closed_tab | second_tab
 test "however a try goes astray and the fan comes back, their bag is ordered once" with test_tabs {
   set_time_limit(5m)
   play(() => {
-    (venue, ann) = (open_for_moves(), joined("ann"))
-    first = open_bag(ann, "L")
+    (venue, ann) = (open_both_stocked(), joined("ann"))
+    first = open_bag_of_one_tee(ann, "L")
     var phone = copy first
     match each("its reply", "all replies", "its request", "late request") {
       "its reply" => outages.start_losing(phone, :its_reply)
@@ -183,8 +183,8 @@ test "however a try goes astray and the fan comes back, their bag is ordered onc
 test "a split order whose reply is lost empties the bag, and is led to after a reload"
     with test_tabs {
   play(() => {
-    (_, ann) = (open_for_moves(), joined("ann"))
-    phone = open_bag(ann, "M")
+    (_, ann) = (open_both_stocked(), joined("ann"))
+    phone = open_bag_of_one_tee(ann, "M")
     for _ in 0..3 { phone.click("One more Tee (M)") }
     press_in_outage(phone, "Reserve it")
     phone.reload()
@@ -199,8 +199,8 @@ test "a split order whose reply is lost empties the bag, and is led to after a r
 test "the next fan on a phone isn't told of the last one's order, and can order the same"
     with test_tabs {
   play(() => {
-    (venue, ann, bo) = (open_for_moves(), joined("ann"), joined("bo"))
-    phone = open_bag(ann, "L")
+    (venue, ann, bo) = (open_both_stocked(), joined("ann"), joined("bo"))
+    phone = open_bag_of_one_tee(ann, "L")
     press_in_outage(phone, "Reserve it")
     for button in ["Your account", "Sign out"] { phone.click(button) }
     sign_in_by_form(phone, "bo", "a-password")
@@ -223,7 +223,7 @@ fn lock(worker: TestClient, part: MyPickup) {
 
 test "a code that's locked again after a lost reply is renewed again" with test_tabs {
   play(() => {
-    (venue, ann) = (open_for_moves(), joined("ann"))
+    (venue, ann) = (open_both_stocked(), joined("ann"))
     id = order(ann, 102, [(venue.large, 1)])
     first = pickups_of(ann, id)[0]
     venue.eve.send(Server.counter.set_aside(first.id))

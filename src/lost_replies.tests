@@ -4,12 +4,12 @@ import server/scenarios { wait }
 import ../share/status { Payment }
 import ./main { play }
 import ./move_screen { fill_in }
-import ./moves { both_counts, moving, open_for_moves }
+import ./moves { moving }
 import ./outages { Loss, press_in_outage }
 import ./sales
 import ./stock { set_count }
 import ./till { sell_to_walk_up }
-import ./two_stands { TwoStands, open_two_stands }
+import ./two_stands { TwoStands, open_both_stocked, open_two_stands }
 
 with scenarios
 
@@ -120,7 +120,7 @@ test "once a move without a reply is left behind, the same one entered again is 
     with test_tabs {
   set_time_limit(5m)
   play(() => {
-    venue = open_for_moves()
+    venue = open_both_stocked()
     tab = venue.manager.open_tab("/manage/stock")
     fill_in(tab, "6", "L", "A", "B")
     parting = Parting.all[each(0..Parting.all.size)]
@@ -150,26 +150,26 @@ test "once a move without a reply is left behind, the same one entered again is 
 
     if parting is :cancel_and_reload | :reload { tab.reload() }
     wait(2s)
-    expect both_counts(venue) == [5, 3, 14, 0, 2, 6]
+    expect venue.both_counts() == [5, 3, 14, 0, 2, 6]
     if parting is :be_told { tab.type("How many", "6") } else { fill_in(tab, "6", "L", "A", "B") }
     for _ in 0..2 {
       if tab.is_visible("How many") { tab.click("Move") }
       wait(1s)
     }
 
-    expect not tab.is_visible("How many") and both_counts(venue) == [5, 3, 8, 0, 2, 12]
+    expect not tab.is_visible("How many") and venue.both_counts() == [5, 3, 8, 0, 2, 12]
   })
 }
 
 test "a move that's still entered is repeated, even if its dialog was closed" with test_tabs {
   play(() => {
-    venue = open_for_moves()
+    venue = open_both_stocked()
     tab = venue.manager.open_tab("/manage/stock")
     fill_in(tab, "6", "L", "A", "B")
     press_in_outage(tab, "Move")
     tab.press("escape")
     for button in ["Move stock", "It wasn't saved", "Move"] { tab.click(button) }
-    expect not tab.is_visible("How many") and both_counts(venue) == [5, 3, 14, 0, 2, 6]
+    expect not tab.is_visible("How many") and venue.both_counts() == [5, 3, 14, 0, 2, 6]
   })
 }
 
@@ -179,7 +179,7 @@ test "a count that's typed again is new, however the shelf came back to where it
     with test_tabs {
   set_time_limit(5m)
   play(() => {
-    venue = open_for_moves()
+    venue = open_both_stocked()
     TwoStands { manager, a, b, large, .. } = venue
     tab = manager.open_tab("/manage/stands/{a}")
     tab.type("Tee, L", "25")
@@ -210,7 +210,7 @@ test "a count that's typed again is new, however the shelf came back to where it
 
 test "a count that never arrived stays entered, and the next press saves it" with test_tabs {
   play(() => {
-    venue = open_for_moves()
+    venue = open_both_stocked()
     stock.report_missing(venue, "ann", venue.large)
     (tab, is_typed) = (venue.manager.open_tab("/manage/stands/{venue.a}"), each(true, false))
     if is_typed { tab.type("Tee, L", "25") } else { tab.click("Confirm Tee, L") }

@@ -5,11 +5,12 @@ import server/scenarios { becomes_true, wait }
 import ./account { joined }
 import ./counter { order_one }
 import ./main { play }
-import ./moves { both_counts, open_for_moves }
 import ./outages { press_in_outage }
 import ./products { add_product }
 import ./stock { report_missing }
 import ./till { sell_to_walk_up }
+import ./two_stands { open_both_stocked }
+import ./moves
 
 with scenarios
 
@@ -28,7 +29,7 @@ fn counts_shown(tab: BrowserTab) -> List<Text> { tab.texts(css(".move-count")) }
 
 test "a manager moves stock, which the sheet and an open till then show" with test_tabs {
   play(() => {
-    venue = open_for_moves()
+    venue = open_both_stocked()
     (tab, till) = (venue.manager.open_tab("/manage/stock"), venue.sue.open_tab("/till"))
     fill_in(tab, "6", "L", "A", "B")
     expect counts_shown(tab) == ["20 on hand", "0 on hand"]
@@ -45,7 +46,7 @@ test "a manager moves stock, which the sheet and an open till then show" with te
 
 test "a fan who hasn't reserved is sent to the stand that a move has filled" with test_tabs {
   play(() => {
-    venue = open_for_moves()
+    venue = open_both_stocked()
     phone = joined("ann").open_tab("/")
     for button in ["Tee in M", "Add Tee", "Tee in L", "Add Tee", "Find my stand"] {
       phone.click(button)
@@ -69,7 +70,7 @@ test "a fan who hasn't reserved is sent to the stand that a move has filled" wit
 
 test "a refusal says why, and keeps what was entered" with test_tabs {
   play(() => {
-    venue = open_for_moves()
+    venue = open_both_stocked()
     tab = venue.manager.open_tab("/manage/stock")
     (quantity, size, from, to, reason) = each(
       ("0", "L", "A", "B", "Enter a whole number from 1 to 99999."),
@@ -84,19 +85,19 @@ test "a refusal says why, and keeps what was entered" with test_tabs {
     tab.click("Move")
     expect tab.texts(css(".field-error")) == [reason]
     expect fields.map(field => tab.value(field)) == entered
-    expect both_counts(venue) == [5, 3, 20, 0, 2, 0]
+    expect venue.both_counts() == [5, 3, 20, 0, 2, 0]
   })
 }
 
 test "a sale while the form is open stops a move only if too few are left" with test_tabs {
   play(() => {
-    venue = open_for_moves()
+    venue = open_both_stocked()
     (tab, pause) = (venue.manager.open_tab("/manage/stock"), each(0s, 10s))
     fill_in(tab, "6", "L", "A", "B")
     _ = sell_to_walk_up(venue.eve, [(venue.large, 1)])
     wait(pause)
     tab.click("Move")
-    expect both_counts(venue) == [5, 3, 13, 0, 2, 6]
+    expect venue.both_counts() == [5, 3, 13, 0, 2, 6]
 
     fill_in(tab, "3", "M", "A", "B")
     _ = sell_to_walk_up(venue.eve, [(venue.medium, 1)])
@@ -106,7 +107,7 @@ test "a sale while the form is open stops a move only if too few are left" with 
     expect becomes_true(3s, () => counts_shown(tab) == ["2 on hand", "2 on hand"])
     tab.type("How many", "2")
     tab.click("Move")
-    expect both_counts(venue) == [5, 0, 13, 0, 4, 6]
+    expect venue.both_counts() == [5, 0, 13, 0, 4, 6]
   })
 }
 
@@ -114,7 +115,7 @@ test "a sale while the form is open stops a move only if too few are left" with 
 // The last move leaves nothing, so it would be refused if it were taken for a new one.
 test "a move whose reply is lost happens once, and so does the next box's" with test_tabs {
   play(() => {
-    venue = open_for_moves()
+    venue = open_both_stocked()
     (tab, is_long_gap) = (venue.manager.open_tab("/manage/stock"), each(false, true))
     for (quantity, left) in [("6", 14), ("6", 8), ("8", 0)] {
       fill_in(tab, quantity, "L", "A", "B")
@@ -125,14 +126,14 @@ test "a move whose reply is lost happens once, and so does the next box's" with 
       wait(1m)
       expect tab.is_visible("How many") == is_long_gap
       if is_long_gap { tab.click("Move") }
-      expect not tab.is_visible("How many") and both_counts(venue) == [5, 3, left, 0, 2, 20 - left]
+      expect not tab.is_visible("How many") and venue.both_counts() == [5, 3, left, 0, 2, 20 - left]
     }
   })
 }
 
 test "once a move without a reply is canceled, the same move is a second box" with test_tabs {
   play(() => {
-    venue = open_for_moves()
+    venue = open_both_stocked()
     tab = venue.manager.open_tab("/manage/stock")
     fill_in(tab, "6", "L", "A", "B")
     press_in_outage(tab, "Move")
@@ -145,14 +146,14 @@ test "once a move without a reply is canceled, the same move is a second box" wi
     }
 
     expect tab.is_visible("Moved 6 × Tee (L) from A to B.")
-    expect both_counts(venue) == [5, 3, 8, 0, 2, 12]
+    expect venue.both_counts() == [5, 3, 8, 0, 2, 12]
   })
 }
 
 test "the form shows what's held or reported, and offers only a product's own sizes"
     with test_tabs {
   play(() => {
-    venue = open_for_moves()
+    venue = open_both_stocked()
     _ = venue.add_caps()
     _ = add_product(venue.manager, "Top", 9, [:m, :xl])
     _ = order_one(joined("ann"), 101, venue.medium, 2)
@@ -168,13 +169,13 @@ test "the form shows what's held or reported, and offers only a product's own si
     tab.type("Product", "Tee")
     expect tab.value("Size") == "" and counts_shown(tab).is_empty()
     tab.click("Move")
-    expect tab.count(css(".field-error")) == 1 and both_counts(venue) == [5, 3, 20, 0, 2, 0]
+    expect tab.count(css(".field-error")) == 1 and venue.both_counts() == [5, 3, 20, 0, 2, 0]
   })
 }
 
 test "after a reload, the manager is told whether a move without a reply was made" with test_tabs {
   play(() => {
-    venue = open_for_moves()
+    venue = open_both_stocked()
     (tab, has_arrived) = (venue.manager.open_tab("/manage/stock"), each(true, false))
     fill_in(tab, "6", "L", "A", "B")
     tab.set_network(if has_arrived { :lost_reply(test_server.every_time) } else { :offline })
@@ -187,13 +188,13 @@ test "after a reload, the manager is told whether a move without a reply was mad
     tab.click("Move stock")
     expect tab.value("How many") == if has_arrived { "" } else { "6" }
     tab.click("Move")
-    expect both_counts(venue) == [5, 3, 14, 0, 2, 6]
+    expect venue.both_counts() == [5, 3, 14, 0, 2, 6]
   })
 }
 
 test "the form starts blank after a move, and after Cancel" with test_tabs {
   play(() => {
-    tab = open_for_moves().manager.open_tab("/manage/stock")
+    tab = open_both_stocked().manager.open_tab("/manage/stock")
     fill_in(tab, "6", "L", "A", "B")
     tab.click(each("Move", "Cancel"))
     tab.click("Move stock")

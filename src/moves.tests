@@ -5,14 +5,14 @@ import ./account { joined }
 import ./counter { order_one }
 import ./main { play }
 import ./orders { order }
+import ./overview
 import ./people { invited }
 import ./products { edit_product }
 import ./sales
 import ./stands { edit_stand }
 import ./stock { report_missing, saved_counts, set_count }
 import ./till { sell_to_walk_up }
-import ./two_stands { TwoStands, open_two_stands }
-import ./overview
+import ./two_stands { TwoStands, open_both_stocked }
 
 with scenarios
 
@@ -21,30 +21,16 @@ pub fn moving(quantity: MoveQuantity, sku: Sku, from_id: Str, to_id: Str) -> Exp
   Server.moves.add(MoveDetails { product_id, size, from_id, to_id, quantity })
 }
 
-// As `open_two_stands`, but B has 2 of M.
-pub fn open_for_moves() -> TwoStands {
-  venue = open_two_stands()
-  set_count(venue.manager, venue.b, venue.medium, 2)
-  venue
-}
-
-// A's counts of S, M and L, and then B's.
-pub fn both_counts(venue: TwoStands) -> List<Int> {
-  [venue.a, venue.b].flat_map(id => {
-    saved_counts(venue.manager, id, venue.large.product_id).sizes.map(it => Int(it.on_hand))
-  })
-}
-
 test "a move changes its two counts and nothing else, and outlasts a restart" {
   play(() => {
-    venue = open_for_moves()
+    venue = open_both_stocked()
     TwoStands { manager, a, b, large, .. } = venue
     cap = venue.add_caps()
     _ = sell_to_walk_up(venue.eve, [(cap, 1)])
     overview = manager.send(Server.overview.today()).reports
     expect manager.send(moving(6, large, a, b)) == "Moved 6 × Tee (L) from A to B."
     for _ in 0..2 {
-      expect both_counts(venue) == [5, 3, 14, 0, 2, 6]
+      expect venue.both_counts() == [5, 3, 14, 0, 2, 6]
       expect manager.send(Server.stock.everywhere()).rows.map(it => it.on_hand) == [5, 5, 20, 3]
       expect manager.send(Server.overview.today()).reports == overview
       kill()
@@ -57,23 +43,23 @@ test "a move changes its two counts and nothing else, and outlasts a restart" {
 
 test "a move can take a whole count, and goods that are off sale, to or from a closed stand" {
   play(() => {
-    venue = open_for_moves()
+    venue = open_both_stocked()
     TwoStands { manager, a, b, small, medium, .. } = venue
     _ = manager.send(moving(5, small, a, b))
-    expect both_counts(venue) == [0, 3, 20, 5, 2, 0]
+    expect venue.both_counts() == [0, 3, 20, 5, 2, 0]
 
     edit_stand(manager, b, it => { it.is_open = false })
     edit_product(manager, small.product_id, it => { it.is_on_sale = false })
     _ = manager.send(moving(2, medium, b, a))
-    expect both_counts(venue) == [0, 5, 20, 5, 0, 0]
+    expect venue.both_counts() == [0, 5, 20, 5, 0, 0]
     _ = manager.send(moving(1, medium, a, b))
-    expect both_counts(venue) == [0, 4, 20, 5, 1, 0]
+    expect venue.both_counts() == [0, 4, 20, 5, 1, 0]
   })
 }
 
 test "a move that can't be made in full says why, and changes nothing" {
   play(() => {
-    venue = open_for_moves()
+    venue = open_both_stocked()
     TwoStands { manager, a, b, small, large, .. } = venue
     for (call, reason) in [
       (moving(21, large, a, b), "A has 20 of Tee (L), which is too few."),
@@ -91,29 +77,29 @@ test "a move that can't be made in full says why, and changes nothing" {
       expect client.send(moving(1, large, a, b)) fails e and e.kind is :forbidden
     }
 
-    expect both_counts(venue) == [5, 3, 20, 0, 2, 0]
+    expect venue.both_counts() == [5, 3, 20, 0, 2, 0]
   })
 }
 
 test "a move takes a count up to 99,999 and no further" {
   play(() => {
-    venue = open_for_moves()
+    venue = open_both_stocked()
     TwoStands { manager, a, b, large, .. } = venue
     set_count(manager, b, large, 99_995)
     expect manager.send(moving(5, large, a, b)) fails e
       and e.message == "B has 99,995 of Tee (L), and no count may pass 99,999."
     _ = manager.send(moving(4, large, a, b))
-    expect both_counts(venue) == [5, 3, 16, 0, 2, 99_999]
+    expect venue.both_counts() == [5, 3, 16, 0, 2, 99_999]
 
     set_count(manager, a, large, 0)
     _ = manager.send(moving(99_999, large, b, a))
-    expect both_counts(venue) == [5, 3, 99_999, 0, 2, 0]
+    expect venue.both_counts() == [5, 3, 99_999, 0, 2, 0]
   })
 }
 
 test "goods that are held for a fan stay, whether or not they're set aside" {
   play(() => {
-    venue = open_for_moves()
+    venue = open_both_stocked()
     TwoStands { manager, a, b, medium, .. } = venue
     part = order_one(joined("ann"), 101, medium, 2)
     is_set_aside = each(false, true)
@@ -121,34 +107,34 @@ test "goods that are held for a fan stay, whether or not they're set aside" {
     expect manager.send(moving(2, medium, a, b)) fails e
       and e.message == "A has 3 of Tee (M) and is holding 2 for fans, which leaves 1 to move."
     _ = manager.send(moving(1, medium, a, b))
-    expect both_counts(venue) == [5, 2, 20, 0, 3, 0]
+    expect venue.both_counts() == [5, 2, 20, 0, 3, 0]
 
     if not is_set_aside { venue.eve.send(Server.counter.set_aside(part.id)) }
     expect venue.eve.send(Server.counter.hand_over(part.id, counter.code_of(part), :cash))
       is :collected
-    expect both_counts(venue) == [5, 0, 20, 0, 3, 0]
+    expect venue.both_counts() == [5, 0, 20, 0, 3, 0]
   })
 }
 
 test "a move isn't a recount, so reports stay and voids still give goods back" {
   play(() => {
-    venue = open_for_moves()
+    venue = open_both_stocked()
     TwoStands { manager, a, b, medium, .. } = venue
     sold = [venue.eve, venue.sue].map(worker => sell_to_walk_up(worker, [(medium, 1)]))
     report_missing(venue, "ann", medium)
     _ = manager.send(moving(2, medium, a, b))
     _ = manager.send(moving(1, medium, b, a))
-    expect both_counts(venue) == [5, 1, 20, 0, 2, 0]
+    expect venue.both_counts() == [5, 1, 20, 0, 2, 0]
     expect manager.send(Server.stock.everywhere()).rows[1].free == [0, 2]
 
     for id in sold { expect manager.send(Server.sales.void(id)).is_empty() }
-    expect both_counts(venue) == [5, 2, 20, 0, 3, 0]
+    expect venue.both_counts() == [5, 2, 20, 0, 3, 0]
   })
 }
 
 test "a stand that has only had moves can still be removed, with its stock" {
   play(() => {
-    venue = open_for_moves()
+    venue = open_both_stocked()
     TwoStands { manager, a, b, large, .. } = venue
     _ = manager.send(moving(6, large, a, b))
     manager.send(Server.stands.remove(Seen.of(manager.send(Server.stands.one(b)))))
@@ -160,20 +146,20 @@ test "a stand that has only had moves can still be removed, with its stock" {
 
 test "when two managers move the same goods at once, just one succeeds" {
   play(() => {
-    (venue, (deputy, _)) = (open_for_moves(), invited("max", :manager))
+    (venue, (deputy, _)) = (open_both_stocked(), invited("max", :manager))
     TwoStands { manager, a, b, large, .. } = venue
     _ = manager.send(moving(12, large, a, b))
     simulate(only: [], () => {
       replies = tasks.map_index(2, i => [manager, deputy][i].post_call(moving(5, large, a, b)))
       expect replies.map(it => it.status()).sorted() == [200, 400]
-      expect both_counts(venue) == [5, 3, 3, 0, 2, 17]
+      expect venue.both_counts() == [5, 3, 3, 0, 2, 17]
     })
   })
 }
 
 test "when a move, a sale and an order all want the same goods, just one gets them" {
   play(() => {
-    (venue, ann) = (open_for_moves(), joined("ann"))
+    (venue, ann) = (open_both_stocked(), joined("ann"))
     TwoStands { manager, a, b, eve, small, .. } = venue
     edit_stand(manager, b, it => { it.is_open = false })
     wanted = [(small, 3)]
@@ -187,7 +173,7 @@ test "when a move, a sale and an order all want the same goods, just one gets th
 
 test "a move leaves room for what voids could give back" {
   play(() => {
-    venue = open_for_moves()
+    venue = open_both_stocked()
     TwoStands { manager, a, b, sue, medium, large, .. } = venue
     set_count(manager, b, large, 50)
     before_recount = sell_to_walk_up(sue, [(large, 10)])
@@ -203,6 +189,6 @@ test "a move leaves room for what voids could give back" {
     _ = manager.send(moving(4, large, a, b))
     expect manager.send(Server.sales.void(before_recount)) == ["Tee (L)"]
     expect manager.send(Server.sales.void(standing)).is_empty()
-    expect both_counts(venue) == [5, 3, 15, 0, 2, 99_999]
+    expect venue.both_counts() == [5, 3, 15, 0, 2, 99_999]
   })
 }

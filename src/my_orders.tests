@@ -2,11 +2,11 @@ import test_tabs { css }
 import server/scenarios { TestClient, becomes_true, kill, start, wait }
 import ./account { joined }
 import ./main { play }
-import ./moves
 import ./orders { left_in_shop, order }
-import ./planning { open_bag }
+import ./planning { open_bag_of_jerseys }
 import ./products { edit_product }
 import ./small_stadium { open_venue }
+import ./two_stands { open_both_stocked }
 
 with scenarios
 
@@ -17,7 +17,7 @@ pub fn pickups_of(fan: TestClient, order_id: Str) -> List<MyPickup> {
 test "a fan reserves a split order, and gets a code and a bill for each stand" with test_tabs {
   play(() => {
     (_, ann) = (open_venue(), joined("ann"))
-    tab = open_bag(ann, 2, ["Mug"])
+    tab = open_bag_of_jerseys(ann, 2, ["Mug"])
     tab.type("Your section", "102")
     tab.click("Reserve it")
     expect tab.texts(css(".ticket h3")) == ["North", "West"]
@@ -33,7 +33,7 @@ test "a fan reserves a split order, and gets a code and a bill for each stand" w
 test "an order is placed once, whatever the network does" with test_tabs {
   play(() => {
     (venue, ann) = (open_venue(), joined("ann"))
-    tab = open_bag(ann, 1, [])
+    tab = open_bag_of_jerseys(ann, 1, [])
     tab.type("Your section", "102")
     tab.set_network(each(:lost_request(1), :lost_reply(1), :repeat(5s)))
     tab.click("Reserve it")
@@ -46,7 +46,7 @@ test "an order is placed once, whatever the network does" with test_tabs {
 test "what a fan adds while their order is on its way stays in the bag" with test_tabs {
   play(() => {
     (_, ann) = (open_venue(), joined("ann"))
-    (tab, shop) = (open_bag(ann, 1, []), ann.open_tab("/"))
+    (tab, shop) = (open_bag_of_jerseys(ann, 1, []), ann.open_tab("/"))
     tab.type("Your section", "102")
     tab.set_network(:lost_reply(1))
     tab.click("Reserve it")
@@ -61,7 +61,7 @@ test "what a fan adds while their order is on its way stays in the bag" with tes
 test "the bag loses just what was ordered, however it's edited meanwhile" with test_tabs {
   play(() => {
     (_, ann) = (open_venue(), joined("ann"))
-    (tab, shop) = (open_bag(ann, 2, ["Cap"]), ann.open_tab("/"))
+    (tab, shop) = (open_bag_of_jerseys(ann, 2, ["Cap"]), ann.open_tab("/"))
     tab.type("Your section", "102")
     shop.click("Jersey in M")
     tab.set_network(:lost_request(1))
@@ -86,7 +86,7 @@ test "the bag loses just what was ordered, however it's edited meanwhile" with t
 test "a fan whose stand changes while they look has to agree to the new one" with test_tabs {
   play(() => {
     (venue, ann) = (open_venue(), joined("ann"))
-    tab = open_bag(ann, 1, [])
+    tab = open_bag_of_jerseys(ann, 1, [])
     tab.type("Your section", "102")
     _ = order(joined("bo"), 103, [(venue.jersey_m, 2)])
     expect becomes_true(15s, () => tab.texts(css(".stop h3")) == ["East"])
@@ -100,7 +100,7 @@ test "a fan whose stand changes while they look has to agree to the new one" wit
 test "a fan's own edits don't stop them from reserving" with test_tabs {
   play(() => {
     _ = open_venue()
-    tab = open_bag(joined("ann"), 1, [])
+    tab = open_bag_of_jerseys(joined("ann"), 1, [])
     tab.type("Your section", "109")
     tab.click("One more Jersey (M)")
     tab.click("Reserve it")
@@ -154,7 +154,7 @@ test "a fan's list has their open orders first, and nobody else's" with test_tab
 
 test "a fan's list has an open order however old, and then their latest 40, newest first" {
   play(() => {
-    (venue, ann) = (moves.open_for_moves(), joined("ann"))
+    (venue, ann) = (open_both_stocked(), joined("ann"))
     open = order(ann, 102, [(venue.small, 1)])
     canceled = List.filled_by(45, _ => {
       id = order(ann, 102, [(venue.large, 1)])

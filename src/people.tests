@@ -2,10 +2,10 @@ import test_tabs { css }
 import server/scenarios { TestClient, anonymous, becomes_true, checkpoint }
 import ./account { mailed_code, signed_in }
 import ./main { play }
-import ./moves
 import ./orders
 import ./reset
 import ./roles { Role }
+import ./two_stands { open_both_stocked }
 
 // Returns someone whom the manager has invited, and their account's id.
 pub fn invited(name: Str, role: Role = :member) -> (TestClient, Text) {
@@ -94,7 +94,7 @@ test "a manager posts people to stands, and the list has the crew before the fan
 
 test "a disabled worker leaves their stand, and their order stays held" with scenarios {
   play(() => {
-    venue = moves.open_for_moves()
+    venue = open_both_stocked()
     (manager, id) = (venue.manager, id_of(venue.manager, "eve"))
     _ = orders.order(venue.eve, 101, [(venue.large, 2)])
     manager.send(Server.people.set_disabled(id, true))

@@ -28,7 +28,7 @@ fn describe(stop: Stop) -> Text {
 }
 
 // Opens the bag with this many medium jerseys in it, and one of each of the others.
-pub fn open_bag(fan: TestClient, jerseys: Int, others: [Str]) -> BrowserTab {
+pub fn open_bag_of_jerseys(fan: TestClient, jerseys: Int, others: [Str]) -> BrowserTab {
   tab = fan.open_tab("/")
   tab.click("Jersey in M")
   for i in 0..jerseys {
@@ -85,7 +85,7 @@ test "a fan is told why an order can't be filled" {
 test "the bag shows each stop, the way there and the total" with test_tabs {
   play(() => {
     _ = open_venue()
-    tab = open_bag(joined("ann"), 2, ["Mug"])
+    tab = open_bag_of_jerseys(joined("ann"), 2, ["Mug"])
     tab.type("Your section", "99")
     expect tab.is_visible("The sections here run from 101 to 132.")
     tab.type("Your section", "102")
@@ -108,7 +108,7 @@ test "the bag shows each stop, the way there and the total" with test_tabs {
 test "the route on the map goes the short way round" with test_tabs {
   play(() => {
     _ = open_venue()
-    tab = open_bag(joined("ann"), 2, [])
+    tab = open_bag_of_jerseys(joined("ann"), 2, [])
 
     // Section 125 is on the left, and North is two sections past the top.
     tab.type("Your section", "125")
@@ -125,7 +125,7 @@ test "the route on the map goes the short way round" with test_tabs {
 test "an item that goes off sale can be taken out of the bag" with test_tabs {
   play(() => {
     venue = open_venue()
-    tab = open_bag(joined("ann"), 1, ["Mug"])
+    tab = open_bag_of_jerseys(joined("ann"), 1, ["Mug"])
     tab.type("Your section", "109")
     edit_product(venue.manager, venue.mug.product_id, it => { it.is_on_sale = false })
     expect becomes_true(15s, () => tab.is_visible("This item is no longer on sale."))

@@ -4,12 +4,11 @@ import test_tabs { BrowserTab, css }
 import server/scenarios { wait }
 import ../share/ring { Ring }
 import ./main { play }
-import ./moves { open_for_moves }
 import ./outages { press_in_outage }
 import ./people { id_of, listing_of }
 import ./products { edit_product }
 import ./stands { edit_stand }
-import ./two_stands { TwoStands, open_two_stands }
+import ./two_stands { TwoStands, open_both_stocked, open_two_stands }
 
 with scenarios
 
@@ -109,7 +108,7 @@ fn offer_eve_promotion(tab: BrowserTab) {
 test "someone who's been demoted since a promotion's reply was lost is promoted again"
     with test_tabs {
   play(() => {
-    manager = open_for_moves().manager
+    manager = open_both_stocked().manager
     tab = manager.open_tab("/manage/people")
     offer_eve_promotion(tab)
     press_in_outage(tab, "Promote")
@@ -133,7 +132,7 @@ fn enter_zed(tab: BrowserTab) {
 test "an invitation that's been withdrawn since its reply was lost is sent at the first press"
     with test_tabs {
   play(() => {
-    manager = open_for_moves().manager
+    manager = open_both_stocked().manager
     tab = manager.open_tab("/manage/people")
     enter_zed(tab)
     press_in_outage(tab, "Invite")

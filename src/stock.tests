@@ -1,20 +1,20 @@
 import test_tabs { css }
 import server/scenarios { TestClient, becomes_true, wait }
 import ./account { signed_in }
-import ./main { play }
-import ./products { add_product, edit_product }
-import ./stands { add_stand }
-import ./small_stadium
-import ./orders
 import ./counter
+import ./main { play }
+import ./moves { moving }
+import ./my_orders
+import ./orders
+import ./outages { press_in_outage, says_earlier_try_was_saved }
 import ./people
 import ./planning
-import ./moves { both_counts, moving, open_for_moves }
-import ./my_orders
-import ./outages { press_in_outage, says_earlier_try_was_saved }
+import ./products { add_product, edit_product }
 import ./sales
+import ./small_stadium
+import ./stands { add_stand }
 import ./till { sell_to_walk_up }
-import ./two_stands { TwoStands, open_two_stands }
+import ./two_stands { TwoStands, open_both_stocked, open_two_stands }
 
 with scenarios
 
@@ -121,7 +121,7 @@ test "a manager sees what's on hand, held and free" with test_tabs {
 
 test "the sheet marks 1 to 3 free as running low, and keeps up with orders" with test_tabs {
   play(() => {
-    venue = open_for_moves()
+    venue = open_both_stocked()
     _ = orders.order(account.joined("ann"), 102, [(venue.small, 1)])
     tab = venue.manager.open_tab("/manage/stock")
     expect tab.texts(css(".free-count")) == ["4", "0", "3", "2", "20", "0"]
@@ -339,7 +339,7 @@ test "a late count is stopped even if a void and a sale have left the same numbe
 
 test "saving one size late leaves another's move in place, at either end" with test_tabs {
   play(() => {
-    (venue, (deputy, _)) = (open_for_moves(), people.invited("max", :manager))
+    (venue, (deputy, _)) = (open_both_stocked(), people.invited("max", :manager))
     (stand_id, expected) = each((venue.b, [5, 3, 14, 0, 4, 6]), (venue.a, [5, 4, 14, 0, 2, 6]))
     tab = venue.manager.open_tab("/manage/stands/{stand_id}")
     is_typed_first = each(true, false)
@@ -352,13 +352,13 @@ test "saving one size late leaves another's move in place, at either end" with t
       wait(2s)
     }
 
-    expect both_counts(venue) == expected
+    expect venue.both_counts() == expected
   })
 }
 
 test "a late count is stopped even if moves and sales have left the same number" with test_tabs {
   play(() => {
-    venue = open_for_moves()
+    venue = open_both_stocked()
     TwoStands { manager, a, b, medium, .. } = venue
     tab = manager.open_tab("/manage/stands/{b}")
     tab.type("Tee, M", "1")
@@ -376,7 +376,7 @@ test "a late count is stopped even if moves and sales have left the same number"
 
 test "a move stops a late count at either end, and at no other stand" {
   play(() => {
-    venue = open_for_moves()
+    venue = open_both_stocked()
     TwoStands { manager, a, b, small, medium, .. } = venue
     (c, tee) = (add_stand(manager, "C", 125), small.product_id)
     stand_id = each(a, b, c)
@@ -394,7 +394,7 @@ test "a move stops a late count at either end, and at no other stand" {
 
 test "a count that's typed again after its first try was saved is a new count" with test_tabs {
   play(() => {
-    venue = open_for_moves()
+    venue = open_both_stocked()
     tab = venue.manager.open_tab("/manage/stands/{venue.a}")
     tab.type("Tee, L", "25")
     press_in_outage(tab, "Save Tee")

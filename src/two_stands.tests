@@ -1,5 +1,5 @@
 // A stadium with stand A behind section 101, where Eve works, and B behind 117, where Sue does.
-// Only A has Tees: 5 of S, 3 of M and 20 of L.
+// A has Tees: 5 of S, 3 of M and 20 of L. B has none, unless a scene uses `open_both_stocked`.
 import server/scenarios { TestClient }
 import ../share/goods { Sku }
 import ./account { signed_in }
@@ -41,6 +41,13 @@ pub fn open_two_stands() -> TwoStands {
   it
 }
 
+// As `open_two_stands`, but B has 2 of M.
+pub fn open_both_stocked() -> TwoStands {
+  it = open_two_stands()
+  set_count(it.manager, it.b, it.medium, 2)
+  it
+}
+
 // Adds Caps, at $28, of which A has 4.
 pub fn TwoStands.add_caps(self) -> Sku {
   cap = Sku { product_id: add_product(@manager, "Cap", 28, [:one_size]), size: :one_size }
@@ -57,6 +64,11 @@ pub fn TwoStands.takings(self) -> Text {
 // A's counts of S, M and L.
 pub fn TwoStands.counts(self) -> List<Int> {
   [@small, @medium, @large].map(sku => on_hand(@manager, @a, sku))
+}
+
+// A's counts of S, M and L, and then B's.
+pub fn TwoStands.both_counts(self) -> List<Int> {
+  @counts() + [@small, @medium, @large].map(sku => on_hand(@manager, @b, sku))
 }
 
 // How many of S, M and L are free at A.
