@@ -10,7 +10,7 @@ import ./people { invited }
 import ./products { edit_product }
 import ./sales
 import ./stands { edit_stand }
-import ./stock { report_missing, saved_counts, set_count }
+import ./stock { report_missing, set_count }
 import ./till { sell_to_walk_up }
 import ./two_stands { TwoStands, open_both_stocked }
 

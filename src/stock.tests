@@ -1,16 +1,13 @@
+// Counting stock, and the sheet. Counts that come late are in late_counts.tests.
 import test_tabs { css }
 import server/scenarios { TestClient, becomes_true, wait }
 import ./account { signed_in }
 import ./counter
 import ./main { play }
-import ./moves { moving }
-import ./my_orders
 import ./orders
 import ./outages { press_in_outage, says_earlier_try_was_saved }
 import ./people
-import ./planning
 import ./products { add_product, edit_product }
-import ./sales
 import ./small_stadium
 import ./stands { add_stand }
 import ./till { sell_to_walk_up }
@@ -72,16 +69,10 @@ test "a manager counts each size at one stand, which leaves the others alone" wi
   })
 }
 
-test "a count isn't saved over a newer one, or for a size that the product doesn't come in" {
+test "a count isn't saved for a size that the product doesn't come in" {
   play(() => {
     manager = signed_in("admin")
     (north, jersey) = (add_stand(manager, "North", 101), add_product(manager, "Jersey", 90, [:m]))
-    stale = saved_counts(manager, north, jersey)
-    set_count(manager, north, Sku { product_id: jersey, size: :m }, 4)
-    late = entering(stale, :m, 9)
-    expect manager.send(Server.stock.recount(north, jersey, late)) fails e
-      and e.code == "changed_elsewhere"
-
     fresh = saved_counts(manager, north, jersey)
     odd = Edit.of(fresh, ProductCounts { ..fresh, sizes: [SizeCount { size: :xl, on_hand: 9 }] })
     expect manager.send(Server.stock.recount(north, jersey, odd)) fails e and e.kind is :invalid
@@ -143,28 +134,6 @@ test "confirming a count that was right after all offers the item again" with te
     tab.click("Confirm Mug, One size")
     tab.click("Save Mug")
     expect not tab.is_visible("Recount") and orders.left_in_shop(ann, venue.mug) == 1
-  })
-}
-
-test "a manager who is typing is told of an item that goes missing, before saving" with test_tabs {
-  play(() => {
-    (venue, ann) = (small_stadium.open_venue(), account.joined("ann"))
-    (ned, part) =
-      (people.worker_at(venue.north, "ned"), counter.order_one(ann, 103, venue.jersey_m))
-    tab = venue.manager.open_tab("/manage/stands/{venue.north}")
-    tab.type("Jersey, L", "5")
-    ned.send(Server.counter.cancel_missing(part.id, venue.jersey_m))
-    wait(each(0s, 10s))
-    tab.click("Save Jersey")
-    expect planning.answer(ann, 103, [(venue.jersey_m, 1)]) == "East: 1 Jersey (M)"
-    expect tab.is_visible("Recount") and tab.value("Jersey, L") == "5"
-
-    wait(2s)
-    tab.type("Jersey, M", "1")
-    tab.click("Save Jersey")
-    expect planning.answer(ann, 103, [(venue.jersey_m, 1), (venue.jersey_l, 5)])
-      == "North: 1 Jersey (M), 5 Jersey (L)"
-    expect not tab.is_visible("Recount")
   })
 }
 
@@ -260,135 +229,6 @@ test "a save clears just the reports of the sizes that it changes or confirms" (
       expect saved.sizes[i] == SizeCount { size, on_hand: count, needs_recount, recounts }
       expect venue.free()[i] == if needs_recount { 0 } else { count }
     }
-  })
-}
-
-// Everything that can happen to a shelf while its form is open.
-type Meanwhile = order | set_aside | sale | fan_cancels | no_show | missing | recount | new_price
-
-test "a form that was opened earlier never undoes what has happened to a shelf since" {
-  play(() => {
-    (venue, ann) = (small_stadium.open_venue(), account.joined("ann"))
-    (manager, north, medium) = (venue.manager, venue.north, venue.jersey_m)
-    (ned, id) = (people.worker_at(north, "ned"), orders.order(ann, 103, [(medium, 1)]))
-    part = my_orders.pickups_of(ann, id)[0]
-    opened = saved_counts(manager, north, medium.product_id)
-    meanwhile = Meanwhile.all[each(0..Meanwhile.all.size)]
-    match meanwhile {
-      :order => _ = orders.order(ann, 103, [(medium, 1)])
-      :set_aside => ned.send(Server.counter.set_aside(part.id))
-      :sale => counter.serve(ned, part)
-      :fan_cancels => ann.send(Server.orders.cancel(id))
-      :no_show => counter.wait_in_vain(ned, part)
-      :missing => ned.send(Server.counter.cancel_missing(part.id, medium))
-      :recount => set_count(manager, north, medium, 7)
-      :new_price => edit_product(manager, medium.product_id, it => { it.price = 5 })
-    }
-
-    // Only the large size is edited, so the sheet's row for the medium one has to stay as it is.
-    before = manager.send(Server.stock.everywhere()).rows[0]
-    typed = entering(opened, :l, 5)
-    _ = manager.post_call(Server.stock.recount(north, medium.product_id, typed))
-    expect manager.send(Server.stock.everywhere()).rows[0] == before
-
-    is_saved = on_hand(manager, north, venue.jersey_l) == 5
-    expect is_saved == (meanwhile is not :sale | :missing | :recount)
-  })
-}
-
-test "saving one size late leaves another's sale or void in place" with test_tabs {
-  play(() => {
-    venue = open_two_stands()
-    (eve, is_void) = (venue.eve, each(false, true))
-    earlier = sell_to_walk_up(eve, [(venue.small, 1)])
-    tab = venue.manager.open_tab("/manage/stands/{venue.a}")
-    is_typed_first = each(true, false)
-    if is_typed_first { tab.type("Tee, M", "4") }
-    id = sell_to_walk_up(eve, [(venue.large, 1)])
-    if is_void { _ = eve.send(Server.sales.void(earlier)) }
-    wait(each(0s, 10s))
-    if not is_typed_first { tab.type("Tee, M", "4") }
-    for _ in 0..2 {
-      if venue.counts()[1] == 3 { tab.click("Save Tee") }
-      wait(2s)
-    }
-
-    expect venue.counts() == [if is_void { 5 } else { 4 }, 4, 19]
-
-    // That wasn't a recount of L, so the void still gives it back.
-    expect eve.send(Server.sales.void(id)).is_empty() and venue.counts()[2] == 20
-  })
-}
-
-test "a late count is stopped even if a void and a sale have left the same number" {
-  play(() => {
-    venue = open_two_stands()
-    (manager, tee, one_large) = (venue.manager, venue.large.product_id, [(venue.large, 1)])
-    mistake = sell_to_walk_up(venue.eve, one_large)
-
-    // The manager finds 20 where the form says 19, and then one of those is really sold.
-    opened = saved_counts(manager, venue.a, tee)
-    typed = entering(opened, :l, 20)
-    _ = venue.eve.send(Server.sales.void(mistake))
-    _ = sell_to_walk_up(venue.eve, one_large)
-    expect manager.send(Server.stock.recount(venue.a, tee, typed)) fails e
-      and e.code == "changed_elsewhere"
-    expect venue.counts() == [5, 3, 19]
-  })
-}
-
-test "saving one size late leaves another's move in place, at either end" with test_tabs {
-  play(() => {
-    (venue, (deputy, _)) = (open_both_stocked(), people.invited("max", :manager))
-    (stand_id, expected) = each((venue.b, [5, 3, 14, 0, 4, 6]), (venue.a, [5, 4, 14, 0, 2, 6]))
-    tab = venue.manager.open_tab("/manage/stands/{stand_id}")
-    is_typed_first = each(true, false)
-    if is_typed_first { tab.type("Tee, M", "4") }
-    _ = deputy.send(moving(6, venue.large, venue.a, venue.b))
-    wait(each(0s, 10s))
-    if not is_typed_first { tab.type("Tee, M", "4") }
-    for _ in 0..2 {
-      if on_hand(venue.manager, stand_id, venue.medium) != 4 { tab.click("Save Tee") }
-      wait(2s)
-    }
-
-    expect venue.both_counts() == expected
-  })
-}
-
-test "a late count is stopped even if moves and sales have left the same number" with test_tabs {
-  play(() => {
-    venue = open_both_stocked()
-    TwoStands { manager, a, b, medium, .. } = venue
-    tab = manager.open_tab("/manage/stands/{b}")
-    tab.type("Tee, M", "1")
-    _ = manager.send(moving(1, medium, a, b))
-    match each("sold", "moved back") {
-      "sold" => _ = sell_to_walk_up(venue.sue, [(medium, 1)])
-      else => _ = manager.send(moving(1, medium, b, a))
-    }
-
-    wait(each(0s, 10s))
-    tab.click("Save Tee")
-    expect on_hand(manager, b, medium) == 2 and tab.value("Tee, M") == "1"
-  })
-}
-
-test "a move stops a late count at either end, and at no other stand" {
-  play(() => {
-    venue = open_both_stocked()
-    TwoStands { manager, a, b, small, medium, .. } = venue
-    (c, tee) = (add_stand(manager, "C", 125), small.product_id)
-    stand_id = each(a, b, c)
-    opened = saved_counts(manager, stand_id, tee)
-    _ = manager.send(moving(1, medium, a, b))
-
-    // These put both counts back to what the form has.
-    set_count(manager, a, medium, 3)
-    set_count(manager, b, medium, 2)
-    typed = entering(opened, :m, 9)
-    _ = manager.post_call(Server.stock.recount(stand_id, tee, typed))
-    expect (on_hand(manager, stand_id, medium) == 9) == (stand_id == c)
   })
 }
 
