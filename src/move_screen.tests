@@ -1,11 +1,9 @@
 // "Move stock", as a manager uses it.
-import test_server
 import test_tabs { BrowserTab, css }
 import server/scenarios { becomes_true, wait }
 import ./account { joined }
 import ./counter { order_one }
 import ./main { play }
-import ./outages { press_in_outage }
 import ./products { add_product }
 import ./stock { report_missing }
 import ./till { sell_to_walk_up }
@@ -111,45 +109,6 @@ test "a sale while the form is open stops a move only if too few are left" with 
   })
 }
 
-// The page sends a move again by itself after a short gap, and the manager does after a long one.
-// The last move leaves nothing, so it would be refused if it were taken for a new one.
-test "a move whose reply is lost happens once, and so does the next box's" with test_tabs {
-  play(() => {
-    venue = open_both_stocked()
-    (tab, is_long_gap) = (venue.manager.open_tab("/manage/stock"), each(false, true))
-    for (quantity, left) in [("6", 14), ("6", 8), ("8", 0)] {
-      fill_in(tab, quantity, "L", "A", "B")
-      tab.set_network(:lost_reply(if is_long_gap { test_server.every_time } else { 1 }))
-      tab.click("Move")
-      wait(1m)
-      tab.set_network(:ok)
-      wait(1m)
-      expect tab.is_visible("How many") == is_long_gap
-      if is_long_gap { tab.click("Move") }
-      expect not tab.is_visible("How many") and venue.both_counts() == [5, 3, left, 0, 2, 20 - left]
-    }
-  })
-}
-
-test "once a move without a reply is canceled, the same move is a second box" with test_tabs {
-  play(() => {
-    venue = open_both_stocked()
-    tab = venue.manager.open_tab("/manage/stock")
-    fill_in(tab, "6", "L", "A", "B")
-    press_in_outage(tab, "Move")
-    tab.click("Cancel")
-    wait(3h)
-    fill_in(tab, "6", "L", "A", "B")
-    for _ in 0..2 {
-      if tab.is_visible("How many") { tab.click("Move") }
-      wait(1s)
-    }
-
-    expect tab.is_visible("Moved 6 × Tee (L) from A to B.")
-    expect venue.both_counts() == [5, 3, 8, 0, 2, 12]
-  })
-}
-
 test "the form shows what's held or reported, and offers only a product's own sizes"
     with test_tabs {
   play(() => {
@@ -170,25 +129,6 @@ test "the form shows what's held or reported, and offers only a product's own si
     expect tab.value("Size") == "" and counts_shown(tab).is_empty()
     tab.click("Move")
     expect tab.count(css(".field-error")) == 1 and venue.both_counts() == [5, 3, 20, 0, 2, 0]
-  })
-}
-
-test "after a reload, the manager is told whether a move without a reply was made" with test_tabs {
-  play(() => {
-    venue = open_both_stocked()
-    (tab, has_arrived) = (venue.manager.open_tab("/manage/stock"), each(true, false))
-    fill_in(tab, "6", "L", "A", "B")
-    tab.set_network(if has_arrived { :lost_reply(test_server.every_time) } else { :offline })
-    tab.click("Move")
-    wait(1m)
-    tab.set_network(:ok)
-    tab.reload()
-    expect tab.is_visible("The form that you sent before this page loaded was saved.")
-      == has_arrived
-    tab.click("Move stock")
-    expect tab.value("How many") == if has_arrived { "" } else { "6" }
-    tab.click("Move")
-    expect venue.both_counts() == [5, 3, 14, 0, 2, 6]
   })
 }
 

@@ -5,12 +5,10 @@ import ./account { signed_in }
 import ./counter
 import ./main { play }
 import ./orders
-import ./outages { press_in_outage, says_earlier_try_was_saved }
 import ./people
 import ./products { add_product, edit_product }
 import ./small_stadium
 import ./stands { add_stand }
-import ./till { sell_to_walk_up }
 import ./two_stands { TwoStands, open_both_stocked, open_two_stands }
 
 with scenarios
@@ -229,23 +227,5 @@ test "a save clears just the reports of the sizes that it changes or confirms" (
       expect saved.sizes[i] == SizeCount { size, on_hand: count, needs_recount, recounts }
       expect venue.free()[i] == if needs_recount { 0 } else { count }
     }
-  })
-}
-
-test "a count that's typed again after its first try was saved is a new count" with test_tabs {
-  play(() => {
-    venue = open_both_stocked()
-    tab = venue.manager.open_tab("/manage/stands/{venue.a}")
-    tab.type("Tee, L", "25")
-    press_in_outage(tab, "Save Tee")
-    _ = sell_to_walk_up(venue.eve, [(venue.large, 5)])
-    wait(10s)
-    tab.click("Save Tee")
-    expect says_earlier_try_was_saved(tab) and venue.counts() == [5, 3, 20]
-
-    wait(2s)
-    tab.type("Tee, L", "25")
-    tab.click("Save Tee")
-    expect venue.counts() == [5, 3, 25]
   })
 }

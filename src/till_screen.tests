@@ -1,5 +1,4 @@
 // The till, as a worker uses it.
-import test_server
 import test_tabs { BrowserTab, css }
 import server/scenarios { becomes_true, wait }
 import ../share/goods { Sku, Usd }
@@ -8,7 +7,6 @@ import ../share/status { Payment }
 import ./account { joined }
 import ./counter { order_one }
 import ./main { play }
-import ./outages { press_in_outage, says_earlier_try_was_saved }
 import ./planning { is_in_view }
 import ./products { add_product, edit_product }
 import ./stands { edit_stand }
@@ -26,7 +24,7 @@ pub fn ring_up(till: BrowserTab, items: [Str], payment: Str) {
   till.click("Record sale")
 }
 
-fn picks(till: BrowserTab) -> List<Text> { till.texts(css(".picked-row")) }
+pub fn picks(till: BrowserTab) -> List<Text> { till.texts(css(".picked-row")) }
 
 fn total(till: BrowserTab) -> Text { till.texts(css(".total .number")).join("") }
 
@@ -131,57 +129,6 @@ test "the till shows why goods that were picked can no longer be sold" with test
       15s,
       () => till.is_visible("This stand is closed, so it can't sell anything."),
     )
-  })
-}
-
-// The till sends a sale again by itself after a short gap, and the worker does after a long one.
-test "a sale whose reply is lost is recorded once, and the next buyer's is too" with test_tabs {
-  play(() => {
-    venue = open_two_stands()
-    (till, is_long_gap) = (venue.eve.open_tab("/till"), each(false, true))
-    for left in [19, 18] {
-      till.set_network(:lost_reply(if is_long_gap { test_server.every_time } else { 1 }))
-      ring_up(till, ["Tee (L)"], "Cash")
-      wait(1m)
-      till.set_network(:ok)
-      wait(1m)
-      expect picks(till).size == if is_long_gap { 1 } else { 0 }
-      if is_long_gap { till.click("Record sale") }
-      expect picks(till).is_empty() and venue.counts() == [5, 3, left]
-    }
-
-    expect venue.takings() == "cash 40.00, card 0.00, walk-up 40.00, collected 0"
-  })
-}
-
-test "once a sale without a reply is taken out, the same goods make a new sale" with test_tabs {
-  play(() => {
-    venue = open_two_stands()
-    till = venue.eve.open_tab("/till")
-    for button in ["Pick Tee (L)", "Cash"] { till.click(button) }
-    press_in_outage(till, "Record sale")
-    till.click("One less Tee (L)")
-    wait(10m)
-    ring_up(till, ["Tee (L)"], "Cash")
-    expect till.is_visible("Sold 1 × Tee (L) for $20.00, by cash.")
-    expect venue.manager.send(Server.sales.latest()).rows.size == 2
-    expect venue.counts() == [5, 3, 18]
-    expect venue.takings() == "cash 40.00, card 0.00, walk-up 40.00, collected 0"
-  })
-}
-
-test "adding to a sale without a reply stops one press, to say that it was saved" with test_tabs {
-  play(() => {
-    venue = open_two_stands()
-    till = venue.eve.open_tab("/till")
-    for button in ["Pick Tee (L)", "Cash"] { till.click(button) }
-    press_in_outage(till, "Record sale")
-    for button in ["Pick Tee (S)", "Record sale"] { till.click(button) }
-    expect says_earlier_try_was_saved(till) and venue.counts() == [5, 3, 19]
-
-    wait(2s)
-    for button in ["One less Tee (L)", "Record sale"] { till.click(button) }
-    expect venue.counts() == [4, 3, 19]
   })
 }
 
