@@ -1,5 +1,6 @@
 import calls { Seen }
 import tasks
+import test_tabs { BrowserTab, css }
 import server/scenarios { TestClient, kill, start, wait }
 import ./account { joined }
 import ./main { play }
@@ -10,6 +11,7 @@ import ./stands { edit_stand }
 import ./stock { on_hand, report_missing, saved_counts, set_count }
 import ./till { sell_to_walk_up }
 import ./two_stands { open_two_stands }
+import ./voiding { void_on_screen }
 
 with scenarios
 
@@ -129,6 +131,8 @@ test "when a worker and a manager void a sale at once, its goods go back once" {
   })
 }
 
+// ## Paging
+
 test "a manager's list has the latest 500 sales, newest first" {
   play(() => {
     venue = open_two_stands()
@@ -176,4 +180,41 @@ test "older and newer pages reach every sale, even while more are made" {
         .map(ids_on)
       == pages.reversed().map(ids_on) + [[newest] + ids[..499]]
   })
+}
+
+test "a manager goes back 500 sales at a time, and voids the first of 1,001" with test_tabs {
+  set_time_limit(2m)
+  play(() => {
+    venue = open_two_stands()
+    set_count(venue.manager, venue.a, venue.large, 2_000)
+    one_large = till.selling(venue.eve, [(venue.large, 1)], :cash)
+    for count in [1, 500, 500] {
+      for _ in 0..count { _ = venue.eve.send(one_large) }
+      wait(1h)
+    }
+
+    tab = venue.manager.open_tab("/manage/sales")
+    expect tab.screen().contains("The search and filters cover only the 500")
+    expect shows(tab, "1–25 of 500", "11:00 AM") and tab.is_disabled("Newer")
+    tab.click("Next page")
+    tab.click("Older")
+    expect shows(tab, "1–25 of 500", "10:00 AM")
+    tab.click("Older")
+    expect shows(tab, "1–1 of 1", "9:00 AM") and tab.is_disabled("Older")
+
+    void_on_screen(tab, "1 × Tee (L)")
+    expect tab.is_visible("Voided by Manager") and venue.counts() == [5, 3, 1_000]
+    expect venue.takings() == "cash 20000.00, card 0.00, walk-up 20000.00, collected 0"
+
+    tab.type("Search", "eve")
+    wait(1s)
+    tab.click("Newer")
+    expect shows(tab, "1–25 of 500", "10:00 AM") and tab.value("Search") == "eve"
+    tab.click("Newer")
+    expect shows(tab, "1–25 of 500", "11:00 AM") and tab.is_disabled("Newer")
+  })
+}
+
+fn shows(tab: BrowserTab, range: Str, first_time: Str) -> Bool {
+  tab.is_visible(range) and tab.texts(css("tbody td"))[0] == "Mar 1, 2027, {first_time}"
 }

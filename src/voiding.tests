@@ -1,4 +1,4 @@
-// The two screens that list sales, and void them.
+// Voiding a sale, at the till and on Sales.
 import test_tabs { BrowserTab, css }
 import server/scenarios { becomes_true, wait }
 import ./main { play }
@@ -11,7 +11,7 @@ import ./two_stands { open_two_stands }
 
 with scenarios
 
-fn void(tab: BrowserTab, goods: Str) {
+pub fn void_on_screen(tab: BrowserTab, goods: Str) {
   tab.click("Void {goods}")
   tab.click("Void it")
 }
@@ -32,7 +32,7 @@ test "the till lists its own stand's new sales, and asks before it voids one" wi
     till.click("Void 1 × Tee (L)")
     till.click("Keep it")
     expect venue.counts() == [5, 1, 19]
-    void(till, "1 × Tee (L)")
+    void_on_screen(till, "1 × Tee (L)")
     expect till.is_visible("The sale is voided, and its goods are back on the counts.")
     expect venue.counts() == [5, 1, 20] and till.texts(css(".recent .badge")) == ["Voided by eli"]
 
@@ -53,10 +53,10 @@ test "whoever voids is told which counts stay as they are" with test_tabs {
       venue.manager.open_tab("/manage/sales")
     }
 
-    void(tab, "1 × Tee (S), 1 × Tee (L)")
+    void_on_screen(tab, "1 × Tee (S), 1 × Tee (L)")
     wait(1m)
     expect tab.is_visible("The sale is voided. The count of Tee (S) stays as it is.")
-    void(tab, "1 × Tee (S), 1 × Tee (M)")
+    void_on_screen(tab, "1 × Tee (S), 1 × Tee (M)")
     expect tab.is_visible("The sale is voided. The counts of Tee (S) and Tee (M) stay as they are.")
     expect venue.counts() == [9, 9, 20]
   })
@@ -69,7 +69,7 @@ test "a void whose reply is lost still says which counts stay" with test_tabs {
     set_count(venue.manager, venue.a, venue.small, 9)
     till = venue.eve.open_tab("/till")
     till.set_network(:lost_reply(1))
-    void(till, "1 × Tee (S), 1 × Tee (L)")
+    void_on_screen(till, "1 × Tee (S), 1 × Tee (L)")
     wait(1m)
     expect till.is_visible("The sale is voided. The count of Tee (S) stays as it is.")
     expect venue.counts() == [9, 3, 20]
@@ -91,7 +91,7 @@ test "a manager sees every stand's sales as they were made, and voids an old one
     _ = sell_to_walk_up(venue.eve, [(venue.small, 1), (venue.large, 1)], :card)
     edit_product(venue.manager, venue.large.product_id, it => { it.price = 30 })
     tab.reload()
-    void(tab, "3 × Tee (L)")
+    void_on_screen(tab, "3 × Tee (L)")
     expect tab.texts(css("tbody td")).chunks(7).map(row => row.join(" | ")) == [
       "Mar 2, 2027, 10:00 AM | A | eve | 1 × Tee (S), 1 × Tee (L) | $40.00 | Card | Void",
       "Mar 2, 2027, 10:00 AM | B | sue | 2 × Tee (M) | $40.00 | Card | Voided by sue",
@@ -101,41 +101,4 @@ test "a manager sees every stand's sales as they were made, and voids an old one
     expect venue.counts() == [4, 3, 19]
     expect venue.takings() == "cash 0.00, card 40.00, walk-up 40.00, collected 0"
   })
-}
-
-test "a manager goes back 500 sales at a time, and voids the first of 1,001" with test_tabs {
-  set_time_limit(2m)
-  play(() => {
-    venue = open_two_stands()
-    set_count(venue.manager, venue.a, venue.large, 2_000)
-    one_large = till.selling(venue.eve, [(venue.large, 1)], :cash)
-    for count in [1, 500, 500] {
-      for _ in 0..count { _ = venue.eve.send(one_large) }
-      wait(1h)
-    }
-
-    tab = venue.manager.open_tab("/manage/sales")
-    expect tab.screen().contains("The search and filters cover only the 500")
-    expect shows(tab, "1–25 of 500", "11:00 AM") and tab.is_disabled("Newer")
-    tab.click("Next page")
-    tab.click("Older")
-    expect shows(tab, "1–25 of 500", "10:00 AM")
-    tab.click("Older")
-    expect shows(tab, "1–1 of 1", "9:00 AM") and tab.is_disabled("Older")
-
-    void(tab, "1 × Tee (L)")
-    expect tab.is_visible("Voided by Manager") and venue.counts() == [5, 3, 1_000]
-    expect venue.takings() == "cash 20000.00, card 0.00, walk-up 20000.00, collected 0"
-
-    tab.type("Search", "eve")
-    wait(1s)
-    tab.click("Newer")
-    expect shows(tab, "1–25 of 500", "10:00 AM") and tab.value("Search") == "eve"
-    tab.click("Newer")
-    expect shows(tab, "1–25 of 500", "11:00 AM") and tab.is_disabled("Newer")
-  })
-}
-
-fn shows(tab: BrowserTab, range: Str, first_time: Str) -> Bool {
-  tab.is_visible(range) and tab.texts(css("tbody td"))[0] == "Mar 1, 2027, {first_time}"
 }
