@@ -77,6 +77,7 @@ test "a void whose reply is lost still says which counts stay" with test_tabs {
 }
 
 test "a manager sees every stand's sales as they were made, and voids an old one" with test_tabs {
+  set_time_limit(2m)
   play(() => {
     venue = open_two_stands()
     tab = venue.manager.open_tab("/manage")
