@@ -1,4 +1,4 @@
-// The stadium that most scenes use. Its sections are 101 to 132.
+// A stadium for scenes that need more than two stands. Its sections are 101 to 132.
 //
 //   Stand  Section  Jersey M  Jersey L  Cap  Mug
 //                     $89.99    $89.99  $25  $12.50
