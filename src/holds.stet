@@ -7,7 +7,7 @@ import server/private_rows { Private }
 import ../share/goods { Sku }
 import ./pickup { Pickup }
 import ./private_row { inside }
-import ./shelf { shelf_key }
+import ./shelf { Shelf, shelf_key }
 import ./shelf_spec { on_hand, quantity_in }
 import ./state { State }
 
@@ -46,11 +46,13 @@ pub proof fn starts_covered(stand_id: Str, sku: Sku) {
 
 // ## Counting
 
-// How many of a shelf's goods no fan is waiting for, whether or not it needs a recount.
-pub fn unheld(db: State, stand_id: Str, sku: Sku) -> Int {
+// How many of a shelf's goods no fan is waiting for, whether or not it needs a recount. Each
+// caller has read the shelf already, and reading it again would slow a large order by a tenth.
+pub fn unheld(db: State, stand_id: Str, sku: Sku, shelf: Shelf) -> Int {
+  proved require shelf == db.shelf(stand_id, sku)
   claim result == on_hand(db, stand_id, sku) - promised(db, stand_id, sku)
 
-  Int(db.shelf(stand_id, sku).on_hand) - count(db, stand_id, sku)
+  Int(shelf.on_hand) - count(db, stand_id, sku)
 }
 
 // This looks inside other fans' pickups, and gives away only the total.

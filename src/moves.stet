@@ -85,7 +85,7 @@ spec fn between_both(db: State, entered: MoveDetails, sku: Sku) -> Int {
 // Returns the shelf as it would be with that many fewer, unless it can't spare them.
 fn shelf_without(db: State, stand_id: Str, sku: Sku, quantity: MoveQuantity, item: Str) -> Shelf {
   (name, shelf) = (stands.find(db, stand_id).name, db.shelf(stand_id, sku))
-  spare = holds.unheld(db, stand_id, sku)
+  spare = holds.unheld(db, stand_id, sku, shelf)
   if quantity <= spare { return Shelf { ..shelf, on_hand: shelf.on_hand - quantity } }
   held = Int(shelf.on_hand) - spare
   reason = if held == 0 {

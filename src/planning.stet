@@ -169,7 +169,8 @@ fn free_at(db: State, stand_id: Str, sku: Sku, tally: Tally) -> Size {
   claim tally is :indexed or result == can_spare(db, stand_id, sku)
 
   if tally is :indexed { return db.free(stand_id, sku) }
-  if db.shelf(stand_id, sku).needs_recount { 0 } else { holds.unheld(db, stand_id, sku) }
+  shelf = db.shelf(stand_id, sku)
+  if shelf.needs_recount { 0 } else { holds.unheld(db, stand_id, sku, shelf) }
 }
 
 fn priced_lines(db: State, wanted: [BagLine]) -> List<Line> {

@@ -130,11 +130,9 @@ fn check_can_sell(db: State, stand_id: Str, lines: [Line]) {
 
 fn problem_with(db: State, stand_id: Str, line: Line) -> Text? {
   if products.find_on_sale(db, line.sku) is none { return "{line.label()} is no longer on sale." }
-  if db.shelf(stand_id, line.sku).needs_recount {
-    return "{line.label()} is waiting for a recount."
-  }
-
-  free = holds.unheld(db, stand_id, line.sku)
+  shelf = db.shelf(stand_id, line.sku)
+  if shelf.needs_recount { return "{line.label()} is waiting for a recount." }
+  free = holds.unheld(db, stand_id, line.sku, shelf)
   if line.quantity <= free { return none }
   "{line.label()} is short, with {free} free here."
 }
