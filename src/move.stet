@@ -13,7 +13,7 @@ pub data MoveIndexes { shelf_events: store.Index<ShelfKey> }
 
 pub MoveIndexes is store.Indexes<Text, Move> {
   fn add_keys(edit self, _id: Text, moved: Move) {
-    @shelf_events.add_amount(shelf_key(moved.from_id, moved.sku), 1)
-    @shelf_events.add_amount(shelf_key(moved.to_id, moved.sku), 1)
+    @shelf_events.add(shelf_key(moved.from_id, moved.sku))
+    @shelf_events.add(shelf_key(moved.to_id, moved.sku))
   }
 }

@@ -94,7 +94,7 @@ pub PickupIndexes is store.Indexes<Text, Private<Pickup>> {
 
       for line in pickup.lines {
         if pickup.status is :collected(_) or pickup.reports_missing(line) {
-          @shelf_events.add_amount(shelf_key(pickup.stand_id, line.sku), 1)
+          @shelf_events.add(shelf_key(pickup.stand_id, line.sku))
         }
       }
 

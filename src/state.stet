@@ -91,9 +91,9 @@ pub fn State.voidable(self, stand_id: Str, sku: Sku) -> Size {
 pub fn State.events(self, stand_id: Str, sku: Sku) -> Int {
   key = shelf_key(stand_id, sku)
   (@shelves.get(key)?.recounts else 0)
-    + @pickups.sum_by(it => it.shelf_events, key)
-    + @sales.sum_by(it => it.shelf_events, key)
-    + @moves.sum_by(it => it.shelf_events, key)
+    + @pickups.count_by(it => it.shelf_events, key)
+    + @sales.sum_by(it => it.shelf_events, key)  // A voided sale is two events.
+    + @moves.count_by(it => it.shelf_events, key)
 }
 
 pub fn State.has_open_pickups(self, stand_id: Str) -> Bool {
