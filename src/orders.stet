@@ -162,6 +162,11 @@ spec fn is_added(before: State, after: State, id: Str, fan_id: Str, stop: Stop) 
 
 // Cancels whatever hasn't been collected.
 export mutation cancel(user: User, edit db: State, edit tx: Tx, order_id: Text) {
+  claim cancels_only_own(old db, db, user.id, tx.now)
+  claim identical(db, State { ..old db, pickups: db.pickups })
+  claim db.pickups.has_same_origin((old db).pickups)
+  claim holds.stays_covered(old db, db) and shelf_spec.counts_follow_goods(old db, db, false)
+
   parts = access.own_order(db, user, order_id)
   if not parts.any(((_, saved)) => saved.status.is_open()) {
     fail calls.invalid("There's nothing left to cancel in this order.")
@@ -169,17 +174,21 @@ export mutation cancel(user: User, edit db: State, edit tx: Tx, order_id: Text) 
 
   before = copy db  // Reading from this lets the proof follow each row through the loop.
   for (id, _) in parts {
-    invariant every key: Text {
-      pickup.at_most_canceled(before.pickups.row(key), db.pickups.row(key), :by_fan, tx.now)
-        and (before.pickups.row(key)?.owner == user.id
-          or identical(before.pickups.row(key), db.pickups.row(key)))
-    }
-
+    invariant cancels_only_own(before, db, user.id, tx.now)
     invariant holds.stays_covered(before, db) and shelf_spec.counts_follow_goods(before, db, false)
 
     saved = access.own_pickup(before, user, id)
     if not saved.status.is_open() { continue }
     db.pickups.put(id, Private(user.id, saved.with_status(:canceled(:by_fan), tx.now)))
+  }
+}
+
+// Whether each pickup is as it was, or else is this fan's and has only been canceled.
+spec fn cancels_only_own(before: State, after: State, fan_id: Str, now: Moment) -> Bool {
+  every id: Text {
+    pickup.at_most_canceled(before.pickups.row(id), after.pickups.row(id), :by_fan, now)
+      and (before.pickups.row(id)?.owner == fan_id
+        or identical(before.pickups.row(id), after.pickups.row(id)))
   }
 }
 

@@ -68,7 +68,7 @@ pub spec fn counts_follow_goods(before: State, after: State, may_recount: Bool) 
   }
 }
 
-// ## Taking goods off the shelves
+// ## Taking goods off the shelves, and putting them back
 
 // Whether just these lines have come off one stand's counts.
 pub spec fn are_taken(before: Shelves, after: Shelves, stand_id: Str, lines: [Line]) -> Bool {
@@ -78,6 +78,13 @@ pub spec fn are_taken(before: Shelves, after: Shelves, stand_id: Str, lines: [Li
           - (after.row(shelf_key(id, sku))?.on_hand else 0)
         == if id == stand_id { quantity_in(lines, sku) } else { 0 }
     }
+  }
+}
+
+pub spec fn keep_recounts_and_reports(before: Shelves, after: Shelves) -> Bool {
+  after.has_same_origin(before) and every key: ShelfKey {
+    (after.row(key)?.recounts else 0) == (before.row(key)?.recounts else 0)
+      and (after.row(key)?.needs_recount == true) == (before.row(key)?.needs_recount == true)
   }
 }
 
@@ -104,12 +111,5 @@ pub spec fn voids_return_dues(before: State, after: State) -> Bool {
         quantity_in(void.returned, sku) == due_back(before, stored.owner, sold, sku)
       }
     }
-  }
-}
-
-pub spec fn keep_recounts_and_reports(before: Shelves, after: Shelves) -> Bool {
-  after.has_same_origin(before) and every key: ShelfKey {
-    (after.row(key)?.recounts else 0) == (before.row(key)?.recounts else 0)
-      and (after.row(key)?.needs_recount == true) == (before.row(key)?.needs_recount == true)
   }
 }

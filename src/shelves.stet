@@ -6,9 +6,11 @@ import ./shelf_spec { are_taken, keep_recounts_and_reports }
 
 pub fn take_goods(edit shelves: Shelves, stand_id: Str, lines: [Line]) {
   claim are_taken(old shelves, shelves, stand_id, lines)
+  claim keep_recounts_and_reports(old shelves, shelves)
 
   for done, line in lines {
     invariant are_taken(old shelves, shelves, stand_id, lines[..done])
+    invariant keep_recounts_and_reports(old shelves, shelves)
 
     key = shelf_key(stand_id, line.sku)
     shelf = shelves.get(key) else Shelf {}
