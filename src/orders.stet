@@ -180,6 +180,9 @@ export mutation cancel(user: User, edit db: State, edit tx: Tx, order_id: Text) 
     saved = access.own_pickup(before, user, id)
     if not saved.status.is_open() { continue }
     db.pickups.put(id, Private(user.id, saved.with_status(:canceled(:by_fan), tx.now)))
+    prove every stand_id: Text {
+      every sku: Sku { holds.held_by(db.pickups.row(id), stand_id, sku) == 0 }
+    }
   }
 }
 
